@@ -2,7 +2,7 @@
 import calls
 import time
 import unicode
-import server/backend { Tx }
+import server/backend { Tx, User }
 import ../share/sale { Sale, max_items }
 import ./access
 import ./state { Order, State }
@@ -11,7 +11,8 @@ import ./state { Order, State }
 const earliest_zone = 14h
 
 // Returns the new order's id.
-export mutation enter(edit db: State, edit tx: Tx, sale: Sale) -> Text {
+export mutation enter(user: User, edit db: State, edit tx: Tx, sale: Sale) -> Text {
+  access.permit(user, :serve)
   id = tx.new_id()
   check_sale(db, id, sale, tx.now)
   db.orders.insert(id, Order { sale, entered: access.stamp(tx) })

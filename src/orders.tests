@@ -1,8 +1,8 @@
 import server/scenarios { anonymous }
 import ../share/pricing { Promotion }
 import ../share/sale { Line, OrderNumber }
-import ./account { joined }
 import ./main { play }
+import ./people { hired }
 
 // The order that most tests use. It comes to $135, so with $20 off above $100, $115 was paid.
 pub fn outfit(number: OrderNumber = "A-100") -> Sale {
@@ -22,7 +22,7 @@ fn date(text: Str) -> time.Date { time.Date.parse(text) else panic("that's a dat
 
 test "an order number is entered once, however it's spelled" with scenarios {
   play(() => {
-    ann = joined("ann")
+    ann = hired("ann", :agent)
     _ = ann.send(Server.orders.enter(outfit("A-100")))
     expect ann.send(Server.orders.enter(outfit(each("A-100", " a-100 ")))) fails e
       and e.message == "That order has already been entered."
@@ -32,7 +32,7 @@ test "an order number is entered once, however it's spelled" with scenarios {
 
 test "an order needs 1 to 200 items, and a date that has begun somewhere" with scenarios {
   play(() => {
-    ann = joined("ann")
+    ann = hired("ann", :agent)
     pins = Line { id: 9, name: "Pin", price: 1, quantity: 200 }
     for lines in [List<Line>(), outfit().lines + [pins]] {
       expect ann.send(Server.orders.enter(Sale { ..outfit(), lines })) fails e

@@ -1,0 +1,20 @@
+// What an inspector says about one returned item.
+import ./pricing { Price }
+
+pub type Note = Text where it.char_count() <= 500, "Keep this to 500 characters."
+
+// A fault isn't the customer's doing, so it costs them nothing.
+pub table Condition | label: Str | allows_deduction: Bool {
+  as_new            | "As new"   | false
+  faulty            | "Faulty"   | false
+  worn              | "Worn"     | true
+  damaged           | "Damaged"  | true
+}
+
+// `position` is the item's place among its order's items.
+pub data Grade {
+  key position: Int,
+  condition: Condition = :as_new,
+  deduction: Price = 0,
+  note: Note = "",
+}

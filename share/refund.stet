@@ -1,0 +1,105 @@
+// The arithmetic of a refund.
+//
+// What the shop keeps depends only on which items have come back, and on their deductions. A refund
+// is how far that amount falls. So the refunds always add up, however the items are split between
+// returns, and nothing is ever shared out or rounded.
+import ./grading { Grade }
+import ./pricing { Money, Price, Promotion, discount_on }
+import ./sale { ItemName, max_items }
+
+// One piece of an order, so a line of three is three of these. It's priced as kept until it has
+// been refunded, even while it's in a return.
+pub data Item {
+  name: ItemName,
+  price: Price,
+  return_number: Int? = none,
+  is_refunded: Bool = false,
+  deduction: Price = 0,
+}
+
+pub type Items = List<Item> where it.size <= max_items
+pub type Total = Money where 0 <= it <= 200_000_000
+
+// Where an order stands. `goods` is what the customer keeps, at full price, and `discount` is what
+// those goods earn by themselves.
+pub data Standing { paid: Total, goods: Total, discount: Total, deductions: Total }
+  where discount <= goods
+
+pub fn standing(items: Items, promotion: Promotion?) -> Standing {
+  claim result.goods
+    == items.sum(item => if item.is_refunded { Money.units(0) } else { item.price })
+  claim result.discount == discount_on(result.goods, promotion)
+
+  bought = items.sum(item => item.price)
+  goods = items.sum(item => if item.is_refunded { Money.units(0) } else { item.price })
+  Standing {
+    paid: bought - discount_on(bought, promotion),
+    goods,
+    discount: discount_on(goods, promotion),
+    deductions: items.sum(item => item.deduction),
+  }
+}
+
+// What the kept goods would have cost as an order of their own.
+pub fn Standing.repriced(self) -> Money { @goods - @discount }
+
+// A lost promotion or a large deduction can come to more than was paid. The shop absorbs that.
+pub fn Standing.absorbed(self) -> Money { max(0, @repriced() + @deductions - @paid) }
+
+pub fn Standing.money_kept(self) -> Money {
+  // A customer never gets back more than they paid, and never pays more than they did at first.
+  claim 0 <= result <= @paid
+  claim result == min(@paid, @goods - @discount + @deductions)
+
+  @repriced() + @deductions - @absorbed()
+}
+
+// A step from one standing to the next, from which each line of an itemized refund follows.
+pub data Refund { before: Standing, after: Standing }
+
+pub fn Refund.goods(self) -> Money { @before.goods - @after.goods }
+pub fn Refund.discount_lost(self) -> Money { @before.discount - @after.discount }
+pub fn Refund.deductions(self) -> Money { @after.deductions - @before.deductions }
+pub fn Refund.absorbed(self) -> Money { @after.absorbed() - @before.absorbed() }
+
+// It's negative if the customer has to pay back part of an earlier refund.
+pub fn Refund.amount(self) -> Money {
+  // The itemized lines add up to the amount.
+  claim result == @goods() - @discount_lost() - @deductions() + @absorbed()
+
+  @before.money_kept() - @after.money_kept()
+}
+
+// Returns the items as they are once the graded ones have been refunded.
+pub fn settled(items: Items, grades: [Grade]) -> Items {
+  List.filled_by(items.size, position => {
+    match grades.first_where(grade => grade.position == position) {
+      some(grade) => Item { ..items[position], is_refunded: true, deduction: grade.deduction }
+      none => copy items[position]
+    }
+  })
+}
+
+pub fn quote(items: Items, promotion: Promotion?, grades: [Grade]) -> Refund {
+  Refund { before: standing(items, promotion), after: standing(settled(items, grades), promotion) }
+}
+
+// However a return is split in two, the parts are refunded as much as the whole. That holds after
+// any earlier returns, so it extends to any number of parts.
+pub proof fn separately_is_together(
+  items: Items,
+  promotion: Promotion?,
+  both: [Grade],
+  split: Size,
+) {
+  require split <= both.size
+
+  spec (later, earlier) = (both[..split], both[split..])
+  claim quote(items, promotion, earlier).amount()
+      + quote(settled(items, earlier), promotion, later).amount()
+    == quote(items, promotion, both).amount()
+}
+
+pub proof fn a_second_refund_is_nothing(items: Items, promotion: Promotion?, grades: [Grade]) {
+  claim quote(settled(items, grades), promotion, grades).amount() == 0
+}

@@ -21,3 +21,10 @@ pub data Sale {
   lines: List<Line>,
   promotion: Promotion?,
 }
+
+pub type CustomerName = Text
+  where not it.is_blank() and it.char_count() <= 100, "Enter a name of up to 100 characters."
+
+pub type Contact = Text where it.char_count() <= 200, "Keep this to 200 characters."
+
+pub data Customer { name: CustomerName, contact: Contact = "" }

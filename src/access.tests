@@ -1,4 +1,4 @@
-import server/access_test { Customer }
+import server/access_test
 import server/scenarios { anonymous }
 import server/two_worlds
 import ./account { signed_in }
@@ -36,13 +36,13 @@ const not_for_inspectors = """
   """
 
 // This is called for each of two agents, on one server.
-fn set_up_users(name: Str) -> Customer {
+fn set_up_users(name: Str) -> access_test.Customer {
   (agent, signed_out, admin) =
     (hired(name, :agent), hired("old-{name}", :agent), signed_in("admin"))
   expect signed_out.post("/_calls/sign_out", "").status() == 204
   (inspector, (leaver, leaver_id)) =
     (hired("inspector-{name}", :inspector), invited("left-{name}", :agent))
-  Customer {
+  access_test.Customer {
     people: [agent],
     staff: [copy admin],
     staff_only: ["/_calls/people/*"],

@@ -1,6 +1,7 @@
 // Signing in, and a user's own account. Nobody joins by themselves: a manager invites them.
 import server/backend { Password, Session, User }
 import ./access
+import ./records { Stamp }
 import ./roles
 import ./roles { Duty, Role }
 import ./state { database, State }
@@ -8,6 +9,13 @@ import ./state { database, State }
 pub type UserName = state.UserName
 
 pub fn name_of(db: State, user_id: Str) -> Text { db.names.get(user_id) else "" }
+
+// A Stamp, as it's shown.
+pub data Signature { name: Text, at: Moment }
+
+pub fn signature(db: State, stamp: Stamp) -> Signature {
+  Signature { name: name_of(db, stamp.user_id), at: stamp.at }
+}
 
 pub data Me { name: Text, role: Role, duties: List<Duty> }
 

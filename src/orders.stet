@@ -1,22 +1,73 @@
 // Entering and correcting orders.
-import calls
+import calls { Edit }
 import time
 import unicode
 import server/backend { Tx, User }
-import ../share/sale { Sale, max_items }
+import ../share/refund { Items, Standing }
+import ../share/sale { Customer, Sale, max_items }
 import ./access
-import ./state { Order, State }
+import ./account
+import ./account { Signature }
+import ./records { Order, Stamp }
+import ./state { State }
 
 // No time zone is further ahead of UTC than this.
 const earliest_zone = 14h
 
+// What an agent types.
+pub data OrderEntry { customer: Customer, sale: Sale }
+
+pub data OrderDetails {
+  id: Text,
+  entry: OrderEntry,
+  items: Items,
+  standing: Standing,
+  entered: Signature,
+}
+
+export query one(user: User, db: State, id: Text) -> OrderDetails {
+  order = access.order(db, user, id)
+  OrderDetails {
+    id,
+    entry: entry_of(db, user, id, order),
+    items: order.items,
+    standing: order.standing(),
+    entered: account.signature(db, order.entered),
+  }
+}
+
+fn entry_of(db: State, user: User, id: Str, order: Order) -> OrderEntry {
+  customer = access.customer(db, user, id) else panic("whoever sees an order sees its customer")
+  OrderEntry { customer, sale: order.sale }
+}
+
 // Returns the new order's id.
-export mutation enter(user: User, edit db: State, edit tx: Tx, sale: Sale) -> Text {
+export mutation enter(user: User, edit db: State, edit tx: Tx, entry: OrderEntry) -> Text {
   access.permit(user, :serve)
   id = tx.new_id()
-  check_sale(db, id, sale, tx.now)
-  db.orders.insert(id, Order { sale, entered: access.stamp(tx) })
+  save(edit db, id, entry, access.stamp(tx))
   id
+}
+
+export mutation correct(
+  user: User,
+  edit db: State,
+  edit tx: Tx,
+  id: Text,
+  entry: Edit<OrderEntry>,
+) -> OrderEntry {
+  order = access.order(db, user, id)
+  corrected = entry.over(entry_of(db, user, id, order))
+  save(edit db, id, corrected, access.stamp(tx))
+  corrected
+}
+
+fn save(edit db: State, id: Str, entry: OrderEntry, entered: Stamp) {
+  check_sale(db, id, entry.sale, entered.at)
+  order = Order.from_sale(entry.sale, entered)
+    else fail calls.invalid("An order has to have 1 to {max_items} items.")
+  db.orders.put(id, order)
+  db.customers.put(id, access.hide_customer(entry.customer))
 }
 
 fn check_sale(db: State, order_id: Str, sale: Sale, now: Moment) {
@@ -27,9 +78,5 @@ fn check_sale(db: State, order_id: Str, sale: Sale, now: Moment) {
 
   if sale.bought_on > time.date(now + earliest_zone) {
     fail calls.invalid("That date is in the future.", field: "sale.bought_on")
-  }
-
-  if not 1 <= sale.lines.sum(line => Int(line.quantity)) <= max_items {
-    fail calls.invalid("An order has to have 1 to {max_items} items.")
   }
 }

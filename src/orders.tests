@@ -1,6 +1,7 @@
+import calls { ExportCall }
 import server/scenarios { anonymous }
 import ../share/pricing { Promotion }
-import ../share/sale { Line, OrderNumber }
+import ../share/sale { CustomerName, Line, OrderNumber }
 import ./main { play }
 import ./people { hired }
 
@@ -18,15 +19,19 @@ pub fn outfit(number: OrderNumber = "A-100") -> Sale {
   }
 }
 
+pub fn entering(sale: Sale, name: CustomerName = "Maya Okafor") -> ExportCall<Text> {
+  Server.orders.enter(OrderEntry { customer: Customer { name }, sale })
+}
+
 fn date(text: Str) -> time.Date { time.Date.parse(text) else panic("that's a date") }
 
 test "an order number is entered once, however it's spelled" with scenarios {
   play(() => {
     ann = hired("ann", :agent)
-    _ = ann.send(Server.orders.enter(outfit("A-100")))
-    expect ann.send(Server.orders.enter(outfit(each("A-100", " a-100 ")))) fails e
+    _ = ann.send(entering(outfit("A-100")))
+    expect ann.send(entering(outfit(each("A-100", " a-100 ")))) fails e
       and e.message == "That order has already been entered."
-    expect anonymous().send(Server.orders.enter(outfit("B-1"))) fails e and e.kind is :signed_out
+    expect anonymous().send(entering(outfit("B-1"))) fails e and e.kind is :signed_out
   })
 }
 
@@ -35,16 +40,29 @@ test "an order needs 1 to 200 items, and a date that has begun somewhere" with s
     ann = hired("ann", :agent)
     pins = Line { id: 9, name: "Pin", price: 1, quantity: 200 }
     for lines in [List<Line>(), outfit().lines + [pins]] {
-      expect ann.send(Server.orders.enter(Sale { ..outfit(), lines })) fails e
+      expect ann.send(entering(Sale { ..outfit(), lines })) fails e
         and e.message == "An order has to have 1 to 200 items."
     }
 
-    expect ann.send(Server.orders.enter(Sale { ..outfit(), bought_on: date("2027-03-02") })) fails e
+    expect ann.send(entering(Sale { ..outfit(), bought_on: date("2027-03-02") })) fails e
       and e.message == "That date is in the future."
-    _ = ann.send(Server.orders.enter(Sale {
-      ..outfit(),
-      bought_on: date("2027-03-01"),
-      lines: [pins],
-    }))
+    _ = ann.send(entering(Sale { ..outfit(), bought_on: date("2027-03-01"), lines: [pins] }))
+  })
+}
+
+test "a correction reprices the order, but can't undo another that it hasn't seen" with scenarios {
+  play(() => {
+    (ann, bo) = (hired("ann", :agent), hired("bo", :agent))
+    id = ann.send(entering(outfit()))
+    order = bo.send(Server.orders.one(id))
+    expect order.standing.paid == 115 and order.items.size == 4
+
+    var corrected = copy order.entry
+    corrected.sale.lines[0].price = 40
+    _ = ann.send(Server.orders.correct(id, Edit.of(order.entry, corrected)))
+    corrected.sale.lines[0].price = 90
+    expect bo.send(Server.orders.correct(id, Edit.of(order.entry, corrected))) fails e
+      and e.code == "changed_elsewhere"
+    expect bo.send(Server.orders.one(id)).standing.paid == 95
   })
 }

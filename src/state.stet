@@ -2,19 +2,16 @@
 // synced to a log on disk before the reply is sent.
 import unicode
 import server/members
+import server/private_rows { Private }
 import server/saved_state
 import server/store
-import ../share/sale { Sale }
+import ./records { Order, SavedCustomer }
+import ./roles
 import ./roles { Role }
 
 // A form shows the message that follows each `where`.
 pub type UserName = Text
   where not it.is_blank() and it.char_count() <= 100, "Enter a name of up to 100 characters."
-
-// Who did something, and when.
-pub data Stamp { user_id: Text, at: Moment }
-
-pub data Order { sale: Sale, entered: Stamp }
 
 pub data OrderIndexes { number: store.Index<Text> }
 
@@ -29,6 +26,9 @@ pub type State {
   // By user id. Show these to others, and not email addresses.
   pub names: store.Table<Text, UserName> = store.Table(),
   pub orders: store.Table<Text, Order, store.InMemory, OrderIndexes> = store.Table(),  // by id
+
+  // By order id. These are private, so that an inspector grades the goods and not the customer.
+  pub customers: store.Table<Text, Private<SavedCustomer>> = store.Table(),
 }
 
 pub State is store.Tables
@@ -54,13 +54,18 @@ pub State is saved_state.Stored {
   // nothing is saved. To add a rule, copy one of these, and test it in state.tests.
   fn rules(before: State, after: State, edit tx: saved_state.Tx) {
     // A new table won't compile until it's listed here. Give it a rule, or write `name: _`.
-    State { names, orders } = after
+    State { names, orders, customers } = after
 
     only_own_name = names.all_changes(before.names, (member_id, _, _) => member_id == tx.user_id)
     tx.guard_rule(
       "only a manager can set someone else's name",
       only_own_name or tx.role >= Role.manager.rank(),
     )
+
+    may_serve = roles.with_rank(tx.role).may(:serve)
+    only_agents = orders.all_changes(before.orders, (_, _, _) => may_serve)
+      and customers.all_changes(before.customers, (_, _, _) => may_serve)
+    tx.guard_rule("only an agent or a manager changes an order", only_agents)
 
     orders_stay = orders.all_changes(before.orders, (_, _, order) => order is not none)
     tx.guard_rule("an order is never removed", orders_stay)

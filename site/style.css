@@ -9,6 +9,25 @@
   .two-columns { grid-template-columns: minmax(0, 1fr) 24rem }
 }
 
+.summary { position: sticky; top: 5rem }
+
+.field-pairs { display: grid; gap: 1rem; grid-template-columns: 1fr 1fr }
+.line-fields { display: grid; gap: 0.75rem; grid-template-columns: 1fr 8rem 5.5rem auto; align-items: start }
+.line-fields > button { margin-top: 1.6rem }
+@media (max-width: 36rem) {
+  .field-pairs { grid-template-columns: 1fr }
+  .line-fields { grid-template-columns: 1fr 1fr auto }
+  .line-fields > :first-child { grid-column: 1 / -1 }
+}
+
+/* Amounts that add up, set out like a till receipt. */
+.slip { display: grid; gap: 0.55rem; grid-template-columns: minmax(0, 1fr) }
+.slip > div { display: flex; gap: 1rem; justify-content: space-between; align-items: baseline }
+.slip dt { color: inherit; font: inherit; overflow-wrap: anywhere }
+.slip dt small { display: block; color: var(--muted-foreground) }
+.slip dd { font-variant-numeric: tabular-nums; white-space: nowrap }
+.slip > .total { padding-top: 0.7rem; border-top: 1px dashed var(--input); font-size: 1.15rem; font-weight: 650 }
+
 .doorway { max-width: 27rem; padding-top: 12vh }
 .doorway-brand {
   display: flex;

@@ -8,7 +8,7 @@ import ../share/sale { Customer }
 import ./records { Order, SavedCustomer, Stamp }
 import ./roles
 import ./roles { Duty }
-import ./state { State }
+import ./state { Orders, State }
 
 pub fn may(user: User, duty: Duty) -> Bool { roles.with_rank(user.role).may(duty) }
 
@@ -27,9 +27,15 @@ pub fn stamp(tx: Tx) -> Stamp { Stamp { user_id: tx.user_id, at: tx.now } }
 
 // ## Orders and customers
 
-pub fn order(db: State, user: User, id: Str) -> Order {
+pub fn orders(db: State, user: User) -> read Orders {
+  from db
+
   permit(user, :serve)
-  db.orders.get(id) else fail calls.not_found("There's no such order.")
+  db.orders
+}
+
+pub fn order(db: State, user: User, id: Str) -> Order {
+  orders(db, user).get(id) else fail calls.not_found("There's no such order.")
 }
 
 const customers_owner = "agents"

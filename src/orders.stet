@@ -3,6 +3,7 @@ import calls { Edit }
 import time
 import unicode
 import server/backend { Tx, User }
+import ../share/pricing { Promotion }
 import ../share/refund { Items, Standing }
 import ../share/sale { Customer, Sale, max_items }
 import ./access
@@ -39,6 +40,17 @@ export query one(user: User, db: State, id: Text) -> OrderDetails {
 fn entry_of(db: State, user: User, id: Str, order: Order) -> OrderEntry {
   customer = access.customer(db, user, id) else panic("whoever sees an order sees its customer")
   OrderEntry { customer, sale: order.sale }
+}
+
+// The promotions of the latest orders, newest first, so that an agent needn't type them again.
+export query recent_promotions(user: User, db: State) -> List<Promotion> {
+  var promotions = List<Promotion>()
+  for row in access.orders(db, user).all().reversed().limit(100) {
+    promotion = row.value().sale.promotion else continue
+    if promotions.size < 3 and not promotions.has(promotion) { promotions.push(promotion) }
+  }
+
+  promotions
 }
 
 // Returns the new order's id.

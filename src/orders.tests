@@ -1,4 +1,5 @@
 import calls { ExportCall }
+import test_tabs { BrowserTab, css }
 import server/scenarios { anonymous }
 import ../share/pricing { Promotion }
 import ../share/sale { CustomerName, Line, OrderNumber }
@@ -64,5 +65,66 @@ test "a correction reprices the order, but can't undo another that it hasn't see
     expect bo.send(Server.orders.correct(id, Edit.of(order.entry, corrected))) fails e
       and e.code == "changed_elsewhere"
     expect bo.send(Server.orders.one(id)).standing.paid == 95
+  })
+}
+
+// ## Through the page
+
+// Reads each line of a receipt or a refund, as its label and then its amount.
+pub fn slip(tab: BrowserTab, selector: Str) -> List<Text> {
+  (labels, amounts) = (tab.texts(css("{selector} dt > span")), tab.texts(css("{selector} dd")))
+  List.filled_by(labels.size, i => "{labels[i]} {amounts[i]}")
+}
+
+fn type_order(tab: BrowserTab, number: Str) {
+  tab.type("Order number", number)
+  tab.type("Customer", "Maya Okafor")
+  tab.type("Item 1", "Boots")
+  tab.type("Price of item 1", "80")
+  tab.click("Add an item")
+  tab.type("Item 2", "Socks")
+  tab.type("Price of item 2", "12.5")
+  tab.type("Quantity of item 2", "2")
+}
+
+test "an agent enters an order, sees it add up, and corrects it" with scenarios, test_tabs {
+  play(() => {
+    tab = hired("ann", :agent).open_tab("/orders/new")
+    type_order(tab, "A-100")
+    tab.click("The order had a promotion")
+    tab.type("Money off ($)", "20")
+    tab.type("On orders above ($)", "105")
+    expect slip(tab, ".slip") == ["Items $105.00", "Promotion $0.00", "Paid $105.00"]
+    tab.type("On orders above ($)", "10")
+    tab.click("Save the order")
+    expect tab.has_text(
+      css("form"),
+      "The money off has to be more than 0, and at most the threshold.",
+    )
+    tab.type("On orders above ($)", "100")
+    expect slip(tab, ".slip") == ["Items $105.00", "Promotion −$20.00", "Paid $85.00"]
+    tab.click("Save the order")
+    expect slip(tab, "#receipt") == ["3 items $105.00", "Promotion −$20.00", "Paid $85.00"]
+
+    tab.click("Correct")
+    tab.click("Remove item 1")
+    tab.click("Save the order")
+    expect slip(tab, "#receipt") == ["2 items $25.00", "Promotion $0.00", "Paid $25.00"]
+  })
+}
+
+test "a recent promotion takes one click, and a number that's taken keeps the typing"
+    with scenarios, test_tabs {
+  play(() => {
+    ann = hired("ann", :agent)
+    for number in ["A-1", "A-2"] { _ = ann.send(entering(outfit(number))) }
+    tab = ann.open_tab("/orders/new")
+    type_order(tab, "a-1")
+    tab.click("$20.00 off above $100.00")
+    tab.click("Save the order")
+    expect tab.texts(css(".field-pairs .field-error")) == ["That order has already been entered."]
+    tab.type("Order number", "A-3")
+    tab.click("Save the order")
+    expect slip(tab, "#receipt").last() == "Paid $85.00"
   })
 }

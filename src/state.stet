@@ -22,10 +22,12 @@ pub OrderIndexes is store.Indexes<Text, Order> {
   }
 }
 
+pub type Orders = store.Table<Text, Order, store.InMemory, OrderIndexes>
+
 pub type State {
   // By user id. Show these to others, and not email addresses.
   pub names: store.Table<Text, UserName> = store.Table(),
-  pub orders: store.Table<Text, Order, store.InMemory, OrderIndexes> = store.Table(),  // by id
+  pub orders: Orders = store.Table(),  // by id
 
   // By order id. These are private, so that an inspector grades the goods and not the customer.
   pub customers: store.Table<Text, Private<SavedCustomer>> = store.Table(),

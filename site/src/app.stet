@@ -5,6 +5,8 @@ import site
 import ./layout { Doorway }
 import ./account_screen
 import ./desk_screen
+import ./order_form
+import ./order_screen
 import ./people_screen
 import ./reset_screens
 import ./sign_in { SignInForm }

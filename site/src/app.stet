@@ -7,6 +7,7 @@ import ./account_screen
 import ./desk_screen
 import ./order_form
 import ./order_screen
+import ./orders_screen
 import ./people_screen
 import ./reset_screens
 import ./sign_in { SignInForm }

@@ -32,6 +32,9 @@ pub view Shell(children: view()) in Layout {
       <a class="brand" href="/"><Icon name={icons.package_open}/>"Returns Desk"</a>
       <nav>
         <NavLink section=""><Icon name={icons.inbox}/>"Desk"</NavLink>
+        if @me.duties.has(:serve) {
+          <NavLink section="orders"><Icon name={icons.receipt_text}/>"Orders"</NavLink>
+        }
         if @me.duties.has(:manage) {
           <NavLink section="people"><Icon name={icons.users}/>"People"</NavLink>
         }

@@ -1,14 +1,14 @@
 // Who may see and do what. Queries and mutations get their rows from these functions, and don't
-// test the user themselves.
+// test the user themselves. A mutation's caller is taken from its `tx`, as State.rules takes them.
 import calls
 import server/backend { Tx, User }
 import server/private_rows
 import server/private_rows { Private }
 import ../share/sale { Customer }
-import ./records { Order, SavedCustomer, Stamp }
+import ./records { Order, Return, SavedCustomer, Stamp }
 import ./roles
-import ./roles { Duty }
-import ./state { Orders, State }
+import ./roles { Duty, Role }
+import ./state { Orders, Returns, State }
 
 pub fn may(user: User, duty: Duty) -> Bool { roles.with_rank(user.role).may(duty) }
 
@@ -18,8 +18,8 @@ table not_your_duty(duty: Duty) -> Str {
   :manage  => "That's for managers."
 }
 
-pub fn permit(user: User, duty: Duty) {
-  if not may(user, duty) { fail calls.forbidden(not_your_duty(duty)) }
+pub fn permit(rank: Int, duty: Duty) {
+  if not roles.with_rank(rank).may(duty) { fail calls.forbidden(not_your_duty(duty)) }
 }
 
 // Signs what the caller is doing.
@@ -30,12 +30,17 @@ pub fn stamp(tx: Tx) -> Stamp { Stamp { user_id: tx.user_id, at: tx.now } }
 pub fn orders(db: State, user: User) -> read Orders {
   from db
 
-  permit(user, :serve)
+  permit(user.role, :serve)
   db.orders
 }
 
 pub fn order(db: State, user: User, id: Str) -> Order {
   orders(db, user).get(id) else fail calls.not_found("There's no such order.")
+}
+
+pub fn order_to_change(db: State, tx: Tx, id: Str) -> Order {
+  permit(tx.role, :serve)
+  db.orders.get(id) else fail calls.not_found("There's no such order.")
 }
 
 const customers_owner = "agents"
@@ -51,4 +56,37 @@ pub fn customer(db: State, user: User, order_id: Str) -> Customer? {
   stored = try db.customers.get(order_id)
   saved = try stored.read(private_rows.read_as(customers_owner))
   Customer { name: saved.name, contact: saved.contact }
+}
+
+// ## Returns
+
+// Every role sees every return.
+pub fn returns(db: State, _user: User) -> read Returns {
+  from db
+
+  db.returns
+}
+
+pub fn return_to_read(db: State, user: User, number: Int) -> Return {
+  returns(db, user).get(number) else fail calls.not_found("There's no such return.")
+}
+
+pub table Step | duty: Duty {
+  cancel       | :serve
+}
+
+// Returns why someone can't take a step now, or none if they can. The page offers only the steps
+// that this allows.
+pub fn refusal(role: Role, saved: Return, step: Step) -> Str? {
+  if not role.may(step.duty) { return not_your_duty(step.duty) }
+  if saved.canceled is not none { return "This return has been canceled." }
+  none
+}
+
+// Returns the return if the caller can take this step on it. Otherwise they're told why not.
+pub fn return_to(step: Step, db: State, tx: Tx, number: Int) -> Return {
+  saved = db.returns.get(number) else fail calls.not_found("There's no such return.")
+  if refusal(roles.with_rank(tx.role), saved, step) is some(reason) { fail calls.forbidden(reason) }
+
+  saved
 }

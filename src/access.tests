@@ -1,9 +1,13 @@
+import calls { Seen }
 import server/access_test
-import server/scenarios { anonymous }
+import server/scenarios { TestClient, anonymous }
 import server/two_worlds
+import ../share/returning { Stage }
 import ./account { signed_in }
 import ./main { play }
+import ./orders { entering, outfit }
 import ./people { hired, invited }
+import ./returns { boots, open_return }
 
 // This fails if someone can use a route that isn't for their role, or can still use one after
 // they've left. It finds each export by itself. A shop's agents all work on the same orders.
@@ -13,6 +17,7 @@ test "each route keeps users apart" with scenarios {
     :shared("/_calls/reset/*"),
     :shared("/_calls/lists/*"),
     :shared("/_calls/orders/*"),
+    :shared("/_calls/returns/*"),
   ])
 }
 
@@ -43,6 +48,7 @@ fn set_up_users(name: Str) -> access_test.Customer {
   expect signed_out.post("/_calls/sign_out", "").status() == 204
   (inspector, (leaver, leaver_id)) =
     (hired("inspector-{name}", :inspector), invited("left-{name}", :agent))
+  give_work(agent, name)
   access_test.Customer {
     people: [agent],
     staff: [copy admin],
@@ -50,4 +56,10 @@ fn set_up_users(name: Str) -> access_test.Customer {
     refused: [(signed_out, "/_calls/account/me"), (inspector, not_for_inspectors)],
     leavers: [(leaver, admin.new_call(Server.people.set_disabled(leaver_id, true)))],
   }
+}
+
+// Shows the test one call of each mutation that it couldn't make up by itself.
+fn give_work(agent: TestClient, name: Str) {
+  order = agent.send(entering(outfit(name)))
+  agent.send(Server.returns.cancel(open_return(agent, order, [boots]), Seen.of(Stage.to_inspect)))
 }

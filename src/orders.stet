@@ -54,10 +54,11 @@ export query recent_promotions(user: User, db: State) -> List<Promotion> {
 }
 
 // Returns the new order's id.
-export mutation enter(user: User, edit db: State, edit tx: Tx, entry: OrderEntry) -> Text {
-  access.permit(user, :serve)
+export mutation enter(edit db: State, edit tx: Tx, entry: OrderEntry) -> Text {
+  access.permit(tx.role, :serve)
   id = tx.new_id()
-  save(edit db, id, entry, access.stamp(tx))
+  db.orders.insert(id, checked_order(db, id, entry.sale, access.stamp(tx)))
+  db.customers.insert(id, access.hide_customer(entry.customer))
   id
 }
 
@@ -68,27 +69,27 @@ export mutation correct(
   id: Text,
   entry: Edit<OrderEntry>,
 ) -> OrderEntry {
-  order = access.order(db, user, id)
+  order = access.order_to_change(db, tx, id)
+  if order.has_returns() {
+    fail calls.forbidden("An order can't be corrected while it has returns.")
+  }
+
   corrected = entry.over(entry_of(db, user, id, order))
-  save(edit db, id, corrected, access.stamp(tx))
+  db.orders.put(id, checked_order(db, id, corrected.sale, access.stamp(tx)))
+  db.customers.put(id, access.hide_customer(corrected.customer))
   corrected
 }
 
-fn save(edit db: State, id: Str, entry: OrderEntry, entered: Stamp) {
-  check_sale(db, id, entry.sale, entered.at)
-  order = Order.from_sale(entry.sale, entered)
-    else fail calls.invalid("An order has to have 1 to {max_items} items.")
-  db.orders.put(id, order)
-  db.customers.put(id, access.hide_customer(entry.customer))
-}
-
-fn check_sale(db: State, order_id: Str, sale: Sale, now: Moment) {
+fn checked_order(db: State, order_id: Str, sale: Sale, entered: Stamp) -> Order {
   same_number = db.orders.find(it => it.number, unicode.name_key(sale.number))
   if same_number is some((other_id, _)) and other_id != order_id {
     fail calls.invalid("That order has already been entered.", field: "sale.number")
   }
 
-  if sale.bought_on > time.date(now + earliest_zone) {
+  if sale.bought_on > time.date(entered.at + earliest_zone) {
     fail calls.invalid("That date is in the future.", field: "sale.bought_on")
   }
+
+  Order.from_sale(sale, entered)
+    else fail calls.invalid("An order has to have 1 to {max_items} items.")
 }

@@ -1,6 +1,8 @@
 // The rows that the server saves, and what follows from each. state.stet has their tables.
+import ../share/grading { Note }
 import ../share/refund
 import ../share/refund { Item, Items, Standing, Total }
+import ../share/returning { Reason, ReturnedItem, Stage }
 import ../share/sale { Contact, CustomerName, Sale, max_items }
 
 // Who did something, and when.
@@ -26,3 +28,41 @@ pub fn Order.from_sale(sale: Sale, entered: Stamp) -> Order? {
 }
 
 pub fn Order.standing(self) -> Standing { refund.standing(@items, @sale.promotion) }
+
+// A return that was canceled doesn't count.
+pub fn Order.has_returns(self) -> Bool { @items.any(item => item.return_number is not none) }
+
+pub fn Order.with_items_held(self, returned: [ReturnedItem], number: Int) -> Order {
+  items = List.filled_by(@items.size, position => {
+    item = @items[position]
+    if returned.any(it => it.position == position) {
+      Item { ..item, return_number: number }
+    } else {
+      item
+    }
+  })
+
+  Order { ..self, items }
+}
+
+pub fn Order.with_items_released(self, number: Int) -> Order {
+  items = @items.map(item => {
+    if item.return_number == number { Item { ..item, return_number: none } } else { item }
+  })
+
+  Order { ..self, items }
+}
+
+pub data Return {
+  order_id: Text,
+  items: List<ReturnedItem>,
+  reason: Reason,
+  note: Note,
+  opened: Stamp,
+  canceled: Stamp? = none,
+}
+
+pub fn Return.stage(self) -> Stage {
+  if @canceled is not none { return :canceled }
+  :to_inspect
+}

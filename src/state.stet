@@ -5,9 +5,10 @@ import server/members
 import server/private_rows { Private }
 import server/saved_state
 import server/store
-import ./records { Order, SavedCustomer }
+import ./records { Order, Return, SavedCustomer, Stamp }
 import ./roles
-import ./roles { Role }
+import ./roles { Duty, Role }
+import ./rules
 
 // A form shows the message that follows each `where`.
 pub type UserName = Text
@@ -22,12 +23,20 @@ pub OrderIndexes is store.Indexes<Text, Order> {
   }
 }
 
+pub data ReturnIndexes { order: store.Index<Text> }
+
+pub ReturnIndexes is store.Indexes<Int, Return> {
+  fn add_keys(edit self, _number: Int, saved: Return) { @order.add(saved.order_id) }
+}
+
+pub type Returns = store.Table<Int, Return, store.InMemory, ReturnIndexes>
 pub type Orders = store.Table<Text, Order, store.InMemory, OrderIndexes>
 
 pub type State {
   // By user id. Show these to others, and not email addresses.
   pub names: store.Table<Text, UserName> = store.Table(),
-  pub orders: Orders = store.Table(),  // by id
+  pub orders: Orders = store.Table(),    // by id
+  pub returns: Returns = store.Table(),  // by number
 
   // By order id. These are private, so that an inspector grades the goods and not the customer.
   pub customers: store.Table<Text, Private<SavedCustomer>> = store.Table(),
@@ -56,7 +65,7 @@ pub State is saved_state.Stored {
   // nothing is saved. To add a rule, copy one of these, and test it in state.tests.
   fn rules(before: State, after: State, edit tx: saved_state.Tx) {
     // A new table won't compile until it's listed here. Give it a rule, or write `name: _`.
-    State { names, orders, customers } = after
+    State { names, orders, returns, customers } = after
 
     only_own_name = names.all_changes(before.names, (member_id, _, _) => member_id == tx.user_id)
     tx.guard_rule(
@@ -69,7 +78,57 @@ pub State is saved_state.Stored {
       and customers.all_changes(before.customers, (_, _, _) => may_serve)
     tx.guard_rule("only an agent or a manager changes an order", only_agents)
 
-    orders_stay = orders.all_changes(before.orders, (_, _, order) => order is not none)
-    tx.guard_rule("an order is never removed", orders_stay)
+    prices_stay = orders.all_changes(before.orders, (_, old_order, new_order) => {
+      was = old_order else return true
+      new_order is some(now) and rules.keeps_prices(was, now)
+    })
+
+    kept_prices_stay =
+      tx.keeps_rule("an order is never removed, or repriced while it has returns", prices_stay)
+    proved require kept_prices_stay
+
+    items_are_held = returns.all_changes(before.returns, (number, was, now) => {
+      if was is not none { return true }
+      now is some(opened)
+        and orders.get(opened.order_id) is some(order)
+        and rules.holds_its_items(number, opened, order)
+    })
+
+    items_stay_held = orders.all_changes(before.orders, (_, old_order, new_order) => {
+      (some(was), some(now)) = (old_order, new_order) else return true
+      not was.has_returns() or rules.all_items(was, now, (old_item, item) => {
+        number = old_item.return_number else return true
+        item.return_number == number or returns.get(number)?.canceled is not none
+      })
+    })
+
+    kept_items_held =
+      tx.keeps_rule("an item is in one return at a time", items_are_held and items_stay_held)
+    proved require kept_items_held
+
+    history_stays = returns.all_changes(before.returns, (_, old_return, new_return) => {
+      was = old_return else return true
+      new_return is some(now) and rules.keeps_history(was, now)
+    })
+
+    kept_history_stays = tx.keeps_rule("a return's history is never rewritten", history_stays)
+    proved require kept_history_stays
+
+    steps_are_signed = returns.all_new_values(
+      before.returns,
+      it => it.opened,
+      by => is_signed(by, tx, :serve),
+    ) and returns.all_new_values(before.returns, it => it.canceled, by => is_signed(by, tx, :serve))
+    kept_steps_are_signed = tx.keeps_rule(
+      "each step is signed by whoever took it, and their role allows it",
+      steps_are_signed,
+    )
+    proved require kept_steps_are_signed
   }
+}
+
+// `stamp` is none for a step that hasn't been taken.
+fn is_signed(stamp: Stamp?, tx: saved_state.Tx, duty: Duty) -> Bool {
+  signed = stamp else return true
+  signed.user_id == tx.user_id and roles.with_rank(tx.role).may(duty)
 }

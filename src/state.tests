@@ -1,34 +1,74 @@
 // These tests break each rule in `State.rules` on purpose. The mutations never do, so nothing else
-// would notice if a rule were weakened or removed. The same works for a rule that you add.
+// would notice if a rule were weakened or removed.
+import ../share/returning { ReturnedItem }
 import ./orders { outfit }
-import ./records { Stamp }
 
 fn stamped(user_id: Str) -> Stamp { Stamp { user_id, at: Moment.epoch() } }
 
-// Returns whether the rules let `user_id` make this edit, starting from a State in which Ann has
-// entered one order.
-fn is_allowed(user_id: Str, role: Int = 0, make_edit: fn(edit State)) -> Bool {
-  var before = State {}
-  before.orders.insert("1", Order.from_sale(outfit(), stamped("ann")) else never)
-  var after = copy before, tx = saved_state.fake_tx(user_id, Moment.epoch(), role)
-  make_edit(edit after)
+fn boots_return() -> Return {
+  boots = ReturnedItem { position: 0, name: "Boots", price: 80 }
+  Return { order_id: "1", items: [boots], reason: :other, note: "", opened: stamped("ann") }
+}
+
+// Ann has entered order "1", and opened return 1 for its boots.
+fn opened() -> State {
+  var db = State {}
+  order = Order.from_sale(outfit(), stamped("ann")) else never
+  db.orders.insert("1", order.with_items_held(boots_return().items, 1))
+  db.returns.insert(1, boots_return())
+  db
+}
+
+// Returns the name of the first rule that the change breaks, or "" if it's allowed.
+fn broken(before: State, user_id: Str, role: Role, change: fn(edit State)) -> Text {
+  var after = copy before, tx = saved_state.fake_tx(user_id, Moment.epoch(), role.rank())
+  change(edit after)
   saved_state.run_rules(before, after, edit tx)
-  tx.broken_rule is none  // It's an Error, whose text() is the rule's message, or else its name.
+  if tx.broken_rule is some(rule) { "{rule.text()}" } else { "" }
+}
+
+fn broken_in_order(before: State, user_id: Str, role: Role, change: fn(edit Order)) -> Text {
+  broken(before, user_id, role, db => { _ = db.orders.update("1", order => change(edit order)) })
+}
+
+fn broken_in_return(before: State, user_id: Str, role: Role, change: fn(edit Return)) -> Text {
+  broken(before, user_id, role, db => { _ = db.returns.update(1, saved => change(edit saved)) })
 }
 
 test "only a manager can set someone else's name" {
-  expect is_allowed("ann", current => current.names.put("ann", "Ann"))
-  expect not is_allowed("bo", current => current.names.put("ann", "Ann"))
-  expect is_allowed("bo", Role.manager.rank(), current => current.names.put("ann", "Ann"))
-}
-
-test "an order is never removed" {
-  expect not is_allowed("ann", current => current.orders.remove("1"))
+  expect broken(opened(), "ann", :agent, db => db.names.put("ann", "Ann")) == ""
+  expect broken(opened(), "bo", :agent, db => db.names.put("ann", "Ann")).contains("name")
+  expect broken(opened(), "bo", :manager, db => db.names.put("ann", "Ann")) == ""
 }
 
 test "only an agent or a manager changes an order" {
-  order = Order.from_sale(outfit("B-2"), stamped("ann")) else never
-  role = each(Role.all)
-  expect is_allowed("ann", role.rank(), current => current.orders.put("2", order))
+  (order, role) = (Order.from_sale(outfit("B-2"), stamped("ann")) else never, each(Role.all))
+  expect (broken(opened(), "ann", role, db => db.orders.put("2", order)) == "")
     == (role != :inspector)
+}
+
+test "an order is never removed, or repriced while it has returns" {
+  expect broken(opened(), "ann", :agent, db => db.orders.remove("1")).contains("never removed")
+  expect broken_in_order(opened(), "ann", :agent, order => { order.sale.promotion = none })
+    .contains("repriced")
+  expect broken_in_order(opened(), "ann", :agent, order => order.items.swap(1, 2))
+    .contains("repriced")
+}
+
+test "an item is in one return at a time" {
+  expect broken(opened(), "ann", :agent, db => db.returns.put(2, boots_return()))
+    .contains("one return")
+  expect broken_in_order(opened(), "ann", :agent, order => { order.items[0].return_number = none })
+    .contains("one return")
+}
+
+test "a return's history is never rewritten" {
+  expect broken(opened(), "ann", :agent, db => db.returns.remove(1)).contains("history")
+  expect broken_in_return(opened(), "ann", :agent, it => { it.note = "New" }).contains("history")
+}
+
+test "each step is signed by whoever took it, and their role allows it" {
+  (user_id, role) = (each("ann", "bo"), each(Role.all))
+  canceling = broken_in_return(opened(), user_id, role, it => { it.canceled = stamped("bo") })
+  expect (canceling == "") == (user_id == "bo" and role != :inspector)
 }

@@ -1,0 +1,23 @@
+// What the page and the server both need to know about a return.
+import ./pricing { Price }
+import ./sale { ItemName }
+
+// Why the customer is sending the goods back.
+pub table Reason   | label: Str {
+  changed_mind     | "Changed their mind"
+  wrong_size       | "Wrong size or fit"
+  not_as_described | "Not as described"
+  faulty           | "Arrived damaged or faulty"
+  other            | "Another reason"
+}
+
+pub table Stage | label: Str {
+  to_inspect    | "To inspect"
+  canceled      | "Canceled"
+}
+
+// A return has its own copy of the name and the price, since its order can be corrected once it has
+// been canceled.
+pub data ReturnedItem { key position: Int, name: ItemName, price: Price }
+
+pub fn reference(return_number: Int) -> Text { "R-{return_number}" }

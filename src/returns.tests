@@ -1,0 +1,79 @@
+import calls { Edit, ExportCall }
+import tasks
+import server/scenarios { TestClient }
+import ./main { play }
+import ./orders { entering, outfit }
+import ./people { hired }
+
+// The positions of the items in `outfit()`.
+pub const boots = 0
+pub const scarf = 1
+pub const socks = 2
+pub const more_socks = 3
+
+pub fn opening(agent: TestClient, order_id: Str, positions: [Int]) -> ExportCall<Int> {
+  sale = agent.send(Server.orders.one(order_id)).entry.sale
+  Server.returns.open(order_id, Seen.of(sale), positions, :wrong_size, "")
+}
+
+pub fn open_return(agent: TestClient, order_id: Str, positions: [Int]) -> Int {
+  agent.send(opening(agent, order_id, positions))
+}
+
+test "an item is in one return at a time, until that's canceled" with scenarios {
+  play(() => {
+    ann = hired("ann", :agent)
+    order = ann.send(entering(outfit()))
+    first = open_return(ann, order, [boots, socks])
+    expect open_return(ann, order, [scarf, socks]) fails e
+      and e.message == "“Socks” is already in return R-1001."
+    expect open_return(ann, order, [more_socks]) == 1002
+
+    canceling = Server.returns.cancel(first, Seen.of(Stage.to_inspect))
+    ann.send(canceling)
+    expect open_return(ann, order, [scarf, socks]) == 1003
+    expect ann.send(canceling) fails e and e.message == "This return has been canceled."
+    expect open_return(ann, order, [more_socks]) fails e and e.message.contains("R-1002")
+  })
+}
+
+test "a return needs some of its order's items, each once" with scenarios {
+  play(() => {
+    ann = hired("ann", :agent)
+    order = ann.send(entering(outfit()))
+    mistakes: List<List<Int>> = [[], [boots, boots], [4], [boots, -1]]
+    for positions in mistakes {
+      expect open_return(ann, order, positions) fails e
+        and e.message.starts_with("Choose one or more")
+    }
+  })
+}
+
+test "of three agents who return the same item at once, one succeeds" with scenarios {
+  play(() => {
+    agents = ["ann", "bo", "cy"].map(name => hired(name, :agent))
+    call = opening(agents[0], agents[0].send(entering(outfit())), [boots])
+    simulate(only: [], () => {
+      replies = tasks.map_index(agents.size, i => agents[i].post_call(call))
+      expect replies.count(reply => reply.status() == 200) == 1
+    })
+  })
+}
+
+test "a correction stops a return from an old screen, and a return stops a correction"
+    with scenarios {
+  play(() => {
+    ann = hired("ann", :agent)
+    order = ann.send(entering(outfit()))
+    (entry, from_old_screen) =
+      (ann.send(Server.orders.one(order)).entry, opening(ann, order, [boots]))
+    var corrected = copy entry
+    _ = corrected.sale.lines.remove(0)
+    _ = ann.send(Server.orders.correct(order, Edit.of(entry, corrected)))
+    expect ann.send(from_old_screen) fails e and e.code == "changed_elsewhere"
+
+    _ = open_return(ann, order, [0])
+    expect ann.send(Server.orders.correct(order, Edit.of(corrected, entry))) fails e
+      and e.message == "An order can't be corrected while it has returns."
+  })
+}

@@ -1,4 +1,4 @@
-// What an inspector says about one returned item.
+// What an inspector says about returned goods.
 import ./pricing { Price }
 
 pub type Note = Text where it.char_count() <= 500, "Keep this to 500 characters."
@@ -18,3 +18,6 @@ pub data Grade {
   deduction: Price = 0,
   note: Note = "",
 }
+
+// A grade for each of a return's items, in the same order, and a remark on the whole.
+pub data Findings { grades: List<Grade>, remark: Note = "" }

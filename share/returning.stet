@@ -13,6 +13,7 @@ pub table Reason   | label: Str {
 
 pub table Stage | label: Str {
   to_inspect    | "To inspect"
+  to_pay        | "To pay"
   canceled      | "Canceled"
 }
 

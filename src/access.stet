@@ -72,6 +72,7 @@ pub fn return_to_read(db: State, user: User, number: Int) -> Return {
 }
 
 pub table Step | duty: Duty {
+  grade        | :inspect
   cancel       | :serve
 }
 
@@ -80,7 +81,10 @@ pub table Step | duty: Duty {
 pub fn refusal(role: Role, saved: Return, step: Step) -> Str? {
   if not role.may(step.duty) { return not_your_duty(step.duty) }
   if saved.canceled is not none { return "This return has been canceled." }
-  none
+  match step {
+    :grade if saved.inspection is not none => "This return has already been graded."
+    else => none
+  }
 }
 
 // Returns the return if the caller can take this step on it. Otherwise they're told why not.

@@ -4,6 +4,7 @@ import server/scenarios { TestClient, anonymous }
 import server/two_worlds
 import ../share/returning { Stage }
 import ./account { signed_in }
+import ./inspections { damaged, grading }
 import ./main { play }
 import ./orders { entering, outfit }
 import ./people { hired, invited }
@@ -15,6 +16,7 @@ test "each route keeps users apart" with scenarios {
   set_time_limit(5m)
   access_test.run(play, set_up_users, [
     :shared("/_calls/reset/*"),
+    :shared("/_calls/inspections/*"),
     :shared("/_calls/lists/*"),
     :shared("/_calls/orders/*"),
     :shared("/_calls/returns/*"),
@@ -39,6 +41,7 @@ test "only a manager can tell what a colleague's email address is" with scenario
 // These list what a role may use after `except`, so that a route that's added later is refused too.
 const not_for_inspectors = """
   /_calls/* except /_calls/account/* /_calls/reset/* /_calls/session /_calls/sign_out
+  /_calls/inspections/*
   """
 
 // This is called for each of two agents, on one server.
@@ -48,9 +51,9 @@ fn set_up_users(name: Str) -> access_test.Customer {
   expect signed_out.post("/_calls/sign_out", "").status() == 204
   (inspector, (leaver, leaver_id)) =
     (hired("inspector-{name}", :inspector), invited("left-{name}", :agent))
-  give_work(agent, name)
+  give_work(agent, inspector, name)
   access_test.Customer {
-    people: [agent],
+    people: [agent, copy inspector],
     staff: [copy admin],
     staff_only: ["/_calls/people/*"],
     refused: [(signed_out, "/_calls/account/me"), (inspector, not_for_inspectors)],
@@ -59,7 +62,9 @@ fn set_up_users(name: Str) -> access_test.Customer {
 }
 
 // Shows the test one call of each mutation that it couldn't make up by itself.
-fn give_work(agent: TestClient, name: Str) {
+fn give_work(agent: TestClient, inspector: TestClient, name: Str) {
   order = agent.send(entering(outfit(name)))
   agent.send(Server.returns.cancel(open_return(agent, order, [boots]), Seen.of(Stage.to_inspect)))
+  number = open_return(agent, order, [boots])
+  inspector.send(grading(number, [damaged(boots, 10)]))
 }

@@ -1,5 +1,5 @@
 // The rows that the server saves, and what follows from each. state.stet has their tables.
-import ../share/grading { Note }
+import ../share/grading { Findings, Note }
 import ../share/refund
 import ../share/refund { Item, Items, Standing, Total }
 import ../share/returning { Reason, ReturnedItem, Stage }
@@ -53,16 +53,20 @@ pub fn Order.with_items_released(self, number: Int) -> Order {
   Order { ..self, items }
 }
 
+pub data Inspection { findings: Findings, by: Stamp }
+
 pub data Return {
   order_id: Text,
   items: List<ReturnedItem>,
   reason: Reason,
   note: Note,
   opened: Stamp,
+  inspection: Inspection? = none,
   canceled: Stamp? = none,
 }
 
 pub fn Return.stage(self) -> Stage {
   if @canceled is not none { return :canceled }
-  :to_inspect
+  if @inspection is none { return :to_inspect }
+  :to_pay
 }

@@ -1,6 +1,8 @@
 // The tests that State.rules puts each changed row to. `was` is the row before the change, and
 // `now` is the row after it.
+import ../share/grading { Grade }
 import ../share/refund { Item }
+import ../share/returning { ReturnedItem }
 import ./records { Order, Return }
 
 pub fn keeps_prices(was: Order, now: Order) -> Bool {
@@ -32,5 +34,15 @@ pub fn holds_its_items(number: Int, saved: Return, order: Order) -> Bool {
 pub fn keeps_history(was: Return, now: Return) -> Bool {
   (now.order_id, now.items, now.reason, now.note, now.opened)
       == (was.order_id, was.items, was.reason, was.note, was.opened)
+    and (was.inspection is none or now.inspection == was.inspection)
     and (was.canceled is none or now == was)
+}
+
+pub fn are_within_prices(grades: [Grade], items: [ReturnedItem]) -> Bool {
+  if grades.size != items.size { return false }
+  for i, grade in grades {
+    if grade.position != items[i].position or grade.deduction > items[i].price { return false }
+  }
+
+  true
 }

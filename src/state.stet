@@ -106,6 +106,17 @@ pub State is saved_state.Stored {
       tx.keeps_rule("an item is in one return at a time", items_are_held and items_stay_held)
     proved require kept_items_held
 
+    within_prices = returns.all_changes(before.returns, (_, was, now) => {
+      saved = now else return true
+      inspection = saved.inspection else return true
+      was?.inspection is not none
+        or rules.are_within_prices(inspection.findings.grades, saved.items)
+    })
+
+    kept_within_prices =
+      tx.keeps_rule("a deduction is never more than its item's price", within_prices)
+    proved require kept_within_prices
+
     history_stays = returns.all_changes(before.returns, (_, old_return, new_return) => {
       was = old_return else return true
       new_return is some(now) and rules.keeps_history(was, now)
@@ -114,11 +125,9 @@ pub State is saved_state.Stored {
     kept_history_stays = tx.keeps_rule("a return's history is never rewritten", history_stays)
     proved require kept_history_stays
 
-    steps_are_signed = returns.all_new_values(
-      before.returns,
-      it => it.opened,
-      by => is_signed(by, tx, :serve),
-    ) and returns.all_new_values(before.returns, it => it.canceled, by => is_signed(by, tx, :serve))
+    steps_are_signed = is_signed(before, after, tx, :serve, it => it.opened)
+      and is_signed(before, after, tx, :inspect, it => it.inspection?.by)
+      and is_signed(before, after, tx, :serve, it => it.canceled)
     kept_steps_are_signed = tx.keeps_rule(
       "each step is signed by whoever took it, and their role allows it",
       steps_are_signed,
@@ -127,8 +136,17 @@ pub State is saved_state.Stored {
   }
 }
 
-// `stamp` is none for a step that hasn't been taken.
-fn is_signed(stamp: Stamp?, tx: saved_state.Tx, duty: Duty) -> Bool {
-  signed = stamp else return true
-  signed.user_id == tx.user_id and roles.with_rank(tx.role).may(duty)
+// Whether each return's stamp for one step, if this change has set it, is the caller's, and the
+// caller has the duty for it.
+fn is_signed(
+  before: State,
+  after: State,
+  tx: saved_state.Tx,
+  duty: Duty,
+  stamp_of: fn(Return) -> Stamp?,
+) -> Bool {
+  after.returns.all_new_values(before.returns, stamp_of, stamp => {
+    signed = stamp else return true
+    signed.user_id == tx.user_id and roles.with_rank(tx.role).may(duty)
+  })
 }

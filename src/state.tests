@@ -1,7 +1,11 @@
 // These tests break each rule in `State.rules` on purpose. The mutations never do, so nothing else
 // would notice if a rule were weakened or removed.
+import ../share/grading { Findings }
+import ../share/pricing { Price }
 import ../share/returning { ReturnedItem }
+import ./inspections { damaged }
 import ./orders { outfit }
+import ./records { Inspection }
 
 fn stamped(user_id: Str) -> Stamp { Stamp { user_id, at: Moment.epoch() } }
 
@@ -17,6 +21,10 @@ fn opened() -> State {
   db.orders.insert("1", order.with_items_held(boots_return().items, 1))
   db.returns.insert(1, boots_return())
   db
+}
+
+fn inspection_by(user_id: Str, deduction: Price) -> Inspection {
+  Inspection { findings: Findings { grades: [damaged(0, deduction)] }, by: stamped(user_id) }
 }
 
 // Returns the name of the first rule that the change breaks, or "" if it's allowed.
@@ -71,4 +79,13 @@ test "each step is signed by whoever took it, and their role allows it" {
   (user_id, role) = (each("ann", "bo"), each(Role.all))
   canceling = broken_in_return(opened(), user_id, role, it => { it.canceled = stamped("bo") })
   expect (canceling == "") == (user_id == "bo" and role != :inspector)
+  inspecting =
+    broken_in_return(opened(), user_id, role, it => { it.inspection = inspection_by("bo", 5) })
+  expect (inspecting == "") == (user_id == "bo" and role != :agent)
+}
+
+test "a deduction is never more than its item's price" {
+  too_much = inspection_by("ivy", 80.01)
+  expect broken_in_return(opened(), "ivy", :inspector, it => { it.inspection = too_much })
+    .contains("price")
 }

@@ -14,6 +14,7 @@ pub table Reason   | label: Str {
 pub table Stage | label: Str {
   to_inspect    | "To inspect"
   to_pay        | "To pay"
+  settled       | "Settled"
   canceled      | "Canceled"
 }
 

@@ -71,8 +71,14 @@ pub fn return_to_read(db: State, user: User, number: Int) -> Return {
   returns(db, user).get(number) else fail calls.not_found("There's no such return.")
 }
 
+// Whoever has a return may see the prices that its refund is worked out from.
+pub fn order_of(db: State, saved: Return) -> Order {
+  db.orders.get(saved.order_id) else panic("an order is never removed")
+}
+
 pub table Step | duty: Duty {
   grade        | :inspect
+  pay          | :serve
   cancel       | :serve
 }
 
@@ -83,8 +89,15 @@ pub fn refusal(role: Role, saved: Return, step: Step) -> Str? {
   if saved.canceled is not none { return "This return has been canceled." }
   match step {
     :grade if saved.inspection is not none => "This return has already been graded."
+    :pay if saved.inspection is none => "This return hasn't been graded yet."
+    :pay if saved.payout is :paid => "This return has already been paid."
+    :cancel if saved.payout is not :unpaid => "A return can't be canceled once it has been paid."
     else => none
   }
+}
+
+pub fn steps(user: User, saved: Return) -> List<Step> {
+  Step.all.filter(step => refusal(roles.with_rank(user.role), saved, step) is none)
 }
 
 // Returns the return if the caller can take this step on it. Otherwise they're told why not.

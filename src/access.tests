@@ -4,9 +4,10 @@ import server/scenarios { TestClient, anonymous }
 import server/two_worlds
 import ../share/returning { Stage }
 import ./account { signed_in }
-import ./inspections { damaged, grading }
+import ./inspections { damaged, inspecting }
 import ./main { play }
 import ./orders { entering, outfit }
+import ./payments { pay }
 import ./people { hired, invited }
 import ./returns { boots, open_return }
 
@@ -19,6 +20,8 @@ test "each route keeps users apart" with scenarios {
     :shared("/_calls/inspections/*"),
     :shared("/_calls/lists/*"),
     :shared("/_calls/orders/*"),
+    :shared("/_calls/payments/*"),
+    :shared("/_calls/return_details/*"),
     :shared("/_calls/returns/*"),
   ])
 }
@@ -41,7 +44,7 @@ test "only a manager can tell what a colleague's email address is" with scenario
 // These list what a role may use after `except`, so that a route that's added later is refused too.
 const not_for_inspectors = """
   /_calls/* except /_calls/account/* /_calls/reset/* /_calls/session /_calls/sign_out
-  /_calls/inspections/*
+  /_calls/inspections/* /_calls/return_details/one
   """
 
 // This is called for each of two agents, on one server.
@@ -66,5 +69,6 @@ fn give_work(agent: TestClient, inspector: TestClient, name: Str) {
   order = agent.send(entering(outfit(name)))
   agent.send(Server.returns.cancel(open_return(agent, order, [boots]), Seen.of(Stage.to_inspect)))
   number = open_return(agent, order, [boots])
-  inspector.send(grading(number, [damaged(boots, 10)]))
+  inspector.send(inspecting(number, [damaged(boots, 10)]))
+  _ = pay(agent, number)
 }

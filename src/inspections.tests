@@ -13,7 +13,7 @@ pub fn damaged(position: Int, deduction: Price) -> Grade {
   Grade { position, condition: :damaged, deduction, note: "Scuffed" }
 }
 
-pub fn grading(number: Int, grades: [Grade]) -> ExportCall<()> {
+pub fn inspecting(number: Int, grades: [Grade]) -> ExportCall<()> {
   Server.inspections.grade(number, Findings { grades })
 }
 
@@ -21,7 +21,7 @@ test "only an inspector grades a return, and only the first to do so" with scena
   play(() => {
     (ann, ivy, jo) = (hired("ann", :agent), hired("ivy", :inspector), hired("jo", :inspector))
     number = open_return(ann, ann.send(entering(outfit())), [boots])
-    call = grading(number, [as_new(boots)])
+    call = inspecting(number, [as_new(boots)])
     expect ann.send(call) fails e and e.message == "That's for inspectors and managers."
     ivy.send(call)
     expect jo.send(call) fails e and e.message == "This return has already been graded."
@@ -45,9 +45,9 @@ test "each item needs a grade, and a deduction needs damage, a reason and room i
     ]
 
     for (grades, message) in mistakes {
-      expect ivy.send(grading(number, grades)) fails e and e.message.contains(message)
+      expect ivy.send(inspecting(number, grades)) fails e and e.message.contains(message)
     }
 
-    ivy.send(grading(number, [damaged(boots, 80)]))
+    ivy.send(inspecting(number, [damaged(boots, 80)]))
   })
 }

@@ -3,7 +3,7 @@ import calls { Edit }
 import time
 import unicode
 import server/backend { Tx, User }
-import ../share/pricing { Promotion }
+import ../share/pricing { Money, Promotion }
 import ../share/refund { Items, Standing }
 import ../share/sale { Customer, Sale, max_items }
 import ./access
@@ -23,6 +23,7 @@ pub data OrderDetails {
   entry: OrderEntry,
   items: Items,
   standing: Standing,
+  refunded: Money,
   entered: Signature,
 }
 
@@ -33,6 +34,7 @@ export query one(user: User, db: State, id: Text) -> OrderDetails {
     entry: entry_of(db, user, id, order),
     items: order.items,
     standing: order.standing(),
+    refunded: order.refunded(),
     entered: account.signature(db, order.entered),
   }
 }

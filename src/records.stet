@@ -1,7 +1,8 @@
 // The rows that the server saves, and what follows from each. state.stet has their tables.
-import ../share/grading { Findings, Note }
+import ../share/grading { Findings, Grade, Note }
+import ../share/pricing { Money }
 import ../share/refund
-import ../share/refund { Item, Items, Standing, Total }
+import ../share/refund { Item, Items, Refund, Standing, Total }
 import ../share/returning { Reason, ReturnedItem, Stage }
 import ../share/sale { Contact, CustomerName, Sale, max_items }
 
@@ -10,8 +11,17 @@ pub data Stamp { user_id: Text, at: Moment }
 
 pub data SavedCustomer { name: CustomerName, contact: Contact }
 
+// `amount` is the money that moved, and `refund` is how it was worked out.
+pub data Payment { return_number: Int, amount: Money, refund: Refund, by: Stamp }
+
 // `items` has the sale's lines, one piece at a time.
-pub data Order { sale: Sale, paid: Total, items: Items, entered: Stamp }
+pub data Order {
+  sale: Sale,
+  paid: Total,
+  items: Items,
+  payments: List<Payment> = [],
+  entered: Stamp,
+}
 
 // Returns none unless the sale has 1 to `max_items` items.
 pub fn Order.from_sale(sale: Sale, entered: Stamp) -> Order? {
@@ -29,8 +39,17 @@ pub fn Order.from_sale(sale: Sale, entered: Stamp) -> Order? {
 
 pub fn Order.standing(self) -> Standing { refund.standing(@items, @sale.promotion) }
 
+pub fn Order.refunded(self) -> Money { @payments.sum(payment => payment.amount) }
+
+// What the graded items would be refunded if they were paid for next.
+pub fn Order.quote(self, grades: [Grade]) -> Refund {
+  refund.quote(@items, @sale.promotion, grades)
+}
+
 // A return that was canceled doesn't count.
-pub fn Order.has_returns(self) -> Bool { @items.any(item => item.return_number is not none) }
+pub fn Order.has_returns(self) -> Bool {
+  not @payments.is_empty() or @items.any(item => item.is_refunded or item.return_number is not none)
+}
 
 pub fn Order.with_items_held(self, returned: [ReturnedItem], number: Int) -> Order {
   items = List.filled_by(@items.size, position => {
@@ -47,11 +66,23 @@ pub fn Order.with_items_held(self, returned: [ReturnedItem], number: Int) -> Ord
 
 pub fn Order.with_items_released(self, number: Int) -> Order {
   items = @items.map(item => {
-    if item.return_number == number { Item { ..item, return_number: none } } else { item }
+    if item.return_number == number and not item.is_refunded {
+      Item { ..item, return_number: none }
+    } else {
+      item
+    }
   })
 
   Order { ..self, items }
 }
+
+pub fn Order.with_payment(self, return_number: Int, grades: [Grade], by: Stamp) -> Order {
+  quoted = @quote(grades)
+  payment = Payment { return_number, amount: quoted.amount(), refund: quoted, by }
+  Order { ..self, items: refund.settled(@items, grades), payments: @payments + [payment] }
+}
+
+pub type Payout = unpaid | paid
 
 pub data Inspection { findings: Findings, by: Stamp }
 
@@ -62,11 +93,19 @@ pub data Return {
   note: Note,
   opened: Stamp,
   inspection: Inspection? = none,
+  payout: Payout = :unpaid,
   canceled: Stamp? = none,
 }
 
 pub fn Return.stage(self) -> Stage {
   if @canceled is not none { return :canceled }
   if @inspection is none { return :to_inspect }
-  :to_pay
+  if @awaits_payment() { :to_pay } else { :settled }
 }
+
+pub fn Return.awaits_payment(self) -> Bool {
+  @canceled is none and @inspection is not none and @payout != :paid
+}
+
+// The grades that stand, which are none at all before the inspection.
+pub fn Return.grades(self) -> List<Grade> { @inspection?.findings.grades else [] }

@@ -34,6 +34,10 @@ fn items_to_return(order: Order, positions: [Int]) -> List<ReturnedItem> {
   var items = List<ReturnedItem>()
   for position, item in order.items {
     if not positions.has(position) { continue }
+    if item.is_refunded {
+      fail calls.invalid("“{item.name}” has already been refunded.")
+    }
+
     if item.return_number is some(other) {
       fail calls.invalid("“{item.name}” is already in return {reference(other)}.")
     }

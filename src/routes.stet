@@ -6,8 +6,10 @@ import ./account_mail
 import ./inspections
 import ./lists
 import ./orders
+import ./payments
 import ./people
 import ./reset
+import ./return_details
 import ./returns
 import ./state { database }
 
@@ -24,8 +26,10 @@ pub fn add(edit router: backend.Router) {
   inspections.add_routes(edit router)
   lists.add_routes(edit router)
   orders.add_routes(edit router)
+  payments.add_routes(edit router)
   people.add_routes(edit router)
   reset.add_routes(edit router)
+  return_details.add_routes(edit router)
   returns.add_routes(edit router)
   backend.add_sign_out(edit router, database)
   router.background(() => account_mail.send_links(database))

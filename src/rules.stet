@@ -1,9 +1,32 @@
 // The tests that State.rules puts each changed row to. `was` is the row before the change, and
 // `now` is the row after it.
 import ../share/grading { Grade }
-import ../share/refund { Item }
+import ../share/pricing { Money }
+import ../share/refund { Item, Refund }
 import ../share/returning { ReturnedItem }
 import ./records { Order, Return }
+
+// What was paid but is neither refunded nor kept.
+pub fn unaccounted(order: Order) -> Money {
+  order.paid - order.refunded() - order.standing().money_kept()
+}
+
+// Whether the earlier payments stay, and any new one is the caller's and itemizes just this change.
+pub fn keeps_payments(was: Order, now: Order, user_id: Str) -> Bool {
+  if now.payments == was.payments { return true }
+  newest = now.payments.last() else return false
+  now.payments[..now.payments.size - 1] == was.payments
+    and newest.by.user_id == user_id
+    and newest.refund == Refund { before: was.standing(), after: now.standing() }
+}
+
+// A payment only covers the items that it marks as refunded, so one that stays marked isn't covered
+// by another.
+pub fn keeps_refunded_items(was: Order, now: Order) -> Bool {
+  not was.has_returns() or all_items(was, now, (old_item, item) => {
+    not old_item.is_refunded or (item.is_refunded and item.return_number == old_item.return_number)
+  })
+}
 
 pub fn keeps_prices(was: Order, now: Order) -> Bool {
   if not was.has_returns() { return true }

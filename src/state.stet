@@ -87,6 +87,27 @@ pub State is saved_state.Stored {
       tx.keeps_rule("an order is never removed, or repriced while it has returns", prices_stay)
     proved require kept_prices_stay
 
+    payments_stay = orders.all_changes(before.orders, (_, old_order, new_order) => {
+      now = new_order else return false
+      if old_order is some(was) {
+        rules.keeps_payments(was, now, tx.user_id)
+      } else {
+        now.payments.is_empty()
+      }
+    })
+
+    kept_payments_stay =
+      tx.keeps_rule("a payment is itemized and signed, and never rewritten", payments_stay)
+    proved require kept_payments_stay
+
+    refunded_once = orders.all_changes(before.orders, (_, old_order, new_order) => {
+      was = old_order else return true
+      new_order is some(now) and rules.keeps_refunded_items(was, now)
+    })
+
+    kept_refunded_once = tx.keeps_rule("no item is refunded twice", refunded_once)
+    proved require kept_refunded_once
+
     items_are_held = returns.all_changes(before.returns, (number, was, now) => {
       if was is not none { return true }
       now is some(opened)
@@ -133,6 +154,15 @@ pub State is saved_state.Stored {
       steps_are_signed,
     )
     proved require kept_steps_are_signed
+  }
+
+  // A release also tests this on the rows that it starts with.
+  fn invariants(before: State, after: State, edit checks: saved_state.Checks) {
+    adds_up =
+      after.orders.all_new_values(before.orders, order => rules.unaccounted(order), it => it == 0)
+    kept_adds_up =
+      checks.keeps_rule("the refunds and the money kept add up to what was paid", adds_up)
+    proved require kept_adds_up
   }
 }
 

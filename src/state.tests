@@ -27,6 +27,24 @@ fn inspection_by(user_id: Str, deduction: Price) -> Inspection {
   Inspection { findings: Findings { grades: [damaged(0, deduction)] }, by: stamped(user_id) }
 }
 
+// Ivy has then taken $5 off the boots.
+fn graded() -> State {
+  var db = opened()
+  db.returns.put(1, Return { ..boots_return(), inspection: inspection_by("ivy", 5) })
+  db
+}
+
+fn pay_for_boots(edit order: Order) {
+  order = order.with_payment(1, [damaged(0, 5)], stamped("ann"))
+}
+
+// Ann has then paid the refund.
+fn paid() -> State {
+  var db = graded()
+  _ = db.orders.update("1", order => pay_for_boots(edit order))
+  db
+}
+
 // Returns the name of the first rule that the change breaks, or "" if it's allowed.
 fn broken(before: State, user_id: Str, role: Role, change: fn(edit State)) -> Text {
   var after = copy before, tx = saved_state.fake_tx(user_id, Moment.epoch(), role.rank())
@@ -88,4 +106,33 @@ test "a deduction is never more than its item's price" {
   too_much = inspection_by("ivy", 80.01)
   expect broken_in_return(opened(), "ivy", :inspector, it => { it.inspection = too_much })
     .contains("price")
+}
+
+test "the refunds and the money kept add up to what was paid" {
+  expect broken_in_order(graded(), "ann", :agent, pay_for_boots) == ""
+  a_cent_over = broken_in_order(graded(), "ann", :agent, order => {
+    pay_for_boots(edit order)
+    order.payments[0].amount += 0.01
+  })
+
+  expect a_cent_over.contains("add up")
+}
+
+test "a payment is itemized and signed, and never rewritten" {
+  expect broken_in_order(graded(), "bo", :agent, pay_for_boots).contains("payment")
+  expect broken_in_order(paid(), "ann", :agent, order => order.payments.clear()).contains("payment")
+  repeating =
+    broken_in_order(paid(), "ann", :agent, order => order.payments.push(copy order.payments[0]))
+  expect repeating.contains("payment")
+}
+
+test "no item is refunded twice" {
+  freeing = broken(paid(), "ann", :agent, db => {
+    _ = db.returns.update(1, saved => { saved.canceled = stamped("ann") })
+    _ = db.orders.update("1", order => { order.items[0].return_number = none })
+  })
+
+  expect freeing.contains("twice")
+  expect broken_in_order(paid(), "ann", :agent, order => { order.items[0].is_refunded = false })
+    .contains("twice")
 }

@@ -1,0 +1,115 @@
+import calls { ExportCall }
+import tasks
+import server/scenarios { TestClient, kill, start }
+import ../share/grading { Grade }
+import ../share/pricing { Money }
+import ../share/returning { Stage }
+import ./inspections { as_new, damaged, inspecting }
+import ./main { play }
+import ./orders { entering, outfit }
+import ./people { hired }
+import ./returns { boots, open_return, scarf, socks }
+import ./return_details
+
+// Opens a return for the graded items, has it graded, and returns its number.
+pub fn graded_return(agent: TestClient, inspector: TestClient, order: Str, grades: [Grade]) -> Int {
+  number = open_return(agent, order, grades.map(grade => grade.position))
+  inspector.send(inspecting(number, grades))
+  number
+}
+
+fn due(agent: TestClient, number: Int) -> Refund {
+  agent.send(Server.return_details.one(number)).due else panic("nothing is due")
+}
+
+pub fn paying(agent: TestClient, number: Int) -> ExportCall<()> {
+  Server.payments.record(number, Seen.of(due(agent, number)))
+}
+
+// Pays what's due, and returns the amount.
+pub fn pay(agent: TestClient, number: Int) -> Money {
+  amount = due(agent, number).amount()
+  agent.send(paying(agent, number))
+  amount
+}
+
+pub fn refunded(agent: TestClient, order: Str) -> Money {
+  agent.send(Server.orders.one(order)).refunded
+}
+
+test "three items are refunded as much separately, in any order, as together" with scenarios {
+  play(() => {
+    (ann, ivy) = (hired("ann", :agent), hired("ivy", :inspector))
+    grades = [damaged(boots, 7.25), as_new(scarf), as_new(socks)]
+    together = ann.send(entering(outfit("together")))
+
+    // $115 was paid, and the customer keeps socks at $12.50.
+    expect pay(ann, graded_return(ann, ivy, together, grades)) == 95.25
+    for i, turns in [[0, 1, 2], [0, 2, 1], [1, 0, 2], [1, 2, 0], [2, 0, 1], [2, 1, 0]] {
+      order = ann.send(entering(outfit("apart-{i}")))
+      for turn in turns { _ = pay(ann, graded_return(ann, ivy, order, [grades[turn]])) }
+      expect refunded(ann, order) == 95.25
+    }
+  })
+}
+
+test "a refunded item can't be paid for again, canceled or returned again" with scenarios {
+  play(() => {
+    (ann, ivy) = (hired("ann", :agent), hired("ivy", :inspector))
+    order = ann.send(entering(outfit()))
+    number = graded_return(ann, ivy, order, [as_new(boots)])
+    call = paying(ann, number)
+    expect ivy.send(call) fails e and e.message == "That's for agents and managers."
+    ann.send(call)
+    kill()
+    start([])
+    expect ann.send(call) fails e and e.message == "This return has already been paid."
+    expect ann.send(Server.returns.cancel(number, Seen.of(Stage.settled))) fails e
+      and e.message == "A return can't be canceled once it has been paid."
+    expect open_return(ann, order, [boots]) fails e
+      and e.message == "“Boots” has already been refunded."
+    expect refunded(ann, order) == 60
+  })
+}
+
+test "a return that's canceled or not yet graded can't be paid" with scenarios {
+  play(() => {
+    (ann, ivy) = (hired("ann", :agent), hired("ivy", :inspector))
+    order = ann.send(entering(outfit()))
+    number = graded_return(ann, ivy, order, [as_new(boots)])
+    seen = Seen.of(due(ann, number))
+    ann.send(Server.returns.cancel(number, Seen.of(Stage.to_pay)))
+    expect ann.send(Server.payments.record(number, seen)) fails e and e.message.contains("canceled")
+    expect ann.send(Server.payments.record(open_return(ann, order, [boots]), seen)) fails e
+      and e.message == "This return hasn't been graded yet."
+  })
+}
+
+test "two returns that are paid at once don't both lose the promotion" with scenarios {
+  play(() => {
+    (ann, bo, ivy) = (hired("ann", :agent), hired("bo", :agent), hired("ivy", :inspector))
+    order = ann.send(entering(outfit()))
+    numbers = [boots, scarf].map(position => graded_return(ann, ivy, order, [as_new(position)]))
+    (agents, payments) = ([copy ann, bo], numbers.map(number => paying(ann, number)))
+    simulate(only: [], () => {
+      replies = tasks.map_index(2, i => agents[i].post_call(payments[i]))
+      late = replies.find_where(reply => reply.contains("This refund has changed"))
+        else panic("both were paid")
+      _ = pay(ann, numbers[late])
+      expect refunded(ann, order) == 90
+    })
+  })
+}
+
+test "a refund is recorded once, even if the server crashes or its disk fails" with scenarios {
+  play(() => {
+    (ann, ivy) = (hired("ann", :agent), hired("ivy", :inspector))
+    order = ann.send(entering(outfit()))
+    call = paying(ann, graded_return(ann, ivy, order, [as_new(boots)]))
+    same_call = ann.with_header("idempotency-key", "the-refund")
+    _ = simulate(() => same_call.post_call(call))
+    same_call.send(call)
+    expect ann.send(Server.return_details.one(1001)).payments.size == 1
+    expect refunded(ann, order) == 60
+  })
+}

@@ -1,0 +1,64 @@
+// All that a return's screen shows.
+import server/backend { User }
+import ../share/grading { Findings, Grade }
+import ../share/pricing { Promotion }
+import ../share/refund { Items, Refund }
+import ../share/returning { Reason, ReturnedItem, Stage }
+import ../share/sale { Customer }
+import ./access
+import ./access { Step }
+import ./account { Signature, signature }
+import ./records { Inspection }
+import ./state { State }
+
+pub data ShownInspection { findings: Findings, by: Signature }
+pub data ShownPayment { refund: Refund, by: Signature }
+
+pub data ReturnDetails {
+  number: Int,
+  stage: Stage,
+  order_id: Text,
+  order_number: Text,
+  order_items: Items,
+  promotion: Promotion?,
+  customer: Customer?,  // none for an inspector
+  items: List<ReturnedItem>,
+  grades: List<Grade>,
+  reason: Reason,
+  note: Text,
+  opened: Signature,
+  inspection: ShownInspection?,
+  canceled: Signature?,
+  payments: List<ShownPayment>,
+  due: Refund?,
+  steps: List<Step>,  // those that the user can take now
+}
+
+export query one(user: User, db: State, number: Int) -> ReturnDetails {
+  saved = access.return_to_read(db, user, number)
+  order = access.order_of(db, saved)
+  payments = order.payments.filter(payment => payment.return_number == number)
+  ReturnDetails {
+    number,
+    stage: saved.stage(),
+    order_id: saved.order_id,
+    order_number: order.sale.number,
+    order_items: order.items,
+    promotion: order.sale.promotion,
+    customer: access.customer(db, user, saved.order_id),
+    items: saved.items,
+    grades: saved.grades(),
+    reason: saved.reason,
+    note: saved.note,
+    opened: signature(db, saved.opened),
+    inspection: saved.inspection.map(it => shown(db, it)),
+    canceled: saved.canceled.map(it => signature(db, it)),
+    payments: payments.map(it => ShownPayment { refund: it.refund, by: signature(db, it.by) }),
+    due: if saved.awaits_payment() { order.quote(saved.grades()) } else { none },
+    steps: access.steps(user, saved),
+  }
+}
+
+fn shown(db: State, inspection: Inspection) -> ShownInspection {
+  ShownInspection { findings: inspection.findings, by: signature(db, inspection.by) }
+}

@@ -1,5 +1,5 @@
 // What an inspector says about returned goods.
-import ./pricing { Price }
+import ./pricing { Money, Price }
 
 pub type Note = Text where it.char_count() <= 500, "Keep this to 500 characters."
 
@@ -21,3 +21,5 @@ pub data Grade {
 
 // A grade for each of a return's items, in the same order, and a remark on the whole.
 pub data Findings { grades: List<Grade>, remark: Note = "" }
+
+pub fn total_deduction(grades: [Grade]) -> Money { grades.sum(grade => grade.deduction) }

@@ -11,8 +11,13 @@ pub table Reason   | label: Str {
   other            | "Another reason"
 }
 
+pub type Grounds = Text
+  where not it.is_blank() and it.char_count() <= 2_000,
+    "Say what the customer disputes, in up to 2,000 characters."
+
 pub table Stage | label: Str {
   to_inspect    | "To inspect"
+  appealed      | "Under appeal"
   to_pay        | "To pay"
   settled       | "Settled"
   canceled      | "Canceled"

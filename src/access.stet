@@ -4,6 +4,7 @@ import calls
 import server/backend { Tx, User }
 import server/private_rows
 import server/private_rows { Private }
+import ../share/grading { total_deduction }
 import ../share/sale { Customer }
 import ./records { Order, Return, SavedCustomer, Stamp }
 import ./roles
@@ -78,18 +79,32 @@ pub fn order_of(db: State, saved: Return) -> Order {
 
 pub table Step | duty: Duty {
   grade        | :inspect
+  appeal       | :serve
+  decide       | :inspect
   pay          | :serve
   cancel       | :serve
 }
 
 // Returns why someone can't take a step now, or none if they can. The page offers only the steps
 // that this allows.
-pub fn refusal(role: Role, saved: Return, step: Step) -> Str? {
+fn refusal(user_id: Str, role: Role, saved: Return, step: Step) -> Str? {
+  // The rules would hold if no appeal were ever heard, so this claims exactly who can hear one.
+  claim if step is :decide and saved.inspection is some(inspection) {
+    (result is none)
+      == (saved.stage() is :appealed and role != :agent and inspection.by.user_id != user_id)
+  }
+
   if not role.may(step.duty) { return not_your_duty(step.duty) }
   if saved.canceled is not none { return "This return has been canceled." }
+  grader = saved.inspection?.by.user_id
   match step {
-    :grade if saved.inspection is not none => "This return has already been graded."
-    :pay if saved.inspection is none => "This return hasn't been graded yet."
+    :grade if grader is not none => "This return has already been graded."
+    :decide | :pay if grader is none => "This return hasn't been graded yet."
+    :appeal if saved.appeal is not none => "This return has already been appealed."
+    :appeal if total_deduction(saved.grades()) == 0 => "There's no deduction to appeal against."
+    :decide if saved.appeal is none => "This return hasn't been appealed."
+    :decide if saved.decision is not none => "This appeal has already been decided."
+    :decide if grader == user_id => "You graded this return, so another inspector has to decide."
     :pay if saved.payout is :paid => "This return has already been paid."
     :cancel if saved.payout is not :unpaid => "A return can't be canceled once it has been paid."
     else => none
@@ -97,13 +112,15 @@ pub fn refusal(role: Role, saved: Return, step: Step) -> Str? {
 }
 
 pub fn steps(user: User, saved: Return) -> List<Step> {
-  Step.all.filter(step => refusal(roles.with_rank(user.role), saved, step) is none)
+  Step.all.filter(step => refusal(user.id, roles.with_rank(user.role), saved, step) is none)
 }
 
 // Returns the return if the caller can take this step on it. Otherwise they're told why not.
 pub fn return_to(step: Step, db: State, tx: Tx, number: Int) -> Return {
   saved = db.returns.get(number) else fail calls.not_found("There's no such return.")
-  if refusal(roles.with_rank(tx.role), saved, step) is some(reason) { fail calls.forbidden(reason) }
+  if refusal(tx.user_id, roles.with_rank(tx.role), saved, step) is some(reason) {
+    fail calls.forbidden(reason)
+  }
 
   saved
 }

@@ -1,15 +1,18 @@
 import calls { Seen }
+import extra/data_table { Query }
 import server/access_test
 import server/scenarios { TestClient, anonymous }
 import server/two_worlds
 import ../share/returning { Stage }
 import ./account { signed_in }
+import ./appeals { appealing, deciding }
 import ./inspections { damaged, inspecting }
 import ./main { play }
 import ./orders { entering, outfit }
 import ./payments { pay }
 import ./people { hired, invited }
 import ./returns { boots, open_return }
+import ./lists
 
 // This fails if someone can use a route that isn't for their role, or can still use one after
 // they've left. It finds each export by itself. A shop's agents all work on the same orders.
@@ -17,6 +20,7 @@ test "each route keeps users apart" with scenarios {
   set_time_limit(5m)
   access_test.run(play, set_up_users, [
     :shared("/_calls/reset/*"),
+    :shared("/_calls/appeals/*"),
     :shared("/_calls/inspections/*"),
     :shared("/_calls/lists/*"),
     :shared("/_calls/orders/*"),
@@ -41,10 +45,24 @@ test "only a manager can tell what a colleague's email address is" with scenario
   })
 }
 
+test "an inspector can't tell who the customer is" with scenarios {
+  set_time_limit(5m)
+  two_worlds.run(play, worlds => {
+    (ann, ivy) = (hired("ann", :agent), hired("ivy", :inspector))
+    _ = worlds.secretly_either(
+      owner: ann,
+      outsiders: [ivy, anonymous()],
+      () => ann.post_call(entering(outfit(), "Maya Okafor")),
+      () => ann.post_call(entering(outfit(), "Zoë Lund")),
+    )
+    _ = open_return(ann, ann.send(Server.lists.orders(Query {})).rows[0].id, [boots])
+  })
+}
+
 // These list what a role may use after `except`, so that a route that's added later is refused too.
 const not_for_inspectors = """
   /_calls/* except /_calls/account/* /_calls/reset/* /_calls/session /_calls/sign_out
-  /_calls/inspections/* /_calls/return_details/one
+  /_calls/appeals/decide /_calls/inspections/* /_calls/return_details/one
   """
 
 // This is called for each of two agents, on one server.
@@ -70,5 +88,7 @@ fn give_work(agent: TestClient, inspector: TestClient, name: Str) {
   agent.send(Server.returns.cancel(open_return(agent, order, [boots]), Seen.of(Stage.to_inspect)))
   number = open_return(agent, order, [boots])
   inspector.send(inspecting(number, [damaged(boots, 10)]))
+  agent.send(appealing(number))
+  signed_in("admin").send(deciding(number, [damaged(boots, 5)]))
   _ = pay(agent, number)
 }

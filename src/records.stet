@@ -3,7 +3,7 @@ import ../share/grading { Findings, Grade, Note }
 import ../share/pricing { Money }
 import ../share/refund
 import ../share/refund { Item, Items, Refund, Standing, Total }
-import ../share/returning { Reason, ReturnedItem, Stage }
+import ../share/returning { Grounds, Reason, ReturnedItem, Stage }
 import ../share/sale { Contact, CustomerName, Sale, max_items }
 
 // Who did something, and when.
@@ -82,9 +82,11 @@ pub fn Order.with_payment(self, return_number: Int, grades: [Grade], by: Stamp) 
   Order { ..self, items: refund.settled(@items, grades), payments: @payments + [payment] }
 }
 
-pub type Payout = unpaid | paid
+// A top-up is due when an appeal lowers a deduction after the refund has been paid.
+pub type Payout = unpaid | paid | top_up_due
 
 pub data Inspection { findings: Findings, by: Stamp }
+pub data Appeal { grounds: Grounds, by: Stamp }
 
 pub data Return {
   order_id: Text,
@@ -93,6 +95,8 @@ pub data Return {
   note: Note,
   opened: Stamp,
   inspection: Inspection? = none,
+  appeal: Appeal? = none,
+  decision: Inspection? = none,  // on the appeal
   payout: Payout = :unpaid,
   canceled: Stamp? = none,
 }
@@ -100,6 +104,7 @@ pub data Return {
 pub fn Return.stage(self) -> Stage {
   if @canceled is not none { return :canceled }
   if @inspection is none { return :to_inspect }
+  if @appeal is not none and @decision is none { return :appealed }
   if @awaits_payment() { :to_pay } else { :settled }
 }
 
@@ -108,4 +113,7 @@ pub fn Return.awaits_payment(self) -> Bool {
 }
 
 // The grades that stand, which are none at all before the inspection.
-pub fn Return.grades(self) -> List<Grade> { @inspection?.findings.grades else [] }
+pub fn Return.grades(self) -> List<Grade> {
+  if @decision is some(decision) { return decision.findings.grades }
+  @inspection?.findings.grades else []
+}

@@ -12,6 +12,7 @@ import ./records { Inspection }
 import ./state { State }
 
 pub data ShownInspection { findings: Findings, by: Signature }
+pub data ShownAppeal { grounds: Text, by: Signature }
 pub data ShownPayment { refund: Refund, by: Signature }
 
 pub data ReturnDetails {
@@ -28,6 +29,8 @@ pub data ReturnDetails {
   note: Text,
   opened: Signature,
   inspection: ShownInspection?,
+  appeal: ShownAppeal?,
+  decision: ShownInspection?,
   canceled: Signature?,
   payments: List<ShownPayment>,
   due: Refund?,
@@ -52,6 +55,8 @@ export query one(user: User, db: State, number: Int) -> ReturnDetails {
     note: saved.note,
     opened: signature(db, saved.opened),
     inspection: saved.inspection.map(it => shown(db, it)),
+    appeal: saved.appeal.map(it => ShownAppeal { grounds: it.grounds, by: signature(db, it.by) }),
+    decision: saved.decision.map(it => shown(db, it)),
     canceled: saved.canceled.map(it => signature(db, it)),
     payments: payments.map(it => ShownPayment { refund: it.refund, by: signature(db, it.by) }),
     due: if saved.awaits_payment() { order.quote(saved.grades()) } else { none },

@@ -58,6 +58,8 @@ pub fn keeps_history(was: Return, now: Return) -> Bool {
   (now.order_id, now.items, now.reason, now.note, now.opened)
       == (was.order_id, was.items, was.reason, was.note, was.opened)
     and (was.inspection is none or now.inspection == was.inspection)
+    and (was.appeal is none or now.appeal == was.appeal)
+    and (was.decision is none or now.decision == was.decision)
     and (was.canceled is none or now == was)
 }
 
@@ -65,6 +67,15 @@ pub fn are_within_prices(grades: [Grade], items: [ReturnedItem]) -> Bool {
   if grades.size != items.size { return false }
   for i, grade in grades {
     if grade.position != items[i].position or grade.deduction > items[i].price { return false }
+  }
+
+  true
+}
+
+pub fn are_no_higher(grades: [Grade], appealed: [Grade]) -> Bool {
+  for i, grade in grades {
+    earlier = appealed.get(i) else return false
+    if grade.deduction > earlier.deduction { return false }
   }
 
   true

@@ -138,6 +138,27 @@ pub State is saved_state.Stored {
       tx.keeps_rule("a deduction is never more than its item's price", within_prices)
     proved require kept_within_prices
 
+    heard_by_another = returns.all_new_values(
+      before.returns,
+      it => (it.inspection?.by.user_id, it.decision?.by.user_id),
+      ((grader, decider)) => decider is none or (grader is not none and grader != decider),
+    )
+    kept_heard_by_another =
+      tx.keeps_rule("nobody hears an appeal against their own grades", heard_by_another)
+    proved require kept_heard_by_another
+
+    never_raised = returns.all_changes(before.returns, (_, was, now) => {
+      saved = now else return true
+      decision = saved.decision else return true
+      appealed = saved.inspection else return false
+      was?.decision is not none
+        or (rules.are_within_prices(decision.findings.grades, saved.items)
+          and rules.are_no_higher(decision.findings.grades, appealed.findings.grades))
+    })
+
+    kept_never_raised = tx.keeps_rule("an appeal never raises a deduction", never_raised)
+    proved require kept_never_raised
+
     history_stays = returns.all_changes(before.returns, (_, old_return, new_return) => {
       was = old_return else return true
       new_return is some(now) and rules.keeps_history(was, now)
@@ -148,6 +169,8 @@ pub State is saved_state.Stored {
 
     steps_are_signed = is_signed(before, after, tx, :serve, it => it.opened)
       and is_signed(before, after, tx, :inspect, it => it.inspection?.by)
+      and is_signed(before, after, tx, :serve, it => it.appeal?.by)
+      and is_signed(before, after, tx, :inspect, it => it.decision?.by)
       and is_signed(before, after, tx, :serve, it => it.canceled)
     kept_steps_are_signed = tx.keeps_rule(
       "each step is signed by whoever took it, and their role allows it",

@@ -5,7 +5,7 @@ import ../share/pricing { Price }
 import ../share/returning { ReturnedItem }
 import ./inspections { damaged }
 import ./orders { outfit }
-import ./records { Inspection }
+import ./records { Appeal, Inspection }
 
 fn stamped(user_id: Str) -> Stamp { Stamp { user_id, at: Moment.epoch() } }
 
@@ -91,6 +91,9 @@ test "an item is in one return at a time" {
 test "a return's history is never rewritten" {
   expect broken(opened(), "ann", :agent, db => db.returns.remove(1)).contains("history")
   expect broken_in_return(opened(), "ann", :agent, it => { it.note = "New" }).contains("history")
+  regrading =
+    broken_in_return(graded(), "ivy", :inspector, it => { it.inspection = inspection_by("ivy", 1) })
+  expect regrading.contains("history")
 }
 
 test "each step is signed by whoever took it, and their role allows it" {
@@ -100,6 +103,12 @@ test "each step is signed by whoever took it, and their role allows it" {
   inspecting =
     broken_in_return(opened(), user_id, role, it => { it.inspection = inspection_by("bo", 5) })
   expect (inspecting == "") == (user_id == "bo" and role != :agent)
+  appeal = Appeal { grounds: "Unfair", by: stamped("bo") }
+  appealing = broken_in_return(graded(), user_id, role, it => { it.appeal = appeal })
+  expect (appealing == "") == (user_id == "bo" and role != :inspector)
+  deciding =
+    broken_in_return(graded(), user_id, role, it => { it.decision = inspection_by("bo", 5) })
+  expect (deciding == "") == (user_id == "bo" and role != :agent)
 }
 
 test "a deduction is never more than its item's price" {
@@ -135,4 +144,19 @@ test "no item is refunded twice" {
   expect freeing.contains("twice")
   expect broken_in_order(paid(), "ann", :agent, order => { order.items[0].is_refunded = false })
     .contains("twice")
+}
+
+fn broken_by_decision(user_id: Str, deduction: Price) -> Text {
+  broken_in_return(graded(), user_id, :manager, it => {
+    it.decision = inspection_by(user_id, deduction)
+  })
+}
+
+test "nobody hears an appeal against their own grades" {
+  expect broken_by_decision("jo", 0) == ""
+  expect broken_by_decision("ivy", 0).contains("own grades")
+}
+
+test "an appeal never raises a deduction" {
+  expect broken_by_decision("jo", 5.01).contains("raises")
 }

@@ -1,0 +1,97 @@
+import calls { ExportCall }
+import tasks
+import server/scenarios { TestClient }
+import ../share/returning { Stage }
+import ./inspections { as_new, damaged }
+import ./main { play }
+import ./orders { entering, outfit }
+import ./payments { graded_return, pay, refunded }
+import ./people { hired }
+import ./return_details
+import ./returns { boots, open_return, scarf, socks }
+
+pub fn appealing(number: Int) -> ExportCall<()> {
+  Server.appeals.enter(number, "They came like that.")
+}
+
+pub fn deciding(number: Int, grades: [Grade]) -> ExportCall<()> {
+  Server.appeals.decide(number, Findings { grades, remark: "I looked again." })
+}
+
+fn stage(client: TestClient, number: Int) -> Stage {
+  client.send(Server.return_details.one(number)).stage
+}
+
+test "nobody hears an appeal against their own grades, not even a manager" with scenarios {
+  play(() => {
+    (ann, ivy) = (hired("ann", :agent), hired("ivy", each(:inspector, :manager)))
+    number = graded_return(ann, ivy, ann.send(entering(outfit())), [damaged(boots, 30)])
+    ann.send(appealing(number))
+    decision = deciding(number, [damaged(boots, 10)])
+    expect ivy.send(decision) fails e and e.message.starts_with("You graded this return")
+    expect ann.send(decision) fails e and e.message == "That's for inspectors and managers."
+    hired("jo", :inspector).send(decision)
+    expect pay(ann, number) == 50
+  })
+}
+
+test "a refund needn't wait for its appeal, and is topped up only if a deduction falls"
+    with scenarios {
+  play(() => {
+    (ann, ivy, jo) = (hired("ann", :agent), hired("ivy", :inspector), hired("jo", :inspector))
+    order = ann.send(entering(outfit()))
+    number = graded_return(ann, ivy, order, [damaged(boots, 30)])
+    is_paid_first = each(true, false)
+    if not is_paid_first { ann.send(appealing(number)) }
+    expect pay(ann, number) == 30
+    if is_paid_first { ann.send(appealing(number)) }
+    expect stage(ann, number) is :appealed
+
+    is_upheld = each(true, false)
+    jo.send(deciding(number, [damaged(boots, if is_upheld { 10 } else { 30 })]))
+    if is_upheld {
+      expect stage(ann, number) is :to_pay and pay(ann, number) == 20
+    }
+
+    expect stage(ann, number) is :settled
+    expect refunded(ann, order) == if is_upheld { 50 } else { 30 }
+  })
+}
+
+test "an appeal needs a deduction, is entered once, and can't leave the customer worse off"
+    with scenarios {
+  play(() => {
+    (ann, ivy, jo) = (hired("ann", :agent), hired("ivy", :inspector), hired("jo", :inspector))
+    order = ann.send(entering(outfit()))
+    for undeducted in [
+      open_return(ann, order, [3]),
+      graded_return(ann, ivy, order, [as_new(socks)]),
+    ] {
+      expect ann.send(appealing(undeducted)) fails e and e.message.contains("no deduction")
+    }
+
+    grades = [damaged(boots, 30), damaged(scarf, 5)]
+    number = graded_return(ann, ivy, order, grades)
+    expect jo.send(deciding(number, grades)) fails e and e.message.contains("hasn't been appealed")
+    expect jo.send(appealing(number)) fails e and e.kind is :forbidden
+    ann.send(appealing(number))
+    expect ann.send(appealing(number)) fails e and e.message.contains("already been appealed")
+    expect jo.send(deciding(number, [as_new(boots), damaged(scarf, 5.01)])) fails e
+      and e.message == "An appeal can't raise a deduction."
+    expect jo.send(Server.appeals.decide(number, Findings { grades })) fails e
+      and e.message.contains("why")
+  })
+}
+
+test "of two inspectors who decide an appeal at once, the second is told" with scenarios {
+  play(() => {
+    (ann, ivy) = (hired("ann", :agent), hired("ivy", :inspector))
+    others = ["jo", "kit"].map(name => hired(name, :inspector))
+    number = graded_return(ann, ivy, ann.send(entering(outfit())), [damaged(boots, 30)])
+    ann.send(appealing(number))
+    simulate(only: [], () => {
+      replies = tasks.map_index(2, i => others[i].post_call(deciding(number, [as_new(boots)])))
+      expect replies.count(reply => reply.contains("This appeal has already been decided.")) == 1
+    })
+  })
+}

@@ -29,6 +29,10 @@ pub fn standing(items: Items, promotion: Promotion?) -> Standing {
   claim result.goods
     == items.sum(item => if item.is_refunded { Money.units(0) } else { item.price })
   claim result.discount == discount_on(result.goods, promotion)
+  claim result.deductions == items.sum(item => item.deduction)
+
+  // Until something has been refunded, the shop keeps just what was paid.
+  claim if every item in items { not item.is_refunded } { result.repriced() == result.paid }
 
   bought = items.sum(item => item.price)
   goods = items.sum(item => if item.is_refunded { Money.units(0) } else { item.price })

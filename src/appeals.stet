@@ -29,6 +29,9 @@ export mutation decide(edit db: State, edit tx: Tx, number: Int, findings: Findi
 }
 
 fn check_none_raised(grades: [Grade], appealed: [Grade]) {
+  require grades.size == appealed.size
+  claim succeeds == every i in 0..grades.size { grades[i].deduction <= appealed[i].deduction }
+
   for i, grade in grades {
     if grade.deduction > appealed[i].deduction {
       fail bad_grade(i, "deduction", "An appeal can't raise a deduction.")

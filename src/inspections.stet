@@ -18,6 +18,12 @@ export mutation grade(edit db: State, edit tx: Tx, number: Int, findings: Findin
 }
 
 pub fn check_grades(grades: [Grade], items: [ReturnedItem]) {
+  claim if succeeds {
+    grades.size == items.size and every i in 0..grades.size {
+      grades[i].position == items[i].position and grades[i].deduction <= items[i].price
+    }
+  }
+
   if grades.size != items.size { fail calls.invalid("Give each returned item one grade.") }
 
   for i, given in grades {

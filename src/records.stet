@@ -27,7 +27,11 @@ pub data Order {
 pub fn Order.from_sale(sale: Sale, entered: Stamp) -> Order? {
   var items: Items = []
   for line in sale.lines {
+    invariant every item in items { not item.is_refunded and item.deduction == 0 }
+
     for _ in 0..line.quantity {
+      invariant every item in items { not item.is_refunded and item.deduction == 0 }
+
       if items.size == max_items { return none }
       items.push(Item { name: line.name, price: line.price })
     }
@@ -99,7 +103,7 @@ pub data Return {
   decision: Inspection? = none,  // on the appeal
   payout: Payout = :unpaid,
   canceled: Stamp? = none,
-}
+} where (decision is none or appeal is not none) and (appeal is none or inspection is not none)
 
 pub fn Return.stage(self) -> Stage {
   if @canceled is not none { return :canceled }

@@ -33,6 +33,8 @@ export mutation open(
 fn items_to_return(order: Order, positions: [Int]) -> List<ReturnedItem> {
   var items = List<ReturnedItem>()
   for position, item in order.items {
+    invariant every it in items { order.items.get(it.position)?.price == it.price }
+
     if not positions.has(position) { continue }
     if item.is_refunded {
       fail calls.invalid("“{item.name}” has already been refunded.")

@@ -5,10 +5,11 @@ import server/members
 import server/private_rows { Private }
 import server/saved_state
 import server/store
+import ./order_rules
 import ./records { Order, Return, SavedCustomer, Stamp }
+import ./return_rules
 import ./roles
 import ./roles { Duty, Role }
-import ./rules
 
 // A form shows the message that follows each `where`.
 pub type UserName = Text
@@ -62,10 +63,10 @@ pub State is saved_state.Stored {
   staff_role = Role.manager.rank()  // The lowest rank for an export that takes `Staff`.
 
   // This runs after every change, whichever mutation, job or sign-up made it. If a rule is broken,
-  // nothing is saved. To add a rule, copy one of these, and test it in state.tests.
+  // nothing is saved. Each `keeps_rule` is also proved for every mutation.
   fn rules(before: State, after: State, edit tx: saved_state.Tx) {
-    // A new table won't compile until it's listed here. Give it a rule, or write `name: _`.
-    State { names, orders, returns, customers } = after
+    // A new table won't compile until it's listed here. It needs rules of its own.
+    State { names, orders, customers, returns: _ } = after
 
     only_own_name = names.all_changes(before.names, (member_id, _, _) => member_id == tx.user_id)
     tx.guard_rule(
@@ -76,130 +77,77 @@ pub State is saved_state.Stored {
     may_serve = roles.with_rank(tx.role).may(:serve)
     only_agents = orders.all_changes(before.orders, (_, _, _) => may_serve)
       and customers.all_changes(before.customers, (_, _, _) => may_serve)
-    tx.guard_rule("only an agent or a manager changes an order", only_agents)
+    kept_roles = tx.keeps_rule("only an agent or a manager changes an order", only_agents)
+    proved require kept_roles
 
-    prices_stay = orders.all_changes(before.orders, (_, old_order, new_order) => {
-      was = old_order else return true
-      new_order is some(now) and rules.keeps_prices(was, now)
-    })
-
-    kept_prices_stay =
-      tx.keeps_rule("an order is never removed, or repriced while it has returns", prices_stay)
-    proved require kept_prices_stay
-
-    payments_stay = orders.all_changes(before.orders, (_, old_order, new_order) => {
-      now = new_order else return false
-      if old_order is some(was) {
-        rules.keeps_payments(was, now, tx.user_id)
-      } else {
-        now.payments.is_empty()
-      }
-    })
-
-    kept_payments_stay =
-      tx.keeps_rule("a payment is itemized and signed, and never rewritten", payments_stay)
-    proved require kept_payments_stay
-
-    refunded_once = orders.all_changes(before.orders, (_, old_order, new_order) => {
-      was = old_order else return true
-      new_order is some(now) and rules.keeps_refunded_items(was, now)
-    })
-
-    kept_refunded_once = tx.keeps_rule("no item is refunded twice", refunded_once)
-    proved require kept_refunded_once
-
-    items_are_held = returns.all_changes(before.returns, (number, was, now) => {
-      if was is not none { return true }
-      now is some(opened)
-        and orders.get(opened.order_id) is some(order)
-        and rules.holds_its_items(number, opened, order)
-    })
-
-    items_stay_held = orders.all_changes(before.orders, (_, old_order, new_order) => {
-      (some(was), some(now)) = (old_order, new_order) else return true
-      not was.has_returns() or rules.all_items(was, now, (old_item, item) => {
-        number = old_item.return_number else return true
-        item.return_number == number or returns.get(number)?.canceled is not none
-      })
-    })
-
-    kept_items_held =
-      tx.keeps_rule("an item is in one return at a time", items_are_held and items_stay_held)
-    proved require kept_items_held
-
-    within_prices = returns.all_changes(before.returns, (_, was, now) => {
-      saved = now else return true
-      inspection = saved.inspection else return true
-      was?.inspection is not none
-        or rules.are_within_prices(inspection.findings.grades, saved.items)
-    })
-
-    kept_within_prices =
-      tx.keeps_rule("a deduction is never more than its item's price", within_prices)
-    proved require kept_within_prices
-
-    heard_by_another = returns.all_new_values(
-      before.returns,
-      it => (it.inspection?.by.user_id, it.decision?.by.user_id),
-      ((grader, decider)) => decider is none or (grader is not none and grader != decider),
+    kept_prices = tx.keeps_rule(
+      "an order is never removed, or repriced while it has returns",
+      order_rules.prices_stay(before, after),
     )
-    kept_heard_by_another =
-      tx.keeps_rule("nobody hears an appeal against their own grades", heard_by_another)
-    proved require kept_heard_by_another
+    proved require kept_prices
 
-    never_raised = returns.all_changes(before.returns, (_, was, now) => {
-      saved = now else return true
-      decision = saved.decision else return true
-      appealed = saved.inspection else return false
-      was?.decision is not none
-        or (rules.are_within_prices(decision.findings.grades, saved.items)
-          and rules.are_no_higher(decision.findings.grades, appealed.findings.grades))
-    })
+    kept_payments = tx.keeps_rule(
+      "a payment is itemized and signed, and never rewritten",
+      order_rules.payments_stay(before, after, tx.user_id),
+    )
+    proved require kept_payments
 
-    kept_never_raised = tx.keeps_rule("an appeal never raises a deduction", never_raised)
-    proved require kept_never_raised
+    kept_refunds =
+      tx.keeps_rule("no item is refunded twice", order_rules.refunded_items_stay(before, after))
+    proved require kept_refunds
 
-    history_stays = returns.all_changes(before.returns, (_, old_return, new_return) => {
-      was = old_return else return true
-      new_return is some(now) and rules.keeps_history(was, now)
-    })
+    kept_items = tx.keeps_rule(
+      "an item is in one return at a time",
+      return_rules.new_returns_hold_their_items(before, after)
+        and order_rules.items_stay_held(before, after),
+    )
+    proved require kept_items
 
-    kept_history_stays = tx.keeps_rule("a return's history is never rewritten", history_stays)
-    proved require kept_history_stays
+    kept_deductions = tx.keeps_rule(
+      "a deduction is never more than its item's price",
+      return_rules.deductions_fit_prices(before, after),
+    )
+    proved require kept_deductions
 
-    steps_are_signed = is_signed(before, after, tx, :serve, it => it.opened)
-      and is_signed(before, after, tx, :inspect, it => it.inspection?.by)
-      and is_signed(before, after, tx, :serve, it => it.appeal?.by)
-      and is_signed(before, after, tx, :inspect, it => it.decision?.by)
-      and is_signed(before, after, tx, :serve, it => it.canceled)
-    kept_steps_are_signed = tx.keeps_rule(
+    kept_hearings = tx.keeps_rule(
+      "nobody hears an appeal against their own grades",
+      return_rules.appeals_go_to_another(before, after),
+    )
+    proved require kept_hearings
+
+    kept_appeals = tx.keeps_rule(
+      "an appeal never raises a deduction",
+      return_rules.appeals_raise_nothing(before, after),
+    )
+    proved require kept_appeals
+
+    kept_history = tx.keeps_rule(
+      "a return's history is never rewritten",
+      return_rules.history_stays(before, after),
+    )
+    proved require kept_history
+
+    kept_signatures = tx.keeps_rule(
       "each step is signed by whoever took it, and their role allows it",
-      steps_are_signed,
+      return_rules.steps_are_signed(before, after, tx),
     )
-    proved require kept_steps_are_signed
+    proved require kept_signatures
+
+    tx.guard_rule(
+      "an item is only refunded as it was graded",
+      order_rules.refunds_follow_grades(before, after),
+    )
   }
 
   // A release also tests this on the rows that it starts with.
   fn invariants(before: State, after: State, edit checks: saved_state.Checks) {
-    adds_up =
-      after.orders.all_new_values(before.orders, order => rules.unaccounted(order), it => it == 0)
+    adds_up = after.orders.all_new_values(
+      before.orders,
+      order => order_rules.unaccounted(order),
+      it => it == 0,
+    )
     kept_adds_up =
       checks.keeps_rule("the refunds and the money kept add up to what was paid", adds_up)
     proved require kept_adds_up
   }
-}
-
-// Whether each return's stamp for one step, if this change has set it, is the caller's, and the
-// caller has the duty for it.
-fn is_signed(
-  before: State,
-  after: State,
-  tx: saved_state.Tx,
-  duty: Duty,
-  stamp_of: fn(Return) -> Stamp?,
-) -> Bool {
-  after.returns.all_new_values(before.returns, stamp_of, stamp => {
-    signed = stamp else return true
-    signed.user_id == tx.user_id and roles.with_rank(tx.role).may(duty)
-  })
 }

@@ -5,7 +5,7 @@ import ../share/pricing { Price }
 import ../share/returning { ReturnedItem }
 import ./inspections { damaged }
 import ./orders { outfit }
-import ./records { Appeal, Inspection }
+import ./records { Appeal, Inspection, Stamp }
 
 fn stamped(user_id: Str) -> Stamp { Stamp { user_id, at: Moment.epoch() } }
 
@@ -31,6 +31,12 @@ fn inspection_by(user_id: Str, deduction: Price) -> Inspection {
 fn graded() -> State {
   var db = opened()
   db.returns.put(1, Return { ..boots_return(), inspection: inspection_by("ivy", 5) })
+  db
+}
+
+fn appealed() -> State {
+  var db = graded()
+  _ = db.returns.update(1, it => { it.appeal = Appeal { grounds: "Unfair", by: stamped("ann") } })
   db
 }
 
@@ -107,7 +113,7 @@ test "each step is signed by whoever took it, and their role allows it" {
   appealing = broken_in_return(graded(), user_id, role, it => { it.appeal = appeal })
   expect (appealing == "") == (user_id == "bo" and role != :inspector)
   deciding =
-    broken_in_return(graded(), user_id, role, it => { it.decision = inspection_by("bo", 5) })
+    broken_in_return(appealed(), user_id, role, it => { it.decision = inspection_by("bo", 5) })
   expect (deciding == "") == (user_id == "bo" and role != :agent)
 }
 
@@ -147,7 +153,7 @@ test "no item is refunded twice" {
 }
 
 fn broken_by_decision(user_id: Str, deduction: Price) -> Text {
-  broken_in_return(graded(), user_id, :manager, it => {
+  broken_in_return(appealed(), user_id, :manager, it => {
     it.decision = inspection_by(user_id, deduction)
   })
 }
@@ -159,4 +165,14 @@ test "nobody hears an appeal against their own grades" {
 
 test "an appeal never raises a deduction" {
   expect broken_by_decision("jo", 5.01).contains("raises")
+}
+
+test "an item is only refunded as it was graded" {
+  expect broken_in_order(opened(), "ann", :agent, pay_for_boots).contains("as it was graded")
+  ungraded = each(damaged(0, 4), damaged(1, 5))
+  paying = broken_in_order(graded(), "ann", :agent, order => {
+    order = order.with_payment(1, [ungraded], stamped("ann"))
+  })
+
+  expect paying.contains("as it was graded")
 }

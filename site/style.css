@@ -28,6 +28,32 @@
 .slip dd { font-variant-numeric: tabular-nums; white-space: nowrap }
 .slip > .total { padding-top: 0.7rem; border-top: 1px dashed var(--input); font-size: 1.15rem; font-weight: 650 }
 
+.items label { flex: 1; font-weight: normal; overflow-wrap: anywhere }
+.items .number { min-width: 4.5rem; text-align: end }
+
+/* The kept and the returned goods, measured against the promotion's threshold. */
+.kept { --fill: var(--primary) }
+.returned { --fill: #e2a546 }
+.track { --fill: var(--muted) }
+.bar { width: 100%; height: 46px; overflow: visible }
+.bar rect { fill: var(--fill) }
+.bar line { stroke: var(--foreground); stroke-width: 2 }
+.bar text { fill: var(--foreground); font-size: 0.8rem; text-anchor: end; translate: -8px }
+.bar text.low { text-anchor: start; translate: 8px }
+.legend { display: flex; gap: 1.25rem; font-size: 0.875rem; print-color-adjust: exact }
+.legend span::before {
+  content: "";
+  display: inline-block;
+  width: 0.7rem;
+  height: 0.7rem;
+  margin-inline-end: 0.4rem;
+  background: var(--fill);
+}
+.before-after { display: grid; gap: 1rem; grid-template-columns: repeat(auto-fit, minmax(13rem, 1fr)) }
+.before-after > div { padding: 1rem; border-radius: var(--radius); background: var(--muted) }
+.before-after h3 { margin-bottom: 0.6rem; font-size: 0.875rem; color: var(--muted-foreground) }
+.before-after .total { font-size: 1rem }
+
 .doorway { max-width: 27rem; padding-top: 12vh }
 .doorway-brand {
   display: flex;

@@ -25,6 +25,7 @@ pub data OrderDetails {
   standing: Standing,
   refunded: Money,
   entered: Signature,
+  may_correct: Bool,
 }
 
 export query one(user: User, db: State, id: Text) -> OrderDetails {
@@ -36,6 +37,7 @@ export query one(user: User, db: State, id: Text) -> OrderDetails {
     standing: order.standing(),
     refunded: order.refunded(),
     entered: account.signature(db, order.entered),
+    may_correct: not order.has_returns(),
   }
 }
 

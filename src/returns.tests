@@ -1,8 +1,9 @@
 import calls { Edit, ExportCall }
 import tasks
+import test_tabs { css }
 import server/scenarios { TestClient }
 import ./main { play }
-import ./orders { entering, outfit }
+import ./orders { entering, outfit, slip }
 import ./people { hired }
 
 // The positions of the items in `outfit()`.
@@ -75,5 +76,58 @@ test "a correction stops a return from an old screen, and a return stops a corre
     _ = open_return(ann, order, [0])
     expect ann.send(Server.orders.correct(order, Edit.of(corrected, entry))) fails e
       and e.message == "An order can't be corrected while it has returns."
+  })
+}
+
+// ## Through the page
+
+test "the estimate follows each tick, and shows when the promotion breaks"
+    with scenarios, test_tabs {
+  play(() => {
+    ann = hired("ann", :agent)
+    order = ann.send(entering(outfit()))
+    tab = ann.open_tab("/orders/{order}")
+    tab.click("Return item 2, Scarf")
+    expect slip(tab, "#estimate") == ["Scarf $30.00", "Refund $30.00"]
+    expect slip(tab, "#after") == ["Items $105.00", "Promotion −$20.00", "Price $85.00"]
+    expect tab.is_visible("The kept items still earn $20.00 off above $100.00.")
+
+    tab.click("Return item 4, Socks")
+    expect slip(tab, "#estimate")
+      == ["Scarf $30.00", "Socks $12.50", "Promotion lost −$20.00", "Refund $22.50"]
+    expect slip(tab, "#before") == ["Items $135.00", "Promotion −$20.00", "Price $115.00"]
+    expect slip(tab, "#after") == ["Items $92.50", "Promotion $0.00", "Price $92.50"]
+    expect tab.has_text(css("#verdict"), "breaks up the promotion")
+    expect tab.texts(css(".legend span")) == ["Kept $92.50", "Returned $42.50"]
+    for (part, name, start) in [
+      (".kept", "width", "68.5"), (".returned", "x", "68.5"), (".returned", "width", "31.4"),
+      ("line", "x1", "74.0"),
+    ] {
+      expect (tab.attribute(css(".bar {part}"), name) else "").starts_with(start)
+    }
+
+    tab.click("Open the return")
+    expect tab.address() == "/returns/1001"
+    tab.visit("/orders/{order}")
+    expect tab.texts(css(".items .badge")) == ["In R-1001", "In R-1001"]
+    expect tab.is_disabled("Return item 4, Socks") and not tab.is_disabled("Return item 3, Socks")
+    expect not tab.is_visible("Correct")
+  })
+}
+
+test "an agent is told if another has just returned the item that they ticked"
+    with scenarios, test_tabs {
+  play(() => {
+    (ann, bo) = (hired("ann", :agent), hired("bo", :agent))
+    order = ann.send(entering(outfit()))
+    tab = ann.open_tab("/orders/{order}")
+    tab.click("Return item 1, Boots")
+    tab.click("Return item 2, Scarf")
+    _ = open_return(bo, order, [boots])
+    tab.click("Open the return")
+    expect tab.is_visible("“Boots” is already in return R-1001.")
+    tab.click("Return item 1, Boots")
+    tab.click("Open the return")
+    expect tab.address() == "/returns/1002"
   })
 }

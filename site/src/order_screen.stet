@@ -5,6 +5,7 @@ import ../../src/orders { OrderDetails }
 import ./layout { Shell }
 import ./slip { SlipLine }
 import ./words { dollars, terms }
+import ./new_return { NewReturnForm }
 
 view OrderScreen(id: Text) at "/orders/{id}" in Shell {
   live order = await Server.orders.one(id)
@@ -21,16 +22,36 @@ view OrderScreen(id: Text) at "/orders/{id}" in Shell {
         " · Bought {locale.date(@sale.bought_on)} · Entered by {@order.entered.name}"
       </p>
     </hgroup>
-    <a class="button" href="/orders/{id}/correct"><Icon name={icons.pencil}/>"Correct"</a>
+    if @order.may_correct {
+      <a class="button" href="/orders/{id}/correct"><Icon name={icons.pencil}/>"Correct"</a>
+    }
   </header>
-  <div class="two-columns">
-    <ul class="list">
-      for position, item in @order.items key position {
-        <li><div>{item.name}</div>{dollars(item.price)}</li>
+  <Balance order={@order}/>
+
+  // A correction moves the items, so it starts the form afresh.
+  <NewReturnForm order={@order} key={@order.entered.at.ms()}>
+    <aside class="card stack"><Receipt order={@order}/></aside>
+  </NewReturnForm>
+}
+
+view Balance(order: OrderDetails) {
+  live standing = order.standing
+
+  <dl class="stats equation">
+    <div><dt>"Paid"</dt><dd>{dollars(@standing.paid)}</dd></div>
+    <div><dt>"Refunded"</dt><dd>{dollars(order.refunded)}</dd></div>
+    <div>
+      <dt>"Kept by the shop"</dt>
+      <dd>{dollars(@standing.money_kept())}</dd>
+      if @standing.deductions > 0 or @standing.absorbed() > 0 {
+        <dd>
+          "{dollars(@standing.repriced())} for goods"
+          if @standing.deductions > 0 { " + {dollars(@standing.deductions)} for damage" }
+          if @standing.absorbed() > 0 { " − {dollars(@standing.absorbed())} absorbed" }
+        </dd>
       }
-    </ul>
-    <aside class="card stack summary"><Receipt order={@order}/></aside>
-  </div>
+    </div>
+  </dl>
 }
 
 view Receipt(order: OrderDetails) {

@@ -1,0 +1,115 @@
+// An itemized refund, and the repricing behind it.
+import ../../share/grading { Grade }
+import ../../share/pricing { Money, Promotion }
+import ../../share/refund { Refund, Standing }
+import ../../share/returning { ReturnedItem }
+import ./slip { SlipLine }
+import ./words { dollars, terms }
+
+// `grades` are in the same order as `items`, and there are none before the inspection.
+pub view Statement(refund: Refund, items: [ReturnedItem], grades: [Grade], ...dl) {
+  <dl class="slip" ...>
+    for item in items { <SlipLine label={item.name} amount={item.price}/> }
+    if refund.discount_lost() > 0 {
+      <SlipLine
+        label="Promotion lost"
+        amount={-refund.discount_lost()}
+        hint="The {dollars(refund.after.goods)} that's kept doesn't earn it"
+      />
+    }
+    for i, item in items {
+      if grades.get(i) is some(grade) and grade.deduction > 0 {
+        <SlipLine
+          label="{grade.condition.label}: {item.name}"
+          amount={-grade.deduction}
+          hint={grade.note}
+        />
+      }
+    }
+    <LastLines refund={refund}/>
+  </dl>
+}
+
+view LastLines(refund: Refund) {
+  if refund.absorbed() > 0 {
+    <SlipLine
+      label="Absorbed by the shop"
+      amount={refund.absorbed()}
+      hint="It never keeps more than was paid"
+    />
+  } else if refund.absorbed() < 0 {
+    <SlipLine
+      label="Absorbed earlier"
+      amount={refund.absorbed()}
+      hint="An earlier refund was too small to cover this"
+    />
+  }
+  <SlipLine
+    label={if refund.amount() < 0 { "Customer pays back" } else { "Refund" }}
+    amount={refund.amount().abs()}
+    class="total"
+  />
+}
+
+pub view Repricing(refund: Refund, promotion: Promotion?) {
+  <section class="stack">
+    <h2>"What the customer keeps"</h2>
+    if promotion is some(offer) { <ThresholdBar refund={refund} promotion={offer}/> }
+    <div class="before-after">
+      <KeptGoods title="Before this return" standing={refund.before} id="before"/>
+      <KeptGoods title="After it" standing={refund.after} id="after"/>
+    </div>
+  </section>
+}
+
+view ThresholdBar(refund: Refund, promotion: Promotion) {
+  live whole: Money = max(refund.before.goods, promotion.threshold)
+
+  <p id="verdict">
+    if refund.after.discount > 0 {
+      "The kept items still earn {terms(promotion)}."
+    } else if refund.discount_lost() > 0 {
+      "This return breaks up the promotion of {terms(promotion)}, so the kept items go back to full price."
+    } else {
+      "The promotion of {terms(promotion)} didn't apply before this return either."
+    }
+  </p>
+
+  kept = percent(refund.after.goods, @whole)
+  mark = percent(promotion.threshold, @whole)
+
+  <svg class="bar" aria-hidden="true">
+    <rect class="track" y="22" height="18" width="100%"/>
+    <rect class="kept" y="22" height="18" width="{kept}%"/>
+    <rect
+      class="returned"
+      y="22"
+      height="18"
+      x="{kept}%"
+      width="{percent(refund.goods(), @whole)}%"
+    />
+    <line x1="{mark}%" x2="{mark}%" y1="0" y2="46"/>
+    <text x="{mark}%" y="13" class.low={mark < 50.0}>
+      "Threshold {dollars(promotion.threshold)}"
+    </text>
+  </svg>
+  <p class="legend">
+    <span class="kept">"Kept {dollars(refund.after.goods)}"</span>
+    <span class="returned">"Returned {dollars(refund.goods())}"</span>
+  </p>
+}
+
+fn percent(part: Money, whole: Money) -> F64 {
+  if whole == 0 { 0.0 } else { F64(part.units) * 100.0 / F64(whole.units) }
+}
+
+view KeptGoods(title: Str, standing: Standing, ...dl) {
+  <div>
+    <h3>{title}</h3>
+    <dl class="slip" ...>
+      <SlipLine label="Items" amount={standing.goods}/>
+      <SlipLine label="Promotion" amount={-standing.discount}/>
+      <SlipLine label="Price" amount={standing.repriced()} class="total"/>
+    </dl>
+  </div>
+}

@@ -54,6 +54,29 @@
 .before-after h3 { margin-bottom: 0.6rem; font-size: 0.875rem; color: var(--muted-foreground) }
 .before-after .total { font-size: 1rem }
 
+.paid { border-top: 3px solid var(--success) }
+
+.history { padding: 0; list-style: none }
+.history li { position: relative; margin: 0 0.3rem; padding: 0 0 1.1rem 1.25rem; border-left: 2px solid var(--border) }
+.history li:last-child { border-color: transparent }
+.history li::before {
+  content: "";
+  position: absolute;
+  top: 0;
+  left: -6px;
+  width: 10px;
+  height: 10px;
+  border-radius: 50%;
+  background: var(--primary);
+}
+.history li > * { position: relative; top: -0.4rem }
+.history blockquote { margin-top: 0.35rem; white-space: pre-wrap; overflow-wrap: anywhere }
+
+/* A printed return is the customer's copy. */
+@media print {
+  .unprinted { display: none }
+}
+
 .doorway { max-width: 27rem; padding-top: 12vh }
 .doorway-brand {
   display: flex;

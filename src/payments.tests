@@ -1,12 +1,13 @@
 import calls { ExportCall }
 import tasks
-import server/scenarios { TestClient, kill, start }
+import test_tabs { css }
+import server/scenarios { TestClient, becomes_true, kill, start, wait }
 import ../share/grading { Grade }
 import ../share/pricing { Money }
 import ../share/returning { Stage }
 import ./inspections { as_new, damaged, inspecting }
 import ./main { play }
-import ./orders { entering, outfit }
+import ./orders { entering, outfit, slip }
 import ./people { hired }
 import ./returns { boots, open_return, scarf, socks }
 import ./return_details
@@ -85,18 +86,26 @@ test "a return that's canceled or not yet graded can't be paid" with scenarios {
   })
 }
 
+// Each of these breaks the promotion by itself, so only the first to be paid loses the discount.
+fn rival_returns(agent: TestClient, inspector: TestClient, order: Str) -> List<Int> {
+  [
+    graded_return(agent, inspector, order, [as_new(boots)]),
+    graded_return(agent, inspector, order, [as_new(scarf), as_new(socks)]),
+  ]
+}
+
 test "two returns that are paid at once don't both lose the promotion" with scenarios {
   play(() => {
     (ann, bo, ivy) = (hired("ann", :agent), hired("bo", :agent), hired("ivy", :inspector))
     order = ann.send(entering(outfit()))
-    numbers = [boots, scarf].map(position => graded_return(ann, ivy, order, [as_new(position)]))
+    numbers = rival_returns(ann, ivy, order)
     (agents, payments) = ([copy ann, bo], numbers.map(number => paying(ann, number)))
     simulate(only: [], () => {
       replies = tasks.map_index(2, i => agents[i].post_call(payments[i]))
       late = replies.find_where(reply => reply.contains("This refund has changed"))
         else panic("both were paid")
       _ = pay(ann, numbers[late])
-      expect refunded(ann, order) == 90
+      expect refunded(ann, order) == 102.50
     })
   })
 }
@@ -111,5 +120,80 @@ test "a refund is recorded once, even if the server crashes or its disk fails" w
     same_call.send(call)
     expect ann.send(Server.return_details.one(1001)).payments.size == 1
     expect refunded(ann, order) == 60
+  })
+}
+
+// ## Through the page
+
+test "an agent reads an itemized refund and records it once, whatever the network does"
+    with scenarios, test_tabs {
+  play(() => {
+    (ann, ivy) = (hired("ann", :agent), hired("ivy", :inspector))
+    order = ann.send(entering(outfit()))
+    tab = ann.open_tab(
+      "/returns/{graded_return(ann, ivy, order, [as_new(boots), damaged(socks, 2.25)])}"
+    )
+    lines: List<Text> = [
+      "Boots $80.00",
+      "Socks $12.50",
+      "Promotion lost −$20.00",
+      "Damaged: Socks −$2.25",
+      "Refund $70.25",
+    ]
+    expect slip(tab, "#due") == lines
+    expect tab.texts(css(".items .badge")) == ["As new", "Damaged"]
+    tab.click("Record a refund of $70.25")
+    tab.set_network(each(:ok, :lost_reply(1), :repeat(5s)))
+    tab.click("Record it")
+    wait(45s)
+    expect slip(tab, ".paid") == lines and tab.is_visible("Settled")
+    expect not tab.is_visible("Cancel the return")
+
+    tab.click("Order A-100")
+    expect tab.texts(css(".stats dd"))
+      == ["$115.00", "$70.25", "$44.75", "$42.50 for goods + $2.25 for damage"]
+  })
+}
+
+test "a refund that changes while it's being confirmed isn't recorded" with scenarios, test_tabs {
+  play(() => {
+    (ann, bo, ivy) = (hired("ann", :agent), hired("bo", :agent), hired("ivy", :inspector))
+    order = ann.send(entering(outfit()))
+    numbers = rival_returns(ann, ivy, order)
+    tab = ann.open_tab("/returns/{numbers[0]}")
+    tab.click("Record a refund of $60.00")
+    expect pay(bo, numbers[1]) == 22.50
+    wait(each(0s, 20s))
+    tab.click("Record it")
+    expect tab.has_text(css("body"), "changed") and refunded(ann, order) == 22.50
+    expect becomes_true(15s, () => tab.is_visible("Record a refund of $80.00"))
+  })
+}
+
+test "a return that costs more than it brings is explained, and can be settled or canceled"
+    with scenarios, test_tabs {
+  play(() => {
+    (ann, ivy) = (hired("ann", :agent), hired("ivy", :inspector))
+    order = ann.send(entering(outfit()))
+    expect pay(ann, graded_return(ann, ivy, order, [damaged(scarf, 25)])) == 5
+    tab = ann.open_tab("/returns/{graded_return(ann, ivy, order, [as_new(socks)])}")
+    expect slip(tab, "#due") == [
+      "Socks $12.50",
+      "Promotion lost −$20.00",
+      "Absorbed by the shop $2.50",
+      "Customer pays back $5.00",
+    ]
+    expect tab.has_text(css(".alert"), "would do better to keep these goods")
+    if each(true, false) {
+      tab.click("Cancel the return")
+      tab.click("Cancel it")
+      expect tab.is_visible("Canceled") and refunded(ann, order) == 5
+    } else {
+      tab.click("Record a repayment of $5.00")
+      tab.click("Record it")
+      expect refunded(ann, order) == 0
+      tab.visit("/returns/{open_return(ann, order, [boots])}")
+      expect slip(tab, "#estimate") == ["Boots $80.00", "Absorbed earlier −$2.50", "Refund $77.50"]
+    }
   })
 }

@@ -11,8 +11,14 @@ pub data Stamp { user_id: Text, at: Moment }
 
 pub data SavedCustomer { name: CustomerName, contact: Contact }
 
-// `amount` is the money that moved, and `refund` is how it was worked out.
-pub data Payment { return_number: Int, amount: Money, refund: Refund, by: Stamp }
+// `amount` is the money that moved, and `refund` and `grades` are how it was worked out.
+pub data Payment {
+  return_number: Int,
+  amount: Money,
+  refund: Refund,
+  grades: List<Grade>,
+  by: Stamp,
+}
 
 // `items` has the sale's lines, one piece at a time.
 pub data Order {
@@ -82,7 +88,7 @@ pub fn Order.with_items_released(self, number: Int) -> Order {
 
 pub fn Order.with_payment(self, return_number: Int, grades: [Grade], by: Stamp) -> Order {
   quoted = @quote(grades)
-  payment = Payment { return_number, amount: quoted.amount(), refund: quoted, by }
+  payment = Payment { return_number, amount: quoted.amount(), refund: quoted, grades, by }
   Order { ..self, items: refund.settled(@items, grades), payments: @payments + [payment] }
 }
 

@@ -13,7 +13,7 @@ import ./state { State }
 
 pub data ShownInspection { findings: Findings, by: Signature }
 pub data ShownAppeal { grounds: Text, by: Signature }
-pub data ShownPayment { refund: Refund, by: Signature }
+pub data ShownPayment { refund: Refund, grades: List<Grade>, by: Signature }
 
 pub data ReturnDetails {
   number: Int,
@@ -58,7 +58,11 @@ export query one(user: User, db: State, number: Int) -> ReturnDetails {
     appeal: saved.appeal.map(it => ShownAppeal { grounds: it.grounds, by: signature(db, it.by) }),
     decision: saved.decision.map(it => shown(db, it)),
     canceled: saved.canceled.map(it => signature(db, it)),
-    payments: payments.map(it => ShownPayment { refund: it.refund, by: signature(db, it.by) }),
+    payments: payments.map(it => ShownPayment {
+      refund: it.refund,
+      grades: it.grades,
+      by: signature(db, it.by),
+    }),
     due: if saved.awaits_payment() { order.quote(saved.grades()) } else { none },
     steps: access.steps(user, saved),
   }

@@ -10,6 +10,7 @@ import ./order_screen
 import ./orders_screen
 import ./people_screen
 import ./reset_screens
+import ./return_screen
 import ./sign_in { SignInForm }
 
 // The page's settings, which an ordinary app leaves as they are.

@@ -30,6 +30,14 @@ pub view Statement(refund: Refund, items: [ReturnedItem], grades: [Grade], ...dl
   </dl>
 }
 
+// What's added to a refund that was paid before its appeal was decided.
+pub view TopUp(refund: Refund, ...dl) {
+  <dl class="slip" ...>
+    <SlipLine label="Deduction lowered on appeal" amount={-refund.deductions()}/>
+    <LastLines refund={refund}/>
+  </dl>
+}
+
 view LastLines(refund: Refund) {
   if refund.absorbed() > 0 {
     <SlipLine

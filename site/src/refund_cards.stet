@@ -1,0 +1,99 @@
+// A return's money: what has been paid, and what's due or expected.
+import calls
+import locale
+import widgets/dialog
+import widgets/toasts
+import ../../share/grading { Grade }
+import ../../share/pricing { Money }
+import ../../share/refund { Refund, quote }
+import ../../src/payments
+import ../../src/return_details { ReturnDetails }
+import ./statement { Statement, TopUp }
+import ./words { dollars }
+
+// The refund for the goods themselves, as it was paid or else as it would be now.
+pub fn main_refund(details: ReturnDetails) -> Refund {
+  if details.payments.first() is some(payment) { return payment.refund }
+  undamaged = details.items.map(item => Grade { position: item.position })
+  details.due else quote(details.order_items, details.promotion, undamaged)
+}
+
+pub view RefundCards(details: ReturnDetails) {
+  if details.stage is :to_inspect {
+    <aside class="card stack">
+      <h2>"Expected refund"</h2>
+      <Statement id="estimate" refund={main_refund(details)} items={details.items} grades={[]}/>
+      <p class="muted">"An inspector still has to grade the goods, and may deduct for damage."</p>
+    </aside>
+  }
+  if details.stage is :canceled {
+    <p class="alert">"This return was canceled, so nothing is refunded for it."</p>
+  }
+  if details.due is some(refund) { <DueCard details={details} refund={refund}/> }
+  for i, payment in details.payments key i {
+    <aside class="card stack paid">
+      <hgroup>
+        <h2>
+          if i == 0 { "Settled refund" } else { "Settled top-up" }
+        </h2>
+        <p>"Recorded by {payment.by.name} on {locale.moment_date(payment.by.at)}"</p>
+      </hgroup>
+      if i == 0 {
+        <Statement refund={payment.refund} items={details.items} grades={payment.grades}/>
+      } else {
+        <TopUp refund={payment.refund}/>
+      }
+    </aside>
+  }
+}
+
+view DueCard(details: ReturnDetails, refund: Refund) {
+  live decision = calls.deciding_on(refund)
+
+  action record() {
+    skip if running
+
+    is_sure = await dialog.confirm(
+      "{payment_label(refund.amount())}?",
+      detail: "This can't be undone. It only records the money, so put it through the till as well.",
+      accept: "Record it",
+    )
+    if not is_sure { return }
+    await Server.payments.record(details.number, @decision.seen)
+    toasts.show("It's in the ledger.", kind: :success)
+  }
+
+  <aside class="card stack">
+    if details.payments.is_empty() {
+      <h2>"Refund as graded"</h2>
+      <Statement id="due" refund={refund} items={details.items} grades={details.grades}/>
+    } else {
+      <h2>"Top-up due"</h2>
+      <TopUp id="due" refund={refund}/>
+    }
+    if details.steps.has(:pay) {
+      if refund.amount() <= 0 and details.steps.has(:cancel) {
+        <p class="alert warning unprinted">
+          "The customer would do better to keep these goods. Ask them first, and cancel the return if they want them back."
+        </p>
+      }
+      if details.stage is :appealed {
+        <p class="muted unprinted">
+          "This needn't wait for the appeal. If that succeeds, a top-up will be due."
+        </p>
+      }
+      <button class="primary unprinted" on.click={record()}>
+        {payment_label(refund.amount())}
+      </button>
+    }
+  </aside>
+}
+
+fn payment_label(amount: Money) -> Text {
+  if amount == 0 { return "Settle with no refund" }
+  if amount > 0 {
+    "Record a refund of {dollars(amount)}"
+  } else {
+    "Record a repayment of {dollars(-amount)}"
+  }
+}

@@ -1,10 +1,11 @@
 import calls { ExportCall }
 import tasks
-import server/scenarios { TestClient }
+import test_tabs { css }
+import server/scenarios { TestClient, becomes_true }
 import ../share/returning { Stage }
 import ./inspections { as_new, damaged }
 import ./main { play }
-import ./orders { entering, outfit }
+import ./orders { entering, outfit, slip }
 import ./payments { graded_return, pay, refunded }
 import ./people { hired }
 import ./return_details
@@ -93,5 +94,46 @@ test "of two inspectors who decide an appeal at once, the second is told" with s
       replies = tasks.map_index(2, i => others[i].post_call(deciding(number, [as_new(boots)])))
       expect replies.count(reply => reply.contains("This appeal has already been decided.")) == 1
     })
+  })
+}
+
+test "an appeal goes from the agent to a second inspector, and back for a top-up"
+    with scenarios, test_tabs {
+  play(() => {
+    (ann, ivy, jo) = (hired("ann", :agent), hired("ivy", :inspector), hired("jo", :inspector))
+    _ = pay(ann, graded_return(ann, ivy, ann.send(entering(outfit())), [damaged(boots, 30)]))
+    counter = ann.open_tab("/returns/1001")
+    counter.click("Enter an appeal")
+    counter.type("What the customer says", "They came like that.")
+    counter.click("Send the appeal")
+    expect not counter.is_visible("Enter an appeal")
+
+    graders_bench = ivy.open_tab("/returns/1001")
+    expect graders_bench.is_visible("An inspector other than ivy has to decide this appeal.")
+    expect not graders_bench.is_visible("Decide the appeal")
+
+    bench = jo.open_tab("/returns/1001")
+    expect bench.is_visible("“They came like that.”") and bench.is_visible("Turn the appeal down")
+    expect bench.is_visible("At most $30.00") and not bench.is_visible("Deduct 50% from item 1")
+    bench.click("Deduct 10% from item 1")
+    expect slip(bench, "#preview") == ["Deduction lowered on appeal $22.00", "Refund $22.00"]
+    bench.type("Reasons for your decision", "It polishes out.")
+    bench.click("Allow the appeal")
+
+    expect becomes_true(15s, () => counter.is_visible("Record a refund of $22.00"))
+    counter.click("Record a refund of $22.00")
+    counter.click("Record it")
+    expect slip(counter, ".paid") == [
+      "Boots $80.00", "Promotion lost −$20.00", "Damaged: Boots −$30.00", "Refund $30.00",
+      "Deduction lowered on appeal $22.00", "Refund $22.00",
+    ]
+    expect counter.texts(css(".history p")) == [
+      "ann opened the return",
+      "ivy graded the goods, and deducted $30.00",
+      "ann recorded a refund of $30.00",
+      "ann entered the customer's appeal",
+      "jo allowed the appeal, and lowered the deduction from $30.00 to $8.00",
+      "ann recorded a refund of $22.00",
+    ]
   })
 }

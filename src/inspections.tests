@@ -1,11 +1,12 @@
 import calls { ExportCall, Seen }
+import test_tabs { css }
 import server/scenarios
 import ../share/pricing { Price }
 import ../share/returning { Stage }
 import ./main { play }
-import ./orders { entering, outfit }
+import ./orders { entering, outfit, slip }
 import ./people { hired }
-import ./returns { boots, open_return, scarf }
+import ./returns { boots, open_return, scarf, socks }
 
 pub fn as_new(position: Int) -> Grade { Grade { position } }
 
@@ -49,5 +50,37 @@ test "each item needs a grade, and a deduction needs damage, a reason and room i
     }
 
     ivy.send(inspecting(number, [damaged(boots, 80)]))
+  })
+}
+
+test "an inspector sees the refund follow their grades, and has their mistakes explained"
+    with scenarios, test_tabs {
+  play(() => {
+    ann = hired("ann", :agent)
+    address = "/returns/{open_return(ann, ann.send(entering(outfit())), [boots, socks])}"
+    expect not ann.open_tab(address).is_visible("Save the grades")
+    tab = hired("ivy", :inspector).open_tab(address)
+    expect not tab.screen().contains("Maya")
+    tab.click("Item 1: Damaged")
+    tab.type("Deduction for item 1", "90")
+    tab.click("Item 2: Worn")
+    tab.click("Deduct 25% from item 2")
+    tab.click("Save the grades")
+    expect tab.texts(css(".card .field-error")) == ["That's more than the item's price."]
+    tab.click("Item 1: Faulty")
+    tab.click("Save the grades")
+    expect tab.texts(css(".card .field-error")) == ["Tell the customer what the deduction is for."]
+
+    tab.type("What's wrong with item 2", "Washed")
+    lines: List<Text> = [
+      "Boots $80.00",
+      "Socks $12.50",
+      "Promotion lost −$20.00",
+      "Worn: Socks −$3.12",
+      "Refund $69.38",
+    ]
+    expect slip(tab, "#preview") == lines
+    tab.click("Save the grades")
+    expect slip(tab, "#due") == lines and tab.count(css("main button.primary")) == 0
   })
 }

@@ -5,7 +5,9 @@ import widgets/dialog
 import ../../share/returning { reference }
 import ../../src/return_details { ReturnDetails }
 import ../../src/returns
+import ./appeal_form { AppealButton, AppealNotice }
 import ./badges { ConditionBadge, StageBadge }
+import ./grading_form { GradingForm }
 import ./history { History }
 import ./layout { Shell }
 import ./refund_cards { RefundCards, main_refund }
@@ -17,10 +19,20 @@ view ReturnScreen(number: Int) at "/returns/{number}" in Shell {
 
   <title>"Return {reference(number)}"</title>
   <Heading details={@details}/>
-  <div class="two-columns">
-    <div class="stack"><Goods details={@details}/><Background details={@details}/></div>
-    <div class="stack"><RefundCards details={@details}/></div>
-  </div>
+  <AppealNotice details={@details}/>
+  if @details.steps.has(:grade) and not @details.note.is_blank() {
+    <p class="alert">"{@details.opened.name} notes: “{@details.note}”"</p>
+  }
+  if @details.steps.has(:grade) or @details.steps.has(:decide) {
+    <GradingForm details={@details} key={@details.stage}>
+      <Background details={@details}/>
+    </GradingForm>
+  } else {
+    <div class="two-columns">
+      <div class="stack"><Goods details={@details}/><Background details={@details}/></div>
+      <div class="stack"><RefundCards details={@details}/></div>
+    </div>
+  }
 }
 
 view Heading(details: ReturnDetails) {
@@ -59,6 +71,7 @@ view Heading(details: ReturnDetails) {
           <Icon name={icons.undo_2}/>"Cancel the return"
         </button>
       }
+      if details.steps.has(:appeal) { <AppealButton details={details}/> }
     </div>
   </header>
 }

@@ -1,0 +1,48 @@
+// Entering a customer's appeal, and showing one that's waiting to be heard.
+import icons { Icon }
+import widgets/dialog
+import ../../share/grading { total_deduction }
+import ../../src/appeals
+import ../../src/return_details { ReturnDetails }
+import ./words { dollars }
+
+pub view AppealButton(details: ReturnDetails) {
+  var is_open = false
+
+  <button on.click={@is_open = true}><Icon name={icons.scale}/>"Enter an appeal"</button>
+  if @is_open {
+    <dialog.Dialog aria-label="The customer's appeal" on.close={@is_open = false}>
+      <form on.submit={await Server.appeals.enter(details.number, form)}>
+        <hgroup>
+          <h2>"Appeal against {dollars(total_deduction(details.grades))} of deductions"</h2>
+          <p>
+            "A different inspector will look again. They can lower a deduction but not raise it, and their decision is final."
+          </p>
+        </hgroup>
+        <div>
+          <label>
+            "What the customer says" <textarea name="grounds" required autofocus></textarea>
+          </label>
+        </div>
+        <footer>
+          <button type="button" on.click={@is_open = false}>"Cancel"</button>
+          <button class="primary">"Send the appeal"</button>
+        </footer>
+      </form>
+    </dialog.Dialog>
+  }
+}
+
+pub view AppealNotice(details: ReturnDetails) {
+  if details.stage is :appealed
+      and details.appeal is some(appeal)
+      and details.inspection is some(inspection) {
+    <div class="alert warning appeal">
+      <Icon name={icons.scale}/>
+      <div>
+        <strong>"An inspector other than {inspection.by.name} has to decide this appeal."</strong>
+        <p>"“{appeal.grounds}”"</p>
+      </div>
+    </div>
+  }
+}

@@ -1,0 +1,171 @@
+// The form in which an inspector grades a return, or grades it again on appeal.
+import editing { Draft }
+import widgets/toasts
+import ../../share/grading { Condition, Findings, Grade, total_deduction }
+import ../../share/pricing { Money, Price }
+import ../../share/refund { quote }
+import ../../share/returning { ReturnedItem }
+import ../../src/appeals
+import ../../src/inspections
+import ../../src/return_details { ReturnDetails }
+import ./layout { Field }
+import ./refund_cards { RefundCards }
+import ./statement { Statement, TopUp }
+import ./words { dollars }
+
+const usual_percents = [10, 25, 50, 100]
+
+// `children` goes under the form.
+pub view GradingForm(details: ReturnDetails, children: view()) {
+  var draft = Draft.of(starting_findings(details))
+  live is_appeal = details.stage is :appealed
+  live typed = List.filled_by(details.items.size, i => as_typed(@draft.grades[i], details.items[i]))
+
+  <div class="two-columns">
+    <div class="stack">
+      <form
+        edits={edit @draft}
+        key={details.number}
+        on.submit={
+          if @is_appeal {
+            await Server.appeals.decide(details.number, form)
+          } else {
+            await Server.inspections.grade(details.number, form)
+          }
+          form.reset()
+          toasts.show("Your grades are saved.", kind: :success)
+        }
+      >
+        <h2>
+          if @is_appeal { "Decide the appeal" } else { "Grade the goods" }
+        </h2>
+        for i, item in details.items {
+          <GradeFields
+            item={item}
+            row={i + 1}
+            appealed={details.grades.get(i)}
+            grade={edit @draft.grades[i]}
+          />
+        }
+        <div>
+          <label>
+            if @is_appeal { "Reasons for your decision" } else { "Remarks (optional)" }
+            <textarea value={edit @draft.remark}></textarea>
+          </label>
+        </div>
+        <div class="row">
+          <button class="primary">{submit_label(details, @typed)}</button>
+          <span class="muted">"You can't change this afterward."</span>
+        </div>
+      </form>
+      children()
+    </div>
+    <div class="stack summary">
+      <Preview details={details} grades={@typed}/>
+      if @is_appeal { <RefundCards details={details}/> }
+    </div>
+  </div>
+}
+
+fn starting_findings(details: ReturnDetails) -> Findings {
+  if details.inspection is not none { return Findings { grades: details.grades } }
+  Findings { grades: details.items.map(item => Grade { position: item.position }) }
+}
+
+// A deduction that's half typed counts as nothing, and one that's too large as the item's price.
+fn as_typed(grade: Draft<Grade>, item: ReturnedItem) -> Grade {
+  Grade {
+    position: item.position,
+    condition: grade.condition.value() else :as_new,
+    deduction: min(grade.deduction.value() else 0, item.price),
+    note: grade.note.value() else "",
+  }
+}
+
+fn submit_label(details: ReturnDetails, typed: [Grade]) -> Text {
+  if details.stage is not :appealed { return "Save the grades" }
+  if total_deduction(typed) < total_deduction(details.grades) {
+    "Allow the appeal"
+  } else {
+    "Turn the appeal down"
+  }
+}
+
+view GradeFields(item: ReturnedItem, row: Int, appealed: Grade?, edit grade: Draft<Grade>) {
+  live most: Price = appealed?.deduction else item.price
+
+  <div class="card stack" role="group" aria-label={item.name}>
+    <div class="row">
+      <strong>{item.name}</strong><span class="end number">{dollars(item.price)}</span>
+    </div>
+    if appealed is some(first) {
+      <p class="muted">
+        "First graded “{first.condition.label}”, with {dollars(first.deduction)} deducted."
+      </p>
+    }
+    <div class="segmented" role="group" aria-label="Condition">
+      for condition in Condition.all {
+        <button
+          type="button"
+          aria-label="Item {row}: {condition.label}"
+          aria-pressed={@grade.condition.value() == condition}
+          on.click={
+            @grade.condition.set(condition)
+            if not condition.allows_deduction {
+              @grade.deduction.set(0)
+              @grade.note.set("")
+            }
+          }
+        >
+          {condition.label}
+        </button>
+      }
+    </div>
+    if @grade.condition.value()?.allows_deduction == true {
+      <div class="deduction-fields">
+        <Field
+          label="Deduction ($)"
+          aria-label="Deduction for item {row}"
+          inputmode="decimal"
+          value={edit @grade.deduction}
+          required
+        />
+        <Field
+          label="What's wrong with it"
+          aria-label="What's wrong with item {row}"
+          value={edit @grade.note}
+        />
+      </div>
+      <div class="row">
+        for percent in usual_percents if share_of(item.price, percent) <= @most {
+          <button
+            type="button"
+            class="small"
+            aria-label="Deduct {percent}% from item {row}"
+            on.click={@grade.deduction.set(share_of(item.price, percent))}
+          >
+            "{percent}%"
+          </button>
+        }
+        <small class="muted">"At most {dollars(@most)}"</small>
+      </div>
+    }
+  </div>
+}
+
+// A part of a cent goes to the customer.
+fn share_of(price: Price, percent: Int) -> Price { Money.units(price.units * percent / 100) }
+
+view Preview(details: ReturnDetails, grades: List<Grade>) {
+  live refund = quote(details.order_items, details.promotion, grades)
+
+  <aside class="card stack">
+    if details.payments.is_empty() {
+      <h2>"Refund with your grades"</h2>
+      <Statement id="preview" refund={@refund} items={details.items} grades={grades}/>
+    } else {
+      <h2>"Top-up with your grades"</h2>
+      <TopUp id="preview" refund={@refund}/>
+    }
+  </aside>
+}

@@ -11,6 +11,16 @@
 
 .summary { position: sticky; top: 5rem }
 
+.lanes { display: grid; gap: 1.25rem; grid-template-columns: repeat(auto-fit, minmax(17rem, 1fr)); align-items: start }
+.lane { --gap: 0.6rem; padding: 0.75rem; border-radius: calc(var(--radius) + 6px); background: var(--muted) }
+.lane > :is(h2, p) { padding: 0.25rem 0.35rem }
+.lane h2 { font-size: 1rem }
+.lane h2 svg { color: var(--primary-text) }
+.ticket { display: grid; gap: 0.3rem; padding: 0.85rem 1rem; color: inherit; text-decoration: none }
+.ticket:hover { border-color: var(--primary) }
+.ticket-title { display: flex; gap: 1rem; justify-content: space-between; min-width: 0 }
+.ticket-title strong { overflow: hidden; text-overflow: ellipsis; white-space: nowrap }
+
 .field-pairs { display: grid; gap: 1rem; grid-template-columns: 1fr 1fr }
 .line-fields { display: grid; gap: 0.75rem; grid-template-columns: 1fr 8rem 5.5rem auto; align-items: start }
 .line-fields > button { margin-top: 1.6rem }

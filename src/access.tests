@@ -21,6 +21,7 @@ test "each route keeps users apart" with scenarios {
   access_test.run(play, set_up_users, [
     :shared("/_calls/reset/*"),
     :shared("/_calls/appeals/*"),
+    :shared("/_calls/desk/*"),
     :shared("/_calls/inspections/*"),
     :shared("/_calls/lists/*"),
     :shared("/_calls/orders/*"),
@@ -63,6 +64,7 @@ test "an inspector can't tell who the customer is" with scenarios {
 const not_for_inspectors = """
   /_calls/* except /_calls/account/* /_calls/reset/* /_calls/session /_calls/sign_out
   /_calls/appeals/decide /_calls/inspections/* /_calls/return_details/one
+  /_calls/desk/lanes /_calls/lists/returns
   """
 
 // This is called for each of two agents, on one server.

@@ -5,7 +5,9 @@ import time
 import extra/data_table { Query, ServerPage }
 import server/backend { User }
 import ../share/pricing { Money }
+import ../share/returning { ReturnedItem, Stage, reference }
 import ./access
+import ./records { Return }
 import ./state { State }
 
 pub data OrderRow {
@@ -48,6 +50,63 @@ export query orders(user: User, db: State, query: Query) -> ServerPage<OrderRow>
 
   if sort.is_descending { rows.reverse() }
   query.page_of(rows)
+}
+
+pub data ReturnRow {
+  number: Int,
+  stage: Stage,
+  goods: Text,
+  order_number: Text,
+  customer: Text?,  // none for an inspector
+  opened: Moment,
+  value: Money,  // at full price
+  refunded: Money,
+  due: Money?,
+}
+
+pub ReturnRow is fields.Fields
+
+export query returns(user: User, db: State, query: Query) -> ServerPage<ReturnRow> {
+  var rows = access.returns(db, user).all().map(row => return_row(db, user, row.key(), row.value()))
+  stages = query.filter_values("stage")
+  rows.retain(row => stages.is_empty() or stages.has(row.stage.name))
+  search(
+    edit rows,
+    query,
+    row => "{reference(row.number)} {row.goods} {row.order_number} {row.customer else ""}",
+  )
+  sort = query.order("-number")
+  match sort.field {
+    "stage" => rows.sort_by(row => Int(row.stage))
+    "value" => rows.sort_by(row => row.value)
+    "refunded" => rows.sort_by(row => row.refunded)
+    else => rows.sort_by(row => row.number)
+  }
+
+  if sort.is_descending { rows.reverse() }
+  query.page_of(rows)
+}
+
+pub fn return_row(db: State, user: User, number: Int, saved: Return) -> ReturnRow {
+  order = access.order_of(db, saved)
+  ReturnRow {
+    number,
+    stage: saved.stage(),
+    goods: summary(saved.items),
+    order_number: order.sale.number,
+    customer: access.customer(db, user, saved.order_id)?.name,
+    opened: saved.opened.at,
+    value: saved.items.sum(item => item.price),
+    refunded: order.payments_for(number).sum(payment => payment.amount),
+    due: order.due_for(saved)?.amount(),
+  }
+}
+
+// Gives a text such as "Scarf, Socks × 2".
+fn summary(items: [ReturnedItem]) -> Text {
+  var counts = Map<Text, Int>()
+  for item in items { counts.get_or_insert(item.name, 0) += 1 }
+  counts.map((name, count) => if count == 1 { "{name}" } else { "{name} × {count}" }).join(", ")
 }
 
 // Keeps the rows whose text has every word of the search.

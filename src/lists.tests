@@ -1,9 +1,14 @@
-import test_tabs { css }
+import test_tabs { BrowserTab, css }
 import server/scenarios
 import ../share/sale { Sale }
+import ./desk { fill_the_desk }
 import ./main { play }
 import ./orders { entering, outfit }
 import ./people { hired }
+
+pub fn table_rows(tab: BrowserTab) -> List<Text> {
+  tab.texts(css("tbody td")).chunks(tab.count(css("thead th"))).map(cells => cells.join("|"))
+}
 
 test "the orders are listed newest first, and can be searched and sorted"
     with scenarios, test_tabs {
@@ -14,11 +19,33 @@ test "the orders are listed newest first, and can be searched and sorted"
     _ = ann.send(entering(outfit("A-1")))
     _ = ann.send(entering(Sale { ..outfit("B-2"), promotion: none }, "Zoë Lund"))
     tab.reload()
-    expect tab.texts(css("tbody td")).chunks(6).map(cells => cells.join("|"))
+    expect table_rows(tab)
       == ["B-2|Zoë Lund||Feb 20, 2027|4|$135.00", "A-1|Maya Okafor||Feb 20, 2027|4|$115.00"]
     tab.visit("/orders?sort=paid")
     expect tab.texts(css(".row-link")) == ["A-1", "B-2"]
     tab.visit("/orders?search=zoe")
     expect tab.texts(css(".row-link")) == ["B-2"]
+  })
+}
+
+test "the returns are listed newest first, and can be filtered, searched and sorted"
+    with scenarios, test_tabs {
+  play(() => {
+    ann = hired("ann", :agent)
+    tab = ann.open_tab("/returns")
+    expect tab.is_visible("No returns have been opened yet.")
+    fill_the_desk(ann, hired("ivy", :inspector))
+    tab.reload()
+    expect table_rows(tab) == [
+      "R-1005|To inspect|Scarf, Socks × 2|B-2 · Zoë Lund|Mar 1, 2027|$55.00|$0.00",
+      "R-1004|Canceled|Socks|B-2 · Zoë Lund|Mar 1, 2027|$12.50|$0.00",
+      "R-1003|Under appeal|Scarf|A-1 · Maya Okafor|Mar 1, 2027|$30.00|$0.00",
+      "R-1002|To pay|Boots|B-2 · Zoë Lund|Mar 1, 2027|$80.00|$0.00",
+      "R-1001|Settled|Boots|A-1 · Maya Okafor|Mar 1, 2027|$80.00|$55.00",
+    ]
+    tab.visit("/returns?filter=stage:appealed,stage:canceled&sort=-value")
+    expect tab.texts(css(".row-link")) == ["R-1003", "R-1004"]
+    tab.visit("/returns?search=maya%20boots")
+    expect tab.texts(css(".row-link")) == ["R-1001"]
   })
 }

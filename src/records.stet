@@ -56,6 +56,14 @@ pub fn Order.quote(self, grades: [Grade]) -> Refund {
   refund.quote(@items, @sale.promotion, grades)
 }
 
+pub fn Order.payments_for(self, return_number: Int) -> List<Payment> {
+  @payments.filter(payment => payment.return_number == return_number)
+}
+
+pub fn Order.due_for(self, saved: Return) -> Refund? {
+  if saved.awaits_payment() { @quote(saved.grades()) } else { none }
+}
+
 // A return that was canceled doesn't count.
 pub fn Order.has_returns(self) -> Bool {
   not @payments.is_empty() or @items.any(item => item.is_refunded or item.return_number is not none)

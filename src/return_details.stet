@@ -40,7 +40,7 @@ pub data ReturnDetails {
 export query one(user: User, db: State, number: Int) -> ReturnDetails {
   saved = access.return_to_read(db, user, number)
   order = access.order_of(db, saved)
-  payments = order.payments.filter(payment => payment.return_number == number)
+  payments = order.payments_for(number)
   ReturnDetails {
     number,
     stage: saved.stage(),
@@ -63,7 +63,7 @@ export query one(user: User, db: State, number: Int) -> ReturnDetails {
       grades: it.grades,
       by: signature(db, it.by),
     }),
-    due: if saved.awaits_payment() { order.quote(saved.grades()) } else { none },
+    due: order.due_for(saved),
     steps: access.steps(user, saved),
   }
 }

@@ -4,6 +4,7 @@ import server/http
 import ./account
 import ./account_mail
 import ./appeals
+import ./desk
 import ./inspections
 import ./lists
 import ./orders
@@ -25,6 +26,7 @@ pub fn config() -> http.Config {
 pub fn add(edit router: backend.Router) {
   account.add_routes(edit router)
   appeals.add_routes(edit router)
+  desk.add_routes(edit router)
   inspections.add_routes(edit router)
   lists.add_routes(edit router)
   orders.add_routes(edit router)

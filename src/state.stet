@@ -24,10 +24,10 @@ pub OrderIndexes is store.Indexes<Text, Order> {
   }
 }
 
-pub data ReturnIndexes { order: store.Index<Text> }
+pub data ReturnIndexes { stage: store.Index<Text> }
 
 pub ReturnIndexes is store.Indexes<Int, Return> {
-  fn add_keys(edit self, _number: Int, saved: Return) { @order.add(saved.order_id) }
+  fn add_keys(edit self, _number: Int, saved: Return) { @stage.add(saved.stage().name) }
 }
 
 pub type Returns = store.Table<Int, Return, store.InMemory, ReturnIndexes>

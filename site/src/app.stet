@@ -11,6 +11,7 @@ import ./orders_screen
 import ./people_screen
 import ./reset_screens
 import ./return_screen
+import ./returns_screen
 import ./sign_in { SignInForm }
 
 // The page's settings, which an ordinary app leaves as they are.

@@ -32,6 +32,7 @@ pub view Shell(children: view()) in Layout {
       <a class="brand" href="/"><Icon name={icons.package_open}/>"Returns Desk"</a>
       <nav>
         <NavLink section=""><Icon name={icons.inbox}/>"Desk"</NavLink>
+        <NavLink section="returns"><Icon name={icons.package}/>"Returns"</NavLink>
         if @me.duties.has(:serve) {
           <NavLink section="orders"><Icon name={icons.receipt_text}/>"Orders"</NavLink>
         }

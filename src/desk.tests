@@ -1,0 +1,61 @@
+import calls { Seen }
+import test_tabs { css }
+import server/scenarios { TestClient, becomes_true }
+import ./appeals { appealing }
+import ./inspections { as_new, damaged }
+import ./main { play }
+import ./orders { entering, outfit }
+import ./payments { graded_return, pay }
+import ./people { hired }
+import ./returns { boots, more_socks, open_return, scarf, socks }
+
+// Leaves R-1001 settled, R-1002 to pay, R-1003 under appeal, R-1004 canceled and R-1005 to inspect.
+pub fn fill_the_desk(agent: TestClient, inspector: TestClient) {
+  (first, second) =
+    (agent.send(entering(outfit("A-1"))), agent.send(entering(outfit("B-2"), "Zoë Lund")))
+  _ = pay(agent, graded_return(agent, inspector, first, [damaged(boots, 5)]))
+  _ = graded_return(agent, inspector, second, [as_new(boots)])
+  agent.send(appealing(graded_return(agent, inspector, first, [damaged(scarf, 9)])))
+  agent.send(Server.returns.cancel(open_return(agent, second, [socks]), Seen.of(Stage.to_inspect)))
+  _ = open_return(agent, second, [scarf, socks, more_socks])
+}
+
+test "the desk shows each person what's waiting, and which of it is theirs"
+    with scenarios, test_tabs {
+  play(() => {
+    (ann, ivy, jo) = (hired("ann", :agent), hired("ivy", :inspector), hired("jo", :inspector))
+    tab = ann.open_tab("/")
+    expect tab.is_visible("Nothing is waiting for you.")
+    fill_the_desk(ann, ivy)
+    expect becomes_true(
+      15s,
+      () => tab.texts(css(".ticket strong")) == ["Scarf, Socks × 2", "Scarf", "Boots"],
+    )
+    expect tab.texts(css(".ticket .number")) == ["$55.00", "$30.00", "$60.00"]
+    expect tab.texts(css(".ticket .badge")) == ["Pay"]
+      and tab.is_visible("1 return is waiting for you.")
+    expect ivy.open_tab("/").texts(css(".ticket .badge")) == ["Grade", "You graded this"]
+    expect jo.open_tab("/").is_visible("2 returns are waiting for you.")
+
+    tab.type("Find an order", "zoë lund")
+    tab.press_in("Find an order", "enter")
+    expect tab.texts(css(".row-link")) == ["B-2"]
+  })
+}
+
+test "a long lane shows its oldest ten, and links to them all" with scenarios, test_tabs {
+  play(() => {
+    (ann, ivy) = (hired("ann", :agent), hired("ivy", :inspector))
+    fill_the_desk(ann, ivy)
+    for i in 0..11 {
+      _ = open_return(ann, ann.send(entering(outfit("C-{i}"))), [boots])
+    }
+
+    tab = ivy.open_tab("/")
+    expect tab.texts(css(".lane .count")) == ["12", "1", "1"]
+    titles = tab.texts(css("#to_inspect strong"))
+    expect titles.size == 10 and titles[0] == "Scarf, Socks × 2"
+    tab.click("See all 12")
+    expect tab.count(css(".row-link")) == 12
+  })
+}

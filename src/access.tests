@@ -23,6 +23,7 @@ test "each route keeps users apart" with scenarios {
     :shared("/_calls/appeals/*"),
     :shared("/_calls/desk/*"),
     :shared("/_calls/inspections/*"),
+    :shared("/_calls/ledger/*"),
     :shared("/_calls/lists/*"),
     :shared("/_calls/orders/*"),
     :shared("/_calls/payments/*"),

@@ -110,7 +110,7 @@ fn summary(items: [ReturnedItem]) -> Text {
 }
 
 // Keeps the rows whose text has every word of the search.
-fn search<T>(edit rows: List<T>, query: Query, text_of: fn(T) -> Text) {
+pub fn search<T>(edit rows: List<T>, query: Query, text_of: fn(T) -> Text) {
   words = query.search_words()
   rows.retain(row => words.all(word => text_search.contains(text_of(row), word)))
 }

@@ -6,6 +6,7 @@ import ./account_mail
 import ./appeals
 import ./desk
 import ./inspections
+import ./ledger
 import ./lists
 import ./orders
 import ./payments
@@ -28,6 +29,7 @@ pub fn add(edit router: backend.Router) {
   appeals.add_routes(edit router)
   desk.add_routes(edit router)
   inspections.add_routes(edit router)
+  ledger.add_routes(edit router)
   lists.add_routes(edit router)
   orders.add_routes(edit router)
   payments.add_routes(edit router)

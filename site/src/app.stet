@@ -5,6 +5,7 @@ import site
 import ./layout { Doorway }
 import ./account_screen
 import ./desk_screen
+import ./ledger_screen
 import ./order_form
 import ./order_screen
 import ./orders_screen

@@ -35,6 +35,7 @@ pub view Shell(children: view()) in Layout {
         <NavLink section="returns"><Icon name={icons.package}/>"Returns"</NavLink>
         if @me.duties.has(:serve) {
           <NavLink section="orders"><Icon name={icons.receipt_text}/>"Orders"</NavLink>
+          <NavLink section="ledger"><Icon name={icons.book_open_text}/>"Ledger"</NavLink>
         }
         if @me.duties.has(:manage) {
           <NavLink section="people"><Icon name={icons.users}/>"People"</NavLink>

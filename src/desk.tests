@@ -29,9 +29,9 @@ test "the desk shows each person what's waiting, and which of it is theirs"
     fill_the_desk(ann, ivy)
     expect becomes_true(
       15s,
-      () => tab.texts(css(".ticket strong")) == ["Scarf, Socks × 2", "Scarf", "Boots"],
+      () => tab.texts(css(".ticket strong")) == ["Scarf + Socks × 2", "Scarf", "Boots"],
     )
-    expect tab.texts(css(".ticket .number")) == ["$55.00", "$30.00", "$60.00"]
+    expect tab.texts(css(".ticket .number")) == ["worth $55.00", "worth $30.00", "$60.00 due"]
     expect tab.texts(css(".ticket .badge")) == ["Pay"]
       and tab.is_visible("1 return is waiting for you.")
     expect ivy.open_tab("/").texts(css(".ticket .badge")) == ["Grade", "You graded this"]
@@ -54,7 +54,7 @@ test "a long lane shows its oldest ten, and links to them all" with scenarios, t
     tab = ivy.open_tab("/")
     expect tab.texts(css(".lane .count")) == ["12", "1", "1"]
     titles = tab.texts(css("#to_inspect strong"))
-    expect titles.size == 10 and titles[0] == "Scarf, Socks × 2"
+    expect titles.size == 10 and titles[0] == "Scarf + Socks × 2"
     tab.click("See all 12")
     expect tab.count(css(".row-link")) == 12
   })

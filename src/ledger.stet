@@ -70,7 +70,7 @@ fn matching_rows(db: State, user: User, query: Query) -> List<LedgerRow> {
   )
   sort = query.order("-at")
   match sort.field {
-    "return_number" => rows.sort_by(row => row.return_number)
+    "reference" => rows.sort_by(row => row.return_number)
     "amount" => rows.sort_by(row => row.amount)
     else => rows.sort_by(row => row.at)
   }

@@ -75,7 +75,7 @@ export query returns(user: User, db: State, query: Query) -> ServerPage<ReturnRo
     query,
     row => "{reference(row.number)} {row.goods} {row.order_number} {row.customer else ""}",
   )
-  sort = query.order("-number")
+  sort = query.order("-reference")
   match sort.field {
     "stage" => rows.sort_by(row => Int(row.stage))
     "value" => rows.sort_by(row => row.value)
@@ -102,11 +102,11 @@ pub fn return_row(db: State, user: User, number: Int, saved: Return) -> ReturnRo
   }
 }
 
-// Gives a text such as "Scarf, Socks × 2".
+// Gives a text such as "Scarf + Socks × 2".
 fn summary(items: [ReturnedItem]) -> Text {
   var counts = Map<Text, Int>()
   for item in items { counts.get_or_insert(item.name, 0) += 1 }
-  counts.map((name, count) => if count == 1 { "{name}" } else { "{name} × {count}" }).join(", ")
+  counts.map((name, count) => if count == 1 { "{name}" } else { "{name} × {count}" }).join(" + ")
 }
 
 // Keeps the rows whose text has every word of the search.

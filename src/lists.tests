@@ -37,7 +37,7 @@ test "the returns are listed newest first, and can be filtered, searched and sor
     fill_the_desk(ann, hired("ivy", :inspector))
     tab.reload()
     expect table_rows(tab) == [
-      "R-1005|To inspect|Scarf, Socks × 2|B-2 · Zoë Lund|Mar 1, 2027|$55.00|$0.00",
+      "R-1005|To inspect|Scarf + Socks × 2|B-2 · Zoë Lund|Mar 1, 2027|$55.00|$0.00",
       "R-1004|Canceled|Socks|B-2 · Zoë Lund|Mar 1, 2027|$12.50|$0.00",
       "R-1003|Under appeal|Scarf|A-1 · Maya Okafor|Mar 1, 2027|$30.00|$0.00",
       "R-1002|To pay|Boots|B-2 · Zoë Lund|Mar 1, 2027|$80.00|$0.00",

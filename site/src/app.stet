@@ -2,7 +2,7 @@
 // import that file here.
 import calls { CallError }
 import site
-import ./layout { Doorway }
+import ./layout { Doorway, Shell }
 import ./account_screen
 import ./desk_screen
 import ./ledger_screen
@@ -20,12 +20,15 @@ const config = site.Config {}
 
 // This takes a screen's place if there's no such address, or if a query that the screen awaits is
 // refused.
-view ErrorPage(error: CallError) at else in Doorway {
-  // If a session has just ended, the layout is already offering a sign-in.
+view ErrorPage(error: CallError) at else in Shell {
+  // A visitor gets no Shell, since its own query is refused too. If a session has just ended, the
+  // layout is already offering a sign-in.
   if error.kind is :signed_out and not Server.session_ended {
-    <SignInForm/>
+    <Doorway><SignInForm/></Doorway>
   } else {
-    <h1>{error.message}</h1>
-    <a href="/">"Go to the desk"</a>
+    <div class="empty">
+      <h1>{error.message}</h1>
+      <a href="/">"Go to the desk"</a>
+    </div>
   }
 }

@@ -74,7 +74,7 @@ view LaneView(lane: Lane, is_inspector: Bool) {
       <CardView card={card} is_inspector={is_inspector}/>
     }
     if lane.total > lane.cards.size {
-      <a href="/returns?filter=stage:{lane.stage.name}&sort=number">"See all {lane.total}"</a>
+      <a href="/returns?filter=stage:{lane.stage.name}&sort=reference">"See all {lane.total}"</a>
     }
   </div>
 }
@@ -86,7 +86,11 @@ view CardView(card: Card, is_inspector: Bool) {
     <div class="ticket-title">
       <strong>{@row.goods}</strong>
       <span class="number">
-        {dollars(if @row.stage is :to_pay { @row.due else 0 } else { @row.value })}
+        if @row.stage is :to_pay and @row.due is some(due) {
+          {dollars(due)} <small class="muted">" due"</small>
+        } else {
+          <small class="muted">"worth "</small> {dollars(@row.value)}
+        }
       </span>
     </div>
     <small class="muted">

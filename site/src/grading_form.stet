@@ -17,7 +17,7 @@ const usual_percents = [10, 25, 50, 100]
 
 // `children` goes under the form.
 pub view GradingForm(details: ReturnDetails, children: view()) {
-  var draft = Draft.of(starting_findings(details))
+  var draft = Draft<Findings>.blank().preset((edit new) => new.set(starting_findings(details)))
   live is_appeal = details.stage is :appealed
   live typed = List.filled_by(details.items.size, i => as_typed(@draft.grades[i], details.items[i]))
 

@@ -65,7 +65,9 @@ view NavLink(section: Str, children: view()) {
 }
 
 // Goes around the screens that a visitor can see.
-pub view Doorway(children: view()) in Layout {
+pub view VisitorLayout(children: view()) in Layout { <Doorway>children()</Doorway> }
+
+pub view Doorway(children: view()) {
   <main class="flow doorway">
     <p class="doorway-brand"><Icon name={icons.package_open}/>"Returns Desk"</p>
     children()

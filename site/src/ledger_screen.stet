@@ -9,7 +9,7 @@ import ./layout { Shell }
 import ./words { dollars }
 
 const columns = [
-  column("return_number", "Return"),
+  column("reference", "Return"),
   column("at", "Recorded"),
   column("order_number", "Order", sortable: false),
   column("agent", "By", sortable: false),
@@ -84,7 +84,7 @@ view LedgerScreen(
 
 view LedgerCell(row: LedgerRow, field: Text) {
   match field {
-    "return_number" => <a class="row-link" href="/returns/{row.return_number}">
+    "reference" => <a class="row-link" href="/returns/{row.return_number}">
       {reference(row.return_number)}
     </a>
     "at" => "{locale.date_time(row.at)}"

@@ -1,5 +1,6 @@
 // A return's money: what has been paid, and what's due or expected.
 import calls
+import icons { Icon }
 import locale
 import widgets/dialog
 import widgets/toasts
@@ -33,7 +34,8 @@ pub view RefundCards(details: ReturnDetails) {
   for i, payment in details.payments key i {
     <aside class="card stack paid">
       <hgroup>
-        <h2>
+        <h2 class="row">
+          <Icon name={icons.circle_check}/>
           if i == 0 { "Settled refund" } else { "Settled top-up" }
         </h2>
         <p>"Recorded by {payment.by.name} on {locale.moment_date(payment.by.at)}"</p>

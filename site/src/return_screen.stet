@@ -30,7 +30,7 @@ view ReturnScreen(number: Int) at "/returns/{number}" in Shell {
   } else {
     <div class="two-columns">
       <div class="stack"><Goods details={@details}/><Background details={@details}/></div>
-      <div class="stack"><RefundCards details={@details}/></div>
+      <div class="stack first-when-narrow"><RefundCards details={@details}/></div>
     </div>
   }
 }

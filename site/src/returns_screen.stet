@@ -8,7 +8,7 @@ import ./layout { Shell }
 import ./words { dollars }
 
 const columns = [
-  column("number", "Return"),
+  column("reference", "Return"),
   column(
     "stage",
     "Stage",
@@ -50,7 +50,7 @@ view ReturnsScreen(
     row => "{row.number}",
     columns,
     @query,
-    default_sort: "-number",
+    default_sort: "-reference",
     server_total: @found.total,
     is_loading: @found.query != @query,
     on.query: (@search, @filter, @sort, @page, @page_size) = value.parts(),
@@ -63,7 +63,7 @@ view ReturnsScreen(
   <DataTable table={@table} label="Returns" empty="No returns have been opened yet.">
     view cell(row, field) {
       match field {
-        "number" => <a class="row-link" href="/returns/{row.number}">{reference(row.number)}</a>
+        "reference" => <a class="row-link" href="/returns/{row.number}">{reference(row.number)}</a>
         "stage" => <StageBadge stage={row.stage}/>
         "order_number" => <span>
           {row.order_number} if row.customer is some(name) {

@@ -161,12 +161,14 @@ test "a refund that changes while it's being confirmed isn't recorded" with scen
     order = ann.send(entering(outfit()))
     numbers = rival_returns(ann, ivy, order)
     tab = ann.open_tab("/returns/{numbers[0]}")
+    expect tab.has_text(css(".other-returns"), "the goods in R-1002 as kept")
     tab.click("Record a refund of $60.00")
     expect pay(bo, numbers[1]) == 22.50
     wait(each(0s, 20s))
     tab.click("Record it")
     expect tab.has_text(css("body"), "changed") and refunded(ann, order) == 22.50
     expect becomes_true(15s, () => tab.is_visible("Record a refund of $80.00"))
+    expect tab.count(css(".other-returns")) == 0
   })
 }
 

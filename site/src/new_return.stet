@@ -6,7 +6,7 @@ import ../../share/refund { Item, quote }
 import ../../share/returning { Reason, ReturnedItem, reference }
 import ../../src/orders { OrderDetails }
 import ../../src/returns
-import ./statement { Repricing, Statement }
+import ./statement { OtherReturnsNote, Repricing, Statement }
 import ./words { dollars }
 
 // `children` goes under the items.
@@ -56,6 +56,7 @@ pub view NewReturnForm(order: OrderDetails, children: view()) {
         if not @chosen.is_empty() {
           <Statement id="estimate" refund={@estimate} items={@chosen} grades={[]}/>
           <p class="muted">"That's before any deduction for damage."</p>
+          <OtherReturnsNote order_items={order.items}/>
           <ReasonFields/>
           <button class="primary">"Open the return"</button>
         } else if order.items.any(item => item.return_number is none) {

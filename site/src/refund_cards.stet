@@ -9,7 +9,7 @@ import ../../share/pricing { Money }
 import ../../share/refund { Refund, quote }
 import ../../src/payments
 import ../../src/return_details { ReturnDetails }
-import ./statement { Statement, TopUp }
+import ./statement { OtherReturnsNote, Statement, TopUp }
 import ./words { dollars }
 
 // The refund for the goods themselves, as it was paid or else as it would be now.
@@ -25,6 +25,7 @@ pub view RefundCards(details: ReturnDetails) {
       <h2>"Expected refund"</h2>
       <Statement id="estimate" refund={main_refund(details)} items={details.items} grades={[]}/>
       <p class="muted">"An inspector still has to grade the goods, and may deduct for damage."</p>
+      <OtherReturnsNote order_items={details.order_items} number={details.number}/>
     </aside>
   }
   if details.stage is :canceled {
@@ -73,6 +74,7 @@ view DueCard(details: ReturnDetails, refund: Refund) {
       <h2>"Top-up due"</h2>
       <TopUp id="due" refund={refund}/>
     }
+    <OtherReturnsNote order_items={details.order_items} number={details.number}/>
     if details.steps.has(:pay) {
       if refund.amount() <= 0 and details.steps.has(:cancel) {
         <p class="alert warning unprinted">

@@ -1,8 +1,9 @@
 // An itemized refund, and the repricing behind it.
+import locale
 import ../../share/grading { Grade }
 import ../../share/pricing { Money, Promotion }
-import ../../share/refund { Refund, Standing }
-import ../../share/returning { ReturnedItem }
+import ../../share/refund { Item, Refund, Standing }
+import ../../share/returning { ReturnedItem, reference }
 import ./slip { SlipLine }
 import ./words { dollars, terms }
 
@@ -57,6 +58,19 @@ view LastLines(refund: Refund) {
     amount={refund.amount().abs()}
     class="total"
   />
+}
+
+// Warns that a figure isn't final while the order has unpaid returns other than `number`.
+pub view OtherReturnsNote(order_items: [Item], number: Int? = none) {
+  live unpaid = order_items.filter(item => not item.is_refunded and item.return_number != number)
+  live others =
+    Map.of(@unpaid.filter_map(item => item.return_number), it => (it, reference(it))).values()
+
+  if not @others.is_empty() {
+    <p class="muted other-returns">
+      "This counts the goods in {locale.list(@others)} as kept. Paying for those first may change this figure, but not the customer's total."
+    </p>
+  }
 }
 
 pub view Repricing(refund: Refund, promotion: Promotion?) {

@@ -107,6 +107,8 @@ fn refusal(user_id: Str, role: Role, saved: Return, step: Step) -> Str? {
     :decide if grader == user_id => "You graded this return, so another inspector has to decide."
     :pay if saved.payout is :paid => "This return has already been paid."
     :cancel if saved.payout is not :unpaid => "A return can't be canceled once it has been paid."
+    :cancel if saved.appeal is not none and grader == user_id =>
+      "This appeal is against your grades, so someone else has to cancel the return."
     else => none
   }
 }

@@ -1,4 +1,4 @@
-import calls { ExportCall }
+import calls { ExportCall, Seen }
 import tasks
 import test_tabs { css }
 import server/scenarios { TestClient, becomes_true }
@@ -30,6 +30,8 @@ test "nobody hears an appeal against their own grades, not even a manager" with 
     ann.send(appealing(number))
     decision = deciding(number, [damaged(boots, 10)])
     expect ivy.send(decision) fails e and e.message.starts_with("You graded this return")
+    expect ivy.send(Server.returns.cancel(number, Seen.of(Stage.appealed))) fails e
+      and e.kind is :forbidden
     expect ann.send(decision) fails e and e.message == "That's for inspectors and managers."
     hired("jo", :inspector).send(decision)
     expect pay(ann, number) == 50

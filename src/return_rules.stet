@@ -38,12 +38,20 @@ fn fit_prices(grades: [Grade], items: [ReturnedItem]) -> Bool {
   true
 }
 
+// Canceling a return ends its appeal too, so a manager who graded it can do neither.
 pub fn appeals_go_to_another(before: State, after: State) -> Bool {
   after.returns.all_new_values(
     before.returns,
     it => (it.inspection?.by.user_id, it.decision?.by.user_id),
     ((grader, decider)) => decider is none or grader != decider,
   )
+    and after.returns.all_new_values(
+      before.returns,
+      it => it.appeal is not none
+        and it.canceled is some(by)
+        and it.inspection?.by.user_id == by.user_id,
+      is_ended_by_grader => not is_ended_by_grader,
+    )
 }
 
 pub fn appeals_raise_nothing(before: State, after: State) -> Bool {

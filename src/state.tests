@@ -161,6 +161,8 @@ fn broken_by_decision(user_id: Str, deduction: Price) -> Text {
 test "nobody hears an appeal against their own grades" {
   expect broken_by_decision("jo", 0) == ""
   expect broken_by_decision("ivy", 0).contains("own grades")
+  canceling = broken_in_return(appealed(), "ivy", :manager, it => { it.canceled = stamped("ivy") })
+  expect canceling.contains("own grades")
 }
 
 test "an appeal never raises a deduction" {

@@ -94,6 +94,11 @@ fn checked_order(db: State, order_id: Str, sale: Sale, entered: Stamp) -> Order 
     fail calls.invalid("That date is in the future.", field: "sale.bought_on")
   }
 
+  // The form that corrects an order tells its lines apart by their ids.
+  if Set.of(sale.lines.map(line => line.id)).size != sale.lines.size {
+    fail calls.invalid("Each line needs an id of its own.")
+  }
+
   Order.from_sale(sale, entered)
     else fail calls.invalid("An order has to have 1 to {max_items} items.")
 }

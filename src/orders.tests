@@ -51,6 +51,14 @@ test "an order needs 1 to 200 items, and a date that has begun somewhere" with s
   })
 }
 
+test "two lines can't share an id" with scenarios {
+  play(() => {
+    var sale = outfit()
+    sale.lines[1].id = sale.lines[0].id
+    expect hired("ann", :agent).send(entering(sale)) fails e and e.message.contains("id of its own")
+  })
+}
+
 test "a correction reprices the order, but can't undo another that it hasn't seen" with scenarios {
   play(() => {
     (ann, bo) = (hired("ann", :agent), hired("bo", :agent))

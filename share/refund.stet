@@ -76,6 +76,17 @@ pub fn Refund.amount(self) -> Money {
 
 // Returns the items as they are once the graded ones have been refunded.
 pub fn settled(items: Items, grades: [Grade]) -> Items {
+  claim result.size == items.size
+  claim every i in 0..items.size {
+    if grades.any(grade => grade.position == i) {
+      result[i].is_refunded
+        and result[i].price == items[i].price
+        and grades.any(grade => grade.position == i and grade.deduction == result[i].deduction)
+    } else {
+      result[i] == items[i]
+    }
+  }
+
   List.filled_by(items.size, position => {
     match grades.first_where(grade => grade.position == position) {
       some(grade) => Item { ..items[position], is_refunded: true, deduction: grade.deduction }
@@ -102,6 +113,14 @@ pub proof fn separately_is_together(
   claim quote(items, promotion, earlier).amount()
       + quote(settled(items, earlier), promotion, later).amount()
     == quote(items, promotion, both).amount()
+}
+
+// A refund is never more than the price of the goods in it, plus any deduction that it gives back.
+pub proof fn no_refund_exceeds_its_goods(refund: Refund, promotion: Promotion?) {
+  require refund.before.paid == refund.after.paid and refund.goods() >= 0
+  require refund.before.discount == discount_on(refund.before.goods, promotion)
+  require refund.after.discount == discount_on(refund.after.goods, promotion)
+  claim refund.amount() <= refund.goods() + max(0, -refund.deductions())
 }
 
 pub proof fn a_second_refund_is_nothing(items: Items, promotion: Promotion?, grades: [Grade]) {

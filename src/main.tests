@@ -1,6 +1,19 @@
 // Scenes run the real main on a simulated network, disk and clock.
+import calls { Seen }
+import random
 import server/scenarios
-import ./people { hired }  // so that stet eval has it
+import server/scenarios { TestClient }
+import ../share/pricing { Money }
+import ../share/refund { quote }
+import ./access { Step }
+import ./account { signed_in }
+import ./appeals { appealing, deciding }
+import ./inspections { damaged, inspecting }
+import ./orders { entering, outfit }
+import ./payments { pay, refunded }
+import ./people { hired }
+import ./return_details
+import ./returns { open_return }
 
 // Starts the server and runs a scene. Put any settings that the server needs here, as in "LIMIT=5".
 pub fn play(scene: fn()) {
@@ -13,4 +26,81 @@ pub fn play(scene: fn()) {
   ]
 
   scenarios.run(main, settings: settings, scene)
+}
+
+// What the test below remembers about one return, in cents.
+data Parcel { positions: List<Int>, deductions: List<Int>, is_canceled: Bool = false }
+
+const outfit_cents: List<Int> = [8000, 3000, 1250, 1250]
+
+test "however four people's steps interleave, they're offered what's allowed, and the total is right" (
+  seed: u8,
+) with scenarios {
+  set_time_limit(5m)
+  play(() => {
+    staff = [
+      hired("ann", :agent), hired("ivy", :inspector), hired("jo", :inspector), signed_in("admin"),
+    ]
+    order = staff[0].send(entering(outfit()))
+    var rng = random.new(seed), parcels = Map<Int, Parcel>()
+    for _ in 0..60 {
+      held = parcels.values().filter(it => not it.is_canceled).flat_map(it => it.positions)
+      positions = [0, 1, 2, 3].filter(it => not held.has(it) and rng.below(6) == 0)
+      if not positions.is_empty() {
+        deductions = positions.map(it => outfit_cents[it])
+        parcels[open_return(staff[0], order, positions)] = Parcel { positions, deductions }
+      }
+
+      if parcels.size == 0 { continue }
+      number = parcels.keys()[rng.below(parcels.size)]
+      edit parcel = parcels.get(number) else never
+      try_a_step(staff[rng.below(staff.size)], number, edit parcel, edit rng)
+    }
+
+    var kept = 13500, deducted = 0
+    for number, parcel in parcels {
+      details = staff[0].send(Server.return_details.one(number))
+      if parcel.is_canceled or details.inspection is none { continue }
+      if details.due is not none { _ = pay(staff[0], number) }
+      kept -= parcel.positions.sum(it => outfit_cents[it])
+      deducted += parcel.deductions.sum()
+    }
+
+    if kept > 10000 { kept -= 2000 }
+    expect refunded(staff[0], order).units == max(0, 11500 - kept - deducted)
+  })
+}
+
+fn try_a_step(client: TestClient, number: Int, edit parcel: Parcel, edit rng: random.Rng) {
+  details = client.send(Server.return_details.one(number))
+
+  // Favoring the steps that lead on lets many returns get as far as a top-up.
+  onward = details.steps.filter(it => it != :cancel)
+  step = if onward.is_empty() or rng.below(4) == 0 {
+    Step.all[rng.below(Step.all.size)]
+  } else {
+    onward[rng.below(onward.size)]
+  }
+
+  lowered = parcel.deductions.map(cents => rng.below(cents + 1))
+  grades = List.filled_by(lowered.size, i => damaged(parcel.positions[i], Money.units(lowered[i])))
+  call = match step {
+    :grade => inspecting(number, grades)
+    :appeal => appealing(number)
+    :decide => deciding(number, grades)
+    :pay => Server.payments.record(
+      number,
+      Seen.of(quote(details.order_items, details.promotion, details.grades)),
+    )
+    :cancel => Server.returns.cancel(number, Seen.of(details.stage))
+  }
+
+  if not details.steps.has(step) {
+    expect client.send(call) fails e and e.kind is :forbidden
+    return
+  }
+
+  client.send(call)
+  if step is :grade | :decide { parcel.deductions = lowered }
+  if step is :cancel { parcel.is_canceled = true }
 }

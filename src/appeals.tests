@@ -106,6 +106,7 @@ test "an appeal goes from the agent to a second inspector, and back for a top-up
     _ = pay(ann, graded_return(ann, ivy, ann.send(entering(outfit())), [damaged(boots, 30)]))
     counter = ann.open_tab("/returns/1001")
     counter.click("Enter an appeal")
+    expect counter.is_visible("Appeal against $30.00 of deductions")
     counter.type("What the customer says", "They came like that.")
     counter.click("Send the appeal")
     expect not counter.is_visible("Enter an appeal")
@@ -129,6 +130,7 @@ test "an appeal goes from the agent to a second inspector, and back for a top-up
       "Boots $80.00", "Promotion lost −$20.00", "Damaged: Boots −$30.00", "Refund $30.00",
       "Deduction lowered on appeal $22.00", "Refund $22.00",
     ]
+    expect counter.texts(css(".legend span")) == ["Kept $55.00", "Returned $80.00"]
     expect counter.texts(css(".history p")) == [
       "ann opened the return",
       "ivy graded the goods, and deducted $30.00",
@@ -137,5 +139,26 @@ test "an appeal goes from the agent to a second inspector, and back for a top-up
       "jo allowed the appeal, and lowered the deduction from $30.00 to $8.00",
       "ann recorded a refund of $22.00",
     ]
+  })
+}
+
+test "an appeal is turned down, and a slower inspector is told that it's decided"
+    with scenarios, test_tabs {
+  play(() => {
+    (ann, ivy) = (hired("ann", :agent), hired("ivy", :inspector))
+    ann.send(appealing(graded_return(ann, ivy, ann.send(entering(outfit())), [damaged(boots, 30)])))
+    (quick, slow) = (
+      hired("jo", :inspector).open_tab("/returns/1001"),
+      hired("kit", :inspector).open_tab("/returns/1001"),
+    )
+    slow.click("Item 1: As new")
+    slow.type("Reasons for your decision", "They look fine.")
+    slow.set_network(:late_request(2s))
+    slow.click("Allow the appeal")
+    quick.type("Reasons for your decision", "The sole is split.")
+    quick.click("Turn the appeal down")
+    expect becomes_true(10s, () => slow.screen().contains("This appeal has already been decided."))
+    expect quick.texts(css(".history p")).last() == "jo turned the appeal down"
+    expect slip(quick, "#due").last() == "Refund $30.00"
   })
 }

@@ -59,3 +59,14 @@ test "a long lane shows its oldest ten, and links to them all" with scenarios, t
     expect tab.count(css(".row-link")) == 12
   })
 }
+
+test "the appeals that an inspector can hear come before those against them"
+    with scenarios, test_tabs {
+  play(() => {
+    (ann, ivy, jo) = (hired("ann", :agent), hired("ivy", :inspector), hired("jo", :inspector))
+    order = ann.send(entering(outfit()))
+    ann.send(appealing(graded_return(ann, ivy, order, [damaged(boots, 5)])))
+    ann.send(appealing(graded_return(ann, jo, order, [damaged(scarf, 5)])))
+    expect ivy.open_tab("/").texts(css("#appealed strong")) == ["Scarf", "Boots"]
+  })
+}

@@ -193,9 +193,13 @@ test "a return that costs more than it brings is explained, and can be settled o
     } else {
       tab.click("Record a repayment of $5.00")
       tab.click("Record it")
+      expect tab.texts(css(".history p")).last() == "ann recorded a repayment of $5.00"
       expect refunded(ann, order) == 0
+      tab.click("Order A-100")
+      expect tab.is_visible("$92.50 for goods + $25.00 for damage − $2.50 absorbed")
       tab.visit("/returns/{open_return(ann, order, [boots])}")
       expect slip(tab, "#estimate") == ["Boots $80.00", "Absorbed earlier −$2.50", "Refund $77.50"]
+      expect tab.has_text(css("#verdict"), "didn't apply before this return")
     }
   })
 }

@@ -11,7 +11,7 @@
 1. An order's refunds and the money that the shop keeps add up to exactly what was paid.
 2. Returning items separately gives the same total as returning them together, in any order.
 3. No item is refunded twice, and an item is in only one return at a time.
-4. Nobody hears an appeal against their own grades, not even a manager.
+4. Nobody hears an appeal against their own grades, or ends one by canceling the return, not even a manager.
 5. A customer never gets back more than they paid, and never ends up paying more than they did at first.
 6. A deduction is never more than the item's price, and an appeal never raises one.
 7. A grade, an appeal, a decision and a payment each carry the name of whoever made them, and are never rewritten.
@@ -29,3 +29,10 @@
 - An order has at most one promotion, which can't take off more than its threshold.
 - An order has up to 200 items, each of up to $1,000,000.
 - An order can't be dated in the future. The server doesn't know the shop's time zone, so it takes any date that has begun somewhere.
+- No part of an order can be corrected while it has returns, unless they were all canceled. Nothing is ever deleted.
+- One inspector grades all of a return's items at once. A mistaken grade is put right by an appeal, or by canceling the return and opening another.
+- Only a worn or damaged item can have a deduction, and it needs a reason. A deduction that's chosen as a percentage is rounded down.
+- A return can be appealed once, before or after it's paid, if it has a deduction. The decision needs a reason.
+- A refund can be paid while its appeal waits. If the appeal lowers a deduction, a top-up is then due.
+- A refund is fixed when it's paid. Until then, goods in the order's other unpaid returns count as kept.
+- A return can be canceled until it's paid. That ends any appeal, and its items can be returned again.

@@ -5,6 +5,7 @@ import ../share/refund
 import ../share/refund { Item, Items, Refund, Standing, Total }
 import ../share/returning { Grounds, Reason, ReturnedItem, Stage }
 import ../share/sale { Contact, CustomerName, Sale, max_items }
+import ./books
 
 // Who did something, and when.
 pub data Stamp { user_id: Text, at: Moment }
@@ -31,12 +32,32 @@ pub data Order {
 
 // Returns none unless the sale has 1 to `max_items` items.
 pub fn Order.from_sale(sale: Sale, entered: Stamp) -> Order? {
-  var items: Items = []
-  for line in sale.lines {
-    invariant every item in items { not item.is_refunded and item.deduction == 0 }
+  claim (result is not none) == (1 <= sale.lines.sum(line => line.quantity) <= max_items)
+  claim if result is some(order) {
+    order.sale == sale
+      and order.entered == entered
+      and books.matches_its_sale(order)
+      and order.paid == order.standing().paid
+      and order.payments.is_empty()
+      and every item in order.items { books.is_untouched(item) }
+  }
 
-    for _ in 0..line.quantity {
-      invariant every item in items { not item.is_refunded and item.deduction == 0 }
+  var items: Items = []
+  for at, line in sale.lines {
+    invariant every item in items { books.is_untouched(item) }
+    invariant at <= items.size == sale.lines[..at].sum(it => it.quantity)
+    invariant items.sum(it => it.price) == sale.lines[..at].sum(it => it.price * it.quantity)
+    invariant every done in 0..at { books.has_line(items, sale.lines, done) }
+
+    spec earlier = items
+    for count in 0..line.quantity {
+      invariant every item in items { books.is_untouched(item) }
+      invariant items.size == earlier.size + count and items[..earlier.size] == earlier
+      invariant every item in items[earlier.size..] {
+        item.name == line.name and item.price == line.price
+      }
+
+      invariant items.sum(it => it.price) == earlier.sum(it => it.price) + line.price * count
 
       if items.size == max_items { return none }
       items.push(Item { name: line.name, price: line.price })

@@ -5,6 +5,7 @@ import server/members
 import server/private_rows { Private }
 import server/saved_state
 import server/store
+import ./books
 import ./order_rules
 import ./records { Order, Return, SavedCustomer, Stamp }
 import ./return_rules
@@ -149,5 +150,11 @@ pub State is saved_state.Stored {
     kept_adds_up =
       checks.keeps_rule("the refunds and the money kept add up to what was paid", adds_up)
     proved require kept_adds_up
+
+    kept_lines = checks.keeps_rule(
+      "an order's items and what was paid match its lines",
+      after.orders.all_new_values(before.orders, books.matches_its_sale, it => it),
+    )
+    proved require kept_lines
   }
 }

@@ -2,6 +2,7 @@
 // would notice if a rule were weakened or removed.
 import ../share/grading { Findings }
 import ../share/pricing { Price }
+import ../share/refund { Item }
 import ../share/returning { ReturnedItem }
 import ./inspections { damaged }
 import ./orders { outfit }
@@ -85,6 +86,29 @@ test "an order is never removed, or repriced while it has returns" {
     .contains("repriced")
   expect broken_in_order(opened(), "ann", :agent, order => order.items.swap(1, 2))
     .contains("repriced")
+}
+
+// Ann enters a second order, in which something has been miscopied.
+fn broken_in_new_order(miscopy: fn(edit Order)) -> Text {
+  var order = Order.from_sale(outfit("B-2"), stamped("ann")) else never
+  miscopy(edit order)
+  broken(opened(), "ann", :agent, db => db.orders.put("2", order))
+}
+
+// Each of these orders still balances.
+test "an order's items and what was paid match its lines" {
+  expect broken_in_new_order(_ => {}) == ""
+  expect broken_in_new_order(order => order.items.swap(0, 1)).contains("lines")
+  expect broken_in_new_order(order => { order.items[3].name = "Hat" }).contains("lines")
+  expect broken_in_new_order(order => { order.sale.lines[2].quantity = 1 }).contains("lines")
+  expect broken_in_new_order(order => order.items.push(Item { name: "Gift", price: 0 }))
+    .contains("lines")
+  a_dollar_moved = broken_in_new_order(order => {
+    order.items[2].price += 1
+    order.items[3].price -= 1
+  })
+
+  expect a_dollar_moved.contains("lines")
 }
 
 test "an item is in one return at a time" {

@@ -79,8 +79,7 @@ pub fn settled(items: Items, grades: [Grade]) -> Items {
   claim result.size == items.size
   claim every i in 0..items.size {
     if grades.any(grade => grade.position == i) {
-      result[i].is_refunded
-        and result[i].price == items[i].price
+      result[i] == Item { ..items[i], is_refunded: true, deduction: result[i].deduction }
         and grades.any(grade => grade.position == i and grade.deduction == result[i].deduction)
     } else {
       result[i] == items[i]

@@ -4,17 +4,22 @@ import server/backend { Tx }
 import ../share/grading { Findings, Grade, total_deduction }
 import ../share/returning { Grounds }
 import ./access
+import ./books
 import ./inspections { bad_grade, check_grades }
 import ./records { Appeal, Inspection }
 import ./state { State }
 
 export mutation enter(edit db: State, edit tx: Tx, number: Int, grounds: Grounds) {
+  claim if succeeds and books.are_valid(old db) { books.are_valid(db) }
+
   var saved = access.return_to(:appeal, db, tx, number)
   saved.appeal = Appeal { grounds, by: access.stamp(tx) }
   db.returns.put(number, saved)
 }
 
 export mutation decide(edit db: State, edit tx: Tx, number: Int, findings: Findings) {
+  claim if succeeds and books.are_valid(old db) { books.are_valid(db) }
+
   var saved = access.return_to(:decide, db, tx, number)
   check_grades(findings.grades, saved.items)
   check_none_raised(findings.grades, saved.grades())

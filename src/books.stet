@@ -1,9 +1,56 @@
 // What's true of the saved rows at all times, which State.invariants names. None of this calls the
 // code that changes them, since a slip there would then be in the rule too.
+import ../share/grading { Grade }
 import ../share/pricing { discount_on }
 import ../share/refund { Item }
+import ../share/returning { ReturnedItem }
 import ../share/sale { Line, max_items }
-import ./records { Order }
+import ./records { Order, Return }
+import ./state { State }
+
+// A server only starts on valid books, and every mutation is proved to keep them so.
+pub spec fn are_valid(db: State) -> Bool {
+  opaque
+
+  (every id: Text {
+    if db.orders.row(id) is some(order) { is_sound(order) }
+  })
+    and orders_name_their_own_returns(db)
+    and every_return(db, agree)
+}
+
+pub fn is_sound(order: Order) -> Bool { kept_items_are_untouched(order) }
+
+pub proof fn new_books_are_valid() { claim are_valid(State {}) }
+
+pub fn agree(order: Order, number: Int, saved: Return) -> Bool {
+  holds_its_items(order, number, saved)
+    and grades_fit(saved)
+    and refunds_follow_grades(order, number, saved)
+}
+
+pub spec fn every_return(db: State, test: fn(Order, Int, Return) -> Bool) -> Bool {
+  every number: Int {
+    if db.returns.row(number) is some(saved) {
+      db.orders.row(saved.order_id) is some(order) and test(order, number, saved)
+    }
+  }
+}
+
+pub spec fn orders_name_their_own_returns(db: State) -> Bool {
+  every id: Text, number: Int {
+    if db.orders.row(id) is some(order) and names(order, number) {
+      db.returns.row(number) is some(saved) and saved.order_id == id
+    }
+  }
+}
+
+pub spec fn names(order: Order, number: Int) -> Bool {
+  (any item in order.items { item.return_number == number })
+    or any payment in order.payments { payment.return_number == number }
+}
+
+// ## An order by itself
 
 // The items are the lines that were typed, one piece at a time, and what was paid is their price.
 pub fn matches_its_sale(order: Order) -> Bool {
@@ -25,6 +72,82 @@ pub fn has_line(items: [Item], lines: [Line], at: Int) -> Bool {
   }
 }
 
+pub fn kept_items_are_untouched(order: Order) -> Bool {
+  order.items.all(item => item.return_number is not none or is_untouched(item))
+}
+
 pub fn is_untouched(item: Item) -> Bool {
   item.return_number is none and not item.is_refunded and item.deduction == 0
+}
+
+// ## A return and its order
+
+// An item has room for one return's number, so two returns can't both pass this for the same item.
+pub fn holds_its_items(order: Order, number: Int, saved: Return) -> Bool {
+  if saved.canceled is not none { return order.items.all(item => item.return_number != number) }
+
+  holds_each = saved.items.all(returned => {
+    order.items.get(returned.position) is some(item)
+      and item.return_number == number
+      and item.name == returned.name
+      and item.price == returned.price
+  })
+
+  holds_no_other = every position, item in order.items {
+    item.return_number != number or saved.items.any(returned => returned.position == position)
+  }
+
+  lists_each_once = every j in 0..saved.items.size {
+    every i in 0..j { saved.items[i].position != saved.items[j].position }
+  }
+
+  not saved.items.is_empty() and holds_each and holds_no_other and lists_each_once
+}
+
+// The inspection and the decision each grade just the return's items.
+pub fn grades_fit(saved: Return) -> Bool {
+  inspection = saved.inspection else return true
+  first = inspection.findings.grades
+  if not fit_prices(first, saved.items) { return false }
+  decision = saved.decision else return true
+  second = decision.findings.grades
+  fit_prices(second, saved.items)
+    and every i in 0..second.size { second[i].deduction <= first[i].deduction }
+}
+
+pub fn fit_prices(grades: [Grade], items: [ReturnedItem]) -> Bool {
+  grades.size == items.size and every i in 0..items.size {
+    grades[i].position == items[i].position and grades[i].deduction <= items[i].price
+  }
+}
+
+// So a return can't be marked paid while its customer is still charged a deduction that an appeal
+// has lowered.
+pub fn refunds_follow_grades(order: Order, number: Int, saved: Return) -> Bool {
+  if saved.payout is :unpaid {
+    return order.items.all(
+      item => item.return_number != number or (not item.is_refunded and item.deduction == 0)
+    )
+  }
+
+  if saved.canceled is not none { return false }
+  inspection = saved.inspection else return false
+  first = inspection.findings.grades
+  decision =
+    saved.decision else return saved.payout is :paid and are_refunded_as(order.items, first)
+  second = decision.findings.grades
+  if saved.payout is :paid { return are_refunded_as(order.items, second) }
+  are_refunded_as(order.items, first) and is_lowered(first, second)
+}
+
+pub fn are_refunded_as(items: [Item], grades: [Grade]) -> Bool {
+  grades.all(grade => {
+    items.get(grade.position) is some(item)
+      and item.is_refunded
+      and item.deduction == grade.deduction
+  })
+}
+
+pub fn is_lowered(first: [Grade], second: [Grade]) -> Bool {
+  first.size == second.size and any i in 0..first.size { second[i].deduction < first[i].deduction }
 }

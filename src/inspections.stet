@@ -4,11 +4,14 @@ import server/backend { Tx }
 import ../share/grading { Findings, Grade }
 import ../share/returning { ReturnedItem }
 import ./access
+import ./books
 import ./records { Inspection, Return }
 import ./state { State }
 
 // A return's items never change, so this needs no check of what the inspector saw.
 export mutation grade(edit db: State, edit tx: Tx, number: Int, findings: Findings) {
+  claim if succeeds and books.are_valid(old db) { books.are_valid(db) }
+
   saved = access.return_to(:grade, db, tx, number)
   check_grades(findings.grades, saved.items)
   db.returns.put(number, Return {

@@ -9,6 +9,7 @@ import ../share/sale { Customer, Sale, max_items }
 import ./access
 import ./account
 import ./account { Signature }
+import ./books
 import ./records { Order, Stamp }
 import ./state { State }
 
@@ -59,6 +60,8 @@ export query recent_promotions(user: User, db: State) -> List<Promotion> {
 
 // Returns the new order's id.
 export mutation enter(edit db: State, edit tx: Tx, entry: OrderEntry) -> Text {
+  claim if succeeds and books.are_valid(old db) { books.are_valid(db) }
+
   access.permit(tx.role, :serve)
   id = tx.new_id()
   db.orders.insert(id, checked_order(db, id, entry.sale, access.stamp(tx)))
@@ -73,6 +76,8 @@ export mutation correct(
   id: Text,
   entry: Edit<OrderEntry>,
 ) -> OrderEntry {
+  claim if succeeds and books.are_valid(old db) { books.are_valid(db) }
+
   order = access.order_to_change(db, tx, id)
   if order.has_returns() {
     fail calls.forbidden("An order can't be corrected while it has returns.")

@@ -91,6 +91,8 @@ pub fn Order.has_returns(self) -> Bool {
 }
 
 pub fn Order.with_items_held(self, returned: [ReturnedItem], number: Int) -> Order {
+  claim has_same_money(self, result)
+
   items = List.filled_by(@items.size, position => {
     item = @items[position]
     if returned.any(it => it.position == position) {
@@ -104,6 +106,8 @@ pub fn Order.with_items_held(self, returned: [ReturnedItem], number: Int) -> Ord
 }
 
 pub fn Order.with_items_released(self, number: Int) -> Order {
+  claim has_same_money(self, result)
+
   items = @items.map(item => {
     if item.return_number == number and not item.is_refunded {
       Item { ..item, return_number: none }
@@ -113,6 +117,10 @@ pub fn Order.with_items_released(self, number: Int) -> Order {
   })
 
   Order { ..self, items }
+}
+
+pub spec fn has_same_money(was: Order, now: Order) -> Bool {
+  now.standing() == was.standing() and books.matches_its_sale(now) == books.matches_its_sale(was)
 }
 
 pub fn Order.with_payment(self, return_number: Int, grades: [Grade], by: Stamp) -> Order {

@@ -2,7 +2,7 @@
 // a change has touched. `was` is a row before the change, and `now` is the row after it.
 import server/saved_state { Tx }
 import ../share/grading { Grade }
-import ../share/returning { ReturnedItem }
+import ./books { fit_prices }
 import ./records { Return, Stamp }
 import ./roles
 import ./roles { Duty }
@@ -27,15 +27,6 @@ pub fn deductions_fit_prices(before: State, after: State) -> Bool {
     inspection = saved.inspection else return true
     was?.inspection is not none or fit_prices(inspection.findings.grades, saved.items)
   })
-}
-
-fn fit_prices(grades: [Grade], items: [ReturnedItem]) -> Bool {
-  if grades.size != items.size { return false }
-  for i, grade in grades {
-    if grade.position != items[i].position or grade.deduction > items[i].price { return false }
-  }
-
-  true
 }
 
 // Canceling a return ends its appeal too, so a manager who graded it can do neither.

@@ -6,6 +6,8 @@ import ../share/refund { Item }
 import ../share/returning { Reason, ReturnedItem, Stage, reference }
 import ../share/sale { Sale }
 import ./access
+import ./book_lemmas
+import ./books
 import ./records { Order, Return }
 import ./state { State }
 
@@ -21,19 +23,24 @@ export mutation open(
   reason: Reason,
   note: Note,
 ) -> Int {
+  claim if succeeds and books.are_valid(old db) { books.are_valid(db) }
+
   order = access.order_to_change(db, tx, order_id)
   seen.check_unchanged(order.sale)
   items = items_to_return(order, positions)
   number = first_number + db.returns.size()
   db.orders.put(order_id, order.with_items_held(items, number))
   db.returns.insert(number, Return { order_id, items, reason, note, opened: access.stamp(tx) })
+  proof book_lemmas.one_return_changed(old db, db, order_id, number)
   number
 }
 
 fn items_to_return(order: Order, positions: [Int]) -> List<ReturnedItem> {
+  claim if succeeds { not result.is_empty() and are_free(order, result) }
+
   var items = List<ReturnedItem>()
   for position, item in order.items {
-    invariant every it in items { order.items.get(it.position)?.price == it.price }
+    invariant are_free(order, items) and every it in items { it.position < position }
 
     if not positions.has(position) { continue }
     if item.is_refunded {
@@ -54,8 +61,20 @@ fn items_to_return(order: Order, positions: [Int]) -> List<ReturnedItem> {
   items
 }
 
+spec fn are_free(order: Order, items: [ReturnedItem]) -> Bool {
+  every j, it in items {
+    order.items.get(it.position) is some(item)
+      and item.return_number is none
+      and item.name == it.name
+      and item.price == it.price
+      and every i in 0..j { items[i].position < it.position }
+  }
+}
+
 // The goods go back to the customer, and can be returned again.
 export mutation cancel(edit db: State, edit tx: Tx, number: Int, seen: Seen<Stage>) {
+  claim if succeeds and books.are_valid(old db) { books.are_valid(db) }
+
   saved = access.return_to(:cancel, db, tx, number)
   seen.check_unchanged(saved.stage())
   order = access.order_to_change(db, tx, saved.order_id)

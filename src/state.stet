@@ -5,6 +5,7 @@ import server/members
 import server/private_rows { Private }
 import server/saved_state
 import server/store
+import ./audit
 import ./books
 import ./order_rules
 import ./records { Order, Return, SavedCustomer, Stamp }
@@ -138,6 +139,13 @@ pub State is saved_state.Stored {
       "an item is only refunded as it was graded",
       order_rules.refunds_follow_grades(before, after),
     )
+
+    // Every change keeps the books valid by itself, with no help from the guards below.
+    if not tx.skips_proof {
+      proved require if books.are_valid(before) {
+        books.are_valid(after) and audit.rows_stay(before, after)
+      }
+    }
   }
 
   // A release also tests this on the rows that it starts with.
@@ -156,5 +164,36 @@ pub State is saved_state.Stored {
       after.orders.all_new_values(before.orders, books.matches_its_sale, it => it),
     )
     proved require kept_lines
+
+    are_linked = audit.are_linked(before, after)
+    checks.guard_rule(
+      "a return's order exists, and an order names only its own returns",
+      are_linked,
+    )
+
+    are_held = audit.all_returns(before, after, books.holds_its_items)
+    checks.guard_rule("a return holds just its items, until it's canceled", are_held)
+
+    are_graded = after.returns.all_new_values(before.returns, books.grades_fit, it => it)
+    checks.guard_rule("a return's grades fit its items", are_graded)
+
+    follow_grades = audit.all_returns(before, after, books.refunds_follow_grades)
+      and after.orders.all_new_values(before.orders, books.kept_items_are_untouched, it => it)
+    checks.guard_rule("an item is refunded as it was graded, or a top-up is due", follow_grades)
+
+    starts_valid = before.orders.size() > 0 or audit.all_rows_pass(after)
+    checks.guard_rule("the books start out valid", starts_valid)
+
+    // A server only starts on valid books.
+    proved require if books.are_valid(before) and checks.have_passed() and starts_valid {
+      books.are_valid(after)
+    }
+
+    // No guard here refuses a change that keeps them valid, so none refuses a mutation.
+    proved require if books.are_valid(before)
+        and books.are_valid(after)
+        and audit.rows_stay(before, after) {
+      are_linked and are_held and are_graded and follow_grades and starts_valid
+    }
   }
 }

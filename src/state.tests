@@ -6,7 +6,7 @@ import ../share/refund { Item }
 import ../share/returning { ReturnedItem }
 import ./inspections { damaged }
 import ./orders { outfit }
-import ./records { Appeal, Inspection, Stamp }
+import ./records { Appeal, Inspection, Payout, Stamp }
 
 fn stamped(user_id: Str) -> Stamp { Stamp { user_id, at: Moment.epoch() } }
 
@@ -45,11 +45,39 @@ fn pay_for_boots(edit order: Order) {
   order = order.with_payment(1, [damaged(0, 5)], stamped("ann"))
 }
 
+fn set_payout(edit db: State, payout: Payout) {
+  _ = db.returns.update(1, it => { it.payout = payout })
+}
+
+fn pay_with(edit db: State, deduction: Price) {
+  _ = db.orders.update("1", order => {
+    order = order.with_payment(1, [damaged(0, deduction)], stamped("ann"))
+  })
+
+  set_payout(edit db, :paid)
+}
+
+fn cancel(edit db: State, user_id: Str) {
+  _ = db.returns.update(1, it => { it.canceled = stamped(user_id) })
+  _ = db.orders.update("1", order => { order = order.with_items_released(1) })
+}
+
 // Ann has then paid the refund.
 fn paid() -> State {
   var db = graded()
-  _ = db.orders.update("1", order => pay_for_boots(edit order))
+  pay_with(edit db, 5)
   db
+}
+
+fn paid_and_appealed() -> State {
+  var db = appealed()
+  pay_with(edit db, 5)
+  db
+}
+
+fn decide(edit db: State, deduction: Price, payout: Payout) {
+  _ = db.returns.update(1, it => { it.decision = inspection_by("jo", deduction) })
+  set_payout(edit db, payout)
 }
 
 // Returns the name of the first rule that the change breaks, or "" if it's allowed.
@@ -128,7 +156,7 @@ test "a return's history is never rewritten" {
 
 test "each step is signed by whoever took it, and their role allows it" {
   (user_id, role) = (each("ann", "bo"), each(Role.all))
-  canceling = broken_in_return(opened(), user_id, role, it => { it.canceled = stamped("bo") })
+  canceling = broken(opened(), user_id, role, db => cancel(edit db, "bo"))
   expect (canceling == "") == (user_id == "bo" and role != :inspector)
   inspecting =
     broken_in_return(opened(), user_id, role, it => { it.inspection = inspection_by("bo", 5) })
@@ -148,7 +176,7 @@ test "a deduction is never more than its item's price" {
 }
 
 test "the refunds and the money kept add up to what was paid" {
-  expect broken_in_order(graded(), "ann", :agent, pay_for_boots) == ""
+  expect broken(graded(), "ann", :agent, db => pay_with(edit db, 5)) == ""
   a_cent_over = broken_in_order(graded(), "ann", :agent, order => {
     pay_for_boots(edit order)
     order.payments[0].amount += 0.01
@@ -201,4 +229,45 @@ test "an item is only refunded as it was graded" {
   })
 
   expect paying.contains("as it was graded")
+}
+
+test "a return holds just its items, until it's canceled" {
+  expect broken(opened(), "ann", :agent, db => cancel(edit db, "ann")) == ""
+  expect broken_in_return(opened(), "ann", :agent, it => { it.canceled = stamped("ann") })
+    .contains("just its items")
+  expect broken_in_order(opened(), "ann", :agent, order => { order.items[1].return_number = 1 })
+    .contains("just its items")
+}
+
+test "an item isn't held by a return that doesn't exist, or is another order's" {
+  number = each(1, 2)
+  expect broken_in_new_order(order => { order.items[0].return_number = number })
+    .contains("own returns")
+}
+
+test "a return is marked paid when its items are refunded, and can't then be canceled" {
+  payout = each(Payout.paid, :top_up_due)
+  expect broken(opened(), "ann", :agent, db => set_payout(edit db, payout)).contains("refunded as")
+  expect broken(graded(), "ann", :agent, db => set_payout(edit db, payout)).contains("refunded as")
+  expect broken_in_order(graded(), "ann", :agent, pay_for_boots).contains("refunded as")
+  expect broken(paid(), "ann", :agent, db => set_payout(edit db, :unpaid)).contains("refunded as")
+  expect broken(paid(), "ann", :agent, db => cancel(edit db, "ann")).contains("just its items")
+}
+
+test "a top-up is due just when an appeal lowers a deduction that has been charged" {
+  (deduction, payout) = (each(Price(5), 4.99), each(Payout.all))
+  deciding = broken(paid_and_appealed(), "jo", :inspector, db => decide(edit db, deduction, payout))
+  expect (deciding == "") == (payout == if deduction < 5 { :top_up_due } else { :paid })
+}
+
+// Jo has lowered the deduction from $5 to $2, after the refund was paid.
+fn owed() -> State {
+  var db = paid_and_appealed()
+  decide(edit db, 2, :top_up_due)
+  db
+}
+
+test "a top-up stays due until it's paid" {
+  expect broken(owed(), "ann", :agent, db => pay_with(edit db, 2)) == ""
+  expect broken(owed(), "ann", :agent, db => set_payout(edit db, :paid)).contains("top-up is due")
 }

@@ -27,6 +27,7 @@ pub fn agree(order: Order, number: Int, saved: Return) -> Bool {
   holds_its_items(order, number, saved)
     and grades_fit(saved)
     and refunds_follow_grades(order, number, saved)
+    and payments_match_payout(order, number, saved)
 }
 
 pub spec fn every_return(db: State, test: fn(Order, Int, Return) -> Bool) -> Bool {
@@ -138,6 +139,23 @@ pub fn refunds_follow_grades(order: Order, number: Int, saved: Return) -> Bool {
   second = decision.findings.grades
   if saved.payout is :paid { return are_refunded_as(order.items, second) }
   are_refunded_as(order.items, first) and is_lowered(first, second)
+}
+
+// A return has one payment once it's paid, and a second only as the top-up for a lowered deduction.
+pub fn payments_match_payout(order: Order, number: Int, saved: Return) -> Bool {
+  payments = order.payments.filter(payment => payment.return_number == number)
+  if saved.payout is :unpaid { return payments.is_empty() }
+  latest = payments.last() else return false
+  inspection = saved.inspection else return false
+  first = inspection.findings.grades
+  if not are_refunded_as(order.items, latest.grades) { return false }
+  decision = saved.decision else return payments.size == 1 and latest.grades == first
+  second = decision.findings.grades
+  if payments.size == 1 { return latest.grades == first or latest.grades == second }
+  payments.size == 2
+    and payments[0].grades == first
+    and latest.grades == second
+    and is_lowered(first, second)
 }
 
 pub fn are_refunded_as(items: [Item], grades: [Grade]) -> Bool {

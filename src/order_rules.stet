@@ -51,25 +51,14 @@ pub fn payments_stay(before: State, after: State, user_id: Str) -> Bool {
   })
 }
 
-pub fn refunds_follow_grades(before: State, after: State) -> Bool {
-  after.orders.all_changes(before.orders, (_, was, new_order) => {
-    now = new_order else return true
-    for position, item in now.items {
-      is_unchanged = was is some(old_order) and old_order.items.get(position) == item
-      if not is_unchanged and not follows_grade(after, position, item) { return false }
-    }
-
-    true
+// A new payment carries the grades that stand for its return, and was worked out from those.
+pub fn payments_follow_grades(before: State, after: State) -> Bool {
+  after.orders.all_changes(before.orders, (_, old_order, new_order) => {
+    (some(was), some(now)) = (old_order, new_order) else return true
+    newest = now.payments.get(was.payments.size) else return true
+    saved = after.returns.get(newest.return_number) else return false
+    newest.grades == saved.grades() and newest.refund == was.quote(newest.grades)
   })
-}
-
-fn follows_grade(db: State, position: Int, item: Item) -> Bool {
-  if not item.is_refunded { return item.deduction == 0 }
-  number = item.return_number else return false
-  saved = db.returns.get(number) else return false
-  saved.canceled is none
-    and saved.grades()
-      .any(grade => grade.position == position and grade.deduction == item.deduction)
 }
 
 // Until an order has returns, a correction may change anything in it.

@@ -135,10 +135,11 @@ pub State is saved_state.Stored {
     )
     proved require kept_signatures
 
-    tx.guard_rule(
+    kept_grades = tx.keeps_rule(
       "an item is only refunded as it was graded",
-      order_rules.refunds_follow_grades(before, after),
+      order_rules.payments_follow_grades(before, after),
     )
+    proved require kept_grades
 
     // Every change keeps the books valid by itself, with no help from the guards below.
     if not tx.skips_proof {
@@ -181,6 +182,12 @@ pub State is saved_state.Stored {
       and after.orders.all_new_values(before.orders, books.kept_items_are_untouched, it => it)
     checks.guard_rule("an item is refunded as it was graded, or a top-up is due", follow_grades)
 
+    are_paid = audit.all_returns(before, after, books.payments_match_payout)
+    checks.guard_rule(
+      "a return has just the payments that its payout and grades call for",
+      are_paid,
+    )
+
     starts_valid = before.orders.size() > 0 or audit.all_rows_pass(after)
     checks.guard_rule("the books start out valid", starts_valid)
 
@@ -193,7 +200,7 @@ pub State is saved_state.Stored {
     proved require if books.are_valid(before)
         and books.are_valid(after)
         and audit.rows_stay(before, after) {
-      are_linked and are_held and are_graded and follow_grades and starts_valid
+      are_linked and are_held and are_graded and follow_grades and are_paid and starts_valid
     }
   }
 }

@@ -271,3 +271,58 @@ test "a top-up stays due until it's paid" {
   expect broken(owed(), "ann", :agent, db => pay_with(edit db, 2)) == ""
   expect broken(owed(), "ann", :agent, db => set_payout(edit db, :paid)).contains("top-up is due")
 }
+
+// The boots have been refunded already, so this payment is for nothing and the books still balance.
+fn pay_again(edit order: Order, number: Int, deduction: Price) {
+  order = order.with_payment(number, [damaged(0, deduction)], stamped("ann"))
+}
+
+test "the same grades aren't paid for twice" {
+  expect broken_in_order(paid(), "ann", :agent, order => pay_again(edit order, 1, 5))
+    .contains("just the payments")
+
+  var turned_down = paid_and_appealed(), topped_up = owed()
+  decide(edit turned_down, 5, :paid)
+  pay_with(edit topped_up, 2)
+  expect broken_in_order(turned_down, "ann", :agent, order => pay_again(edit order, 1, 5))
+    .contains("just the payments")
+  expect broken_in_order(topped_up, "ann", :agent, order => pay_again(edit order, 1, 2))
+    .contains("just the payments")
+}
+
+test "a payment's return exists" {
+  expect broken_in_order(paid(), "ann", :agent, order => pay_again(edit order, 7, 5))
+    .contains("as it was graded")
+}
+
+test "a payment carries the grades that stand, and was worked out from them" {
+  (charged, shown) = each((Price(5), Price(4)), (4, 5))
+  paying = broken(graded(), "ann", :agent, db => {
+    pay_with(edit db, charged)
+    _ = db.orders.update("1", order => { order.payments[0].grades = [damaged(0, shown)] })
+  })
+
+  expect paying.contains("as it was graded")
+
+  var decided = appealed()
+  decide(edit decided, 2, :unpaid)
+  ignoring_the_appeal = broken(decided, "ann", :agent, db => {
+    pay_with(edit db, 5)
+    set_payout(edit db, each(:paid, :top_up_due))
+  })
+
+  expect ignoring_the_appeal.contains("as it was graded")
+}
+
+// With the whole price deducted, the refund is $0, so the books balance without a payment.
+test "a return isn't marked paid with no payment, even if nothing is owed" {
+  var ruined = opened()
+  _ = ruined.returns.update(1, it => { it.inspection = inspection_by("ivy", 80) })
+  expect broken(ruined, "ann", :agent, db => pay_with(edit db, 80)) == ""
+  skipping_the_payment = broken(ruined, "ann", :agent, db => {
+    pay_with(edit db, 80)
+    _ = db.orders.update("1", order => order.payments.clear())
+  })
+
+  expect skipping_the_payment.contains("just the payments")
+}

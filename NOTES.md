@@ -33,6 +33,6 @@
 - One inspector grades all of a return's items at once. A mistaken grade is put right by an appeal, or by canceling the return and opening another.
 - Only a worn or damaged item can have a deduction, and it needs a reason. A deduction that's chosen as a percentage is rounded down.
 - A return can be appealed once, before or after it's paid, if it has a deduction. The decision needs a reason.
-- A refund can be paid while its appeal waits. If the appeal lowers a deduction, a top-up is then due.
+- A refund can be paid while its appeal waits. If the appeal lowers a deduction, a top-up is then due. It leaves out whatever the shop had absorbed, so it can be $0.
 - A refund is fixed when it's paid. Until then, goods in the order's other unpaid returns count as kept.
 - A return can be canceled until it's paid. That ends any appeal, and its items can be returned again.

@@ -61,6 +61,21 @@ test "a refund needn't wait for its appeal, and is topped up only if a deduction
   })
 }
 
+// The kept goods and the deduction come to $135, which is $20 more than was paid.
+test "a top-up leaves out the part of a deduction that the shop had absorbed" with scenarios {
+  play(() => {
+    (ann, ivy, jo) = (hired("ann", :agent), hired("ivy", :inspector), hired("jo", :inspector))
+    number = graded_return(ann, ivy, ann.send(entering(outfit())), [damaged(boots, 80)])
+    expect pay(ann, number) == 0
+    ann.send(appealing(number))
+    is_slight = each(true, false)
+    jo.send(deciding(number, [damaged(boots, if is_slight { 70 } else { 45 })]))
+    expect stage(ann, number) is :to_pay
+    expect pay(ann, number) == if is_slight { 0 } else { 15 }
+    expect stage(ann, number) is :settled
+  })
+}
+
 test "an appeal needs a deduction, is entered once, and can't leave the customer worse off"
     with scenarios {
   play(() => {

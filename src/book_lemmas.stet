@@ -97,3 +97,88 @@ proof fn others_still_agree(was: Order, now: Order, number: Int, other: Int, sav
   require differ_only_for(was, now, number) and other != number and agree(was, other, saved)
   claim agree(now, other, saved)
 }
+
+// ## What a refund's lines come to
+
+pub proof fn first_refund_is_itemized(order: Order, number: Int, saved: Return, grades: [Grade]) {
+  require saved.canceled is none and saved.payout is :unpaid and agree(order, number, saved)
+  require books.fit_prices(grades, saved.items)
+  claim order.quote(grades).goods() == saved.items.sum(item => item.price)
+  claim order.quote(grades).deductions() == grades.sum(grade => grade.deduction)
+
+  items = refund.settled(order.items, grades)
+  settles_its_items(order, number, saved, grades, items)
+  positions = saved.items.map(it => it.position)
+  sums_differ_by(
+    order.items.map(kept_price),
+    items.map(kept_price),
+    positions,
+    saved.items.map(it => it.price.units),
+    saved.items.map(_ => 0),
+  )
+  sums_differ_by(
+    items.map(it => it.deduction.units),
+    order.items.map(it => it.deduction.units),
+    positions,
+    grades.map(it => it.deduction.units),
+    grades.map(_ => 0),
+  )
+}
+
+pub proof fn top_up_is_itemized(
+  order: Order,
+  number: Int,
+  saved: Return,
+  paid: [Grade],
+  grades: [Grade],
+) {
+  require saved.canceled is none and books.holds_its_items(order, number, saved)
+  require books.fit_prices(grades, saved.items) and books.fit_prices(paid, saved.items)
+  require books.are_refunded_as(order.items, paid)
+  claim order.quote(grades).goods() == 0
+  claim order.quote(grades).after.paid == order.standing().paid
+  claim order.quote(grades).deductions()
+    == grades.sum(it => it.deduction) - paid.sum(it => it.deduction)
+
+  items = refund.settled(order.items, grades)
+  settles_its_items(order, number, saved, grades, items)
+  prove every i, item in order.items {
+    item.is_refunded == items[i].is_refunded and item.price == items[i].price
+  }
+
+  sums_differ_by(
+    items.map(it => it.deduction.units),
+    order.items.map(it => it.deduction.units),
+    saved.items.map(it => it.position),
+    grades.map(it => it.deduction.units),
+    paid.map(it => it.deduction.units),
+  )
+}
+
+spec fn kept_price(item: Item) -> Int {
+  if item.is_refunded { 0 } else { item.price.units }
+}
+
+// Two lists that differ only at some positions have sums that differ by what's there.
+proof fn sums_differ_by(a: [Int], b: [Int], positions: [Int], in_a: [Int], in_b: [Int]) {
+  require a.size == b.size and in_a.size == positions.size and in_b.size == positions.size
+  require every k, at in positions { 0 <= at < a.size and a[at] == in_a[k] and b[at] == in_b[k] }
+  require every k in 0..positions.size {
+    every j in 0..k { positions[j] != positions[k] }
+  }
+
+  require every at in 0..a.size { a[at] == b[at] or positions.has(at) }
+  claim a.sum() - b.sum() == in_a.sum() - in_b.sum()
+  decreases positions.size
+
+  if positions.size > 0 {
+    last = positions.size - 1
+    sums_differ_by(
+      a.with_item_at(positions[last], in_b[last]),
+      b,
+      positions[..last],
+      in_a[..last],
+      in_b[..last],
+    )
+  }
+}

@@ -20,7 +20,9 @@ fn order_passes(db: State, id: Text) -> Bool {
     })
 
   order = db.orders.get(id) else return false
-  books.is_sound(order)
+  books.unaccounted(order) == 0
+    and books.matches_its_sale(order)
+    and books.kept_items_are_untouched(order)
     and numbers_in(none, order)
       .all(number => db.returns.get(number) is some(saved) and saved.order_id == id)
 }

@@ -1,6 +1,7 @@
 // The steps by which a mutation shows that it keeps the books valid. None of this runs.
 import ../share/grading { Grade }
 import ../share/refund { Item, Items }
+import ../share/sale { Line, max_items }
 import ./books { agree, are_valid, is_sound, names }
 import ./records { Order, Return, Stamp }
 import ./state { State }
@@ -85,7 +86,8 @@ pub spec fn differ_only_for(was: Order, now: Order, number: Int) -> Bool {
   now.items.size == was.items.size
     and (every i, item in was.items {
       now.items[i] == item
-        or ((item.return_number else number) == number and now.items[i].return_number == number)
+        or ((item.return_number else number) == number
+          and (now.items[i].return_number else number) == number)
     })
     and (now.payments == was.payments
       or (now.payments.last() is some(newest)
@@ -96,6 +98,49 @@ pub spec fn differ_only_for(was: Order, now: Order, number: Int) -> Bool {
 proof fn others_still_agree(was: Order, now: Order, number: Int, other: Int, saved: Return) {
   require differ_only_for(was, now, number) and other != number and agree(was, other, saved)
   claim agree(now, other, saved)
+}
+
+// ## Where an order stands
+
+pub spec fn is_refunded_as(items: [Item], grade: Grade) -> Bool {
+  items.get(grade.position) is some(item) and item.is_refunded and item.deduction == grade.deduction
+}
+
+pub proof fn stands_as_if_returned_together(as_bought: Order, order: Order, grades: [Grade]) {
+  require books.matches_its_sale(as_bought) and books.matches_its_sale(order)
+  require as_bought.sale.lines == order.sale.lines
+    and as_bought.sale.promotion == order.sale.promotion
+  require every item in as_bought.items { books.is_untouched(item) }
+  require every grade in grades { is_refunded_as(order.items, grade) }
+  require every position, item in order.items {
+    grades.any(grade => grade.position == position)
+      or (not item.is_refunded and item.deduction == 0)
+  }
+
+  claim as_bought.quote(grades).after == order.standing()
+  claim as_bought.quote(grades).before.money_kept() == order.paid
+
+  same_lines_same_prices(as_bought.items, order.items, order.sale.lines, order.sale.lines.size)
+  items = refund.settled(as_bought.items, grades)
+  prove every i, item in order.items {
+    items[i].price == item.price
+      and items[i].is_refunded == item.is_refunded
+      and items[i].deduction == item.deduction
+  }
+}
+
+proof fn same_lines_same_prices(a: [Item], b: [Item], lines: [Line], count: Int) {
+  require 0 <= count <= lines.size <= max_items
+  require every at in 0..lines.size {
+    books.has_line(a, lines, at) and books.has_line(b, lines, at)
+  }
+
+  claim every i in 0..lines[..count].sum(it => it.quantity) { a.get(i)?.price == b.get(i)?.price }
+
+  if count > 0 {
+    same_lines_same_prices(a, b, lines, count - 1)
+    prove books.has_line(a, lines, count - 1) and books.has_line(b, lines, count - 1)
+  }
 }
 
 // ## What a refund's lines come to

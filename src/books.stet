@@ -1,7 +1,7 @@
 // What's true of the saved rows at all times, which State.invariants names. None of this calls the
 // code that changes them, since a slip there would then be in the rule too.
 import ../share/grading { Grade }
-import ../share/pricing { discount_on }
+import ../share/pricing { Money, discount_on }
 import ../share/refund { Item }
 import ../share/returning { ReturnedItem }
 import ../share/sale { Line, max_items }
@@ -19,7 +19,11 @@ pub spec fn are_valid(db: State) -> Bool {
     and every_return(db, agree)
 }
 
-pub fn is_sound(order: Order) -> Bool { kept_items_are_untouched(order) }
+pub spec fn is_sound(order: Order) -> Bool {
+  order.paid == order.payments.sum(payment => payment.amount) + order.standing().money_kept()
+    and matches_its_sale(order)
+    and kept_items_are_untouched(order)
+}
 
 pub proof fn new_books_are_valid() { claim are_valid(State {}) }
 
@@ -53,12 +57,18 @@ pub spec fn names(order: Order, number: Int) -> Bool {
 
 // ## An order by itself
 
+// What was paid but is neither refunded nor kept.
+pub fn unaccounted(order: Order) -> Money {
+  order.paid - order.refunded() - order.standing().money_kept()
+}
+
 // The items are the lines that were typed, one piece at a time, and what was paid is their price.
 pub fn matches_its_sale(order: Order) -> Bool {
   lines = order.sale.lines
   if not (1 <= lines.size <= max_items) { return false }
   bought = lines.sum(line => line.price * line.quantity)
   order.paid == bought - discount_on(bought, order.sale.promotion)
+    and order.items.sum(item => item.price) == bought
     and order.items.size == lines.sum(line => line.quantity)
     and every at in 0..lines.size { has_line(order.items, lines, at) }
 }

@@ -1,14 +1,8 @@
 // The rules about orders and their money, which State.rules names. Each looks at the rows that a
 // change has touched. `was` is a row before the change, and `now` is the row after it.
-import ../share/pricing { Money }
 import ../share/refund { Item, Refund }
 import ./records { Order }
 import ./state { State }
-
-// What was paid but is neither refunded nor kept.
-pub fn unaccounted(order: Order) -> Money {
-  order.paid - order.refunded() - order.standing().money_kept()
-}
 
 pub fn prices_stay(before: State, after: State) -> Bool {
   all_with_returns(before, after, (was, now) => {

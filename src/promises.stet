@@ -2,9 +2,10 @@
 // after any steps that anyone takes, in any order. None of this runs.
 import ../share/grading { Grade }
 import ../share/pricing { Money }
+import ../share/sale { Sale }
 import ./book_lemmas
 import ./books
-import ./records { Order, Payment, Return }
+import ./records { Order, Payment, Return, Stamp }
 import ./state { State }
 
 spec fn deducted(grades: [Grade]) -> Money { grades.sum(grade => grade.deduction) }
@@ -16,6 +17,113 @@ spec fn final_grades(saved: Return) -> [Grade] {
     (none, some(inspection)) => inspection.findings.grades
     else => []
   }
+}
+
+// A customer never gets back more than they paid, and never ends up paying more than they did at
+// first. What they paid is worked out here from the lines that were typed.
+pub proof fn refunds_stay_within_what_was_paid(db: State, id: Text, order: Order) {
+  require books.are_valid(db) and db.orders.row(id) == order
+
+  spec bought = order.sale.lines.sum(line => line.price * line.quantity)
+  claim order.paid == match order.sale.promotion {
+    some(offer) if bought > offer.threshold => bought - offer.discount
+    else => bought
+  }
+
+  claim 0 <= order.payments.sum(payment => payment.amount) <= order.paid
+}
+
+// Whether no top-up is due on the order, and its paid returns ended with just these grades. It says
+// nothing of how they were split between returns, or of which came first.
+spec fn is_paid_up_for(db: State, id: Text, grades: [Grade]) -> Bool {
+  (every number: Int {
+    if db.returns.row(number) is some(saved) and saved.order_id == id and saved.payout != :unpaid {
+      saved.payout is :paid and every grade in final_grades(saved) { grades.has(grade) }
+    }
+  })
+    and every grade in grades {
+      any number: Int { is_paid_with(db, id, number, grade) }
+    }
+}
+
+spec fn is_paid_with(db: State, id: Text, number: Int, grade: Grade) -> Bool {
+  db.returns.row(number) is some(saved)
+    and saved.order_id == id
+    and saved.payout is :paid
+    and final_grades(saved).has(grade)
+}
+
+// An order's recorded payments, with their top-ups and repayments, come to the refund for sending
+// all of those goods back at once.
+pub proof fn payments_add_up_to_one_refund(
+  db: State,
+  id: Text,
+  order: Order,
+  together: [Grade],
+  sale: Sale,
+  entered: Stamp,
+) {
+  require sale.lines == order.sale.lines and sale.promotion == order.sale.promotion
+  require books.are_valid(db) and db.orders.row(id) == order and is_paid_up_for(db, id, together)
+  claim Order.from_sale(sale, entered) is some(as_bought)
+    and order.payments.sum(payment => payment.amount) == as_bought.quote(together).amount()
+
+  prove books.is_sound(order)
+  prove every grade in together { book_lemmas.is_refunded_as(order.items, grade) } by {
+    prove every number: Int {
+      if is_paid_with(db, id, number, grade) { book_lemmas.is_refunded_as(order.items, grade) }
+    }
+  }
+
+  prove every position, item in order.items {
+    together.any(grade => grade.position == position)
+      or (not item.is_refunded and item.deduction == 0)
+  } by {
+    other_items_are_kept(db, id, order, together, position)
+  }
+
+  if Order.from_sale(sale, entered) is some(as_bought) {
+    book_lemmas.stands_as_if_returned_together(as_bought, order, together)
+  }
+}
+
+proof fn other_items_are_kept(db: State, id: Text, order: Order, together: [Grade], position: Int) {
+  require books.are_valid(db) and db.orders.row(id) == order and is_paid_up_for(db, id, together)
+  require 0 <= position < order.items.size
+
+  spec item = order.items[position]
+  claim together.any(grade => grade.position == position)
+    or (not item.is_refunded and item.deduction == 0)
+
+  prove books.is_sound(order)
+  if item.return_number is some(number) {
+    prove books.names(order, number)
+    prove db.returns.row(number) is some(it)
+      and it.order_id == id
+      and books.agree(order, number, it)
+    if db.returns.row(number) is some(saved) and saved.payout != :unpaid {
+      prove books.fit_prices(final_grades(saved), saved.items)
+      prove final_grades(saved).any(grade => grade.position == position)
+    }
+  }
+}
+
+// So two customers who bought the same goods, and sent back the same ones in the same condition,
+// get the same total, however each split their returns and whichever was paid first.
+pub proof fn any_order_gives_the_same_total(
+  db: State,
+  ids: (Text, Text),
+  one: Order,
+  other: Order,
+  grades: [Grade],
+) {
+  require books.are_valid(db) and db.orders.row(ids.0) == one and db.orders.row(ids.1) == other
+  require one.sale.lines == other.sale.lines and one.sale.promotion == other.sale.promotion
+  require is_paid_up_for(db, ids.0, grades) and is_paid_up_for(db, ids.1, grades)
+  claim one.payments.sum(it => it.amount) == other.payments.sum(it => it.amount)
+
+  payments_add_up_to_one_refund(db, ids.0, one, grades, one.sale, one.entered)
+  payments_add_up_to_one_refund(db, ids.1, other, grades, one.sale, one.entered)
 }
 
 // A graded return is owed a refund, which counts just its own goods and its own deductions.

@@ -78,6 +78,8 @@ export mutation cancel(edit db: State, edit tx: Tx, number: Int, seen: Seen<Stag
   saved = access.return_to(:cancel, db, tx, number)
   seen.check_unchanged(saved.stage())
   order = access.order_to_change(db, tx, saved.order_id)
+  spec order_id = saved.order_id
   db.orders.put(saved.order_id, order.with_items_released(number))
   db.returns.put(number, Return { ..saved, canceled: access.stamp(tx) })
+  proof book_lemmas.one_return_changed(old db, db, order_id, number)
 }

@@ -151,11 +151,8 @@ pub State is saved_state.Stored {
 
   // A release also tests this on the rows that it starts with.
   fn invariants(before: State, after: State, edit checks: saved_state.Checks) {
-    adds_up = after.orders.all_new_values(
-      before.orders,
-      order => order_rules.unaccounted(order),
-      it => it == 0,
-    )
+    adds_up =
+      after.orders.all_new_values(before.orders, order => books.unaccounted(order), it => it == 0)
     kept_adds_up =
       checks.keeps_rule("the refunds and the money kept add up to what was paid", adds_up)
     proved require kept_adds_up

@@ -85,6 +85,28 @@ pub table Step | duty: Duty {
   cancel       | :serve
 }
 
+// Who may take each step, and when, as NOTES.md has it.
+pub spec fn may_take(step: Step, user_id: Str, role: Role, saved: Return) -> Bool {
+  is_grader = saved.inspection is some(inspection) and inspection.by.user_id == user_id
+  saved.canceled is none and match step {
+    :grade => role != :agent and saved.inspection is none
+    :appeal => role != :inspector
+      and saved.appeal is none
+      and saved.inspection is some(inspection)
+      and any grade in inspection.findings.grades { grade.deduction > 0 }
+    :decide =>
+      role != :agent and saved.appeal is not none and saved.decision is none and not is_grader
+    :pay => role != :inspector and saved.inspection is not none and saved.payout != :paid
+    :cancel => role != :inspector
+      and saved.payout is :unpaid
+      and not (is_grader and saved.appeal is not none)
+  }
+}
+
+pub spec fn caller_may(step: Step, tx: Tx, saved: Return) -> Bool {
+  may_take(step, tx.user_id, roles.with_rank(tx.role), saved)
+}
+
 // Returns why someone can't take a step now, or none if they can. The page offers only the steps
 // that this allows.
 fn refusal(user_id: Str, role: Role, saved: Return, step: Step) -> Str? {
@@ -93,6 +115,8 @@ fn refusal(user_id: Str, role: Role, saved: Return, step: Step) -> Str? {
     (result is none)
       == (saved.stage() is :appealed and role != :agent and inspection.by.user_id != user_id)
   }
+
+  claim (result is none) == may_take(step, user_id, role, saved)
 
   if not role.may(step.duty) { return not_your_duty(step.duty) }
   if saved.canceled is not none { return "This return has been canceled." }
@@ -114,6 +138,10 @@ fn refusal(user_id: Str, role: Role, saved: Return, step: Step) -> Str? {
 }
 
 pub fn steps(user: User, saved: Return) -> List<Step> {
+  claim every step: Step {
+    result.has(step) == may_take(step, user.id, roles.with_rank(user.role), saved)
+  }
+
   Step.all.filter(step => refusal(user.id, roles.with_rank(user.role), saved, step) is none)
 }
 

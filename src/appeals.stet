@@ -5,11 +5,14 @@ import ../share/grading { Findings, Grade, total_deduction }
 import ../share/returning { Grounds }
 import ./access
 import ./books
-import ./inspections { bad_grade, check_grades }
-import ./records { Appeal, Inspection }
+import ./inspections { are_acceptable, bad_grade, check_grades }
+import ./records { Appeal, Inspection, Return }
 import ./state { State }
 
 export mutation enter(edit db: State, edit tx: Tx, number: Int, grounds: Grounds) {
+  claim succeeds
+    == ((old db).returns.row(number) is some(was) and access.caller_may(:appeal, tx, was))
+  claim if succeeds { db.returns.row(number)?.appeal?.grounds == grounds }
   claim if succeeds and books.are_valid(old db) { books.are_valid(db) }
 
   var saved = access.return_to(:appeal, db, tx, number)
@@ -18,6 +21,11 @@ export mutation enter(edit db: State, edit tx: Tx, number: Int, grounds: Grounds
 }
 
 export mutation decide(edit db: State, edit tx: Tx, number: Int, findings: Findings) {
+  claim succeeds
+    == ((old db).returns.row(number) is some(was)
+      and access.caller_may(:decide, tx, was)
+      and is_fair_decision(findings, was))
+  claim if succeeds { db.returns.row(number)?.decision?.findings == findings }
   claim if succeeds and books.are_valid(old db) { books.are_valid(db) }
 
   var saved = access.return_to(:decide, db, tx, number)
@@ -31,6 +39,15 @@ export mutation decide(edit db: State, edit tx: Tx, number: Int, findings: Findi
   if is_lowered and saved.payout is :paid { saved.payout = :top_up_due }
   saved.decision = Inspection { findings, by: access.stamp(tx) }
   db.returns.put(number, saved)
+}
+
+spec fn is_fair_decision(findings: Findings, saved: Return) -> Bool {
+  are_acceptable(findings.grades, saved.items)
+    and not findings.remark.is_blank()
+    and saved.inspection is some(appealed)
+    and every i, grade in findings.grades {
+      appealed.findings.grades.get(i) is some(earlier) and grade.deduction <= earlier.deduction
+    }
 }
 
 fn check_none_raised(grades: [Grade], appealed: [Grade]) {

@@ -10,6 +10,11 @@ import ./state { State }
 
 // A return's items never change, so this needs no check of what the inspector saw.
 export mutation grade(edit db: State, edit tx: Tx, number: Int, findings: Findings) {
+  claim succeeds
+    == ((old db).returns.row(number) is some(was)
+      and access.caller_may(:grade, tx, was)
+      and are_acceptable(findings.grades, was.items))
+  claim if succeeds { db.returns.row(number)?.inspection?.findings == findings }
   claim if succeeds and books.are_valid(old db) { books.are_valid(db) }
 
   saved = access.return_to(:grade, db, tx, number)
@@ -20,12 +25,17 @@ export mutation grade(edit db: State, edit tx: Tx, number: Int, findings: Findin
   })
 }
 
-pub fn check_grades(grades: [Grade], items: [ReturnedItem]) {
-  claim if succeeds {
-    grades.size == items.size and every i in 0..grades.size {
-      grades[i].position == items[i].position and grades[i].deduction <= items[i].price
+// Each item has a grade, and a deduction needs wear or damage, a reason, and room in the price.
+pub spec fn are_acceptable(grades: [Grade], items: [ReturnedItem]) -> Bool {
+  books.fit_prices(grades, items) and every given in grades {
+    if given.deduction > 0 {
+      given.condition is :worn | :damaged and not given.note.is_blank()
     }
   }
+}
+
+pub fn check_grades(grades: [Grade], items: [ReturnedItem]) {
+  claim succeeds == are_acceptable(grades, items)
 
   if grades.size != items.size { fail calls.invalid("Give each returned item one grade.") }
 

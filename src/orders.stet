@@ -60,6 +60,7 @@ export query recent_promotions(user: User, db: State) -> List<Promotion> {
 
 // Returns the new order's id.
 export mutation enter(edit db: State, edit tx: Tx, entry: OrderEntry) -> Text {
+  claim if succeeds { db.orders.row(result)?.sale == entry.sale }
   claim if succeeds and books.are_valid(old db) { books.are_valid(db) }
 
   access.permit(tx.role, :serve)
@@ -76,6 +77,12 @@ export mutation correct(
   id: Text,
   entry: Edit<OrderEntry>,
 ) -> OrderEntry {
+  claim if succeeds {
+    (old db).orders.row(id) is some(was)
+      and result == entry.over(entry_of(old db, user, id, was))
+      and db.orders.row(id)?.sale == result.sale
+  }
+
   claim if succeeds and books.are_valid(old db) { books.are_valid(db) }
 
   order = access.order_to_change(db, tx, id)

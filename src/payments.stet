@@ -11,6 +11,21 @@ import ./state { State }
 // Paying another of the order's returns changes this one's refund, so it's only recorded if it's
 // still the one that the agent saw.
 export mutation record(edit db: State, edit tx: Tx, number: Int, seen: Seen<Refund>) {
+  claim succeeds
+    == ((old db).returns.row(number) is some(was)
+      and access.caller_may(:pay, tx, was)
+      and (old db).orders.row(was.order_id)?.due_for(was) == seen.value)
+
+  // It records just what the agent saw, and nothing more is then due.
+  claim if succeeds {
+    db.returns.row(number) is some(now)
+      and not now.awaits_payment()
+      and db.orders.row(now.order_id)?.payments.last() is some(payment)
+      and payment.return_number == number
+      and payment.refund == seen.value
+      and payment.amount == seen.value.amount()
+  }
+
   claim if succeeds and books.are_valid(old db) { books.are_valid(db) }
 
   saved = access.return_to(:pay, db, tx, number)

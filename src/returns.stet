@@ -9,6 +9,7 @@ import ./access
 import ./book_lemmas
 import ./books
 import ./records { Order, Return }
+import ./roles
 import ./state { State }
 
 const first_number = 1001
@@ -23,6 +24,20 @@ export mutation open(
   reason: Reason,
   note: Note,
 ) -> Int {
+  claim succeeds
+    == (roles.with_rank(tx.role) != :inspector
+      and (old db).orders.row(order_id) is some(was)
+      and was.sale == seen.value
+      and can_come_back(was, positions))
+  claim if succeeds {
+    db.returns.row(result) is some(opened)
+      and opened.order_id == order_id
+      and opened.stage() is :to_inspect
+      and opened.reason == reason
+      and opened.note == note
+      and are_at(opened.items, positions)
+  }
+
   claim if succeeds and books.are_valid(old db) { books.are_valid(db) }
 
   order = access.order_to_change(db, tx, order_id)
@@ -35,12 +50,34 @@ export mutation open(
   number
 }
 
+// One or more of the order's items, each once, and none that's in a return or has been refunded.
+spec fn can_come_back(order: Order, positions: [Int]) -> Bool {
+  not positions.is_empty() and every j, position in positions {
+    order.items.get(position) is some(item)
+      and item.return_number is none
+      and not item.is_refunded
+      and every i in 0..j { positions[i] != position }
+  }
+}
+
+spec fn are_at(items: [ReturnedItem], positions: [Int]) -> Bool {
+  every position: Int {
+    items.any(it => it.position == position) == positions.has(position)
+  }
+}
+
 fn items_to_return(order: Order, positions: [Int]) -> List<ReturnedItem> {
+  claim succeeds == can_come_back(order, positions)
+  claim if succeeds { are_at(result, positions) }
   claim if succeeds { not result.is_empty() and are_free(order, result) }
 
   var items = List<ReturnedItem>()
   for position, item in order.items {
-    invariant are_free(order, items) and every it in items { it.position < position }
+    invariant are_free(order, items)
+      and every it in items { it.position < position and positions.has(it.position) }
+    invariant every chosen in positions {
+      if 0 <= chosen < position { items.any(it => it.position == chosen) }
+    }
 
     if not positions.has(position) { continue }
     if item.is_refunded {
@@ -52,6 +89,11 @@ fn items_to_return(order: Order, positions: [Int]) -> List<ReturnedItem> {
     }
 
     items.push(ReturnedItem { position, name: item.name, price: item.price })
+  }
+
+  proof pigeonhole(items, it => it.position, positions)
+  prove if can_come_back(order, positions) { positions.size <= items.size } by {
+    pigeonhole(positions, it => it, items.map(it => it.position))
   }
 
   if items.is_empty() or items.size != positions.size {
@@ -73,6 +115,12 @@ spec fn are_free(order: Order, items: [ReturnedItem]) -> Bool {
 
 // The goods go back to the customer, and can be returned again.
 export mutation cancel(edit db: State, edit tx: Tx, number: Int, seen: Seen<Stage>) {
+  claim succeeds
+    == ((old db).returns.row(number) is some(was)
+      and access.caller_may(:cancel, tx, was)
+      and was.stage() == seen.value
+      and (old db).orders.row(was.order_id) is not none)
+  claim if succeeds { db.returns.row(number)?.canceled is not none }
   claim if succeeds and books.are_valid(old db) { books.are_valid(db) }
 
   saved = access.return_to(:cancel, db, tx, number)

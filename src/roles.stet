@@ -14,6 +14,8 @@ pub fn with_rank(rank: Int) -> Role {
   if rank >= Role.inspector.rank() { :inspector } else { :agent }
 }
 
+claim every role: Role { with_rank(role.rank()) == role }
+
 // To serve is to deal with customers: their orders, returns, appeals and money.
 pub type Duty = serve | inspect | manage
 

@@ -1,17 +1,18 @@
-import calls { Seen }
+import calls { ExportCall, Seen }
 import extra/data_table { Query }
 import server/access_test
 import server/scenarios { TestClient, anonymous }
 import server/two_worlds
-import ../share/returning { Stage }
+import ../share/returning { Reason, Stage }
+import ../share/sale { Contact, Customer, CustomerName }
 import ./account { signed_in }
 import ./appeals { appealing, deciding }
 import ./inspections { damaged, inspecting }
 import ./main { play }
-import ./orders { entering, outfit }
-import ./payments { pay }
+import ./orders { OrderEntry, entering, outfit }
+import ./payments { graded_return, pay }
 import ./people { hired, invited }
-import ./returns { boots, open_return }
+import ./returns { boots, open_return, scarf }
 import ./lists
 
 // This fails if someone can use a route that isn't for their role, or can still use one after
@@ -54,11 +55,22 @@ test "an inspector can't tell who the customer is" with scenarios {
     _ = worlds.secretly_either(
       owner: ann,
       outsiders: [ivy, anonymous()],
-      () => ann.post_call(entering(outfit(), "Maya Okafor")),
-      () => ann.post_call(entering(outfit(), "Zoë Lund")),
+      () => ann.post_call(entering_for("Maya Okafor", "555-0100")),
+      () => ann.post_call(entering_for("Zoë Lund", "zoe@example.com")),
     )
-    _ = open_return(ann, ann.send(Server.lists.orders(Query {})).rows[0].id, [boots])
+
+    // Ivy has one return to grade, and one that she has graded, which is paid and under appeal.
+    order = ann.send(Server.lists.orders(Query {})).rows[0].id
+    _ = open_return(ann, order, [boots])
+    number = graded_return(ann, ivy, order, [damaged(scarf, 5)])
+    _ = pay(ann, number)
+    ann.send(appealing(number))
+    _ = ivy.post_call(deciding(number, [damaged(scarf, 1)]))
   })
+}
+
+fn entering_for(name: CustomerName, contact: Contact) -> ExportCall<Text> {
+  Server.orders.enter(OrderEntry { customer: Customer { name, contact }, sale: outfit() })
 }
 
 // These list what a role may use after `except`, so that a route that's added later is refused too.
@@ -88,7 +100,11 @@ fn set_up_users(name: Str) -> access_test.Customer {
 // Shows the test one call of each mutation that it couldn't make up by itself.
 fn give_work(agent: TestClient, inspector: TestClient, name: Str) {
   order = agent.send(entering(outfit(name)))
-  agent.send(Server.returns.cancel(open_return(agent, order, [boots]), Seen.of(Stage.to_inspect)))
+  for reason in Reason.all {
+    opening = Server.returns.open(order, Seen.of(outfit(name)), [boots, scarf], reason, "")
+    agent.send(Server.returns.cancel(agent.send(opening), Seen.of(Stage.to_inspect)))
+  }
+
   number = open_return(agent, order, [boots])
   inspector.send(inspecting(number, [damaged(boots, 10)]))
   agent.send(appealing(number))

@@ -6,7 +6,7 @@ import ../share/returning { Stage }
 import ./inspections { as_new, damaged }
 import ./main { play }
 import ./orders { entering, outfit, slip }
-import ./payments { graded_return, pay, refunded }
+import ./payments { graded_return, pay, paying, refunded }
 import ./people { hired }
 import ./return_details
 import ./returns { boots, open_return, scarf, socks }
@@ -110,6 +110,32 @@ test "of two inspectors who decide an appeal at once, the second is told" with s
     simulate(only: [], () => {
       replies = tasks.map_index(2, i => others[i].post_call(deciding(number, [as_new(boots)])))
       expect replies.count(reply => reply.contains("This appeal has already been decided.")) == 1
+    })
+  })
+}
+
+test "a refund that's paid while its appeal is being decided doesn't leave the customer short"
+    with scenarios {
+  play(() => {
+    (ann, ivy, jo) = (hired("ann", :agent), hired("ivy", :inspector), hired("jo", :inspector))
+    order = ann.send(entering(outfit()))
+    number = graded_return(ann, ivy, order, [damaged(boots, 30)])
+    ann.send(appealing(number))
+    payment = paying(ann, number)
+    simulate(only: [], () => {
+      replies = tasks.map_index(2, i => {
+        if i == 0 {
+          ann.post_call(payment)
+        } else {
+          jo.post_call(deciding(number, [damaged(boots, 10)]))
+        }
+      })
+
+      is_paid_first = replies[0].status() == 200
+      expect is_paid_first or replies[0].contains("This refund has changed")
+      expect replies[1].status() == 200
+      expect pay(ann, number) == if is_paid_first { 20 } else { 50 }
+      expect refunded(ann, order) == 50
     })
   })
 }

@@ -110,6 +110,24 @@ test "two returns that are paid at once don't both lose the promotion" with scen
   })
 }
 
+test "a return that's paid and canceled at once ends up as just one of those" with scenarios {
+  play(() => {
+    (ann, bo, ivy) = (hired("ann", :agent), hired("bo", :agent), hired("ivy", :inspector))
+    order = ann.send(entering(outfit()))
+    number = graded_return(ann, ivy, order, [as_new(boots)])
+    agents = [copy ann, bo]
+    steps = [paying(ann, number), Server.returns.cancel(number, Seen.of(Stage.to_pay))]
+    simulate(only: [], () => {
+      replies = tasks.map_index(2, i => agents[i].post_call(steps[i]))
+      is_paid = replies[0].status() == 200
+      expect replies.map(reply => reply.status()) == if is_paid { [200, 403] } else { [403, 200] }
+      details = ann.send(Server.orders.one(order))
+      expect details.refunded == if is_paid { 60 } else { 0 }
+      expect (details.items[boots].return_number is not none) == is_paid
+    })
+  })
+}
+
 test "a refund is recorded once, even if the server crashes or its disk fails" with scenarios {
   play(() => {
     (ann, ivy) = (hired("ann", :agent), hired("ivy", :inspector))

@@ -326,3 +326,16 @@ test "a return isn't marked paid with no payment, even if nothing is owed" {
 
   expect skipping_the_payment.contains("just the payments")
 }
+
+// No change could save these rows, since an earlier rule would refuse it, but a backup might hold
+// them.
+test "the test of saved rows at a start finds a wrong grade or payment" {
+  expect audit.all_rows_pass(each(State {}, opened(), graded(), paid(), owed()))
+
+  var overcharged = opened(), raised = appealed(), stray = paid(), mislabeled = paid()
+  _ = overcharged.returns.update(1, it => { it.inspection = inspection_by("ivy", 80.01) })
+  decide(edit raised, 5.01, :unpaid)
+  _ = stray.orders.update("1", order => pay_again(edit order, 7, 5))
+  _ = mislabeled.orders.update("1", order => { order.payments[0].grades[0].note = "Other" })
+  for db in [overcharged, raised, stray, mislabeled] { expect not audit.all_rows_pass(db) }
+}

@@ -112,6 +112,9 @@ pub proof fn separately_is_together(
   claim quote(items, promotion, earlier).amount()
       + quote(settled(items, earlier), promotion, later).amount()
     == quote(items, promotion, both).amount()
+
+  // Both ways leave the items the same, and a refund depends on nothing else.
+  prove settled(settled(items, earlier), later) == settled(items, both)
 }
 
 // A refund is never more than the price of the goods in it, plus any deduction that it gives back.

@@ -1,10 +1,12 @@
-// The steps by which a mutation shows that it keeps the books valid. None of this runs.
+// Lemmas for the mutations and for promises.stet. None of this runs.
 import ../share/grading { Grade }
 import ../share/refund { Item, Items }
 import ../share/sale { Line, max_items }
-import ./books { agree, are_valid, is_sound, names }
+import ./books { agree, are_valid, is_sound }
 import ./records { Order, Return, Stamp }
 import ./state { State }
+
+// ## Keeping the books valid
 
 // A change to one return and its order leaves the order's other returns as right as they were.
 pub proof fn one_return_changed(before: State, after: State, id: Text, number: Int) {
@@ -31,12 +33,6 @@ pub proof fn one_return_changed(before: State, after: State, id: Text, number: I
     } by {
       others_still_agree(was, now, number, other, it)
     }
-
-    prove every other: Int {
-      if other != number and names(now, other) { names(was, other) }
-    }
-
-    prove books.orders_name_their_own_returns(after)
   }
 }
 

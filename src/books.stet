@@ -1,5 +1,5 @@
-// What's true of the saved rows at all times, which State.invariants names. None of this calls the
-// code that changes them, since a slip there would then be in the rule too.
+// What's true of the saved rows at all times, which State.invariants names. It shares only the
+// pricing with the code that changes them, and that has claims of its own.
 import ../share/grading { Grade }
 import ../share/pricing { Money, discount_on }
 import ../share/refund { Item }
@@ -132,8 +132,8 @@ pub fn fit_prices(grades: [Grade], items: [ReturnedItem]) -> Bool {
   }
 }
 
-// So a return can't be marked paid while its customer is still charged a deduction that an appeal
-// has lowered.
+// A paid return's items are refunded with the deductions that stand. While they still have ones
+// that an appeal has lowered, a top-up is due.
 pub fn refunds_follow_grades(order: Order, number: Int, saved: Return) -> Bool {
   if saved.payout is :unpaid {
     return order.items.all(

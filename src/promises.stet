@@ -69,11 +69,7 @@ pub proof fn payments_add_up_to_one_refund(
     and order.payments.sum(payment => payment.amount) == as_bought.quote(together).amount()
 
   prove books.is_sound(order)
-  prove every grade in together { book_lemmas.is_refunded_as(order.items, grade) } by {
-    prove every number: Int {
-      if is_paid_with(db, id, number, grade) { book_lemmas.is_refunded_as(order.items, grade) }
-    }
-  }
+  prove every grade in together { book_lemmas.is_refunded_as(order.items, grade) }
 
   prove every position, item in order.items {
     together.any(grade => grade.position == position)
@@ -95,14 +91,12 @@ proof fn other_items_are_kept(db: State, id: Text, order: Order, together: [Grad
   claim together.any(grade => grade.position == position)
     or (not item.is_refunded and item.deduction == 0)
 
-  prove books.is_sound(order)
   if item.return_number is some(number) {
     prove books.names(order, number)
     prove db.returns.row(number) is some(it)
       and it.order_id == id
       and books.agree(order, number, it)
     if db.returns.row(number) is some(saved) and saved.payout != :unpaid {
-      prove books.fit_prices(final_grades(saved), saved.items)
       prove final_grades(saved).any(grade => grade.position == position)
     }
   }
@@ -136,8 +130,6 @@ pub proof fn graded_goods_are_owed(db: State, number: Int, saved: Return, order:
     and due.goods() == saved.items.sum(item => item.price)
     and due.deductions() == deducted(final_grades(saved))
 
-  prove books.agree(order, number, saved)
-
   book_lemmas.first_refund_is_itemized(order, number, saved, saved.grades())
 }
 
@@ -163,7 +155,5 @@ pub proof fn a_won_appeal_is_topped_up(
     and due.amount() == max(0, won - order.standing().absorbed())
 
   prove books.agree(order, number, saved)
-  prove books.fit_prices(paid.grades, saved.items) and books.fit_prices(saved.grades(), saved.items)
   book_lemmas.top_up_is_itemized(order, number, saved, paid.grades, saved.grades())
-  prove saved.payout is :top_up_due
 }

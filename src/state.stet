@@ -185,6 +185,7 @@ pub State is saved_state.Stored {
       are_paid,
     )
 
+    // A proof can't tell that the guards above see every row at a start, so this walks them all.
     starts_valid = before.orders.size() > 0 or audit.all_rows_pass(after)
     checks.guard_rule("the books start out valid", starts_valid)
 

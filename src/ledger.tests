@@ -1,10 +1,14 @@
 import test_tabs { css }
-import server/scenarios { wait }
+import server/scenarios { TestClient, wait }
+import ./appeals { appealing, deciding }
 import ./desk { fill_the_desk }
+import ./inspections { as_new, damaged }
 import ./lists { table_rows }
 import ./main { play }
-import ./payments { pay }
+import ./orders { entering, outfit }
+import ./payments { graded_return, pay }
 import ./people { hired }
+import ./returns { scarf, socks }
 
 test "the ledger lists each payment, newest first, and totals every order"
     with scenarios, test_tabs {
@@ -30,6 +34,40 @@ test "the ledger lists each payment, newest first, and totals every order"
       "Return,Order,Agent,Goods,Promotion,Deductions,Absorbed,Refund",
       `"R-1001","A-1","ann","80.00","-20.00","-5.00","0.00","55.00"`,
       `"R-1003","A-1","ann","30.00","0.00","-9.00","0.00","21.00"`,
+    ]
+  })
+}
+
+fn totals_seen_by(agent: TestClient) -> (Money, Money, Money) {
+  sums = agent.send(Server.ledger.totals())
+  (sums.paid, sums.refunded, sums.kept)
+}
+
+fn refunded_and_due(agent: TestClient) -> List<(Money, Money?)> {
+  agent.send(Server.lists.returns(Query {})).rows.map(row => (row.refunded, row.due))
+}
+
+test "the ledger and the list of returns count a repayment, an absorbed loss and a top-up"
+    with scenarios, test_tabs {
+  play(() => {
+    (ann, ivy, jo) = (hired("ann", :agent), hired("ivy", :inspector), hired("jo", :inspector))
+    order = ann.send(entering(outfit()))
+    _ = pay(ann, graded_return(ann, ivy, order, [damaged(scarf, 25)]))
+    wait(1h)
+    _ = pay(ann, graded_return(ann, ivy, order, [as_new(socks)]))
+    expect totals_seen_by(ann) == (115, 0, 115)
+
+    ann.send(appealing(1001))
+    jo.send(deciding(1001, [damaged(scarf, 10)]))
+    expect refunded_and_due(ann) == [(-5, none), (5, 12.50)]
+    wait(1h)
+    _ = pay(ann, 1001)
+    expect refunded_and_due(ann) == [(-5, none), (17.50, none)]
+    expect totals_seen_by(ann) == (115, 12.50, 102.50)
+    expect table_rows(ann.open_tab("/ledger")) == [
+      "R-1001|Mar 1, 2027, 11:00 AM|A-100|ann|–|–|$15.00|−$2.50|$12.50",
+      "R-1002|Mar 1, 2027, 10:00 AM|A-100|ann|$12.50|−$20.00|–|$2.50|−$5.00",
+      "R-1001|Mar 1, 2027, 9:00 AM|A-100|ann|$30.00|–|−$25.00|–|$5.00",
     ]
   })
 }

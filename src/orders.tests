@@ -76,6 +76,17 @@ test "a correction reprices the order, but can't undo another that it hasn't see
   })
 }
 
+test "a correction saves the customer's details too" with scenarios {
+  play(() => {
+    ann = hired("ann", :agent)
+    id = ann.send(entering(outfit()))
+    entry = ann.send(Server.orders.one(id)).entry
+    corrected = OrderEntry { ..entry, customer: Customer { name: "Zoë Lund", contact: "555-0100" } }
+    _ = ann.send(Server.orders.correct(id, Edit.of(entry, corrected)))
+    expect ann.send(Server.orders.one(id)).entry == corrected
+  })
+}
+
 // ## Through the page
 
 // Reads each line of a receipt or a refund, as its label and then its amount.

@@ -16,6 +16,9 @@
 6. A deduction is never more than the item's price, and an appeal never raises one.
 7. A grade, an appeal, a decision and a payment each carry the name of whoever made them, and are never rewritten.
 8. An order's prices and promotion don't change while any of its items is in a return or has been refunded.
+9. An order's items, and what was paid, match the lines that were typed.
+10. An item is refunded with the deduction that stands. If an appeal lowers that afterward, a top-up stays due until it's paid.
+11. A paid return has one payment, and a second only as that top-up. An unpaid or canceled return has none, and a canceled one holds no items.
 
 | Who | Sees | Does |
 |-|-|-|

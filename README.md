@@ -18,22 +18,40 @@ Start reading at share/refund.stet, which has the arithmetic, src/state.stet, wh
 
 ## What's proved, and what's only tested
 
-Proved of every change that the server can make:
+Proved of every change that the server can make (src/state.stet and src/books.stet):
+- An order's items are the lines that were typed, and what was paid is their price less any promotion that they earn.
 - An order's refunds and the money kept add up to exactly what was paid. The money kept is the repriced goods plus the deductions, but never more than was paid.
-- An item is in one return at a time, and once it's refunded it stays refunded in that return, so no other can have it.
+- An item is in one return at a time, and once it's refunded it stays refunded in that return, so no other can have it. Canceling a return frees its items, and a return that has a payment can't be canceled.
+- A return is marked paid only if it has a payment, and it has a second only as the top-up for a lowered deduction. Each payment belongs to one of its order's returns.
+- A payment is worked out from the grades that it shows. Those are the inspector's, or the appeal's if that had been decided.
 - No account decides or cancels an appeal against its own grades.
 - A deduction is never more than its item's price, and an appeal never raises one.
-- Grades, appeals, decisions and payments carry the account that made them, and are never rewritten.
+- Grades, appeals, decisions and payments carry the account that made them, whose role allowed it, and are never rewritten.
 - An order's prices and promotion don't change while it has returns, other than canceled ones.
 
-Proved of the arithmetic:
+Proved of what the customer gets, after any steps in any order (src/promises.stet):
+- Once no top-up is due, an order's recorded payments add up to the refund for sending its paid returns' goods back all at once, with their final deductions. That counts top-ups and repayments, however the goods were split and whichever was paid first.
+- An order's payments never come to less than nothing, or to more than was paid.
+- A graded return is owed a refund until it's paid or canceled, and that counts just its own goods and deductions.
+- A customer who wins an appeal after being paid is owed the difference, less whatever the shop had absorbed, and the return stays "To pay" until that's recorded.
+
+Proved of the arithmetic (share/refund.stet):
 - With the same deductions, refunding items separately gives the same total as refunding them together.
 - Refunding the same items again, with the same deductions, comes to nothing.
 - A refund is its goods, less the lost promotion and the deductions, plus what the shop absorbs.
 
-Checked on every change, but not proved: an item is refunded with the deduction that its inspector set.
+Proved of each step (the claims on the mutations, and src/access.stet):
+- Opening, grading, appealing, deciding, paying and canceling are each accepted exactly when the caller's role, the return's stage and the input allow it. Each saves what was sent, and a payment is the refund that the agent saw.
+- That such a request doesn't panic is only tested, and so is accepting a valid order or correction.
 
-Only tested: what each role may see and do, that an order's items match the lines that were typed, that a customer's name and contact details are kept from inspectors, everything that the screens and the ledger show, and what happens with stale screens, races, lost replies and crashes.
+Proved of an inspector (src/privacy.stet and src/main.stet):
+- Today's queries for orders and the ledger refuse them.
+- A return's details, and its row in a list, are the same whoever the customer is. Only one function can read a customer's details, and it gives an inspector nothing.
+- That the desk and the list of returns don't give a customer away by which rows they pick, or by their order, is only tested. Nothing checks timing.
+
+The proofs trust Stet's store, and that sign-in names the right account and role. The rules in the first list are also checked on every change. Rows from a backup or an earlier release aren't proved to be right, so a release checks that their orders, returns and payments agree, and won't start if they don't. That check leaves out who signed each step, and how an old payment was itemized.
+
+Only tested: signing in and managing accounts, that an order number is entered once, everything that the screens, the lists and the ledger show, and what happens with stale screens, races, lost replies and crashes.
 
 The app can't stop one person from having two accounts, or the same order from being entered under two numbers. Inspectors can read notes and appeals, so keep customers' names out of those. Any manager can demote or disable another.
 

@@ -70,3 +70,11 @@ test "the appeals that an inspector can hear come before those against them"
     expect ivy.open_tab("/").texts(css("#appealed strong")) == ["Scarf", "Boots"]
   })
 }
+
+test "the header's Desk link leads back to the desk" with scenarios, test_tabs {
+  play(() => {
+    tab = hired("ivy", :inspector).open_tab("/returns")
+    tab.click("Desk")
+    expect tab.is_visible("Nothing is waiting for you.")
+  })
+}

@@ -1,6 +1,7 @@
 // Scenes run the real main on a simulated network, disk and clock.
 import calls { Seen }
 import random
+import test_tabs { css }
 import server/scenarios
 import server/scenarios { TestClient }
 import ../share/pricing { Money }
@@ -8,12 +9,14 @@ import ../share/refund { quote }
 import ./access { Step }
 import ./account { signed_in }
 import ./appeals { appealing, deciding }
+import ./desk { fill_the_desk }
 import ./inspections { damaged, inspecting }
 import ./orders { entering, outfit }
 import ./payments { pay, refunded }
 import ./people { hired }
 import ./return_details
 import ./returns { open_return }
+import ./roles { Role }
 
 // Starts the server and runs a scene. Put any settings that the server needs here, as in "LIMIT=5".
 pub fn play(scene: fn()) {
@@ -103,4 +106,27 @@ fn try_a_step(client: TestClient, number: Int, edit parcel: Parcel, edit rng: ra
   client.send(call)
   if step is :grade | :decide { parcel.deductions = lowered }
   if step is :cancel { parcel.is_canceled = true }
+}
+
+// This finds the screens by their links, so it also covers those that are added later.
+test "every link that someone is shown leads to a screen that they can use"
+    with scenarios, test_tabs {
+  set_time_limit(5m)
+  play(() => {
+    fill_the_desk(hired("ann", :agent), hired("ivy", :inspector))
+    tab = hired("kit", each(Role.all)).open_tab("/")
+    var found = Set<Text>(), unvisited: List<Text> = ["/"]
+    while unvisited.pop() is some(address) {
+      tab.visit(address)
+      expect not tab.is_visible("Go to the desk")  // which only the error page has
+      expect tab.texts(css("a:not([href])")) == []
+      for label in tab.texts(css("a")) {
+        if tab.count(css("a", text: label)) > 1 { continue }  // A tab can't pick out one of these.
+        link = tab.attribute(css("a", text: label), "href") else panic("each link has an address")
+        if found.add(link) { unvisited.push(link) }
+      }
+    }
+
+    expect found.has("/returns/1004")
+  })
 }

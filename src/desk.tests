@@ -74,7 +74,9 @@ test "the appeals that an inspector can hear come before those against them"
 test "the header's Desk link leads back to the desk" with scenarios, test_tabs {
   play(() => {
     tab = hired("ivy", :inspector).open_tab("/returns")
+    expect tab.texts(css("header [aria-current]")) == ["Returns"]
     tab.click("Desk")
     expect tab.is_visible("Nothing is waiting for you.")
+    expect tab.texts(css("header [aria-current]")) == ["Desk"]
   })
 }

@@ -31,14 +31,14 @@ pub view Shell(children: view()) in Layout {
     <header>
       <a class="brand" href="/"><Icon name={icons.package_open}/>"Returns Desk"</a>
       <nav>
-        <NavLink section=""><Icon name={icons.inbox}/>"Desk"</NavLink>
-        <NavLink section="returns"><Icon name={icons.package}/>"Returns"</NavLink>
+        <NavLink href="/"><Icon name={icons.inbox}/>"Desk"</NavLink>
+        <NavLink href="/returns"><Icon name={icons.package}/>"Returns"</NavLink>
         if @me.duties.has(:serve) {
-          <NavLink section="orders"><Icon name={icons.receipt_text}/>"Orders"</NavLink>
-          <NavLink section="ledger"><Icon name={icons.book_open_text}/>"Ledger"</NavLink>
+          <NavLink href="/orders"><Icon name={icons.receipt_text}/>"Orders"</NavLink>
+          <NavLink href="/ledger"><Icon name={icons.book_open_text}/>"Ledger"</NavLink>
         }
         if @me.duties.has(:manage) {
-          <NavLink section="people"><Icon name={icons.users}/>"People"</NavLink>
+          <NavLink href="/people"><Icon name={icons.users}/>"People"</NavLink>
         }
       </nav>
       <menus.Menu class="ghost" aria-label="Your menu">
@@ -58,8 +58,10 @@ pub view Shell(children: view()) in Layout {
   <toasts.ToastList/>
 }
 
-view NavLink(section: Str, children: view()) {
-  <a href="/{section}" aria-current={if (router.segments().first() else "") == section { "page" }}>
+view NavLink(href: Href, children: view()) {
+  live section: Text = "/{router.segments().first() else ""}"
+
+  <a href={href} aria-current={if @section == "{href}" { "page" }}>
     children()
   </a>
 }

@@ -147,3 +147,13 @@ test "a recent promotion takes one click, and a number that's taken keeps the ty
     expect slip(tab, "#receipt").last() == "Paid $85.00"
   })
 }
+
+// Text that's copied from a mail or a PDF often has a direction mark or a non-breaking hyphen.
+test "an order number that's pasted isn't taken for another order" with scenarios {
+  play(() => {
+    ann = hired("ann", :agent)
+    _ = ann.send(entering(outfit(each("\u{200e}A-100", "A\u{2011}100"))))
+    expect ann.send(entering(outfit("A-100"))) fails e
+      and e.message == "That order has already been entered."
+  })
+}

@@ -1,7 +1,6 @@
 // Entering and correcting orders.
 import calls { Edit }
 import time
-import unicode
 import server/backend { Tx, User }
 import ../share/pricing { Money, Promotion }
 import ../share/refund { Items, Standing }
@@ -10,6 +9,7 @@ import ./access
 import ./account
 import ./account { Signature }
 import ./books
+import ./order_numbers { number_key }
 import ./records { Order, Stamp }
 import ./state { State }
 
@@ -99,7 +99,7 @@ export mutation correct(
 fn checked_order(db: State, order_id: Str, sale: Sale, entered: Stamp) -> Order {
   claim if succeeds { Order.from_sale(sale, entered) == result }
 
-  same_number = db.orders.find(it => it.number, unicode.name_key(sale.number))
+  same_number = db.orders.find(it => it.number, number_key(sale.number))
   if same_number is some((other_id, _)) and other_id != order_id {
     fail calls.invalid("That order has already been entered.", field: "sale.number")
   }

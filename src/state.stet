@@ -1,12 +1,12 @@
 // What the server saves, and the rules that it follows. Rows are held in memory, and each change is
 // synced to a log on disk before the reply is sent.
-import unicode
 import server/members
 import server/private_rows { Private }
 import server/saved_state
 import server/store
 import ./audit
 import ./books
+import ./order_numbers { number_key }
 import ./order_rules
 import ./records { Order, Return, SavedCustomer, Stamp }
 import ./return_rules
@@ -19,10 +19,9 @@ pub type UserName = Text
 
 pub data OrderIndexes { number: store.Index<Text> }
 
-// If an order could be entered twice, its items could be refunded twice.
 pub OrderIndexes is store.Indexes<Text, Order> {
   fn add_keys(edit self, _id: Text, order: Order) {
-    @number.add_unique(unicode.name_key(order.sale.number))
+    @number.add_unique(number_key(order.sale.number))
   }
 }
 

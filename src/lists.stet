@@ -7,6 +7,7 @@ import server/backend { User }
 import ../share/pricing { Money }
 import ../share/returning { ReturnedItem, Stage, reference }
 import ./access
+import ./order_numbers { number_key }
 import ./records { Return }
 import ./state { State }
 
@@ -38,7 +39,12 @@ export query orders(user: User, db: State, query: Query) -> ServerPage<OrderRow>
     })
   }
 
-  search(edit rows, query, row => "{row.number} {row.customer} {row.contact}")
+  // The key lets a number that was pasted be found by typing it.
+  search(
+    edit rows,
+    query,
+    row => "{row.number} {number_key(row.number)} {row.customer} {row.contact}",
+  )
   sort = query.order("-bought_on")
   match sort.field {
     "number" => rows.sort_by(row => text_search.fold(row.number))

@@ -99,8 +99,8 @@ export mutation correct(
 fn checked_order(db: State, order_id: Str, sale: Sale, entered: Stamp) -> Order {
   claim if succeeds { Order.from_sale(sale, entered) == result }
 
-  same_number = db.orders.find(it => it.number, number_key(sale.number))
-  if same_number is some((other_id, _)) and other_id != order_id {
+  same_number = db.orders.all_with_key(it => it.number, number_key(sale.number)).keys()
+  if same_number.any(other_id => other_id != order_id) {
     fail calls.invalid("That order has already been entered.", field: "sale.number")
   }
 

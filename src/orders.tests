@@ -1,8 +1,10 @@
 import calls { ExportCall }
 import test_tabs { BrowserTab, css }
+import extra/data_table { Query }
 import server/scenarios { anonymous }
 import ../share/pricing { Promotion }
 import ../share/sale { CustomerName, Line, OrderNumber }
+import ./lists
 import ./main { play }
 import ./people { hired }
 
@@ -154,6 +156,13 @@ test "an order number that's pasted isn't taken for another order" with scenario
     ann = hired("ann", :agent)
     _ = ann.send(entering(outfit(each("\u{200e}A-100", "A\u{2011}100"))))
     expect ann.send(entering(outfit("A-100"))) fails e
+      and e.message == "That order has already been entered."
+    expect ann.send(Server.lists.orders(Query { search: "A-100" })).total == 1
+
+    other = ann.send(entering(outfit("B-2")))
+    entry = ann.send(Server.orders.one(other)).entry
+    renumbering = Edit.of(entry, OrderEntry { ..entry, sale: outfit("A-100") })
+    expect ann.send(Server.orders.correct(other, renumbering)) fails e
       and e.message == "That order has already been entered."
   })
 }

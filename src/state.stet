@@ -19,10 +19,10 @@ pub type UserName = Text
 
 pub data OrderIndexes { number: store.Index<Text> }
 
+// State.rules keeps new numbers apart. A unique index would also refuse to start on saved orders
+// that share a key, and those can't be removed.
 pub OrderIndexes is store.Indexes<Text, Order> {
-  fn add_keys(edit self, _id: Text, order: Order) {
-    @number.add_unique(number_key(order.sale.number))
-  }
+  fn add_keys(edit self, _id: Text, order: Order) { @number.add(number_key(order.sale.number)) }
 }
 
 pub data ReturnIndexes { stage: store.Index<Text> }
@@ -80,6 +80,13 @@ pub State is saved_state.Stored {
       and customers.all_changes(before.customers, (_, _, _) => may_serve)
     kept_roles = tx.keeps_rule("only an agent or a manager changes an order", only_agents)
     proved require kept_roles
+
+    has_own_number = orders.all_new_values(
+      before.orders,
+      order => order.sale.number,
+      number => orders.count_by(it => it.number, number_key(number)) == 1,
+    )
+    tx.guard_rule("an order number is entered once", has_own_number)
 
     kept_prices = tx.keeps_rule(
       "an order is never removed, or repriced while it has returns",

@@ -108,6 +108,16 @@ test "only an agent or a manager changes an order" {
     == (role != :inspector)
 }
 
+test "an order number is entered once" {
+  twin = Order.from_sale(outfit("a\u{2011}100"), stamped("ann")) else never
+  expect broken(opened(), "ann", :agent, db => db.orders.put("2", twin)).contains("entered once")
+
+  // Twins that are already saved don't stop their returns.
+  var with_twins = graded()
+  with_twins.orders.put("2", twin)
+  expect broken(with_twins, "ann", :agent, db => pay_with(edit db, 5)) == ""
+}
+
 test "an order is never removed, or repriced while it has returns" {
   expect broken(opened(), "ann", :agent, db => db.orders.remove("1")).contains("never removed")
   expect broken_in_order(opened(), "ann", :agent, order => { order.sale.promotion = none })

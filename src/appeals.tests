@@ -1,7 +1,7 @@
 import calls { ExportCall, Seen }
 import tasks
 import test_tabs { css }
-import server/scenarios { TestClient, becomes_true }
+import server/scenarios { TestClient, becomes_true, wait }
 import ../share/returning { Stage }
 import ./inspections { as_new, damaged }
 import ./main { play }
@@ -201,5 +201,24 @@ test "an appeal is turned down, and a slower inspector is told that it's decided
     expect becomes_true(10s, () => slow.screen().contains("This appeal has already been decided."))
     expect quick.texts(css(".history p")).last() == "jo turned the appeal down"
     expect slip(quick, "#due").last() == "Refund $30.00"
+  })
+}
+
+test "a cancellation that arrives late doesn't wipe out an appeal that has been won since"
+    with scenarios, test_tabs {
+  play(() => {
+    (ann, bo) = (hired("ann", :agent), hired("bo", :agent))
+    (ivy, jo) = (hired("ivy", :inspector), hired("jo", :inspector))
+    number = graded_return(ann, ivy, ann.send(entering(outfit())), [damaged(boots, 80)])
+    tab = ann.open_tab("/returns/{number}")
+    expect tab.is_visible("Settle with no refund")
+    tab.click("Cancel the return")
+    tab.set_network(:late_request(5s))
+    tab.click("Cancel it")
+    bo.send(appealing(number))
+    jo.send(deciding(number, [as_new(boots)]))
+    wait(30s)
+    expect stage(bo, number) is :to_pay
+    expect tab.has_text(css("body"), "changed") and pay(bo, number) == 60
   })
 }

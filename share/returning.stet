@@ -1,5 +1,6 @@
 // What the page and the server both need to know about a return.
 import ./pricing { Price }
+import ./refund { Refund }
 import ./sale { ItemName }
 
 // Why the customer is sending the goods back.
@@ -22,6 +23,9 @@ pub table Stage | label: Str {
   settled       | "Settled"
   canceled      | "Canceled"
 }
+
+// What's given up by canceling a return.
+pub data Stake { stage: Stage, due: Refund? }
 
 // A return has its own copy of the name and the price, since its order can be corrected once it has
 // been canceled.

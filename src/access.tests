@@ -3,7 +3,7 @@ import extra/data_table { Query }
 import server/access_test
 import server/scenarios { TestClient, anonymous }
 import server/two_worlds
-import ../share/returning { Reason, Stage }
+import ../share/returning { Reason }
 import ../share/sale { Contact, Customer, CustomerName }
 import ./account { signed_in }
 import ./appeals { appealing, deciding }
@@ -12,7 +12,7 @@ import ./main { play }
 import ./orders { OrderEntry, entering, outfit }
 import ./payments { graded_return, pay }
 import ./people { hired, invited }
-import ./returns { boots, open_return, scarf }
+import ./returns { boots, canceling, open_return, scarf }
 import ./lists
 
 // This fails if someone can use a route that isn't for their role, or can still use one after
@@ -102,7 +102,7 @@ fn give_work(agent: TestClient, inspector: TestClient, name: Str) {
   order = agent.send(entering(outfit(name)))
   for reason in Reason.all {
     opening = Server.returns.open(order, Seen.of(outfit(name)), [boots, scarf], reason, "")
-    agent.send(Server.returns.cancel(agent.send(opening), Seen.of(Stage.to_inspect)))
+    agent.send(canceling(agent, agent.send(opening)))
   }
 
   number = open_return(agent, order, [boots])

@@ -1,4 +1,4 @@
-import calls { ExportCall, Seen }
+import calls { ExportCall }
 import tasks
 import test_tabs { css }
 import server/scenarios { TestClient, becomes_true, wait }
@@ -9,7 +9,7 @@ import ./orders { entering, outfit, slip }
 import ./payments { graded_return, pay, paying, refunded }
 import ./people { hired }
 import ./return_details
-import ./returns { boots, open_return, scarf, socks }
+import ./returns { boots, canceling, open_return, scarf, socks }
 
 pub fn appealing(number: Int) -> ExportCall<()> {
   Server.appeals.enter(number, "They came like that.")
@@ -30,8 +30,7 @@ test "nobody hears an appeal against their own grades, not even a manager" with 
     ann.send(appealing(number))
     decision = deciding(number, [damaged(boots, 10)])
     expect ivy.send(decision) fails e and e.message.starts_with("You graded this return")
-    expect ivy.send(Server.returns.cancel(number, Seen.of(Stage.appealed))) fails e
-      and e.kind is :forbidden
+    expect ivy.send(canceling(ivy, number)) fails e and e.kind is :forbidden
     expect ann.send(decision) fails e and e.message == "That's for inspectors and managers."
     hired("jo", :inspector).send(decision)
     expect pay(ann, number) == 50

@@ -1,4 +1,3 @@
-import calls { Seen }
 import test_tabs { css }
 import server/scenarios { TestClient, becomes_true }
 import ./appeals { appealing }
@@ -7,7 +6,7 @@ import ./main { play }
 import ./orders { entering, outfit }
 import ./payments { graded_return, pay }
 import ./people { hired }
-import ./returns { boots, more_socks, open_return, scarf, socks }
+import ./returns { boots, canceling, more_socks, open_return, scarf, socks }
 
 // Leaves R-1001 settled, R-1002 to pay, R-1003 under appeal, R-1004 canceled and R-1005 to inspect.
 pub fn fill_the_desk(agent: TestClient, inspector: TestClient) {
@@ -16,7 +15,7 @@ pub fn fill_the_desk(agent: TestClient, inspector: TestClient) {
   _ = pay(agent, graded_return(agent, inspector, first, [damaged(boots, 5)]))
   _ = graded_return(agent, inspector, second, [as_new(boots)])
   agent.send(appealing(graded_return(agent, inspector, first, [damaged(scarf, 9)])))
-  agent.send(Server.returns.cancel(open_return(agent, second, [socks]), Seen.of(Stage.to_inspect)))
+  agent.send(canceling(agent, open_return(agent, second, [socks])))
   _ = open_return(agent, second, [scarf, socks, more_socks])
 }
 

@@ -1,12 +1,11 @@
-import calls { ExportCall, Seen }
+import calls { ExportCall }
 import test_tabs { css }
 import server/scenarios
 import ../share/pricing { Price }
-import ../share/returning { Stage }
 import ./main { play }
 import ./orders { entering, outfit, slip }
 import ./people { hired }
-import ./returns { boots, open_return, scarf, socks }
+import ./returns { boots, canceling, open_return, scarf, socks }
 
 pub fn as_new(position: Int) -> Grade { Grade { position } }
 
@@ -22,12 +21,11 @@ test "only an inspector grades a return, and only the first to do so" with scena
   play(() => {
     (ann, ivy, jo) = (hired("ann", :agent), hired("ivy", :inspector), hired("jo", :inspector))
     number = open_return(ann, ann.send(entering(outfit())), [boots])
-    call = inspecting(number, [as_new(boots)])
+    (call, from_old_screen) = (inspecting(number, [as_new(boots)]), canceling(ann, number))
     expect ann.send(call) fails e and e.message == "That's for inspectors and managers."
     ivy.send(call)
     expect jo.send(call) fails e and e.message == "This return has already been graded."
-    expect ann.send(Server.returns.cancel(number, Seen.of(Stage.to_inspect))) fails e
-      and e.code == "changed_elsewhere"
+    expect ann.send(from_old_screen) fails e and e.code == "changed_elsewhere"
   })
 }
 

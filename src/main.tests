@@ -15,7 +15,7 @@ import ./orders { entering, outfit }
 import ./payments { pay, refunded }
 import ./people { hired }
 import ./return_details
-import ./returns { open_return }
+import ./returns { canceling, open_return }
 import ./roles { Role }
 
 // Starts the server and runs a scene. Put any settings that the server needs here, as in "LIMIT=5".
@@ -95,7 +95,7 @@ fn try_a_step(client: TestClient, number: Int, edit parcel: Parcel, edit rng: ra
       number,
       Seen.of(quote(details.order_items, details.promotion, details.grades)),
     )
-    :cancel => Server.returns.cancel(number, Seen.of(details.stage))
+    :cancel => canceling(client, number)
   }
 
   if not details.steps.has(step) {

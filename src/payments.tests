@@ -4,12 +4,11 @@ import test_tabs { css }
 import server/scenarios { TestClient, becomes_true, kill, start, wait }
 import ../share/grading { Grade }
 import ../share/pricing { Money }
-import ../share/returning { Stage }
 import ./inspections { as_new, damaged, inspecting }
 import ./main { play }
 import ./orders { entering, outfit, slip }
 import ./people { hired }
-import ./returns { boots, open_return, scarf, socks }
+import ./returns { boots, canceling, open_return, scarf, socks }
 import ./return_details
 
 // Opens a return for the graded items, has it graded, and returns its number.
@@ -65,7 +64,7 @@ test "a refunded item can't be paid for again, canceled or returned again" with 
     kill()
     start([])
     expect ann.send(call) fails e and e.message == "This return has already been paid."
-    expect ann.send(Server.returns.cancel(number, Seen.of(Stage.settled))) fails e
+    expect ann.send(canceling(ann, number)) fails e
       and e.message == "A return can't be canceled once it has been paid."
     expect open_return(ann, order, [boots]) fails e
       and e.message == "“Boots” has already been refunded."
@@ -79,7 +78,7 @@ test "a return that's canceled or not yet graded can't be paid" with scenarios {
     order = ann.send(entering(outfit()))
     number = graded_return(ann, ivy, order, [as_new(boots)])
     seen = Seen.of(due(ann, number))
-    ann.send(Server.returns.cancel(number, Seen.of(Stage.to_pay)))
+    ann.send(canceling(ann, number))
     expect ann.send(Server.payments.record(number, seen)) fails e and e.message.contains("canceled")
     expect ann.send(Server.payments.record(open_return(ann, order, [boots]), seen)) fails e
       and e.message == "This return hasn't been graded yet."
@@ -116,7 +115,7 @@ test "a return that's paid and canceled at once ends up as just one of those" wi
     order = ann.send(entering(outfit()))
     number = graded_return(ann, ivy, order, [as_new(boots)])
     agents = [copy ann, bo]
-    steps = [paying(ann, number), Server.returns.cancel(number, Seen.of(Stage.to_pay))]
+    steps = [paying(ann, number), canceling(bo, number)]
     simulate(only: [], () => {
       replies = tasks.map_index(2, i => agents[i].post_call(steps[i]))
       is_paid = replies[0].status() == 200

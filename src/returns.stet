@@ -3,7 +3,7 @@ import calls { Seen }
 import server/backend { Tx }
 import ../share/grading { Note }
 import ../share/refund { Item }
-import ../share/returning { Reason, ReturnedItem, Stage, reference }
+import ../share/returning { Reason, ReturnedItem, Stake, reference }
 import ../share/sale { Sale }
 import ./access
 import ./book_lemmas
@@ -113,18 +113,20 @@ spec fn are_free(order: Order, items: [ReturnedItem]) -> Bool {
   }
 }
 
-// The goods go back to the customer, and can be returned again.
-export mutation cancel(edit db: State, edit tx: Tx, number: Int, seen: Seen<Stage>) {
+// The goods go back to the customer, and can be returned again. They only give up a refund that the
+// agent has seen, since an appeal or another return's payment may have raised it.
+export mutation cancel(edit db: State, edit tx: Tx, number: Int, seen: Seen<Stake>) {
   claim succeeds
     == ((old db).returns.row(number) is some(was)
       and access.caller_may(:cancel, tx, was)
-      and was.stage() == seen.value
-      and (old db).orders.row(was.order_id) is not none)
+      and (old db).orders.row(was.order_id) is some(its_order)
+      and was.stage() == seen.value.stage
+      and its_order.due_for(was) == seen.value.due)
   claim if succeeds { db.returns.row(number)?.canceled is not none }
   claim if succeeds and books.are_valid(old db) { books.are_valid(db) }
 
   saved = access.return_to(:cancel, db, tx, number)
-  seen.check_unchanged(saved.stage())
+  Seen.of(seen.value.stage).check_unchanged(saved.stage())
   order = access.order_to_change(db, tx, saved.order_id)
   spec order_id = saved.order_id
   db.orders.put(saved.order_id, order.with_items_released(number))

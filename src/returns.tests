@@ -5,6 +5,7 @@ import server/scenarios { TestClient }
 import ./main { play }
 import ./orders { entering, outfit, slip }
 import ./people { hired }
+import ./return_details
 
 // The positions of the items in `outfit()`.
 pub const boots = 0
@@ -21,6 +22,12 @@ pub fn open_return(agent: TestClient, order_id: Str, positions: [Int]) -> Int {
   agent.send(opening(agent, order_id, positions))
 }
 
+// Cancels the return as the agent sees it now.
+pub fn canceling(agent: TestClient, number: Int) -> ExportCall<()> {
+  details = agent.send(Server.return_details.one(number))
+  Server.returns.cancel(number, Seen.of(Stake { stage: details.stage, due: details.due }))
+}
+
 test "an item is in one return at a time, until that's canceled" with scenarios {
   play(() => {
     ann = hired("ann", :agent)
@@ -30,10 +37,10 @@ test "an item is in one return at a time, until that's canceled" with scenarios 
       and e.message == "“Socks” is already in return R-1001."
     expect open_return(ann, order, [more_socks]) == 1002
 
-    canceling = Server.returns.cancel(first, Seen.of(Stage.to_inspect))
-    ann.send(canceling)
+    call = canceling(ann, first)
+    ann.send(call)
     expect open_return(ann, order, [scarf, socks]) == 1003
-    expect ann.send(canceling) fails e and e.message == "This return has been canceled."
+    expect ann.send(call) fails e and e.message == "This return has been canceled."
     expect open_return(ann, order, [more_socks]) fails e and e.message.contains("R-1002")
   })
 }

@@ -2,7 +2,7 @@
 import calls
 import icons { Icon }
 import widgets/dialog
-import ../../share/returning { reference }
+import ../../share/returning { Stake, reference }
 import ../../src/return_details { ReturnDetails }
 import ../../src/returns
 import ./appeal_form { AppealButton, AppealNotice }
@@ -36,7 +36,7 @@ view ReturnScreen(number: Int) at "/returns/{number}" in Shell {
 }
 
 view Heading(details: ReturnDetails) {
-  live decision = calls.deciding_on(details.stage)
+  live decision = calls.deciding_on(Stake { stage: details.stage, due: details.due })
 
   action cancel() {
     skip if running

@@ -126,8 +126,8 @@ export mutation cancel(edit db: State, edit tx: Tx, number: Int, seen: Seen<Stak
   claim if succeeds and books.are_valid(old db) { books.are_valid(db) }
 
   saved = access.return_to(:cancel, db, tx, number)
-  Seen.of(seen.value.stage).check_unchanged(saved.stage())
   order = access.order_to_change(db, tx, saved.order_id)
+  seen.check_unchanged(Stake { stage: saved.stage(), due: order.due_for(saved) })
   spec order_id = saved.order_id
   db.orders.put(saved.order_id, order.with_items_released(number))
   db.returns.put(number, Return { ..saved, canceled: access.stamp(tx) })

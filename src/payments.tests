@@ -220,3 +220,18 @@ test "a return that costs more than it brings is explained, and can be settled o
     }
   })
 }
+
+test "an agent isn't told to hand back socks that would be refunded in full"
+    with scenarios, test_tabs {
+  play(() => {
+    (ann, ivy) = (hired("ann", :agent), hired("ivy", :inspector))
+    order = ann.send(entering(outfit()))
+    _ = pay(ann, graded_return(ann, ivy, order, [as_new(scarf)]))
+    small = graded_return(ann, ivy, order, [as_new(socks)])
+    large = graded_return(ann, ivy, order, [as_new(boots)])
+    tab = ann.open_tab("/returns/{small}")
+    expect slip(tab, "#due").last() == "Customer pays back $7.50"
+    expect not tab.screen().contains("would do better to keep")
+    expect pay(ann, large) == 60 and pay(ann, small) == 12.50
+  })
+}

@@ -4,11 +4,12 @@ import test_tabs { css }
 import server/scenarios { TestClient, becomes_true, kill, start, wait }
 import ../share/grading { Grade }
 import ../share/pricing { Money }
+import ./appeals { appealing, deciding }
 import ./inspections { as_new, damaged, inspecting }
 import ./main { play }
 import ./orders { entering, outfit, slip }
 import ./people { hired }
-import ./returns { boots, canceling, open_return, scarf, socks }
+import ./returns { boots, canceling, more_socks, open_return, scarf, socks }
 import ./return_details
 
 // Opens a return for the graded items, has it graded, and returns its number.
@@ -233,5 +234,60 @@ test "an agent isn't told to hand back socks that would be refunded in full"
     expect slip(tab, "#due").last() == "Customer pays back $7.50"
     expect not tab.screen().contains("would do better to keep")
     expect pay(ann, large) == 60 and pay(ann, small) == 12.50
+  })
+}
+
+type Waiting = nothing | other_inspection | other_payment | other_appeal | other_top_up | own_appeal
+
+// Ruined boots have been settled, so a damaged scarf brings no refund. Returns the scarf's return.
+fn worthless_return(
+  agent: TestClient,
+  inspectors: [TestClient],
+  order: Str,
+  waiting: Waiting,
+) -> Int {
+  earlier = graded_return(agent, inspectors[0], order, [damaged(boots, 80)])
+  _ = pay(agent, earlier)
+  number = graded_return(agent, inspectors[0], order, [damaged(scarf, 15)])
+  match waiting {
+    :nothing => {}
+    :other_inspection => { _ = open_return(agent, order, [socks, more_socks]) }
+    :other_payment => {
+      _ = graded_return(agent, inspectors[0], order, [as_new(socks)])
+    }
+    :other_appeal | :other_top_up => agent.send(appealing(earlier))
+    :own_appeal => agent.send(appealing(number))
+  }
+
+  if waiting is :other_top_up { inspectors[1].send(deciding(earlier, [as_new(boots)])) }
+  number
+}
+
+// Finishes each of the order's returns in the customer's favor, and returns all that they got.
+fn best_total(agent: TestClient, inspector: TestClient, order: Str) -> Money {
+  for number in agent.send(Server.orders.one(order)).items.filter_map(item => item.return_number) {
+    details = agent.send(Server.return_details.one(number))
+    grades = details.items.map(item => as_new(item.position))
+    if details.stage is :to_inspect { inspector.send(inspecting(number, grades)) }
+    if details.stage is :appealed { inspector.send(deciding(number, grades)) }
+    if details.stage != :settled { _ = pay(agent, number) }
+  }
+
+  refunded(agent, order)
+}
+
+test "the screen advises keeping the goods just when canceling can't cost the customer anything"
+    with scenarios, test_tabs {
+  play(() => {
+    (ann, inspectors) = (hired("ann", :agent), ["ivy", "jo"].map(name => hired(name, :inspector)))
+    (one, twin) = (ann.send(entering(outfit("A-1"))), ann.send(entering(outfit("A-2"))))
+    waiting = each(Waiting.all)
+    tab = ann.open_tab("/returns/{worthless_return(ann, inspectors, one, waiting)}")
+    expect tab.is_visible("Settle with no refund")
+    is_advised = tab.screen().contains("would do better to keep")
+
+    ann.send(canceling(ann, worthless_return(ann, inspectors, twin, waiting)))
+    cost = best_total(ann, inspectors[1], one) - best_total(ann, inspectors[1], twin)
+    expect is_advised == (cost <= 0)
   })
 }

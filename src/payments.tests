@@ -285,6 +285,7 @@ test "the screen advises keeping the goods just when canceling can't cost the cu
     tab = ann.open_tab("/returns/{worthless_return(ann, inspectors, one, waiting)}")
     expect tab.is_visible("Settle with no refund")
     is_advised = tab.screen().contains("would do better to keep")
+    expect is_advised != tab.screen().contains("could still cost the customer money")
 
     ann.send(canceling(ann, worthless_return(ann, inspectors, twin, waiting)))
     cost = best_total(ann, inspectors[1], one) - best_total(ann, inspectors[1], twin)

@@ -8,7 +8,7 @@ import ../share/sale { Customer }
 import ./access
 import ./access { Step }
 import ./account { Signature, signature }
-import ./records { Inspection }
+import ./records { Inspection, Order }
 import ./state { State }
 
 pub data ShownInspection { findings: Findings, by: Signature }
@@ -34,6 +34,7 @@ pub data ReturnDetails {
   canceled: Signature?,
   payments: List<ShownPayment>,
   due: Refund?,
+  may_change: Bool,   // whether an appeal or another return is waiting, which could change `due`
   steps: List<Step>,  // those that the user can take now
 }
 
@@ -64,8 +65,17 @@ export query one(user: User, db: State, number: Int) -> ReturnDetails {
       by: signature(db, it.by),
     }),
     due: order.due_for(saved),
+    may_change: saved.stage() is :appealed or has_other_waiting(db, user, order, number),
     steps: access.steps(user, saved),
   }
+}
+
+fn has_other_waiting(db: State, user: User, order: Order, number: Int) -> Bool {
+  order.items.any(item => {
+    item.return_number is some(other)
+      and other != number
+      and access.return_to_read(db, user, other).stage() != :settled
+  })
 }
 
 fn shown(db: State, inspection: Inspection) -> ShownInspection {

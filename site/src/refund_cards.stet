@@ -78,7 +78,11 @@ view DueCard(details: ReturnDetails, refund: Refund) {
     if details.steps.has(:pay) {
       if refund.amount() <= 0 and details.steps.has(:cancel) {
         <p class="alert warning unprinted">
-          "The customer would do better to keep these goods. Ask them first, and cancel the return if they want them back."
+          if details.may_change {
+            "These goods bring no refund so far. But an appeal or another return is waiting on this order, so canceling this one could still cost the customer money."
+          } else {
+            "The customer would do better to keep these goods. Ask them first, and cancel the return if they want them back."
+          }
         </p>
       }
       if details.stage is :appealed {

@@ -166,3 +166,17 @@ test "an order number that's pasted isn't taken for another order" with scenario
       and e.message == "That order has already been entered."
   })
 }
+
+test "a half-typed order is still there after a look at another screen" with scenarios, test_tabs {
+  play(() => {
+    tab = hired("ann", :agent).open_tab("/orders/new")
+    type_order(tab, "A-100")
+    tab.click("Returns")
+    tab.back()
+    expect slip(tab, ".slip") == ["Items $105.00", "Paid $105.00"]
+    tab.click("Save the order")
+    expect slip(tab, "#receipt") == ["3 items $105.00", "Paid $105.00"]
+    tab.visit("/orders/new")
+    expect tab.value("Customer") == "" and not tab.screen().contains("Maya")
+  })
+}

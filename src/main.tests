@@ -1,13 +1,13 @@
 // Scenes run the real main on a simulated network, disk and clock.
 import calls { Seen }
 import random
-import test_tabs { css }
+import test_tabs { BrowserTab, css }
 import server/scenarios
 import server/scenarios { TestClient }
 import ../share/pricing { Money }
 import ../share/refund { quote }
 import ./access { Step }
-import ./account { signed_in }
+import ./account { sign_in_by_form, signed_in }
 import ./appeals { appealing, deciding }
 import ./desk { fill_the_desk }
 import ./inspections { damaged, inspecting }
@@ -128,5 +128,64 @@ test "every link that someone is shown leads to a screen that they can use"
     }
 
     expect found.has("/returns/1004")
+  })
+}
+
+type LongForm = order | correction | grades | decision | appeal
+
+// Begins the form with a click that changes it, and returns a field that's then there to type in.
+fn begin(form: LongForm, tab: BrowserTab) -> Text {
+  match form {
+    :order => {
+      for target in ["Enter an order", "Add an item"] { tab.click(target) }
+      "Item 2"
+    }
+    :correction => {
+      for target in ["Orders", "A-100", "Correct", "Add an item"] { tab.click(target) }
+      "Item 4"
+    }
+    :grades => {
+      for target in ["Returns", "R-1005", "Item 2: Worn"] { tab.click(target) }
+      "What's wrong with item 2"
+    }
+    :decision => {
+      for target in ["Returns", "R-1003", "Item 1: As new"] { tab.click(target) }
+      "Reasons for your decision"
+    }
+    :appeal => {
+      for target in ["Returns", "R-1001", "Enter an appeal"] { tab.click(target) }
+      "What the customer says"
+    }
+  }
+}
+
+test "each long form keeps what's been entered, until its author signs out"
+    with scenarios, test_tabs {
+  set_time_limit(2m)
+  play(() => {
+    ann = hired("ann", :agent)
+    fill_the_desk(ann, hired("ivy", :inspector))
+    _ = ann.send(entering(outfit()))
+    (tab, form) = (signed_in("admin").open_tab("/"), each(LongForm.all))
+    field = begin(form, tab)
+    tab.type(field, "Half done")
+    if form is :appeal { tab.press("escape") }
+    if each(true, false) {
+      tab.reload()
+    } else {
+      tab.click("Ledger")
+      tab.back()
+    }
+
+    if form is :appeal { tab.click("Enter an appeal") }
+    expect tab.is_visible(field) and tab.value(field) == "Half done"
+
+    // A desk's computer is shared, so a customer's details mustn't stay on it.
+    if form is :appeal { tab.press("escape") }
+    tab.set_allowed(:dialogs, true)
+    tab.click("Your menu")
+    tab.click("Sign out")
+    sign_in_by_form(tab, "admin", "a-password")
+    expect tab.value(begin(form, tab)) == "" and not tab.screen().contains("Half done")
   })
 }

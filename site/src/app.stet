@@ -15,8 +15,8 @@ import ./return_screen
 import ./returns_screen
 import ./sign_in { SignInForm }
 
-// The page's settings, which an ordinary app leaves as they are.
-const config = site.Config {}
+// A desk's computer may be shared with an inspector, and a draft can name a customer.
+const config = site.Config { erase_unsent_at_sign_out: true }
 
 // This takes a screen's place if there's no such address, or if a query that the screen awaits is
 // refused.

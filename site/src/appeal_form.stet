@@ -1,18 +1,29 @@
 // Entering a customer's appeal, and showing one that's waiting to be heard.
+import drafts
+import editing { Draft }
 import icons { Icon }
 import widgets/dialog
 import ../../share/grading { total_deduction }
+import ../../share/returning { Grounds }
 import ../../src/appeals
 import ../../src/return_details { ReturnDetails }
 import ./words { dollars }
 
 pub view AppealButton(details: ReturnDetails) {
   var is_open = false
+  var draft = Draft<Grounds>.blank()
 
   <button on.click={@is_open = true}><Icon name={icons.scale}/>"Enter an appeal"</button>
   if @is_open {
     <dialog.Dialog aria-label="The customer's appeal" on.close={@is_open = false}>
-      <form on.submit={await Server.appeals.enter(details.number, form)}>
+      <form
+        edits={edit @draft}
+        key={details.number}
+        on.submit={
+          await Server.appeals.enter(details.number, form)
+          form.reset()
+        }
+      >
         <hgroup>
           <h2>"Appeal against {dollars(total_deduction(details.grades))} of deductions"</h2>
           <p>
@@ -21,11 +32,20 @@ pub view AppealButton(details: ReturnDetails) {
         </hgroup>
         <div>
           <label>
-            "What the customer says" <textarea name="grounds" required autofocus></textarea>
+            "What the customer says" <textarea value={edit @draft} required autofocus></textarea>
           </label>
         </div>
+        <drafts.Autosave name="appeal"/>
         <footer>
-          <button type="button" on.click={@is_open = false}>"Cancel"</button>
+          <button
+            type="button"
+            on.click={
+              form.reset()
+              @is_open = false
+            }
+          >
+            "Cancel"
+          </button>
           <button class="primary">"Send the appeal"</button>
         </footer>
       </form>

@@ -1,4 +1,5 @@
 // The form in which an inspector grades a return, or grades it again on appeal.
+import drafts
 import editing { Draft }
 import widgets/toasts
 import ../../share/grading { Condition, Findings, Grade, total_deduction }
@@ -39,6 +40,8 @@ pub view GradingForm(details: ReturnDetails, children: view()) {
         <h2>
           if @is_appeal { "Decide the appeal" } else { "Grade the goods" }
         </h2>
+        // Half-finished grades mustn't come back as the decision on someone else's.
+        <drafts.Autosave name={details.stage.name}/>
         for i, item in details.items {
           <GradeFields
             item={item}

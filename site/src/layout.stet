@@ -1,5 +1,6 @@
 // The frame that goes around the screens.
 import avatar { Avatar }
+import drafts
 import icons { Icon }
 import router
 import widgets/dialog
@@ -52,7 +53,10 @@ pub view Shell(children: view()) in Layout {
         <menus.MenuItem on.click={Server.sign_out("/")}>"Sign out"</menus.MenuItem>
       </menus.Menu>
     </header>
-    <main class="flow">children()</main>
+    <main class="flow">
+      children()
+      <div class="unprinted"><drafts.UnsavedDrafts/></div>
+    </main>
   </div>
   <dialog.ConfirmDialog/>
   <toasts.ToastList/>

@@ -1,4 +1,5 @@
 // The screens that enter an order and correct one.
+import drafts
 import editing { Draft }
 import icons { Icon }
 import locale
@@ -32,7 +33,10 @@ view NewOrderScreen() at "/orders/new" in Shell {
       router.push("/orders/{id}")
     }
   >
-    <OrderFields entry={edit @draft}/>
+    <div class="stack">
+      <drafts.Autosave name="order"/>
+      <OrderFields entry={edit @draft}/>
+    </div>
     <Receipt sale={@draft.sale}><button class="primary">"Save the order"</button></Receipt>
   </form>
 }
@@ -52,10 +56,21 @@ view CorrectOrderScreen(id: Text) at "/orders/{id}/correct" in Shell {
       router.push("/orders/{id}")
     }
   >
-    <OrderFields entry={edit @draft}/>
+    <div class="stack">
+      <drafts.Autosave name="correction"/>
+      <OrderFields entry={edit @draft}/>
+    </div>
     <Receipt sale={@draft.sale}>
       <button class="primary">"Save the order"</button>
-      <button type="button" on.click={router.push("/orders/{id}")}>"Cancel"</button>
+      <button
+        type="button"
+        on.click={
+          form.reset()
+          router.push("/orders/{id}")
+        }
+      >
+        "Cancel"
+      </button>
     </Receipt>
   </form>
 }

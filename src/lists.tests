@@ -2,6 +2,7 @@ import test_tabs { BrowserTab, css }
 import server/scenarios
 import ../share/sale { Sale }
 import ./desk { fill_the_desk }
+import ./ledger
 import ./main { play }
 import ./orders { entering, outfit }
 import ./people { hired }
@@ -47,5 +48,24 @@ test "the returns are listed newest first, and can be filtered, searched and sor
     expect tab.texts(css(".row-link")) == ["R-1003", "R-1004"]
     tab.visit("/returns?search=maya%20boots")
     expect tab.texts(css(".row-link")) == ["R-1001"]
+  })
+}
+
+test "each list refuses a sort or a filter that's far longer than a screen could ask for"
+    with scenarios {
+  play(() => {
+    (ann, long) = (hired("ann", :agent), List.filled_by(2_000, i => "stage:{i}").join(","))
+    query = each(Query { sort: long }, Query { filter: long })
+    expect ann.send(Server.lists.orders(query)) fails e and e.kind is :invalid
+    expect ann.send(Server.lists.returns(query)) fails e and e.kind is :invalid
+    expect ann.send(Server.ledger.payments(query)) fails e and e.kind is :invalid
+    expect ann.send(Server.ledger.spreadsheet(query)) fails e and e.kind is :invalid
+
+    longest_real = Query {
+      filter: Stage.all.map(stage => "stage:{stage.name}").join(","),
+      sort: "-reference,-stage,-opened,-value,-refunded",
+    }
+
+    expect ann.send(Server.lists.returns(longest_real)).total == 0
   })
 }

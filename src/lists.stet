@@ -1,4 +1,5 @@
 // The long lists, which are searched, sorted and cut into pages here.
+import calls
 import fields
 import text_search
 import time
@@ -113,6 +114,15 @@ fn summary(items: [ReturnedItem]) -> Text {
   var counts = Map<Text, Int>()
   for item in items { counts.get_or_insert(item.name, 0) += 1 }
   counts.map((name, count) => if count == 1 { "{name}" } else { "{name} × {count}" }).join(" + ")
+}
+
+const max_query_bytes = 2_000
+
+// The time to read a query grows with the square of its length.
+pub fn check_length(query: Query) {
+  if query.search.size + query.filter.size + query.sort.size > max_query_bytes {
+    fail calls.invalid("That search is too long.")
+  }
 }
 
 // Keeps the rows whose text has every word of the search.

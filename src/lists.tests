@@ -51,11 +51,12 @@ test "the returns are listed newest first, and can be filtered, searched and sor
   })
 }
 
-test "each list refuses a sort or a filter that's far longer than a screen could ask for"
+test "each list refuses a search, a sort or a filter that's far longer than a screen could ask for"
     with scenarios {
   play(() => {
     (ann, long) = (hired("ann", :agent), List.filled_by(2_000, i => "stage:{i}").join(","))
-    query = each(Query { sort: long }, Query { filter: long })
+    query =
+      each(Query { search: long.replace(",", " ") }, Query { sort: long }, Query { filter: long })
     expect ann.send(Server.lists.orders(query)) fails e and e.kind is :invalid
     expect ann.send(Server.lists.returns(query)) fails e and e.kind is :invalid
     expect ann.send(Server.ledger.payments(query)) fails e and e.kind is :invalid

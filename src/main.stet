@@ -4,6 +4,7 @@
 import cores
 import settings
 import system
+import extra/data_table { Query }
 import server/backend
 import server/built_page
 import server/compression
@@ -13,6 +14,7 @@ import server/http
 import server/private_rows
 import server/saved_state
 import ./access
+import ./lists
 import ./people
 import ./privacy
 import ./promises
@@ -21,6 +23,11 @@ import ./state { database }
 
 // No other code can look inside a customer's row.
 claim never uses private_rows.read_as except [access.customer]
+
+// No list reads a query that's long enough to keep the server busy.
+claim before Query.search_words(query) { lists.check_length(query) returned _ }
+claim before Query.filter_values(query, _) { lists.check_length(query) returned _ }
+claim before Query.order(query, _) { lists.check_length(query) returned _ }
 
 fn main() {
   system.private_file_modes()  // so that this machine's other users can't read what it saves

@@ -75,6 +75,7 @@ pub ReturnRow is fields.Fields
 
 export query returns(user: User, db: State, query: Query) -> ServerPage<ReturnRow> {
   var rows = access.returns(db, user).all().map(row => return_row(db, user, row.key(), row.value()))
+  check_length(query)
   stages = query.filter_values("stage")
   rows.retain(row => stages.is_empty() or stages.has(row.stage.name))
   search(
@@ -127,6 +128,7 @@ pub fn check_length(query: Query) {
 
 // Keeps the rows whose text has every word of the search.
 pub fn search<T>(edit rows: List<T>, query: Query, text_of: fn(T) -> Text) {
+  check_length(query)
   words = query.search_words()
   rows.retain(row => words.all(word => text_search.contains(text_of(row), word)))
 }

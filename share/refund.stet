@@ -31,6 +31,10 @@ pub fn standing(items: Items, promotion: Promotion?) -> Standing {
   claim result.discount == discount_on(result.goods, promotion)
   claim result.deductions == items.sum(item => item.deduction)
 
+  // What was paid caps the money kept, and no return changes it.
+  spec full_price = items.sum(item => item.price)
+  claim result.paid == full_price - discount_on(full_price, promotion)
+
   // Until something has been refunded, the shop keeps just what was paid.
   claim if every item in items { not item.is_refunded } { result.repriced() == result.paid }
 

@@ -61,6 +61,11 @@ export query recent_promotions(user: User, db: State) -> List<Promotion> {
 // Returns the new order's id.
 export mutation enter(edit db: State, edit tx: Tx, entry: OrderEntry) -> Text {
   claim if succeeds { db.orders.row(result)?.sale == entry.sale }
+  claim if succeeds {
+    db.customers.row(result) is some(saved)
+      and identical(saved, access.hide_customer(entry.customer))
+  }
+
   claim if succeeds and books.are_valid(old db) { books.are_valid(db) }
 
   access.permit(tx.role, :serve)
@@ -81,6 +86,8 @@ export mutation correct(
     (old db).orders.row(id) is some(was)
       and result == entry.over(entry_of(old db, user, id, was))
       and db.orders.row(id)?.sale == result.sale
+      and db.customers.row(id) is some(saved)
+      and identical(saved, access.hide_customer(result.customer))
   }
 
   claim if succeeds and books.are_valid(old db) { books.are_valid(db) }

@@ -30,6 +30,7 @@ pub proof fn refunds_stay_within_what_was_paid(db: State, id: Text, order: Order
     else => bought
   }
 
+  claim order.standing().paid == order.paid
   claim 0 <= order.payments.sum(payment => payment.amount) <= order.paid
 }
 
@@ -126,6 +127,8 @@ pub proof fn graded_goods_are_owed(db: State, number: Int, saved: Return, order:
   require db.returns.row(number) == saved and db.orders.row(saved.order_id) == order
   require saved.inspection is not none and saved.canceled is none
   require order.payments_for(number).is_empty()
+  claim saved.stage()
+    == if saved.appeal is not none and saved.decision is none { :appealed } else { :to_pay }
   claim order.due_for(saved) is some(due)
     and due.goods() == saved.items.sum(item => item.price)
     and due.deductions() == deducted(final_grades(saved))

@@ -1,4 +1,4 @@
-// The rules about returns, grades and appeals, which State.rules names. Each looks at the rows that
+// The rules about returns, grades and appeals, which state.stet names. Each looks at the rows that
 // a change has touched. `was` is a row before the change, and `now` is the row after it.
 import server/saved_state { Tx }
 import ../share/grading { Grade }

@@ -117,12 +117,6 @@ pub State is saved_state.Stored {
     )
     proved require kept_deductions
 
-    kept_hearings = tx.keeps_rule(
-      "nobody hears an appeal against their own grades",
-      return_rules.appeals_go_to_another(before, after),
-    )
-    proved require kept_hearings
-
     kept_appeals = tx.keeps_rule(
       "an appeal never raises a deduction",
       return_rules.appeals_raise_nothing(before, after),
@@ -168,6 +162,12 @@ pub State is saved_state.Stored {
       after.orders.all_new_values(before.orders, books.matches_its_sale, it => it),
     )
     proved require kept_lines
+
+    kept_hearings = checks.keeps_rule(
+      "nobody hears an appeal against their own grades",
+      return_rules.appeals_go_to_another(before, after),
+    )
+    proved require kept_hearings
 
     are_linked = audit.are_linked(before, after)
     checks.guard_rule(

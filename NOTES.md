@@ -1,10 +1,17 @@
 # Notes
 
 ## Open questions
+The first four are harms that the rules permit, so please answer them before a release.
+
+- **Should an appeal outlast a cancellation?** An agent can cancel an unpaid return whose appeal is waiting or was won, and open another for the same goods. The first inspector can then grade them again, and deduct more than before. The customer can appeal afresh, but the new return shows nothing of the old. We could bar that inspector from those goods, cap the new deduction, or have a manager approve such a cancellation.
+- **Should faulty goods break up a promotion?** They do, since the brief makes no exception. So sending back faulty $12.50 socks can leave the customer owing $7.50. We could count faulty goods as kept when we test the threshold.
+- **Is one manager trusted alone?** A manager can enter, grade and pay a return with nobody else. They can also invite a second address of their own, and hear their own appeal with it. Their invitations still work once they've been disabled, so look through People then. We could have a second manager approve each invitation, and bar whoever graded a return from paying it.
+- **What does an order number look like?** A-100, A100 and #A-100 count as three orders, so one receipt could be refunded under each. If punctuation never tells two of your orders apart, we can ignore it, or insist on one format.
 - **Does an order of exactly the threshold earn the promotion?** The brief says "above", so it doesn't. For "$100 or more", enter 99.99.
-- **What if a return costs the customer more than it brings?** Sending back a $5 item can lose a $20 promotion. The shop never keeps more than was paid, so as a first return that refunds $0, and the shop absorbs the other $15 until more goods come back. After an earlier refund, the totals can only agree if the customer pays part of that back. The agent then records the repayment, or cancels the return and hands the goods back.
+- **What if a return costs the customer more than it brings?** Sending back a $5 item can lose a $20 promotion. The shop never keeps more than was paid, so as a first return that refunds $0, and the shop absorbs the other $15 until more goods come back. After an earlier refund, the totals can only agree if the customer pays part of that back. The agent then records the repayment, or cancels the return and hands the goods back. Nothing makes them do either, so it can stay "To pay".
 - **Is there a deadline for a return or an appeal?** The brief gives none, so there's none.
 - **Are there tax, shipping or other currencies?** The brief names none. Prices are in dollars, and are what the customer was charged.
+- **Should an order's corrections be kept?** A correction replaces the order, which then shows as entered by whoever corrected it. Its canceled returns show the new number and customer. And once it has a refund, not even a mistyped price or name can be corrected.
 - **Who is in charge?** The brief names nobody, so we added a manager, who can also stand in for an agent or an inspector.
 
 ## Rules that always hold
@@ -28,7 +35,7 @@
 | Anyone else | The sign-in form | Nothing. Accounts are by invitation |
 
 ## Other rules
-- An order number can be entered once, whatever its capitals or the spaces round it.
+- An order number can be entered once, whatever its capitals, the spaces round it, any invisible characters, and the kind of dash, space or width that it's written in.
 - An order has at most one promotion, which can't take off more than its threshold.
 - An order has up to 200 items, each of up to $1,000,000.
 - An order can't be dated in the future. The server doesn't know the shop's time zone, so it takes any date that has begun somewhere.
@@ -38,4 +45,7 @@
 - A return can be appealed once, before or after it's paid, if it has a deduction. The decision needs a reason.
 - A refund can be paid while its appeal waits. If the appeal lowers a deduction, a top-up is then due. It leaves out whatever the shop had absorbed, so it can be $0.
 - A refund is fixed when it's paid. Until then, goods in the order's other unpaid returns count as kept.
-- A return can be canceled until it's paid. That ends any appeal, and its items can be returned again.
+- A return can be canceled until it's paid. That ends any appeal, and its items can be returned again. It's refused if the stage or the refund has changed since the agent saw it.
+- If a refund is $0 or less, the screen advises keeping the goods, unless an appeal or another return is waiting on the order.
+- A half-finished order, correction, grading or appeal stays on the device until it's saved or discarded, or its author signs out. A new return's ticks don't outlast a reload.
+- A list's search, filter and sort can come to 2,000 bytes.

@@ -32,7 +32,7 @@ Proved of every change that the server can make (src/state.stet and src/books.st
 Proved of what the customer gets, after any steps in any order (src/promises.stet):
 - Once no top-up is due, an order's recorded payments add up to the refund for sending its paid returns' goods back all at once, with their final deductions. That counts top-ups and repayments, however the goods were split and whichever was paid first.
 - An order's payments never come to less than nothing, or to more than was paid.
-- A graded return is owed a refund until it's paid or canceled, and that counts just its own goods and deductions.
+- A graded return is owed a refund until it's paid or canceled, and that counts just its own goods and deductions. Meanwhile it's "To pay" or "Under appeal".
 - A customer who wins an appeal after being paid is owed the difference, less whatever the shop had absorbed, and the return stays "To pay" until that's recorded.
 
 Proved of the arithmetic (share/refund.stet):
@@ -41,7 +41,8 @@ Proved of the arithmetic (share/refund.stet):
 - A refund is its goods, less the lost promotion and the deductions, plus what the shop absorbs.
 
 Proved of each step (the claims on the mutations, and src/access.stet):
-- Opening, grading, appealing, deciding, paying and canceling are each accepted exactly when the caller's role, the return's stage and the input allow it. Each saves what was sent, and a payment is the refund that the agent saw.
+- Opening, grading, appealing, deciding, paying and canceling are each accepted exactly when the caller's role, the return's stage and the input allow it. Each saves what was sent, and a payment is the refund that the agent saw. A cancellation gives up only the refund that they saw.
+- An order or a correction that's accepted saves the sale and the customer that were sent.
 - That such a request doesn't panic is only tested, and so is accepting a valid order or correction.
 
 Proved of an inspector (src/privacy.stet and src/main.stet):
@@ -49,15 +50,15 @@ Proved of an inspector (src/privacy.stet and src/main.stet):
 - A return's details, and its row in a list, are the same whoever the customer is. Only one function can read a customer's details, and it gives an inspector nothing.
 - That the desk and the list of returns don't give a customer away by which rows they pick, or by their order, is only tested. Nothing checks timing.
 
-The proofs trust Stet's store, and that sign-in names the right account and role. The rules in the first list are also checked on every change. Rows from a backup or an earlier release aren't proved to be right, so a release checks that their orders, returns and payments agree, and won't start if they don't. That check leaves out who signed each step, and how an old payment was itemized.
+The proofs trust Stet's store, and that sign-in names the right account and role. The rules in the first list are also checked on every change. Rows from a backup or an earlier release aren't proved to be right, so a release won't start unless their orders, returns and payments agree, and no account has heard its own appeal. That check leaves out whether each signer's role allowed their step, and how an old payment was itemized.
 
-Only tested: signing in and managing accounts, that an order number is entered once, everything that the screens, the lists and the ledger show, and what happens with stale screens, races, lost replies and crashes.
+Only tested: signing in and managing accounts, which order numbers count as the same (a repeat is checked for on every change), keeping drafts, everything that the screens, the lists and the ledger show, and what happens with stale screens, races, lost replies and crashes.
 
-The app can't stop one person from having two accounts, or the same order from being entered under two numbers. Inspectors can read notes and appeals, so keep customers' names out of those. Any manager can demote or disable another.
+The app can't stop one person from having two accounts, or the same order from being entered under two numbers. The rules about appeals hold within one return, and canceling it and opening another starts afresh. NOTES.md asks about all three. Inspectors can read notes and appeals, so keep customers' names out of those. Any manager can demote or disable another.
 
 ## Stet's parts
 
-The page uses the starter's look, data_table, dialog, menus, toasts, icons, avatar and relative_time. It leaves out three parts that might have fit:
+The page uses the starter's look, data_table, dialog, drafts, menus, toasts, icons, avatar and relative_time. It leaves out three parts that might have fit:
 - extra/sortable, for the desk's lanes. A return moves on by being graded or paid, so there's nothing to drag.
 - widgets/combobox, for promotions. Only the last three are offered, and a button for each is quicker.
 - widgets/tabs, for a return. Its goods, refund and history are read and printed together.

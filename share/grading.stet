@@ -3,7 +3,7 @@ import ./pricing { Money, Price }
 
 pub type Note = Text where it.char_count() <= 500, "Keep this to 500 characters."
 
-// A fault isn't the customer's doing, so it costs them nothing.
+// A fault isn't the customer's doing, so nothing is deducted for it.
 pub table Condition | label: Str | allows_deduction: Bool {
   as_new            | "As new"   | false
   faulty            | "Faulty"   | false

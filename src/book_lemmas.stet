@@ -1,5 +1,6 @@
 // Lemmas for the mutations and for promises.stet. None of this runs.
 import ../share/grading { Grade }
+import ../share/pricing { Promotion }
 import ../share/refund { Item, Items }
 import ../share/sale { Line, max_items }
 import ./books { agree, are_valid, is_sound }
@@ -149,6 +150,8 @@ pub proof fn first_refund_is_itemized(order: Order, number: Int, saved: Return, 
 
   items = refund.settled(order.items, grades)
   settles_its_items(order, number, saved, grades, items)
+  goods_are_kept_prices(order.items, order.sale.promotion)
+  goods_are_kept_prices(items, order.sale.promotion)
   positions = saved.items.map(it => it.position)
   sums_differ_by(
     order.items.map(kept_price),
@@ -198,6 +201,10 @@ pub proof fn top_up_is_itemized(
 
 spec fn kept_price(item: Item) -> Int {
   if item.is_refunded { 0 } else { item.price.units }
+}
+
+proof fn goods_are_kept_prices(items: Items, promotion: Promotion?) {
+  claim refund.standing(items, promotion).goods.units == items.map(kept_price).sum()
 }
 
 // Two lists that differ only at some positions have sums that differ by what's there.

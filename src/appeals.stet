@@ -36,8 +36,13 @@ export mutation decide(edit db: State, edit tx: Tx, number: Int, findings: Findi
   }
 
   is_lowered = total_deduction(findings.grades) < total_deduction(saved.grades())
+  prove is_lowered == books.is_lowered(saved.grades(), findings.grades)
   if is_lowered and saved.payout is :paid { saved.payout = :top_up_due }
   saved.decision = Inspection { findings, by: access.stamp(tx) }
+  prove if books.are_valid(db) and db.orders.row(saved.order_id) is some(order) {
+    books.agree(order, number, saved)
+  }
+
   db.returns.put(number, saved)
 }
 

@@ -3,7 +3,7 @@ import tasks
 import test_tabs { css }
 import server/scenarios { TestClient, becomes_true, wait }
 import ../share/returning { Stage }
-import ./inspections { as_new, damaged }
+import ./inspections { as_new, damaged, inspecting }
 import ./main { play }
 import ./orders { entering, outfit, slip }
 import ./payments { graded_return, pay, paying, refunded }
@@ -219,5 +219,24 @@ test "a cancellation that arrives late doesn't wipe out an appeal that has been 
     wait(30s)
     expect stage(bo, number) is :to_pay
     expect tab.has_text(css("body"), "changed") and pay(bo, number) == 60
+  })
+}
+
+// ## After an appealed return is canceled
+
+test "canceling a return doesn't put its goods back before the inspector who was appealed against"
+    with scenarios {
+  play(() => {
+    (ann, ivy, jo) = (hired("ann", :agent), hired("ivy", :inspector), hired("jo", :inspector))
+    order = ann.send(entering(outfit()))
+    first = graded_return(ann, ivy, order, [damaged(boots, 10)])
+    ann.send(appealing(first))
+    jo.send(deciding(first, [damaged(boots, 4)]))
+    ann.send(canceling(ann, first))
+
+    second = open_return(ann, order, [boots])
+    expect ivy.send(inspecting(second, [damaged(boots, 40)])) fails e and e.kind is :forbidden
+    jo.send(inspecting(second, [damaged(boots, 4)]))
+    expect pay(ann, second) == 56
   })
 }

@@ -2,8 +2,9 @@
 // a change has touched. `was` is a row before the change, and `now` is the row after it.
 import server/saved_state { Tx }
 import ../share/grading { Grade }
+import ./bars
 import ./books { fit_prices }
-import ./records { Return, Stamp }
+import ./records { Inspection, Return, Stamp }
 import ./roles
 import ./roles { Duty }
 import ./state { State }
@@ -43,6 +44,18 @@ pub fn appeals_go_to_another(before: State, after: State) -> Bool {
         and it.inspection?.by.user_id == by.user_id,
       is_ended_by_grader => not is_ended_by_grader,
     )
+}
+
+pub fn bars_are_kept(before: State, after: State) -> Bool {
+  after.returns.all_changes(before.returns, (_, was, now) => {
+    saved = now else return true
+    (was?.inspection is not none or not is_by_barred(before, saved, saved.inspection))
+      and (was?.decision is not none or not is_by_barred(before, saved, saved.decision))
+  })
+}
+
+fn is_by_barred(db: State, saved: Return, grading: Inspection?) -> Bool {
+  grading is some(given) and bars.is_barred(db.returns, saved.order_id, given.by.user_id)
 }
 
 pub fn appeals_raise_nothing(before: State, after: State) -> Bool {

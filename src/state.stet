@@ -25,10 +25,20 @@ pub OrderIndexes is store.Indexes<Text, Order> {
   fn add_keys(edit self, _id: Text, order: Order) { @number.add(number_key(order.sale.number)) }
 }
 
-pub data ReturnIndexes { stage: store.Index<Text> }
+pub data ReturnIndexes {
+  stage: store.Index<Text>,
+  bar: store.Index<(Text, Text)>,  // those that were appealed and canceled, by order and grader
+}
 
 pub ReturnIndexes is store.Indexes<Int, Return> {
-  fn add_keys(edit self, _number: Int, saved: Return) { @stage.add(saved.stage().name) }
+  fn add_keys(edit self, _number: Int, saved: Return) {
+    @stage.add(saved.stage().name)
+    if saved.canceled is not none
+        and saved.appeal is not none
+        and saved.inspection is some(appealed) {
+      @bar.add((saved.order_id, appealed.by.user_id))
+    }
+  }
 }
 
 pub type Returns = store.Table<Int, Return, store.InMemory, ReturnIndexes>
@@ -134,6 +144,13 @@ pub State is saved_state.Stored {
       return_rules.steps_are_signed(before, after, tx),
     )
     proved require kept_signatures
+
+    // This isn't an invariant, since a grade or a decision that came before the bar stands.
+    kept_bars = tx.keeps_rule(
+      "nobody grades an order's goods once an appeal against them has been canceled",
+      return_rules.bars_are_kept(before, after),
+    )
+    proved require kept_bars
 
     kept_grades = tx.keeps_rule(
       "an item is only refunded as it was graded",

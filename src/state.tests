@@ -227,6 +227,42 @@ test "nobody hears an appeal against their own grades" {
   expect canceling.contains("own grades")
 }
 
+// Ann has canceled return 1, and opened return 2 for the same boots.
+fn reopened(take db: State) -> State {
+  cancel(edit db, "ann")
+  _ = db.orders.update("1", order => { order = order.with_items_held(boots_return().items, 2) })
+  db.returns.insert(2, boots_return())
+  db
+}
+
+fn grade_again(edit db: State, user_id: Str) {
+  _ = db.returns.update(2, it => { it.inspection = inspection_by(user_id, 40) })
+}
+
+fn appeal_again(edit db: State) {
+  _ = db.returns.update(2, it => { it.appeal = Appeal { grounds: "Unfair", by: stamped("ann") } })
+}
+
+test "nobody grades an order's goods once an appeal against them has been canceled" {
+  var db = reopened(appealed())
+  expect broken(db, "ivy", :manager, it => grade_again(edit it, "ivy")).contains("against them")
+  expect broken(db, "jo", :inspector, it => grade_again(edit it, "jo")) == ""
+  expect broken(reopened(graded()), "ivy", :inspector, it => grade_again(edit it, "ivy")) == ""
+
+  grade_again(edit db, "jo")
+  appeal_again(edit db)
+  deciding = broken(db, "ivy", :manager, it => {
+    _ = it.returns.update(2, saved => { saved.decision = inspection_by("ivy", 0) })
+  })
+
+  expect deciding.contains("against them")
+
+  // A second grade that's already saved doesn't stop its return.
+  var regraded = reopened(appealed())
+  grade_again(edit regraded, "ivy")
+  expect broken(regraded, "ann", :agent, appeal_again) == ""
+}
+
 test "an appeal never raises a deduction" {
   expect broken_by_decision("jo", 5.01).contains("raises")
 }

@@ -1,9 +1,8 @@
 # Notes
 
 ## Open questions
-The first four are harms that the rules permit, so please answer them before a release.
+The first three are harms that the rules permit, so please answer them before a release.
 
-- **Should an appeal outlast a cancellation?** An agent can cancel an unpaid return whose appeal is waiting or was won, and open another for the same goods. The first inspector can then grade them again, and deduct more than before. The customer can appeal afresh, but the new return shows nothing of the old. We could bar that inspector from those goods, cap the new deduction, or have a manager approve such a cancellation.
 - **Should faulty goods break up a promotion?** They do, since the brief makes no exception. So sending back faulty $12.50 socks can leave the customer owing $7.50. We could count faulty goods as kept when we test the threshold.
 - **Is one manager trusted alone?** A manager can enter, grade and pay a return with nobody else. They can also invite a second address of their own, and hear their own appeal with it. Their invitations still work once they've been disabled, so look through People then. We could have a second manager approve each invitation, and bar whoever graded a return from paying it.
 - **What does an order number look like?** A-100, A100 and #A-100 count as three orders, so one receipt could be refunded under each. If punctuation never tells two of your orders apart, we can ignore it, or insist on one format.
@@ -26,6 +25,7 @@ The first four are harms that the rules permit, so please answer them before a r
 9. An order's items, and what was paid, match the lines that were typed.
 10. An item is refunded with the deduction that stands. If an appeal lowers that afterward, a top-up stays due until it's paid.
 11. A paid return has one payment, and a second only as that top-up. An unpaid or canceled return has none, and a canceled one holds no items.
+12. Once an appealed return is canceled, whoever gave the appealed grades can't grade any return of that order, or decide an appeal on one. That holds whether the appeal was waiting, won or lost, for managers too, for returns that are already open, and after the order is corrected.
 
 | Who | Sees | Does |
 |-|-|-|
@@ -46,6 +46,8 @@ The first four are harms that the rules permit, so please answer them before a r
 - A refund can be paid while its appeal waits. If the appeal lowers a deduction, a top-up is then due. It leaves out whatever the shop had absorbed, so it can be $0.
 - A refund is fixed when it's paid. Until then, goods in the order's other unpaid returns count as kept.
 - A return can be canceled until it's paid. That ends any appeal, and its items can be returned again. It's refused if the stage or the refund has changed since the agent saw it.
-- If a refund is $0 or less, the screen advises keeping the goods, unless an appeal or another return is waiting on the order.
+- A barred inspector's earlier grades and decisions stand. A return that they can't take tells them why, and the desk marks it "For another inspector". If everyone is barred, it waits until someone else is made an inspector.
+- An order's other returns link to each one that was appealed and then canceled. The next inspector's deduction isn't capped by it, since the goods may have been used meanwhile.
+, the screen advises keeping the goods, unless an appeal or another return is waiting on the order.
 - A half-finished order, correction, grading or appeal stays on the device until it's saved or discarded, or its author signs out. A new return's ticks don't outlast a reload.
 - A list's search, filter and sort can come to 2,000 bytes.

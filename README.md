@@ -25,6 +25,7 @@ Proved of every change that the server can make (src/state.stet and src/books.st
 - A return is marked paid only if it has a payment, and it has a second only as the top-up for a lowered deduction. Each payment belongs to one of its order's returns.
 - A payment is worked out from the grades that it shows. Those are the inspector's, or the appeal's if that had been decided.
 - No account decides or cancels an appeal against its own grades.
+- Once an appealed return is canceled, the account that gave the appealed grades never again grades a return of that order, or decides an appeal on one.
 - A deduction is never more than its item's price, and an appeal never raises one.
 - Grades, appeals, decisions and payments carry the account that made them, whose role allowed it, and are never rewritten.
 - An order's prices and promotion don't change while it has returns, other than canceled ones.
@@ -41,7 +42,7 @@ Proved of the arithmetic (share/refund.stet):
 - A refund is its goods, less the lost promotion and the deductions, plus what the shop absorbs.
 
 Proved of each step (the claims on the mutations, and src/access.stet):
-- Opening, grading, appealing, deciding, paying and canceling are each accepted exactly when the caller's role, the return's stage and the input allow it. Each saves what was sent, and a payment is the refund that the agent saw. A cancellation gives up only the refund that they saw.
+- Opening, grading, appealing, deciding, paying and canceling are each accepted exactly when the caller's role, any bar on them, the return's stage and the input allow it. Each saves what was sent, and a payment is the refund that the agent saw. A cancellation gives up only the refund that they saw.
 - An order or a correction that's accepted saves the sale and the customer that were sent.
 - That such a request doesn't panic is only tested, and so is accepting a valid order or correction.
 
@@ -50,11 +51,11 @@ Proved of an inspector (src/privacy.stet and src/main.stet):
 - A return's details, and its row in a list, are the same whoever the customer is. Only one function can read a customer's details, and it gives an inspector nothing.
 - That the desk and the list of returns don't give a customer away by which rows they pick, or by their order, is only tested. Nothing checks timing.
 
-The proofs trust Stet's store, and that sign-in names the right account and role. The rules in the first list are also checked on every change. Rows from a backup or an earlier release aren't proved to be right, so a release won't start unless their orders, returns and payments agree, and no account has heard its own appeal. That check leaves out whether each signer's role allowed their step, and how an old payment was itemized.
+The proofs trust Stet's store, and that sign-in names the right account and role. The rules in the first list are also checked on every change. Rows from a backup or an earlier release aren't proved to be right, so a release won't start unless their orders, returns and payments agree, and no account has heard its own appeal. That check leaves out whether each signer's role allowed their step, whether they were barred, and how an old payment was itemized.
 
 Only tested: signing in and managing accounts, which order numbers count as the same (a repeat is checked for on every change), keeping drafts, everything that the screens, the lists and the ledger show, and what happens with stale screens, races, lost replies and crashes.
 
-The app can't stop one person from having two accounts, or the same order from being entered under two numbers. The rules about appeals hold within one return, and canceling it and opening another starts afresh. NOTES.md asks about all three. Inspectors can read notes and appeals, so keep customers' names out of those. Any manager can demote or disable another.
+The app can't stop one person from having two accounts, or the same order from being entered under two numbers. NOTES.md asks about both. Inspectors can read notes and appeals, so keep customers' names out of those. Any manager can demote or disable another.
 
 ## Stet's parts
 

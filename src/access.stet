@@ -6,6 +6,7 @@ import server/private_rows
 import server/private_rows { Private }
 import ../share/grading { total_deduction }
 import ../share/sale { Customer }
+import ./bars
 import ./records { Order, Return, SavedCustomer, Stamp }
 import ./roles
 import ./roles { Duty, Role }
@@ -86,16 +87,19 @@ pub table Step | duty: Duty {
 }
 
 // Who may take each step, and when, as NOTES.md has it.
-pub spec fn may_take(step: Step, user_id: Str, role: Role, saved: Return) -> Bool {
+pub spec fn may_take(step: Step, user_id: Str, role: Role, is_barred: Bool, saved: Return) -> Bool {
   is_grader = saved.inspection is some(inspection) and inspection.by.user_id == user_id
   saved.canceled is none and match step {
-    :grade => role != :agent and saved.inspection is none
+    :grade => role != :agent and saved.inspection is none and not is_barred
     :appeal => role != :inspector
       and saved.appeal is none
       and saved.inspection is some(inspection)
       and any grade in inspection.findings.grades { grade.deduction > 0 }
-    :decide =>
-      role != :agent and saved.appeal is not none and saved.decision is none and not is_grader
+    :decide => role != :agent
+      and saved.appeal is not none
+      and saved.decision is none
+      and not is_grader
+      and not is_barred
     :pay => role != :inspector and saved.inspection is not none and saved.payout != :paid
     :cancel => role != :inspector
       and saved.payout is :unpaid
@@ -103,20 +107,26 @@ pub spec fn may_take(step: Step, user_id: Str, role: Role, saved: Return) -> Boo
   }
 }
 
-pub spec fn caller_may(step: Step, tx: Tx, saved: Return) -> Bool {
-  may_take(step, tx.user_id, roles.with_rank(tx.role), saved)
+pub spec fn caller_may(step: Step, db: State, tx: Tx, saved: Return) -> Bool {
+  is_barred = bars.is_barred(db.returns, saved.order_id, tx.user_id)
+  may_take(step, tx.user_id, roles.with_rank(tx.role), is_barred, saved)
 }
+
+const why_barred: Str = "You graded a return of this order that was appealed and then canceled, so another inspector has to take this one."
 
 // Returns why someone can't take a step now, or none if they can. The page offers only the steps
 // that this allows.
-fn refusal(user_id: Str, role: Role, saved: Return, step: Step) -> Str? {
+fn refusal(user_id: Str, role: Role, is_barred: Bool, saved: Return, step: Step) -> Str? {
   // The rules would hold if no appeal were ever heard, so this claims exactly who can hear one.
   claim if step is :decide and saved.inspection is some(inspection) {
     (result is none)
-      == (saved.stage() is :appealed and role != :agent and inspection.by.user_id != user_id)
+      == (saved.stage() is :appealed
+        and role != :agent
+        and inspection.by.user_id != user_id
+        and not is_barred)
   }
 
-  claim (result is none) == may_take(step, user_id, role, saved)
+  claim (result is none) == may_take(step, user_id, role, is_barred, saved)
 
   if not role.may(step.duty) { return not_your_duty(step.duty) }
   if saved.canceled is not none { return "This return has been canceled." }
@@ -129,6 +139,7 @@ fn refusal(user_id: Str, role: Role, saved: Return, step: Step) -> Str? {
     :decide if saved.appeal is none => "This return hasn't been appealed."
     :decide if saved.decision is not none => "This appeal has already been decided."
     :decide if grader == user_id => "You graded this return, so another inspector has to decide."
+    :grade | :decide if is_barred => why_barred
     :pay if saved.payout is :paid => "This return has already been paid."
     :cancel if saved.payout is not :unpaid => "A return can't be canceled once it has been paid."
     :cancel if saved.appeal is not none and grader == user_id =>
@@ -137,18 +148,34 @@ fn refusal(user_id: Str, role: Role, saved: Return, step: Step) -> Str? {
   }
 }
 
-pub fn steps(user: User, saved: Return) -> List<Step> {
+pub fn steps(db: State, user: User, saved: Return) -> List<Step> {
   claim every step: Step {
-    result.has(step) == may_take(step, user.id, roles.with_rank(user.role), saved)
+    result.has(step) == may_take(
+      step,
+      user.id,
+      roles.with_rank(user.role),
+      bars.is_barred(db.returns, saved.order_id, user.id),
+      saved,
+    )
   }
 
-  Step.all.filter(step => refusal(user.id, roles.with_rank(user.role), saved, step) is none)
+  is_barred = bars.is_barred(db.returns, saved.order_id, user.id)
+  Step.all.filter(
+    step => refusal(user.id, roles.with_rank(user.role), is_barred, saved, step) is none
+  )
+}
+
+// What to tell the user if the return is waiting for an inspector, and they're one who is barred.
+pub fn bar_notice(db: State, user: User, saved: Return) -> Text? {
+  is_waiting = may(user, :inspect) and saved.stage() is :to_inspect | :appealed
+  if is_waiting and bars.is_barred(db.returns, saved.order_id, user.id) { why_barred } else { none }
 }
 
 // Returns the return if the caller can take this step on it. Otherwise they're told why not.
 pub fn return_to(step: Step, db: State, tx: Tx, number: Int) -> Return {
   saved = db.returns.get(number) else fail calls.not_found("There's no such return.")
-  if refusal(tx.user_id, roles.with_rank(tx.role), saved, step) is some(reason) {
+  is_barred = bars.is_barred(db.returns, saved.order_id, tx.user_id)
+  if refusal(tx.user_id, roles.with_rank(tx.role), is_barred, saved, step) is some(reason) {
     fail calls.forbidden(reason)
   }
 

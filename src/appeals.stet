@@ -11,7 +11,7 @@ import ./state { State }
 
 export mutation enter(edit db: State, edit tx: Tx, number: Int, grounds: Grounds) {
   claim succeeds
-    == ((old db).returns.row(number) is some(was) and access.caller_may(:appeal, tx, was))
+    == ((old db).returns.row(number) is some(was) and access.caller_may(:appeal, old db, tx, was))
   claim if succeeds { db.returns.row(number)?.appeal?.grounds == grounds }
   claim if succeeds and books.are_valid(old db) { books.are_valid(db) }
 
@@ -23,7 +23,7 @@ export mutation enter(edit db: State, edit tx: Tx, number: Int, grounds: Grounds
 export mutation decide(edit db: State, edit tx: Tx, number: Int, findings: Findings) {
   claim succeeds
     == ((old db).returns.row(number) is some(was)
-      and access.caller_may(:decide, tx, was)
+      and access.caller_may(:decide, old db, tx, was)
       and is_fair_decision(findings, was))
   claim if succeeds { db.returns.row(number)?.decision?.findings == findings }
   claim if succeeds and books.are_valid(old db) { books.are_valid(db) }

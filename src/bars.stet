@@ -14,3 +14,8 @@ pub fn is_barred(returns: Returns, order_id: Text, user_id: Text) -> Bool {
 
   returns.count_by(it => it.bar, (order_id, user_id)) > 0
 }
+
+// The numbers of the order's returns that were appealed and then canceled, oldest first.
+pub fn canceled_appeals(returns: Returns, order_id: Text) -> List<Int> {
+  returns.all_by(it => it.bar).under(order_id).keys().sorted()
+}

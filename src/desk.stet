@@ -9,7 +9,7 @@ import ./state { State }
 const cards_per_lane = 10
 
 // `is_yours` says whether the user can take the step that the return is waiting for.
-pub data Card { row: ReturnRow, is_yours: Bool }
+pub data Card { row: ReturnRow, is_yours: Bool, is_barred: Bool }
 
 // `cards` has only the oldest few of the `total`, with the user's own first.
 pub data Lane { key stage: Stage, total: Int, yours: Int, cards: List<Card> }
@@ -28,7 +28,8 @@ fn lane(db: State, user: User, stage: Stage, step: Step) -> Lane {
     saved = row.value()
     cards.push(Card {
       row: return_row(db, user, row.key(), saved),
-      is_yours: access.steps(user, saved).has(step),
+      is_yours: access.steps(db, user, saved).has(step),
+      is_barred: access.bar_notice(db, user, saved) is not none,
     })
   }
 

@@ -12,7 +12,7 @@ import ./state { State }
 export mutation grade(edit db: State, edit tx: Tx, number: Int, findings: Findings) {
   claim succeeds
     == ((old db).returns.row(number) is some(was)
-      and access.caller_may(:grade, tx, was)
+      and access.caller_may(:grade, old db, tx, was)
       and are_acceptable(findings.grades, was.items))
   claim if succeeds { db.returns.row(number)?.inspection?.findings == findings }
   claim if succeeds and books.are_valid(old db) { books.are_valid(db) }

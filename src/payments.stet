@@ -13,7 +13,7 @@ import ./state { State }
 export mutation record(edit db: State, edit tx: Tx, number: Int, seen: Seen<Refund>) {
   claim succeeds
     == ((old db).returns.row(number) is some(was)
-      and access.caller_may(:pay, tx, was)
+      and access.caller_may(:pay, old db, tx, was)
       and (old db).orders.row(was.order_id)?.due_for(was) == seen.value)
 
   // It records just what the agent saw, and nothing more is then due.

@@ -8,6 +8,7 @@ import ../share/sale { Customer }
 import ./access
 import ./access { Step }
 import ./account { Signature, signature }
+import ./bars
 import ./records { Inspection, Order }
 import ./state { State }
 
@@ -36,6 +37,8 @@ pub data ReturnDetails {
   due: Refund?,
   may_change: Bool,   // whether an appeal or another return is waiting, which could change `due`
   steps: List<Step>,  // those that the user can take now
+  bar_notice: Text?,
+  canceled_appeals: List<Int>,  // the order's other returns that were appealed and then canceled
 }
 
 export query one(user: User, db: State, number: Int) -> ReturnDetails {
@@ -66,7 +69,10 @@ export query one(user: User, db: State, number: Int) -> ReturnDetails {
     }),
     due: order.due_for(saved),
     may_change: saved.stage() is :appealed or has_other_waiting(db, user, order, number),
-    steps: access.steps(user, saved),
+    steps: access.steps(db, user, saved),
+    bar_notice: access.bar_notice(db, user, saved),
+    canceled_appeals: bars.canceled_appeals(access.returns(db, user), saved.order_id)
+      .filter(other => other != number),
   }
 }
 

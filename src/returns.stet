@@ -118,7 +118,7 @@ spec fn are_free(order: Order, items: [ReturnedItem]) -> Bool {
 export mutation cancel(edit db: State, edit tx: Tx, number: Int, seen: Seen<Stake>) {
   claim succeeds
     == ((old db).returns.row(number) is some(was)
-      and access.caller_may(:cancel, tx, was)
+      and access.caller_may(:cancel, old db, tx, was)
       and (old db).orders.row(was.order_id) is some(its_order)
       and was.stage() == seen.value.stage
       and its_order.due_for(was) == seen.value.due)

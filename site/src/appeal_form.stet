@@ -1,10 +1,10 @@
-// Entering a customer's appeal, and showing one that's waiting to be heard.
+// Entering a customer's appeal, and showing one that's waiting to be heard or was canceled.
 import drafts
 import editing { Draft }
 import icons { Icon }
 import widgets/dialog
 import ../../share/grading { total_deduction }
-import ../../share/returning { Grounds }
+import ../../share/returning { Grounds, reference }
 import ../../src/appeals
 import ../../src/return_details { ReturnDetails }
 import ./words { dollars }
@@ -62,6 +62,24 @@ pub view AppealNotice(details: ReturnDetails) {
       <div>
         <strong>"An inspector other than {inspection.by.name} has to decide this appeal."</strong>
         <p>"“{appeal.grounds}”"</p>
+      </div>
+    </div>
+  }
+}
+
+pub view CanceledAppeals(details: ReturnDetails) {
+  if not details.canceled_appeals.is_empty() {
+    <div class="alert" id="canceled-appeals">
+      <Icon name={icons.scale}/>
+      <div>
+        if details.bar_notice is some(notice) { <strong class="unprinted">{notice}</strong> }
+        for number in details.canceled_appeals {
+          <p>
+            "This order's return "
+            <a href="/returns/{number}">{reference(number)}</a>
+            " was appealed, and then canceled."
+          </p>
+        }
       </div>
     </div>
   }

@@ -102,6 +102,8 @@ view CardView(card: Card, is_inspector: Bool) {
         <span class="end badge primary">
           {call_to_action(@row.stage)}<Icon name={icons.arrow_right}/>
         </span>
+      } else if card.is_barred {
+        <span class="end badge">"For another inspector"</span>
       } else if is_inspector and @row.stage is :appealed {
         <span class="end badge">"You graded this"</span>
       }

@@ -5,7 +5,7 @@ import widgets/dialog
 import ../../share/returning { Stake, reference }
 import ../../src/return_details { ReturnDetails }
 import ../../src/returns
-import ./appeal_form { AppealButton, AppealNotice }
+import ./appeal_form { AppealButton, AppealNotice, CanceledAppeals }
 import ./badges { ConditionBadge, StageBadge }
 import ./grading_form { GradingForm }
 import ./history { History }
@@ -20,6 +20,7 @@ view ReturnScreen(number: Int) at "/returns/{number}" in Shell {
   <title>"Return {reference(number)}"</title>
   <Heading details={@details}/>
   <AppealNotice details={@details}/>
+  <CanceledAppeals details={@details}/>
   if @details.steps.has(:grade) and not @details.note.is_blank() {
     <p class="alert">"{@details.opened.name} notes: “{@details.note}”"</p>
   }

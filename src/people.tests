@@ -62,3 +62,30 @@ test "a manager can disable another, even the first, but not themselves" with sc
     expect ann.send(Server.people.set_disabled(ann_id, true)) fails e and e.kind is :forbidden
   })
 }
+
+// ## When an invitation's sender leaves their post
+
+// Returns the code in the invitation's link.
+fn invite_as(role: Role, sender: TestClient, name: Str) -> Text {
+  since = checkpoint()
+  sender.send(Server.people.invite(name, "{name}@example.com", role))
+  mailed_code(name, since)
+}
+
+fn is_accepted(code: Str) -> Bool {
+  anonymous().send(Server.reset.set_password(code, "a-password")) catch e {
+    expect e.code == "bad-link"
+    return false
+  }
+
+  true
+}
+
+test "a disabled manager can't get back in by an invitation that they sent" with scenarios {
+  play(() => {
+    (ann, ann_id) = invited("ann", :manager)
+    code = invite_as(:manager, ann, "spare")
+    signed_in("admin").send(Server.people.set_disabled(ann_id, true))
+    expect not is_accepted(code)
+  })
+}

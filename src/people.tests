@@ -1,3 +1,4 @@
+import random
 import test_tabs { open_tab }
 import server/scenarios { TestClient, anonymous, checkpoint }
 import ./account { mailed_code, signed_in }
@@ -88,4 +89,90 @@ test "a disabled manager can't get back in by an invitation that they sent" with
     signed_in("admin").send(Server.people.set_disabled(ann_id, true))
     expect not is_accepted(code)
   })
+}
+
+// What the test below remembers of an account. It has a link until its invitation is accepted.
+data Account { role: Role, is_disabled: Bool = false, link: Link? = none }
+data Link { sender: Text, code: Text? }
+type Move = invite | accept | withdraw | give_role | disable_or_enable
+
+fn is_in_post(account: Account) -> Bool {
+  account.role is :manager and not account.is_disabled and account.link is none
+}
+
+test "whatever managers do, an invitation lasts just as long as its last sender is in post" (
+  seed: u8,
+) with scenarios {
+  set_time_limit(5m)
+  play(() => {
+    var rng = random.new(seed), accounts = Map<Text, Account>(), dead_codes = List<Text>()
+    accounts["admin"] = Account { role: :manager }
+    for name in ["ann", "bo"] {
+      _ = hired(name, :manager)
+      accounts[name] = Account { role: :manager }
+    }
+
+    for _ in 0..40 {
+      managers = accounts.keys().filter(name => is_in_post(accounts.get(name) else never))
+      actor = managers[rng.below(managers.size)]
+      others = ["admin", "ann", "bo", "cy", "di", "ed"].filter(name => name != actor)
+      client = signed_in(actor)
+      try_a_move(client, actor, others[rng.below(others.size)], edit accounts, edit rng)
+
+      for name, account in copy accounts {
+        link = account.link else continue
+        if is_in_post(accounts.get(link.sender) else never) { continue }
+        _ = accounts.swap_remove(name)
+        if link.code is some(code) { dead_codes.push(code) }
+      }
+
+      listed = client.send(Server.people.list()).map(it => "{it.email} {it.is_invited}")
+      expect listed.sorted()
+        == accounts.map((name, it) => "{name}@example.com {it.link is not none}").sorted()
+    }
+
+    for code in dead_codes { expect not is_accepted(code) }
+  })
+}
+
+fn try_a_move(
+  client: TestClient,
+  actor: Str,
+  name: Str,
+  edit accounts: Map<Text, Account>,
+  edit rng: random.Rng,
+) {
+  role = [Role.manager, :manager, :inspector, :agent][rng.below(4)]
+  if not accounts.has(name) {
+    link = Link { sender: actor, code: invite_as(role, client, name) }
+    accounts[name] = Account { role, link }
+    return
+  }
+
+  var account = accounts.swap_remove(name) else never
+  match Move.all[rng.below(Move.all.size)] {
+    :invite if account.link is not none and not account.is_disabled => {
+      account = Account { role, link: Link { sender: actor, code: invite_as(role, client, name) } }
+    }
+    :accept if account.link?.code is some(code) => {
+      expect is_accepted(code)
+      account.link = none
+    }
+    :withdraw if account.link is not none => {
+      client.send(Server.people.withdraw(id_of(client, name)))
+      return
+    }
+    :give_role => {
+      client.send(Server.people.set_role(id_of(client, name), role))
+      account.role = role
+    }
+    :disable_or_enable => {
+      account.is_disabled = not account.is_disabled
+      client.send(Server.people.set_disabled(id_of(client, name), account.is_disabled))
+      if edit account.link is some(link) { link.code = none }  // Disabling someone ends their link.
+    }
+    else => {}
+  }
+
+  accounts[name] = account
 }

@@ -4,7 +4,7 @@
 The first three are harms that the rules permit, so please answer them before a release.
 
 - **Should faulty goods break up a promotion?** They do, since the brief makes no exception. So sending back faulty $12.50 socks can leave the customer owing $7.50. We could count faulty goods as kept when we test the threshold.
-- **Is one manager trusted alone?** A manager can enter, grade and pay a return with nobody else. They can also invite a second address of their own, and hear their own appeal with it. Their invitations still work once they've been disabled, so look through People then. We could have a second manager approve each invitation, and bar whoever graded a return from paying it.
+- **Is one manager trusted alone?** A manager can enter, grade and pay a return with nobody else. They can also invite a second address of their own, and hear their own appeal with it. We could have a second manager approve each invitation, and bar whoever graded a return from paying it.
 - **What does an order number look like?** A-100, A100 and #A-100 count as three orders, so one receipt could be refunded under each. If punctuation never tells two of your orders apart, we can ignore it, or insist on one format.
 - **Does an order of exactly the threshold earn the promotion?** The brief says "above", so it doesn't. For "$100 or more", enter 99.99.
 - **What if a return costs the customer more than it brings?** Sending back a $5 item can lose a $20 promotion. The shop never keeps more than was paid, so as a first return that refunds $0, and the shop absorbs the other $15 until more goods come back. After an earlier refund, the totals can only agree if the customer pays part of that back. The agent then records the repayment, or cancels the return and hands the goods back. Nothing makes them do either, so it can stay "To pay".
@@ -26,6 +26,7 @@ The first three are harms that the rules permit, so please answer them before a 
 10. An item is refunded with the deduction that stands. If an appeal lowers that afterward, a top-up stays due until it's paid.
 11. A paid return has one payment, and a second only as that top-up. An unpaid or canceled return has none, and a canceled one holds no items.
 12. Once an appealed return is canceled, whoever gave the appealed grades can't grade any return of that order, or decide an appeal on one. That holds whether the appeal was waiting, won or lost, for managers too, for returns that are already open, and after the order is corrected.
+13. An invitation works only while whoever sent it last is a manager who can sign in. Disabling them, or giving them another role, withdraws it at that moment, and restoring them doesn't bring it back. README.md gives the two limits.
 
 | Who | Sees | Does |
 |-|-|-|
@@ -50,4 +51,5 @@ The first three are harms that the rules permit, so please answer them before a 
 - An order's other returns link to each one that was appealed and then canceled. The next inspector's deduction isn't capped by it, since the goods may have been used meanwhile.
 , the screen advises keeping the goods, unless an appeal or another return is waiting on the order.
 - A half-finished order, correction, grading or appeal stays on the device until it's saved or discarded, or its author signs out. A new return's ticks don't outlast a reload.
+- An address whose invitation is withdrawn leaves People, and is sent no forgotten-password link. Any manager can invite it afresh.
 - A list's search, filter and sort can come to 2,000 bytes.

@@ -53,9 +53,11 @@ Proved of an inspector (src/privacy.stet and src/main.stet):
 
 The proofs trust Stet's store, and that sign-in names the right account and role. The rules in the first list are also checked on every change. Rows from a backup or an earlier release aren't proved to be right, so a release won't start unless their orders, returns and payments agree, and no account has heard its own appeal. That check leaves out whether each signer's role allowed their step, whether they were barred, and how an old payment was itemized.
 
-Only tested: signing in and managing accounts, which order numbers count as the same (a repeat is checked for on every change), keeping drafts, everything that the screens, the lists and the ledger show, and what happens with stale screens, races, lost replies and crashes.
+Only tested: signing in, managing accounts and withdrawing invitations (each one's recorded sender is checked on every change), which order numbers count as the same (a repeat is checked for on every change), keeping drafts, everything that the screens, the lists and the ledger show, and what happens with stale screens, races, lost replies and crashes.
 
-The app can't stop one person from having two accounts, or the same order from being entered under two numbers. NOTES.md asks about both. Inspectors can read notes and appeals, so keep customers' names out of those. Any manager can demote or disable another.
+The app can't stop one person from having two accounts, or the same order from being entered under two numbers. NOTES.md asks about both. Inspectors can read notes and appeals, so keep customers' names out of those.
+
+Any manager can demote or disable another, which withdraws the invitations that the other sent last. That has two limits, so look through People then. Accounts that have already been accepted stay. So do invitations from before the app recorded their senders, until someone withdraws them or sends them again.
 
 ## Stet's parts
 

@@ -1,6 +1,7 @@
 import random
-import test_tabs { open_tab }
-import server/scenarios { TestClient, anonymous, checkpoint }
+import tasks
+import test_tabs { css, open_tab }
+import server/scenarios { TestClient, anonymous, checkpoint, kill, start, wait }
 import ./account { mailed_code, signed_in }
 import ./main { play }
 import ./people
@@ -88,6 +89,70 @@ test "a disabled manager can't get back in by an invitation that they sent" with
     code = invite_as(:manager, ann, "spare")
     signed_in("admin").send(Server.people.set_disabled(ann_id, true))
     expect not is_accepted(code)
+  })
+}
+
+test "a withdrawn invitation stays so, whatever its address asks for, until it's sent afresh"
+    with scenarios, test_tabs {
+  play(() => {
+    (ann, first) = (hired("ann", :manager), signed_in("admin"))
+    expect is_accepted(invite_as(:agent, ann, "bo"))
+    invitation = invite_as(:manager, ann, "cy")
+    wait(11m)  // An address is only sent one link in ten minutes.
+    asked = checkpoint()
+    anonymous().send(Server.reset.send_link("cy@example.com"))
+    forgotten = mailed_code("cy", asked)
+    kill()
+    start([])
+
+    office = first.open_tab("/people")
+    for choice in ["Disable", "Enable"] {
+      office.click("Change ann@example.com")
+      office.click(choice)
+      expect office.texts(css(".list small"))
+        == ["admin@example.com", "ann@example.com", "bo@example.com"]
+      expect signed_in("bo").send(Server.account.me()).name == "bo"
+      expect not is_accepted(invitation) and not is_accepted(forgotten)
+      wait(11m)
+      since = checkpoint()
+      anonymous().send(Server.reset.send_link("cy@example.com"))
+      wait(1m)
+      expect since.outgoing_calls("MAIL").is_empty()
+    }
+
+    expect is_accepted(invite_as(:agent, first, "cy"))
+    expect signed_in("cy").send(Server.account.me()).role is :agent
+  })
+}
+
+test "an invitation belongs to whoever sent it last" with scenarios {
+  play(() => {
+    ((ann, ann_id), first) = (invited("ann", :manager), signed_in("admin"))
+    role = each(Role.agent, Role.manager)
+    (to_bo, to_cy) = (invite_as(role, ann, "bo"), invite_as(role, ann, "cy"))
+    sent_again = invite_as(role, first, "bo")
+    first.send(Server.people.set_role(ann_id, :agent))
+    expect not is_accepted(to_bo) and not is_accepted(to_cy) and is_accepted(sent_again)
+  })
+}
+
+test "a manager who is being disabled leaves no invitation behind, and no account is lost"
+    with scenarios {
+  play(() => {
+    ((ann, ann_id), first) = (invited("ann", :manager), signed_in("admin"))
+    code = invite_as(:agent, ann, "bo")
+    simulate(only: [], () => {
+      replies = tasks.map_index(3, i => match i {
+        0 => ann.post_call(Server.people.invite("cy", "cy@example.com", :manager))
+        1 => anonymous().post_call(Server.reset.set_password(code, "a-password"))
+        else => first.post_call(Server.people.set_disabled(ann_id, true))
+      })
+
+      expect replies[2].status() == 200
+      everyone = first.send(Server.people.list())
+      expect not everyone.any(it => it.is_invited)
+      expect everyone.any(it => it.name == "bo") == (replies[1].status() == 200)
+    })
   })
 }
 

@@ -52,6 +52,9 @@ pub type State {
 
   // By order id. These are private, so that an inspector grades the goods and not the customer.
   pub customers: store.Table<Text, Private<SavedCustomer>> = store.Table(),
+
+  // Who last sent each invitation that's waiting, by the invitee's id. Early releases saved none.
+  pub inviters: store.Table<Text, Text> = store.Table(),
 }
 
 pub State is store.Tables
@@ -77,13 +80,23 @@ pub State is saved_state.Stored {
   // nothing is saved. Each `keeps_rule` is also proved for every mutation.
   fn rules(before: State, after: State, edit tx: saved_state.Tx) {
     // A new table won't compile until it's listed here. The rules for returns take the whole State.
-    State { names, orders, customers, returns: _ } = after
+    State { names, orders, customers, inviters, returns: _ } = after
 
     only_own_name = names.all_changes(before.names, (member_id, _, _) => member_id == tx.user_id)
     tx.guard_rule(
       "only a manager can set someone else's name",
       only_own_name or tx.role >= Role.manager.rank(),
     )
+
+    // A change to an account edits none of these rows, so this reads them all.
+    are_backed = inviters.all().to_list().all(((invitee_id, inviter_id)) => {
+      tx.members.get(invitee_id)?.invited == true
+        and tx.members.get(inviter_id) is some(inviter)
+        and roles.with_rank(inviter.role) is :manager
+        and not inviter.disabled
+    })
+
+    tx.guard_rule("an invitation only waits while its sender is a manager in post", are_backed)
 
     may_serve = roles.with_rank(tx.role).may(:serve)
     only_agents = orders.all_changes(before.orders, (_, _, _) => may_serve)

@@ -102,6 +102,21 @@ test "only a manager can set someone else's name" {
   expect broken(opened(), "bo", :manager, db => db.names.put("ann", "Ann")) == ""
 }
 
+test "an invitation only waits while its sender is a manager in post" {
+  (role, is_disabled) = (each(Role.all), each(true, false))
+  var db = State {}, tx = saved_state.fake_tx("admin", Moment.epoch(), Role.manager.rank())
+  ann = members.add_account(edit tx, "ann", members.no_password(), database)
+  bob = members.add_account(edit tx, "bob", members.no_password(), database)
+  db.inviters.put(bob.id, ann.id)
+  members.set_role(edit tx, ann.id, role.rank(), members.allowed_by_app(), database)
+  if is_disabled {
+    members.disable(edit tx, ann.id, members.allowed_by_app(), database)
+  }
+
+  saved_state.run_rules(db, db, edit tx)
+  expect (tx.broken_rule is none) == (role is :manager and not is_disabled)
+}
+
 test "only an agent or a manager changes an order" {
   (order, role) = (Order.from_sale(outfit("B-2"), stamped("ann")) else never, each(Role.all))
   expect (broken(opened(), "ann", role, db => db.orders.put("2", order)) == "")

@@ -38,6 +38,15 @@ test "an order number is entered once, however it's spelled" with scenarios {
   })
 }
 
+test "one receipt can't be entered again with other punctuation" with scenarios {
+  play(() => {
+    ann = hired("ann", :agent)
+    _ = ann.send(entering(outfit("A-100")))
+    expect ann.send(entering(outfit(each("A100", "#A-100", "a 100", "A-100.")))) fails e
+      and e.message.contains("A-100")
+  })
+}
+
 test "an order needs 1 to 200 items, and a date that has begun somewhere" with scenarios {
   play(() => {
     ann = hired("ann", :agent)

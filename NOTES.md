@@ -1,11 +1,10 @@
 # Notes
 
 ## Open questions
-The first three are harms that the rules permit, so please answer them before a release.
+The first two are harms that the rules permit, so please answer them before a release.
 
 - **Should faulty goods break up a promotion?** They do, since the brief makes no exception. So sending back faulty $12.50 socks can leave the customer owing $7.50. We could count faulty goods as kept when we test the threshold.
 - **Is one manager trusted alone?** A manager can enter, grade and pay a return with nobody else. They can also invite a second address of their own, and hear their own appeal with it. We could have a second manager approve each invitation, and bar whoever graded a return from paying it.
-- **What does an order number look like?** A-100, A100 and #A-100 count as three orders, so one receipt could be refunded under each. If punctuation never tells two of your orders apart, we can ignore it, or insist on one format.
 - **Does an order of exactly the threshold earn the promotion?** The brief says "above", so it doesn't. For "$100 or more", enter 99.99.
 - **What if a return costs the customer more than it brings?** Sending back a $5 item can lose a $20 promotion. The shop never keeps more than was paid, so as a first return that refunds $0, and the shop absorbs the other $15 until more goods come back. After an earlier refund, the totals can only agree if the customer pays part of that back. The agent then records the repayment, or cancels the return and hands the goods back. Nothing makes them do either, so it can stay "To pay".
 - **Is there a deadline for a return or an appeal?** The brief gives none, so there's none.
@@ -27,6 +26,7 @@ The first three are harms that the rules permit, so please answer them before a 
 11. A paid return has one payment, and a second only as that top-up. An unpaid or canceled return has none, and a canceled one holds no items.
 12. Once an appealed return is canceled, whoever gave the appealed grades can't grade any return of that order, or decide an appeal on one. That holds whether the appeal was waiting, won or lost, for managers too, for returns that are already open, and after the order is corrected.
 13. An invitation works only while whoever sent it last is a manager who can sign in. Disabling them, or giving them another role, withdraws it at that moment, and restoring them doesn't bring it back. README.md gives the two limits.
+14. No new order, or changed number, has the same letters and digits as another order's number.
 
 | Who | Sees | Does |
 |-|-|-|
@@ -36,7 +36,9 @@ The first three are harms that the rules permit, so please answer them before a 
 | Anyone else | The sign-in form | Nothing. Accounts are by invitation |
 
 ## Other rules
-- An order number can be entered once, whatever its capitals, the spaces round it, any invisible characters, and the kind of dash, space or width that it's written in.
+- Order numbers are compared without their punctuation, symbols (even № and ™), spaces, capitals, width or invisible characters. Leading zeros and a letter's accents count. A number is shown as it was typed, and so is the existing one when a repeat is refused.
+- A new or changed order number needs a letter or a digit.
+- Saved orders whose numbers match, or have no letter or digit, stay as separate orders. They can be returned against, and corrected if the number stays exactly as it is, or changes to one that's free.
 - An order has at most one promotion, which can't take off more than its threshold.
 - An order has up to 200 items, each of up to $1,000,000.
 - An order can't be dated in the future. The server doesn't know the shop's time zone, so it takes any date that has begun somewhere.

@@ -29,6 +29,7 @@ Proved of every change that the server can make (src/state.stet and src/books.st
 - A deduction is never more than its item's price, and an appeal never raises one.
 - Grades, appeals, decisions and payments carry the account that made them, whose role allowed it, and are never rewritten.
 - An order's prices and promotion don't change while it has returns, other than canceled ones.
+- No new order, or changed number, has the same letters and digits as another order's number. Picking out a number's letters and digits is only tested.
 
 Proved of what the customer gets, after any steps in any order (src/promises.stet):
 - Once no top-up is due, an order's recorded payments add up to the refund for sending its paid returns' goods back all at once, with their final deductions. That counts top-ups and repayments, however the goods were split and whichever was paid first.
@@ -53,9 +54,9 @@ Proved of an inspector (src/privacy.stet and src/main.stet):
 
 The proofs trust Stet's store, and that sign-in names the right account and role. The rules in the first list are also checked on every change. Rows from a backup or an earlier release aren't proved to be right, so a release won't start unless their orders, returns and payments agree, and no account has heard its own appeal. That check leaves out whether each signer's role allowed their step, whether they were barred, and how an old payment was itemized.
 
-Only tested: signing in, managing accounts and withdrawing invitations (each one's recorded sender is checked on every change), which order numbers count as the same (a repeat is checked for on every change), keeping drafts, everything that the screens, the lists and the ledger show, and what happens with stale screens, races, lost replies and crashes.
+Only tested: signing in, managing accounts and withdrawing invitations (each one's recorded sender is checked on every change), refusing an order number that has no letter or digit, keeping drafts, everything that the screens, the lists and the ledger show, and what happens with stale screens, races, lost replies and crashes.
 
-The app can't stop one person from having two accounts, or the same order from being entered under two numbers. NOTES.md asks about both. Inspectors can read notes and appeals, so keep customers' names out of those.
+Only letters and digits tell order numbers apart, so A-100 and #a100 are the same order, and so are 1-23 and 12-3. The app can't stop the same receipt from being entered under other letters or digits, or one person from having two accounts. Inspectors can read notes and appeals, so keep customers' names out of those.
 
 Any manager can demote or disable another, which withdraws the invitations that the other sent last. That has two limits, so look through People then. Accounts that have already been accepted stay. So do invitations from before the app recorded their senders, until someone withdraws them or sends them again.
 

@@ -1,11 +1,11 @@
-import calls { Edit, ExportCall }
+import calls { ExportCall }
 import tasks
 import test_tabs { css }
 import server/scenarios { TestClient, becomes_true, kill, start, wait }
 import ../share/returning { Stage }
 import ./inspections { as_new, damaged, inspecting }
 import ./main { play }
-import ./orders { OrderEntry, entering, outfit, slip }
+import ./orders { entering, outfit, renumbering, slip }
 import ./payments { graded_return, pay, paying, refunded }
 import ./people { hired }
 import ./return_details
@@ -310,9 +310,7 @@ test "a lost appeal bars its grader from all of the order, even after a correcti
     ann.send(appealing(first))
     jo.send(deciding(first, [damaged(socks, 5)]))
     ann.send(canceling(ann, first))
-    entry = ann.send(Server.orders.one(order)).entry
-    renumbering = Edit.of(entry, OrderEntry { ..entry, sale: outfit("B-2") })
-    _ = ann.send(Server.orders.correct(order, renumbering))
+    _ = ann.send(renumbering(ann, order, "B-2"))
     kill()
     start([])
 

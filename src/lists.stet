@@ -8,7 +8,7 @@ import server/backend { User }
 import ../share/pricing { Money }
 import ../share/returning { ReturnedItem, Stage, reference }
 import ./access
-import ./order_numbers { number_key }
+import ./order_numbers { plain_spelling }
 import ./records { Return }
 import ./state { State }
 
@@ -40,11 +40,11 @@ export query orders(user: User, db: State, query: Query) -> ServerPage<OrderRow>
     })
   }
 
-  // The key lets a number that was pasted be found by typing it.
+  // The plain spelling lets a number that was pasted be found by typing it.
   search(
     edit rows,
     query,
-    row => "{row.number} {number_key(row.number)} {row.customer} {row.contact}",
+    row => "{row.number} {plain_spelling(row.number)} {row.customer} {row.contact}",
   )
   sort = query.order("-bought_on")
   match sort.field {

@@ -106,11 +106,7 @@ export mutation correct(
 fn checked_order(db: State, order_id: Str, sale: Sale, entered: Stamp) -> Order {
   claim if succeeds { Order.from_sale(sale, entered) == result }
 
-  same_number = db.orders.all_with_key(it => it.number, number_key(sale.number)).keys()
-  if same_number.any(other_id => other_id != order_id) {
-    fail calls.invalid("That order has already been entered.", field: "sale.number")
-  }
-
+  check_number(db, order_id, sale.number)
   if sale.bought_on > time.date(entered.at + earliest_zone) {
     fail calls.invalid("That date is in the future.", field: "sale.bought_on")
   }
@@ -122,4 +118,24 @@ fn checked_order(db: State, order_id: Str, sale: Sale, entered: Stamp) -> Order 
 
   Order.from_sale(sale, entered)
     else fail calls.invalid("An order has to have 1 to {max_items} items.")
+}
+
+fn check_number(db: State, order_id: Str, number: Str) {
+  // An earlier release may have saved a number that wouldn't pass now, and its order can keep it.
+  saved_number = db.orders.get(order_id)?.sale.number
+  if saved_number == number { return }
+
+  key = number_key(number)
+  if key.is_empty() {
+    fail calls.invalid("An order number needs a letter or a digit.", field: "sale.number")
+  }
+
+  own_count = if saved_number is some(saved) and number_key(saved) == key { 1 } else { 0 }
+  if db.orders.count_by(it => it.number, key) == own_count { return }
+  matches = db.orders.all_with_key(it => it.number, key).to_list()
+  (_, other) = matches.first_where(((id, _)) => id != order_id) else panic("it was just counted")
+  fail calls.invalid(
+    "That order has already been entered, as “{other.sale.number}”.",
+    field: "sale.number",
+  )
 }

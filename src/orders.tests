@@ -1,7 +1,8 @@
 import calls { ExportCall }
+import tasks
 import test_tabs { BrowserTab, css }
 import extra/data_table { Query }
-import server/scenarios { anonymous }
+import server/scenarios { TestClient, anonymous }
 import ../share/pricing { Promotion }
 import ../share/sale { CustomerName, Line, OrderNumber }
 import ./lists
@@ -33,7 +34,7 @@ test "an order number is entered once, however it's spelled" with scenarios {
     ann = hired("ann", :agent)
     _ = ann.send(entering(outfit("A-100")))
     expect ann.send(entering(outfit(each("A-100", " a-100 ")))) fails e
-      and e.message == "That order has already been entered."
+      and e.message == "That order has already been entered, as “A-100”."
     expect anonymous().send(entering(outfit("B-1"))) fails e and e.kind is :signed_out
   })
 }
@@ -43,7 +44,46 @@ test "one receipt can't be entered again with other punctuation" with scenarios 
     ann = hired("ann", :agent)
     _ = ann.send(entering(outfit("A-100")))
     expect ann.send(entering(outfit(each("A100", "#A-100", "a 100", "A-100.")))) fails e
-      and e.message.contains("A-100")
+      and e.message == "That order has already been entered, as “A-100”."
+  })
+}
+
+pub fn renumbering(agent: TestClient, id: Str, number: OrderNumber) -> ExportCall<OrderEntry> {
+  entry = agent.send(Server.orders.one(id)).entry
+  Server.orders.correct(id, Edit.of(entry, OrderEntry {
+    ..entry,
+    sale: Sale { ..entry.sale, number },
+  }))
+}
+
+test "a new or changed number needs letters or digits of its own, and shows as it was typed"
+    with scenarios, test_tabs {
+  play(() => {
+    ann = hired("ann", :agent)
+    (first, next) = (ann.send(entering(outfit("A-100"))), ann.send(entering(outfit("A-101"))))
+    for number in ["A-0100", "1-23"] { _ = ann.send(entering(outfit(number))) }
+    expect ann.send(entering(outfit("12-3"))) fails e and e.message.contains("“1-23”")
+    for number in ["#", "--"] {
+      expect ann.send(entering(outfit(number))) fails e
+        and e.message.contains("a letter or a digit")
+      expect ann.send(renumbering(ann, next, number)) fails e
+        and e.message.contains("a letter or a digit")
+    }
+
+    expect ann.send(renumbering(ann, next, "A/100")) fails e and e.message.contains("“A-100”")
+    _ = ann.send(renumbering(ann, first, "#A100"))
+    expect ann.open_tab("/orders/{first}").texts(css("h1")) == ["Order #A100"]
+  })
+}
+
+test "of two agents who enter one receipt at once, the second is told" with scenarios {
+  play(() => {
+    agents = ["ann", "bo"].map(name => hired(name, :agent))
+    entries = [entering(outfit("A-100")), entering(outfit("A100"))]
+    simulate(only: [], () => {
+      replies = tasks.map_index(2, i => agents[i].post_call(entries[i]))
+      expect replies.count(reply => reply.contains("already been entered")) == 1
+    })
   })
 }
 
@@ -152,7 +192,8 @@ test "a recent promotion takes one click, and a number that's taken keeps the ty
     type_order(tab, "a-1")
     tab.click("$20.00 off above $100.00")
     tab.click("Save the order")
-    expect tab.texts(css(".field-pairs .field-error")) == ["That order has already been entered."]
+    expect tab.texts(css(".field-pairs .field-error"))
+      == ["That order has already been entered, as “A-1”."]
     tab.type("Order number", "A-3")
     tab.click("Save the order")
     expect slip(tab, "#receipt").last() == "Paid $85.00"
@@ -163,16 +204,15 @@ test "a recent promotion takes one click, and a number that's taken keeps the ty
 test "an order number that's pasted isn't taken for another order" with scenarios {
   play(() => {
     ann = hired("ann", :agent)
-    _ = ann.send(entering(outfit(each("\u{200e}A-100", "A\u{2011}100"))))
+    pasted: OrderNumber = each("\u{200e}A-100", "A\u{2011}100")
+    _ = ann.send(entering(outfit(pasted)))
     expect ann.send(entering(outfit("A-100"))) fails e
-      and e.message == "That order has already been entered."
+      and e.message == "That order has already been entered, as “{pasted}”."
     expect ann.send(Server.lists.orders(Query { search: "A-100" })).total == 1
 
     other = ann.send(entering(outfit("B-2")))
-    entry = ann.send(Server.orders.one(other)).entry
-    renumbering = Edit.of(entry, OrderEntry { ..entry, sale: outfit("A-100") })
-    expect ann.send(Server.orders.correct(other, renumbering)) fails e
-      and e.message == "That order has already been entered."
+    expect ann.send(renumbering(ann, other, "A-100")) fails e
+      and e.message == "That order has already been entered, as “{pasted}”."
   })
 }
 

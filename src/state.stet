@@ -109,7 +109,8 @@ pub State is saved_state.Stored {
       order => order.sale.number,
       number => orders.count_by(it => it.number, number_key(number)) == 1,
     )
-    tx.guard_rule("an order number is entered once", has_own_number)
+    kept_numbers = tx.keeps_rule("an order number is entered once", has_own_number)
+    proved require kept_numbers
 
     kept_prices = tx.keeps_rule(
       "an order is never removed, or repriced while it has returns",

@@ -124,7 +124,7 @@ test "only an agent or a manager changes an order" {
 }
 
 test "an order number is entered once" {
-  twin = Order.from_sale(outfit("a\u{2011}100"), stamped("ann")) else never
+  twin = Order.from_sale(outfit(each("a\u{2011}100", "#A100")), stamped("ann")) else never
   expect broken(opened(), "ann", :agent, db => db.orders.put("2", twin)).contains("entered once")
 
   // Twins that are already saved don't stop their returns.

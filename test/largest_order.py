@@ -1,41 +1,11 @@
 #!/usr/bin/env python3
 """Returns the largest order that's allowed to the built server, item by item and all at once."""
-import json
-import os
 import re
-import subprocess
 import time
-import urllib.request
-import uuid
+
+from built_server import LOGIN, call, colleague, serving
 
 ITEMS, PRICE = 200, 1_000_000
-LOGIN = {"email": "manager@example.com", "password": "a-long-enough-password"}
-
-
-def new_browser():
-    return urllib.request.build_opener(
-        urllib.request.HTTPCookieProcessor(), urllib.request.ProxyHandler({})
-    )
-
-
-manager, colleague = new_browser(), new_browser()
-
-
-def call(route, by=manager, **arguments):
-    headers = {"content-type": "application/json", "idempotency-key": str(uuid.uuid4())}
-    address = f"{os.environ['URL']}/_calls/{route}"
-    request = urllib.request.Request(address, json.dumps(arguments).encode(), headers)
-    with by.open(request, timeout=30) as reply:
-        return json.load(reply)
-
-
-def wait_for_server():
-    for _ in range(300):
-        try:
-            return manager.open(f"{os.environ['URL']}/healthz", timeout=5).close()
-        except OSError:
-            time.sleep(0.1)
-    raise SystemExit("The server didn't start.")
 
 
 def hire_colleague():
@@ -84,14 +54,7 @@ def refund_and_top_up(order, sale, positions):
     pay(number)
 
 
-settings = {"ADMIN_EMAIL": LOGIN["email"], "ADMIN_PASSWORD": LOGIN["password"], "SMTP": "log"}
-with open("server.log", "w") as log:
-    server = subprocess.Popen(
-        [os.environ["PROGRAM"]], env={**os.environ, **settings}, stdout=log, stderr=log
-    )
-try:
-    wait_for_server()
-    call("account/sign_in", **LOGIN)
+with serving():
     hire_colleague()
     order, sale = enter_order("APART")
     for position in range(ITEMS):
@@ -100,6 +63,3 @@ try:
     paid = 2 * (ITEMS * PRICE - PRICE)
     totals = call("ledger/totals")
     assert totals == {"paid": paid, "refunded": paid, "kept": 0}, totals
-finally:
-    server.terminate()
-    server.wait()

@@ -23,18 +23,22 @@ export query lanes(user: User, db: State) -> List<Lane> {
 }
 
 fn lane(db: State, user: User, stage: Stage, step: Step) -> Lane {
-  var cards = List<Card>()
+  var waiting = List<(Int, Bool)>()
   for row in access.returns(db, user).all_with_key(it => it.stage, stage.name) {
-    saved = row.value()
-    cards.push(Card {
-      row: return_row(db, user, row.key(), saved),
-      is_yours: access.steps(db, user, saved).has(step),
-      is_barred: access.bar_notice(db, user, saved) is not none,
-    })
+    waiting.push((row.key(), access.steps(db, user, row.value()).has(step)))
   }
 
-  (total, yours) = (cards.size, cards.count(card => card.is_yours))
-  cards.sort_by(card => not card.is_yours)
-  cards.truncate(cards_per_lane)
+  (total, yours) = (waiting.size, waiting.count(((_, is_yours)) => is_yours))
+  waiting.sort_by(((_, is_yours)) => not is_yours)
+  waiting.truncate(cards_per_lane)
+  cards = waiting.map(((number, is_yours)) => {
+    saved = access.return_to_read(db, user, number)
+    Card {
+      row: return_row(db, user, number, saved),
+      is_yours,
+      is_barred: access.bar_notice(db, user, saved) is not none,
+    }
+  })
+
   Lane { stage, total, yours, cards }
 }

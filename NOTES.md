@@ -1,16 +1,7 @@
 # Notes
 
 ## Open questions
-The first two are harms that the rules permit, so please answer them before a release.
-
-- **Should faulty goods break up a promotion?** They do, since the brief makes no exception. So sending back faulty $12.50 socks can leave the customer owing $7.50. We could count faulty goods as kept when we test the threshold.
-- **Is one manager trusted alone?** A manager can enter, grade and pay a return with nobody else. They can also invite a second address of their own, and hear their own appeal with it. We could have a second manager approve each invitation, and bar whoever graded a return from paying it.
-- **Does an order of exactly the threshold earn the promotion?** The brief says "above", so it doesn't. For "$100 or more", enter 99.99.
-- **What if a return costs the customer more than it brings?** Sending back a $5 item can lose a $20 promotion. The shop never keeps more than was paid, so as a first return that refunds $0, and the shop absorbs the other $15 until more goods come back. After an earlier refund, the totals can only agree if the customer pays part of that back. The agent then records the repayment, or cancels the return and hands the goods back. Nothing makes them do either, so it can stay "To pay".
-- **Is there a deadline for a return or an appeal?** The brief gives none, so there's none.
-- **Are there tax, shipping or other currencies?** The brief names none. Prices are in dollars, and are what the customer was charged.
-- **Should an order's corrections be kept?** A correction replaces the order, which then shows as entered by whoever corrected it. Its canceled returns show the new number and customer. And once it has a refund, not even a mistyped price or name can be corrected.
-- **Who is in charge?** The brief names nobody, so we added a manager, who can also stand in for an agent or an inspector.
+- **Should a bar follow a receipt to another order?** It stays with its order, even through a new number. So if an agent renumbers that order and enters the receipt afresh, the barred inspector can grade the new one. They can also grade a saved order whose number only now matches. We could refuse any number that an order has ever had, and share bars between orders that match.
 
 ## Rules that always hold
 1. An order's refunds and the money that the shop keeps add up to exactly what was paid.
@@ -39,10 +30,15 @@ The first two are harms that the rules permit, so please answer them before a re
 - Order numbers are compared without their punctuation, symbols (even № and ™), spaces, capitals, width or invisible characters. Leading zeros and a letter's accents count. A number is shown as it was typed, and so is the existing one when a repeat is refused.
 - A new or changed order number needs a letter or a digit.
 - Saved orders whose numbers match, or have no letter or digit, stay as separate orders. They can be returned against, and corrected if the number stays exactly as it is, or changes to one that's free.
-- An order has at most one promotion, which can't take off more than its threshold.
+- An order has at most one promotion, which can't take off more than its threshold. An order of exactly the threshold doesn't earn it, so for "$100 or more", enter 99.99.
+- Faulty goods are repriced like any others, so they can break up a promotion.
+- An order's refunds never total less than $0, and the shop absorbs the rest of a lost promotion until more goods come back. After an earlier refund, a return can leave the customer owing part of that. It stays "To pay" until an agent records the repayment or cancels it.
+- There's no deadline for a return or an appeal, and no tax or shipping. Prices are in dollars, and are what the customer was charged.
+- A manager is trusted while in post, even to enter, grade and pay a return alone.
 - An order has up to 200 items, each of up to $1,000,000.
 - An order can't be dated in the future. The server doesn't know the shop's time zone, so it takes any date that has begun somewhere.
 - No part of an order can be corrected while it has returns, unless they were all canceled. Nothing is ever deleted.
+- A correction replaces the order, and carries the name of whoever made it. The order's canceled returns then show the new number and customer.
 - One inspector grades all of a return's items at once. A mistaken grade is put right by an appeal, or by canceling the return and opening another.
 - Only a worn or damaged item can have a deduction, and it needs a reason. A deduction that's chosen as a percentage is rounded down.
 - A return can be appealed once, before or after it's paid, if it has a deduction. The decision needs a reason.

@@ -58,7 +58,7 @@ Only tested: signing in, managing accounts and withdrawing invitations (each one
 
 Only letters and digits tell order numbers apart, so A-100 and #a100 are the same order, and so are 1-23 and 12-3. The app can't stop the same receipt from being entered under other letters or digits, or one person from having two accounts. Inspectors can read notes and appeals, so keep customers' names out of those.
 
-Any manager can demote or disable another, which withdraws the invitations that the other sent last. That has two limits, so look through People then. Accounts that have already been accepted stay. So do invitations from before the app recorded their senders, until someone withdraws them or sends them again.
+Any manager can demote or disable another, which withdraws the invitations that the other sent last. That has two limits, so look through People then. Accounts that have already been accepted stay. So do invitations from before the app recorded their senders, though sending one again gives it a sender.
 
 ## Stet's parts
 
@@ -68,7 +68,7 @@ The page uses the starter's look, data_table, dialog, drafts, menus, toasts, ico
 - widgets/tabs, for a return. Its goods, refund and history are read and printed together.
 
 ## Putting it online
-Stet's pages are experimental, and `stet doc KNOWN.pages` lists their known bugs.
+Stet's pages are experimental, and `stet doc KNOWN.pages` lists their known bugs. Take a backup before an upgrade, since a release from before invitations had senders won't start while one of those is waiting.
 
 For a hosting service, run `stet release --verify --target x86_64-linux-gnu` and then `stet deploy docker`, which adds a Dockerfile and out/backup. Ship everything in out/, and give it these settings. `stet doc DEPLOY BACKUPS` has the rest.
 - HOST=0.0.0.0 serves other machines, and PORT is 8080 by default. HOSTS lists the names that people call it by, separated by commas, such as notes.example.com or a router's nas.lan or nas.fritz.box. The server refuses any other, apart from an address or a local name such as localhost.

@@ -1,23 +1,25 @@
 # Notes
 
 ## Open questions
-- **Should a bar follow a receipt to another order?** It stays with its order, even through a new number. So if an agent renumbers that order and enters the receipt afresh, the barred inspector can grade the new one. They can also grade a saved order whose number only now matches. We could refuse any number that an order has ever had, and share bars between orders that match.
+- **Should a decision from before faults counted be put right?** It could take Faulty away, or make a paid item Faulty with no top-up, since neither changed the refund then. Both stand, as a decision is never rewritten and no settled return reopens. So if the first kind is still unpaid, it's paid as decided, which can be less than the appealed grades would bring today.
 
 ## Rules that always hold
 1. An order's refunds and the money that the shop keeps add up to exactly what was paid.
-2. Returning items separately gives the same total as returning them together, in any order.
+2. Once everything due is recorded, the same goods with the same final grades give the same total, however they were split, whichever was paid first, and whether a fault was found at once or on appeal. The only exception is the limit on saved data, which README.md gives.
 3. No item is refunded twice, and an item is in only one return at a time.
 4. Nobody hears an appeal against their own grades, or ends one by canceling the return, not even a manager.
 5. A customer never gets back more than they paid, and never ends up paying more than they did at first.
-6. A deduction is never more than the item's price, and an appeal never raises one.
+6. A deduction is never more than the item's price, and an appeal never raises one or takes Faulty away.
 7. A grade, an appeal, a decision and a payment each carry the name of whoever made them, and are never rewritten.
 8. An order's prices and promotion don't change while any of its items is in a return or has been refunded.
 9. An order's items, and what was paid, match the lines that were typed.
-10. An item is refunded with the deduction that stands. If an appeal lowers that afterward, a top-up stays due until it's paid.
+10. An item is refunded with the grade that stands. If an appeal then lowers a deduction or makes another item Faulty, a top-up stays due until it's recorded, even at $0.
 11. A paid return has one payment, and a second only as that top-up. An unpaid or canceled return has none, and a canceled one holds no items.
-12. Once an appealed return is canceled, whoever gave the appealed grades can't grade any return of that order, or decide an appeal on one. That holds whether the appeal was waiting, won or lost, for managers too, for returns that are already open, and after the order is corrected.
+12. Once an appealed return is canceled, whoever gave the appealed grades can't grade any return of that order, or decide an appeal on one. That holds whether the appeal was waiting, won or lost, for managers too, for returns that are already open, and after the order is corrected. A bar stays with its own order, and doesn't follow a receipt to another.
 13. An invitation works only while whoever sent it last is a manager who can sign in. Disabling them, or giving them another role, withdraws it at that moment, and restoring them doesn't bring it back. README.md gives the two limits.
 14. No new order, or changed number, has the same letters and digits as another order's number.
+15. A return of only Faulty goods never breaks up a promotion, and never leaves the customer owing money.
+16. Grading an item Faulty never gives the customer a smaller total than another grade would, and no appeal lowers their total.
 
 | Who | Sees | Does |
 |-|-|-|
@@ -31,7 +33,8 @@
 - A new or changed order number needs a letter or a digit.
 - Saved orders whose numbers match, or have no letter or digit, stay as separate orders. They can be returned against, and corrected if the number stays exactly as it is, or changes to one that's free.
 - An order has at most one promotion, which can't take off more than its threshold. An order of exactly the threshold doesn't earn it, so for "$100 or more", enter 99.99.
-- Faulty goods are repriced like any others, so they can break up a promotion.
+- Goods refunded as Faulty still count toward the threshold, at full price, in that refund and every later one. The promotion holds if those and the kept goods together are above it. Only the grade decides this, and never the customer's reason.
+- The promotion never takes the kept goods' price below $0. Deductions are added after that.
 - An order's refunds never total less than $0, and the shop absorbs the rest of a lost promotion until more goods come back. After an earlier refund, a return can leave the customer owing part of that. It stays "To pay" until an agent records the repayment or cancels it.
 - There's no deadline for a return or an appeal, and no tax or shipping. Prices are in dollars, and are what the customer was charged.
 - A manager is trusted while in post, even to enter, grade and pay a return alone.
@@ -41,13 +44,17 @@
 - A correction replaces the order, and carries the name of whoever made it. The order's canceled returns then show the new number and customer.
 - One inspector grades all of a return's items at once. A mistaken grade is put right by an appeal, or by canceling the return and opening another.
 - Only a worn or damaged item can have a deduction, and it needs a reason. A deduction that's chosen as a percentage is rounded down.
-- A return can be appealed once, before or after it's paid, if it has a deduction. The decision needs a reason.
-- A refund can be paid while its appeal waits. If the appeal lowers a deduction, a top-up is then due. It leaves out whatever the shop had absorbed, so it can be $0.
+- Every new Faulty grade needs a note that says what's wrong, even in a decision that only keeps an item Faulty.
+- A graded return can be appealed once, before or after it's paid, unless all of its items are Faulty. The decision needs a reason. The history calls the appeal allowed if it lowered a deduction or made an item Faulty, and names that item.
+- A refund can be paid while its appeal waits. A top-up reprices the order as it then stands, so it includes any promotion won back, and leaves out whatever the shop had absorbed. The decision's grades count only once it's recorded.
 - A refund is fixed when it's paid. Until then, goods in the order's other unpaid returns count as kept.
+- Before grading, the expected refund assumes As new. Where all Faulty would bring more, that figure is given too.
+- An itemized refund or top-up marks each Faulty item, with its note. A promotion won back has a line of its own, in full. So does any part that the kept goods have become too cheap to use, which isn't called lost. The ledger puts both under Promotion.
+- The repricing, its bar and the order's page show the faulty goods that count, apart from the kept goods. A return shows its top-up's repricing if that counts more faulty goods, and otherwise its refund's.
 - A return can be canceled until it's paid. That ends any appeal, and its items can be returned again. It's refused if the stage or the refund has changed since the agent saw it.
 - A barred inspector's earlier grades and decisions stand. A return that they can't take tells them why, and the desk marks it "For another inspector". If everyone is barred, it waits until someone else is made an inspector.
 - An order's other returns link to each one that was appealed and then canceled. The next inspector's deduction isn't capped by it, since the goods may have been used meanwhile.
-, the screen advises keeping the goods, unless an appeal or another return is waiting on the order.
+- If a refund is $0 or less, the screen advises keeping the goods, unless an appeal or another return is waiting on the order.
 - A half-finished order, correction, grading or appeal stays on the device until it's saved or discarded, or its author signs out. A new return's ticks don't outlast a reload.
 - An address whose invitation is withdrawn leaves People, and is sent no forgotten-password link. Any manager can invite it afresh.
 - A list's search, filter and sort can come to 2,000 bytes.

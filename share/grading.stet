@@ -19,6 +19,8 @@ pub data Grade {
   note: Note = "",
 }
 
+pub fn Grade.is_faulty(self) -> Bool { @condition is :faulty }
+
 // A grade for each of a return's items, in the same order, and a remark on the whole.
 pub data Findings { grades: List<Grade>, remark: Note = "" }
 

@@ -3,7 +3,7 @@ import tasks
 import test_tabs { css }
 import server/scenarios { TestClient, becomes_true, kill, start, wait }
 import ../share/returning { Stage }
-import ./inspections { as_new, damaged, inspecting }
+import ./inspections { as_new, damaged, faulty, inspecting }
 import ./main { play }
 import ./orders { entering, outfit, renumbering, slip }
 import ./payments { graded_return, pay, paying, refunded }
@@ -95,6 +95,8 @@ test "an appeal needs a deduction, is entered once, and can't leave the customer
     expect ann.send(appealing(number)) fails e and e.message.contains("already been appealed")
     expect jo.send(deciding(number, [as_new(boots), damaged(scarf, 5.01)])) fails e
       and e.message == "An appeal can't raise a deduction."
+    expect jo.send(deciding(number, [Grade { ..faulty(boots), note: "" }, as_new(scarf)])) fails e
+      and e.message == "Say what's wrong with a faulty item."
     expect jo.send(Server.appeals.decide(number, Findings { grades })) fails e
       and e.message.contains("why")
   })

@@ -26,11 +26,11 @@ export mutation grade(edit db: State, edit tx: Tx, number: Int, findings: Findin
 }
 
 // Each item has a grade, and a deduction needs wear or damage, a reason, and room in the price.
+// A fault needs a note too.
 pub spec fn are_acceptable(grades: [Grade], items: [ReturnedItem]) -> Bool {
   books.fit_prices(grades, items) and every given in grades {
-    if given.deduction > 0 {
-      given.condition is :worn | :damaged and not given.note.is_blank()
-    }
+    (given.deduction == 0 or given.condition is :worn | :damaged)
+      and if given.deduction > 0 or given.condition is :faulty { not given.note.is_blank() }
   }
 }
 
@@ -52,6 +52,10 @@ pub fn check_grades(grades: [Grade], items: [ReturnedItem]) {
 
     if given.deduction > 0 and given.note.is_blank() {
       fail bad_grade(i, "note", "Tell the customer what the deduction is for.")
+    }
+
+    if given.is_faulty() and given.note.is_blank() {
+      fail bad_grade(i, "note", "Say what's wrong with a faulty item.")
     }
   }
 }

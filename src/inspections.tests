@@ -13,6 +13,8 @@ pub fn damaged(position: Int, deduction: Price) -> Grade {
   Grade { position, condition: :damaged, deduction, note: "Scuffed" }
 }
 
+pub fn faulty(position: Int) -> Grade { Grade { position, condition: :faulty, note: "Sole split" } }
+
 pub fn inspecting(number: Int, grades: [Grade]) -> ExportCall<()> {
   Server.inspections.grade(number, Findings { grades })
 }
@@ -41,6 +43,7 @@ test "each item needs a grade, and a deduction needs damage, a reason and room i
       ([damaged(boots, 80.01)], "more than the item's price"),
       ([Grade { ..damaged(boots, 5), condition: :faulty }], "Only a worn or damaged item"),
       ([Grade { ..damaged(boots, 5), note: " " }], "what the deduction is for"),
+      ([Grade { ..faulty(boots), note: " " }], "what's wrong"),
     ]
 
     for (grades, message) in mistakes {
@@ -66,6 +69,10 @@ test "an inspector sees the refund follow their grades, and has their mistakes e
     tab.click("Save the grades")
     expect tab.texts(css(".card .field-error")) == ["That's more than the item's price."]
     tab.click("Item 1: Faulty")
+    tab.click("Save the grades")
+    expect tab.texts(css(".card .field-error")) == ["Say what's wrong with a faulty item."]
+    tab.type("What's wrong with item 1", "Sole split")
+    tab.click("Item 1: Faulty")  // A second press keeps the note.
     tab.click("Save the grades")
     expect tab.texts(css(".card .field-error")) == ["Tell the customer what the deduction is for."]
 

@@ -113,11 +113,11 @@ view GradeFields(item: ReturnedItem, row: Int, appealed: Grade?, edit grade: Dra
           aria-label="Item {row}: {condition.label}"
           aria-pressed={@grade.condition.value() == condition}
           on.click={
-            @grade.condition.set(condition)
-            if not condition.allows_deduction {
+            if not condition.allows_deduction and @grade.condition.value() != condition {
               @grade.deduction.set(0)
               @grade.note.set("")
             }
+            @grade.condition.set(condition)
           }
         >
           {condition.label}
@@ -133,11 +133,7 @@ view GradeFields(item: ReturnedItem, row: Int, appealed: Grade?, edit grade: Dra
           value={edit @grade.deduction}
           required
         />
-        <Field
-          label="What's wrong with it"
-          aria-label="What's wrong with item {row}"
-          value={edit @grade.note}
-        />
+        <NoteField row={row} grade={edit @grade}/>
       </div>
       <div class="row">
         for percent in usual_percents if share_of(item.price, percent) <= @most {
@@ -152,8 +148,18 @@ view GradeFields(item: ReturnedItem, row: Int, appealed: Grade?, edit grade: Dra
         }
         <small class="muted">"At most {dollars(@most)}"</small>
       </div>
+    } else if @grade.condition.value() == :faulty {
+      <NoteField row={row} grade={edit @grade}/>
     }
   </div>
+}
+
+view NoteField(row: Int, edit grade: Draft<Grade>) {
+  <Field
+    label="What's wrong with it"
+    aria-label="What's wrong with item {row}"
+    value={edit @grade.note}
+  />
 }
 
 // A part of a cent goes to the customer.

@@ -25,3 +25,13 @@ pub fn Grade.is_faulty(self) -> Bool { @condition is :faulty }
 pub data Findings { grades: List<Grade>, remark: Note = "" }
 
 pub fn total_deduction(grades: [Grade]) -> Money { grades.sum(grade => grade.deduction) }
+
+// Whether a decision makes the return's item in this row Faulty.
+pub fn finds_fault(appealed: [Grade], decided: [Grade], row: Int) -> Bool {
+  decided.get(row)?.condition == :faulty and appealed.get(row)?.condition != :faulty
+}
+
+pub fn allows_appeal(appealed: [Grade], decided: [Grade]) -> Bool {
+  total_deduction(decided) < total_deduction(appealed)
+    or any row in 0..decided.size { finds_fault(appealed, decided, row) }
+}

@@ -4,7 +4,6 @@ import calls
 import server/backend { Tx, User }
 import server/private_rows
 import server/private_rows { Private }
-import ../share/grading { total_deduction }
 import ../share/sale { Customer }
 import ./bars
 import ./records { Order, Return, SavedCustomer, Stamp }
@@ -94,7 +93,7 @@ pub spec fn may_take(step: Step, user_id: Str, role: Role, is_barred: Bool, save
     :appeal => role != :inspector
       and saved.appeal is none
       and saved.inspection is some(inspection)
-      and any grade in inspection.findings.grades { grade.deduction > 0 }
+      and any grade in inspection.findings.grades { grade.condition != :faulty }
     :decide => role != :agent
       and saved.appeal is not none
       and saved.decision is none
@@ -133,9 +132,10 @@ fn refusal(user_id: Str, role: Role, is_barred: Bool, saved: Return, step: Step)
   grader = saved.inspection?.by.user_id
   match step {
     :grade if grader is not none => "This return has already been graded."
-    :decide | :pay if grader is none => "This return hasn't been graded yet."
+    :appeal | :decide | :pay if grader is none => "This return hasn't been graded yet."
     :appeal if saved.appeal is not none => "This return has already been appealed."
-    :appeal if total_deduction(saved.grades()) == 0 => "There's no deduction to appeal against."
+    :appeal if saved.grades().all(grade => grade.is_faulty()) =>
+      "Every item was graded Faulty, so there's nothing to appeal against."
     :decide if saved.appeal is none => "This return hasn't been appealed."
     :decide if saved.decision is not none => "This appeal has already been decided."
     :decide if grader == user_id => "You graded this return, so another inspector has to decide."

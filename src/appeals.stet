@@ -1,7 +1,7 @@
-// A customer's appeal against their deductions, and a second inspector's decision.
+// A customer's appeal against their grades, and a second inspector's decision.
 import calls
 import server/backend { Tx }
-import ../share/grading { Findings, Grade, total_deduction }
+import ../share/grading { Findings, Grade, allows_appeal }
 import ../share/returning { Grounds }
 import ./access
 import ./books
@@ -30,14 +30,14 @@ export mutation decide(edit db: State, edit tx: Tx, number: Int, findings: Findi
 
   var saved = access.return_to(:decide, db, tx, number)
   check_grades(findings.grades, saved.items)
-  check_none_raised(findings.grades, saved.grades())
+  check_none_worse(findings.grades, saved.grades())
   if findings.remark.is_blank() {
     fail calls.invalid("Tell the customer why you decided this.", field: "remark")
   }
 
-  is_lowered = total_deduction(findings.grades) < total_deduction(saved.grades())
-  prove is_lowered == books.is_lowered(saved.grades(), findings.grades)
-  if is_lowered and saved.payout is :paid { saved.payout = :top_up_due }
+  is_allowed = allows_appeal(saved.grades(), findings.grades)
+  prove is_allowed == books.is_improved(saved.grades(), findings.grades)
+  if is_allowed and saved.payout is :paid { saved.payout = :top_up_due }
   saved.decision = Inspection { findings, by: access.stamp(tx) }
   prove if books.are_valid(db) and db.orders.row(saved.order_id) is some(order) {
     books.agree(order, number, saved)
@@ -51,17 +51,26 @@ spec fn is_fair_decision(findings: Findings, saved: Return) -> Bool {
     and not findings.remark.is_blank()
     and saved.inspection is some(appealed)
     and every i, grade in findings.grades {
-      appealed.findings.grades.get(i) is some(earlier) and grade.deduction <= earlier.deduction
+      appealed.findings.grades.get(i) is some(earlier) and is_no_worse(grade, earlier)
     }
 }
 
-fn check_none_raised(grades: [Grade], appealed: [Grade]) {
+pub spec fn is_no_worse(grade: Grade, earlier: Grade) -> Bool {
+  grade.deduction <= earlier.deduction
+    and (grade.condition is :faulty or earlier.condition != :faulty)
+}
+
+fn check_none_worse(grades: [Grade], appealed: [Grade]) {
   require grades.size == appealed.size
-  claim succeeds == every i in 0..grades.size { grades[i].deduction <= appealed[i].deduction }
+  claim succeeds == every i in 0..grades.size { is_no_worse(grades[i], appealed[i]) }
 
   for i, grade in grades {
     if grade.deduction > appealed[i].deduction {
       fail bad_grade(i, "deduction", "An appeal can't raise a deduction.")
+    }
+
+    if appealed[i].is_faulty() and not grade.is_faulty() {
+      fail bad_grade(i, "condition", "An appeal can't take Faulty away.")
     }
   }
 }

@@ -75,17 +75,15 @@ test "a top-up leaves out the part of a deduction that the shop had absorbed" wi
   })
 }
 
-test "an appeal needs a deduction, is entered once, and can't leave the customer worse off"
+test "an appeal needs a grade other than Faulty, is entered once, and can't leave the customer worse off"
     with scenarios {
   play(() => {
     (ann, ivy, jo) = (hired("ann", :agent), hired("ivy", :inspector), hired("jo", :inspector))
     order = ann.send(entering(outfit()))
-    for undeducted in [
-      open_return(ann, order, [3]),
-      graded_return(ann, ivy, order, [as_new(socks)]),
-    ] {
-      expect ann.send(appealing(undeducted)) fails e and e.message.contains("no deduction")
-    }
+    expect ann.send(appealing(open_return(ann, order, [more_socks]))) fails e
+      and e.message == "This return hasn't been graded yet."
+    expect ann.send(appealing(graded_return(ann, ivy, order, [faulty(socks)]))) fails e
+      and e.message == "Every item was graded Faulty, so there's nothing to appeal against."
 
     grades = [damaged(boots, 30), damaged(scarf, 5)]
     number = graded_return(ann, ivy, order, grades)
@@ -221,6 +219,66 @@ test "a cancellation that arrives late doesn't wipe out an appeal that has been 
     wait(30s)
     expect stage(bo, number) is :to_pay
     expect tab.has_text(css("body"), "changed") and pay(bo, number) == 60
+  })
+}
+
+// ## Appeals about faults
+
+test "goods with no deduction can be appealed, and finding a fault leaves a top-up due, even of $0"
+    with scenarios, test_tabs {
+  play(() => {
+    (ann, ivy, jo) = (hired("ann", :agent), hired("ivy", :inspector), hired("jo", :inspector))
+    expect pay(ann, graded_return(ann, ivy, ann.send(entering(outfit())), [as_new(socks)])) == 12.50
+    counter = ann.open_tab("/returns/1001")
+    counter.click("Enter an appeal")
+    expect counter.is_visible("Appeal against the grades")
+    counter.type("What the customer says", "There's a hole in them.")
+    counter.click("Send the appeal")
+    expect ivy.send(deciding(1001, [faulty(socks)])) fails e
+      and e.message.starts_with("You graded this return")
+
+    bench = jo.open_tab("/returns/1001")
+    bench.type("Reasons for your decision", "I looked again.")
+    if each(true, false) {
+      bench.click("Item 1: Faulty")
+      bench.type("What's wrong with item 1", "Hole in the heel")
+      bench.click("Allow the appeal")
+      expect bench.texts(css(".history p")).last()
+        == "jo allowed the appeal, and found Socks faulty"
+      expect stage(ann, 1001) is :to_pay and pay(ann, 1001) == 0
+    } else {
+      bench.click("Item 1: Worn")
+      bench.click("Turn the appeal down")
+      expect bench.texts(css(".history p")).last() == "jo turned the appeal down"
+    }
+
+    expect stage(ann, 1001) is :settled
+  })
+}
+
+test "a decision can make an item Faulty, but can't take Faulty away" with scenarios, test_tabs {
+  play(() => {
+    (ann, ivy, jo) = (hired("ann", :agent), hired("ivy", :inspector), hired("jo", :inspector))
+    grades = [faulty(boots), damaged(scarf, 6), as_new(socks), as_new(more_socks)]
+    ann.send(appealing(graded_return(ann, ivy, ann.send(entering(outfit())), grades)))
+    for worse in [as_new(boots), damaged(boots, 0)] {
+      expect jo.send(deciding(1001, [worse] + grades[1..])) fails e
+        and e.message == "An appeal can't take Faulty away."
+    }
+
+    bench = jo.open_tab("/returns/1001")
+    expect bench.is_disabled("Item 1: As new") and not bench.is_disabled("Item 2: As new")
+    expect bench.is_visible("Turn the appeal down")
+    for row in [2, 3] {
+      bench.click("Item {row}: Faulty")
+      bench.type("What's wrong with item {row}", "Unraveling")
+    }
+
+    bench.type("Reasons for your decision", "They were badly made.")
+    bench.click("Allow the appeal")
+    expect bench.texts(css(".history p")).last()
+      == "jo allowed the appeal, found Scarf and Socks faulty, and lowered the deduction from $6.00 to $0.00"
+    expect pay(ann, 1001) == 115
   })
 }
 

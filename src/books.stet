@@ -133,7 +133,7 @@ pub fn fit_prices(grades: [Grade], items: [ReturnedItem]) -> Bool {
 }
 
 // A paid return's items are refunded with the deductions that stand. While they still have ones
-// that an appeal has lowered, a top-up is due.
+// that an appeal has lowered, a top-up is due, and one is only due if the appeal was won.
 pub fn refunds_follow_grades(order: Order, number: Int, saved: Return) -> Bool {
   if saved.payout is :unpaid {
     return order.items.all(
@@ -148,10 +148,10 @@ pub fn refunds_follow_grades(order: Order, number: Int, saved: Return) -> Bool {
     saved.decision else return saved.payout is :paid and are_refunded_as(order.items, first)
   second = decision.findings.grades
   if saved.payout is :paid { return are_refunded_as(order.items, second) }
-  are_refunded_as(order.items, first) and is_lowered(first, second)
+  are_refunded_as(order.items, first) and is_improved(first, second)
 }
 
-// A return has one payment once it's paid, and a second only as the top-up for a lowered deduction.
+// A return has one payment once it's paid, and a second only as the top-up for a won appeal.
 pub fn payments_match_payout(order: Order, number: Int, saved: Return) -> Bool {
   payments = order.payments.filter(payment => payment.return_number == number)
   if saved.payout is :unpaid { return payments.is_empty() }
@@ -165,7 +165,7 @@ pub fn payments_match_payout(order: Order, number: Int, saved: Return) -> Bool {
   payments.size == 2
     and payments[0].grades == first
     and latest.grades == second
-    and is_lowered(first, second)
+    and is_improved(first, second)
 }
 
 pub fn are_refunded_as(items: [Item], grades: [Grade]) -> Bool {
@@ -176,6 +176,9 @@ pub fn are_refunded_as(items: [Item], grades: [Grade]) -> Bool {
   })
 }
 
-pub fn is_lowered(first: [Grade], second: [Grade]) -> Bool {
-  first.size == second.size and any i in 0..first.size { second[i].deduction < first[i].deduction }
+pub fn is_improved(first: [Grade], second: [Grade]) -> Bool {
+  first.size == second.size and any i in 0..first.size {
+    second[i].deduction < first[i].deduction
+      or (second[i].condition is :faulty and first[i].condition != :faulty)
+  }
 }

@@ -129,7 +129,8 @@ pub fn Order.with_payment(self, return_number: Int, grades: [Grade], by: Stamp) 
   Order { ..self, items: refund.settled(@items, grades), payments: @payments + [payment] }
 }
 
-// A top-up is due when an appeal lowers a deduction after the refund has been paid.
+// A top-up is due when an appeal lowers a deduction, or makes another item Faulty, after the refund
+// has been paid.
 pub type Payout = unpaid | paid | top_up_due
 
 pub data Inspection { findings: Findings, by: Stamp }

@@ -3,7 +3,7 @@
 import server/saved_state { Tx }
 import ../share/grading { Grade }
 import ./bars
-import ./books { fit_prices }
+import ./books { fit_prices, is_improved }
 import ./records { Inspection, Return, Stamp }
 import ./roles
 import ./roles { Duty }
@@ -58,24 +58,36 @@ fn is_by_barred(db: State, saved: Return, grading: Inspection?) -> Bool {
   grading is some(given) and bars.is_barred(db.returns, saved.order_id, given.by.user_id)
 }
 
-pub fn appeals_raise_nothing(before: State, after: State) -> Bool {
+pub fn appeals_worsen_nothing(before: State, after: State) -> Bool {
   after.returns.all_changes(before.returns, (_, was, now) => {
     if was?.decision is not none { return true }
     saved = now else return true
     decision = saved.decision else return true
     appealed = saved.inspection else return false
     fit_prices(decision.findings.grades, saved.items)
-      and are_no_higher(decision.findings.grades, appealed.findings.grades)
+      and are_no_worse(decision.findings.grades, appealed.findings.grades)
   })
 }
 
-fn are_no_higher(grades: [Grade], appealed: [Grade]) -> Bool {
+fn are_no_worse(grades: [Grade], appealed: [Grade]) -> Bool {
   for i, grade in grades {
     earlier = appealed.get(i) else return false
     if grade.deduction > earlier.deduction { return false }
+    if earlier.condition is :faulty and grade.condition != :faulty { return false }
   }
 
   true
+}
+
+pub fn won_appeals_are_topped_up(before: State, after: State) -> Bool {
+  after.returns.all_changes(before.returns, (_, old_return, new_return) => {
+    (some(was), some(now)) = (old_return, new_return) else return true
+    (none, some(decision)) = (was.decision, now.decision) else return true
+    appealed = now.inspection else return false
+    was.payout != :paid
+      or (now.payout is :top_up_due)
+        == is_improved(appealed.findings.grades, decision.findings.grades)
+  })
 }
 
 pub fn history_stays(before: State, after: State) -> Bool {

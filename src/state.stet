@@ -141,11 +141,19 @@ pub State is saved_state.Stored {
     )
     proved require kept_deductions
 
+    // These two aren't invariants, since an earlier release's decisions stand. Those could take
+    // Faulty away, or find a fault and leave no top-up.
     kept_appeals = tx.keeps_rule(
-      "an appeal never raises a deduction",
-      return_rules.appeals_raise_nothing(before, after),
+      "an appeal never raises a deduction, or takes Faulty away",
+      return_rules.appeals_worsen_nothing(before, after),
     )
     proved require kept_appeals
+
+    kept_top_ups = tx.keeps_rule(
+      "a decision after payment leaves a top-up due just when the appeal is won",
+      return_rules.won_appeals_are_topped_up(before, after),
+    )
+    proved require kept_top_ups
 
     kept_history = tx.keeps_rule(
       "a return's history is never rewritten",

@@ -1,10 +1,10 @@
 // These tests break each rule in `State.rules` on purpose. The mutations never do, so nothing else
 // would notice if a rule were weakened or removed.
-import ../share/grading { Findings }
+import ../share/grading { Findings, Grade }
 import ../share/pricing { Price }
 import ../share/refund { Item }
 import ../share/returning { ReturnedItem }
-import ./inspections { damaged }
+import ./inspections { as_new, damaged, faulty }
 import ./orders { outfit }
 import ./records { Appeal, Inspection, Payout, Stamp }
 
@@ -24,8 +24,12 @@ fn opened() -> State {
   db
 }
 
+fn grading_by(user_id: Str, grade: Grade) -> Inspection {
+  Inspection { findings: Findings { grades: [grade] }, by: stamped(user_id) }
+}
+
 fn inspection_by(user_id: Str, deduction: Price) -> Inspection {
-  Inspection { findings: Findings { grades: [damaged(0, deduction)] }, by: stamped(user_id) }
+  grading_by(user_id, damaged(0, deduction))
 }
 
 // Ivy has then taken $5 off the boots.
@@ -280,6 +284,38 @@ test "nobody grades an order's goods once an appeal against them has been cancel
 
 test "an appeal never raises a deduction" {
   expect broken_by_decision("jo", 5.01).contains("raises")
+}
+
+fn appealed_against(grade: Grade) -> State {
+  var db = appealed()
+  _ = db.returns.update(1, it => { it.inspection = grading_by("ivy", grade) })
+  db
+}
+
+fn regrade(edit db: State, grade: Grade) {
+  _ = db.returns.update(1, it => { it.decision = grading_by("jo", grade) })
+}
+
+test "an appeal never takes Faulty away" {
+  var db = appealed_against(faulty(0))
+  expect broken(db, "jo", :inspector, it => regrade(edit it, faulty(0))) == ""
+  expect broken(db, "jo", :inspector, it => regrade(edit it, as_new(0))).contains("Faulty away")
+
+  // An earlier release's decision stands.
+  regrade(edit db, as_new(0))
+  expect audit.all_rows_pass(db)
+}
+
+test "a top-up is due when an appeal finds a fault in goods that have been refunded" {
+  var db = appealed_against(damaged(0, 0))
+  pay_with(edit db, 0)
+  (grade, payout) = (each(faulty(0), as_new(0)), each(Payout.all))
+  deciding = broken(db, "jo", :inspector, it => {
+    regrade(edit it, grade)
+    set_payout(edit it, payout)
+  })
+
+  expect (deciding == "") == (payout == if grade == faulty(0) { :top_up_due } else { :paid })
 }
 
 test "an item is only refunded as it was graded" {

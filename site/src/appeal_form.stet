@@ -12,6 +12,7 @@ import ./words { dollars }
 pub view AppealButton(details: ReturnDetails) {
   var is_open = false
   var draft = Draft<Grounds>.blank()
+  live deducted = total_deduction(details.grades)
 
   <button on.click={@is_open = true}><Icon name={icons.scale}/>"Enter an appeal"</button>
   if @is_open {
@@ -25,9 +26,15 @@ pub view AppealButton(details: ReturnDetails) {
         }
       >
         <hgroup>
-          <h2>"Appeal against {dollars(total_deduction(details.grades))} of deductions"</h2>
+          <h2>
+            if @deducted > 0 {
+              "Appeal against {dollars(@deducted)} of deductions"
+            } else {
+              "Appeal against the grades"
+            }
+          </h2>
           <p>
-            "A different inspector will look again. They can lower a deduction but not raise it, and their decision is final."
+            "A different inspector will look again. They can lower a deduction or find an item faulty, but can't raise a deduction or take Faulty away. Their decision is final."
           </p>
         </hgroup>
         <div>

@@ -2,7 +2,7 @@
 import drafts
 import editing { Draft }
 import widgets/toasts
-import ../../share/grading { Condition, Findings, Grade, total_deduction }
+import ../../share/grading { Condition, Findings, Grade, allows_appeal }
 import ../../share/pricing { Money, Price }
 import ../../share/refund { quote }
 import ../../share/returning { ReturnedItem }
@@ -87,7 +87,7 @@ fn as_typed(grade: Draft<Grade>, item: ReturnedItem) -> Grade {
 
 fn submit_label(details: ReturnDetails, typed: [Grade]) -> Text {
   if details.stage is not :appealed { return "Save the grades" }
-  if total_deduction(typed) < total_deduction(details.grades) {
+  if allows_appeal(details.grades, typed) {
     "Allow the appeal"
   } else {
     "Turn the appeal down"
@@ -104,6 +104,7 @@ view GradeFields(item: ReturnedItem, row: Int, appealed: Grade?, edit grade: Dra
     if appealed is some(first) {
       <p class="muted">
         "First graded “{first.condition.label}”, with {dollars(first.deduction)} deducted."
+        if first.is_faulty() { " An appeal can't take Faulty away." }
       </p>
     }
     <div class="segmented" role="group" aria-label="Condition">
@@ -112,6 +113,7 @@ view GradeFields(item: ReturnedItem, row: Int, appealed: Grade?, edit grade: Dra
           type="button"
           aria-label="Item {row}: {condition.label}"
           aria-pressed={@grade.condition.value() == condition}
+          disabled={appealed?.condition == :faulty and condition != :faulty}
           on.click={
             if not condition.allows_deduction and @grade.condition.value() != condition {
               @grade.deduction.set(0)

@@ -1,7 +1,8 @@
 // What has happened to a return, oldest first.
 import locale
-import ../../share/grading { total_deduction }
+import ../../share/grading { Grade, finds_fault, total_deduction }
 import ../../share/pricing { Money }
+import ../../share/returning { ReturnedItem }
 import ../../src/account { Signature }
 import ../../src/return_details { ReturnDetails }
 import ./words { dollars }
@@ -12,11 +13,11 @@ fn entries(details: ReturnDetails) -> List<Entry> {
   var found: List<Entry> = [
     Entry { by: details.opened, what: "opened the return", remark: details.note },
   ]
-  deducted = total_deduction(details.inspection?.findings.grades else [])
+  first_grades = details.inspection?.findings.grades else []
   if details.inspection is some(inspection) {
     found.push(Entry {
       by: inspection.by,
-      what: graded(deducted),
+      what: graded(total_deduction(first_grades)),
       remark: inspection.findings.remark,
     })
   }
@@ -30,7 +31,7 @@ fn entries(details: ReturnDetails) -> List<Entry> {
   }
 
   if details.decision is some(decision) {
-    what = decided(deducted, total_deduction(decision.findings.grades))
+    what = decided(details.items, first_grades, decision.findings.grades)
     found.push(Entry { by: decision.by, what, remark: decision.findings.remark })
   }
 
@@ -47,9 +48,21 @@ fn graded(deducted: Money) -> Text {
   "graded the goods, and deducted {dollars(deducted)}"
 }
 
-fn decided(before: Money, after: Money) -> Text {
-  if after == before { return "turned the appeal down" }
-  "allowed the appeal, and lowered the deduction from {dollars(before)} to {dollars(after)}"
+fn decided(items: [ReturnedItem], appealed: [Grade], grades: [Grade]) -> Text {
+  var faulty = List<Text>()
+  for row, item in items {
+    if finds_fault(appealed, grades, row) { faulty.push(item.name) }
+  }
+
+  (before, after) = (total_deduction(appealed), total_deduction(grades))
+  found = "found {locale.list(faulty)} faulty"
+  lowered = "lowered the deduction from {dollars(before)} to {dollars(after)}"
+  match (not faulty.is_empty(), after < before) {
+    (false, false) => "turned the appeal down"
+    (false, true) => "allowed the appeal, and {lowered}"
+    (true, false) => "allowed the appeal, and {found}"
+    (true, true) => "allowed the appeal, {found}, and {lowered}"
+  }
 }
 
 fn paid(amount: Money) -> Text {

@@ -256,6 +256,59 @@ test "goods with no deduction can be appealed, and finding a fault leaves a top-
   })
 }
 
+test "a fault that's found on appeal counts once its top-up is recorded, with the same total"
+    with scenarios {
+  play(() => {
+    (ann, ivy, jo) = (hired("ann", :agent), hired("ivy", :inspector), hired("jo", :inspector))
+    order = ann.send(entering(outfit()))
+    expect pay(ann, graded_return(ann, ivy, order, [as_new(socks)])) == 12.50
+    ann.send(appealing(1001))
+    jo.send(deciding(1001, [faulty(socks)]))
+    _ = graded_return(ann, ivy, order, [as_new(scarf)])
+    if each(true, false) {
+      expect pay(ann, 1001) == 0 and pay(ann, 1002) == 30
+    } else {
+      expect pay(ann, 1002) == 10 and pay(ann, 1001) == 20
+    }
+  })
+}
+
+test "a top-up and another refund that are recorded at once don't cost the customer the promotion"
+    with scenarios {
+  play(() => {
+    (ann, bo) = (hired("ann", :agent), hired("bo", :agent))
+    (ivy, jo) = (hired("ivy", :inspector), hired("jo", :inspector))
+    order = ann.send(entering(outfit()))
+    _ = pay(ann, graded_return(ann, ivy, order, [as_new(socks)]))
+    ann.send(appealing(1001))
+    jo.send(deciding(1001, [faulty(socks)]))
+    numbers = [1001, graded_return(ann, ivy, order, [as_new(scarf)])]
+    (agents, payments) = ([copy ann, bo], numbers.map(number => paying(ann, number)))
+    simulate(only: [], () => {
+      replies = tasks.map_index(2, i => agents[i].post_call(payments[i]))
+      late = replies.find_where(reply => reply.contains("This refund has changed"))
+        else panic("both were paid")
+      _ = pay(ann, numbers[late])
+      expect refunded(ann, order) == 42.50
+    })
+  })
+}
+
+test "an appeal before payment keeps the faulty goods, and can lift the others' deduction"
+    with scenarios {
+  play(() => {
+    (ann, ivy, jo) = (hired("ann", :agent), hired("ivy", :inspector), hired("jo", :inspector))
+    number =
+      graded_return(ann, ivy, ann.send(entering(outfit())), [faulty(boots), damaged(scarf, 6)])
+    expect ann.send(Server.return_details.one(number)).due?.amount() == 104
+    ann.send(appealing(number))
+    expect jo.send(deciding(number, [as_new(boots), as_new(scarf)])) fails e
+      and e.message == "An appeal can't take Faulty away."
+    jo.send(deciding(number, [faulty(boots), as_new(scarf)]))
+    expect pay(ann, number) == 110 and stage(ann, number) is :settled
+  })
+}
+
 test "a decision can make an item Faulty, but can't take Faulty away" with scenarios, test_tabs {
   play(() => {
     (ann, ivy, jo) = (hired("ann", :agent), hired("ivy", :inspector), hired("jo", :inspector))

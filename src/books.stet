@@ -5,7 +5,7 @@ import ../share/pricing { Money, discount_on }
 import ../share/refund { Item }
 import ../share/returning { ReturnedItem }
 import ../share/sale { Line, max_items }
-import ./records { Order, Return }
+import ./records { Order, Payment, Payout, Return }
 import ./state { State }
 
 // A server only starts on valid books, and every mutation is proved to keep them so.
@@ -159,13 +159,37 @@ pub fn payments_match_payout(order: Order, number: Int, saved: Return) -> Bool {
   inspection = saved.inspection else return false
   first = inspection.findings.grades
   if not are_refunded_as(order.items, latest.grades) { return false }
+  if not faults_count_as(order.items, latest) { return false }
   decision = saved.decision else return payments.size == 1 and latest.grades == first
   second = decision.findings.grades
+  if latest.counts_faults and not faults_are_paid_or_due(latest.grades, second, saved.payout) {
+    return false
+  }
+
   if payments.size == 1 { return latest.grades == first or latest.grades == second }
   payments.size == 2
     and payments[0].grades == first
     and latest.grades == second
     and is_improved(first, second)
+}
+
+// A payment's Faulty goods count toward the threshold, unless an earlier release recorded it.
+pub fn faults_count_as(items: [Item], payment: Payment) -> Bool {
+  payment.grades.all(grade => {
+    items.get(grade.position) is some(item)
+      and item.is_faulty == (payment.counts_faults and grade.condition is :faulty)
+  })
+}
+
+// The decision keeps each fault that was paid for, and a top-up is due for any other.
+pub fn faults_are_paid_or_due(paid: [Grade], decided: [Grade], payout: Payout) -> Bool {
+  paid.size == decided.size and every i in 0..paid.size {
+    if paid[i].condition is :faulty {
+      decided[i].condition is :faulty
+    } else {
+      decided[i].condition != :faulty or payout is :top_up_due
+    }
+  }
 }
 
 pub fn are_refunded_as(items: [Item], grades: [Grade]) -> Bool {

@@ -80,9 +80,8 @@ test "an inspector sees the refund follow their grades, and has their mistakes e
     lines: List<Text> = [
       "Boots $80.00",
       "Socks $12.50",
-      "Promotion lost −$20.00",
       "Worn: Socks −$3.12",
-      "Refund $69.38",
+      "Refund $89.38",
     ]
     expect slip(tab, "#preview") == lines
     tab.click("Save the grades")

@@ -91,7 +91,7 @@ fn all_rows(db: State, user: User) -> List<LedgerRow> {
         order_number: order.sale.number,
         agent: account.name_of(db, payment.by.user_id),
         goods: payment.refund.goods(),
-        promotion: -payment.refund.discount_lost(),
+        promotion: payment.refund.promotion(),
         deductions: -payment.refund.deductions(),
         absorbed: payment.refund.absorbed(),
         amount: payment.amount,

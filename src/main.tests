@@ -10,7 +10,7 @@ import ./access { Step }
 import ./account { sign_in_by_form, signed_in }
 import ./appeals { appealing, deciding }
 import ./desk { fill_the_desk }
-import ./inspections { damaged, inspecting }
+import ./inspections { damaged, faulty, inspecting }
 import ./orders { entering, outfit }
 import ./payments { pay, refunded }
 import ./people { hired }
@@ -32,7 +32,12 @@ pub fn play(scene: fn()) {
 }
 
 // What the test below remembers about one return, in cents.
-data Parcel { positions: List<Int>, deductions: List<Int>, is_canceled: Bool = false }
+data Parcel {
+  positions: List<Int>,
+  deductions: List<Int>,
+  faulty: List<Int> = [],
+  is_canceled: Bool = false,
+}
 
 const outfit_cents: List<Int> = [8000, 3000, 1250, 1250]
 
@@ -60,16 +65,22 @@ test "however four people's steps interleave, they're offered what's allowed, an
       try_a_step(staff[rng.below(staff.size)], number, edit parcel, edit rng)
     }
 
-    var kept = 13500, deducted = 0
+    var kept = 13500, counted = 13500, deducted = 0
     for number, parcel in parcels {
       details = staff[0].send(Server.return_details.one(number))
       if parcel.is_canceled or details.inspection is none { continue }
       if details.due is not none { _ = pay(staff[0], number) }
       kept -= parcel.positions.sum(it => outfit_cents[it])
+      counted -= parcel.positions.sum(it => if parcel.faulty.has(it) {
+        0
+      } else {
+        outfit_cents[it]
+      })
+
       deducted += parcel.deductions.sum()
     }
 
-    if kept > 10000 { kept -= 2000 }
+    if counted > 10000 { kept = max(0, kept - 2000) }
     expect refunded(staff[0], order).units == max(0, 11500 - kept - deducted)
   })
 }
@@ -85,8 +96,13 @@ fn try_a_step(client: TestClient, number: Int, edit parcel: Parcel, edit rng: ra
     onward[rng.below(onward.size)]
   }
 
-  lowered = parcel.deductions.map(cents => rng.below(cents + 1))
-  grades = List.filled_by(lowered.size, i => damaged(parcel.positions[i], Money.units(lowered[i])))
+  faults = parcel.positions.filter(it => parcel.faulty.has(it) or rng.below(4) == 0)
+  grades = List.filled_by(parcel.positions.size, i => {
+    position = parcel.positions[i]
+    if faults.has(position) { return faulty(position) }
+    damaged(position, Money.units(rng.below(parcel.deductions[i] + 1)))
+  })
+
   call = match step {
     :grade => inspecting(number, grades)
     :appeal => appealing(number)
@@ -104,7 +120,11 @@ fn try_a_step(client: TestClient, number: Int, edit parcel: Parcel, edit rng: ra
   }
 
   client.send(call)
-  if step is :grade | :decide { parcel.deductions = lowered }
+  if step is :grade | :decide {
+    parcel.deductions = grades.map(grade => grade.deduction.units)
+    parcel.faulty = faults
+  }
+
   if step is :cancel { parcel.is_canceled = true }
 }
 

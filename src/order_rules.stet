@@ -51,7 +51,9 @@ pub fn payments_follow_grades(before: State, after: State) -> Bool {
     (some(was), some(now)) = (old_order, new_order) else return true
     newest = now.payments.get(was.payments.size) else return true
     saved = after.returns.get(newest.return_number) else return false
-    newest.grades == saved.grades() and newest.refund == was.quote(newest.grades)
+    newest.grades == saved.grades()
+      and newest.refund == was.quote(newest.grades)
+      and newest.counts_faults
   })
 }
 

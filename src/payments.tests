@@ -3,9 +3,10 @@ import tasks
 import test_tabs { css }
 import server/scenarios { TestClient, becomes_true, kill, start, wait }
 import ../share/grading { Grade }
-import ../share/pricing { Money }
+import ../share/pricing { Money, Promotion }
+import ../share/sale { Sale }
 import ./appeals { appealing, deciding }
-import ./inspections { as_new, damaged, inspecting }
+import ./inspections { as_new, damaged, faulty, inspecting }
 import ./main { play }
 import ./orders { entering, outfit, slip }
 import ./people { hired }
@@ -50,6 +51,25 @@ test "three items are refunded as much separately, in any order, as together" wi
       order = ann.send(entering(outfit("apart-{i}")))
       for turn in turns { _ = pay(ann, graded_return(ann, ivy, order, [grades[turn]])) }
       expect refunded(ann, order) == 95.25
+    }
+  })
+}
+
+test "faulty goods count toward the threshold, whichever is paid first" with scenarios {
+  play(() => {
+    (ann, ivy) = (hired("ann", :agent), hired("ivy", :inspector))
+    (sound, split) = (as_new(scarf), faulty(socks))
+    cases: List<(Promotion, List<List<Grade>>, List<Money>)> = [
+      (Promotion { discount: 20, threshold: 100 }, [[sound], [split]], [30, 12.50]),
+      (Promotion { discount: 20, threshold: 100 }, [[split], [sound]], [12.50, 30]),
+      (Promotion { discount: 20, threshold: 100 }, [[sound, split]], [42.50]),
+      (Promotion { discount: 20, threshold: 105 }, [[sound], [split]], [10, 12.50]),
+      (Promotion { discount: 20, threshold: 105 }, [[sound, split]], [22.50]),
+    ]
+
+    for i, (promotion, parcels, refunds) in cases {
+      order = ann.send(entering(Sale { ..outfit("A-{i}"), promotion }))
+      expect parcels.map(grades => pay(ann, graded_return(ann, ivy, order, grades))) == refunds
     }
   })
 }

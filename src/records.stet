@@ -13,12 +13,14 @@ pub data Stamp { user_id: Text, at: Moment }
 pub data SavedCustomer { name: CustomerName, contact: Contact }
 
 // `amount` is the money that moved, and `refund` and `grades` are how it was worked out.
+// `counts_faults` is false if an earlier release recorded it, which priced Faulty goods as As new.
 pub data Payment {
   return_number: Int,
   amount: Money,
   refund: Refund,
   grades: List<Grade>,
   by: Stamp,
+  counts_faults: Bool = false,
 }
 
 // `items` has the sale's lines, one piece at a time.
@@ -125,7 +127,15 @@ pub spec fn has_same_money(was: Order, now: Order) -> Bool {
 
 pub fn Order.with_payment(self, return_number: Int, grades: [Grade], by: Stamp) -> Order {
   quoted = @quote(grades)
-  payment = Payment { return_number, amount: quoted.amount(), refund: quoted, grades, by }
+  payment = Payment {
+    return_number,
+    amount: quoted.amount(),
+    refund: quoted,
+    grades,
+    by,
+    counts_faults: true,
+  }
+
   Order { ..self, items: refund.settled(@items, grades), payments: @payments + [payment] }
 }
 

@@ -316,6 +316,45 @@ test "a top-up is due when an appeal finds a fault in goods that have been refun
   })
 
   expect (deciding == "") == (payout == if grade == faulty(0) { :top_up_due } else { :paid })
+
+  // Only an earlier release can have left such a return settled.
+  regrade(edit db, faulty(0))
+  expect not audit.all_rows_pass(db)
+  _ = db.orders.update("1", order => { order.payments[0].counts_faults = false })
+  expect audit.all_rows_pass(db)
+}
+
+fn pay_as_faulty(edit db: State) {
+  _ = db.orders.update("1", order => { order = order.with_payment(1, [faulty(0)], stamped("ann")) })
+  set_payout(edit db, :paid)
+}
+
+// The boots' payment is priced as if they had been graded As new.
+fn pay_as_before_faults_counted(edit db: State) {
+  _ = db.orders.update("1", order => {
+    order = order.with_payment(1, [as_new(0)], stamped("ann"))
+    order.payments[0].grades = [faulty(0)]
+    order.payments[0].counts_faults = false
+  })
+
+  set_payout(edit db, :paid)
+}
+
+test "only an earlier release's payment leaves its Faulty goods uncounted" {
+  var db = appealed_against(faulty(0))
+  expect broken(db, "ann", :agent, pay_as_faulty) == ""
+  expect broken(db, "ann", :agent, pay_as_before_faults_counted).contains("as it was graded")
+  unmarked = broken(graded(), "ann", :agent, it => {
+    pay_with(edit it, 5)
+    _ = it.orders.update("1", order => { order.payments[0].counts_faults = false })
+  })
+
+  expect unmarked.contains("as it was graded")
+
+  pay_as_before_faults_counted(edit db)
+  expect audit.all_rows_pass(db)
+  _ = db.orders.update("1", order => { order.payments[0].counts_faults = true })
+  expect not audit.all_rows_pass(db)
 }
 
 test "an item is only refunded as it was graded" {

@@ -87,11 +87,7 @@ fn as_typed(grade: Draft<Grade>, item: ReturnedItem) -> Grade {
 
 fn submit_label(details: ReturnDetails, typed: [Grade]) -> Text {
   if details.stage is not :appealed { return "Save the grades" }
-  if allows_appeal(details.grades, typed) {
-    "Allow the appeal"
-  } else {
-    "Turn the appeal down"
-  }
+  if allows_appeal(details.grades, typed) { "Allow the appeal" } else { "Turn the appeal down" }
 }
 
 view GradeFields(item: ReturnedItem, row: Int, appealed: Grade?, edit grade: Draft<Grade>) {

@@ -1,12 +1,15 @@
 import calls { ExportCall }
 import tasks
 import test_tabs { css }
+import extra/data_table { Query }
 import server/scenarios { TestClient, becomes_true, kill, start, wait }
 import ../share/returning { Stage }
+import ../share/sale { Line, Sale }
 import ./inspections { as_new, damaged, faulty, inspecting }
+import ./ledger
 import ./main { play }
 import ./orders { entering, outfit, renumbering, slip }
-import ./payments { graded_return, pay, paying, refunded }
+import ./payments { graded_return, hints, pay, paying, refunded }
 import ./people { hired }
 import ./return_details
 import ./returns { boots, canceling, more_socks, open_return, scarf, socks }
@@ -253,6 +256,59 @@ test "goods with no deduction can be appealed, and finding a fault leaves a top-
     }
 
     expect stage(ann, 1001) is :settled
+  })
+}
+
+test "a top-up itemizes the deduction and the promotion that a fault wins back"
+    with scenarios, test_tabs {
+  play(() => {
+    (ann, ivy, jo) = (hired("ann", :agent), hired("ivy", :inspector), hired("jo", :inspector))
+    expect pay(ann, graded_return(ann, ivy, ann.send(entering(outfit())), [damaged(boots, 10)]))
+      == 50
+    ann.send(appealing(1001))
+    tab = jo.open_tab("/returns/1001")
+    tab.click("Item 1: Faulty")
+    tab.type("What's wrong with item 1", "Sole split")
+    lines: List<Text> = [
+      "Boots –",
+      "Deduction lowered on appeal $10.00",
+      "Promotion won back $20.00",
+      "Refund $30.00",
+    ]
+    expect slip(tab, "#preview") == lines
+    tab.type("Reasons for your decision", "The glue has failed.")
+    tab.click("Allow the appeal")
+    expect slip(tab, "#due") == lines
+    expect hints(tab, "#due")
+      == ["Faulty: Sole split", "The $55.00 kept and the $80.00 faulty earn it"]
+
+    wait(1h)
+    expect pay(ann, 1001) == 30
+    tab.reload()
+    expect slip(tab, ".paid")
+      == ["Boots $80.00", "Promotion lost −$20.00", "Damaged: Boots −$10.00", "Refund $50.00"]
+        + lines
+    rows = ann.send(Server.ledger.spreadsheet(Query {})).lines()
+    expect rows[1].ends_with(",R-1001,A-100,ann,0.00,20.00,10.00,0.00,30.00")
+  })
+}
+
+test "a promotion that's won back leaves out what the shop had absorbed" with scenarios, test_tabs {
+  play(() => {
+    (ann, ivy, jo) = (hired("ann", :agent), hired("ivy", :inspector), hired("jo", :inspector))
+    lines: List<Line> = [
+      Line { id: 1, name: "Coat", price: 100 },
+      Line { id: 2, name: "Belt", price: 5 },
+    ]
+    (order, belt) = (ann.send(entering(Sale { ..outfit(), lines })), 1)
+    expect pay(ann, graded_return(ann, ivy, order, [as_new(belt)])) == 0
+    ann.send(appealing(1001))
+    jo.send(deciding(1001, [faulty(belt)]))
+    tab = ann.open_tab("/returns/1001")
+    expect slip(tab, ".paid").has("Absorbed by the shop $15.00")
+    expect slip(tab, "#due")
+      == ["Belt –", "Promotion won back $20.00", "Absorbed earlier −$15.00", "Refund $5.00"]
+    expect pay(ann, 1001) == 5
   })
 }
 

@@ -1,12 +1,13 @@
 import calls { ExportCall }
 import tasks
-import test_tabs { css }
+import test_tabs { BrowserTab, css }
 import server/scenarios { TestClient, becomes_true, kill, start, wait }
 import ../share/grading { Grade }
 import ../share/pricing { Money, Promotion }
 import ../share/sale { Sale }
 import ./appeals { appealing, deciding }
 import ./inspections { as_new, damaged, faulty, inspecting }
+import ./lists { table_rows }
 import ./main { play }
 import ./orders { entering, outfit, slip }
 import ./people { hired }
@@ -190,6 +191,83 @@ test "an agent reads an itemized refund and records it once, whatever the networ
     tab.click("Order A-100")
     expect tab.texts(css(".stats dd"))
       == ["$115.00", "$70.25", "$44.75", "$42.50 for goods + $2.25 for damage"]
+  })
+}
+
+// Reads the small print under a refund's lines.
+pub fn hints(tab: BrowserTab, selector: Str) -> List<Text> { tab.texts(css("{selector} dt small")) }
+
+test "faulty boots are refunded in full, and count toward the threshold in each later refund"
+    with scenarios, test_tabs {
+  play(() => {
+    (ann, ivy) = (hired("ann", :agent), hired("ivy", :inspector))
+    order = ann.send(entering(outfit()))
+    tab = ann.open_tab("/orders/{order}")
+    tab.click("Return item 2, Scarf")
+    expect tab.count(css("#if-faulty")) == 0
+    tab.click("Return item 2, Scarf")
+    tab.click("Return item 1, Boots")
+    if_faulty: List<Text> = ["If the inspector finds it all faulty, the refund is $80.00."]
+    expect slip(tab, "#estimate").last() == "Refund $60.00"
+    expect tab.texts(css("#if-faulty")) == if_faulty
+    tab.type("Reason", "Arrived damaged or faulty")
+    tab.click("Open the return")
+    expect tab.address() == "/returns/1001" and slip(tab, "#estimate").last() == "Refund $60.00"
+    expect tab.texts(css("#if-faulty")) == if_faulty
+
+    expect ivy.send(inspecting(1001, [Grade { ..faulty(boots), note: "" }])) fails e
+      and e.kind is :invalid
+    ivy.send(inspecting(1001, [faulty(boots)]))
+    tab.reload()
+    expect slip(tab, "#due") == ["Boots $80.00", "Refund $80.00"]
+    expect hints(tab, "#due") == ["Faulty: Sole split"] and not tab.is_visible("Enter an appeal")
+    expect ann.send(appealing(1001)) fails e and e.kind is :forbidden
+    expect pay(ann, 1001) == 80
+
+    expect [scarf, socks, more_socks].map(it => pay(ann, graded_return(ann, ivy, order, [
+      as_new(it),
+    ]))) == [30, -7.50, 12.50]
+    expect refunded(ann, order) == 115
+    tab.visit("/returns/1003")
+    expect slip(tab, ".paid")
+      == ["Socks $12.50", "Promotion lost −$20.00", "Customer pays back $7.50"]
+    expect hints(tab, ".paid") == ["The $12.50 kept and the $80.00 faulty don't earn it"]
+  })
+}
+
+test "the customer's reason doesn't keep the promotion" with scenarios {
+  play(() => {
+    (ann, ivy) = (hired("ann", :agent), hired("ivy", :inspector))
+    order = ann.send(entering(outfit()))
+    number = ann.send(Server.returns.open(order, Seen.of(outfit()), [boots], :faulty, ""))
+    ivy.send(inspecting(number, [as_new(boots)]))
+    expect pay(ann, number) == 60
+  })
+}
+
+test "a promotion that the kept goods are too cheap to use isn't called lost"
+    with scenarios, test_tabs {
+  play(() => {
+    (ann, ivy) = (hired("ann", :agent), hired("ivy", :inspector))
+    (order, other) = (ann.send(entering(outfit("A-1"))), ann.send(entering(outfit("A-2"))))
+    expect pay(ann, graded_return(ann, ivy, order, [faulty(boots), faulty(scarf)])) == 110
+    tab = ann.open_tab("/returns/{graded_return(ann, ivy, order, [faulty(socks)])}")
+    expect slip(tab, "#due") == ["Socks $12.50", "Promotion left unused −$7.50", "Refund $5.00"]
+    expect hints(tab, "#due")
+      == ["Faulty: Sole split", "The $12.50 that's kept is too cheap to use it all"]
+    expect not tab.screen().contains("lost") and not tab.screen().contains("breaks up")
+
+    everything = [faulty(boots), faulty(scarf), faulty(socks), damaged(more_socks, 2)]
+    tab.visit("/returns/{graded_return(ann, ivy, other, everything)}")
+    expect slip(tab, "#due")[4..]
+      == ["Promotion left unused −$20.00", "Damaged: Socks −$2.00", "Refund $113.00"]
+    expect pay(ann, 1002) == 5 and pay(ann, 1003) == 113
+    tab.visit("/ledger?sort=reference")
+    expect table_rows(tab) == [
+      "R-1001|Mar 1, 2027, 9:00 AM|A-1|ann|$110.00|–|–|–|$110.00",
+      "R-1002|Mar 1, 2027, 9:00 AM|A-1|ann|$12.50|−$7.50|–|–|$5.00",
+      "R-1003|Mar 1, 2027, 9:00 AM|A-2|ann|$135.00|−$20.00|−$2.00|–|$113.00",
+    ]
   })
 }
 

@@ -172,7 +172,7 @@ view Preview(details: ReturnDetails, grades: List<Grade>) {
       <Statement id="preview" refund={@refund} items={details.items} grades={grades}/>
     } else {
       <h2>"Top-up with your grades"</h2>
-      <TopUp id="preview" refund={@refund}/>
+      <TopUp id="preview" refund={@refund} items={details.items} grades={grades}/>
     }
   </aside>
 }

@@ -6,7 +6,7 @@ import ../../share/refund { Item, quote }
 import ../../share/returning { Reason, ReturnedItem, reference }
 import ../../src/orders { OrderDetails }
 import ../../src/returns
-import ./statement { OtherReturnsNote, Repricing, Statement }
+import ./statement { IfFaultyNote, OtherReturnsNote, Repricing, Statement }
 import ./words { dollars }
 
 // `children` goes under the items.
@@ -55,6 +55,7 @@ pub view NewReturnForm(order: OrderDetails, children: view()) {
         <h2>"New return"</h2>
         if not @chosen.is_empty() {
           <Statement id="estimate" refund={@estimate} items={@chosen} grades={[]}/>
+          <IfFaultyNote estimate={@estimate} items={@chosen} order_items={order.items} promotion={order.entry.sale.promotion}/>
           <p class="muted">"That's before any deduction for damage."</p>
           <OtherReturnsNote order_items={order.items}/>
           <ReasonFields/>

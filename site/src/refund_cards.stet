@@ -9,7 +9,7 @@ import ../../share/pricing { Money }
 import ../../share/refund { Refund, quote }
 import ../../src/payments
 import ../../src/return_details { ReturnDetails }
-import ./statement { OtherReturnsNote, Statement, TopUp }
+import ./statement { IfFaultyNote, OtherReturnsNote, Statement, TopUp }
 import ./words { dollars }
 
 // The refund for the goods themselves, as it was paid or else as it would be now.
@@ -24,6 +24,7 @@ pub view RefundCards(details: ReturnDetails) {
     <aside class="card stack">
       <h2>"Expected refund"</h2>
       <Statement id="estimate" refund={main_refund(details)} items={details.items} grades={[]}/>
+      <IfFaultyNote estimate={main_refund(details)} items={details.items} order_items={details.order_items} promotion={details.promotion}/>
       <p class="muted">"An inspector still has to grade the goods, and may deduct for damage."</p>
       <OtherReturnsNote order_items={details.order_items} number={details.number}/>
     </aside>
@@ -44,7 +45,7 @@ pub view RefundCards(details: ReturnDetails) {
       if i == 0 {
         <Statement refund={payment.refund} items={details.items} grades={payment.grades}/>
       } else {
-        <TopUp refund={payment.refund}/>
+        <TopUp refund={payment.refund} items={details.items} grades={payment.grades}/>
       }
     </aside>
   }
@@ -72,7 +73,7 @@ view DueCard(details: ReturnDetails, refund: Refund) {
       <Statement id="due" refund={refund} items={details.items} grades={details.grades}/>
     } else {
       <h2>"Top-up due"</h2>
-      <TopUp id="due" refund={refund}/>
+      <TopUp id="due" refund={refund} items={details.items} grades={details.grades}/>
     }
     <OtherReturnsNote order_items={details.order_items} number={details.number}/>
     if details.steps.has(:pay) {

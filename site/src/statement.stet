@@ -2,7 +2,7 @@
 import locale
 import ../../share/grading { Grade }
 import ../../share/pricing { Money, Promotion }
-import ../../share/refund { Item, Refund, Standing }
+import ../../share/refund { Item, Items, Refund, Standing, quote }
 import ../../share/returning { ReturnedItem, reference }
 import ./slip { SlipLine }
 import ./words { dollars, terms }
@@ -10,14 +10,10 @@ import ./words { dollars, terms }
 // `grades` are in the same order as `items`, and there are none before the inspection.
 pub view Statement(refund: Refund, items: [ReturnedItem], grades: [Grade], ...dl) {
   <dl class="slip" ...>
-    for item in items { <SlipLine label={item.name} amount={item.price}/> }
-    if refund.discount_lost() > 0 {
-      <SlipLine
-        label="Promotion lost"
-        amount={-refund.discount_lost()}
-        hint="The {dollars(refund.after.goods)} that's kept doesn't earn it"
-      />
+    for i, item in items {
+      <SlipLine label={item.name} amount={item.price} hint={fault_mark(grades.get(i)) else ""}/>
     }
+    <PromotionLines refund={refund}/>
     for i, item in items {
       if grades.get(i) is some(grade) and grade.deduction > 0 {
         <SlipLine
@@ -32,11 +28,69 @@ pub view Statement(refund: Refund, items: [ReturnedItem], grades: [Grade], ...dl
 }
 
 // What's added to a refund that was paid before its appeal was decided.
-pub view TopUp(refund: Refund, ...dl) {
+pub view TopUp(refund: Refund, items: [ReturnedItem], grades: [Grade], ...dl) {
   <dl class="slip" ...>
-    <SlipLine label="Deduction lowered on appeal" amount={-refund.deductions()}/>
+    for i, item in items {
+      // Its price was in the first refund.
+      if fault_mark(grades.get(i)) is some(mark) {
+        <div><dt><span>{item.name}</span><small>{mark}</small></dt><dd>"–"</dd></div>
+      }
+    }
+    if refund.deductions() != 0 {
+      <SlipLine label="Deduction lowered on appeal" amount={-refund.deductions()}/>
+    }
+    <PromotionLines refund={refund}/>
     <LastLines refund={refund}/>
   </dl>
+}
+
+// An earlier release's Faulty grades may have no note.
+fn fault_mark(grade: Grade?) -> Text? {
+  given = try grade
+  if not given.is_faulty() { return none }
+  if given.note.is_blank() { "Faulty" } else { "Faulty: {given.note}" }
+}
+
+view PromotionLines(refund: Refund) {
+  live after = refund.after
+
+  if refund.discount_lost() > 0 {
+    <SlipLine
+      label="Promotion lost"
+      amount={-refund.discount_lost()}
+      hint={
+        if @after.faulty > 0 {
+          "{kept_and_faulty(@after)} don't earn it"
+        } else {
+          "The {dollars(@after.goods)} that's kept doesn't earn it"
+        }
+      }
+    />
+  }
+  if refund.discount_won() > 0 {
+    <SlipLine
+      label="Promotion won back"
+      amount={refund.discount_won()}
+      hint="{kept_and_faulty(@after)} earn it"
+    />
+  }
+  if refund.discount_unused() > 0 {
+    <SlipLine
+      label="Promotion left unused"
+      amount={-refund.discount_unused()}
+      hint={
+        if @after.goods > 0 {
+          "The {dollars(@after.goods)} that's kept is too cheap to use it all"
+        } else {
+          "There's nothing left to take it off"
+        }
+      }
+    />
+  }
+}
+
+fn kept_and_faulty(standing: Standing) -> Text {
+  "The {dollars(standing.goods)} kept and the {dollars(standing.faulty)} faulty"
 }
 
 view LastLines(refund: Refund) {
@@ -58,6 +112,23 @@ view LastLines(refund: Refund) {
     amount={refund.amount().abs()}
     class="total"
   />
+}
+
+// Goes under an estimate, which assumes that the goods are as new.
+pub view IfFaultyNote(
+  estimate: Refund,
+  items: [ReturnedItem],
+  order_items: Items,
+  promotion: Promotion?,
+) {
+  live grades = items.map(item => Grade { position: item.position, condition: :faulty })
+  live amount = quote(order_items, promotion, @grades).amount()
+
+  if @amount > estimate.amount() {
+    <p id="if-faulty">
+      "If the inspector finds it all faulty, the refund is " <strong>{dollars(@amount)}</strong> "."
+    </p>
+  }
 }
 
 // Warns that a figure isn't final while the order has unpaid returns other than `number`.

@@ -65,8 +65,9 @@ h1 .badge { letter-spacing: normal }
 .items label { flex: 1 1 7rem; font-weight: normal; overflow-wrap: anywhere }
 .items .number { min-width: 4.5rem; text-align: end }
 
-/* The kept and the returned goods, measured against the promotion's threshold. */
+/* The kept, the faulty and the returned goods, measured against the promotion's threshold. */
 .kept { --fill: var(--primary) }
+.faulty { --fill: #4f9f95 }
 .returned { --fill: #e2a546 }
 .track { --fill: var(--muted) }
 .bar { width: 100%; height: 46px; overflow: visible }
@@ -74,7 +75,7 @@ h1 .badge { letter-spacing: normal }
 .bar line { stroke: var(--foreground); stroke-width: 2 }
 .bar text { fill: var(--foreground); font-size: 0.8rem; text-anchor: end; translate: -8px }
 .bar text.low { text-anchor: start; translate: 8px }
-.legend { display: flex; gap: 1.25rem; font-size: 0.875rem; print-color-adjust: exact }
+.legend { display: flex; flex-wrap: wrap; gap: 0.25rem 1.25rem; font-size: 0.875rem; print-color-adjust: exact }
 .legend span::before {
   content: "";
   display: inline-block;
@@ -87,6 +88,7 @@ h1 .badge { letter-spacing: normal }
 .before-after > div { padding: 1rem; border-radius: var(--radius); background: var(--muted) }
 .before-after h3 { margin-bottom: 0.6rem; font-size: 0.875rem; color: var(--muted-foreground) }
 .before-after .total { font-size: 1rem }
+.before-after .counted { margin-top: 0.6rem; font-size: 0.875rem }
 
 .paid h2 svg { color: var(--success) }
 

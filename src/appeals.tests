@@ -288,8 +288,33 @@ test "a top-up itemizes the deduction and the promotion that a fault wins back"
     expect slip(tab, ".paid")
       == ["Boots $80.00", "Promotion lost −$20.00", "Damaged: Boots −$10.00", "Refund $50.00"]
         + lines
+    expect tab.is_visible(
+      "The $55.00 kept and the $80.00 faulty win back the promotion of $20.00 off above $100.00."
+    )
+    expect tab.texts(css(".before-after h3")) == ["Before the top-up", "After it"]
+    expect slip(tab, ".before-after") == [
+      "Items $55.00", "Promotion $0.00", "Price $55.00",
+      "Items $55.00", "Promotion −$20.00", "Price $35.00",
+    ]
+    expect tab.texts(css(".legend span")) == ["Kept $55.00", "Faulty $80.00"]
     rows = ann.send(Server.ledger.spreadsheet(Query {})).lines()
     expect rows[1].ends_with(",R-1001,A-100,ann,0.00,20.00,10.00,0.00,30.00")
+  })
+}
+
+test "a fault that's too small to win the promotion back is said to be" with scenarios, test_tabs {
+  play(() => {
+    (ann, ivy, jo) = (hired("ann", :agent), hired("ivy", :inspector), hired("jo", :inspector))
+    _ = pay(ann, graded_return(ann, ivy, ann.send(entering(outfit())), [
+      as_new(boots),
+      as_new(socks),
+    ]))
+    ann.send(appealing(1001))
+    jo.send(deciding(1001, [as_new(boots), faulty(socks)]))
+    tab = ann.open_tab("/returns/1001")
+    expect slip(tab, "#due") == ["Socks –", "Refund $0.00"]
+    expect tab.texts(css("#verdict"))
+      == ["The $42.50 kept and the $12.50 faulty aren't enough for $20.00 off above $100.00."]
   })
 }
 

@@ -84,6 +84,7 @@ test "an inspector sees the refund follow their grades, and has their mistakes e
       "Refund $89.38",
     ]
     expect slip(tab, "#preview") == lines
+    expect tab.texts(css(".legend span")) == ["Kept $42.50", "Faulty $80.00", "Returned $12.50"]
     tab.click("Save the grades")
     expect slip(tab, "#due") == lines and tab.count(css("main button.primary")) == 0
   })

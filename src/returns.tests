@@ -2,8 +2,10 @@ import calls { Edit, ExportCall }
 import tasks
 import test_tabs { css }
 import server/scenarios { TestClient }
+import ./inspections { faulty }
 import ./main { play }
 import ./orders { entering, outfit, slip }
+import ./payments { graded_return, pay }
 import ./people { hired }
 import ./return_details
 
@@ -119,6 +121,49 @@ test "the estimate follows each tick, and shows when the promotion breaks"
     expect tab.texts(css(".items .badge")) == ["In R-1001", "In R-1001"]
     expect tab.is_disabled("Return item 4, Socks") and not tab.is_disabled("Return item 3, Socks")
     expect not tab.is_visible("Correct")
+  })
+}
+
+test "the repricing, its bar and the order show the faulty goods apart from the kept ones"
+    with scenarios, test_tabs {
+  play(() => {
+    (ann, ivy) = (hired("ann", :agent), hired("ivy", :inspector))
+    order = ann.send(entering(outfit()))
+    tab = ann.open_tab("/returns/{graded_return(ann, ivy, order, [faulty(boots)])}")
+    expect tab.is_visible(
+      "The $55.00 kept and the $80.00 faulty still earn $20.00 off above $100.00."
+    )
+    expect slip(tab, "#after") == ["Items $55.00", "Promotion −$20.00", "Price $35.00"]
+    expect tab.texts(css(".counted")) == ["$80.00 of faulty goods still count toward the threshold"]
+    expect tab.texts(css(".legend span")) == ["Kept $55.00", "Faulty $80.00"]
+
+    _ = pay(ann, 1001)
+    tab.visit("/orders/{order}")
+    expect tab.texts(css(".stats dd")) == [
+      "$115.00",
+      "$80.00",
+      "$35.00",
+      "$55.00 of goods are kept, and $80.00 of faulty goods still count toward the threshold",
+    ]
+    expect tab.texts(css(".items .badge")) == ["Faulty", "Refunded in R-1001"]
+    tab.click("Return item 2, Scarf")
+    expect tab.texts(css(".legend span")) == ["Kept $25.00", "Faulty $80.00", "Returned $30.00"]
+    for (part, name, start) in [
+      (".kept", "width", "18.5"), (".faulty", "x", "18.5"), (".faulty", "width", "59.2"),
+      (".returned", "x", "77.7"), (".returned", "width", "22.2"),
+    ] {
+      expect (tab.attribute(css(".bar {part}"), name) else "").starts_with(start)
+    }
+  })
+}
+
+test "faulty goods aren't said to count on an order that has no promotion"
+    with scenarios, test_tabs {
+  play(() => {
+    (ann, ivy) = (hired("ann", :agent), hired("ivy", :inspector))
+    order = ann.send(entering(Sale { ..outfit(), promotion: none }))
+    expect pay(ann, graded_return(ann, ivy, order, [faulty(boots)])) == 80
+    expect not ann.open_tab(each("/returns/1001", "/orders/{order}")).screen().contains("threshold")
   })
 }
 

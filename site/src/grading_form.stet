@@ -4,13 +4,13 @@ import editing { Draft }
 import widgets/toasts
 import ../../share/grading { Condition, Findings, Grade, allows_appeal }
 import ../../share/pricing { Money, Price }
-import ../../share/refund { quote }
+import ../../share/refund { Refund, quote }
 import ../../share/returning { ReturnedItem }
 import ../../src/appeals
 import ../../src/inspections
 import ../../src/return_details { ReturnDetails }
 import ./layout { Field }
-import ./refund_cards { RefundCards }
+import ./refund_cards { RefundCards, ReturnRepricing }
 import ./statement { Statement, TopUp }
 import ./words { dollars }
 
@@ -21,6 +21,7 @@ pub view GradingForm(details: ReturnDetails, children: view()) {
   var draft = Draft<Findings>.blank().preset((edit new) => new.set(starting_findings(details)))
   live is_appeal = details.stage is :appealed
   live typed = List.filled_by(details.items.size, i => as_typed(@draft.grades[i], details.items[i]))
+  live refund = quote(details.order_items, details.promotion, @typed)
 
   <div class="two-columns">
     <div class="stack">
@@ -61,10 +62,11 @@ pub view GradingForm(details: ReturnDetails, children: view()) {
           <span class="muted">"You can't change this afterward."</span>
         </div>
       </form>
+      <ReturnRepricing details={details} due={@refund}/>
       children()
     </div>
     <div class="stack summary">
-      <Preview details={details} grades={@typed}/>
+      <Preview details={details} grades={@typed} refund={@refund}/>
       if @is_appeal { <RefundCards details={details}/> }
     </div>
   </div>
@@ -163,16 +165,14 @@ view NoteField(row: Int, edit grade: Draft<Grade>) {
 // A part of a cent goes to the customer.
 fn share_of(price: Price, percent: Int) -> Price { Money.units(price.units * percent / 100) }
 
-view Preview(details: ReturnDetails, grades: List<Grade>) {
-  live refund = quote(details.order_items, details.promotion, grades)
-
+view Preview(details: ReturnDetails, grades: List<Grade>, refund: Refund) {
   <aside class="card stack">
     if details.payments.is_empty() {
       <h2>"Refund with your grades"</h2>
-      <Statement id="preview" refund={@refund} items={details.items} grades={grades}/>
+      <Statement id="preview" refund={refund} items={details.items} grades={grades}/>
     } else {
       <h2>"Top-up with your grades"</h2>
-      <TopUp id="preview" refund={@refund} items={details.items} grades={grades}/>
+      <TopUp id="preview" refund={refund} items={details.items} grades={grades}/>
     }
   </aside>
 }

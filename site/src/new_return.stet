@@ -6,6 +6,7 @@ import ../../share/refund { Item, quote }
 import ../../share/returning { Reason, ReturnedItem, reference }
 import ../../src/orders { OrderDetails }
 import ../../src/returns
+import ./badges { ConditionBadge }
 import ./statement { IfFaultyNote, OtherReturnsNote, Repricing, Statement }
 import ./words { dollars }
 
@@ -86,6 +87,7 @@ view ItemRow(item: Item, position: Int, is_chosen: Bool, on.choose: Bool) {
       />
       {item.name}
     </label>
+    if item.is_faulty { <ConditionBadge condition={:faulty}/> }
     if item.return_number is some(number) {
       <a class="badge" class.success={item.is_refunded} href="/returns/{number}">
         if item.is_refunded { "Refunded in {reference(number)}" } else { "In {reference(number)}" }

@@ -4,7 +4,7 @@ import locale
 import ../../src/orders { OrderDetails }
 import ./layout { Shell }
 import ./slip { SlipLine }
-import ./words { dollars, terms }
+import ./words { dollars, faulty_goods, terms }
 import ./new_return { NewReturnForm }
 
 view OrderScreen(id: Text) at "/orders/{id}" in Shell {
@@ -49,6 +49,9 @@ view Balance(order: OrderDetails) {
           if @standing.deductions > 0 { " + {dollars(@standing.deductions)} for damage" }
           if @standing.absorbed() > 0 { " − {dollars(@standing.absorbed())} absorbed" }
         </dd>
+      }
+      if order.entry.sale.promotion is not none and @standing.faulty > 0 {
+        <dd>"{dollars(@standing.goods)} of goods are kept, and {faulty_goods(@standing.faulty)}"</dd>
       }
     </div>
   </dl>

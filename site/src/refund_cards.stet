@@ -9,14 +9,30 @@ import ../../share/pricing { Money }
 import ../../share/refund { Refund, quote }
 import ../../src/payments
 import ../../src/return_details { ReturnDetails }
-import ./statement { IfFaultyNote, OtherReturnsNote, Statement, TopUp }
+import ./statement { IfFaultyNote, OtherReturnsNote, Repricing, Statement, TopUp }
 import ./words { dollars }
 
 // The refund for the goods themselves, as it was paid or else as it would be now.
-pub fn main_refund(details: ReturnDetails) -> Refund {
+fn main_refund(details: ReturnDetails) -> Refund {
   if details.payments.first() is some(payment) { return payment.refund }
   undamaged = details.items.map(item => Grade { position: item.position })
   details.due else quote(details.order_items, details.promotion, undamaged)
+}
+
+// `due` is what's still to be paid. A top-up that counts more faulty goods has repriced the order
+// afresh, so it's shown in place of the refund.
+pub view ReturnRepricing(details: ReturnDetails, due: Refund?) {
+  live top_up = details.payments.get(1)?.refund else due
+
+  if details.payments.is_empty() {
+    <Repricing refund={due else main_refund(details)} promotion={details.promotion}/>
+  } else if details.promotion is not none
+      and @top_up is some(refund)
+      and refund.after.faulty > refund.before.faulty {
+    <Repricing refund={refund} promotion={details.promotion} is_top_up={true}/>
+  } else {
+    <Repricing refund={main_refund(details)} promotion={details.promotion}/>
+  }
 }
 
 pub view RefundCards(details: ReturnDetails) {

@@ -10,8 +10,7 @@ import ./badges { ConditionBadge, StageBadge }
 import ./grading_form { GradingForm }
 import ./history { History }
 import ./layout { Shell }
-import ./refund_cards { RefundCards, main_refund }
-import ./statement { Repricing }
+import ./refund_cards { RefundCards, ReturnRepricing }
 import ./words { dollars }
 
 view ReturnScreen(number: Int) at "/returns/{number}" in Shell {
@@ -26,7 +25,7 @@ view ReturnScreen(number: Int) at "/returns/{number}" in Shell {
   }
   if @details.steps.has(:grade) or @details.steps.has(:decide) {
     <GradingForm details={@details} key={@details.stage}>
-      <Background details={@details}/>
+      <History details={@details}/>
     </GradingForm>
   } else {
     <div class="two-columns">
@@ -98,7 +97,7 @@ view Goods(details: ReturnDetails) {
 
 view Background(details: ReturnDetails) {
   if details.stage != :canceled {
-    <Repricing refund={main_refund(details)} promotion={details.promotion}/>
+    <ReturnRepricing details={details} due={details.due}/>
   }
   <History details={details}/>
 }

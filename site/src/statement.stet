@@ -5,7 +5,7 @@ import ../../share/pricing { Money, Promotion }
 import ../../share/refund { Item, Items, Refund, Standing, quote }
 import ../../share/returning { ReturnedItem, reference }
 import ./slip { SlipLine }
-import ./words { dollars, terms }
+import ./words { dollars, faulty_goods, terms }
 
 // `grades` are in the same order as `items`, and there are none before the inspection.
 pub view Statement(refund: Refund, items: [ReturnedItem], grades: [Grade], ...dl) {
@@ -144,42 +144,58 @@ pub view OtherReturnsNote(order_items: [Item], number: Int? = none) {
   }
 }
 
-pub view Repricing(refund: Refund, promotion: Promotion?) {
+pub view Repricing(refund: Refund, promotion: Promotion?, is_top_up: Bool = false) {
   <section class="stack">
     <h2>"What the customer keeps"</h2>
-    if promotion is some(offer) { <ThresholdBar refund={refund} promotion={offer}/> }
+    if promotion is some(offer) {
+      <p id="verdict">{verdict(refund, offer, is_top_up)}</p>
+      <ThresholdBar refund={refund} promotion={offer}/>
+    }
     <div class="before-after">
-      <KeptGoods title="Before this return" standing={refund.before} id="before"/>
-      <KeptGoods title="After it" standing={refund.after} id="after"/>
+      <KeptGoods
+        title={if is_top_up { "Before the top-up" } else { "Before this return" }}
+        standing={refund.before}
+        promotion={promotion}
+        id="before"
+      />
+      <KeptGoods title="After it" standing={refund.after} promotion={promotion} id="after"/>
     </div>
   </section>
 }
 
-view ThresholdBar(refund: Refund, promotion: Promotion) {
-  live whole: Money = max(refund.before.goods, promotion.threshold)
-
-  <p id="verdict">
-    if refund.after.discount > 0 {
-      "The kept items still earn {terms(promotion)}."
-    } else if refund.discount_lost() > 0 {
+fn verdict(refund: Refund, promotion: Promotion, is_top_up: Bool) -> Text {
+  (before, after) = (refund.before, refund.after)
+  counted: Text = if after.faulty > 0 { kept_and_faulty(after) } else { "The kept items" }
+  match (before.earned() > 0, after.earned() > 0) {
+    (true, true) => "{counted} still earn {terms(promotion)}."
+    (false, true) => "{counted} win back the promotion of {terms(promotion)}."
+    (true, false) =>
       "This return breaks up the promotion of {terms(promotion)}, so the kept items go back to full price."
-    } else {
-      "The promotion of {terms(promotion)} didn't apply before this return either."
-    }
-  </p>
+    (false, false) if is_top_up => "{counted} aren't enough for {terms(promotion)}."
+    (false, false) => "The promotion of {terms(promotion)} didn't apply before this return either."
+  }
+}
 
-  kept = percent(refund.after.goods, @whole)
+view ThresholdBar(refund: Refund, promotion: Promotion) {
+  live after = refund.after
+  live whole: Money = max(max(refund.before.counted(), @after.counted()), promotion.threshold)
+
+  // These are the goods that have stopped counting. A top-up has none, and counts more than before.
+  live returned: Money = max(0, refund.before.counted() - @after.counted())
+
+  kept = percent(@after.goods, @whole)
   mark = percent(promotion.threshold, @whole)
 
   <svg class="bar" aria-hidden="true">
     <rect class="track" y="22" height="18" width="100%"/>
     <rect class="kept" y="22" height="18" width="{kept}%"/>
+    <rect class="faulty" y="22" height="18" x="{kept}%" width="{percent(@after.faulty, @whole)}%"/>
     <rect
       class="returned"
       y="22"
       height="18"
-      x="{kept}%"
-      width="{percent(refund.goods(), @whole)}%"
+      x="{percent(@after.counted(), @whole)}%"
+      width="{percent(@returned, @whole)}%"
     />
     <line x1="{mark}%" x2="{mark}%" y1="0" y2="46"/>
     <text x="{mark}%" y="13" class.low={mark < 50.0}>
@@ -187,8 +203,11 @@ view ThresholdBar(refund: Refund, promotion: Promotion) {
     </text>
   </svg>
   <p class="legend">
-    <span class="kept">"Kept {dollars(refund.after.goods)}"</span>
-    <span class="returned">"Returned {dollars(refund.goods())}"</span>
+    <span class="kept">"Kept {dollars(@after.goods)}"</span>
+    if @after.faulty > 0 { <span class="faulty">"Faulty {dollars(@after.faulty)}"</span> }
+    if @returned > 0 or @after.faulty == 0 {
+      <span class="returned">"Returned {dollars(@returned)}"</span>
+    }
   </p>
 }
 
@@ -196,13 +215,20 @@ fn percent(part: Money, whole: Money) -> F64 {
   if whole == 0 { 0.0 } else { F64(part.units) * 100.0 / F64(whole.units) }
 }
 
-view KeptGoods(title: Str, standing: Standing, ...dl) {
+view KeptGoods(title: Str, standing: Standing, promotion: Promotion?, ...dl) {
   <div>
     <h3>{title}</h3>
     <dl class="slip" ...>
       <SlipLine label="Items" amount={standing.goods}/>
-      <SlipLine label="Promotion" amount={-standing.discount}/>
+      <SlipLine
+        label="Promotion"
+        amount={-standing.discount}
+        hint={if standing.unused > 0 { "{dollars(standing.unused)} is left unused" } else { "" }}
+      />
       <SlipLine label="Price" amount={standing.repriced()} class="total"/>
     </dl>
+    if promotion is not none and standing.faulty > 0 {
+      <p class="muted counted">{faulty_goods(standing.faulty)}</p>
+    }
   </div>
 }

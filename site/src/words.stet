@@ -10,3 +10,7 @@ pub fn dollars(amount: Money) -> Text {
 pub fn terms(promotion: Promotion) -> Text {
   "{dollars(promotion.discount)} off above {dollars(promotion.threshold)}"
 }
+
+pub fn faulty_goods(amount: Money) -> Text {
+  "{dollars(amount)} of faulty goods still count toward the threshold"
+}

@@ -3,8 +3,8 @@ import drafts
 import editing { Draft }
 import widgets/toasts
 import ../../share/grading { Condition, Findings, Grade, allows_appeal }
-import ../../share/pricing { Money, Price }
-import ../../share/refund { Refund, quote }
+import ../../share/pricing { Money, Price, Promotion }
+import ../../share/refund { Items, Refund, quote }
 import ../../share/returning { ReturnedItem }
 import ../../src/appeals
 import ../../src/inspections
@@ -21,7 +21,11 @@ pub view GradingForm(details: ReturnDetails, children: view()) {
   var draft = Draft<Findings>.blank().preset((edit new) => new.set(starting_findings(details)))
   live is_appeal = details.stage is :appealed
   live typed = List.filled_by(details.items.size, i => as_typed(@draft.grades[i], details.items[i]))
-  live refund = quote(details.order_items, details.promotion, @typed)
+  live refund = if details.payments.is_empty() {
+    quote(details.order_items, details.promotion, @typed)
+  } else {
+    top_up(details.order_items, details.promotion, details.grades, @typed)
+  }
 
   <div class="two-columns">
     <div class="stack">
@@ -85,6 +89,12 @@ fn as_typed(grade: Draft<Grade>, item: ReturnedItem) -> Grade {
     deduction: min(grade.deduction.value() else 0, item.price),
     note: grade.note.value() else "",
   }
+}
+
+// An appeal that's turned down brings nothing, even if it has Faulty goods that an earlier release
+// paid for without counting them.
+fn top_up(items: Items, promotion: Promotion?, appealed: [Grade], typed: [Grade]) -> Refund {
+  quote(items, promotion, if allows_appeal(appealed, typed) { typed } else { [] })
 }
 
 fn submit_label(details: ReturnDetails, typed: [Grade]) -> Text {

@@ -145,7 +145,7 @@ test "the repricing, its bar and the order show the faulty goods apart from the 
       "$35.00",
       "$55.00 of goods are kept, and $80.00 of faulty goods still count toward the threshold",
     ]
-    expect tab.texts(css(".items .badge")) == ["Faulty", "Refunded in R-1001"]
+    expect tab.texts(css(".items label")) == ["Boots (faulty)", "Scarf", "Socks", "Socks"]
     tab.click("Return item 2, Scarf")
     expect tab.texts(css(".legend span")) == ["Kept $25.00", "Faulty $80.00", "Returned $30.00"]
     for (part, name, start) in [

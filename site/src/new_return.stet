@@ -6,7 +6,6 @@ import ../../share/refund { Item, quote }
 import ../../share/returning { Reason, ReturnedItem, reference }
 import ../../src/orders { OrderDetails }
 import ../../src/returns
-import ./badges { ConditionBadge }
 import ./statement { IfFaultyNote, OtherReturnsNote, Repricing, Statement }
 import ./words { dollars }
 
@@ -56,8 +55,13 @@ pub view NewReturnForm(order: OrderDetails, children: view()) {
         <h2>"New return"</h2>
         if not @chosen.is_empty() {
           <Statement id="estimate" refund={@estimate} items={@chosen} grades={[]}/>
-          <IfFaultyNote estimate={@estimate} items={@chosen} order_items={order.items} promotion={order.entry.sale.promotion}/>
           <p class="muted">"That's before any deduction for damage."</p>
+          <IfFaultyNote
+            estimate={@estimate}
+            items={@chosen}
+            order_items={order.items}
+            promotion={order.entry.sale.promotion}
+          />
           <OtherReturnsNote order_items={order.items}/>
           <ReasonFields/>
           <button class="primary">"Open the return"</button>
@@ -85,9 +89,8 @@ view ItemRow(item: Item, position: Int, is_chosen: Bool, on.choose: Bool) {
         disabled={item.return_number is not none and not is_chosen}
         on.change={on.choose(checked)}
       />
-      {item.name}
+      if item.is_faulty { "{item.name} (faulty)" } else { {item.name} }
     </label>
-    if item.is_faulty { <ConditionBadge condition={:faulty}/> }
     if item.return_number is some(number) {
       <a class="badge" class.success={item.is_refunded} href="/returns/{number}">
         if item.is_refunded { "Refunded in {reference(number)}" } else { "In {reference(number)}" }

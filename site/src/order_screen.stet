@@ -51,7 +51,9 @@ view Balance(order: OrderDetails) {
         </dd>
       }
       if order.entry.sale.promotion is not none and @standing.faulty > 0 {
-        <dd>"{dollars(@standing.goods)} of goods are kept, and {faulty_goods(@standing.faulty)}"</dd>
+        <dd>
+          "{dollars(@standing.goods)} of goods are kept, and {faulty_goods(@standing.faulty)}"
+        </dd>
       }
     </div>
   </dl>

@@ -40,7 +40,12 @@ pub view RefundCards(details: ReturnDetails) {
     <aside class="card stack">
       <h2>"Expected refund"</h2>
       <Statement id="estimate" refund={main_refund(details)} items={details.items} grades={[]}/>
-      <IfFaultyNote estimate={main_refund(details)} items={details.items} order_items={details.order_items} promotion={details.promotion}/>
+      <IfFaultyNote
+        estimate={main_refund(details)}
+        items={details.items}
+        order_items={details.order_items}
+        promotion={details.promotion}
+      />
       <p class="muted">"An inspector still has to grade the goods, and may deduct for damage."</p>
       <OtherReturnsNote order_items={details.order_items} number={details.number}/>
     </aside>

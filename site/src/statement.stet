@@ -169,8 +169,7 @@ fn verdict(refund: Refund, promotion: Promotion, is_top_up: Bool) -> Text {
   match (before.earned() > 0, after.earned() > 0) {
     (true, true) => "{counted} still earn {terms(promotion)}."
     (false, true) => "{counted} win back the promotion of {terms(promotion)}."
-    (true, false) =>
-      "This return breaks up the promotion of {terms(promotion)}, so the kept items go back to full price."
+    (true, false) => "This return breaks up the promotion of {terms(promotion)}, so the kept items go back to full price."
     (false, false) if is_top_up => "{counted} aren't enough for {terms(promotion)}."
     (false, false) => "The promotion of {terms(promotion)} didn't apply before this return either."
   }
@@ -204,7 +203,9 @@ view ThresholdBar(refund: Refund, promotion: Promotion) {
   </svg>
   <p class="legend">
     <span class="kept">"Kept {dollars(@after.goods)}"</span>
-    if @after.faulty > 0 { <span class="faulty">"Faulty {dollars(@after.faulty)}"</span> }
+    if @after.faulty > 0 {
+      <span class="faulty">"Faulty {dollars(@after.faulty)}"</span>
+    }
     if @returned > 0 or @after.faulty == 0 {
       <span class="returned">"Returned {dollars(@returned)}"</span>
     }

@@ -170,14 +170,49 @@ pub proof fn separately_is_together(
   prove settled(settled(items, earlier), later) == settled(items, both)
 }
 
-// A refund is never more than the price of the goods in it, plus any deduction that it gives back.
+// A refund is never more than the price of the goods in it, plus any deduction or promotion that it
+// gives back.
 pub proof fn no_refund_exceeds_its_goods(refund: Refund, promotion: Promotion?) {
   require refund.before.paid == refund.after.paid and refund.goods() >= 0
-  require refund.before.discount == discount_on(refund.before.goods, promotion)
-  require refund.after.discount == discount_on(refund.after.goods, promotion)
-  claim refund.amount() <= refund.goods() + max(0, -refund.deductions())
+  require every it in [refund.before, refund.after] {
+    it.discount == min(it.goods, it.earned())
+      and it.earned() == discount_on(it.goods + it.faulty, promotion)
+  }
+
+  claim refund.amount() <= refund.goods() + max(0, -refund.deductions()) + refund.discount_won()
 }
 
 pub proof fn a_second_refund_is_nothing(items: Items, promotion: Promotion?, grades: [Grade]) {
   claim quote(settled(items, grades), promotion, grades).amount() == 0
+}
+
+// Whether the customer is no worse off for an item as it is `now`. It may have come back since, but
+// only as Faulty.
+pub spec fn is_no_dearer(now: Item, was: Item) -> Bool {
+  now.price == was.price
+    and now.deduction <= was.deduction
+    and (now.is_faulty or (now.is_refunded == was.is_refunded and not was.is_faulty))
+}
+
+// Finding faults and lowering deductions never cost the promotion, or let the shop keep more.
+pub proof fn faults_cost_nothing(was: Items, now: Items, promotion: Promotion?) {
+  require now.size == was.size and every i, item in was { is_no_dearer(now[i], item) }
+
+  spec (before, after) = (standing(was, promotion), standing(now, promotion))
+  claim after.earned() >= before.earned()
+  claim after.paid == before.paid and after.money_kept() <= before.money_kept()
+
+  counted_is_one_sum(was, promotion)
+  counted_is_one_sum(now, promotion)
+  prove after.counted() >= before.counted()
+  prove after.goods <= before.goods and after.deductions <= before.deductions
+}
+
+proof fn counted_is_one_sum(items: Items, promotion: Promotion?) {
+  claim standing(items, promotion).counted()
+    == items.sum(item => if item.is_refunded and not item.is_faulty {
+      Money.units(0)
+    } else {
+      item.price
+    })
 }

@@ -1,7 +1,7 @@
 // A customer's appeal against their grades, and a second inspector's decision.
 import calls
 import server/backend { Tx }
-import ../share/grading { Findings, Grade, allows_appeal }
+import ../share/grading { Findings, Grade, allows_appeal, total_deduction }
 import ../share/returning { Grounds }
 import ./access
 import ./books
@@ -36,6 +36,8 @@ export mutation decide(edit db: State, edit tx: Tx, number: Int, findings: Findi
   }
 
   is_allowed = allows_appeal(saved.grades(), findings.grades)
+  prove (total_deduction(findings.grades) < total_deduction(saved.grades()))
+    == any i, grade in findings.grades { grade.deduction < saved.grades()[i].deduction }
   prove is_allowed == books.is_improved(saved.grades(), findings.grades)
   if is_allowed and saved.payout is :paid { saved.payout = :top_up_due }
   saved.decision = Inspection { findings, by: access.stamp(tx) }

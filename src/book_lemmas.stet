@@ -4,7 +4,7 @@ import ../share/pricing { Promotion }
 import ../share/refund { Item, Items }
 import ../share/sale { Line, max_items }
 import ./books { agree, are_valid, is_sound }
-import ./records { Order, Return, Stamp }
+import ./records { Order, Payment, Return, Stamp }
 import ./state { State }
 
 // ## Keeping the books valid
@@ -55,6 +55,40 @@ pub proof fn paying_is_sound(order: Order, number: Int, saved: Return, by: Stamp
       and order.with_payment(number, saved.grades(), by) returns now {
     prove books.fit_prices(saved.grades(), saved.items)
     settles_its_items(order, number, saved, saved.grades(), now.items)
+    prove now.standing().paid == order.standing().paid
+    prove books.matches_its_sale(now)
+    prove books.kept_items_are_untouched(now)
+    prove is_sound(now)
+    spec paid = Return { ..saved, payout: :paid }
+    prove books.holds_its_items(now, number, paid)
+    prove books.refunds_follow_grades(now, number, paid)
+    prove now.payments.last() is some(newest) and now.payments == order.payments + [newest]
+    if now.payments.last() is some(newest) {
+      prove books.faults_count_as(now.items, newest)
+      payment_matches_payout(order, now, number, saved, newest)
+    }
+  }
+}
+
+proof fn payment_matches_payout(
+  was: Order,
+  now: Order,
+  number: Int,
+  saved: Return,
+  newest: Payment,
+) {
+  require saved.awaits_payment() and agree(was, number, saved)
+  require now.payments == was.payments + [newest]
+  require newest.return_number == number and newest.grades == saved.grades()
+  require books.are_refunded_as(now.items, newest.grades)
+    and books.faults_count_as(now.items, newest)
+  claim books.payments_match_payout(now, number, Return { ..saved, payout: :paid })
+
+  earlier = was.payments.filter(payment => payment.return_number == number)
+  prove now.payments.filter(payment => payment.return_number == number) == earlier + [newest]
+  prove books.faults_are_paid_or_due(newest.grades, saved.grades(), :paid)
+  if saved.payout is :top_up_due {
+    prove earlier.size == 1 and earlier[0].grades == saved.inspection?.findings.grades
   }
 }
 
@@ -69,10 +103,15 @@ proof fn settles_its_items(
     and books.holds_its_items(order, number, saved)
     and books.fit_prices(grades, saved.items)
   require refund.settled(order.items, grades) == items
-  claim books.are_refunded_as(items, grades)
+  claim every grade in grades { is_refunded_as(items, grade) }
   claim every i, item in order.items {
     if item.return_number == number {
-      items[i] == Item { ..item, is_refunded: true, deduction: items[i].deduction }
+      items[i] == Item {
+        ..item,
+        is_refunded: true,
+        deduction: items[i].deduction,
+        is_faulty: items[i].is_faulty,
+      }
     } else {
       items[i] == item
     }
@@ -100,7 +139,10 @@ proof fn others_still_agree(was: Order, now: Order, number: Int, other: Int, sav
 // ## Where an order stands
 
 pub spec fn is_refunded_as(items: [Item], grade: Grade) -> Bool {
-  items.get(grade.position) is some(item) and item.is_refunded and item.deduction == grade.deduction
+  items.get(grade.position) is some(item)
+    and item.is_refunded
+    and item.deduction == grade.deduction
+    and item.is_faulty == (grade.condition is :faulty)
 }
 
 pub proof fn stands_as_if_returned_together(as_bought: Order, order: Order, grades: [Grade]) {
@@ -123,6 +165,7 @@ pub proof fn stands_as_if_returned_together(as_bought: Order, order: Order, grad
     items[i].price == item.price
       and items[i].is_refunded == item.is_refunded
       and items[i].deduction == item.deduction
+      and items[i].is_faulty == item.is_faulty
   }
 }
 

@@ -166,6 +166,8 @@ pub fn payments_match_payout(order: Order, number: Int, saved: Return) -> Bool {
     return false
   }
 
+  // Once the decision's grades have been paid for, no top-up is due.
+  if saved.payout is :top_up_due { return payments.size == 1 and latest.grades == first }
   if payments.size == 1 { return latest.grades == first or latest.grades == second }
   payments.size == 2
     and payments[0].grades == first

@@ -2,6 +2,7 @@
 // after any steps that anyone takes, in any order. None of this runs.
 import ../share/grading { Grade }
 import ../share/pricing { Money }
+import ../share/refund
 import ../share/sale { Sale }
 import ./book_lemmas
 import ./books
@@ -35,16 +36,27 @@ pub proof fn refunds_stay_within_what_was_paid(db: State, id: Text, order: Order
 }
 
 // Whether no top-up is due on the order, and its paid returns ended with just these grades. It says
-// nothing of how they were split between returns, or of which came first.
+// nothing of how they were split between returns, of which came first, or of when a fault was
+// found.
 spec fn is_paid_up_for(db: State, id: Text, grades: [Grade]) -> Bool {
   (every number: Int {
     if db.returns.row(number) is some(saved) and saved.order_id == id and saved.payout != :unpaid {
-      saved.payout is :paid and every grade in final_grades(saved) { grades.has(grade) }
+      saved.payout is :paid
+        and not has_uncounted_fault(db, number, saved)
+        and every grade in final_grades(saved) { grades.has(grade) }
     }
   })
     and every grade in grades {
       any number: Int { is_paid_with(db, id, number, grade) }
     }
+}
+
+// The limit on saved data. It needs a return whose latest payment is from an earlier release.
+spec fn has_uncounted_fault(db: State, number: Int, saved: Return) -> Bool {
+  db.orders.row(saved.order_id) is some(order)
+    and order.payments_for(number).last() is some(latest)
+    and not latest.counts_faults
+    and any grade in final_grades(saved) { grade.condition is :faulty }
 }
 
 spec fn is_paid_with(db: State, id: Text, number: Int, grade: Grade) -> Bool {
@@ -136,8 +148,8 @@ pub proof fn graded_goods_are_owed(db: State, number: Int, saved: Return, order:
   book_lemmas.first_refund_is_itemized(order, number, saved, saved.grades())
 }
 
-// A customer who wins an appeal after being paid is owed the difference. The part of the old
-// deduction that the shop absorbed was never charged, so that isn't given back.
+// A customer who wins an appeal after being paid is owed the difference, and any promotion that's
+// won back. What the shop absorbed was never charged, so that isn't given back.
 pub proof fn a_won_appeal_is_topped_up(
   db: State,
   number: Int,
@@ -149,14 +161,19 @@ pub proof fn a_won_appeal_is_topped_up(
   require db.returns.row(number) == saved and db.orders.row(saved.order_id) == order
   require order.payments_for(number).last() == paid
   require deducted(final_grades(saved)) < deducted(paid.grades)
+    or (paid.counts_faults and books.is_improved(paid.grades, final_grades(saved)))
 
   spec won = deducted(paid.grades) - deducted(final_grades(saved))
   claim saved.stage() is :to_pay
   claim order.due_for(saved) is some(due)
     and due.goods() == 0
     and due.deductions() == -won
-    and due.amount() == max(0, won - order.standing().absorbed())
+    and due.promotion() >= 0
+    and due.amount() == max(0, won + due.promotion() - order.standing().absorbed())
 
   prove books.agree(order, number, saved)
   book_lemmas.top_up_is_itemized(order, number, saved, paid.grades, saved.grades())
+  items = refund.settled(order.items, saved.grades())
+  prove every i, item in order.items { refund.is_no_dearer(items[i], item) }
+  refund.faults_cost_nothing(order.items, items, order.sale.promotion)
 }

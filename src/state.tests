@@ -426,6 +426,18 @@ test "the same grades aren't paid for twice" {
     .contains("just the payments")
 }
 
+// The deductions are the same before and after, so only the payments show that nothing is due.
+test "a fault that has been topped up isn't due again" {
+  var db = appealed_against(damaged(0, 0))
+  pay_with(edit db, 0)
+  regrade(edit db, faulty(0))
+  set_payout(edit db, :top_up_due)
+  expect broken(db, "ann", :agent, pay_as_faulty) == ""
+  pay_as_faulty(edit db)
+  expect broken(db, "ann", :agent, it => set_payout(edit it, :top_up_due))
+    .contains("just the payments")
+}
+
 test "a payment's return exists" {
   expect broken_in_order(paid(), "ann", :agent, order => pay_again(edit order, 7, 5))
     .contains("as it was graded")

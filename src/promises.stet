@@ -3,6 +3,7 @@
 import ../share/grading { Grade }
 import ../share/pricing { Money }
 import ../share/refund
+import ../share/refund { Refund }
 import ../share/sale { Sale }
 import ./book_lemmas
 import ./books
@@ -131,6 +132,61 @@ pub proof fn any_order_gives_the_same_total(
 
   payments_add_up_to_one_refund(db, ids.0, one, grades, one.sale, one.entered)
   payments_add_up_to_one_refund(db, ids.1, other, grades, one.sale, one.entered)
+}
+
+// Whether two lists grade the same goods, and `better` takes no Faulty away and raises no
+// deduction.
+spec fn are_no_worse(better: [Grade], grades: [Grade]) -> Bool {
+  better.size == grades.size and every i, grade in grades {
+    better[i].position == grade.position
+      and better[i].deduction <= grade.deduction
+      and (better[i].condition is :faulty or grade.condition != :faulty)
+  }
+}
+
+// Grading an item Faulty never gives the customer a smaller total than another grade would, and
+// nor does any decision that an appeal can reach.
+pub proof fn better_grades_never_lower_the_total(
+  db: State,
+  ids: (Text, Text),
+  one: Order,
+  other: Order,
+  grades: [Grade],
+  better: [Grade],
+) {
+  require books.are_valid(db) and db.orders.row(ids.0) == one and db.orders.row(ids.1) == other
+  require one.sale.lines == other.sale.lines and one.sale.promotion == other.sale.promotion
+  require is_paid_up_for(db, ids.0, grades) and is_paid_up_for(db, ids.1, better)
+  require are_no_worse(better, grades)
+  claim one.payments.sum(it => it.amount) <= other.payments.sum(it => it.amount)
+
+  payments_add_up_to_one_refund(db, ids.0, one, grades, one.sale, one.entered)
+  payments_add_up_to_one_refund(db, ids.1, other, better, one.sale, one.entered)
+  if Order.from_sale(one.sale, one.entered) is some(as_bought) {
+    better_grades_refund_no_less(as_bought, grades, better)
+  }
+}
+
+// The same goes for one return, whatever has been refunded before it.
+pub proof fn better_grades_refund_no_less(order: Order, grades: [Grade], better: [Grade]) {
+  require are_no_worse(better, grades)
+  claim order.quote(grades).amount() <= order.quote(better).amount()
+
+  (was, now) = (refund.settled(order.items, grades), refund.settled(order.items, better))
+  prove every i, item in was { refund.is_no_dearer(now[i], item) }
+  refund.faults_cost_nothing(was, now, order.sale.promotion)
+}
+
+// A return of only Faulty goods never breaks up a promotion, and never leaves the customer owing.
+pub proof fn faulty_goods_cost_nothing(order: Order, saved: Return, due: Refund) {
+  require order.due_for(saved) == due
+  require every grade in final_grades(saved) { grade.condition is :faulty and grade.deduction == 0 }
+  claim due.after.earned() >= due.before.earned() and due.discount_lost() == 0
+  claim due.amount() >= 0
+
+  items = refund.settled(order.items, saved.grades())
+  prove every i, item in order.items { refund.is_no_dearer(items[i], item) }
+  refund.faults_cost_nothing(order.items, items, order.sale.promotion)
 }
 
 // A graded return is owed a refund, which counts just its own goods and its own deductions.

@@ -34,8 +34,8 @@ def enter_order(number):
     return call("orders/enter", entry={"customer": {"name": "Croesus"}, "sale": sale}), sale
 
 
-def findings(positions, deduction):
-    grade = {"condition": "damaged", "deduction": deduction, "note": "é" * 500}
+def findings(positions, condition, deduction):
+    grade = {"condition": condition, "deduction": deduction, "note": "é" * 500}
     return {"grades": [{"position": at, **grade} for at in positions], "remark": "é" * 500}
 
 
@@ -43,14 +43,14 @@ def pay(number):
     call("payments/record", number=number, seen=call("return_details/one", number=number)["due"])
 
 
-def refund_and_top_up(order, sale, positions):
+def refund_and_top_up(order, sale, positions, decided):
     number = call(
         "returns/open", order_id=order, seen=sale, positions=positions, reason="other", note=""
     )
-    call("inspections/grade", number=number, findings=findings(positions, 10))
+    call("inspections/grade", number=number, findings=findings(positions, "damaged", 10))
     pay(number)
     call("appeals/enter", number=number, grounds="é" * 2000)
-    call("appeals/decide", by=colleague, number=number, findings=findings(positions, 0))
+    call("appeals/decide", by=colleague, number=number, findings=findings(positions, decided, 0))
     pay(number)
 
 
@@ -58,8 +58,9 @@ with serving():
     hire_colleague()
     order, sale = enter_order("APART")
     for position in range(ITEMS):
-        refund_and_top_up(order, sale, [position])
-    refund_and_top_up(*enter_order("TOGETHER"), list(range(ITEMS)))
-    paid = 2 * (ITEMS * PRICE - PRICE)
+        refund_and_top_up(order, sale, [position], "faulty" if position % 2 else "damaged")
+    for decided in ["damaged", "faulty"]:
+        refund_and_top_up(*enter_order(f"ALL {decided}"), list(range(ITEMS)), decided)
+    paid = 3 * (ITEMS * PRICE - PRICE)
     totals = call("ledger/totals")
     assert totals == {"paid": paid, "refunded": paid, "kept": 0}, totals

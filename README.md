@@ -4,7 +4,7 @@ A web app for a shop's returns desk. It works out each refund by repricing what 
 
 An agent enters an order and ticks what's coming back. An inspector grades the goods and sets any deduction. The agent then records the itemized refund, and can enter the customer's appeal, which a different inspector decides. A ledger lists every refund. The app only records money, and moves none.
 
-Say that $135 of goods earned $20 off orders above $100, so $115 was paid. Sending back $80 boots leaves $55, which doesn't earn the promotion, so the refund is $60.
+Say that $135 of goods earned $20 off orders above $100, so $115 was paid. Sending back $80 boots leaves $55, which doesn't earn the promotion, so the refund is $60. If the inspector grades them Faulty, they still count toward the threshold, and the refund is $80.
 
 [NOTES.md](NOTES.md) has the open questions, who may do what, and the other rules.
 
@@ -20,30 +20,33 @@ Start reading at share/refund.stet, which has the arithmetic, src/state.stet, wh
 
 Proved of every change that the server can make (src/state.stet and src/books.stet):
 - An order's items are the lines that were typed, and what was paid is their price less any promotion that they earn.
-- An order's refunds and the money kept add up to exactly what was paid. The money kept is the repriced goods plus the deductions, but never more than was paid.
+- An order's refunds and the money kept add up to exactly what was paid. The money kept is the repriced goods plus the deductions, but never more than was paid. The kept goods get the promotion if they and the faulty goods that count are together above its threshold, and it never takes them below $0.
+- The goods that count as faulty are just those that their return's latest payment has as Faulty, unless an earlier release recorded it.
 - An item is in one return at a time, and once it's refunded it stays refunded in that return, so no other can have it. Canceling a return frees its items, and a return that has a payment can't be canceled.
-- A return is marked paid only if it has a payment, and it has a second only as the top-up for a lowered deduction. Each payment belongs to one of its order's returns.
+- A return is marked paid only if it has a payment, and it has a second only as the top-up for a lowered deduction or a fault found on appeal. A decision after payment leaves a top-up due just in those two cases. Each payment belongs to one of its order's returns.
 - A payment is worked out from the grades that it shows. Those are the inspector's, or the appeal's if that had been decided.
 - No account decides or cancels an appeal against its own grades.
 - Once an appealed return is canceled, the account that gave the appealed grades never again grades a return of that order, or decides an appeal on one.
-- A deduction is never more than its item's price, and an appeal never raises one.
+- A deduction is never more than its item's price, and an appeal never raises one or takes Faulty away.
 - Grades, appeals, decisions and payments carry the account that made them, whose role allowed it, and are never rewritten.
 - An order's prices and promotion don't change while it has returns, other than canceled ones.
 - No new order, or changed number, has the same letters and digits as another order's number. Picking out a number's letters and digits is only tested.
 
 Proved of what the customer gets, after any steps in any order (src/promises.stet):
-- Once no top-up is due, an order's recorded payments add up to the refund for sending its paid returns' goods back all at once, with their final deductions. That counts top-ups and repayments, however the goods were split and whichever was paid first.
+- Once no top-up is due, an order's recorded payments add up to the refund for sending its paid returns' goods back all at once, with their final grades. That counts top-ups and repayments, however the goods were split, whichever was paid first, and whenever a fault was found.
+- That total is never smaller if a grade is Faulty instead, or a deduction is lower, which is all that an appeal can do to it. This and the line above leave out an order with Faulty goods that fall under the limit on saved data, below.
+- A return of only Faulty goods, with no deduction, never breaks up a promotion or leaves the customer owing. Grading is proved to refuse a deduction on a Faulty item.
 - An order's payments never come to less than nothing, or to more than was paid.
 - A graded return is owed a refund until it's paid or canceled, and that counts just its own goods and deductions. Meanwhile it's "To pay" or "Under appeal".
-- A customer who wins an appeal after being paid is owed the difference, less whatever the shop had absorbed, and the return stays "To pay" until that's recorded.
+- A customer who wins an appeal after being paid is owed the difference and any promotion won back, less whatever the shop had absorbed, and the return stays "To pay" until that's recorded. If an earlier release paid it and the appeal only found a fault, what's proved is that a new decision leaves a top-up due, and that paying it counts the fault.
 
 Proved of the arithmetic (share/refund.stet):
-- With the same deductions, refunding items separately gives the same total as refunding them together.
-- Refunding the same items again, with the same deductions, comes to nothing.
-- A refund is its goods, less the lost promotion and the deductions, plus what the shop absorbs.
+- With the same grades, refunding items separately gives the same total as refunding them together.
+- Refunding the same items again, with the same grades, comes to nothing.
+- A refund is its goods, less the deductions and any promotion that's lost or left unused, plus any that's won back and what the shop absorbs. Which of those three names a change in the promotion gets is only tested.
 
 Proved of each step (the claims on the mutations, and src/access.stet):
-- Opening, grading, appealing, deciding, paying and canceling are each accepted exactly when the caller's role, any bar on them, the return's stage and the input allow it. Each saves what was sent, and a payment is the refund that the agent saw. A cancellation gives up only the refund that they saw.
+- Opening, grading, appealing, deciding, paying and canceling are each accepted exactly when the caller's role, any bar on them, the return's stage and the input allow it. A Faulty grade needs a note. Each saves what was sent, and a payment is the refund that the agent saw. A cancellation gives up only the refund that they saw.
 - An order or a correction that's accepted saves the sale and the customer that were sent.
 - That such a request doesn't panic is only tested, and so is accepting a valid order or correction.
 
@@ -52,9 +55,13 @@ Proved of an inspector (src/privacy.stet and src/main.stet):
 - A return's details, and its row in a list, are the same whoever the customer is. Only one function can read a customer's details, and it gives an inspector nothing.
 - That the desk and the list of returns don't give a customer away by which rows they pick, or by their order, is only tested. Nothing checks timing.
 
-The proofs trust Stet's store, and that sign-in names the right account and role. The rules in the first list are also checked on every change. Rows from a backup or an earlier release aren't proved to be right, so a release won't start unless their orders, returns and payments agree, and no account has heard its own appeal. That check leaves out whether each signer's role allowed their step, whether they were barred, and how an old payment was itemized.
+The proofs trust Stet's store, and that sign-in names the right account and role. The rules in the first list are also checked on every change. Rows from a backup or an earlier release aren't proved to be right, so a release won't start unless their orders, returns and payments agree, and no account has heard its own appeal. That check leaves out whether each signer's role allowed their step, whether they were barred, whether a Faulty grade has a note, what an earlier release's decision did about Faulty, and how an old payment was itemized.
 
 Only tested: signing in, managing accounts and withdrawing invitations (each one's recorded sender is checked on every change), refusing an order number that has no letter or digit, keeping drafts, everything that the screens, the lists and the ledger show, and what happens with stale screens, races, lost replies and crashes.
+
+Goods that were refunded as Faulty before faults counted are priced as if As new, and their payments keep their amounts and lines. If such a return later has a top-up recorded, that counts all of its Faulty goods. An appeal that's turned down brings none, and a return of only Faulty goods can't be appealed. Whatever was still unpaid follows the new rules.
+
+A bar stays with its own order, and doesn't follow a receipt to another. So if an agent renumbers that order and enters the receipt afresh, the barred inspector can grade the new one. They can also grade another saved order whose number matches.
 
 Only letters and digits tell order numbers apart, so A-100 and #a100 are the same order, and so are 1-23 and 12-3. The app can't stop the same receipt from being entered under other letters or digits, or one person from having two accounts. Inspectors can read notes and appeals, so keep customers' names out of those.
 
@@ -68,7 +75,7 @@ The page uses the starter's look, data_table, dialog, drafts, menus, toasts, ico
 - widgets/tabs, for a return. Its goods, refund and history are read and printed together.
 
 ## Putting it online
-Stet's pages are experimental, and `stet doc KNOWN.pages` lists their known bugs. Take a backup before an upgrade, since a release from before invitations had senders won't start while one of those is waiting.
+Stet's pages are experimental, and `stet doc KNOWN.pages` lists their known bugs. Take a backup before an upgrade, since an earlier release can't be relied on to read what this one saves. One from before faults counted won't start once this one has recorded a payment.
 
 For a hosting service, run `stet release --verify --target x86_64-linux-gnu` and then `stet deploy docker`, which adds a Dockerfile and out/backup. Ship everything in out/, and give it these settings. `stet doc DEPLOY BACKUPS` has the rest.
 - HOST=0.0.0.0 serves other machines, and PORT is 8080 by default. HOSTS lists the names that people call it by, separated by commas, such as notes.example.com or a router's nas.lan or nas.fritz.box. The server refuses any other, apart from an address or a local name such as localhost.

@@ -1,7 +1,7 @@
 # Notes
 
 ## Open questions
-- **Should a decision from before faults counted be put right?** It could take Faulty away, or make a paid item Faulty with no top-up, since neither changed the refund then. Both stand, as a decision is never rewritten and no settled return reopens. So if the first kind is still unpaid, it's paid as decided, which can be less than the appealed grades would bring today.
+None.
 
 ## Rules that always hold
 1. An order's refunds and the money that the shop keeps add up to exactly what was paid.
@@ -19,7 +19,9 @@
 13. An invitation works only while whoever sent it last is a manager who can sign in. Disabling them, or giving them another role, withdraws it at that moment, and restoring them doesn't bring it back. README.md gives the two limits.
 14. No new order, or changed number, has the same letters and digits as another order's number.
 15. A return of only Faulty goods never breaks up a promotion, and never leaves the customer owing money.
-16. Grading an item Faulty never gives the customer a smaller total than another grade would, and no appeal lowers their total.
+16. Grading an item Faulty never gives the customer a smaller total than another grade would, and no appeal lowers their total. README.md gives the limit for a decision from before faults counted.
+17. Paying everything that's due on an order records every payment in its list, or none, and they come to exactly the total that the agent confirmed.
+18. A second click, a lost reply or another agent at the same moment never gets a payment recorded twice.
 
 | Who | Sees | Does |
 |-|-|-|
@@ -47,10 +49,16 @@
 - Every new Faulty grade needs a note that says what's wrong, even in a decision that only keeps an item Faulty.
 - A graded return can be appealed once, before or after it's paid, unless all of its items are Faulty. The decision needs a reason. The history calls the appeal allowed if it lowered a deduction or made an item Faulty, and names that item.
 - A refund can be paid while its appeal waits. A top-up reprices the order as it then stands, so it includes any promotion won back, and leaves out whatever the shop had absorbed. The decision's grades count only once it's recorded.
-- A refund is fixed when it's paid. Until then, goods in the order's other unpaid returns count as kept.
+- A refund is fixed when it's paid. Until then, its own page counts the goods in the order's other unpaid returns as kept.
+- When two or more payments are due on an order, its page lists them, oldest return first, with their total. That's everything an agent could record now, even at $0. Top-ups, repayments and returns under appeal are marked, and a repayment counts against the total.
+- Each line of that list is priced as if those above it had been paid, so a promotion is only lost once. A line can therefore differ from the figure on its return's page, which is for paying that return next.
+- One button records the whole list, after one confirmation that's worded as for a single payment of the total. Each return gets its own payment, with the agent's name, and a waiting appeal goes on waiting.
+- If the list has changed since the agent saw it, nothing is recorded, and they're told to check the new figures. A changed mark or repricing counts, even if the total is the same.
+- A listed return's page says that more is due on the order, and it can still be paid by itself. It links to the order for agents and managers, since an inspector can't open one. That note isn't printed.
 - Before grading, the expected refund assumes As new. Where all Faulty would bring more, that figure is given too.
 - An itemized refund or top-up marks each Faulty item, with its note. A promotion won back has a line of its own, in full. So does any part that the kept goods have become too cheap to use, which isn't called lost. The ledger puts both under Promotion.
 - The repricing, its bar and the order's page show the faulty goods that count, apart from the kept goods. A return shows its top-up's repricing if that counts more faulty goods, and otherwise its refund's.
+- If the promotion applies neither before a return nor after it, the repricing says that an earlier return lost it, or else that the order never earned it.
 - A return can be canceled until it's paid. That ends any appeal, and its items can be returned again. It's refused if the stage or the refund has changed since the agent saw it.
 - A barred inspector's earlier grades and decisions stand. A return that they can't take tells them why, and the desk marks it "For another inspector". If everyone is barred, it waits until someone else is made an inspector.
 - An order's other returns link to each one that was appealed and then canceled. The next inspector's deduction isn't capped by it, since the goods may have been used meanwhile.

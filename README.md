@@ -61,6 +61,8 @@ Only tested: signing in, managing accounts and withdrawing invitations (each one
 
 Goods that were refunded as Faulty before faults counted are priced as if As new, and their payments keep their amounts and lines. If such a return later has a top-up recorded, that counts all of its Faulty goods. An appeal that's turned down brings none, and a return of only Faulty goods can't be appealed. Whatever was still unpaid follows the new rules.
 
+A decision from before faults counted stands, paid or not. It could take Faulty away, or make a paid item Faulty with no top-up, and neither is put right. So one of the first kind that's still unpaid is paid as decided, which can be less than the appealed grades would bring today.
+
 A bar stays with its own order, and doesn't follow a receipt to another. So if an agent renumbers that order and enters the receipt afresh, the barred inspector can grade the new one. They can also grade another saved order whose number matches.
 
 Only letters and digits tell order numbers apart, so A-100 and #a100 are the same order, and so are 1-23 and 12-3. The app can't stop the same receipt from being entered under other letters or digits, or one person from having two accounts. Inspectors can read notes and appeals, so keep customers' names out of those.

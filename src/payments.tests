@@ -3,8 +3,8 @@ import tasks
 import test_tabs { BrowserTab, css }
 import server/scenarios { TestClient, becomes_true, kill, start, wait }
 import ../share/grading { Grade }
-import ../share/pricing { Money, Promotion }
-import ../share/sale { Sale }
+import ../share/pricing { Money, Price, Promotion }
+import ../share/sale { Line, Sale }
 import ./appeals { appealing, deciding }
 import ./inspections { as_new, damaged, faulty, inspecting }
 import ./lists { table_rows }
@@ -315,8 +315,37 @@ test "a return that costs more than it brings is explained, and can be settled o
       expect tab.is_visible("$92.50 for goods + $25.00 for damage − $2.50 absorbed")
       tab.visit("/returns/{open_return(ann, order, [boots])}")
       expect slip(tab, "#estimate") == ["Boots $80.00", "Absorbed earlier −$2.50", "Refund $77.50"]
-      expect tab.has_text(css("#verdict"), "didn't apply before this return")
+      expect tab.has_text(css("#verdict"), "An earlier return lost the promotion")
     }
+  })
+}
+
+fn verdict(tab: BrowserTab) -> List<Text> { tab.texts(css("#verdict")) }
+
+test "a promotion that doesn't apply was lost by an earlier return, or was never earned"
+    with scenarios, test_tabs {
+  play(() => {
+    (ann, ivy) = (hired("ann", :agent), hired("ivy", :inspector))
+    order = ann.send(entering(outfit()))
+    expect pay(ann, graded_return(ann, ivy, order, [as_new(boots)])) == 60
+    lost: List<Text> = ["An earlier return lost the promotion of $20.00 off above $100.00."]
+    tab = ann.open_tab("/orders/{order}")
+    tab.click("Return item 2, Scarf")
+    expect verdict(tab) == lost
+    tab.click("Open the return")
+    expect tab.address() == "/returns/1002" and verdict(tab) == lost
+    ivy.send(inspecting(1002, [as_new(scarf)]))
+    expect pay(ann, 1002) == 30
+    tab.reload()
+    expect verdict(tab) == lost
+    tab.visit("/returns/1001")
+    expect tab.has_text(css("#verdict"), "This return breaks up the promotion")
+
+    // An order of exactly the threshold doesn't earn it either.
+    lines: List<Line> = [Line { id: 1, name: "Boots", price: each(Price(80), 100) }]
+    only_boots = ann.send(entering(Sale { ..outfit("B-2"), lines }))
+    tab.visit("/returns/{graded_return(ann, ivy, only_boots, [as_new(boots)])}")
+    expect verdict(tab) == ["The order never earned the promotion of $20.00 off above $100.00."]
   })
 }
 

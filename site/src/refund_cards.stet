@@ -25,13 +25,13 @@ pub view ReturnRepricing(details: ReturnDetails, due: Refund?) {
   live top_up = details.payments.get(1)?.refund else due
 
   if details.payments.is_empty() {
-    <Repricing refund={due else main_refund(details)} promotion={details.promotion}/>
+    <Repricing refund={due else main_refund(details)} order_items={details.order_items} promotion={details.promotion}/>
   } else if details.promotion is not none
       and @top_up is some(refund)
       and refund.after.faulty > refund.before.faulty {
-    <Repricing refund={refund} promotion={details.promotion} is_top_up={true}/>
+    <Repricing refund={refund} order_items={details.order_items} promotion={details.promotion} is_top_up={true}/>
   } else {
-    <Repricing refund={main_refund(details)} promotion={details.promotion}/>
+    <Repricing refund={main_refund(details)} order_items={details.order_items} promotion={details.promotion}/>
   }
 }
 

@@ -1,7 +1,7 @@
 // An itemized refund, and the repricing behind it.
 import locale
 import ../../share/grading { Grade }
-import ../../share/pricing { Money, Promotion }
+import ../../share/pricing { Money, Promotion, discount_on }
 import ../../share/refund { Item, Items, Refund, Standing, quote }
 import ../../share/returning { ReturnedItem, reference }
 import ./slip { SlipLine }
@@ -144,11 +144,11 @@ pub view OtherReturnsNote(order_items: [Item], number: Int? = none) {
   }
 }
 
-pub view Repricing(refund: Refund, promotion: Promotion?, is_top_up: Bool = false) {
+pub view Repricing(refund: Refund, order_items: [Item], promotion: Promotion?, is_top_up: Bool = false) {
   <section class="stack">
     <h2>"What the customer keeps"</h2>
     if promotion is some(offer) {
-      <p id="verdict">{verdict(refund, offer, is_top_up)}</p>
+      <p id="verdict">{verdict(refund, order_items, offer, is_top_up)}</p>
       <ThresholdBar refund={refund} promotion={offer}/>
     }
     <div class="before-after">
@@ -163,15 +163,17 @@ pub view Repricing(refund: Refund, promotion: Promotion?, is_top_up: Bool = fals
   </section>
 }
 
-fn verdict(refund: Refund, promotion: Promotion, is_top_up: Bool) -> Text {
+fn verdict(refund: Refund, order_items: [Item], promotion: Promotion, is_top_up: Bool) -> Text {
   (before, after) = (refund.before, refund.after)
   counted: Text = if after.faulty > 0 { kept_and_faulty(after) } else { "The kept items" }
+  was_on_receipt = discount_on(order_items.sum(item => item.price), promotion) > 0
   match (before.earned() > 0, after.earned() > 0) {
     (true, true) => "{counted} still earn {terms(promotion)}."
     (false, true) => "{counted} win back the promotion of {terms(promotion)}."
     (true, false) => "This return breaks up the promotion of {terms(promotion)}, so the kept items go back to full price."
     (false, false) if is_top_up => "{counted} aren't enough for {terms(promotion)}."
-    (false, false) => "The promotion of {terms(promotion)} didn't apply before this return either."
+    (false, false) if was_on_receipt => "An earlier return lost the promotion of {terms(promotion)}."
+    (false, false) => "The order never earned the promotion of {terms(promotion)}."
   }
 }
 

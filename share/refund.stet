@@ -151,6 +151,17 @@ pub fn quote(items: Items, promotion: Promotion?, grades: [Grade]) -> Refund {
   Refund { before: standing(items, promotion), after: standing(settled(items, grades), promotion) }
 }
 
+// The refunds for several parcels of graded goods, if they're paid first to last.
+pub fn quote_in_turn(items: Items, promotion: Promotion?, parcels: [List<Grade>]) -> List<Refund> {
+  var so_far = items, refunds = List<Refund>()
+  for grades in parcels {
+    refunds.push(quote(so_far, promotion, grades))
+    so_far = settled(so_far, grades)
+  }
+
+  refunds
+}
+
 // However a return is split in two, the parts are refunded as much as the whole. That holds after
 // any earlier returns, so it extends to any number of parts.
 pub proof fn separately_is_together(

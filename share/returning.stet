@@ -1,5 +1,5 @@
 // What the page and the server both need to know about a return.
-import ./pricing { Price }
+import ./pricing { Money, Price }
 import ./refund { Refund }
 import ./sale { ItemName }
 
@@ -26,6 +26,11 @@ pub table Stage | label: Str {
 
 // What's given up by canceling a return.
 pub data Stake { stage: Stage, due: Refund? }
+
+// A line in the list of what's due on an order.
+pub data DuePayment { key return_number: Int, refund: Refund, is_top_up: Bool, is_under_appeal: Bool }
+
+pub fn total_due(due: [DuePayment]) -> Money { due.sum(payment => payment.refund.amount()) }
 
 // A return has its own copy of the name and the price, since its order can be corrected once it has
 // been canceled.

@@ -4,11 +4,13 @@ import time
 import server/backend { Tx, User }
 import ../share/pricing { Money, Promotion }
 import ../share/refund { Items, Standing }
+import ../share/returning { DuePayment }
 import ../share/sale { Customer, Sale, max_items }
 import ./access
 import ./account
 import ./account { Signature }
 import ./books
+import ./dues
 import ./order_numbers { number_key }
 import ./records { Order, Stamp }
 import ./state { State }
@@ -25,6 +27,7 @@ pub data OrderDetails {
   items: Items,
   standing: Standing,
   refunded: Money,
+  due: List<DuePayment>,  // empty unless two or more payments are due
   entered: Signature,
   may_correct: Bool,
 }
@@ -37,6 +40,7 @@ export query one(user: User, db: State, id: Text) -> OrderDetails {
     items: order.items,
     standing: order.standing(),
     refunded: order.refunded(),
+    due: dues.list(access.returns(db, user), order),
     entered: account.signature(db, order.entered),
     may_correct: not order.has_returns(),
   }

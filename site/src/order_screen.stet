@@ -2,6 +2,7 @@
 import icons { Icon }
 import locale
 import ../../src/orders { OrderDetails }
+import ./due_list { DueList }
 import ./layout { Shell }
 import ./slip { SlipLine }
 import ./words { dollars, faulty_goods, terms }
@@ -27,6 +28,7 @@ view OrderScreen(id: Text) at "/orders/{id}" in Shell {
     }
   </header>
   <Balance order={@order}/>
+  <DueList due={@order.due}/>
 
   // A correction moves the items, so it starts the form afresh.
   <NewReturnForm order={@order} key={@order.entered.at.ms()}>

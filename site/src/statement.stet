@@ -4,7 +4,7 @@ import ../../share/grading { Grade }
 import ../../share/pricing { Money, Promotion, discount_on }
 import ../../share/refund { Item, Items, Refund, Standing, quote }
 import ../../share/returning { ReturnedItem, reference }
-import ./slip { SlipLine }
+import ./slip { SlipLine, TotalLine }
 import ./words { dollars, faulty_goods, terms }
 
 // `grades` are in the same order as `items`, and there are none before the inspection.
@@ -107,11 +107,7 @@ view LastLines(refund: Refund) {
       hint="An earlier refund was too small to cover this"
     />
   }
-  <SlipLine
-    label={if refund.amount() < 0 { "Customer pays back" } else { "Refund" }}
-    amount={refund.amount().abs()}
-    class="total"
-  />
+  <TotalLine amount={refund.amount()}/>
 }
 
 // Goes under an estimate, which assumes that the goods are as new.

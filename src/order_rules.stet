@@ -1,7 +1,8 @@
 // The rules about orders and their money, which State.rules names. Each looks at the rows that a
 // change has touched. `was` is a row before the change, and `now` is the row after it.
-import ../share/refund { Item, Refund }
-import ./records { Order }
+import ../share/refund
+import ../share/refund { Item, Standing }
+import ./records { Order, Payment }
 import ./state { State }
 
 pub fn prices_stay(before: State, after: State) -> Bool {
@@ -32,28 +33,40 @@ pub fn items_stay_held(before: State, after: State) -> Bool {
   })
 }
 
-// The earlier payments stay, and any new one is the caller's and itemizes just this change.
+// The earlier payments stay, and any new ones are the caller's and itemize just this change.
 pub fn payments_stay(before: State, after: State, user_id: Str) -> Bool {
   after.orders.all_changes(before.orders, (_, old_order, new_order) => {
     now = new_order else return false
     was = old_order else return now.payments.is_empty()
     if now.payments == was.payments { return true }
-    newest = now.payments.last() else return false
-    now.payments[..now.payments.size - 1] == was.payments
-      and newest.by.user_id == user_id
-      and newest.refund == Refund { before: was.standing(), after: now.standing() }
+    if now.payments.size <= was.payments.size { return false }
+    added = now.payments[was.payments.size..]
+    now.payments[..was.payments.size] == was.payments
+      and added.all(payment => payment.by.user_id == user_id)
+      and lead_from(was.standing(), added, now.standing())
   })
 }
 
-// A new payment carries the grades that stand for its return, and was worked out from those.
+// Whether each payment starts where the one before it left the order.
+fn lead_from(start: Standing, payments: [Payment], end: Standing) -> Bool {
+  payments.first()?.refund.before == start
+    and payments.last()?.refund.after == end
+    and every i in 1..payments.size { payments[i].refund.before == payments[i - 1].refund.after }
+}
+
+// Each new payment carries the grades that stand for its return, and was worked out from those.
 pub fn payments_follow_grades(before: State, after: State) -> Bool {
   after.orders.all_changes(before.orders, (_, old_order, new_order) => {
     (some(was), some(now)) = (old_order, new_order) else return true
-    newest = now.payments.get(was.payments.size) else return true
-    saved = after.returns.get(newest.return_number) else return false
-    newest.grades == saved.grades()
-      and newest.refund == was.quote(newest.grades)
-      and newest.counts_faults
+    if now.payments.size <= was.payments.size { return true }
+    added = now.payments[was.payments.size..]
+    refunds = refund.quote_in_turn(was.items, was.sale.promotion, added.map(it => it.grades))
+    every i, payment in added {
+      after.returns.get(payment.return_number) is some(saved)
+        and payment.grades == saved.grades()
+        and payment.refund == refunds[i]
+        and payment.counts_faults
+    }
   })
 }
 

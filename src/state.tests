@@ -6,7 +6,7 @@ import ../share/refund { Item }
 import ../share/returning { ReturnedItem }
 import ./inspections { as_new, damaged, faulty }
 import ./orders { outfit }
-import ./records { Appeal, Inspection, Payout, Stamp }
+import ./records { Appeal, Inspection, Payment, Payout, Stamp }
 
 fn stamped(user_id: Str) -> Stamp { Stamp { user_id, at: Moment.epoch() } }
 
@@ -460,6 +460,46 @@ test "a payment carries the grades that stand, and was worked out from them" {
   })
 
   expect ignoring_the_appeal.contains("as it was graded")
+}
+
+// Return 2 is for the scarf, and Ivy has graded both.
+fn both_graded() -> State {
+  var db = graded()
+  items: List<ReturnedItem> = [ReturnedItem { position: 1, name: "Scarf", price: 30 }]
+  _ = db.orders.update("1", order => { order = order.with_items_held(items, 2) })
+  db.returns.insert(2, Return { ..boots_return(), items, inspection: grading_by("ivy", as_new(1)) })
+  db
+}
+
+// Ann pays both returns in one change, with a slip in the payments.
+fn broken_in_both(scarf_grade: Grade, slip: fn(edit List<Payment>)) -> Text {
+  broken(both_graded(), "ann", :agent, db => {
+    pay_with(edit db, 5)
+    _ = db.orders.update("1", order => {
+      order = order.with_payment(2, [scarf_grade], stamped("ann"))
+      slip(edit order.payments)
+    })
+
+    _ = db.returns.update(2, it => { it.payout = :paid })
+  })
+}
+
+test "each of several payments in one change is signed and itemized, and follows its grades" {
+  i = each(0, 1)
+  expect broken_in_both(as_new(1), _ => {}) == ""
+  expect broken_in_both(as_new(1), it => { it[i].by = stamped("bo") }).contains("signed")
+  expect broken_in_both(as_new(1), it => { it[i].refund.before.goods += 1 }).contains("itemized")
+  expect broken_in_both(as_new(1), it => { it[i].refund.after.goods += 1 }).contains("itemized")
+  expect broken_in_both(as_new(1), it => { it[i].counts_faults = false }).contains("it was graded")
+  expect broken_in_both(damaged(1, 3), _ => {}).contains("it was graded")
+
+  // The two still meet, and come to the same, but a dollar has moved between them.
+  a_dollar_moved = broken_in_both(as_new(1), it => {
+    it[0].refund.after.goods += 1
+    it[1].refund.before.goods += 1
+  })
+
+  expect a_dollar_moved.contains("it was graded")
 }
 
 // With the whole price deducted, the refund is $0, so the books balance without a payment.

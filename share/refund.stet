@@ -153,7 +153,7 @@ pub fn quote(items: Items, promotion: Promotion?, grades: [Grade]) -> Refund {
 
 // The refunds for several parcels of graded goods, if they're paid first to last.
 pub fn quote_in_turn(items: Items, promotion: Promotion?, parcels: [List<Grade>]) -> List<Refund> {
-  var so_far = items, refunds = List<Refund>()
+  var so_far: Items = items, refunds = List<Refund>()
   for grades in parcels {
     refunds.push(quote(so_far, promotion, grades))
     so_far = settled(so_far, grades)

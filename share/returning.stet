@@ -28,9 +28,16 @@ pub table Stage | label: Str {
 pub data Stake { stage: Stage, due: Refund? }
 
 // A line in the list of what's due on an order.
-pub data DuePayment { key return_number: Int, refund: Refund, is_top_up: Bool, is_under_appeal: Bool }
+pub data DuePayment {
+  key return_number: Int,
+  refund: Refund,
+  is_top_up: Bool,
+  is_under_appeal: Bool,
+}
 
 pub fn total_due(due: [DuePayment]) -> Money { due.sum(payment => payment.refund.amount()) }
+
+pub const list_has_changed: Str = "What's due on this order has changed since you saw it, so this wasn't recorded. Check the new figures first."
 
 // A return has its own copy of the name and the price, since its order can be corrected once it has
 // been canceled.

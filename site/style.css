@@ -63,6 +63,7 @@ h1 .badge { letter-spacing: normal }
 .slip > .total { padding-top: 0.7rem; border-top: 1px dashed var(--input); font-size: 1.15rem; font-weight: 650 }
 
 .due-list { max-width: 34rem }
+.due-list:empty { display: none }
 
 .items label { flex: 1 1 7rem; font-weight: normal; overflow-wrap: anywhere }
 .items .number { min-width: 4.5rem; text-align: end }

@@ -7,12 +7,13 @@ import ../share/returning { Reason }
 import ../share/sale { Contact, Customer, CustomerName }
 import ./account { signed_in }
 import ./appeals { appealing, deciding }
-import ./inspections { damaged, inspecting }
+import ./dues { paying_all }
+import ./inspections { as_new, damaged, inspecting }
 import ./main { play }
 import ./orders { OrderEntry, entering, outfit }
 import ./payments { graded_return, pay }
 import ./people { hired, invited }
-import ./returns { boots, canceling, open_return, scarf }
+import ./returns { boots, canceling, more_socks, open_return, scarf, socks }
 import ./lists
 
 // This fails if someone can use a route that isn't for their role, or can still use one after
@@ -110,4 +111,10 @@ fn give_work(agent: TestClient, inspector: TestClient, name: Str) {
   agent.send(appealing(number))
   signed_in("admin").send(deciding(number, [damaged(boots, 5)]))
   _ = pay(agent, number)
+
+  for position in [socks, more_socks] {
+    _ = graded_return(agent, inspector, order, [as_new(position)])
+  }
+
+  agent.send(paying_all(agent, order))
 }

@@ -1,12 +1,18 @@
+import calls { ExportCall, Seen }
 import test_tabs { BrowserTab, css }
-import server/scenarios { TestClient }
+import extra/data_table { Query }
+import server/scenarios { TestClient, wait }
 import ../share/pricing { Price }
+import ../share/returning { Stage }
 import ./appeals { appealing, deciding }
 import ./inspections { as_new, damaged, faulty }
+import ./ledger
+import ./lists { table_rows }
 import ./main { play }
-import ./orders { entering, outfit }
-import ./payments { graded_return, pay }
+import ./orders { entering, outfit, slip }
+import ./payments { graded_return, pay, refunded }
 import ./people { hired }
+import ./return_details
 import ./returns { boots, canceling, more_socks, open_return, scarf, socks }
 
 // Reads each line as its return, its marks and its amount, and then the total.
@@ -21,18 +27,56 @@ fn staff() -> (TestClient, TestClient, TestClient) {
   (hired("ann", :agent), hired("ivy", :inspector), hired("jo", :inspector))
 }
 
-test "two refunds are listed and added up, but one isn't" with scenarios, test_tabs {
+// Pays the order's list as the agent sees it now.
+pub fn paying_all(agent: TestClient, order: Str) -> ExportCall<()> {
+  Server.payments.record_all(order, Seen.of(agent.send(Server.orders.one(order)).due))
+}
+
+fn record(tab: BrowserTab, button: Str) {
+  tab.click(button)
+  expect tab.is_visible("{button}?")
+  tab.click("Record it")
+}
+
+fn stages(client: TestClient, numbers: [Int]) -> List<Stage> {
+  numbers.map(number => client.send(Server.return_details.one(number)).stage)
+}
+
+// Each row's return, agent and amount, in the order of the returns.
+fn ledger_rows(client: TestClient) -> List<Text> {
+  client.send(Server.ledger.payments(Query { sort: "reference" })).rows
+    .map(row => "{row.return_number} {row.agent} {row.amount}")
+}
+
+test "two refunds are listed and recorded together, but one isn't listed"
+    with scenarios, test_tabs {
   play(() => {
     (ann, ivy) = (hired("ann", :agent), hired("ivy", :inspector))
     order = ann.send(entering(outfit()))
     _ = graded_return(ann, ivy, order, [as_new(socks)])
     tab = ann.open_tab("/orders/{order}")
     expect listed(tab) == []
+    expect ann.send(paying_all(ann, order)) fails e and e.kind is :invalid
     _ = graded_return(ann, ivy, order, [as_new(more_socks)])
     tab.reload()
     expect listed(tab) == ["R-1001 $12.50", "R-1002 $12.50", "Refund $25.00"]
     tab.click("R-1002")
     expect tab.address() == "/returns/1002"
+    tab.back()
+
+    expect ivy.send(paying_all(ann, order)) fails e
+      and e.message == "That's for agents and managers."
+    tab.click("Record a refund of $25.00")
+    tab.press("escape")
+    expect ledger_rows(ann) == []
+    record(tab, "Record a refund of $25.00")
+    expect stages(ann, [1001, 1002]) == [:settled, :settled] and listed(tab) == []
+    expect tab.texts(css(".stats dd")) == ["$115.00", "$25.00", "$90.00"]
+    tab.visit("/ledger?sort=reference")
+    expect table_rows(tab) == [
+      "R-1001|Mar 1, 2027, 9:00 AM|A-100|ann|$12.50|–|–|–|$12.50",
+      "R-1002|Mar 1, 2027, 9:00 AM|A-100|ann|$12.50|–|–|–|$12.50",
+    ]
   })
 }
 
@@ -50,6 +94,8 @@ test "a top-up is listed with a refund" with scenarios, test_tabs {
     jo.send(deciding(1001, [damaged(boots, 4)]))
     tab.reload()
     expect listed(tab) == ["R-1001 Top-up $6.00", "R-1002 $30.00", "Refund $36.00"]
+    record(tab, "Record a refund of $36.00")
+    expect refunded(ann, order) == 86
   })
 }
 
@@ -64,6 +110,14 @@ test "a return under appeal is listed, but not one that's ungraded or canceled"
     ann.send(canceling(ann, graded_return(ann, ivy, order, [as_new(scarf)])))
     tab = ann.open_tab("/orders/{order}")
     expect listed(tab) == ["R-1001 Under appeal $10.50", "R-1002 $12.50", "Refund $23.00"]
+    record(tab, "Record a refund of $23.00")
+    expect stages(ann, [1001, 1002, 1003, 1004]) == [:appealed, :settled, :to_inspect, :canceled]
+
+    hired("jo", :inspector).send(deciding(1001, [as_new(socks)]))
+    tab.reload()
+    expect listed(tab) == []
+    tab.visit("/returns/1001")
+    expect slip(tab, "#due") == ["Deduction lowered on appeal $2.00", "Refund $2.00"]
   })
 }
 
@@ -89,6 +143,8 @@ test "a repayment counts against the total" with scenarios, test_tabs {
     tab = people.0.open_tab("/orders/{order}")
     expect listed(tab)
       == ["R-1001 Top-up $2.00", "R-1002 Repayment −$7.50", "Customer pays back $5.50"]
+    record(tab, "Record a repayment of $5.50")
+    expect ledger_rows(people.0) == ["1001 ann 24.00", "1001 ann 2.00", "1002 ann -7.50"]
   })
 }
 
@@ -98,6 +154,9 @@ test "a list can come to nothing" with scenarios, test_tabs {
     order = top_up_and_repayment(people, 7.50, 0)
     tab = people.0.open_tab("/orders/{order}")
     expect listed(tab) == ["R-1001 Top-up $7.50", "R-1002 Repayment −$7.50", "Refund $0.00"]
+    record(tab, "Settle with no refund")
+    expect ledger_rows(people.0) == ["1001 ann 22.50", "1001 ann 7.50", "1002 ann -7.50"]
+    expect stages(people.0, [1001, 1002]) == [:settled, :settled]
   })
 }
 
@@ -110,7 +169,76 @@ test "the oldest return is first, and the promotion is only lost once" with scen
     _ = graded_return(ann, ivy, other, [faulty(boots)])
     _ = graded_return(ann, ivy, order, [as_new(boots)])
     _ = graded_return(ann, ivy, order, [damaged(more_socks, 12.50)])
-    tab = ann.open_tab("/orders/{order}")
+    tab = hired("max", :manager).open_tab("/orders/{order}")
     expect listed(tab) == ["R-1001 $22.50", "R-1003 $80.00", "R-1004 $0.00", "Refund $102.50"]
+    record(tab, "Record a refund of $102.50")
+    expect ledger_rows(ann) == ["1001 max 22.50", "1003 max 80.00", "1004 max 0.00"]
+    tab.visit("/returns/1001")
+    expect slip(tab, ".paid")
+      == ["Scarf $30.00", "Socks $12.50", "Promotion lost −$20.00", "Refund $22.50"]
+    tab.visit("/returns/1003")
+    expect slip(tab, ".paid") == ["Boots $80.00", "Refund $80.00"]
+  })
+}
+
+// Both socks are graded As new, each in its own return. Returns the order.
+fn two_socks(agent: TestClient, inspector: TestClient) -> Text {
+  order = agent.send(entering(outfit()))
+  for position in [socks, more_socks] {
+    _ = graded_return(agent, inspector, order, [as_new(position)])
+  }
+
+  order
+}
+
+fn is_told_to_check(tab: BrowserTab) -> Bool { tab.screen().contains("Check the new figures") }
+
+// After 20 seconds, the page has heard of the change.
+test "a list isn't recorded if one of its returns is paid while it's being confirmed"
+    with scenarios, test_tabs {
+  play(() => {
+    (ann, bo, ivy) = (hired("ann", :agent), hired("bo", :agent), hired("ivy", :inspector))
+    tab = ann.open_tab("/orders/{two_socks(ann, ivy)}")
+    tab.click("Record a refund of $25.00")
+    expect pay(bo, 1001) == 12.50
+    wait(each(0s, 20s))
+    tab.click("Record it")
+    expect is_told_to_check(tab) and listed(tab) == []
+    expect stages(ann, [1001, 1002]) == [:settled, :to_pay]
+      and ledger_rows(ann) == ["1001 bo 12.50"]
+  })
+}
+
+test "a list isn't recorded if another payment falls due while it's being confirmed"
+    with scenarios, test_tabs {
+  play(() => {
+    (ann, ivy) = (hired("ann", :agent), hired("ivy", :inspector))
+    order = two_socks(ann, ivy)
+    tab = ann.open_tab("/orders/{order}")
+    tab.click("Record a refund of $25.00")
+    _ = graded_return(ann, ivy, order, [faulty(boots)])
+    wait(each(0s, 20s))
+    tab.click("Record it")
+    expect is_told_to_check(tab) and ledger_rows(ann) == []
+    expect listed(tab) == ["R-1001 $12.50", "R-1002 $12.50", "R-1003 $80.00", "Refund $105.00"]
+    record(tab, "Record a refund of $105.00")
+    expect refunded(ann, order) == 105
+  })
+}
+
+test "a list that has changed isn't recorded, even if its total is the same" with scenarios {
+  play(() => {
+    (ann, ivy) = (hired("ann", :agent), hired("ivy", :inspector))
+    order = two_socks(ann, ivy)
+    call = paying_all(ann, order)
+    if each(true, false) {
+      ann.send(appealing(1002))
+    } else {
+      ann.send(canceling(ann, 1002))
+      _ = graded_return(ann, ivy, order, [as_new(more_socks)])
+    }
+
+    expect ann.send(call) fails e and e.message.contains("Check the new figures")
+    expect ledger_rows(ann) == []
   })
 }

@@ -1,22 +1,48 @@
 // Everything that's due on an order, added up for the till.
-import ../../share/returning { DuePayment, reference, total_due }
+import calls
+import widgets/toasts
+import ../../share/returning { DuePayment, list_has_changed, reference, total_due }
+import ../../src/payments
 import ./badges { StageBadge }
+import ./refund_cards { confirm_payment, payment_label }
 import ./slip { TotalLine }
 import ./words { dollars }
 
-pub view DueList(due: List<DuePayment>) {
-  if not due.is_empty() {
-    <aside class="card stack due-list">
-      <h2>"{due.size} payments are due"</h2>
-      <dl class="slip" id="all-due">
-        for payment in due { <DueLine payment={payment}/> }
-        <TotalLine amount={total_due(due)}/>
-      </dl>
-      <p class="muted">
-        "Each amount counts those above it as paid, so a return's own page may show another. The total is the same in any order."
-      </p>
-    </aside>
+pub view DueList(order_id: Text, due: List<DuePayment>) {
+  live decision = calls.deciding_on(due)
+
+  action record_all() {
+    skip if running
+
+    // The list may change behind the question, so this sends the one that it was about.
+    seen = @decision.seen
+    is_sure = await confirm_payment(total_due(seen.value))
+    if not is_sure { return }
+    await Server.payments.record_all(order_id, seen) catch refusal {
+      // The page stops this by itself if it has heard of the change, but in other words.
+      if refusal.code == "changed_elsewhere" { fail calls.invalid(list_has_changed) }
+      fail refusal
+    }
+
+    toasts.show("They're all in the ledger.", kind: :success)
   }
+
+  // The form outlasts its list. Otherwise the question would go too, and they wouldn't be told why.
+  <form class="due-list" on.submit={record_all()}>
+    if not due.is_empty() {
+      <aside class="card stack">
+        <h2>"{due.size} payments are due"</h2>
+        <dl class="slip" id="all-due">
+          for payment in due { <DueLine payment={payment}/> }
+          <TotalLine amount={total_due(due)}/>
+        </dl>
+        <p class="muted">
+          "Each amount counts those above it as paid, so a return's own page may show another. The total is the same in any order."
+        </p>
+        <button class="primary unprinted">{payment_label(total_due(due))}</button>
+      </aside>
+    }
+  </form>
 }
 
 view DueLine(payment: DuePayment) {

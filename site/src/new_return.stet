@@ -47,7 +47,11 @@ pub view NewReturnForm(order: OrderDetails, children: view()) {
         </ul>
       </section>
       if not @chosen.is_empty() {
-        <Repricing refund={@estimate} order_items={order.items} promotion={order.entry.sale.promotion}/>
+        <Repricing
+          refund={@estimate}
+          order_items={order.items}
+          promotion={order.entry.sale.promotion}
+        />
       }
     </div>
     <div class="stack">

@@ -25,13 +25,26 @@ pub view ReturnRepricing(details: ReturnDetails, due: Refund?) {
   live top_up = details.payments.get(1)?.refund else due
 
   if details.payments.is_empty() {
-    <Repricing refund={due else main_refund(details)} order_items={details.order_items} promotion={details.promotion}/>
+    <Repricing
+      refund={due else main_refund(details)}
+      order_items={details.order_items}
+      promotion={details.promotion}
+    />
   } else if details.promotion is not none
       and @top_up is some(refund)
       and refund.after.faulty > refund.before.faulty {
-    <Repricing refund={refund} order_items={details.order_items} promotion={details.promotion} is_top_up={true}/>
+    <Repricing
+      refund={refund}
+      order_items={details.order_items}
+      promotion={details.promotion}
+      is_top_up={true}
+    />
   } else {
-    <Repricing refund={main_refund(details)} order_items={details.order_items} promotion={details.promotion}/>
+    <Repricing
+      refund={main_refund(details)}
+      order_items={details.order_items}
+      promotion={details.promotion}
+    />
   }
 }
 
@@ -78,11 +91,7 @@ view DueCard(details: ReturnDetails, refund: Refund) {
   action record() {
     skip if running
 
-    is_sure = await dialog.confirm(
-      "{payment_label(refund.amount())}?",
-      detail: "This can't be undone. It only records the money, so put it through the till as well.",
-      accept: "Record it",
-    )
+    is_sure = await confirm_payment(refund.amount())
     if not is_sure { return }
     await Server.payments.record(details.number, @decision.seen)
     toasts.show("It's in the ledger.", kind: :success)
@@ -119,7 +128,15 @@ view DueCard(details: ReturnDetails, refund: Refund) {
   </aside>
 }
 
-fn payment_label(amount: Money) -> Text {
+pub fn confirm_payment(amount: Money) -> Bool {
+  await dialog.confirm(
+    "{payment_label(amount)}?",
+    detail: "This can't be undone. It only records the money, so put it through the till as well.",
+    accept: "Record it",
+  )
+}
+
+pub fn payment_label(amount: Money) -> Text {
   if amount == 0 { return "Settle with no refund" }
   if amount > 0 {
     "Record a refund of {dollars(amount)}"

@@ -14,5 +14,9 @@ pub view SlipLine(label: Str, amount: Money, hint: Str = "", ...div) {
 
 // It's negative if the customer has to pay it.
 pub view TotalLine(amount: Money) {
-  <SlipLine label={if amount < 0 { "Customer pays back" } else { "Refund" }} amount={amount.abs()} class="total"/>
+  <SlipLine
+    label={if amount < 0 { "Customer pays back" } else { "Refund" }}
+    amount={amount.abs()}
+    class="total"
+  />
 }

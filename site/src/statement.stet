@@ -140,7 +140,12 @@ pub view OtherReturnsNote(order_items: [Item], number: Int? = none) {
   }
 }
 
-pub view Repricing(refund: Refund, order_items: [Item], promotion: Promotion?, is_top_up: Bool = false) {
+pub view Repricing(
+  refund: Refund,
+  order_items: [Item],
+  promotion: Promotion?,
+  is_top_up: Bool = false,
+) {
   <section class="stack">
     <h2>"What the customer keeps"</h2>
     if promotion is some(offer) {
@@ -168,7 +173,8 @@ fn verdict(refund: Refund, order_items: [Item], promotion: Promotion, is_top_up:
     (false, true) => "{counted} win back the promotion of {terms(promotion)}."
     (true, false) => "This return breaks up the promotion of {terms(promotion)}, so the kept items go back to full price."
     (false, false) if is_top_up => "{counted} aren't enough for {terms(promotion)}."
-    (false, false) if was_on_receipt => "An earlier return lost the promotion of {terms(promotion)}."
+    (false, false) if was_on_receipt =>
+      "An earlier return lost the promotion of {terms(promotion)}."
     (false, false) => "The order never earned the promotion of {terms(promotion)}."
   }
 }

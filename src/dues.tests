@@ -242,3 +242,28 @@ test "a list that has changed isn't recorded, even if its total is the same" wit
     expect ledger_rows(ann) == []
   })
 }
+
+test "each listed return says that more is due, and can still be paid by itself"
+    with scenarios, test_tabs {
+  play(() => {
+    (ann, ivy) = (hired("ann", :agent), hired("ivy", :inspector))
+    order = two_socks(ann, ivy)
+    tab = ann.open_tab("/returns/{open_return(ann, order, [boots])}")
+    expect tab.count(css("#more-due")) == 0
+    for number in [1001, 1002] {
+      tab.visit("/returns/{number}")
+      expect tab.has_text(css("#more-due"), "More is due on this order.")
+      tab.click("See all that's due")
+      expect tab.address() == "/orders/{order}"
+    }
+
+    inspectors = ivy.open_tab("/returns/1001")
+    expect inspectors.texts(css("#more-due")) == ["More is due on this order."]
+
+    tab.click("R-1002")
+    record(tab, "Record a refund of $12.50")
+    expect stages(ann, [1001, 1002]) == [:to_pay, :settled] and tab.count(css("#more-due")) == 0
+    tab.visit("/returns/1001")
+    expect tab.is_visible("Record a refund of $12.50") and tab.count(css("#more-due")) == 0
+  })
+}

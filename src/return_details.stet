@@ -9,6 +9,7 @@ import ./access
 import ./access { Step }
 import ./account { Signature, signature }
 import ./bars
+import ./dues
 import ./records { Inspection, Order }
 import ./state { State }
 
@@ -35,6 +36,7 @@ pub data ReturnDetails {
   canceled: Signature?,
   payments: List<ShownPayment>,
   due: Refund?,
+  is_listed: Bool,  // whether `due` is one of several payments, which the order's screen lists
   may_change: Bool,   // whether an appeal or another return is waiting, which could change `due`
   steps: List<Step>,  // those that the user can take now
   bar_notice: Text?,
@@ -68,6 +70,7 @@ export query one(user: User, db: State, number: Int) -> ReturnDetails {
       by: signature(db, it.by),
     }),
     due: order.due_for(saved),
+    is_listed: saved.awaits_payment() and dues.payable(access.returns(db, user), order).size >= 2,
     may_change: saved.stage() is :appealed or has_other_waiting(db, user, order, number),
     steps: access.steps(db, user, saved),
     bar_notice: access.bar_notice(db, user, saved),

@@ -106,6 +106,13 @@ view DueCard(details: ReturnDetails, refund: Refund) {
       <TopUp id="due" refund={refund} items={details.items} grades={details.grades}/>
     }
     <OtherReturnsNote order_items={details.order_items} number={details.number}/>
+    if details.is_listed {
+      <p id="more-due" class="unprinted">
+        "More is due on this order."
+        // An inspector can't open the order.
+        if details.steps.has(:pay) { " " <a href="/orders/{details.order_id}">"See all that's due"</a> }
+      </p>
+    }
     if details.steps.has(:pay) {
       if refund.amount() <= 0 and details.steps.has(:cancel) {
         <p class="alert warning unprinted">

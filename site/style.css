@@ -17,10 +17,14 @@
 .two-columns aside > button { width: 100%; min-height: 2.4rem }
 @media (width >= 60rem) {
   .two-columns { grid-template-columns: minmax(0, 1fr) 24rem }
+  .due-list { width: calc(100% - 24rem - 2.5rem) }
 }
 @media (width < 60rem) {
   .first-when-narrow { order: -1 }
 }
+
+.due-list { max-width: none }
+.due-list:empty { display: none }
 
 .summary { position: sticky; top: 5rem }
 
@@ -61,9 +65,6 @@ h1 .badge { letter-spacing: normal }
 .slip dt small { display: block; color: var(--muted-foreground) }
 .slip dd { font-variant-numeric: tabular-nums; white-space: nowrap }
 .slip > .total { padding-top: 0.7rem; border-top: 1px dashed var(--input); font-size: 1.15rem; font-weight: 650 }
-
-.due-list { max-width: 34rem }
-.due-list:empty { display: none }
 
 .items label { flex: 1 1 7rem; font-weight: normal; overflow-wrap: anywhere }
 .items .number { min-width: 4.5rem; text-align: end }

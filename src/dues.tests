@@ -1,16 +1,17 @@
 import calls { ExportCall, Seen }
+import tasks
 import test_tabs { BrowserTab, css }
 import extra/data_table { Query }
-import server/scenarios { TestClient, wait }
-import ../share/pricing { Price }
-import ../share/returning { Stage }
+import server/scenarios { TestClient, kill, start, wait }
+import ../share/pricing { Money, Price }
+import ../share/returning { Stage, total_due }
 import ./appeals { appealing, deciding }
 import ./inspections { as_new, damaged, faulty }
 import ./ledger
 import ./lists { table_rows }
 import ./main { play }
 import ./orders { entering, outfit, slip }
-import ./payments { graded_return, pay, refunded }
+import ./payments { graded_return, pay, paying, refunded }
 import ./people { hired }
 import ./return_details
 import ./returns { boots, canceling, more_socks, open_return, scarf, socks }
@@ -265,5 +266,133 @@ test "each listed return says that more is due, and can still be paid by itself"
     expect stages(ann, [1001, 1002]) == [:to_pay, :settled] and tab.count(css("#more-due")) == 0
     tab.visit("/returns/1001")
     expect tab.is_visible("Record a refund of $12.50") and tab.count(css("#more-due")) == 0
+  })
+}
+
+const both_socks: List<Text> = ["1001 ann 12.50", "1002 ann 12.50"]
+
+test "a list is recorded once, whatever the network does" with scenarios, test_tabs {
+  play(() => {
+    (ann, ivy) = (hired("ann", :agent), hired("ivy", :inspector))
+    order = two_socks(ann, ivy)
+    (tab, second_click) = (ann.open_tab("/orders/{order}"), paying_all(ann, order))
+    tab.click("Record a refund of $25.00")
+    tab.set_network(each(:lost_reply(1), :repeat(5s), :late_request(5s)))
+    tab.click("Record it")
+    wait(45s)
+    expect ledger_rows(ann) == both_socks and listed(tab) == [] and not is_told_to_check(tab)
+    kill()
+    start([])
+    expect ann.send(second_click) fails e and e.code == "changed_elsewhere"
+    expect ledger_rows(ann) == both_socks
+  })
+}
+
+test "a list is recorded whole or not at all, even if the server crashes or its disk fails"
+    with scenarios {
+  play(() => {
+    (ann, ivy) = (hired("ann", :agent), hired("ivy", :inspector))
+    call = paying_all(ann, two_socks(ann, ivy))
+    same_call = ann.with_header("idempotency-key", "the-list")
+    _ = simulate(() => same_call.post_call(call))
+    rows = ledger_rows(ann)
+    expect rows == [] or rows == both_socks
+    same_call.send(call)
+    expect ledger_rows(ann) == both_socks
+  })
+}
+
+test "of two agents who pay at once, just one is recorded" with scenarios {
+  play(() => {
+    (ann, bo, ivy) = (hired("ann", :agent), hired("bo", :agent), hired("ivy", :inspector))
+    order = two_socks(ann, ivy)
+    is_single = each(true, false)
+    agents = [copy ann, bo]
+    steps = [
+      paying_all(ann, order),
+      if is_single { paying(bo, 1002) } else { paying_all(bo, order) },
+    ]
+    simulate(only: [], () => {
+      replies = tasks.map_index(2, i => agents[i].post_call(steps[i]))
+      expect replies.count(reply => reply.status() == 200) == 1
+      bos: List<Text> = if is_single {
+        ["1002 bo 12.50"]
+      } else {
+        ["1001 bo 12.50", "1002 bo 12.50"]
+      }
+
+      expect ledger_rows(ann) == if replies[0].status() == 200 { both_socks } else { bos }
+    })
+  })
+}
+
+// How far one item's return has got.
+table Progress      | is_due: Bool {
+  ungraded          | false
+  canceled          | false
+  graded            | true
+  appealed          | true
+  won_unpaid        | true
+  paid              | false
+  paid_and_appealed | false
+  won_after_payment | true
+}
+
+data Fate { progress: Progress, cents_off: u8, is_found_faulty: Bool }
+
+// Takes the item's return as far as its fate says, and returns its number.
+fn meet(
+  people: (TestClient, TestClient, TestClient),
+  order: Str,
+  position: Int,
+  fate: Fate,
+) -> Int {
+  (ann, ivy, jo) = people
+  progress = fate.progress
+  if progress is :ungraded { return open_return(ann, order, [position]) }
+  deduction = Price(Money.units(1 + 4 * Int(fate.cents_off)))
+  number = graded_return(ann, ivy, order, [damaged(position, deduction)])
+  if progress is :canceled { ann.send(canceling(ann, number)) }
+  if progress is :paid | :paid_and_appealed | :won_after_payment { _ = pay(ann, number) }
+  if progress is :canceled | :graded | :paid { return number }
+  ann.send(appealing(number))
+  if progress is :won_unpaid | :won_after_payment {
+    jo.send(deciding(number, [
+      if fate.is_found_faulty { faulty(position) } else { as_new(position) },
+    ]))
+  }
+
+  number
+}
+
+test "a list has all that's due, and comes to the same as paying each alone, newest first" (
+  fates: (Fate, Fate, Fate, Fate),
+) with scenarios {
+  set_time_limit(2m)
+  play(() => {
+    people = staff()
+    ann = people.0
+    (order, twin) = (ann.send(entering(outfit("A-1"))), ann.send(entering(outfit("A-2"))))
+    var owed = List<Int>(), twins = List<Int>()
+    for (position, fate) in [
+      (scarf, fates.0),
+      (socks, fates.1),
+      (boots, fates.2),
+      (more_socks, fates.3),
+    ] {
+      numbers = (meet(people, order, position, fate), meet(people, twin, position, fate))
+      if not fate.progress.is_due { continue }
+      owed.push(numbers.0)
+      twins.push(numbers.1)
+    }
+
+    details = ann.send(Server.orders.one(order))
+    expect details.due.map(it => it.return_number) == if owed.size >= 2 { owed } else { [] }
+    if owed.size < 2 { return }
+    ann.send(paying_all(ann, order))
+    one_by_one = twins.reversed().map(number => pay(ann, number))
+    expect total_due(details.due) == one_by_one.sum()
+    expect refunded(ann, order) == details.refunded + one_by_one.sum()
+    expect stages(ann, owed) == stages(ann, twins)
   })
 }

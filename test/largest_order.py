@@ -1,5 +1,8 @@
 #!/usr/bin/env python3
-"""Returns the largest order that's allowed to the built server, item by item and all at once."""
+"""Returns the largest order that's allowed to the built server, item by item and all at once.
+
+It also pays the longest list that an order can have, once for its refunds and once for its top-ups.
+"""
 import re
 import time
 
@@ -43,15 +46,31 @@ def pay(number):
     call("payments/record", number=number, seen=call("return_details/one", number=number)["due"])
 
 
-def refund_and_top_up(order, sale, positions, decided):
+def open_and_grade(order, sale, positions):
     number = call(
         "returns/open", order_id=order, seen=sale, positions=positions, reason="other", note=""
     )
     call("inspections/grade", number=number, findings=findings(positions, "damaged", 10))
-    pay(number)
+    return number
+
+
+def win_appeal(number, positions, decided):
     call("appeals/enter", number=number, grounds="é" * 2000)
     call("appeals/decide", by=colleague, number=number, findings=findings(positions, decided, 0))
+
+
+def refund_and_top_up(order, sale, positions, decided):
+    number = open_and_grade(order, sale, positions)
     pay(number)
+    win_appeal(number, positions, decided)
+    pay(number)
+
+
+def pay_all(order, numbers):
+    due = call("orders/one", id=order)["due"]
+    assert [payment["return_number"] for payment in due] == numbers, due
+    assert call("return_details/one", number=numbers[0])["is_listed"]
+    call("payments/record_all", order_id=order, seen=due)
 
 
 with serving():
@@ -61,6 +80,14 @@ with serving():
         refund_and_top_up(order, sale, [position], "faulty" if position % 2 else "damaged")
     for decided in ["damaged", "faulty"]:
         refund_and_top_up(*enter_order(f"ALL {decided}"), list(range(ITEMS)), decided)
-    paid = 3 * (ITEMS * PRICE - PRICE)
+
+    order, sale = enter_order("LISTED")
+    numbers = [open_and_grade(order, sale, [position]) for position in range(ITEMS)]
+    pay_all(order, numbers)
+    for position, number in enumerate(numbers):
+        win_appeal(number, [position], "faulty" if position % 2 else "damaged")
+    pay_all(order, numbers)
+
+    paid = 4 * (ITEMS * PRICE - PRICE)
     totals = call("ledger/totals")
     assert totals == {"paid": paid, "refunded": paid, "kept": 0}, totals

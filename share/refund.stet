@@ -151,10 +151,25 @@ pub fn quote(items: Items, promotion: Promotion?, grades: [Grade]) -> Refund {
   Refund { before: standing(items, promotion), after: standing(settled(items, grades), promotion) }
 }
 
+pub spec fn settled_in_turn(items: Items, parcels: [List<Grade>]) -> Items {
+  last = parcels.last() else return items
+  settled(settled_in_turn(items, parcels[..parcels.size - 1]), last)
+}
+
 // The refunds for several parcels of graded goods, if they're paid first to last.
 pub fn quote_in_turn(items: Items, promotion: Promotion?, parcels: [List<Grade>]) -> List<Refund> {
+  claim result.size == parcels.size
+  claim every i, grades in parcels {
+    result[i] == quote(settled_in_turn(items, parcels[..i]), promotion, grades)
+  }
+
   var so_far: Items = items, refunds = List<Refund>()
-  for grades in parcels {
+  for done, grades in parcels {
+    invariant so_far == settled_in_turn(items, parcels[..done]) and refunds.size == done
+    invariant every i in 0..done {
+      refunds[i] == quote(settled_in_turn(items, parcels[..i]), promotion, parcels[i])
+    }
+
     refunds.push(quote(so_far, promotion, grades))
     so_far = settled(so_far, grades)
   }

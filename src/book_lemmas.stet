@@ -4,6 +4,7 @@ import ../share/pricing { Promotion }
 import ../share/refund { Item, Items }
 import ../share/sale { Line, max_items }
 import ./books { agree, are_valid, is_sound }
+import ./order_rules
 import ./records { Order, Payment, Return, Stamp }
 import ./state { State }
 
@@ -134,6 +135,71 @@ pub spec fn differ_only_for(was: Order, now: Order, number: Int) -> Bool {
 proof fn others_still_agree(was: Order, now: Order, number: Int, other: Int, saved: Return) {
   require differ_only_for(was, now, number) and other != number and agree(was, other, saved)
   claim agree(now, other, saved)
+}
+
+// ## Several payments in one change
+
+// What State.rules asks of an order that has gained payments, whether or not the books are valid.
+pub spec fn has_gained_payments(before: State, after: State, id: Text) -> Bool {
+  before.orders.row(id) is some(was)
+    and after.orders.row(id) is some(now)
+    and is_paid_in_turn(was, now)
+    and every payment in now.payments[was.payments.size..] {
+      payment.counts_faults
+        and after.returns.row(payment.return_number) is some(saved)
+        and payment.grades == saved.grades()
+    }
+}
+
+spec fn is_paid_in_turn(was: Order, now: Order) -> Bool {
+  if now.payments.size < was.payments.size { return false }
+  added = now.payments[was.payments.size..]
+  parcels = added.map(it => it.grades)
+  now.sale == was.sale
+    and keeps_its_goods(was, now)
+    and now.items == refund.settled_in_turn(was.items, parcels)
+    and (every i, payment in added {
+      payment.refund == refund.quote(
+        refund.settled_in_turn(was.items, parcels[..i]),
+        was.sale.promotion,
+        payment.grades,
+      )
+    })
+    and if added.is_empty() {
+      now.items == was.items
+    } else {
+      order_rules.lead_from(was.standing(), added, now.standing())
+    }
+}
+
+spec fn keeps_its_goods(was: Order, now: Order) -> Bool {
+  now.payments.sum(it => it.amount) + now.standing().money_kept()
+      == was.payments.sum(it => it.amount) + was.standing().money_kept()
+    and books.matches_its_sale(now) == books.matches_its_sale(was)
+    and now.items.size == was.items.size
+    and every i, item in was.items {
+      now.items[i].price == item.price
+        and now.items[i].return_number == item.return_number
+        and (now.items[i].is_refunded or not item.is_refunded)
+    }
+}
+
+proof fn paying_keeps_the_goods(order: Order, number: Int, grades: [Grade], by: Stamp) {
+  claim if order.with_payment(number, grades, by) returns now { keeps_its_goods(order, now) }
+}
+
+pub proof fn one_more_payment(first: Order, order: Order, number: Int, grades: [Grade], by: Stamp) {
+  require is_paid_in_turn(first, order)
+  claim if order.with_payment(number, grades, by) returns now { is_paid_in_turn(first, now) }
+
+  paying_keeps_the_goods(order, number, grades, by)
+  if order.with_payment(number, grades, by) returns now {
+    earlier = order.payments[first.payments.size..].map(it => it.grades)
+    parcels = now.payments[first.payments.size..].map(it => it.grades)
+    prove parcels[..earlier.size] == earlier
+    prove every i in 0..earlier.size { parcels[..i] == earlier[..i] }
+    prove now.items == refund.settled_in_turn(first.items, parcels)
+  }
 }
 
 // ## Where an order stands

@@ -1,25 +1,60 @@
 // The payments that are due on one order.
+import ../share/grading { Grade }
 import ../share/refund
 import ../share/returning { DuePayment }
 import ./records { Order, Return }
 import ./state { Returns }
 
 // The order's returns that an agent could pay now, oldest first.
-pub fn payable(returns: Returns, order: Order) -> List<Int> {
+pub fn payable(rows: Returns, order: Order) -> List<Int> {
+  claim every number: Int { result.has(number) == is_payable(rows, order, number) }
+  claim every j in 0..result.size {
+    every i in 0..j { result[i] < result[j] }
+  }
+
   var numbers = List<Int>()
-  for item in order.items {
+  for done, item in order.items {
+    invariant every number: Int {
+      numbers.has(number) == any it in order.items[..done] { it.return_number == number }
+    }
+
+    invariant every j in 0..numbers.size {
+      every i in 0..j { numbers[i] != numbers[j] }
+    }
+
     if item.return_number is some(number) and not numbers.has(number) { numbers.push(number) }
   }
 
-  numbers.sorted().filter(number => row(returns, number).awaits_payment())
+  numbers.sorted().filter(number => rows.get(number) is some(saved) and saved.awaits_payment())
+}
+
+pub spec fn is_payable(rows: Returns, order: Order, number: Int) -> Bool {
+  (any item in order.items { item.return_number == number })
+    and rows.row(number) is some(saved)
+    and saved.awaits_payment()
+}
+
+pub spec fn parcels(rows: Returns, due: [DuePayment]) -> [List<Grade>] {
+  due.map(payment => rows.row(payment.return_number)?.grades() else [])
 }
 
 // Paying one return can change the next one's refund, so each is priced as if those before it had
 // been paid. A payment that's due by itself isn't listed, and is left to its return's screen.
-pub fn list(returns: Returns, order: Order) -> List<DuePayment> {
-  numbers = payable(returns, order)
+pub fn list(rows: Returns, order: Order) -> List<DuePayment> {
+  claim result.map(it => it.return_number)
+    == if payable(rows, order).size < 2 { [] } else { payable(rows, order) }
+  claim every i, payment in result {
+    rows.row(payment.return_number) is some(saved)
+      and payment.refund == refund.quote(
+        refund.settled_in_turn(order.items, parcels(rows, result)[..i]),
+        order.sale.promotion,
+        saved.grades(),
+      )
+  }
+
+  numbers = payable(rows, order)
   if numbers.size < 2 { return [] }
-  saved = numbers.map(number => row(returns, number))
+  saved = numbers.map(number => row(rows, number))
   refunds = refund.quote_in_turn(order.items, order.sale.promotion, saved.map(it => it.grades()))
   List.filled_by(numbers.size, i => DuePayment {
     return_number: numbers[i],
@@ -29,6 +64,6 @@ pub fn list(returns: Returns, order: Order) -> List<DuePayment> {
   })
 }
 
-fn row(returns: Returns, number: Int) -> Return {
-  returns.get(number) else panic("an order names only returns that exist")
+fn row(rows: Returns, number: Int) -> Return {
+  rows.get(number) else panic("an order names only returns that exist")
 }

@@ -48,7 +48,7 @@ pub fn payments_stay(before: State, after: State, user_id: Str) -> Bool {
 }
 
 // Whether each payment starts where the one before it left the order.
-fn lead_from(start: Standing, payments: [Payment], end: Standing) -> Bool {
+pub fn lead_from(start: Standing, payments: [Payment], end: Standing) -> Bool {
   payments.first()?.refund.before == start
     and payments.last()?.refund.after == end
     and every i in 1..payments.size { payments[i].refund.before == payments[i - 1].refund.after }

@@ -2,13 +2,16 @@
 import calls
 import calls { Seen }
 import server/backend { Tx }
+import ../share/refund
 import ../share/refund { Refund }
 import ../share/returning { DuePayment, list_has_changed }
 import ./access
 import ./book_lemmas
+import ./book_lemmas { has_gained_payments }
 import ./books
 import ./dues
-import ./records { Return, Stamp }
+import ./records { Order, Payment, Return, Stamp }
+import ./roles
 import ./state { State }
 
 // Paying another of the order's returns changes this one's refund, so it's only recorded if it's
@@ -30,6 +33,9 @@ export mutation record(edit db: State, edit tx: Tx, number: Int, seen: Seen<Refu
   }
 
   claim if succeeds and books.are_valid(old db) { books.are_valid(db) }
+  claim if succeeds {
+    (old db).returns.row(number) is some(was) and has_gained_payments(old db, db, was.order_id)
+  }
 
   saved = access.return_to(:pay, db, tx, number)
   order = access.order_to_change(db, tx, saved.order_id)
@@ -37,6 +43,7 @@ export mutation record(edit db: State, edit tx: Tx, number: Int, seen: Seen<Refu
     order.quote(saved.grades()),
     message: "This refund has changed since you saw it. Check the new figures first.",
   )
+  proof book_lemmas.one_more_payment(order, order, number, saved.grades(), access.stamp(tx))
   settle(edit db, saved.order_id, number, saved, access.stamp(tx))
 }
 
@@ -48,20 +55,94 @@ export mutation record_all(
   order_id: Text,
   seen: Seen<List<DuePayment>>,
 ) {
-  due = dues.list(db.returns, access.order_to_change(db, tx, order_id))
+  claim succeeds
+    == (roles.with_rank(tx.role) != :inspector
+      and (old db).orders.row(order_id) is some(was)
+      and dues.list((old db).returns, was) == seen.value
+      and not seen.value.is_empty())
+  claim if succeeds {
+    are_recorded(old db, db, order_id, seen.value, access.stamp(tx))
+  }
+
+  claim if succeeds {
+    (old db).orders.row(order_id) is some(was)
+      and db.orders.row(order_id) is some(now)
+      and now.payments.sum(it => it.amount)
+        == was.payments.sum(it => it.amount) + seen.value.sum(it => it.refund.amount())
+  }
+
+  claim if succeeds and books.are_valid(old db) { books.are_valid(db) }
+  claim if succeeds { has_gained_payments(old db, db, order_id) }
+
+  order = access.order_to_change(db, tx, order_id)
+  due = dues.list(db.returns, order)
   seen.check_unchanged(due, message: list_has_changed)
   if due.is_empty() {
     fail calls.invalid("This order has no list of payments to record.")
   }
 
-  for payment in due {
-    saved = access.return_to(:pay, db, tx, payment.return_number)
-    settle(edit db, order_id, payment.return_number, saved, access.stamp(tx))
+  spec parcels = dues.parcels(db.returns, due)
+  prove if books.are_valid(db) {
+    every it in due { db.returns.row(it.return_number)?.order_id == order_id }
+  }
+
+  for done, payment in due {
+    invariant are_recorded(old db, db, order_id, due[..done], access.stamp(tx))
+    invariant db.orders.row(order_id)?.items == refund.settled_in_turn(order.items, parcels[..done])
+    invariant db.orders.row(order_id) is some(now)
+      and now.payments.sum(it => it.amount)
+        == order.payments.sum(it => it.amount) + due[..done].sum(it => it.refund.amount())
+    invariant has_gained_payments(old db, db, order_id)
+    invariant if books.are_valid(old db) { books.are_valid(db) }
+
+    number = payment.return_number
+    saved = access.return_to(:pay, db, tx, number)
+    proof if db.orders.row(order_id) is some(so_far) {
+      book_lemmas.one_more_payment(order, so_far, number, saved.grades(), access.stamp(tx))
+    }
+
+    settle(edit db, order_id, number, saved, access.stamp(tx))
   }
 }
 
+// Whether each line has got its own payment, its return is marked paid, and nothing else has
+// changed but the order's items.
+spec fn are_recorded(before: State, after: State, id: Text, due: [DuePayment], by: Stamp) -> Bool {
+  was = before.orders.row(id) else return false
+  now = after.orders.row(id) else return false
+  identical(after, State { ..before, orders: after.orders, returns: after.returns })
+    and after.orders.differs_only_at(before.orders, id)
+    and now == Order { ..was, items: now.items, payments: now.payments }
+    and now.payments.size == was.payments.size + due.size
+    and now.payments[..was.payments.size] == was.payments
+    and (every i, line in due {
+      before.returns.row(line.return_number) is some(saved)
+        and saved.awaits_payment()
+        and after.returns.row(line.return_number) == Return { ..saved, payout: :paid }
+        and now.payments[was.payments.size + i] == Payment {
+          return_number: line.return_number,
+          amount: line.refund.amount(),
+          refund: line.refund,
+          grades: saved.grades(),
+          by,
+          counts_faults: true,
+        }
+    })
+    and every number: Int {
+      due.any(line => line.return_number == number)
+        or after.returns.row(number) == before.returns.row(number)
+    }
+}
+
+// Gives one return its payment.
 fn settle(edit db: State, order_id: Text, number: Int, saved: Return, by: Stamp) {
+  spec is_due =
+    (old db).returns.row(number) == saved and saved.order_id == order_id and saved.awaits_payment()
+  claim if is_due and books.are_valid(old db) { books.are_valid(db) }
+
   order = db.orders.get(order_id) else panic("an order is never removed")
+  proof book_lemmas.paying_is_sound(order, number, saved, by)
   db.orders.put(order_id, order.with_payment(number, saved.grades(), by))
   db.returns.put(number, Return { ..saved, payout: :paid })
+  proof if is_due { book_lemmas.one_return_changed(old db, db, order_id, number) }
 }

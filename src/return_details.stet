@@ -36,7 +36,7 @@ pub data ReturnDetails {
   canceled: Signature?,
   payments: List<ShownPayment>,
   due: Refund?,
-  is_listed: Bool,  // whether `due` is one of several payments, which the order's screen lists
+  is_listed: Bool,    // whether `due` is one of several payments, which the order's screen lists
   may_change: Bool,   // whether an appeal or another return is waiting, which could change `due`
   steps: List<Step>,  // those that the user can take now
   bar_notice: Text?,

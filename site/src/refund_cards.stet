@@ -110,7 +110,9 @@ view DueCard(details: ReturnDetails, refund: Refund) {
       <p id="more-due" class="unprinted">
         "More is due on this order."
         // An inspector can't open the order.
-        if details.steps.has(:pay) { " " <a href="/orders/{details.order_id}">"See all that's due"</a> }
+        if details.steps.has(:pay) {
+          " " <a href="/orders/{details.order_id}">"See all that's due"</a>
+        }
       </p>
     }
     if details.steps.has(:pay) {

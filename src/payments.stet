@@ -4,12 +4,13 @@ import calls { Seen }
 import server/backend { Tx }
 import ../share/refund
 import ../share/refund { Refund }
-import ../share/returning { DuePayment, list_has_changed }
+import ../share/returning { DuePayment, list_has_changed, total_due }
 import ./access
 import ./book_lemmas
 import ./book_lemmas { has_gained_payments }
 import ./books
 import ./dues
+import ./promises
 import ./records { Order, Payment, Return, Stamp }
 import ./roles
 import ./state { State }
@@ -60,15 +61,28 @@ export mutation record_all(
       and (old db).orders.row(order_id) is some(was)
       and dues.list((old db).returns, was) == seen.value
       and not seen.value.is_empty())
+
+  // It records all of the list or none of it, and that comes to the total that the agent saw.
   claim if succeeds {
     are_recorded(old db, db, order_id, seen.value, access.stamp(tx))
+  } else {
+    identical(db, old db)
   }
 
   claim if succeeds {
     (old db).orders.row(order_id) is some(was)
       and db.orders.row(order_id) is some(now)
       and now.payments.sum(it => it.amount)
-        == was.payments.sum(it => it.amount) + seen.value.sum(it => it.refund.amount())
+        == was.payments.sum(it => it.amount) + total_due(seen.value)
+  }
+
+  // Nothing is then due on the order, so any repeat is refused.
+  claim if succeeds and books.are_valid(old db) {
+    every number: Int {
+      if db.returns.row(number) is some(now) and now.order_id == order_id {
+        not now.awaits_payment()
+      }
+    }
   }
 
   claim if succeeds and books.are_valid(old db) { books.are_valid(db) }
@@ -82,8 +96,21 @@ export mutation record_all(
   }
 
   spec parcels = dues.parcels(db.returns, due)
-  prove if books.are_valid(db) {
-    every it in due { db.returns.row(it.return_number)?.order_id == order_id }
+  prove every number: Int {
+    dues.is_payable(db.returns, order, number) == due.any(it => it.return_number == number)
+  } by {
+    prove due.map(it => it.return_number).has(number) == dues.is_payable(db.returns, order, number)
+  }
+
+  prove every number: Int {
+    if books.are_valid(db) and db.returns.row(number) is some(saved) {
+      dues.is_payable(db.returns, order, number)
+        == (saved.order_id == order_id and saved.awaits_payment())
+    }
+  } by {
+    if books.are_valid(db) {
+      promises.the_list_misses_nothing(db, order_id, order, number)
+    }
   }
 
   for done, payment in due {

@@ -5,8 +5,10 @@ import ../share/pricing { Money }
 import ../share/refund
 import ../share/refund { Refund }
 import ../share/sale { Sale }
+import ./access
 import ./book_lemmas
 import ./books
+import ./dues
 import ./records { Order, Payment, Return, Stamp }
 import ./state { State }
 
@@ -187,6 +189,15 @@ pub proof fn faulty_goods_cost_nothing(order: Order, saved: Return, due: Refund)
   items = refund.settled(order.items, saved.grades())
   prove every i, item in order.items { refund.is_no_dearer(items[i], item) }
   refund.faults_cost_nothing(order.items, items, order.sale.promotion)
+}
+
+// An order's list is drawn from just those of its returns that an agent could pay now.
+pub proof fn the_list_misses_nothing(db: State, id: Text, order: Order, number: Int) {
+  require books.are_valid(db) and db.orders.row(id) == order
+  claim dues.is_payable(db.returns, order, number)
+    == (db.returns.row(number) is some(saved)
+      and saved.order_id == id
+      and access.may_take(:pay, "any agent", :agent, false, saved))
 }
 
 // A graded return is owed a refund, which counts just its own goods and its own deductions.

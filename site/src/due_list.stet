@@ -37,7 +37,7 @@ pub view DueList(order_id: Text, due: List<DuePayment>) {
           <TotalLine amount={total_due(due)}/>
         </dl>
         <p class="muted">
-          "Each amount counts those above it as paid, so a return's own page may show another. The total is the same in any order."
+          "Each amount counts those above it as paid, so a return's own page may show another figure. The total is the same whichever is paid first."
         </p>
         <button class="primary unprinted">{payment_label(total_due(due))}</button>
       </aside>

@@ -2,7 +2,7 @@
 
 A web app for a shop's returns desk. It works out each refund by repricing what the customer keeps.
 
-An agent enters an order and ticks what's coming back. An inspector grades the goods and sets any deduction. The agent then records the itemized refund, and can enter the customer's appeal, which a different inspector decides. A ledger lists every refund. The app only records money, and moves none.
+An agent enters an order and ticks what's coming back. An inspector grades the goods and sets any deduction. The agent then records the itemized refund, and can enter the customer's appeal, which a different inspector decides. When several payments are due on an order, its page adds them up, and one button records them all. A ledger lists every refund. The app only records money, and moves none.
 
 Say that $135 of goods earned $20 off orders above $100, so $115 was paid. Sending back $80 boots leaves $55, which doesn't earn the promotion, so the refund is $60. If the inspector grades them Faulty, they still count toward the threshold, and the refund is $80.
 
@@ -50,6 +50,12 @@ Proved of each step (the claims on the mutations, and src/access.stet):
 - An order or a correction that's accepted saves the sale and the customer that were sent.
 - That such a request doesn't panic is only tested, and so is accepting a valid order or correction.
 
+Proved of paying everything that's due (src/dues.stet and src/payments.stet):
+- An order's list has just the returns that an agent could pay now, oldest first, if there are two or more. Each is priced as if those above it had been paid. Its marks are only tested.
+- Recording it is accepted exactly when an agent or a manager sends the list as it now stands, and it isn't empty. A refusal changes nothing.
+- Each line then gets one payment, in the caller's name, with the refund that was sent, and together they come to the list's total. The returns are marked paid and are otherwise untouched, so a waiting appeal goes on waiting.
+- Nothing is then due on the order, so a repeat is refused. That the page sends the list whose total was confirmed is only tested.
+
 Proved of an inspector (src/privacy.stet and src/main.stet):
 - Today's queries for orders and the ledger refuse them.
 - A return's details, and its row in a list, are the same whoever the customer is. Only one function can read a customer's details, and it gives an inspector nothing.
@@ -71,10 +77,11 @@ Any manager can demote or disable another, which withdraws the invitations that 
 
 ## Stet's parts
 
-The page uses the starter's look, data_table, dialog, drafts, menus, toasts, icons, avatar and relative_time. It leaves out three parts that might have fit:
+The page uses the starter's look, data_table, dialog, drafts, menus, toasts, icons, avatar and relative_time. It leaves out three parts that might have fit, and one use of a fourth:
 - extra/sortable, for the desk's lanes. A return moves on by being graded or paid, so there's nothing to drag.
 - widgets/combobox, for promotions. Only the last three are offered, and a button for each is quicker.
 - widgets/tabs, for a return. Its goods, refund and history are read and printed together.
+- extra/data_table, for what's due on an order. That's set out as a receipt is, with a total, and sorting it would mislead, since each amount depends on those above it.
 
 ## Putting it online
 Stet's pages are experimental, and `stet doc KNOWN.pages` lists their known bugs. Take a backup before an upgrade, since an earlier release can't be relied on to read what this one saves. One from before faults counted won't start once this one has recorded a payment.

@@ -18,12 +18,14 @@ Start reading at share/refund.stet, which has the arithmetic, src/state.stet, wh
 
 ## What's proved, and what's only tested
 
+The proofs are about the server. Some of the rules on Faulty goods don't cover an earlier release's payments and decisions, as "The limit on saved data" explains below.
+
 Proved of every change that the server can make (src/state.stet and src/books.stet):
 - An order's items are the lines that were typed, and what was paid is their price less any promotion that they earn.
 - An order's refunds and the money kept add up to exactly what was paid. The money kept is the repriced goods plus the deductions, but never more than was paid. The kept goods get the promotion if they and the faulty goods that count are together above its threshold, and it never takes them below $0.
-- The goods that count as faulty are just those that their return's latest payment has as Faulty, unless an earlier release recorded it.
+- An item counts as faulty exactly when its return's latest payment has it graded Faulty.
 - An item is in one return at a time, and once it's refunded it stays refunded in that return, so no other can have it. Canceling a return frees its items, and a return that has a payment can't be canceled.
-- A return is marked paid only if it has a payment, and it has a second only as the top-up for a lowered deduction or a fault found on appeal. A decision after payment leaves a top-up due just in those two cases. Each payment belongs to one of its order's returns.
+- A return is marked paid only if it has a payment, and its only other payment can be one top-up. An appeal that's decided after payment leaves a top-up due exactly when it lowers a deduction or finds a fault. Each payment belongs to one of its order's returns.
 - A payment is worked out from the grades that it shows. Those are the inspector's, or the appeal's if that had been decided.
 - No account decides or cancels an appeal against its own grades.
 - Once an appealed return is canceled, the account that gave the appealed grades never again grades a return of that order, or decides an appeal on one.
@@ -34,41 +36,49 @@ Proved of every change that the server can make (src/state.stet and src/books.st
 
 Proved of what the customer gets, after any steps in any order (src/promises.stet):
 - Once no top-up is due, an order's recorded payments add up to the refund for sending its paid returns' goods back all at once, with their final grades. That counts top-ups and repayments, however the goods were split, whichever was paid first, and whenever a fault was found.
-- That total is never smaller if a grade is Faulty instead, or a deduction is lower, which is all that an appeal can do to it. This and the line above leave out an order with Faulty goods that fall under the limit on saved data, below.
-- A return of only Faulty goods, with no deduction, never breaks up a promotion or leaves the customer owing. Grading is proved to refuse a deduction on a Faulty item.
+- Making a grade Faulty, or lowering a deduction, never makes that total smaller. So an appeal can't either.
+- A Faulty item can't be given a deduction, and a return of only Faulty goods never breaks up a promotion or leaves the customer owing.
 - An order's payments never come to less than nothing, or to more than was paid.
 - A graded return is owed a refund until it's paid or canceled, and that counts just its own goods and deductions. Meanwhile it's "To pay" or "Under appeal".
-- A customer who wins an appeal after being paid is owed the difference and any promotion won back, less whatever the shop had absorbed, and the return stays "To pay" until that's recorded. If an earlier release paid it and the appeal only found a fault, what's proved is that a new decision leaves a top-up due, and that paying it counts the fault.
+- A customer who wins an appeal after being paid is owed the difference and any promotion won back, less whatever the shop had absorbed, and the return stays "To pay" until that's recorded.
 
 Proved of the arithmetic (share/refund.stet):
 - With the same grades, refunding items separately gives the same total as refunding them together.
 - Refunding the same items again, with the same grades, comes to nothing.
-- A refund is its goods, less the deductions and any promotion that's lost or left unused, plus any that's won back and what the shop absorbs. Which of those three names a change in the promotion gets is only tested.
+- A refund is its goods, less the deductions and any promotion that's lost or left unused, plus any that's won back and what the shop absorbs. The promotion's lines add up, but whether each is rightly called lost, unused or won back is only tested.
 
 Proved of each step (the claims on the mutations, and src/access.stet):
-- Opening, grading, appealing, deciding, paying and canceling are each accepted exactly when the caller's role, any bar on them, the return's stage and the input allow it. A Faulty grade needs a note. Each saves what was sent, and a payment is the refund that the agent saw. A cancellation gives up only the refund that they saw.
-- An order or a correction that's accepted saves the sale and the customer that were sent.
-- That such a request doesn't panic is only tested, and so is accepting a valid order or correction.
+- Opening, grading, appealing, deciding, paying and canceling are each accepted exactly when the caller's role, any bar on them, the return's stage and the input allow it. A Faulty grade needs a note. Each step saves what was sent.
+- A payment or a cancellation is refused unless the refund that the page sends with it is still the one that's due.
+- An order or a correction that's accepted saves the number, date, lines and promotion that were sent. Saving the customer's name and contact correctly is only tested, and so is accepting every valid order or correction.
 
 Proved of paying everything that's due (src/dues.stet and src/payments.stet):
 - An order's list has just the returns that an agent could pay now, oldest first, if there are two or more. Each is priced as if those above it had been paid. Its marks are only tested.
 - Recording it is accepted exactly when an agent or a manager sends the list as it now stands, and it isn't empty. A refusal changes nothing.
 - Each line then gets one payment, in the caller's name, with the refund that was sent, and together they come to the list's total. The returns are marked paid and are otherwise untouched, so a waiting appeal goes on waiting.
-- Nothing is then due on the order, so a repeat is refused. That the page sends the list whose total was confirmed is only tested.
+- Nothing is then due on the order, so a repeat is refused.
+
+For each step and for the list, two things are only tested: that the page sends the figures that the agent confirmed, and that the request doesn't stop with an internal error.
 
 Proved of an inspector (src/privacy.stet and src/main.stet):
-- Today's queries for orders and the ledger refuse them.
+- They're refused when they ask for an order, the list of orders or the ledger.
 - A return's details, and its row in a list, are the same whoever the customer is. Only one function can read a customer's details, and it gives an inspector nothing.
 - That the desk and the list of returns don't give a customer away by which rows they pick, or by their order, is only tested. Nothing checks timing.
 
-The proofs trust Stet's store, and that sign-in names the right account and role. The rules in the first list are also checked on every change. Rows from a backup or an earlier release aren't proved to be right, so a release won't start unless their orders, returns and payments agree, and no account has heard its own appeal. That check leaves out whether each signer's role allowed their step, whether they were barred, whether a Faulty grade has a note, what an earlier release's decision did about Faulty, and how an old payment was itemized.
+The proofs trust Stet's store, and that sign-in names the right account and role. The rules in the first list are also checked on every change. Rows from a backup or an earlier release aren't proved to be right, so a release won't start unless their orders, returns and payments agree, and no account has heard its own appeal. That check doesn't look at roles, bars, the notes on Faulty grades, how an old payment was itemized, or whether an old decision added or removed Faulty.
 
 Only tested: signing in, managing accounts and withdrawing invitations (each one's recorded sender is checked on every change), refusing an order number that has no letter or digit, keeping drafts, everything that the screens, the lists and the ledger show, and what happens with stale screens, races, lost replies and crashes.
 
+### The limit on saved data
+Earlier releases didn't count Faulty goods toward the promotion's threshold.
+
 Goods that were refunded as Faulty before faults counted are priced as if As new, and their payments keep their amounts and lines. If such a return later has a top-up recorded, that counts all of its Faulty goods. An appeal that's turned down brings none, and a return of only Faulty goods can't be appealed. Whatever was still unpaid follows the new rules.
+
+So while an order has Faulty goods that were never counted, its total can be less than the same grades would bring today, and the first two proofs of what the customer gets don't cover it. If a new appeal only finds a fault in goods that an earlier release paid for, it's proved that a top-up falls due and counts the fault. Its amount isn't covered by the proof about won appeals.
 
 A decision from before faults counted stands, paid or not. It could take Faulty away, or make a paid item Faulty with no top-up, and neither is put right. So one of the first kind that's still unpaid is paid as decided, which can be less than the appealed grades would bring today.
 
+### Other limits
 A bar stays with its own order, and doesn't follow a receipt to another. So if an agent renumbers that order and enters the receipt afresh, the barred inspector can grade the new one. They can also grade another saved order whose number matches.
 
 Only letters and digits tell order numbers apart, so A-100 and #a100 are the same order, and so are 1-23 and 12-3. The app can't stop the same receipt from being entered under other letters or digits, or one person from having two accounts. Inspectors can read notes and appeals, so keep customers' names out of those.

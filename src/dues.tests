@@ -6,7 +6,7 @@ import server/scenarios { TestClient, kill, start, wait }
 import ../share/pricing { Money, Price }
 import ../share/returning { Stage, total_due }
 import ./appeals { appealing, deciding }
-import ./inspections { as_new, damaged, faulty }
+import ./inspections { as_new, damaged, faulty, inspecting }
 import ./ledger
 import ./lists { table_rows }
 import ./main { play }
@@ -394,5 +394,92 @@ test "a list has all that's due, and comes to the same as paying each alone, new
     expect total_due(details.due) == one_by_one.sum()
     expect refunded(ann, order) == details.refunded + one_by_one.sum()
     expect stages(ann, owed) == stages(ann, twins)
+  })
+}
+
+// ## The warning that keeping goods would bring as much
+
+fn warning_on(tab: BrowserTab) -> List<Text> { tab.texts(css(".due-list .alert")) }
+
+fn advice(returns: Str, total: Str) -> List<Text> {
+  [
+    "If {returns} were canceled, the total would be {total}. The customer would do better to keep those goods. Ask them first, and cancel if they want them back.",
+  ]
+}
+
+fn caution(returns: Str, total: Str) -> List<Text> {
+  [
+    "If {returns} were canceled, the total would be {total}. But an appeal or an ungraded return is waiting on this order, so canceling could still cost the customer money.",
+  ]
+}
+
+// Enters an order whose items each come back in a return of their own.
+fn returned_apart(agent: TestClient, inspector: TestClient, grades: [Grade]) -> Text {
+  order = agent.send(entering(outfit()))
+  for grade in grades { _ = graded_return(agent, inspector, order, [grade]) }
+  order
+}
+
+test "a list that asks for a repayment advises keeping the goods, but not on paper"
+    with scenarios, test_tabs {
+  set_time_limit(2m)
+  play(() => {
+    (ann, ivy) = (hired("ann", :agent), hired("ivy", :inspector))
+    order = returned_apart(ann, ivy, [as_new(scarf), damaged(socks, 12.50), as_new(more_socks)])
+    expect pay(ann, 1001) == 30
+    tab = ann.open_tab("/orders/{order}")
+    expect listed(tab).last() == "Customer pays back $7.50"
+    expect warning_on(tab) == advice("R-1002 and R-1003", "$0.00")
+    tab.set_printing(true)
+    expect listed(tab).last() == "Customer pays back $7.50" and warning_on(tab) == []
+    tab.set_printing(false)
+    record(tab, "Record a repayment of $7.50")
+    expect refunded(ann, order) == 22.50 and warning_on(tab) == []
+  })
+}
+
+test "the advice gives way to a caution while a return is ungraded, and then goes"
+    with scenarios, test_tabs {
+  play(() => {
+    (ann, ivy) = (hired("ann", :agent), hired("ivy", :inspector))
+    order = returned_apart(ann, ivy, [as_new(scarf), as_new(socks)])
+    tab = ann.open_tab("/orders/{order}")
+    expect listed(tab).last() == "Refund $22.50" and warning_on(tab) == advice("R-1002", "$30.00")
+    number = open_return(ann, order, [boots])
+    wait(20s)
+    expect warning_on(tab) == caution("R-1002", "$30.00")
+    ivy.send(inspecting(number, [as_new(boots)]))
+    wait(20s)
+    expect listed(tab).last() == "Refund $102.50" and warning_on(tab) == []
+  })
+}
+
+test "goods that add nothing are worth keeping, and a tie goes to all of them, then to the oldest"
+    with scenarios, test_tabs {
+  play(() => {
+    (ann, ivy) = (hired("ann", :agent), hired("ivy", :inspector))
+    (ruined, more_ruined) = (damaged(socks, 12.50), damaged(more_socks, 12.50))
+    cases: List<(List<Grade>, Text, List<Text>)> = [
+      ([as_new(socks), as_new(more_socks)], "Refund $25.00", []),
+      ([as_new(boots), ruined], "Refund $60.00", advice("R-1002", "$60.00")),
+      ([ruined, more_ruined], "Refund $0.00", advice("R-1001 and R-1002", "$0.00")),
+      ([as_new(boots), more_ruined, ruined], "Refund $60.00", advice("R-1002", "$60.00")),
+    ]
+    (grades, total, expected) = each(cases)
+    tab = ann.open_tab("/orders/{returned_apart(ann, ivy, grades)}")
+    expect listed(tab).last() == total and warning_on(tab) == expected
+  })
+}
+
+test "a top-up stays in the warning's total, and is what's left to pay" with scenarios, test_tabs {
+  play(() => {
+    people = staff()
+    ann = people.0
+    tab = ann.open_tab("/orders/{top_up_and_repayment(people, 6, 4)}")
+    expect listed(tab).last() == "Customer pays back $5.50"
+    expect warning_on(tab) == advice("R-1002", "$2.00")
+    ann.send(canceling(ann, 1002))
+    tab.reload()
+    expect listed(tab) == [] and warning_on(tab) == [] and pay(ann, 1001) == 2
   })
 }

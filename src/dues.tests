@@ -5,6 +5,7 @@ import extra/data_table { Query }
 import server/scenarios { TestClient, kill, start, wait }
 import ../share/pricing { Money, Price }
 import ../share/returning { Stage, total_due }
+import ../share/sale { OrderNumber }
 import ./appeals { appealing, deciding }
 import ./inspections { as_new, damaged, faulty, inspecting }
 import ./ledger
@@ -338,7 +339,7 @@ table Progress      | is_due: Bool {
   won_after_payment | true
 }
 
-data Fate { progress: Progress, cents_off: u8, is_found_faulty: Bool }
+data Fate { progress: Progress, cents_off: u8, is_ruined: Bool, is_found_faulty: Bool }
 
 // Takes the item's return as far as its fate says, and returns its number.
 fn meet(
@@ -350,7 +351,8 @@ fn meet(
   (ann, ivy, jo) = people
   progress = fate.progress
   if progress is :ungraded { return open_return(ann, order, [position]) }
-  deduction = Price(Money.units(1 + 4 * Int(fate.cents_off)))
+  price = ann.send(Server.orders.one(order)).items[position].price
+  deduction = if fate.is_ruined { price } else { Price(Money.units(1 + 4 * Int(fate.cents_off))) }
   number = graded_return(ann, ivy, order, [damaged(position, deduction)])
   if progress is :canceled { ann.send(canceling(ann, number)) }
   if progress is :paid | :paid_and_appealed | :won_after_payment { _ = pay(ann, number) }
@@ -481,5 +483,69 @@ test "a top-up stays in the warning's total, and is what's left to pay" with sce
     ann.send(canceling(ann, 1002))
     tab.reload()
     expect listed(tab) == [] and warning_on(tab) == [] and pay(ann, 1001) == 2
+  })
+}
+
+// Enters an order whose items meet these fates. Returns it, and its returns, oldest first.
+fn fated_order(
+  people: (TestClient, TestClient, TestClient),
+  number: OrderNumber,
+  fates: [Fate],
+) -> (Text, List<Int>) {
+  order = people.0.send(entering(outfit(number)))
+  positions = [scarf, socks, boots, more_socks]
+  (order, List.filled_by(fates.size, i => meet(people, order, positions[i], fates[i])))
+}
+
+// What the till pays out for such an order, if the returns at these places are canceled first.
+fn paid_out(people: (TestClient, TestClient, TestClient), fates: [Fate], canceled: [Int]) -> Money {
+  ann = people.0
+  (_, numbers) = fated_order(people, "Without {canceled.map(i => "{i}").join("")}", fates)
+  for i in canceled { ann.send(canceling(ann, numbers[i])) }
+  var total: Money = 0
+  for i, fate in fates {
+    if fate.progress.is_due and not canceled.has(i) { total += pay(ann, numbers[i]) }
+  }
+
+  total
+}
+
+fn in_words(names: [Text]) -> Text {
+  if names.size <= 2 { return names.join(" and ") }
+  "{names[..names.size - 1].join(", ")}, and {names[names.size - 1]}"
+}
+
+test "a list warns just when really canceling brings as much, and names the best choice" (
+  first: Fate,
+  second: Fate,
+  more: (Fate?, Fate?),
+) with scenarios, test_tabs {
+  set_time_limit(5m)
+  play(() => {
+    people = staff()
+    fates = [first, second] + [more.0, more.1].filter_map(it => it)
+    (order, numbers) = fated_order(people, "A-100", fates)
+    var unpaid = List<Int>()
+    for i, fate in fates {
+      if fate.progress is :graded | :appealed | :won_unpaid { unpaid.push(i) }
+    }
+
+    var expected = List<Text>()
+    if fates.count(fate => fate.progress.is_due) >= 2 and not unpaid.is_empty() {
+      var best = copy unpaid, most = paid_out(people, fates, unpaid)
+      for i in unpaid {
+        if unpaid.size == 1 { break }
+        total = paid_out(people, fates, [i])
+        if total > most { (best, most) = ([i], total) }
+      }
+
+      if most >= paid_out(people, fates, []) {
+        named = in_words(best.map(i => "R-{numbers[i]}"))
+        is_waiting = fates.any(fate => fate.progress is :ungraded | :appealed | :paid_and_appealed)
+        expected = if is_waiting { caution(named, "${most}") } else { advice(named, "${most}") }
+      }
+    }
+
+    expect warning_on(people.0.open_tab("/orders/{order}")) == expected
   })
 }

@@ -22,6 +22,7 @@ None.
 16. Grading an item Faulty never gives the customer a smaller total than another grade would, and no appeal lowers their total. README.md gives the limit for a decision from before faults counted.
 17. Paying everything that's due on an order records every payment in its list, or none, and they come to exactly the total that the agent confirmed.
 18. A second click, a lost reply or another agent at the same moment never gets a payment recorded twice.
+19. The total that a list's warning gives is exactly what's then due on the order, if the returns that it names are canceled.
 
 | Who | Sees | Does |
 |-|-|-|
@@ -52,6 +53,8 @@ None.
 - A refund is fixed when it's paid. Until then, its own page counts the goods in the order's other unpaid returns as kept.
 - When two or more payments are due on an order, its page lists them, oldest return first, with their total. That's everything an agent could record now, even at $0. Top-ups, repayments and returns under appeal are marked, and a repayment counts against the total.
 - Each line of that list is priced as if those above it had been paid, so a promotion is only lost once. A line can therefore differ from the figure on its return's page, which is for paying that return next.
+- The list's total is compared with the total if all of its unpaid returns were canceled, and if each one alone were. Top-ups stay in. If the best of those is as much or more, a warning names its returns, gives that total and advises keeping their goods. A tie goes to all of them, and then to the oldest.
+- If an appeal or an ungraded return is waiting on the order, that warning says that canceling could still cost the customer money, in place of the advice. It isn't printed, and doesn't stop the list from being recorded.
 - One button records the whole list, after one confirmation that's worded as for a single payment of the total. Each return gets its own payment, with the agent's name, and a waiting appeal goes on waiting.
 - If the list has changed since the agent saw it, nothing is recorded, and they're told to check the new figures. A changed mark or repricing counts, even if the total is the same.
 - A listed return's page says that more is due on the order, and it can still be paid by itself. It links to the order for agents and managers, since an inspector can't open one. That note isn't printed.
@@ -62,7 +65,7 @@ None.
 - A return can be canceled until it's paid. That ends any appeal, and its items can be returned again. It's refused if the stage or the refund has changed since the agent saw it.
 - A barred inspector's earlier grades and decisions stand. A return that they can't take tells them why, and the desk marks it "For another inspector". If everyone is barred, it waits until someone else is made an inspector.
 - An order's other returns link to each one that was appealed and then canceled. The next inspector's deduction isn't capped by it, since the goods may have been used meanwhile.
-- If a refund is $0 or less, the screen advises keeping the goods, unless an appeal or another return is waiting on the order.
+- If a refund is $0 or less, its return's page advises keeping the goods, unless an appeal or another return is waiting on the order.
 - A half-finished order, correction, grading or appeal stays on the device until it's saved or discarded, or its author signs out. A new return's ticks don't outlast a reload.
 - An address whose invitation is withdrawn leaves People, and is sent no forgotten-password link. Any manager can invite it afresh.
 - A list's search, filter and sort can come to 2,000 bytes.

@@ -2,7 +2,7 @@
 
 A web app for a shop's returns desk. It works out each refund by repricing what the customer keeps.
 
-An agent enters an order and ticks what's coming back. An inspector grades the goods and sets any deduction. The agent then records the itemized refund, and can enter the customer's appeal, which a different inspector decides. When several payments are due on an order, its page adds them up, and one button records them all. A ledger lists every refund. The app only records money, and moves none.
+An agent enters an order and ticks what's coming back. An inspector grades the goods and sets any deduction. The agent then records the itemized refund, and can enter the customer's appeal, which a different inspector decides. When several payments are due on an order, its page adds them up, warns if the customer would do as well to keep some of the goods, and records them all with one button. A ledger lists every refund. The app only records money, and moves none.
 
 Say that $135 of goods earned $20 off orders above $100, so $115 was paid. Sending back $80 boots leaves $55, which doesn't earn the promotion, so the refund is $60. If the inspector grades them Faulty, they still count toward the threshold, and the refund is $80.
 
@@ -79,6 +79,8 @@ So while an order has Faulty goods that were never counted, its total can be les
 A decision from before faults counted stands, paid or not. It could take Faulty away, or make a paid item Faulty with no top-up, and neither is put right. So one of the first kind that's still unpaid is paid as decided, which can be less than the appealed grades would bring today.
 
 ### Other limits
+The warning on an order's list only tries canceling all of its unpaid returns, and each one alone. Some other combination, such as two out of three, may bring more than the warning gives, or than a list that has no warning.
+
 A bar stays with its own order, and doesn't follow a receipt to another. So if an agent renumbers that order and enters the receipt afresh, the barred inspector can grade the new one. They can also grade another saved order whose number matches.
 
 Only letters and digits tell order numbers apart, so A-100 and #a100 are the same order, and so are 1-23 and 12-3. The app can't stop the same receipt from being entered under other letters or digits, or one person from having two accounts. Inspectors can read notes and appeals, so keep customers' names out of those.

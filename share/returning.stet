@@ -37,6 +37,10 @@ pub data DuePayment {
 
 pub fn total_due(due: [DuePayment]) -> Money { due.sum(payment => payment.refund.amount()) }
 
+// Canceling these returns would leave `total` due on their order, which is no less than its list
+// comes to. `may_change` says that an appeal or an ungraded return is waiting on the order.
+pub data KeepWarning { return_numbers: List<Int>, total: Money, may_change: Bool }
+
 pub const list_has_changed: Str = "What's due on this order has changed since you saw it, so this wasn't recorded. Check the new figures first."
 
 // A return has its own copy of the name and the price, since its order can be corrected once it has

@@ -1,7 +1,8 @@
 // The payments that are due on one order.
 import ../share/grading { Grade }
+import ../share/pricing { Money }
 import ../share/refund
-import ../share/returning { DuePayment }
+import ../share/returning { DuePayment, KeepWarning, total_due }
 import ./records { Order, Return }
 import ./state { Returns }
 
@@ -62,6 +63,31 @@ pub fn list(rows: Returns, order: Order) -> List<DuePayment> {
     is_top_up: saved[i].payout is :top_up_due,
     is_under_appeal: saved[i].stage() is :appealed,
   })
+}
+
+// Tries canceling all of the list's unpaid returns, and then each alone. The first of the best is
+// the one to warn of, if it leaves at least as much due. `due` is the order's list.
+pub fn warning(rows: Returns, order: Order, due: [DuePayment]) -> KeepWarning? {
+  unpaid = due.filter(it => not it.is_top_up).map(it => it.return_number)
+  if unpaid.is_empty() { return none }
+  parcels = due.map(it => (it.return_number, row(rows, it.return_number).grades()))
+  var best = copy unpaid, total = total_without(order, parcels, unpaid)
+  for number in unpaid {
+    alone = total_without(order, parcels, [number])
+    if alone > total { (best, total) = ([number], alone) }
+  }
+
+  if total < total_due(due) { return none }
+  may_change = order.items.any(item => {
+    item.return_number is some(number) and row(rows, number).stage() is :to_inspect | :appealed
+  })
+
+  KeepWarning { return_numbers: best, total, may_change }
+}
+
+// The other parcels come to the same together as in turn, and that's far quicker to work out.
+fn total_without(order: Order, parcels: [(Int, List<Grade>)], canceled: [Int]) -> Money {
+  order.quote(parcels.filter(it => not canceled.has(it.0)).flat_map(it => it.1)).amount()
 }
 
 fn row(rows: Returns, number: Int) -> Return {

@@ -4,7 +4,7 @@ import time
 import server/backend { Tx, User }
 import ../share/pricing { Money, Promotion }
 import ../share/refund { Items, Standing }
-import ../share/returning { DuePayment }
+import ../share/returning { DuePayment, KeepWarning }
 import ../share/sale { Customer, Sale, max_items }
 import ./access
 import ./account
@@ -28,19 +28,22 @@ pub data OrderDetails {
   standing: Standing,
   refunded: Money,
   due: List<DuePayment>,  // empty unless two or more payments are due
+  warning: KeepWarning?,
   entered: Signature,
   may_correct: Bool,
 }
 
 export query one(user: User, db: State, id: Text) -> OrderDetails {
   order = access.order(db, user, id)
+  due = dues.list(access.returns(db, user), order)
   OrderDetails {
     id,
     entry: entry_of(db, user, id, order),
     items: order.items,
     standing: order.standing(),
     refunded: order.refunded(),
-    due: dues.list(access.returns(db, user), order),
+    due,
+    warning: dues.warning(access.returns(db, user), order, due),
     entered: account.signature(db, order.entered),
     may_correct: not order.has_returns(),
   }

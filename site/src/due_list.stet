@@ -1,14 +1,15 @@
 // Everything that's due on an order, added up for the till.
 import calls
+import locale
 import widgets/toasts
-import ../../share/returning { DuePayment, list_has_changed, reference, total_due }
+import ../../share/returning { DuePayment, KeepWarning, list_has_changed, reference, total_due }
 import ../../src/payments
 import ./badges { StageBadge }
 import ./refund_cards { confirm_payment, payment_label }
 import ./slip { TotalLine }
 import ./words { dollars }
 
-pub view DueList(order_id: Text, due: List<DuePayment>) {
+pub view DueList(order_id: Text, due: List<DuePayment>, warning: KeepWarning?) {
   live decision = calls.deciding_on(due)
 
   action record_all() {
@@ -39,10 +40,24 @@ pub view DueList(order_id: Text, due: List<DuePayment>) {
         <p class="muted">
           "Each amount counts those above it as paid, so a return's own page may show another figure. The total is the same whichever is paid first."
         </p>
+        if warning is some(it) { <Warning warning={it}/> }
         <button class="primary unprinted">{payment_label(total_due(due))}</button>
       </aside>
     }
   </form>
+}
+
+view Warning(warning: KeepWarning) {
+  live returns = locale.list(warning.return_numbers.map(number => reference(number)))
+
+  <p class="alert warning unprinted">
+    "If {@returns} were canceled, the total would be {dollars(warning.total)}. "
+    if warning.may_change {
+      "But an appeal or an ungraded return is waiting on this order, so canceling could still cost the customer money."
+    } else {
+      "The customer would do better to keep those goods. Ask them first, and cancel if they want them back."
+    }
+  </p>
 }
 
 view DueLine(payment: DuePayment) {

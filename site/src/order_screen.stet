@@ -28,7 +28,7 @@ view OrderScreen(id: Text) at "/orders/{id}" in Shell {
     }
   </header>
   <Balance order={@order}/>
-  <DueList order_id={id} due={@order.due}/>
+  <DueList order_id={id} due={@order.due} warning={@order.warning}/>
 
   // A correction moves the items, so it starts the form afresh.
   <NewReturnForm order={@order} key={@order.entered.at.ms()}>

@@ -22,7 +22,7 @@ pub fn deciding(number: Int, grades: [Grade]) -> ExportCall<()> {
   Server.appeals.decide(number, Findings { grades, remark: "I looked again." })
 }
 
-fn stage(client: TestClient, number: Int) -> Stage {
+pub fn stage(client: TestClient, number: Int) -> Stage {
   client.send(Server.return_details.one(number)).stage
 }
 

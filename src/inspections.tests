@@ -2,6 +2,7 @@ import calls { ExportCall }
 import test_tabs { css }
 import server/scenarios
 import ../share/pricing { Price }
+import ./appeals { appealing, stage }
 import ./main { play }
 import ./orders { entering, outfit, slip }
 import ./people { hired }
@@ -87,5 +88,35 @@ test "an inspector sees the refund follow their grades, and has their mistakes e
     expect tab.texts(css(".legend span")) == ["Kept $42.50", "Faulty $80.00", "Returned $12.50"]
     tab.click("Save the grades")
     expect slip(tab, "#due") == lines and tab.count(css("main button.primary")) == 0
+  })
+}
+
+test "Enter in a deduction or a note saves nothing, but Enter on the button does"
+    with scenarios, test_tabs {
+  play(() => {
+    ann = hired("ann", :agent)
+    number = open_return(ann, ann.send(entering(outfit())), [boots, scarf, socks])
+    tab = hired("ivy", :inspector).open_tab("/returns/{number}")
+    tab.click("Item 1: Damaged")
+    tab.type("Deduction for item 1", "10")
+    tab.press("enter")
+    tab.type("What's wrong with item 1", "Scuffed")
+    tab.press("enter")
+    expect stage(ann, number) is :to_inspect
+    expect tab.value("Deduction for item 1") == "10"
+      and tab.value("What's wrong with item 1") == "Scuffed"
+
+    tab.click("Item 2: Worn")
+    tab.type("Deduction for item 2", "5")
+    tab.type("What's wrong with item 2", "Washed")
+    tab.press_in("Save the grades", "enter")
+    expect slip(tab, "#due").last() == "Refund $87.50"
+
+    ann.send(appealing(number))
+    bench = hired("jo", :inspector).open_tab("/returns/{number}")
+    bench.type("Reasons for your decision", "I looked again.")
+    bench.type("Deduction for item 1", "4")
+    bench.press("enter")
+    expect stage(ann, number) is :appealed and bench.value("Deduction for item 1") == "4"
   })
 }

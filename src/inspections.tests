@@ -1,6 +1,7 @@
 import calls { ExportCall }
 import test_tabs { css }
 import server/scenarios
+import ../share/grading { Condition }
 import ../share/pricing { Price }
 import ./appeals { appealing, stage }
 import ./main { play }
@@ -118,5 +119,46 @@ test "Enter in a deduction or a note saves nothing, but Enter on the button does
     bench.type("Deduction for item 1", "4")
     bench.press("enter")
     expect stage(ann, number) is :appealed and bench.value("Deduction for item 1") == "4"
+  })
+}
+
+// This finds the fields by tabbing, so it also covers those that are added later.
+test "no Enter in any field of a grading or a decision saves or loses anything"
+    with scenarios, test_tabs {
+  set_time_limit(5m)
+  play(() => {
+    (ann, ivy) = (hired("ann", :agent), hired("ivy", :inspector))
+    number = open_return(ann, ann.send(entering(outfit())), [boots, scarf])
+    is_appeal = each(false, true)
+    if is_appeal {
+      ivy.send(inspecting(number, [damaged(boots, 10), as_new(scarf)]))
+      ann.send(appealing(number))
+    }
+
+    // The form is ready to save, so nothing else can be what stops it.
+    tab = hired("jo", :inspector).open_tab("/returns/{number}")
+    tab.click("Item 1: {each(Condition.faulty, :worn, :damaged).label}")
+    tab.type("What's wrong with item 1", "Sole split")
+    tab.type(css("textarea"), "I looked.")
+    (was, shown) = (stage(ann, number), tab.screen())
+    tab.focus("Item 1: As new")
+    var fields = 0
+    while not tab.is_focused(css("textarea")) {
+      tab.press("tab")
+      if tab.count(css("input:focus")) == 0 { continue }
+      fields += 1
+      for key in ["enter", "shift+enter", "ctrl+enter"] {
+        tab.press(key)
+        expect stage(ann, number) == was and tab.screen() == shown
+      }
+    }
+
+    expect fields == tab.count(css("main input")) and fields > 0
+    tab.press("enter")
+    expect tab.value(css("textarea")).has('\n') and stage(ann, number) == was
+    tab.press_in("Item 2: Worn", "enter")
+    expect tab.is_visible("Deduction for item 2") and stage(ann, number) == was
+    tab.press_in(css("form button.primary"), each("enter", "space"))
+    expect stage(ann, number) is :to_pay
   })
 }

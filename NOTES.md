@@ -46,6 +46,7 @@ None.
 - No part of an order can be corrected while it has returns, unless they were all canceled. Nothing is ever deleted.
 - A correction replaces the order, and carries the name of whoever made it. The order's canceled returns then show the new number and customer.
 - One inspector grades all of a return's items at once. A mistaken grade is put right by an appeal, or by canceling the return and opening another.
+- Only the button saves a grading or a decision, by mouse or keyboard. Enter in a deduction or an item's note does nothing.
 - Only a worn or damaged item can have a deduction, and it needs a reason. A deduction that's chosen as a percentage is rounded down.
 - Every new Faulty grade needs a note that says what's wrong, even in a decision that only keeps an item Faulty.
 - A graded return can be appealed once, before or after it's paid, unless all of its items are Faulty. The decision needs a reason. The history calls the appeal allowed if it lowered a deduction or made an item Faulty, and names that item.

@@ -105,7 +105,13 @@ fn submit_label(details: ReturnDetails, typed: [Grade]) -> Text {
 view GradeFields(item: ReturnedItem, row: Int, appealed: Grade?, edit grade: Draft<Grade>) {
   live most: Price = appealed?.deduction else item.price
 
-  <div class="card stack" role="group" aria-label={item.name}>
+  // Enter in a field would save every item's grade for good. `on.keydown.enter` misses Shift+Enter.
+  <div
+    class="card stack"
+    role="group"
+    aria-label={item.name}
+    on.keydown={if event.key == "Enter" and event.in_text_field { event.prevent_default() }}
+  >
     <div class="row">
       <strong>{item.name}</strong><span class="end number">{dollars(item.price)}</span>
     </div>

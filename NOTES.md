@@ -23,6 +23,7 @@ None.
 17. Paying everything that's due on an order records every payment in its list, or none, and they come to exactly the total that the agent confirmed.
 18. A second click, a lost reply or another agent at the same moment never gets a payment recorded twice.
 19. The total that a list's warning gives is exactly what's then due on the order, if the returns that it names are canceled.
+20. A printed return shows only what has been saved, and never the note for the inspector.
 
 | Who | Sees | Does |
 |-|-|-|
@@ -63,6 +64,7 @@ None.
 - An itemized refund or top-up marks each Faulty item, with its note. A promotion won back has a line of its own, in full. So does any part that the kept goods have become too cheap to use, which isn't called lost. The ledger puts both under Promotion.
 - The repricing, its bar and the order's page show the faulty goods that count, apart from the kept goods. A return shows its top-up's repricing if that counts more faulty goods, and otherwise its refund's.
 - If the promotion applies neither before a return nor after it, the repricing says that an earlier return lost it, or else that the order never earned it.
+- Whoever prints a return, at any stage, gets an agent's copy, with its goods, repricing, refunds and history, and no form or open question. An inspector's doesn't name the customer. A note for the inspector that's still being typed isn't printed with its order either.
 - A return can be canceled until it's paid. That ends any appeal, and its items can be returned again. It's refused if the stage or the refund has changed since the agent saw it.
 - A barred inspector's earlier grades and decisions stand. A return that they can't take tells them why, and the desk marks it "For another inspector". If everyone is barred, it waits until someone else is made an inspector.
 - An order's other returns link to each one that was appealed and then canceled. The next inspector's deduction isn't capped by it, since the goods may have been used meanwhile.

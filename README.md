@@ -12,7 +12,7 @@ Say that $135 of goods earned $20 off orders above $100, so $115 was paid. Sendi
 
     ADMIN_EMAIL=you@example.com ADMIN_PASSWORD=… stet run --watch
 
-Open http://127.0.0.1:8081 and sign in as that first manager. Invite agents and inspectors under People. With no mail settings, each invitation's link is printed in the terminal. That command and `stet test` need Node 22.15 or later.
+Open http://127.0.0.1:8081 and sign in as that first manager. Invite agents and inspectors under People. With no mail settings, each invitation's link is printed in the terminal. That command and `stet test` need Node 22.15 or later, and the tests of printing need Chromium.
 
 Start reading at share/refund.stet, which has the arithmetic, src/state.stet, which names the rules, and src/access.stet, which says who may do what. The screens are in site/src.
 

@@ -123,7 +123,10 @@ h1 .badge { letter-spacing: normal }
 
 /* A printed return is the customer's copy. */
 @media print {
-  .unprinted, .shell > header button { display: none }
+  .unprinted, .shell > header button, dialog.confirm { display: none }
+}
+@media screen {
+  .printed-only { display: none }
 }
 
 .doorway { max-width: 27rem; padding-top: 12vh }

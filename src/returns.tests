@@ -15,7 +15,12 @@ pub const scarf = 1
 pub const socks = 2
 pub const more_socks = 3
 
-pub fn opening(agent: TestClient, order_id: Str, positions: [Int], note: Note = "") -> ExportCall<Int> {
+pub fn opening(
+  agent: TestClient,
+  order_id: Str,
+  positions: [Int],
+  note: Note = "",
+) -> ExportCall<Int> {
   sale = agent.send(Server.orders.one(order_id)).entry.sale
   Server.returns.open(order_id, Seen.of(sale), positions, :wrong_size, note)
 }

@@ -27,7 +27,7 @@ pub view GradingForm(details: ReturnDetails, children: view()) {
     top_up(details.order_items, details.promotion, details.grades, @typed)
   }
 
-  <div class="two-columns">
+  <div class="two-columns unprinted">
     <div class="stack">
       <form
         edits={edit @draft}

@@ -7,11 +7,16 @@ import ../../src/account { Signature }
 import ../../src/return_details { ReturnDetails }
 import ./words { dollars }
 
-data Entry { by: Signature, what: Text, remark: Text = "" }
+data Entry { by: Signature, what: Text, remark: Text = "", is_remark_printed: Bool = true }
 
 fn entries(details: ReturnDetails) -> List<Entry> {
   var found: List<Entry> = [
-    Entry { by: details.opened, what: "opened the return", remark: details.note },
+    Entry {
+      by: details.opened,
+      what: "opened the return",
+      remark: details.note,
+      is_remark_printed: false,
+    },
   ]
   first_grades = details.inspection?.findings.grades else []
   if details.inspection is some(inspection) {
@@ -78,7 +83,9 @@ pub view History(details: ReturnDetails) {
         <li>
           <p><strong>{entry.by.name}</strong> " {entry.what}"</p>
           <small class="muted">{locale.date_time(entry.by.at)}</small>
-          if not entry.remark.is_blank() { <blockquote>{entry.remark}</blockquote> }
+          if not entry.remark.is_blank() {
+            <blockquote class.unprinted={not entry.is_remark_printed}>{entry.remark}</blockquote>
+          }
         </li>
       }
     </ol>

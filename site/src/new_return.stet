@@ -111,5 +111,7 @@ view ReasonFields() {
       for reason in Reason.all { <option value={reason.name}>{reason.label}</option> }
     </select>
   </label>
-  <div><label>"Note for the inspector (optional)" <textarea name="note"></textarea></label></div>
+  <div class="unprinted">
+    <label>"Note for the inspector (optional)" <textarea name="note"></textarea></label>
+  </div>
 }

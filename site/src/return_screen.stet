@@ -21,18 +21,24 @@ view ReturnScreen(number: Int) at "/returns/{number}" in Shell {
   <AppealNotice details={@details}/>
   <CanceledAppeals details={@details}/>
   if @details.steps.has(:grade) and not @details.note.is_blank() {
-    <p class="alert">"{@details.opened.name} notes: “{@details.note}”"</p>
+    <p class="alert unprinted">"{@details.opened.name} notes: “{@details.note}”"</p>
   }
   if @details.steps.has(:grade) or @details.steps.has(:decide) {
     <GradingForm details={@details} key={@details.stage}>
       <History details={@details}/>
     </GradingForm>
+    <AsSaved details={@details} class="printed-only"/>
   } else {
-    <div class="two-columns">
-      <div class="stack"><Goods details={@details}/><Background details={@details}/></div>
-      <div class="stack first-when-narrow"><RefundCards details={@details}/></div>
-    </div>
+    <AsSaved details={@details}/>
   }
+}
+
+// What an agent sees, and what everyone prints.
+view AsSaved(details: ReturnDetails, ...div) {
+  <div class="two-columns" ...>
+    <div class="stack"><Goods details={details}/><Background details={details}/></div>
+    <div class="stack first-when-narrow"><RefundCards details={details}/></div>
+  </div>
 }
 
 view Heading(details: ReturnDetails) {

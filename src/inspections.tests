@@ -1,5 +1,5 @@
 import calls { ExportCall }
-import test_tabs { css }
+import test_tabs { BrowserTab, css }
 import server/scenarios
 import ../share/grading { Condition }
 import ../share/pricing { Price }
@@ -7,6 +7,7 @@ import ./appeals { appealing, stage }
 import ./main { play }
 import ./orders { entering, outfit, slip }
 import ./people { hired }
+import ./return_details
 import ./returns { boots, canceling, open_return, scarf, socks }
 
 pub fn as_new(position: Int) -> Grade { Grade { position } }
@@ -160,5 +161,41 @@ test "no Enter in any field of a grading or a decision saves or loses anything"
     expect tab.is_visible("Deduction for item 2") and stage(ann, number) == was
     tab.press_in(css("form button.primary"), each("enter", "space"))
     expect stage(ann, number) is :to_pay
+  })
+}
+
+// The deduction and the note that the form shows for an item.
+fn entered(tab: BrowserTab, row: Int) -> (Text, Text) {
+  (tab.value("Deduction for item {row}"), tab.value("What's wrong with item {row}"))
+}
+
+test "a second look at an appeal keeps its deduction, unless the goods are saved As new"
+    with scenarios, test_tabs {
+  play(() => {
+    ann = hired("ann", :agent)
+    number = open_return(ann, ann.send(entering(outfit())), [boots])
+    appealed = Grade { ..damaged(boots, 40), note: "Heel gone" }
+    hired("ivy", :inspector).send(inspecting(number, [appealed]))
+    ann.send(appealing(number))
+    tab = hired("jo", :inspector).open_tab("/returns/{number}")
+    tab.click("Item 1: Faulty")
+    expect slip(tab, "#preview").last() == "Refund $80.00"
+    if each(false, true) { tab.reload() }
+    tab.click("Item 1: Damaged")
+    expect entered(tab, 1) == ("40.00", "Heel gone")
+    expect slip(tab, "#preview").last() == "Refund $20.00"
+      and tab.is_visible("Turn the appeal down")
+
+    tab.type("Deduction for item 1", "25")
+    tab.click("Item 1: As new")
+    tab.click("Item 1: Worn")
+    expect entered(tab, 1) == ("25", "Heel gone")
+      and slip(tab, "#preview").last() == "Refund $35.00"
+
+    tab.click("Item 1: As new")
+    tab.type("Reasons for your decision", "They look fine.")
+    tab.click("Allow the appeal")
+    expect ann.send(Server.return_details.one(number)).grades == [as_new(boots)]
+    expect slip(tab, "#due").last() == "Refund $60.00"
   })
 }

@@ -1,4 +1,5 @@
 import calls { ExportCall }
+import random
 import test_tabs { BrowserTab, css }
 import server/scenarios
 import ../share/grading { Condition }
@@ -197,5 +198,70 @@ test "a second look at an appeal keeps its deduction, unless the goods are saved
     tab.click("Allow the appeal")
     expect ann.send(Server.return_details.one(number)).grades == [as_new(boots)]
     expect slip(tab, "#due").last() == "Refund $60.00"
+  })
+}
+
+// What the test below expects of one item. `worn` is the deduction and the note that it last had as
+// Worn or Damaged, and `fault` is its note while it's Faulty.
+data Expected { condition: Condition, worn: (Text, Text)?, fault: Text = "" }
+
+// Presses one of the item's conditions, or types in one of its fields.
+fn touch(tab: BrowserTab, row: Int, edit item: Expected, edit rng: random.Rng) {
+  is_worn = item.condition is :worn | :damaged
+  (deduction, note) = copy (item.worn else ("0.00", item.fault))
+  mark = rng.below(21)
+  match rng.below(4) {
+    0 if is_worn => {
+      typed: Text = if mark < 4 { "2,,5" } else { "{mark}" }  // A mistake comes back too.
+      tab.type("Deduction for item {row}", typed)
+      item.worn = (typed, note)
+    }
+    1 if item.condition != :as_new => {
+      tab.type("What's wrong with item {row}", "Mark {mark}")
+      if is_worn { item.worn = (deduction, "Mark {mark}") } else { item.fault = "Mark {mark}" }
+    }
+    else => {
+      condition = Condition.all[rng.below(Condition.all.size)]
+      tab.click("Item {row}: {condition.label}")
+      if condition is :worn | :damaged { item.worn = (deduction, note) }
+      if condition != item.condition { item.fault = "" }
+      item.condition = condition
+    }
+  }
+}
+
+test "whatever is pressed, a worn item has what it last had, and no other item is saved with that" (
+  is_appeal: Bool,
+  seed: u8,
+) with scenarios, test_tabs {
+  set_time_limit(5m)
+  play(() => {
+    ann = hired("ann", :agent)
+    number = open_return(ann, ann.send(entering(outfit())), [boots, scarf])
+    var items: List<Expected> = List.filled(2, Expected { condition: :as_new, worn: none })
+    if is_appeal {
+      hired("ivy", :inspector).send(inspecting(number, [damaged(boots, 40), damaged(scarf, 20)]))
+      ann.send(appealing(number))
+      items = ["40.00", "20.00"].map(it => Expected { condition: :damaged, worn: (it, "Scuffed") })
+    }
+
+    tab = hired("jo", :inspector).open_tab("/returns/{number}")
+    var rng = random.new(seed)
+    for _ in 0..40 {
+      touched = rng.below(2)
+      touch(tab, touched + 1, edit items[touched], edit rng)
+      for i, item in items {
+        if item.condition is :worn | :damaged { expect entered(tab, i + 1) == item.worn }
+        if item.condition is :faulty {
+          expect tab.value("What's wrong with item {i + 1}") == item.fault
+        }
+      }
+    }
+
+    for target in ["Item 1: As new", "Item 2: Faulty"] { tab.click(target) }
+    tab.type("What's wrong with item 2", "Sole split")
+    tab.type(css("textarea"), "I looked.")
+    tab.click(css("form button.primary"))
+    expect ann.send(Server.return_details.one(number)).grades == [as_new(boots), faulty(scarf)]
   })
 }

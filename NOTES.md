@@ -49,6 +49,7 @@ None.
 - One inspector grades all of a return's items at once. A mistaken grade is put right by an appeal, or by canceling the return and opening another.
 - Only the button saves a grading or a decision, by mouse or keyboard. Enter in a deduction or an item's note does nothing.
 - Only a worn or damaged item can have a deduction, and it needs a reason. A deduction that's chosen as a percentage is rounded down.
+- Coming back to Worn or Damaged from As new or Faulty brings back the deduction and note that the item last had there. After a reload, or a visit to another screen, those are the appealed ones, or none in a first grading. With none to bring back, a Faulty note stays in its field. An item that's saved As new or Faulty has no deduction, and doesn't take on the earlier note.
 - Every new Faulty grade needs a note that says what's wrong, even in a decision that only keeps an item Faulty.
 - A graded return can be appealed once, before or after it's paid, unless all of its items are Faulty. The decision needs a reason. The history calls the appeal allowed if it lowered a deduction or made an item Faulty, and names that item.
 - A refund can be paid while its appeal waits. A top-up reprices the order as it then stands, so it includes any promotion won back, and leaves out whatever the shop had absorbed. The decision's grades count only once it's recorded.

@@ -230,15 +230,14 @@ fn touch(tab: BrowserTab, row: Int, edit item: Expected, edit rng: random.Rng) {
   }
 }
 
-test "whatever is pressed, a worn item has what it last had, and no other item is saved with that" (
-  is_appeal: Bool,
-  seed: u8,
-) with scenarios, test_tabs {
+test "whatever is pressed, a worn item has what it last had, and no other item is saved with that"
+    with scenarios, test_tabs {
   set_time_limit(5m)
   play(() => {
     ann = hired("ann", :agent)
     number = open_return(ann, ann.send(entering(outfit())), [boots, scarf])
     var items: List<Expected> = List.filled(2, Expected { condition: :as_new, worn: none })
+    is_appeal = each(false, true)
     if is_appeal {
       hired("ivy", :inspector).send(inspecting(number, [damaged(boots, 40), damaged(scarf, 20)]))
       ann.send(appealing(number))
@@ -246,7 +245,7 @@ test "whatever is pressed, a worn item has what it last had, and no other item i
     }
 
     tab = hired("jo", :inspector).open_tab("/returns/{number}")
-    var rng = random.new(seed)
+    var rng = random.new(each(0..6))
     for _ in 0..40 {
       touched = rng.below(2)
       touch(tab, touched + 1, edit items[touched], edit rng)

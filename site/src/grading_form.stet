@@ -105,6 +105,25 @@ fn submit_label(details: ReturnDetails, typed: [Grade]) -> Text {
 view GradeFields(item: ReturnedItem, row: Int, appealed: Grade?, edit grade: Draft<Grade>) {
   live most: Price = appealed?.deduction else item.price
 
+  // What the item last had as Worn or Damaged. It's outside the draft, so that it's never saved
+  // with another condition.
+  var set_aside: Draft<Grade>? =
+    if appealed is some(first) and first.condition.allows_deduction { Draft.of(first) } else { none }
+
+  fn choose(condition: Condition) {
+    if @grade.condition.value() == condition { return }
+    if @grade.condition.value()?.allows_deduction == true { @set_aside = @grade }
+    if not condition.allows_deduction {
+      @grade.deduction.set(0)
+      @grade.note.set("")
+    } else if @set_aside is some(last) {
+      @grade.deduction = last.deduction
+      @grade.note = last.note
+    }
+
+    @grade.condition.set(condition)
+  }
+
   // Enter in a field would save every item's grade for good. `on.keydown.enter` misses Shift+Enter.
   <div
     class="card stack"
@@ -128,13 +147,7 @@ view GradeFields(item: ReturnedItem, row: Int, appealed: Grade?, edit grade: Dra
           aria-label="Item {row}: {condition.label}"
           aria-pressed={@grade.condition.value() == condition}
           disabled={appealed?.condition == :faulty and condition != :faulty}
-          on.click={
-            if not condition.allows_deduction and @grade.condition.value() != condition {
-              @grade.deduction.set(0)
-              @grade.note.set("")
-            }
-            @grade.condition.set(condition)
-          }
+          on.click={choose(condition)}
         >
           {condition.label}
         </button>

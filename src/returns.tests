@@ -1,8 +1,9 @@
 import calls { Edit, ExportCall }
 import tasks
 import test_tabs { css }
-import server/scenarios { TestClient }
-import ./inspections { faulty }
+import server/scenarios { TestClient, wait }
+import ../share/grading { Grade }
+import ./inspections { as_new, damaged, faulty, inspecting }
 import ./main { play }
 import ./orders { entering, outfit, slip }
 import ./payments { graded_return, pay }
@@ -186,5 +187,43 @@ test "an agent is told if another has just returned the item that they ticked"
     tab.click("Return item 1, Boots")
     tab.click("Open the return")
     expect tab.address() == "/returns/1002"
+  })
+}
+
+test "there's no estimate while a ticked item is in another return, paid or not"
+    with scenarios, test_tabs {
+  play(() => {
+    (ann, bo, ivy) = (hired("ann", :agent), hired("bo", :agent), hired("ivy", :inspector))
+    order = ann.send(entering(outfit()))
+    tab = ann.open_tab("/orders/{order}")
+    tab.click("Return item 1, Boots")
+    tab.click("Return item 2, Scarf")
+    tab.type("Note for the inspector (optional)", "Check the hem")
+    expect slip(tab, "#estimate").last() == "Refund $90.00"
+    number = open_return(bo, order, [boots])
+    wait(20s)
+    expect slip(tab, "#estimate") == [] and not tab.is_visible("What the customer keeps")
+    asked: List<Text> = ["“Boots” is already in return R-1001. Untick it to see an estimate."]
+    expect tab.texts(css("#taken p")) == asked
+
+    grades: List<Grade?> = [faulty(boots), as_new(boots), damaged(boots, 10), none]
+    if each(grades) is some(grade) {
+      ivy.send(inspecting(number, [grade]))
+      _ = pay(bo, number)
+      wait(20s)
+      expect slip(tab, "#estimate") == [] and not tab.is_visible("What the customer keeps")
+      expect tab.texts(css("#taken p")) == asked
+      tab.click("Open the return")
+      expect tab.is_visible("“Boots” has already been refunded.")
+      tab.click("Return item 1, Boots")
+      expect slip(tab, "#estimate") == ["Scarf $30.00", "Refund $30.00"]
+    } else {
+      bo.send(canceling(bo, number))
+      wait(20s)
+      expect slip(tab, "#estimate").last() == "Refund $90.00"
+    }
+
+    expect tab.is_visible("What the customer keeps") and tab.count(css("#taken")) == 0
+    expect tab.value("Note for the inspector (optional)") == "Check the hem"
   })
 }

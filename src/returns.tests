@@ -1,8 +1,10 @@
 import calls { Edit, ExportCall }
+import random
 import tasks
-import test_tabs { css }
+import test_tabs { BrowserTab, css }
 import server/scenarios { TestClient, wait }
 import ../share/grading { Grade }
+import ../share/pricing { Money }
 import ./inspections { as_new, damaged, faulty, inspecting }
 import ./main { play }
 import ./orders { entering, outfit, slip }
@@ -225,5 +227,69 @@ test "there's no estimate while a ticked item is in another return, paid or not"
 
     expect tab.is_visible("What the customer keeps") and tab.count(css("#taken")) == 0
     expect tab.value("Note for the inspector (optional)") == "Check the hem"
+  })
+}
+
+// The estimate's lines, and then its total, which is negative if the customer pays it back.
+fn estimated_amounts(tab: BrowserTab) -> List<Money> {
+  slip(tab, "#estimate").map(line => {
+    amount = Money.read(line.cut('$').1 else "") else panic("each line ends with an amount")
+    if line.contains("−$") or line.starts_with("Customer pays back") { -amount } else { amount }
+  })
+}
+
+// Opens a return for the item, or else pays or cancels the one that it's in.
+fn meddle(agent: TestClient, inspector: TestClient, order: Str, position: Int, choice: Int) {
+  item = agent.send(Server.orders.one(order)).items[position]
+  if item.is_refunded { return }
+  number = item.return_number else {
+    _ = open_return(agent, order, [position])
+    return
+  }
+
+  grades = [as_new(position), faulty(position), damaged(position, 10)]
+  if grades.get(choice) is some(grade) {
+    inspector.send(inspecting(number, [grade]))
+    _ = pay(agent, number)
+  } else {
+    agent.send(canceling(agent, number))
+  }
+}
+
+test "whatever other agents do, an estimate adds up, and is shown just when its items are free"
+    with scenarios, test_tabs {
+  set_time_limit(5m)
+  play(() => {
+    (ann, bo, ivy) = (hired("ann", :agent), hired("bo", :agent), hired("ivy", :inspector))
+    order = ann.send(entering(outfit()))
+    tab = ann.open_tab("/orders/{order}")
+    names = ["Boots", "Scarf", "Socks", "Socks"]
+    boxes = List.filled_by(4, i => "Return item {i + 1}, {names[i]}")
+    var rng = random.new(each(0..12))
+    for _ in 0..20 {
+      position = rng.below(4)
+      if rng.below(3) == 0 {
+        meddle(bo, ivy, order, position, rng.below(5))
+        wait(20s)
+      } else if not tab.is_disabled(boxes[position]) {
+        tab.click(boxes[position])
+      }
+
+      items = ann.send(Server.orders.one(order)).items
+      ticked = [0, 1, 2, 3].filter(it => tab.is_checked(boxes[it]))
+      asked = ticked.filter_map(it => items[it].return_number.map(number => {
+        "“{names[it]}” is already in return R-{number}. Untick it to see an estimate."
+      }))
+
+      (amounts, is_free) = (estimated_amounts(tab), not ticked.is_empty() and asked.is_empty())
+      expect amounts.is_empty() != is_free and tab.is_visible("What the customer keeps") == is_free
+      expect tab.texts(css("#taken p")) == asked
+      if amounts.last() is some(total) {
+        expect amounts[..amounts.size - 1].sum() == total
+        expect amounts[..ticked.size] == ticked.map(it => Money(items[it].price))
+      } else {
+        expect not tab.screen().contains("the refund is")
+      }
+    }
   })
 }

@@ -24,6 +24,7 @@ None.
 18. A second click, a lost reply or another agent at the same moment never gets a payment recorded twice.
 19. The total that a list's warning gives is exactly what's then due on the order, if the returns that it names are canceled.
 20. A printed return shows only what has been saved, and never the note for the inspector.
+21. Whenever an estimate is shown, its lines add up to its refund, and it counts no item that another return has.
 
 | Who | Sees | Does |
 |-|-|-|
@@ -61,6 +62,7 @@ None.
 - One button records the whole list, after one confirmation that's worded as for a single payment of the total. Each return gets its own payment, with the agent's name, and a waiting appeal goes on waiting.
 - If the list has changed since the agent saw it, nothing is recorded, and they're told to check the new figures. A changed mark or repricing counts, even if the total is the same.
 - A listed return's page says that more is due on the order, and it can still be paid by itself. It links to the order for agents and managers, since an inspector can't open one. That note isn't printed.
+- While a ticked item is in another return, paid or not, a new return shows no estimate or repricing. It names the item and that return, and asks for it to be unticked. Opening it is refused until then.
 - Before grading, the expected refund assumes As new. Where all Faulty would bring more, that figure is given too.
 - An itemized refund or top-up marks each Faulty item, with its note. A promotion won back has a line of its own, in full. So does any part that the kept goods have become too cheap to use, which isn't called lost. The ledger puts both under Promotion.
 - The repricing, its bar and the order's page show the faulty goods that count, apart from the kept goods. A return shows its top-up's repricing if that counts more faulty goods, and otherwise its refund's.

@@ -293,3 +293,18 @@ test "whatever other agents do, an estimate adds up, and is shown just when its 
     }
   })
 }
+
+test "an agent isn't asked to untick the items of the return that they've just opened"
+    with scenarios, test_tabs {
+  play(() => {
+    ann = hired("ann", :agent)
+    tab = ann.open_tab("/orders/{ann.send(entering(outfit()))}")
+    tab.click("Return item 1, Boots")
+    tab.set_network(:late_reply(3s), only: "return_details")
+    tab.click("Open the return")
+    wait(1s)
+    expect tab.is_visible("In R-1001") and tab.count(css("#taken")) == 0
+    wait(5s)
+    expect tab.is_visible("Expected refund")
+  })
+}

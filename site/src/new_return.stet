@@ -2,7 +2,7 @@
 import calls
 import router
 import ../../share/grading { Grade }
-import ../../share/refund { Item, quote }
+import ../../share/refund { Item, Refund, quote }
 import ../../share/returning { Reason, ReturnedItem, reference }
 import ../../src/orders { OrderDetails }
 import ../../src/returns
@@ -18,14 +18,23 @@ pub view NewReturnForm(order: OrderDetails, children: view()) {
       .map(item => ReturnedItem { position, name: item.name, price: item.price })
   })
 
-  live estimate =
+  // Another agent may return an item after it has been ticked here.
+  live taken = @chosen.filter_map(item => {
+    order.items[item.position].return_number.map(number => (item, number))
+  })
+
+  live estimate: Refund? = if @chosen.is_empty() or not @taken.is_empty() {
+    none
+  } else {
     quote(order.items, order.entry.sale.promotion, @positions.map(position => Grade { position }))
+  }
 
   <form
     class="two-columns"
     on.submit={
       number = await Server.returns.open(order.id, @decision.seen, @positions, form)
       form.reset()
+      @positions = []
       router.push("/returns/{number}")
     }
   >
@@ -46,9 +55,9 @@ pub view NewReturnForm(order: OrderDetails, children: view()) {
           }
         </ul>
       </section>
-      if not @chosen.is_empty() {
+      if @estimate is some(estimate) {
         <Repricing
-          refund={@estimate}
+          refund={estimate}
           order_items={order.items}
           promotion={order.entry.sale.promotion}
         />
@@ -58,15 +67,19 @@ pub view NewReturnForm(order: OrderDetails, children: view()) {
       <aside class="card stack">
         <h2>"New return"</h2>
         if not @chosen.is_empty() {
-          <Statement id="estimate" refund={@estimate} items={@chosen} grades={[]}/>
-          <p class="muted">"That's before any deduction for damage."</p>
-          <IfFaultyNote
-            estimate={@estimate}
-            items={@chosen}
-            order_items={order.items}
-            promotion={order.entry.sale.promotion}
-          />
-          <OtherReturnsNote order_items={order.items}/>
+          if @estimate is some(estimate) {
+            <Statement id="estimate" refund={estimate} items={@chosen} grades={[]}/>
+            <p class="muted">"That's before any deduction for damage."</p>
+            <IfFaultyNote
+              estimate={estimate}
+              items={@chosen}
+              order_items={order.items}
+              promotion={order.entry.sale.promotion}
+            />
+            <OtherReturnsNote order_items={order.items}/>
+          } else {
+            <TakenNotice taken={@taken}/>
+          }
           <ReasonFields/>
           <button class="primary">"Open the return"</button>
         } else if order.items.any(item => item.return_number is none) {
@@ -102,6 +115,17 @@ view ItemRow(item: Item, position: Int, is_chosen: Bool, on.choose: Bool) {
     }
     <span class="number">{dollars(item.price)}</span>
   </li>
+}
+
+// `taken` has each ticked item that's in a return, with that return's number.
+view TakenNotice(taken: [(ReturnedItem, Int)]) {
+  <div class="alert warning" id="taken" role="status">
+    <div>
+      for (item, number) in taken key item.position {
+        <p>"“{item.name}” is already in return {reference(number)}. Untick it to see an estimate."</p>
+      }
+    </div>
+  </div>
 }
 
 view ReasonFields() {

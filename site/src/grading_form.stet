@@ -107,8 +107,11 @@ view GradeFields(item: ReturnedItem, row: Int, appealed: Grade?, edit grade: Dra
 
   // What the item last had as Worn or Damaged. It's outside the draft, so that it's never saved
   // with another condition.
-  var set_aside: Draft<Grade>? =
-    if appealed is some(first) and first.condition.allows_deduction { Draft.of(first) } else { none }
+  var set_aside: Draft<Grade>? = if appealed is some(first) and first.condition.allows_deduction {
+    Draft.of(first)
+  } else {
+    none
+  }
 
   fn choose(condition: Condition) {
     if @grade.condition.value() == condition { return }

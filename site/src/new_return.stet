@@ -122,7 +122,9 @@ view TakenNotice(taken: [(ReturnedItem, Int)]) {
   <div class="alert warning" id="taken" role="status">
     <div>
       for (item, number) in taken key item.position {
-        <p>"“{item.name}” is already in return {reference(number)}. Untick it to see an estimate."</p>
+        <p>
+          "“{item.name}” is already in return {reference(number)}. Untick it to see an estimate."
+        </p>
       }
     </div>
   </div>

@@ -57,6 +57,7 @@ Proved of paying everything that's due (src/dues.stet and src/payments.stet):
 - Recording it is accepted exactly when an agent or a manager sends the list as it now stands, and it isn't empty. A refusal changes nothing.
 - Each line then gets one payment, in the caller's name, with the refund that was sent, and together they come to the list's total. The returns are marked paid and are otherwise untouched, so a waiting appeal goes on waiting.
 - Nothing is then due on the order, so a repeat is refused.
+- If the returns that a list's warning names are canceled, paying all that's then due comes to exactly the warning's total (src/promises.stet), which is never less than the list's. When there's a warning, which returns it names, and whether it advises or cautions are only tested.
 
 For each step and for the list, two things are only tested: that the page sends the figures that the agent confirmed, and that the request doesn't stop with an internal error.
 
@@ -67,7 +68,7 @@ Proved of an inspector (src/privacy.stet and src/main.stet):
 
 The proofs trust Stet's store, and that sign-in names the right account and role. The rules in the first list are also checked on every change. Rows from a backup or an earlier release aren't proved to be right, so a release won't start unless their orders, returns and payments agree, and no account has heard its own appeal. That check doesn't look at roles, bars, the notes on Faulty grades, how an old payment was itemized, or whether an old decision added or removed Faulty.
 
-Only tested: signing in, managing accounts and withdrawing invitations (each one's recorded sender is checked on every change), refusing an order number that has no letter or digit, keeping drafts, everything that the screens, the lists and the ledger show, and what happens with stale screens, races, lost replies and crashes.
+Only tested: signing in, managing accounts and withdrawing invitations (each one's recorded sender is checked on every change), refusing an order number that has no letter or digit, keeping drafts, what the grading form's keys and buttons do, everything that the screens, estimates, printouts, lists and ledger show, and what happens with stale screens, races, lost replies and crashes.
 
 ### The limit on saved data
 Earlier releases didn't count Faulty goods toward the promotion's threshold.

@@ -196,6 +196,61 @@ pub proof fn separately_is_together(
   prove settled(settled(items, earlier), later) == settled(items, both)
 }
 
+pub spec fn total_in_turn(items: Items, promotion: Promotion?, parcels: [List<Grade>]) -> Money {
+  last = parcels.last() else return 0
+  earlier = parcels[..parcels.size - 1]
+  total_in_turn(items, promotion, earlier)
+    + quote(settled_in_turn(items, earlier), promotion, last).amount()
+}
+
+// Parcels that are paid in turn come to one refund for all of their grades, in whatever order.
+pub proof fn in_turn_is_together(
+  items: Items,
+  promotion: Promotion?,
+  parcels: [List<Grade>],
+  together: [Grade],
+) {
+  require every grade: Grade {
+    together.has(grade) == any parcel in parcels { parcel.has(grade) }
+  }
+
+  require every one in together {
+    every other in together { one.position != other.position or one == other }
+  }
+
+  claim total_in_turn(items, promotion, parcels) == quote(items, promotion, together).amount()
+
+  settle_in_turn(items, promotion, parcels)
+  prove settled_in_turn(items, parcels) == settled(items, together)
+}
+
+proof fn settle_in_turn(items: Items, promotion: Promotion?, parcels: [List<Grade>]) {
+  spec now = settled_in_turn(items, parcels)
+  claim total_in_turn(items, promotion, parcels)
+    == standing(items, promotion).money_kept() - standing(now, promotion).money_kept()
+  claim now.size == items.size and every i, item in items {
+    if any parcel in parcels { parcel.any(grade => grade.position == i) } {
+      any parcel in parcels {
+        parcel.any(
+          grade => grade.position == i
+            and now[i] == Item {
+              ..item,
+              is_refunded: true,
+              deduction: grade.deduction,
+              is_faulty: grade.condition is :faulty,
+            }
+        )
+      }
+    } else {
+      now[i] == item
+    }
+  }
+
+  if parcels.size > 0 {
+    settle_in_turn(items, promotion, parcels[..parcels.size - 1])
+  }
+}
+
 // A refund is never more than the price of the goods in it, plus any deduction or promotion that it
 // gives back.
 pub proof fn no_refund_exceeds_its_goods(refund: Refund, promotion: Promotion?) {

@@ -235,6 +235,29 @@ pub proof fn stands_as_if_returned_together(as_bought: Order, order: Order, grad
   }
 }
 
+// A refund doesn't depend on which returns hold the items.
+pub proof fn holding_changes_no_quote(was: Order, now: Order, grades: [Grade]) {
+  require now.sale == was.sale and now.items.size == was.items.size
+  require every i, item in was.items {
+    now.items[i] == Item { ..item, return_number: now.items[i].return_number }
+  }
+
+  require every one in grades {
+    every other in grades { one.position != other.position or one == other }
+  }
+
+  claim now.quote(grades) == was.quote(grades)
+
+  prove now.standing() == was.standing()
+
+  (one, other) = (refund.settled(was.items, grades), refund.settled(now.items, grades))
+  prove every i, item in one {
+    other[i] == Item { ..item, return_number: other[i].return_number }
+  }
+
+  prove refund.standing(one, was.sale.promotion) == refund.standing(other, was.sale.promotion)
+}
+
 proof fn same_lines_same_prices(a: [Item], b: [Item], lines: [Line], count: Int) {
   require 0 <= count <= lines.size <= max_items
   require every at in 0..lines.size {

@@ -68,12 +68,25 @@ pub fn list(rows: Returns, order: Order) -> List<DuePayment> {
 // Tries canceling all of the list's unpaid returns, and then each alone. The first of the best is
 // the one to warn of, if it leaves at least as much due. `due` is the order's list.
 pub fn warning(rows: Returns, order: Order, due: [DuePayment]) -> KeepWarning? {
+  claim if result is some(it) {
+    is_total_without(order, graded_returns(rows, due), it.return_numbers, it.total)
+      and it.total >= total_due(due)
+      and not it.return_numbers.is_empty()
+      and every number in it.return_numbers {
+        due.any(payment => payment.return_number == number and not payment.is_top_up)
+      }
+  }
+
   unpaid = due.filter(it => not it.is_top_up).map(it => it.return_number)
   if unpaid.is_empty() { return none }
-  parcels = due.map(it => (it.return_number, row(rows, it.return_number).grades()))
-  var best = copy unpaid, total = total_without(order, parcels, unpaid)
+  graded = due.map(it => (it.return_number, row(rows, it.return_number).grades()))
+  prove graded == graded_returns(rows, due)
+  var best = copy unpaid, total = total_without(order, graded, unpaid)
   for number in unpaid {
-    alone = total_without(order, parcels, [number])
+    invariant is_total_without(order, graded, best, total)
+    invariant not best.is_empty() and every it in best { unpaid.has(it) }
+
+    alone = total_without(order, graded, [number])
     if alone > total { (best, total) = ([number], alone) }
   }
 
@@ -85,9 +98,34 @@ pub fn warning(rows: Returns, order: Order, due: [DuePayment]) -> KeepWarning? {
   KeepWarning { return_numbers: best, total, may_change }
 }
 
-// The other parcels come to the same together as in turn, and that's far quicker to work out.
-fn total_without(order: Order, parcels: [(Int, List<Grade>)], canceled: [Int]) -> Money {
-  order.quote(parcels.filter(it => not canceled.has(it.0)).flat_map(it => it.1)).amount()
+// A listed return's number, and its grades.
+pub type Graded = (Int, List<Grade>)
+
+pub spec fn graded_returns(rows: Returns, due: [DuePayment]) -> [Graded] {
+  due.map(it => (it.return_number, rows.row(it.return_number)?.grades() else []))
+}
+
+pub spec fn grades_without(graded: [Graded], canceled: [Int]) -> [Grade] {
+  graded.flat_map(it => if canceled.has(it.0) { [] } else { it.1 })
+}
+
+spec fn is_total_without(order: Order, graded: [Graded], canceled: [Int], total: Money) -> Bool {
+  grades = grades_without(graded, canceled)
+  grades.size <= Size.max_items() and order.quote(grades).amount() == total
+}
+
+// The other returns come to the same together as in turn, and that's far quicker to work out.
+fn total_without(order: Order, graded: [Graded], canceled: [Int]) -> Money {
+  claim is_total_without(order, graded, canceled, result)
+
+  var others = List<Grade>()
+  for done, (number, grades) in graded {
+    invariant others == grades_without(graded[..done], canceled)
+
+    if not canceled.has(number) { others.extend(grades) }
+  }
+
+  order.quote(others).amount()
 }
 
 fn row(rows: Returns, number: Int) -> Return {

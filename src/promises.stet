@@ -4,6 +4,7 @@ import ../share/grading { Grade }
 import ../share/pricing { Money }
 import ../share/refund
 import ../share/refund { Refund }
+import ../share/returning { KeepWarning }
 import ../share/sale { Sale }
 import ./access
 import ./book_lemmas
@@ -198,6 +199,108 @@ pub proof fn the_list_misses_nothing(db: State, id: Text, order: Order, number: 
     == (db.returns.row(number) is some(saved)
       and saved.order_id == id
       and access.may_take(:pay, "any agent", :agent, false, saved))
+}
+
+// Whether these returns of an order have been canceled, and all else that's priced is as it was.
+pub spec fn are_canceled(before: State, after: State, id: Text, numbers: [Int]) -> Bool {
+  was = before.orders.row(id) else return false
+  now = after.orders.row(id) else return false
+  now.sale == was.sale
+    and now.items.size == was.items.size
+    and (every i, item in was.items {
+      now.items[i] == item
+        or (now.items[i] == refund.Item { ..item, return_number: none }
+          and item.return_number is some(number)
+          and numbers.has(number))
+    })
+    and every number: Int {
+      if numbers.has(number) {
+        after.returns.row(number)?.canceled is not none
+      } else {
+        after.returns.row(number) == before.returns.row(number)
+      }
+    }
+}
+
+// If the returns that a warning names are canceled, paying all that's then due, oldest first, comes
+// to exactly the warning's total. That may be several payments, or one, or none.
+pub proof fn a_warning_gives_what_is_then_due(
+  db: State,
+  after: State,
+  id: Text,
+  was: Order,
+  now: Order,
+  warning: KeepWarning,
+) {
+  require books.are_valid(db) and db.orders.row(id) == was and after.orders.row(id) == now
+  require dues.warning(db.returns, was, dues.list(db.returns, was)) == warning
+  require are_canceled(db, after, id, warning.return_numbers)
+
+  spec parcels =
+    dues.payable(after.returns, now).map(number => after.returns.row(number)?.grades() else [])
+  claim refund.total_in_turn(now.items, now.sale.promotion, parcels) == warning.total
+
+  (due, named) = (dues.list(db.returns, was), warning.return_numbers)
+  left = dues.payable(after.returns, now)
+  prove every number: Int {
+    dues.is_payable(db.returns, was, number) == due.any(it => it.return_number == number)
+  } by {
+    prove due.map(it => it.return_number).has(number) == dues.is_payable(db.returns, was, number)
+  }
+
+  prove every number: Int {
+    left.has(number) == (dues.is_payable(db.returns, was, number) and not named.has(number))
+  }
+
+  graded = dues.graded_returns(db.returns, due)
+  together = dues.grades_without(graded, named)
+  prove every grade: Grade {
+    together.has(grade) == any number in left { gives(db, number, grade) }
+  } by {
+    prove together.has(grade) == any it in graded { not named.has(it.0) and it.1.has(grade) }
+    prove together.has(grade) == any it in due {
+      not named.has(it.return_number) and gives(db, it.return_number, grade)
+    }
+  }
+
+  prove every grade: Grade {
+    (any parcel in parcels { parcel.has(grade) }) == any number in left { gives(db, number, grade) }
+  }
+
+  prove every one: Grade, other: Grade, first: Int, second: Int {
+    if left.has(first) and left.has(second) and gives(db, first, one) and gives(db, second, other) {
+      one.position != other.position or one == other
+    }
+  } by {
+    an_item_has_one_grade(db, id, was, (first, second), one, other)
+  }
+
+  refund.in_turn_is_together(now.items, now.sale.promotion, parcels, together)
+  book_lemmas.holding_changes_no_quote(was, now, together)
+}
+
+spec fn gives(db: State, number: Int, grade: Grade) -> Bool {
+  db.returns.row(number) is some(saved) and saved.grades().has(grade)
+}
+
+proof fn an_item_has_one_grade(
+  db: State,
+  id: Text,
+  order: Order,
+  numbers: (Int, Int),
+  one: Grade,
+  other: Grade,
+) {
+  require books.are_valid(db) and db.orders.row(id) == order
+  claim if dues.is_payable(db.returns, order, numbers.0)
+      and dues.is_payable(db.returns, order, numbers.1)
+      and gives(db, numbers.0, one)
+      and gives(db, numbers.1, other) {
+    one.position != other.position or one == other
+  }
+
+  the_list_misses_nothing(db, id, order, numbers.0)
+  the_list_misses_nothing(db, id, order, numbers.1)
 }
 
 // A graded return is owed a refund, which counts just its own goods and its own deductions.

@@ -8,6 +8,7 @@ import ../share/sale { Sale }
 import ./access
 import ./book_lemmas
 import ./books
+import ./promises
 import ./records { Order, Return }
 import ./roles
 import ./state { State }
@@ -123,6 +124,11 @@ export mutation cancel(edit db: State, edit tx: Tx, number: Int, seen: Seen<Stak
       and was.stage() == seen.value.stage
       and its_order.due_for(was) == seen.value.due)
   claim if succeeds { db.returns.row(number)?.canceled is not none }
+  claim if succeeds {
+    (old db).returns.row(number) is some(was)
+      and promises.are_canceled(old db, db, was.order_id, [number])
+  }
+
   claim if succeeds and books.are_valid(old db) { books.are_valid(db) }
 
   saved = access.return_to(:cancel, db, tx, number)
@@ -131,5 +137,11 @@ export mutation cancel(edit db: State, edit tx: Tx, number: Int, seen: Seen<Stak
   spec order_id = saved.order_id
   db.orders.put(saved.order_id, order.with_items_released(number))
   db.returns.put(number, Return { ..saved, canceled: access.stamp(tx) })
+  prove if books.are_valid(old db) {
+    db.orders.row(order_id) is some(now)
+      and db.returns.row(number) is some(canceled)
+      and book_lemmas.is_sound_step(order, now, number, canceled)
+  }
+
   proof book_lemmas.one_return_changed(old db, db, order_id, number)
 }

@@ -1,7 +1,8 @@
 #!/usr/bin/env python3
 """Returns the largest order that's allowed to the built server, item by item and all at once.
 
-It also pays the longest list that an order can have, once for its refunds and once for its top-ups.
+It also pays the longest list that an order can have, once for its refunds and once for its top-ups,
+and reads the longest warning.
 """
 import re
 import time
@@ -46,11 +47,11 @@ def pay(number):
     call("payments/record", number=number, seen=call("return_details/one", number=number)["due"])
 
 
-def open_and_grade(order, sale, positions):
+def open_and_grade(order, sale, positions, deduction=10):
     number = call(
         "returns/open", order_id=order, seen=sale, positions=positions, reason="other", note=""
     )
-    call("inspections/grade", number=number, findings=findings(positions, "damaged", 10))
+    call("inspections/grade", number=number, findings=findings(positions, "damaged", deduction))
     return number
 
 
@@ -91,3 +92,8 @@ with serving():
     paid = 4 * (ITEMS * PRICE - PRICE)
     totals = call("ledger/totals")
     assert totals == {"paid": paid, "refunded": paid, "kept": 0}, totals
+
+    order, sale = enter_order("RUINED")
+    numbers = [open_and_grade(order, sale, [position], PRICE) for position in range(ITEMS)]
+    warning = call("orders/one", id=order)["warning"]
+    assert warning == {"return_numbers": numbers, "total": 0, "may_change": False}, warning

@@ -84,7 +84,13 @@ The warning on an order's list only tries canceling all of its unpaid returns, a
 
 A bar stays with its own order, and doesn't follow a receipt to another. So if an agent renumbers that order and enters the receipt afresh, the barred inspector can grade the new one. They can also grade another saved order whose number matches.
 
-Only letters and digits tell order numbers apart, so A-100 and #a100 are the same order, and so are 1-23 and 12-3. The app can't stop the same receipt from being entered under other letters or digits, or one person from having two accounts. Inspectors can read notes and appeals, so keep customers' names out of those.
+Only letters and digits tell order numbers apart, so A-100 and #a100 are the same order, and so are 1-23 and 12-3. The app can't stop the same receipt from being entered under other letters or digits.
+
+A search doesn't ignore punctuation, so A100 doesn't find A-100, and 5550102030 doesn't find a phone number with dashes.
+
+Two accounts can have the same name, which is all that the ledger and a return's history show. One person can also have two accounts. A manager is trusted while in post, even to enter, grade and pay a return alone. Inspectors can read notes and appeals, so keep customers' names out of those.
+
+Putting back older data gives out the same return numbers again. A form that's still open could then be saved to another return, so have everyone discard their open forms.
 
 Any manager can demote or disable another, which withdraws the invitations that the other sent last. That has two limits, so look through People then. Accounts that have already been accepted stay. So do invitations from before the app recorded their senders, though sending one again gives it a sender.
 

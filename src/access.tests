@@ -5,16 +5,16 @@ import server/scenarios { TestClient, anonymous }
 import server/two_worlds
 import ../share/returning { Reason }
 import ../share/sale { Contact, Customer, CustomerName }
-import ./account { signed_in }
-import ./appeals { appealing, deciding }
-import ./dues { paying_all }
-import ./inspections { as_new, damaged, inspecting }
-import ./main { play }
-import ./orders { OrderEntry, entering, outfit }
-import ./payments { graded_return, pay }
-import ./people { hired, invited }
-import ./returns { boots, canceling, more_socks, open_return, scarf, socks }
 import ./lists
+import ./main { play }
+import ./orders { OrderEntry }
+import ./people
+import ./returns
+import ./testing/samples { as_new, boots, damaged, more_socks, outfit, scarf, socks }
+import ./testing/staff { hired, invited, signed_in }
+import ./testing/steps {
+  appealing, canceling, deciding, entering, graded_return, inspecting, open_return, pay, paying_all,
+}
 
 // This fails if someone can use a route that isn't for their role, or can still use one after
 // they've left. It finds each export by itself. A shop's agents all work on the same orders.

@@ -1,29 +1,17 @@
-import calls { ExportCall }
 import tasks
 import test_tabs { css }
 import extra/data_table { Query }
 import server/scenarios { TestClient, becomes_true, kill, start, wait }
-import ../share/returning { Stage }
 import ../share/sale { Line, Sale }
-import ./inspections { as_new, damaged, faulty, inspecting }
 import ./ledger
 import ./main { play }
-import ./orders { entering, outfit, renumbering, slip }
-import ./payments { graded_return, hints, pay, paying, refunded }
-import ./people { hired }
 import ./return_details
-import ./returns { boots, canceling, more_socks, open_return, scarf, socks }
-
-pub fn appealing(number: Int) -> ExportCall<()> {
-  Server.appeals.enter(number, "They came like that.")
-}
-
-pub fn deciding(number: Int, grades: [Grade]) -> ExportCall<()> {
-  Server.appeals.decide(number, Findings { grades, remark: "I looked again." })
-}
-
-pub fn stage(client: TestClient, number: Int) -> Stage {
-  client.send(Server.return_details.one(number)).stage
+import ./testing/samples { as_new, boots, damaged, faulty, more_socks, outfit, scarf, socks }
+import ./testing/screens { hints, slip }
+import ./testing/staff { hired }
+import ./testing/steps {
+  appealing, canceling, deciding, entering, graded_return, inspecting, open_return, pay, paying,
+  refunded, renumbering, stage,
 }
 
 test "nobody hears an appeal against their own grades, not even a manager" with scenarios {

@@ -1,23 +1,9 @@
 import test_tabs { css }
-import server/scenarios { TestClient, becomes_true }
-import ./appeals { appealing }
-import ./inspections { as_new, damaged }
+import server/scenarios { becomes_true }
 import ./main { play }
-import ./orders { entering, outfit }
-import ./payments { graded_return, pay }
-import ./people { hired }
-import ./returns { boots, canceling, more_socks, open_return, scarf, socks }
-
-// Leaves R-1001 settled, R-1002 to pay, R-1003 under appeal, R-1004 canceled and R-1005 to inspect.
-pub fn fill_the_desk(agent: TestClient, inspector: TestClient) {
-  (first, second) =
-    (agent.send(entering(outfit("A-1"))), agent.send(entering(outfit("B-2"), "Zoë Lund")))
-  _ = pay(agent, graded_return(agent, inspector, first, [damaged(boots, 5)]))
-  _ = graded_return(agent, inspector, second, [as_new(boots)])
-  agent.send(appealing(graded_return(agent, inspector, first, [damaged(scarf, 9)])))
-  agent.send(canceling(agent, open_return(agent, second, [socks])))
-  _ = open_return(agent, second, [scarf, socks, more_socks])
-}
+import ./testing/samples { boots, damaged, outfit, scarf }
+import ./testing/staff { hired }
+import ./testing/steps { appealing, entering, fill_the_desk, graded_return, open_return }
 
 test "the desk shows each person what's waiting, and which of it is theirs"
     with scenarios, test_tabs {

@@ -1,4 +1,3 @@
-import calls { ExportCall, Seen }
 import tasks
 import test_tabs { BrowserTab, css }
 import extra/data_table { Query }
@@ -6,16 +5,17 @@ import server/scenarios { TestClient, kill, start, wait }
 import ../share/pricing { Money, Price }
 import ../share/returning { Stage, total_due }
 import ../share/sale { OrderNumber }
-import ./appeals { appealing, deciding }
-import ./inspections { as_new, damaged, faulty, inspecting }
 import ./ledger
-import ./lists { table_rows }
 import ./main { play }
-import ./orders { entering, outfit, slip }
-import ./payments { graded_return, pay, paying, refunded }
-import ./people { hired }
+import ./orders
 import ./return_details
-import ./returns { boots, canceling, more_socks, open_return, scarf, socks }
+import ./testing/samples { as_new, boots, damaged, faulty, more_socks, outfit, scarf, socks }
+import ./testing/screens { slip, table_rows }
+import ./testing/staff { hired }
+import ./testing/steps {
+  appealing, canceling, deciding, entering, graded_return, inspecting, open_return, pay, paying,
+  paying_all, refunded,
+}
 
 // Reads each line as its return, its marks and its amount, and then the total.
 fn listed(tab: BrowserTab) -> List<Text> {
@@ -27,11 +27,6 @@ fn listed(tab: BrowserTab) -> List<Text> {
 
 fn staff() -> (TestClient, TestClient, TestClient) {
   (hired("ann", :agent), hired("ivy", :inspector), hired("jo", :inspector))
-}
-
-// Pays the order's list as the agent sees it now.
-pub fn paying_all(agent: TestClient, order: Str) -> ExportCall<()> {
-  Server.payments.record_all(order, Seen.of(agent.send(Server.orders.one(order)).due))
 }
 
 fn record(tab: BrowserTab, button: Str) {

@@ -1,27 +1,13 @@
-import calls { ExportCall }
 import random
 import test_tabs { BrowserTab, css }
 import server/scenarios
 import ../share/grading { Condition }
-import ../share/pricing { Price }
-import ./appeals { appealing, stage }
 import ./main { play }
-import ./orders { entering, outfit, slip }
-import ./people { hired }
 import ./return_details
-import ./returns { boots, canceling, open_return, scarf, socks }
-
-pub fn as_new(position: Int) -> Grade { Grade { position } }
-
-pub fn damaged(position: Int, deduction: Price) -> Grade {
-  Grade { position, condition: :damaged, deduction, note: "Scuffed" }
-}
-
-pub fn faulty(position: Int) -> Grade { Grade { position, condition: :faulty, note: "Sole split" } }
-
-pub fn inspecting(number: Int, grades: [Grade]) -> ExportCall<()> {
-  Server.inspections.grade(number, Findings { grades })
-}
+import ./testing/samples { as_new, boots, damaged, faulty, outfit, scarf, socks }
+import ./testing/screens { slip }
+import ./testing/staff { hired }
+import ./testing/steps { appealing, canceling, entering, inspecting, open_return, stage }
 
 test "only an inspector grades a return, and only the first to do so" with scenarios {
   play(() => {

@@ -1,14 +1,10 @@
 import test_tabs { css }
 import server/scenarios { TestClient, wait }
-import ./appeals { appealing, deciding }
-import ./desk { fill_the_desk }
-import ./inspections { as_new, damaged }
-import ./lists { table_rows }
 import ./main { play }
-import ./orders { entering, outfit }
-import ./payments { graded_return, pay }
-import ./people { hired }
-import ./returns { scarf, socks }
+import ./testing/samples { as_new, damaged, outfit, scarf, socks }
+import ./testing/screens { table_rows }
+import ./testing/staff { hired }
+import ./testing/steps { appealing, deciding, entering, fill_the_desk, graded_return, pay }
 
 test "the ledger lists each payment, newest first, and totals every order"
     with scenarios, test_tabs {

@@ -1,15 +1,12 @@
-import test_tabs { BrowserTab, css }
+import test_tabs { css }
 import server/scenarios
 import ../share/sale { Sale }
-import ./desk { fill_the_desk }
 import ./ledger
 import ./main { play }
-import ./orders { entering, outfit }
-import ./people { hired }
-
-pub fn table_rows(tab: BrowserTab) -> List<Text> {
-  tab.texts(css("tbody td")).chunks(tab.count(css("thead th"))).map(cells => cells.join("|"))
-}
+import ./testing/samples { outfit }
+import ./testing/screens { table_rows }
+import ./testing/staff { hired }
+import ./testing/steps { entering, fill_the_desk }
 
 test "the orders are listed newest first, and can be searched and sorted"
     with scenarios, test_tabs {

@@ -7,16 +7,15 @@ import server/scenarios { TestClient }
 import ../share/pricing { Money }
 import ../share/refund { quote }
 import ./access { Step }
-import ./account { sign_in_by_form, signed_in }
-import ./appeals { appealing, deciding }
-import ./desk { fill_the_desk }
-import ./inspections { damaged, faulty, inspecting }
-import ./orders { entering, outfit }
-import ./payments { pay, refunded }
-import ./people { hired }
+import ./payments
 import ./return_details
-import ./returns { canceling, open_return }
 import ./roles { Role }
+import ./testing/samples { damaged, faulty, outfit }
+import ./testing/screens { sign_in_by_form }
+import ./testing/staff { hired, signed_in }
+import ./testing/steps {
+  appealing, canceling, deciding, entering, fill_the_desk, inspecting, open_return, pay, refunded,
+}
 
 // Starts the server and runs a scene. Put any settings that the server needs here, as in "LIMIT=5".
 pub fn play(scene: fn()) {

@@ -1,33 +1,14 @@
-import calls { ExportCall }
 import tasks
 import test_tabs { BrowserTab, css }
 import extra/data_table { Query }
-import server/scenarios { TestClient, anonymous }
-import ../share/pricing { Promotion }
-import ../share/sale { CustomerName, Line, OrderNumber }
+import server/scenarios { anonymous }
+import ../share/sale { Line, OrderNumber }
 import ./lists
 import ./main { play }
-import ./people { hired }
-
-// The order that most tests use. It comes to $135, so with $20 off above $100, $115 was paid.
-pub fn outfit(number: OrderNumber = "A-100") -> Sale {
-  Sale {
-    number,
-    bought_on: date("2027-02-20"),
-    lines: [
-      Line { id: 1, name: "Boots", price: 80 },
-      Line { id: 2, name: "Scarf", price: 30 },
-      Line { id: 3, name: "Socks", price: 12.50, quantity: 2 },
-    ],
-    promotion: Promotion { discount: 20, threshold: 100 },
-  }
-}
-
-pub fn entering(sale: Sale, name: CustomerName = "Maya Okafor") -> ExportCall<Text> {
-  Server.orders.enter(OrderEntry { customer: Customer { name }, sale })
-}
-
-fn date(text: Str) -> time.Date { time.Date.parse(text) else panic("that's a date") }
+import ./testing/samples { date, outfit }
+import ./testing/screens { slip }
+import ./testing/staff { hired }
+import ./testing/steps { entering, renumbering }
 
 test "an order number is entered once, however it's spelled" with scenarios {
   play(() => {
@@ -46,14 +27,6 @@ test "one receipt can't be entered again with other punctuation" with scenarios 
     expect ann.send(entering(outfit(each("A100", "#A-100", "a 100", "A-100.")))) fails e
       and e.message == "That order has already been entered, as “A-100”."
   })
-}
-
-pub fn renumbering(agent: TestClient, id: Str, number: OrderNumber) -> ExportCall<OrderEntry> {
-  entry = agent.send(Server.orders.one(id)).entry
-  Server.orders.correct(id, Edit.of(entry, OrderEntry {
-    ..entry,
-    sale: Sale { ..entry.sale, number },
-  }))
 }
 
 test "a new or changed number needs letters or digits of its own, and shows as it was typed"
@@ -139,12 +112,6 @@ test "a correction saves the customer's details too" with scenarios {
 }
 
 // ## Through the page
-
-// Reads each line of a receipt or a refund, as its label and then its amount.
-pub fn slip(tab: BrowserTab, selector: Str) -> List<Text> {
-  (labels, amounts) = (tab.texts(css("{selector} dt > span")), tab.texts(css("{selector} dd")))
-  List.filled_by(labels.size, i => "{labels[i]} {amounts[i]}")
-}
 
 fn type_order(tab: BrowserTab, number: Str) {
   tab.type("Order number", number)

@@ -1,43 +1,19 @@
-import calls { ExportCall }
 import tasks
 import test_tabs { BrowserTab, css }
 import server/scenarios { TestClient, becomes_true, kill, start, wait }
 import ../share/grading { Grade }
 import ../share/pricing { Money, Price, Promotion }
 import ../share/sale { Line, Sale }
-import ./appeals { appealing, deciding }
-import ./inspections { as_new, damaged, faulty, inspecting }
-import ./lists { table_rows }
 import ./main { play }
-import ./orders { entering, outfit, slip }
-import ./people { hired }
-import ./returns { boots, canceling, more_socks, open_return, scarf, socks }
+import ./orders
 import ./return_details
-
-// Opens a return for the graded items, has it graded, and returns its number.
-pub fn graded_return(agent: TestClient, inspector: TestClient, order: Str, grades: [Grade]) -> Int {
-  number = open_return(agent, order, grades.map(grade => grade.position))
-  inspector.send(inspecting(number, grades))
-  number
-}
-
-fn due(agent: TestClient, number: Int) -> Refund {
-  agent.send(Server.return_details.one(number)).due else panic("nothing is due")
-}
-
-pub fn paying(agent: TestClient, number: Int) -> ExportCall<()> {
-  Server.payments.record(number, Seen.of(due(agent, number)))
-}
-
-// Pays what's due, and returns the amount.
-pub fn pay(agent: TestClient, number: Int) -> Money {
-  amount = due(agent, number).amount()
-  agent.send(paying(agent, number))
-  amount
-}
-
-pub fn refunded(agent: TestClient, order: Str) -> Money {
-  agent.send(Server.orders.one(order)).refunded
+import ./returns
+import ./testing/samples { as_new, boots, damaged, faulty, more_socks, outfit, scarf, socks }
+import ./testing/screens { hints, slip, table_rows }
+import ./testing/staff { hired }
+import ./testing/steps {
+  appealing, canceling, deciding, due, entering, graded_return, inspecting, open_return, pay,
+  paying, refunded,
 }
 
 test "three items are refunded as much separately, in any order, as together" with scenarios {
@@ -193,9 +169,6 @@ test "an agent reads an itemized refund and records it once, whatever the networ
       == ["$115.00", "$70.25", "$44.75", "$42.50 for goods + $2.25 for damage"]
   })
 }
-
-// Reads the small print under a refund's lines.
-pub fn hints(tab: BrowserTab, selector: Str) -> List<Text> { tab.texts(css("{selector} dt small")) }
 
 test "faulty boots are refunded in full, and count toward the threshold in each later refund"
     with scenarios, test_tabs {

@@ -1,13 +1,11 @@
 // A printed return is the customer's copy. These tests need print styles, so they run in Chromium.
 import test_tabs { BrowserTab, css }
-import server/scenarios { TestClient, wait }
-import ./appeals { appealing, deciding }
-import ./inspections { as_new, damaged, inspecting }
+import server/scenarios { wait }
 import ./main { play }
-import ./orders { entering, outfit, slip }
-import ./payments { pay }
-import ./people { hired }
-import ./returns { boots, canceling, opening }
+import ./testing/samples { as_new, boots, damaged, outfit }
+import ./testing/screens { slip }
+import ./testing/staff { hired }
+import ./testing/steps { appealing, canceling, deciding, entering, inspecting, opening, pay }
 
 const warning_note: Str = "Serial returner, check hard"
 

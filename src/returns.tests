@@ -1,42 +1,16 @@
-import calls { Edit, ExportCall }
+import calls { Edit }
 import random
 import tasks
 import test_tabs { BrowserTab, css }
 import server/scenarios { TestClient, wait }
 import ../share/grading { Grade }
 import ../share/pricing { Money }
-import ./inspections { as_new, damaged, faulty, inspecting }
 import ./main { play }
-import ./orders { entering, outfit, slip }
-import ./payments { graded_return, pay }
-import ./people { hired }
-import ./return_details
-
-// The positions of the items in `outfit()`.
-pub const boots = 0
-pub const scarf = 1
-pub const socks = 2
-pub const more_socks = 3
-
-pub fn opening(
-  agent: TestClient,
-  order_id: Str,
-  positions: [Int],
-  note: Note = "",
-) -> ExportCall<Int> {
-  sale = agent.send(Server.orders.one(order_id)).entry.sale
-  Server.returns.open(order_id, Seen.of(sale), positions, :wrong_size, note)
-}
-
-pub fn open_return(agent: TestClient, order_id: Str, positions: [Int]) -> Int {
-  agent.send(opening(agent, order_id, positions))
-}
-
-// Cancels the return as the agent sees it now.
-pub fn canceling(agent: TestClient, number: Int) -> ExportCall<()> {
-  details = agent.send(Server.return_details.one(number))
-  Server.returns.cancel(number, Seen.of(Stake { stage: details.stage, due: details.due }))
-}
+import ./orders
+import ./testing/samples { as_new, boots, damaged, faulty, more_socks, outfit, scarf, socks }
+import ./testing/screens { slip }
+import ./testing/staff { hired }
+import ./testing/steps { canceling, entering, graded_return, inspecting, open_return, opening, pay }
 
 test "an item is in one return at a time, until that's canceled" with scenarios {
   play(() => {

@@ -4,9 +4,8 @@ import ../share/grading { Findings, Grade }
 import ../share/pricing { Price }
 import ../share/refund { Item }
 import ../share/returning { ReturnedItem }
-import ./inspections { as_new, damaged, faulty }
-import ./orders { outfit }
 import ./records { Appeal, Inspection, Payment, Payout, Stamp }
+import ./testing/samples { as_new, damaged, faulty, outfit }
 
 fn stamped(user_id: Str) -> Stamp { Stamp { user_id, at: Moment.epoch() } }
 

@@ -11,7 +11,7 @@ import ./orders { OrderEntry }
 import ./people
 import ./returns
 import ./testing/samples { as_new, boots, damaged, more_socks, outfit, scarf, socks }
-import ./testing/staff { hired, invited, signed_in }
+import ./testing/staff { ann_and_ivy, hired, invited, signed_in }
 import ./testing/steps {
   appealing, canceling, deciding, entering, graded_return, inspecting, open_return, pay, paying_all,
 }
@@ -52,7 +52,7 @@ test "only a manager can tell what a colleague's email address is" with scenario
 test "an inspector can't tell who the customer is" with scenarios {
   set_time_limit(5m)
   two_worlds.run(play, worlds => {
-    (ann, ivy) = (hired("ann", :agent), hired("ivy", :inspector))
+    (ann, ivy) = ann_and_ivy()
     _ = worlds.secretly_either(
       owner: ann,
       outsiders: [ivy, anonymous()],

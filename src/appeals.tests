@@ -8,7 +8,7 @@ import ./main { play }
 import ./return_details
 import ./testing/samples { as_new, boots, damaged, faulty, more_socks, outfit, scarf, socks }
 import ./testing/screens { hints, slip }
-import ./testing/staff { hired }
+import ./testing/staff { ann_and_ivy, ann_ivy_and_jo, hired }
 import ./testing/steps {
   appealing, canceling, deciding, entering, graded_return, inspecting, open_return, pay, paying,
   refunded, renumbering, stage,
@@ -31,7 +31,7 @@ test "nobody hears an appeal against their own grades, not even a manager" with 
 test "a refund needn't wait for its appeal, and is topped up only if a deduction falls"
     with scenarios {
   play(() => {
-    (ann, ivy, jo) = (hired("ann", :agent), hired("ivy", :inspector), hired("jo", :inspector))
+    (ann, ivy, jo) = ann_ivy_and_jo()
     order = ann.send(entering(outfit()))
     number = graded_return(ann, ivy, order, [damaged(boots, 30)])
     is_paid_first = each(true, false)
@@ -54,7 +54,7 @@ test "a refund needn't wait for its appeal, and is topped up only if a deduction
 // The kept goods and the deduction come to $135, which is $20 more than was paid.
 test "a top-up leaves out the part of a deduction that the shop had absorbed" with scenarios {
   play(() => {
-    (ann, ivy, jo) = (hired("ann", :agent), hired("ivy", :inspector), hired("jo", :inspector))
+    (ann, ivy, jo) = ann_ivy_and_jo()
     number = graded_return(ann, ivy, ann.send(entering(outfit())), [damaged(boots, 80)])
     expect pay(ann, number) == 0
     ann.send(appealing(number))
@@ -69,7 +69,7 @@ test "a top-up leaves out the part of a deduction that the shop had absorbed" wi
 test "an appeal needs a grade other than Faulty, is entered once, and can't leave the customer worse off"
     with scenarios {
   play(() => {
-    (ann, ivy, jo) = (hired("ann", :agent), hired("ivy", :inspector), hired("jo", :inspector))
+    (ann, ivy, jo) = ann_ivy_and_jo()
     order = ann.send(entering(outfit()))
     expect ann.send(appealing(open_return(ann, order, [more_socks]))) fails e
       and e.message == "This return hasn't been graded yet."
@@ -93,7 +93,7 @@ test "an appeal needs a grade other than Faulty, is entered once, and can't leav
 
 test "of two inspectors who decide an appeal at once, the second is told" with scenarios {
   play(() => {
-    (ann, ivy) = (hired("ann", :agent), hired("ivy", :inspector))
+    (ann, ivy) = ann_and_ivy()
     others = ["jo", "kit"].map(name => hired(name, :inspector))
     number = graded_return(ann, ivy, ann.send(entering(outfit())), [damaged(boots, 30)])
     ann.send(appealing(number))
@@ -107,7 +107,7 @@ test "of two inspectors who decide an appeal at once, the second is told" with s
 test "a refund that's paid while its appeal is being decided doesn't leave the customer short"
     with scenarios {
   play(() => {
-    (ann, ivy, jo) = (hired("ann", :agent), hired("ivy", :inspector), hired("jo", :inspector))
+    (ann, ivy, jo) = ann_ivy_and_jo()
     order = ann.send(entering(outfit()))
     number = graded_return(ann, ivy, order, [damaged(boots, 30)])
     ann.send(appealing(number))
@@ -133,7 +133,7 @@ test "a refund that's paid while its appeal is being decided doesn't leave the c
 test "an appeal goes from the agent to a second inspector, and back for a top-up"
     with scenarios, test_tabs {
   play(() => {
-    (ann, ivy, jo) = (hired("ann", :agent), hired("ivy", :inspector), hired("jo", :inspector))
+    (ann, ivy, jo) = ann_ivy_and_jo()
     _ = pay(ann, graded_return(ann, ivy, ann.send(entering(outfit())), [damaged(boots, 30)]))
     counter = ann.open_tab("/returns/1001")
     counter.click("Enter an appeal")
@@ -176,7 +176,7 @@ test "an appeal goes from the agent to a second inspector, and back for a top-up
 test "an appeal is turned down, and a slower inspector is told that it's decided"
     with scenarios, test_tabs {
   play(() => {
-    (ann, ivy) = (hired("ann", :agent), hired("ivy", :inspector))
+    (ann, ivy) = ann_and_ivy()
     ann.send(appealing(graded_return(ann, ivy, ann.send(entering(outfit())), [damaged(boots, 30)])))
     (quick, slow) = (
       hired("jo", :inspector).open_tab("/returns/1001"),
@@ -197,8 +197,8 @@ test "an appeal is turned down, and a slower inspector is told that it's decided
 test "a cancellation that arrives late doesn't wipe out an appeal that has been won since"
     with scenarios, test_tabs {
   play(() => {
-    (ann, bo) = (hired("ann", :agent), hired("bo", :agent))
-    (ivy, jo) = (hired("ivy", :inspector), hired("jo", :inspector))
+    (ann, ivy, jo) = ann_ivy_and_jo()
+    bo = hired("bo", :agent)
     number = graded_return(ann, ivy, ann.send(entering(outfit())), [damaged(boots, 80)])
     tab = ann.open_tab("/returns/{number}")
     expect tab.is_visible("Settle with no refund")
@@ -218,7 +218,7 @@ test "a cancellation that arrives late doesn't wipe out an appeal that has been 
 test "goods with no deduction can be appealed, and finding a fault leaves a top-up due, even of $0"
     with scenarios, test_tabs {
   play(() => {
-    (ann, ivy, jo) = (hired("ann", :agent), hired("ivy", :inspector), hired("jo", :inspector))
+    (ann, ivy, jo) = ann_ivy_and_jo()
     expect pay(ann, graded_return(ann, ivy, ann.send(entering(outfit())), [as_new(socks)])) == 12.50
     counter = ann.open_tab("/returns/1001")
     counter.click("Enter an appeal")
@@ -250,7 +250,7 @@ test "goods with no deduction can be appealed, and finding a fault leaves a top-
 test "a top-up itemizes the deduction and the promotion that a fault wins back"
     with scenarios, test_tabs {
   play(() => {
-    (ann, ivy, jo) = (hired("ann", :agent), hired("ivy", :inspector), hired("jo", :inspector))
+    (ann, ivy, jo) = ann_ivy_and_jo()
     expect pay(ann, graded_return(ann, ivy, ann.send(entering(outfit())), [damaged(boots, 10)]))
       == 50
     ann.send(appealing(1001))
@@ -292,7 +292,7 @@ test "a top-up itemizes the deduction and the promotion that a fault wins back"
 
 test "a fault that's too small to win the promotion back is said to be" with scenarios, test_tabs {
   play(() => {
-    (ann, ivy, jo) = (hired("ann", :agent), hired("ivy", :inspector), hired("jo", :inspector))
+    (ann, ivy, jo) = ann_ivy_and_jo()
     _ = pay(ann, graded_return(ann, ivy, ann.send(entering(outfit())), [
       as_new(boots),
       as_new(socks),
@@ -308,7 +308,7 @@ test "a fault that's too small to win the promotion back is said to be" with sce
 
 test "a promotion that's won back leaves out what the shop had absorbed" with scenarios, test_tabs {
   play(() => {
-    (ann, ivy, jo) = (hired("ann", :agent), hired("ivy", :inspector), hired("jo", :inspector))
+    (ann, ivy, jo) = ann_ivy_and_jo()
     lines: List<Line> = [
       Line { id: 1, name: "Coat", price: 100 },
       Line { id: 2, name: "Belt", price: 5 },
@@ -328,7 +328,7 @@ test "a promotion that's won back leaves out what the shop had absorbed" with sc
 test "a fault that's found on appeal counts once its top-up is recorded, with the same total"
     with scenarios {
   play(() => {
-    (ann, ivy, jo) = (hired("ann", :agent), hired("ivy", :inspector), hired("jo", :inspector))
+    (ann, ivy, jo) = ann_ivy_and_jo()
     order = ann.send(entering(outfit()))
     expect pay(ann, graded_return(ann, ivy, order, [as_new(socks)])) == 12.50
     ann.send(appealing(1001))
@@ -345,8 +345,8 @@ test "a fault that's found on appeal counts once its top-up is recorded, with th
 test "a top-up and another refund that are recorded at once don't cost the customer the promotion"
     with scenarios {
   play(() => {
-    (ann, bo) = (hired("ann", :agent), hired("bo", :agent))
-    (ivy, jo) = (hired("ivy", :inspector), hired("jo", :inspector))
+    (ann, ivy, jo) = ann_ivy_and_jo()
+    bo = hired("bo", :agent)
     order = ann.send(entering(outfit()))
     _ = pay(ann, graded_return(ann, ivy, order, [as_new(socks)]))
     ann.send(appealing(1001))
@@ -366,7 +366,7 @@ test "a top-up and another refund that are recorded at once don't cost the custo
 test "an appeal before payment keeps the faulty goods, and can lift the others' deduction"
     with scenarios {
   play(() => {
-    (ann, ivy, jo) = (hired("ann", :agent), hired("ivy", :inspector), hired("jo", :inspector))
+    (ann, ivy, jo) = ann_ivy_and_jo()
     number =
       graded_return(ann, ivy, ann.send(entering(outfit())), [faulty(boots), damaged(scarf, 6)])
     expect ann.send(Server.return_details.one(number)).due?.amount() == 104
@@ -380,7 +380,7 @@ test "an appeal before payment keeps the faulty goods, and can lift the others' 
 
 test "a decision can make an item Faulty, but can't take Faulty away" with scenarios, test_tabs {
   play(() => {
-    (ann, ivy, jo) = (hired("ann", :agent), hired("ivy", :inspector), hired("jo", :inspector))
+    (ann, ivy, jo) = ann_ivy_and_jo()
     grades = [faulty(boots), damaged(scarf, 6), as_new(socks), as_new(more_socks)]
     ann.send(appealing(graded_return(ann, ivy, ann.send(entering(outfit())), grades)))
     for worse in [as_new(boots), damaged(boots, 0)] {
@@ -409,7 +409,7 @@ test "a decision can make an item Faulty, but can't take Faulty away" with scena
 test "canceling a return doesn't put its goods back before the inspector who was appealed against"
     with scenarios {
   play(() => {
-    (ann, ivy, jo) = (hired("ann", :agent), hired("ivy", :inspector), hired("jo", :inspector))
+    (ann, ivy, jo) = ann_ivy_and_jo()
     order = ann.send(entering(outfit()))
     first = graded_return(ann, ivy, order, [damaged(boots, 10)])
     ann.send(appealing(first))
@@ -433,7 +433,7 @@ const why_barred: Str = "You graded a return of this order that was appealed and
 test "the next return links to the canceled one, and tells a barred inspector why"
     with scenarios, test_tabs {
   play(() => {
-    (ann, ivy, jo) = (hired("ann", :agent), hired("ivy", :inspector), hired("jo", :inspector))
+    (ann, ivy, jo) = ann_ivy_and_jo()
     order = ann.send(entering(outfit()))
     ann.send(appealing(graded_return(ann, ivy, order, [damaged(boots, 10)])))
     jo.send(deciding(1001, [damaged(boots, 4)]))
@@ -486,7 +486,7 @@ test "an appeal that's canceled while it waits bars its grader from deciding the
 test "a lost appeal bars its grader from all of the order, even after a correction and a restart"
     with scenarios {
   play(() => {
-    (ann, ivy, jo) = (hired("ann", :agent), hired("ivy", :inspector), hired("jo", :inspector))
+    (ann, ivy, jo) = ann_ivy_and_jo()
     order = ann.send(entering(outfit()))
     first = graded_return(ann, ivy, order, [damaged(socks, 5)])
     ann.send(appealing(first))
@@ -506,7 +506,7 @@ test "a lost appeal bars its grader from all of the order, even after a correcti
 
 test "canceling a return that was never appealed bars nobody" with scenarios {
   play(() => {
-    (ann, ivy) = (hired("ann", :agent), hired("ivy", :inspector))
+    (ann, ivy) = ann_and_ivy()
     order = ann.send(entering(outfit()))
     ann.send(canceling(ann, graded_return(ann, ivy, order, [damaged(boots, 10)])))
     second = graded_return(ann, ivy, order, [damaged(boots, 5)])

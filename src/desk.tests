@@ -2,13 +2,13 @@ import test_tabs { css }
 import server/scenarios { becomes_true }
 import ./main { play }
 import ./testing/samples { boots, damaged, outfit, scarf }
-import ./testing/staff { hired }
+import ./testing/staff { ann_and_ivy, ann_ivy_and_jo, hired }
 import ./testing/steps { appealing, entering, fill_the_desk, graded_return, open_return }
 
 test "the desk shows each person what's waiting, and which of it is theirs"
     with scenarios, test_tabs {
   play(() => {
-    (ann, ivy, jo) = (hired("ann", :agent), hired("ivy", :inspector), hired("jo", :inspector))
+    (ann, ivy, jo) = ann_ivy_and_jo()
     tab = ann.open_tab("/")
     expect tab.is_visible("Nothing is waiting for you.")
     fill_the_desk(ann, ivy)
@@ -30,7 +30,7 @@ test "the desk shows each person what's waiting, and which of it is theirs"
 
 test "a long lane shows its oldest ten, and links to them all" with scenarios, test_tabs {
   play(() => {
-    (ann, ivy) = (hired("ann", :agent), hired("ivy", :inspector))
+    (ann, ivy) = ann_and_ivy()
     fill_the_desk(ann, ivy)
     for i in 0..11 {
       _ = open_return(ann, ann.send(entering(outfit("C-{i}"))), [boots])
@@ -48,7 +48,7 @@ test "a long lane shows its oldest ten, and links to them all" with scenarios, t
 test "the appeals that an inspector can hear come before those against them"
     with scenarios, test_tabs {
   play(() => {
-    (ann, ivy, jo) = (hired("ann", :agent), hired("ivy", :inspector), hired("jo", :inspector))
+    (ann, ivy, jo) = ann_ivy_and_jo()
     order = ann.send(entering(outfit()))
     ann.send(appealing(graded_return(ann, ivy, order, [damaged(boots, 5)])))
     ann.send(appealing(graded_return(ann, jo, order, [damaged(scarf, 5)])))

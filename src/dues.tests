@@ -3,18 +3,17 @@ import test_tabs { BrowserTab, css }
 import extra/data_table { Query }
 import server/scenarios { TestClient, kill, start, wait }
 import ../share/pricing { Money, Price }
-import ../share/returning { Stage, total_due }
+import ../share/returning { total_due }
 import ../share/sale { OrderNumber }
 import ./ledger
 import ./main { play }
 import ./orders
-import ./return_details
 import ./testing/samples { as_new, boots, damaged, faulty, more_socks, outfit, scarf, socks }
 import ./testing/screens { slip, table_rows }
-import ./testing/staff { hired }
+import ./testing/staff { Team, ann_and_ivy, ann_ivy_and_jo, hired }
 import ./testing/steps {
   appealing, canceling, deciding, entering, graded_return, inspecting, open_return, pay, paying,
-  paying_all, refunded,
+  paying_all, refunded, stages,
 }
 
 // Reads each line as its return, its marks and its amount, and then the total.
@@ -25,18 +24,10 @@ fn listed(tab: BrowserTab) -> List<Text> {
   })
 }
 
-fn staff() -> (TestClient, TestClient, TestClient) {
-  (hired("ann", :agent), hired("ivy", :inspector), hired("jo", :inspector))
-}
-
 fn record(tab: BrowserTab, button: Str) {
   tab.click(button)
   expect tab.is_visible("{button}?")
   tab.click("Record it")
-}
-
-fn stages(client: TestClient, numbers: [Int]) -> List<Stage> {
-  numbers.map(number => client.send(Server.return_details.one(number)).stage)
 }
 
 // Each row's return, agent and amount, in the order of the returns.
@@ -48,7 +39,7 @@ fn ledger_rows(client: TestClient) -> List<Text> {
 test "two refunds are listed and recorded together, but one isn't listed"
     with scenarios, test_tabs {
   play(() => {
-    (ann, ivy) = (hired("ann", :agent), hired("ivy", :inspector))
+    (ann, ivy) = ann_and_ivy()
     order = ann.send(entering(outfit()))
     _ = graded_return(ann, ivy, order, [as_new(socks)])
     tab = ann.open_tab("/orders/{order}")
@@ -79,7 +70,7 @@ test "two refunds are listed and recorded together, but one isn't listed"
 
 test "a top-up is listed with a refund" with scenarios, test_tabs {
   play(() => {
-    (ann, ivy, jo) = staff()
+    (ann, ivy, jo) = ann_ivy_and_jo()
     order = ann.send(entering(outfit()))
     expect pay(ann, graded_return(ann, ivy, order, [damaged(boots, 10)])) == 50
     ann.send(appealing(1001))
@@ -99,7 +90,7 @@ test "a top-up is listed with a refund" with scenarios, test_tabs {
 test "a return under appeal is listed, but not one that's ungraded or canceled"
     with scenarios, test_tabs {
   play(() => {
-    (ann, ivy) = (hired("ann", :agent), hired("ivy", :inspector))
+    (ann, ivy) = ann_and_ivy()
     order = ann.send(entering(outfit()))
     ann.send(appealing(graded_return(ann, ivy, order, [damaged(socks, 2)])))
     _ = graded_return(ann, ivy, order, [as_new(more_socks)])
@@ -119,11 +110,7 @@ test "a return under appeal is listed, but not one that's ungraded or canceled"
 }
 
 // The scarf is paid for and wins its appeal, and then socks lose the promotion. Returns the order.
-fn top_up_and_repayment(
-  people: (TestClient, TestClient, TestClient),
-  was: Price,
-  now: Price,
-) -> Text {
+fn top_up_and_repayment(people: Team, was: Price, now: Price) -> Text {
   (ann, ivy, jo) = people
   order = ann.send(entering(outfit()))
   expect pay(ann, graded_return(ann, ivy, order, [damaged(scarf, was)])) == 30 - was
@@ -135,7 +122,7 @@ fn top_up_and_repayment(
 
 test "a repayment counts against the total" with scenarios, test_tabs {
   play(() => {
-    people = staff()
+    people = ann_ivy_and_jo()
     order = top_up_and_repayment(people, 6, 4)
     tab = people.0.open_tab("/orders/{order}")
     expect listed(tab)
@@ -147,7 +134,7 @@ test "a repayment counts against the total" with scenarios, test_tabs {
 
 test "a list can come to nothing" with scenarios, test_tabs {
   play(() => {
-    people = staff()
+    people = ann_ivy_and_jo()
     order = top_up_and_repayment(people, 7.50, 0)
     tab = people.0.open_tab("/orders/{order}")
     expect listed(tab) == ["R-1001 Top-up $7.50", "R-1002 Repayment −$7.50", "Refund $0.00"]
@@ -160,7 +147,7 @@ test "a list can come to nothing" with scenarios, test_tabs {
 // By themselves, these would be refunded $22.50 and $60.
 test "the oldest return is first, and the promotion is only lost once" with scenarios, test_tabs {
   play(() => {
-    (ann, ivy) = (hired("ann", :agent), hired("ivy", :inspector))
+    (ann, ivy) = ann_and_ivy()
     (order, other) = (ann.send(entering(outfit("A-1"))), ann.send(entering(outfit("A-2"))))
     _ = graded_return(ann, ivy, order, [as_new(scarf), as_new(socks)])
     _ = graded_return(ann, ivy, other, [faulty(boots)])
@@ -178,15 +165,14 @@ test "the oldest return is first, and the promotion is only lost once" with scen
   })
 }
 
-// Both socks are graded As new, each in its own return. Returns the order.
-fn two_socks(agent: TestClient, inspector: TestClient) -> Text {
+// Enters an order whose items each come back in a return of their own.
+fn returned_apart(agent: TestClient, inspector: TestClient, grades: [Grade]) -> Text {
   order = agent.send(entering(outfit()))
-  for position in [socks, more_socks] {
-    _ = graded_return(agent, inspector, order, [as_new(position)])
-  }
-
+  for grade in grades { _ = graded_return(agent, inspector, order, [grade]) }
   order
 }
+
+const two_socks: List<Grade> = [as_new(socks), as_new(more_socks)]
 
 fn is_told_to_check(tab: BrowserTab) -> Bool { tab.screen().contains("Check the new figures") }
 
@@ -194,8 +180,9 @@ fn is_told_to_check(tab: BrowserTab) -> Bool { tab.screen().contains("Check the 
 test "a list isn't recorded if one of its returns is paid while it's being confirmed"
     with scenarios, test_tabs {
   play(() => {
-    (ann, bo, ivy) = (hired("ann", :agent), hired("bo", :agent), hired("ivy", :inspector))
-    tab = ann.open_tab("/orders/{two_socks(ann, ivy)}")
+    (ann, ivy) = ann_and_ivy()
+    bo = hired("bo", :agent)
+    tab = ann.open_tab("/orders/{returned_apart(ann, ivy, two_socks)}")
     tab.click("Record a refund of $25.00")
     expect pay(bo, 1001) == 12.50
     wait(each(0s, 20s))
@@ -209,8 +196,8 @@ test "a list isn't recorded if one of its returns is paid while it's being confi
 test "a list isn't recorded if another payment falls due while it's being confirmed"
     with scenarios, test_tabs {
   play(() => {
-    (ann, ivy) = (hired("ann", :agent), hired("ivy", :inspector))
-    order = two_socks(ann, ivy)
+    (ann, ivy) = ann_and_ivy()
+    order = returned_apart(ann, ivy, two_socks)
     tab = ann.open_tab("/orders/{order}")
     tab.click("Record a refund of $25.00")
     _ = graded_return(ann, ivy, order, [faulty(boots)])
@@ -225,8 +212,8 @@ test "a list isn't recorded if another payment falls due while it's being confir
 
 test "a list that has changed isn't recorded, even if its total is the same" with scenarios {
   play(() => {
-    (ann, ivy) = (hired("ann", :agent), hired("ivy", :inspector))
-    order = two_socks(ann, ivy)
+    (ann, ivy) = ann_and_ivy()
+    order = returned_apart(ann, ivy, two_socks)
     call = paying_all(ann, order)
     if each(true, false) {
       ann.send(appealing(1002))
@@ -243,8 +230,8 @@ test "a list that has changed isn't recorded, even if its total is the same" wit
 test "each listed return says that more is due, and can still be paid by itself"
     with scenarios, test_tabs {
   play(() => {
-    (ann, ivy) = (hired("ann", :agent), hired("ivy", :inspector))
-    order = two_socks(ann, ivy)
+    (ann, ivy) = ann_and_ivy()
+    order = returned_apart(ann, ivy, two_socks)
     tab = ann.open_tab("/returns/{open_return(ann, order, [boots])}")
     expect tab.count(css("#more-due")) == 0
     for number in [1001, 1002] {
@@ -269,8 +256,8 @@ const both_socks: List<Text> = ["1001 ann 12.50", "1002 ann 12.50"]
 
 test "a list is recorded once, whatever the network does" with scenarios, test_tabs {
   play(() => {
-    (ann, ivy) = (hired("ann", :agent), hired("ivy", :inspector))
-    order = two_socks(ann, ivy)
+    (ann, ivy) = ann_and_ivy()
+    order = returned_apart(ann, ivy, two_socks)
     (tab, second_click) = (ann.open_tab("/orders/{order}"), paying_all(ann, order))
     tab.click("Record a refund of $25.00")
     tab.set_network(each(:lost_reply(1), :repeat(5s), :late_request(5s)))
@@ -287,8 +274,8 @@ test "a list is recorded once, whatever the network does" with scenarios, test_t
 test "a list is recorded whole or not at all, even if the server crashes or its disk fails"
     with scenarios {
   play(() => {
-    (ann, ivy) = (hired("ann", :agent), hired("ivy", :inspector))
-    call = paying_all(ann, two_socks(ann, ivy))
+    (ann, ivy) = ann_and_ivy()
+    call = paying_all(ann, returned_apart(ann, ivy, two_socks))
     same_call = ann.with_header("idempotency-key", "the-list")
     _ = simulate(() => same_call.post_call(call))
     rows = ledger_rows(ann)
@@ -300,8 +287,9 @@ test "a list is recorded whole or not at all, even if the server crashes or its 
 
 test "of two agents who pay at once, just one is recorded" with scenarios {
   play(() => {
-    (ann, bo, ivy) = (hired("ann", :agent), hired("bo", :agent), hired("ivy", :inspector))
-    order = two_socks(ann, ivy)
+    (ann, ivy) = ann_and_ivy()
+    bo = hired("bo", :agent)
+    order = returned_apart(ann, ivy, two_socks)
     is_single = each(true, false)
     agents = [copy ann, bo]
     steps = [
@@ -337,12 +325,7 @@ table Progress      | is_due: Bool {
 data Fate { progress: Progress, cents_off: u8, is_ruined: Bool, is_found_faulty: Bool }
 
 // Takes the item's return as far as its fate says, and returns its number.
-fn meet(
-  people: (TestClient, TestClient, TestClient),
-  order: Str,
-  position: Int,
-  fate: Fate,
-) -> Int {
+fn meet(people: Team, order: Str, position: Int, fate: Fate) -> Int {
   (ann, ivy, jo) = people
   progress = fate.progress
   if progress is :ungraded { return open_return(ann, order, [position]) }
@@ -367,7 +350,7 @@ test "a list has all that's due, and comes to the same as paying each alone, new
 ) with scenarios {
   set_time_limit(2m)
   play(() => {
-    people = staff()
+    people = ann_ivy_and_jo()
     ann = people.0
     (order, twin) = (ann.send(entering(outfit("A-1"))), ann.send(entering(outfit("A-2"))))
     var owed = List<Int>(), twins = List<Int>()
@@ -410,18 +393,11 @@ fn caution(returns: Str, total: Str) -> List<Text> {
   ]
 }
 
-// Enters an order whose items each come back in a return of their own.
-fn returned_apart(agent: TestClient, inspector: TestClient, grades: [Grade]) -> Text {
-  order = agent.send(entering(outfit()))
-  for grade in grades { _ = graded_return(agent, inspector, order, [grade]) }
-  order
-}
-
 test "a list that asks for a repayment advises keeping the goods, but not on paper"
     with scenarios, test_tabs {
   set_time_limit(2m)
   play(() => {
-    (ann, ivy) = (hired("ann", :agent), hired("ivy", :inspector))
+    (ann, ivy) = ann_and_ivy()
     order = returned_apart(ann, ivy, [as_new(scarf), damaged(socks, 12.50), as_new(more_socks)])
     expect pay(ann, 1001) == 30
     tab = ann.open_tab("/orders/{order}")
@@ -438,7 +414,7 @@ test "a list that asks for a repayment advises keeping the goods, but not on pap
 test "the advice gives way to a caution while a return is ungraded, and then goes"
     with scenarios, test_tabs {
   play(() => {
-    (ann, ivy) = (hired("ann", :agent), hired("ivy", :inspector))
+    (ann, ivy) = ann_and_ivy()
     order = returned_apart(ann, ivy, [as_new(scarf), as_new(socks)])
     tab = ann.open_tab("/orders/{order}")
     expect listed(tab).last() == "Refund $22.50" and warning_on(tab) == advice("R-1002", "$30.00")
@@ -454,7 +430,7 @@ test "the advice gives way to a caution while a return is ungraded, and then goe
 test "goods that add nothing are worth keeping, and a tie goes to all of them, then to the oldest"
     with scenarios, test_tabs {
   play(() => {
-    (ann, ivy) = (hired("ann", :agent), hired("ivy", :inspector))
+    (ann, ivy) = ann_and_ivy()
     (ruined, more_ruined) = (damaged(socks, 12.50), damaged(more_socks, 12.50))
     cases: List<(List<Grade>, Text, List<Text>)> = [
       ([as_new(socks), as_new(more_socks)], "Refund $25.00", []),
@@ -470,7 +446,7 @@ test "goods that add nothing are worth keeping, and a tie goes to all of them, t
 
 test "a top-up stays in the warning's total, and is what's left to pay" with scenarios, test_tabs {
   play(() => {
-    people = staff()
+    people = ann_ivy_and_jo()
     ann = people.0
     tab = ann.open_tab("/orders/{top_up_and_repayment(people, 6, 4)}")
     expect listed(tab).last() == "Customer pays back $5.50"
@@ -482,18 +458,14 @@ test "a top-up stays in the warning's total, and is what's left to pay" with sce
 }
 
 // Enters an order whose items meet these fates. Returns it, and its returns, oldest first.
-fn fated_order(
-  people: (TestClient, TestClient, TestClient),
-  number: OrderNumber,
-  fates: [Fate],
-) -> (Text, List<Int>) {
+fn fated_order(people: Team, number: OrderNumber, fates: [Fate]) -> (Text, List<Int>) {
   order = people.0.send(entering(outfit(number)))
   positions = [scarf, socks, boots, more_socks]
   (order, List.filled_by(fates.size, i => meet(people, order, positions[i], fates[i])))
 }
 
 // What the till pays out for such an order, if the returns at these places are canceled first.
-fn paid_out(people: (TestClient, TestClient, TestClient), fates: [Fate], canceled: [Int]) -> Money {
+fn paid_out(people: Team, fates: [Fate], canceled: [Int]) -> Money {
   ann = people.0
   (_, numbers) = fated_order(people, "Without {canceled.map(i => "{i}").join("")}", fates)
   for i in canceled { ann.send(canceling(ann, numbers[i])) }
@@ -517,7 +489,7 @@ test "a list warns just when really canceling brings as much, and names the best
 ) with scenarios, test_tabs {
   set_time_limit(5m)
   play(() => {
-    people = staff()
+    people = ann_ivy_and_jo()
     fates = [first, second] + [more.0, more.1].filter_map(it => it)
     (order, numbers) = fated_order(people, "A-100", fates)
     var unpaid = List<Int>()

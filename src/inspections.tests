@@ -6,12 +6,12 @@ import ./main { play }
 import ./return_details
 import ./testing/samples { as_new, boots, damaged, faulty, outfit, scarf, socks }
 import ./testing/screens { slip }
-import ./testing/staff { hired }
+import ./testing/staff { ann_and_ivy, ann_ivy_and_jo, hired }
 import ./testing/steps { appealing, canceling, entering, inspecting, open_return, stage }
 
 test "only an inspector grades a return, and only the first to do so" with scenarios {
   play(() => {
-    (ann, ivy, jo) = (hired("ann", :agent), hired("ivy", :inspector), hired("jo", :inspector))
+    (ann, ivy, jo) = ann_ivy_and_jo()
     number = open_return(ann, ann.send(entering(outfit())), [boots])
     (call, from_old_screen) = (inspecting(number, [as_new(boots)]), canceling(ann, number))
     expect ann.send(call) fails e and e.message == "That's for inspectors and managers."
@@ -24,7 +24,7 @@ test "only an inspector grades a return, and only the first to do so" with scena
 test "each item needs a grade, and a deduction needs damage, a reason and room in the price"
     with scenarios {
   play(() => {
-    (ann, ivy) = (hired("ann", :agent), hired("ivy", :inspector))
+    (ann, ivy) = ann_and_ivy()
     number = open_return(ann, ann.send(entering(outfit())), [boots])
     mistakes: List<(List<Grade>, Text)> = [
       ([], "one grade"),
@@ -115,7 +115,7 @@ test "no Enter in any field of a grading or a decision saves or loses anything"
     with scenarios, test_tabs {
   set_time_limit(5m)
   play(() => {
-    (ann, ivy) = (hired("ann", :agent), hired("ivy", :inspector))
+    (ann, ivy) = ann_and_ivy()
     number = open_return(ann, ann.send(entering(outfit())), [boots, scarf])
     is_appeal = each(false, true)
     if is_appeal {

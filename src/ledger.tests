@@ -3,7 +3,7 @@ import server/scenarios { TestClient, wait }
 import ./main { play }
 import ./testing/samples { as_new, damaged, outfit, scarf, socks }
 import ./testing/screens { table_rows }
-import ./testing/staff { hired }
+import ./testing/staff { ann_ivy_and_jo, hired }
 import ./testing/steps { appealing, deciding, entering, fill_the_desk, graded_return, pay }
 
 test "the ledger lists each payment, newest first, and totals every order"
@@ -46,7 +46,7 @@ fn refunded_and_due(agent: TestClient) -> List<(Money, Money?)> {
 test "the ledger and the list of returns count a repayment, an absorbed loss and a top-up"
     with scenarios, test_tabs {
   play(() => {
-    (ann, ivy, jo) = (hired("ann", :agent), hired("ivy", :inspector), hired("jo", :inspector))
+    (ann, ivy, jo) = ann_ivy_and_jo()
     order = ann.send(entering(outfit()))
     _ = pay(ann, graded_return(ann, ivy, order, [damaged(scarf, 25)]))
     wait(1h)

@@ -10,7 +10,7 @@ import ./return_details
 import ./returns
 import ./testing/samples { as_new, boots, damaged, faulty, more_socks, outfit, scarf, socks }
 import ./testing/screens { hints, slip, table_rows }
-import ./testing/staff { hired }
+import ./testing/staff { ann_and_ivy, hired }
 import ./testing/steps {
   appealing, canceling, deciding, due, entering, graded_return, inspecting, open_return, pay,
   paying, refunded,
@@ -18,7 +18,7 @@ import ./testing/steps {
 
 test "three items are refunded as much separately, in any order, as together" with scenarios {
   play(() => {
-    (ann, ivy) = (hired("ann", :agent), hired("ivy", :inspector))
+    (ann, ivy) = ann_and_ivy()
     grades = [damaged(boots, 7.25), as_new(scarf), as_new(socks)]
     together = ann.send(entering(outfit("together")))
 
@@ -34,7 +34,7 @@ test "three items are refunded as much separately, in any order, as together" wi
 
 test "faulty goods count toward the threshold, whichever is paid first" with scenarios {
   play(() => {
-    (ann, ivy) = (hired("ann", :agent), hired("ivy", :inspector))
+    (ann, ivy) = ann_and_ivy()
     (sound, split) = (as_new(scarf), faulty(socks))
     cases: List<(Promotion, List<List<Grade>>, List<Money>)> = [
       (Promotion { discount: 20, threshold: 100 }, [[sound], [split]], [30, 12.50]),
@@ -53,7 +53,7 @@ test "faulty goods count toward the threshold, whichever is paid first" with sce
 
 test "a refunded item can't be paid for again, canceled or returned again" with scenarios {
   play(() => {
-    (ann, ivy) = (hired("ann", :agent), hired("ivy", :inspector))
+    (ann, ivy) = ann_and_ivy()
     order = ann.send(entering(outfit()))
     number = graded_return(ann, ivy, order, [as_new(boots)])
     call = paying(ann, number)
@@ -72,7 +72,7 @@ test "a refunded item can't be paid for again, canceled or returned again" with 
 
 test "a return that's canceled or not yet graded can't be paid" with scenarios {
   play(() => {
-    (ann, ivy) = (hired("ann", :agent), hired("ivy", :inspector))
+    (ann, ivy) = ann_and_ivy()
     order = ann.send(entering(outfit()))
     number = graded_return(ann, ivy, order, [as_new(boots)])
     seen = Seen.of(due(ann, number))
@@ -93,7 +93,8 @@ fn rival_returns(agent: TestClient, inspector: TestClient, order: Str) -> List<I
 
 test "two returns that are paid at once don't both lose the promotion" with scenarios {
   play(() => {
-    (ann, bo, ivy) = (hired("ann", :agent), hired("bo", :agent), hired("ivy", :inspector))
+    (ann, ivy) = ann_and_ivy()
+    bo = hired("bo", :agent)
     order = ann.send(entering(outfit()))
     numbers = rival_returns(ann, ivy, order)
     (agents, payments) = ([copy ann, bo], numbers.map(number => paying(ann, number)))
@@ -109,7 +110,8 @@ test "two returns that are paid at once don't both lose the promotion" with scen
 
 test "a return that's paid and canceled at once ends up as just one of those" with scenarios {
   play(() => {
-    (ann, bo, ivy) = (hired("ann", :agent), hired("bo", :agent), hired("ivy", :inspector))
+    (ann, ivy) = ann_and_ivy()
+    bo = hired("bo", :agent)
     order = ann.send(entering(outfit()))
     number = graded_return(ann, ivy, order, [as_new(boots)])
     agents = [copy ann, bo]
@@ -127,7 +129,7 @@ test "a return that's paid and canceled at once ends up as just one of those" wi
 
 test "a refund is recorded once, even if the server crashes or its disk fails" with scenarios {
   play(() => {
-    (ann, ivy) = (hired("ann", :agent), hired("ivy", :inspector))
+    (ann, ivy) = ann_and_ivy()
     order = ann.send(entering(outfit()))
     call = paying(ann, graded_return(ann, ivy, order, [as_new(boots)]))
     same_call = ann.with_header("idempotency-key", "the-refund")
@@ -143,7 +145,7 @@ test "a refund is recorded once, even if the server crashes or its disk fails" w
 test "an agent reads an itemized refund and records it once, whatever the network does"
     with scenarios, test_tabs {
   play(() => {
-    (ann, ivy) = (hired("ann", :agent), hired("ivy", :inspector))
+    (ann, ivy) = ann_and_ivy()
     order = ann.send(entering(outfit()))
     tab = ann.open_tab(
       "/returns/{graded_return(ann, ivy, order, [as_new(boots), damaged(socks, 2.25)])}"
@@ -173,7 +175,7 @@ test "an agent reads an itemized refund and records it once, whatever the networ
 test "faulty boots are refunded in full, and count toward the threshold in each later refund"
     with scenarios, test_tabs {
   play(() => {
-    (ann, ivy) = (hired("ann", :agent), hired("ivy", :inspector))
+    (ann, ivy) = ann_and_ivy()
     order = ann.send(entering(outfit()))
     tab = ann.open_tab("/orders/{order}")
     tab.click("Return item 2, Scarf")
@@ -210,7 +212,7 @@ test "faulty boots are refunded in full, and count toward the threshold in each 
 
 test "the customer's reason doesn't keep the promotion" with scenarios {
   play(() => {
-    (ann, ivy) = (hired("ann", :agent), hired("ivy", :inspector))
+    (ann, ivy) = ann_and_ivy()
     order = ann.send(entering(outfit()))
     number = ann.send(Server.returns.open(order, Seen.of(outfit()), [boots], :faulty, ""))
     ivy.send(inspecting(number, [as_new(boots)]))
@@ -221,7 +223,7 @@ test "the customer's reason doesn't keep the promotion" with scenarios {
 test "a promotion that the kept goods are too cheap to use isn't called lost"
     with scenarios, test_tabs {
   play(() => {
-    (ann, ivy) = (hired("ann", :agent), hired("ivy", :inspector))
+    (ann, ivy) = ann_and_ivy()
     (order, other) = (ann.send(entering(outfit("A-1"))), ann.send(entering(outfit("A-2"))))
     expect pay(ann, graded_return(ann, ivy, order, [faulty(boots), faulty(scarf)])) == 110
     tab = ann.open_tab("/returns/{graded_return(ann, ivy, order, [faulty(socks)])}")
@@ -246,7 +248,8 @@ test "a promotion that the kept goods are too cheap to use isn't called lost"
 
 test "a refund that changes while it's being confirmed isn't recorded" with scenarios, test_tabs {
   play(() => {
-    (ann, bo, ivy) = (hired("ann", :agent), hired("bo", :agent), hired("ivy", :inspector))
+    (ann, ivy) = ann_and_ivy()
+    bo = hired("bo", :agent)
     order = ann.send(entering(outfit()))
     numbers = rival_returns(ann, ivy, order)
     tab = ann.open_tab("/returns/{numbers[0]}")
@@ -264,7 +267,7 @@ test "a refund that changes while it's being confirmed isn't recorded" with scen
 test "a return that costs more than it brings is explained, and can be settled or canceled"
     with scenarios, test_tabs {
   play(() => {
-    (ann, ivy) = (hired("ann", :agent), hired("ivy", :inspector))
+    (ann, ivy) = ann_and_ivy()
     order = ann.send(entering(outfit()))
     expect pay(ann, graded_return(ann, ivy, order, [damaged(scarf, 25)])) == 5
     tab = ann.open_tab("/returns/{graded_return(ann, ivy, order, [as_new(socks)])}")
@@ -298,7 +301,7 @@ fn verdict(tab: BrowserTab) -> List<Text> { tab.texts(css("#verdict")) }
 test "a promotion that doesn't apply was lost by an earlier return, or was never earned"
     with scenarios, test_tabs {
   play(() => {
-    (ann, ivy) = (hired("ann", :agent), hired("ivy", :inspector))
+    (ann, ivy) = ann_and_ivy()
     order = ann.send(entering(outfit()))
     expect pay(ann, graded_return(ann, ivy, order, [as_new(boots)])) == 60
     lost: List<Text> = ["An earlier return lost the promotion of $20.00 off above $100.00."]
@@ -325,7 +328,7 @@ test "a promotion that doesn't apply was lost by an earlier return, or was never
 test "an agent isn't told to hand back socks that would be refunded in full"
     with scenarios, test_tabs {
   play(() => {
-    (ann, ivy) = (hired("ann", :agent), hired("ivy", :inspector))
+    (ann, ivy) = ann_and_ivy()
     order = ann.send(entering(outfit()))
     _ = pay(ann, graded_return(ann, ivy, order, [as_new(scarf)]))
     small = graded_return(ann, ivy, order, [as_new(socks)])

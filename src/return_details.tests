@@ -4,7 +4,7 @@ import server/scenarios { wait }
 import ./main { play }
 import ./testing/samples { as_new, boots, damaged, outfit }
 import ./testing/screens { slip }
-import ./testing/staff { hired }
+import ./testing/staff { ann_and_ivy, ann_ivy_and_jo, hired }
 import ./testing/steps { appealing, canceling, deciding, entering, inspecting, opening, pay }
 
 const warning_note: Str = "Serial returner, check hard"
@@ -19,7 +19,7 @@ fn printout(tab: BrowserTab) -> Text {
 test "everyone sees the note for the inspector, and nobody prints it" with scenarios, test_tabs {
   set_time_limit(2m)
   play(() => {
-    (ann, ivy) = (hired("ann", :agent), hired("ivy", :inspector))
+    (ann, ivy) = ann_and_ivy()
     number = ann.send(opening(ann, ann.send(entering(outfit())), [boots], note: warning_note))
     tabs = [ann, ivy, hired("max", :manager)].map(it => it.open_tab("/returns/{number}"))
     for is_paid in [false, true] {
@@ -41,7 +41,7 @@ test "everyone sees the note for the inspector, and nobody prints it" with scena
 test "a manager's unsaved decision isn't printed" with scenarios, test_tabs {
   set_time_limit(2m)
   play(() => {
-    (ann, ivy) = (hired("ann", :agent), hired("ivy", :inspector))
+    (ann, ivy) = ann_and_ivy()
     number = ann.send(opening(ann, ann.send(entering(outfit())), [boots], note: warning_note))
     ivy.send(inspecting(number, [damaged(boots, 10)]))
     expect pay(ann, number) == 50
@@ -86,7 +86,7 @@ test "at any stage, whatever someone has begun, they print just what an agent wo
     with scenarios, test_tabs {
   set_time_limit(10m)
   play(() => {
-    (ann, ivy, jo) = (hired("ann", :agent), hired("ivy", :inspector), hired("jo", :inspector))
+    (ann, ivy, jo) = ann_ivy_and_jo()
     number = ann.send(opening(ann, ann.send(entering(outfit())), [boots], note: warning_note))
     for step in each(pasts) {
       match step {

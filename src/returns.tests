@@ -9,7 +9,7 @@ import ./main { play }
 import ./orders
 import ./testing/samples { as_new, boots, damaged, faulty, more_socks, outfit, scarf, socks }
 import ./testing/screens { slip }
-import ./testing/staff { hired }
+import ./testing/staff { ann_and_ivy, hired }
 import ./testing/steps { canceling, entering, graded_return, inspecting, open_return, opening, pay }
 
 test "an item is in one return at a time, until that's canceled" with scenarios {
@@ -109,7 +109,7 @@ test "the estimate follows each tick, and shows when the promotion breaks"
 test "the repricing, its bar and the order show the faulty goods apart from the kept ones"
     with scenarios, test_tabs {
   play(() => {
-    (ann, ivy) = (hired("ann", :agent), hired("ivy", :inspector))
+    (ann, ivy) = ann_and_ivy()
     order = ann.send(entering(outfit()))
     tab = ann.open_tab("/returns/{graded_return(ann, ivy, order, [faulty(boots)])}")
     expect tab.is_visible(
@@ -142,7 +142,7 @@ test "the repricing, its bar and the order show the faulty goods apart from the 
 test "faulty goods aren't said to count on an order that has no promotion"
     with scenarios, test_tabs {
   play(() => {
-    (ann, ivy) = (hired("ann", :agent), hired("ivy", :inspector))
+    (ann, ivy) = ann_and_ivy()
     order = ann.send(entering(Sale { ..outfit(), promotion: none }))
     expect pay(ann, graded_return(ann, ivy, order, [faulty(boots)])) == 80
     expect not ann.open_tab(each("/returns/1001", "/orders/{order}")).screen().contains("threshold")
@@ -169,7 +169,8 @@ test "an agent is told if another has just returned the item that they ticked"
 test "there's no estimate while a ticked item is in another return, paid or not"
     with scenarios, test_tabs {
   play(() => {
-    (ann, bo, ivy) = (hired("ann", :agent), hired("bo", :agent), hired("ivy", :inspector))
+    (ann, ivy) = ann_and_ivy()
+    bo = hired("bo", :agent)
     order = ann.send(entering(outfit()))
     tab = ann.open_tab("/orders/{order}")
     tab.click("Return item 1, Boots")
@@ -234,7 +235,8 @@ test "whatever other agents do, an estimate adds up, and is shown just when its 
     with scenarios, test_tabs {
   set_time_limit(5m)
   play(() => {
-    (ann, bo, ivy) = (hired("ann", :agent), hired("bo", :agent), hired("ivy", :inspector))
+    (ann, ivy) = ann_and_ivy()
+    bo = hired("bo", :agent)
     order = ann.send(entering(outfit()))
     tab = ann.open_tab("/orders/{order}")
     names = ["Boots", "Scarf", "Socks", "Socks"]

@@ -7,6 +7,19 @@ import ../people
 import ../reset
 import ../roles { Role }
 
+// Most scenes need an agent and an inspector.
+pub fn ann_and_ivy() -> (TestClient, TestClient) {
+  (hired("ann", :agent), hired("ivy", :inspector))
+}
+
+// An appeal needs a second inspector too.
+pub fn ann_ivy_and_jo() -> Team {
+  (ann, ivy) = ann_and_ivy()
+  (ann, ivy, hired("jo", :inspector))
+}
+
+pub type Team = (TestClient, TestClient, TestClient)
+
 // The settings in `play` add a manager, who is `signed_in("admin")`.
 pub fn signed_in(name: Str) -> TestClient {
   signing_in = Server.account.sign_in("{name}@example.com", "a-password")

@@ -74,6 +74,10 @@ pub fn stage(client: TestClient, number: Int) -> Stage {
   client.send(Server.return_details.one(number)).stage
 }
 
+pub fn stages(client: TestClient, numbers: [Int]) -> List<Stage> {
+  numbers.map(number => stage(client, number))
+}
+
 // ## Payments
 
 pub fn due(agent: TestClient, number: Int) -> Refund {

@@ -1,6 +1,7 @@
 // A printed return is the customer's copy. These tests need print styles, so they run in Chromium.
 import test_tabs { BrowserTab, css }
 import server/scenarios { wait }
+import ./access { Step }
 import ./main { play }
 import ./testing/samples { as_new, boots, damaged, outfit }
 import ./testing/screens { slip }

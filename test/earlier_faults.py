@@ -13,22 +13,12 @@ R-1006  As new boots and the scarf with $6 off, paid at $84. Jo then made the bo
 R-1007  Faulty boots and the scarf with $6 off, unpaid. Jo then made that As new and $4.
 """
 import pathlib
-import urllib.error
 import zipfile
 
 from built_server import LOGIN, call, colleague, serving
+from steps import details, grade_as_new, open_return, pay, refusal
 
 BOOTS, SCARF = 0, 1
-
-
-def details(number):
-    return call("return_details/one", number=number)
-
-
-def pay(number):
-    before = call("ledger/totals")["refunded"]
-    call("payments/record", number=number, seen=details(number)["due"])
-    return call("ledger/totals")["refunded"] - before
 
 
 def decide(number, note, deduction):
@@ -57,11 +47,8 @@ with serving():
 
     # The boots that were paid for are still priced as if As new.
     order = details(1001)["order_id"]
-    sale = call("orders/one", id=order)["entry"]["sale"]
-    number = call(
-        "returns/open", order_id=order, seen=sale, positions=[SCARF], reason="other", note=""
-    )
-    call("inspections/grade", number=number, findings={"grades": [{"position": SCARF}]})
+    number = open_return(order, [SCARF])
+    grade_as_new(number, [SCARF])
     assert pay(number) == 30
     assert call("orders/one", id=order)["refunded"] == 115 - 25
 
@@ -70,11 +57,7 @@ with serving():
 
     # A decision that keeps the boots Faulty needs a note, and their top-up counts them.
     call("appeals/enter", number=1003, grounds="Unfair")
-    try:
-        decide(1003, "", 4)
-        raise SystemExit("That should have been refused.")
-    except urllib.error.HTTPError as error:
-        assert "a faulty item" in error.read().decode()
+    assert "a faulty item" in refusal(lambda: decide(1003, "", 4))
     decide(1003, "Sole split", 4)
     assert pay(1003) == 22
 

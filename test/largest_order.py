@@ -8,6 +8,7 @@ import re
 import time
 
 from built_server import LOGIN, call, colleague, serving
+from steps import details, open_return, pay
 
 ITEMS, PRICE = 200, 1_000_000
 
@@ -43,14 +44,8 @@ def findings(positions, condition, deduction):
     return {"grades": [{"position": at, **grade} for at in positions], "remark": "é" * 500}
 
 
-def pay(number):
-    call("payments/record", number=number, seen=call("return_details/one", number=number)["due"])
-
-
 def open_and_grade(order, sale, positions, deduction=10):
-    number = call(
-        "returns/open", order_id=order, seen=sale, positions=positions, reason="other", note=""
-    )
+    number = open_return(order, positions, sale)
     call("inspections/grade", number=number, findings=findings(positions, "damaged", deduction))
     return number
 
@@ -70,7 +65,7 @@ def refund_and_top_up(order, sale, positions, decided):
 def pay_all(order, numbers):
     due = call("orders/one", id=order)["due"]
     assert [payment["return_number"] for payment in due] == numbers, due
-    assert call("return_details/one", number=numbers[0])["is_listed"]
+    assert details(numbers[0])["is_listed"]
     call("payments/record_all", order_id=order, seen=due)
 
 

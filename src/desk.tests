@@ -3,7 +3,9 @@ import server/scenarios { becomes_true }
 import ./main { play }
 import ./testing/samples { boots, damaged, outfit, scarf }
 import ./testing/staff { ann_and_ivy, ann_ivy_and_jo, hired }
-import ./testing/steps { appealing, entering, fill_the_desk, graded_return, open_return }
+import ./testing/steps {
+  appealing, entering, fill_the_desk, graded_return, open_return, top_up_and_repayment,
+}
 
 test "the desk shows each person what's waiting, and which of it is theirs"
     with scenarios, test_tabs {
@@ -25,6 +27,19 @@ test "the desk shows each person what's waiting, and which of it is theirs"
     tab.type("Find an order", "zoë lund")
     tab.press_in("Find an order", "enter")
     expect tab.texts(css(".row-link")) == ["B-2"]
+  })
+}
+
+test "a top-up and a repayment are both to pay, and an empty lane says so"
+    with scenarios, test_tabs {
+  play(() => {
+    team = ann_ivy_and_jo()
+    _ = top_up_and_repayment(team, 6, 4)
+    tab = team.0.open_tab("/")
+    expect tab.texts(css("#to_pay strong")) == ["Scarf", "Socks"]
+    expect tab.texts(css("#to_pay .number")) == ["$2.00 due", "−$7.50 due"]
+    expect tab.texts(css("#to_inspect p")) == ["No goods are waiting to be graded."]
+    expect tab.texts(css("#appealed p")) == ["No appeals are waiting to be heard."]
   })
 }
 

@@ -13,7 +13,7 @@ import ./testing/screens { slip, table_rows }
 import ./testing/staff { Team, ann_and_ivy, ann_ivy_and_jo, hired }
 import ./testing/steps {
   appealing, canceling, deciding, entering, graded_return, inspecting, open_return, pay, paying,
-  paying_all, refunded, stages,
+  paying_all, refunded, stages, top_up_and_repayment,
 }
 
 // Reads each line as its return, its marks and its amount, and then the total.
@@ -107,17 +107,6 @@ test "a return under appeal is listed, but not one that's ungraded or canceled"
     tab.visit("/returns/1001")
     expect slip(tab, "#due") == ["Deduction lowered on appeal $2.00", "Refund $2.00"]
   })
-}
-
-// The scarf is paid for and wins its appeal, and then socks lose the promotion. Returns the order.
-fn top_up_and_repayment(people: Team, was: Price, now: Price) -> Text {
-  (ann, ivy, jo) = people
-  order = ann.send(entering(outfit()))
-  expect pay(ann, graded_return(ann, ivy, order, [damaged(scarf, was)])) == 30 - was
-  ann.send(appealing(1001))
-  jo.send(deciding(1001, [damaged(scarf, now)]))
-  _ = graded_return(ann, ivy, order, [as_new(socks)])
-  order
 }
 
 test "a repayment counts against the total" with scenarios, test_tabs {

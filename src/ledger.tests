@@ -1,9 +1,9 @@
 import test_tabs { css }
 import server/scenarios { TestClient, wait }
 import ./main { play }
-import ./testing/samples { as_new, damaged, outfit, scarf, socks }
+import ./testing/samples { as_new, boots, damaged, outfit, scarf, socks }
 import ./testing/screens { table_rows }
-import ./testing/staff { ann_ivy_and_jo, hired }
+import ./testing/staff { ann_and_ivy, ann_ivy_and_jo, hired }
 import ./testing/steps { appealing, deciding, entering, fill_the_desk, graded_return, pay }
 
 test "the ledger lists each payment, newest first, and totals every order"
@@ -31,6 +31,22 @@ test "the ledger lists each payment, newest first, and totals every order"
       `"R-1001","A-1","ann","80.00","-20.00","-5.00","0.00","55.00"`,
       `"R-1003","A-1","ann","30.00","0.00","-9.00","0.00","21.00"`,
     ]
+  })
+}
+
+test "a search of the ledger finds an agent's rows, and leaves the totals alone"
+    with scenarios, test_tabs {
+  play(() => {
+    (ann, ivy) = ann_and_ivy()
+    order = ann.send(entering(outfit()))
+    expect pay(ann, graded_return(ann, ivy, order, [as_new(boots)])) == 60
+    expect pay(hired("bo", :agent), graded_return(ann, ivy, order, [as_new(scarf)])) == 30
+    tab = ann.open_tab("/ledger")
+    expect table_rows(tab).size == 2
+    tab.type(css("input[type=search]"), "bo")
+    wait(1s)
+    expect table_rows(tab) == ["R-1002|Mar 1, 2027, 9:00 AM|A-100|bo|$30.00|–|–|–|$30.00"]
+    expect tab.texts(css(".stats dd")) == ["$115.00", "$90.00", "$25.00"]
   })
 }
 

@@ -26,6 +26,17 @@ test "the orders are listed newest first, and can be searched and sorted"
   })
 }
 
+test "orders of one date are listed latest first, 25 to a page" with scenarios, test_tabs {
+  play(() => {
+    ann = hired("ann", :agent)
+    for i in 1..=26 { _ = ann.send(entering(outfit("A-{i}"))) }
+    tab = ann.open_tab("/orders")
+    expect tab.texts(css(".row-link")) == List.filled_by(25, i => Text("A-{26 - i}"))
+    tab.click("Next page")
+    expect tab.texts(css(".row-link")) == ["A-1"]
+  })
+}
+
 test "the returns are listed newest first, and can be filtered, searched and sorted"
     with scenarios, test_tabs {
   play(() => {

@@ -246,6 +246,24 @@ test "a promotion that the kept goods are too cheap to use isn't called lost"
   })
 }
 
+test "an order that's all refunded as Faulty leaves the promotion nothing to come off"
+    with scenarios, test_tabs {
+  play(() => {
+    (ann, ivy) = ann_and_ivy()
+    order = ann.send(entering(outfit()))
+    number = graded_return(ann, ivy, order, [boots, scarf, socks, more_socks].map(faulty))
+    expect pay(ann, number) == 115
+    tab = ann.open_tab("/returns/{number}")
+    expect slip(tab, ".paid")[4..] == ["Promotion left unused −$20.00", "Refund $115.00"]
+    expect hints(tab, ".paid").last() == "There's nothing left to take it off"
+
+    tab.visit("/orders/{order}")
+    expect tab.texts(css(".stats dd"))[..3] == ["$115.00", "$115.00", "$0.00"]
+    expect tab.texts(css(".items .badge")) == List.filled(4, Text("Refunded in R-1001"))
+    expect tab.is_visible("Every item has already been sent back.")
+  })
+}
+
 test "a refund that changes while it's being confirmed isn't recorded" with scenarios, test_tabs {
   play(() => {
     (ann, ivy) = ann_and_ivy()

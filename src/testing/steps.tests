@@ -3,7 +3,7 @@
 import calls { Edit, ExportCall, Seen }
 import server/scenarios { TestClient }
 import ../../share/grading { Findings, Grade, Note }
-import ../../share/pricing { Money }
+import ../../share/pricing { Money, Price }
 import ../../share/refund { Refund }
 import ../../share/returning { Stage, Stake }
 import ../../share/sale { Customer, CustomerName, OrderNumber, Sale }
@@ -14,6 +14,7 @@ import ../payments
 import ../return_details
 import ../returns
 import ./samples { as_new, boots, damaged, more_socks, outfit, scarf, socks }
+import ./staff { Team }
 
 // ## Orders
 
@@ -115,4 +116,15 @@ pub fn fill_the_desk(agent: TestClient, inspector: TestClient) {
   agent.send(appealing(graded_return(agent, inspector, first, [damaged(scarf, 9)])))
   agent.send(canceling(agent, open_return(agent, second, [socks])))
   _ = open_return(agent, second, [scarf, socks, more_socks])
+}
+
+// The scarf is paid for and wins its appeal, and then socks lose the promotion. Returns the order.
+pub fn top_up_and_repayment(people: Team, was: Price, now: Price) -> Text {
+  (ann, ivy, jo) = people
+  order = ann.send(entering(outfit()))
+  expect pay(ann, graded_return(ann, ivy, order, [damaged(scarf, was)])) == 30 - was
+  ann.send(appealing(1001))
+  jo.send(deciding(1001, [damaged(scarf, now)]))
+  _ = graded_return(ann, ivy, order, [as_new(socks)])
+  order
 }

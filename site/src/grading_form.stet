@@ -10,8 +10,9 @@ import ../../src/appeals
 import ../../src/inspections
 import ../../src/return_details { ReturnDetails }
 import ./layout { Field }
+import ./payment_kinds { next_kind }
 import ./refund_cards { RefundCards, ReturnRepricing }
-import ./statement { Statement, TopUp }
+import ./statement { Statement }
 import ./words { dollars }
 
 const usual_percents = [10, 25, 50, 100]
@@ -21,10 +22,9 @@ pub view GradingForm(details: ReturnDetails, children: view()) {
   var draft = Draft<Findings>.blank().preset((edit new) => new.set(starting_findings(details)))
   live is_appeal = details.stage is :appealed
   live typed = List.filled_by(details.items.size, i => as_typed(@draft.grades[i], details.items[i]))
-  live refund = if details.payments.is_empty() {
-    quote(details.order_items, details.promotion, @typed)
-  } else {
-    top_up(details.order_items, details.promotion, details.grades, @typed)
+  live refund = match next_kind(details) {
+    :refund => quote(details.order_items, details.promotion, @typed)
+    :top_up => top_up(details.order_items, details.promotion, details.grades, @typed)
   }
 
   <div class="two-columns unprinted">
@@ -198,13 +198,10 @@ view NoteField(row: Int, edit grade: Draft<Grade>) {
 fn share_of(price: Price, percent: Int) -> Price { Money.units(price.units * percent / 100) }
 
 view Preview(details: ReturnDetails, grades: List<Grade>, refund: Refund) {
+  live kind = next_kind(details)
+
   <aside class="card stack">
-    if details.payments.is_empty() {
-      <h2>"Refund with your grades"</h2>
-      <Statement id="preview" refund={refund} items={details.items} grades={grades}/>
-    } else {
-      <h2>"Top-up with your grades"</h2>
-      <TopUp id="preview" refund={refund} items={details.items} grades={grades}/>
-    }
+    <h2>{@kind.preview_title}</h2>
+    <Statement id="preview" kind={@kind} refund={refund} items={details.items} grades={grades}/>
   </aside>
 }

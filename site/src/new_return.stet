@@ -57,6 +57,7 @@ pub view NewReturnForm(order: OrderDetails, children: view()) {
       </section>
       if @estimate is some(estimate) {
         <Repricing
+          kind={:refund}
           refund={estimate}
           order_items={order.items}
           promotion={order.entry.sale.promotion}
@@ -68,7 +69,7 @@ pub view NewReturnForm(order: OrderDetails, children: view()) {
         <h2>"New return"</h2>
         if not @chosen.is_empty() {
           if @estimate is some(estimate) {
-            <Statement id="estimate" refund={estimate} items={@chosen} grades={[]}/>
+            <Statement id="estimate" kind={:refund} refund={estimate} items={@chosen} grades={[]}/>
             <p class="muted">"That's before any deduction for damage."</p>
             <IfFaultyNote
               estimate={estimate}

@@ -7,85 +7,86 @@ import widgets/toasts
 import ../../share/grading { Grade }
 import ../../share/pricing { Money }
 import ../../share/refund { Refund, quote }
+import ../../share/returning { ReturnedItem }
 import ../../src/payments
-import ../../src/return_details { ReturnDetails }
-import ./statement { IfFaultyNote, OtherReturnsNote, Repricing, Statement, TopUp }
+import ../../src/return_details { ReturnDetails, ShownPayment }
+import ./payment_kinds { PaymentKind, next_kind, paid }
+import ./statement { IfFaultyNote, OtherReturnsNote, Repricing, Statement }
 import ./words { dollars }
 
-// The refund for the goods themselves, as it was paid or else as it would be now.
-fn main_refund(details: ReturnDetails) -> Refund {
-  if details.payments.first() is some(payment) { return payment.refund }
-  undamaged = details.items.map(item => Grade { position: item.position })
-  details.due else quote(details.order_items, details.promotion, undamaged)
-}
-
-// `due` is what's still to be paid. A top-up that counts more faulty goods has repriced the order
-// afresh, so it's shown in place of the refund.
-pub view ReturnRepricing(details: ReturnDetails, due: Refund?) {
-  live top_up = details.payments.get(1)?.refund else due
-
-  if details.payments.is_empty() {
-    <Repricing
-      refund={due else main_refund(details)}
-      order_items={details.order_items}
-      promotion={details.promotion}
-    />
-  } else if details.promotion is not none
-      and @top_up is some(refund)
-      and refund.after.faulty > refund.before.faulty {
-    <Repricing
-      refund={refund}
-      order_items={details.order_items}
-      promotion={details.promotion}
-      is_top_up={true}
-    />
-  } else {
-    <Repricing
-      refund={main_refund(details)}
-      order_items={details.order_items}
-      promotion={details.promotion}
-    />
-  }
-}
-
 pub view RefundCards(details: ReturnDetails) {
-  if details.stage is :to_inspect {
-    <aside class="card stack">
-      <h2>"Expected refund"</h2>
-      <Statement id="estimate" refund={main_refund(details)} items={details.items} grades={[]}/>
-      <IfFaultyNote
-        estimate={main_refund(details)}
-        items={details.items}
-        order_items={details.order_items}
-        promotion={details.promotion}
-      />
-      <p class="muted">"An inspector still has to grade the goods, and may deduct for damage."</p>
-      <OtherReturnsNote order_items={details.order_items} number={details.number}/>
-    </aside>
-  }
+  if details.stage is :to_inspect { <EstimateCard details={details}/> }
   if details.stage is :canceled {
     <p class="alert">"This return was canceled, so nothing is refunded for it."</p>
   }
   if details.due is some(refund) { <DueCard details={details} refund={refund}/> }
-  for i, payment in details.payments key i {
-    <aside class="card stack paid">
-      <hgroup>
-        <h2 class="row">
-          <Icon name={icons.circle_check}/>
-          if i == 0 { "Settled refund" } else { "Settled top-up" }
-        </h2>
-        <p>"Recorded by {payment.by.name} on {locale.moment_date(payment.by.at)}"</p>
-      </hgroup>
-      if i == 0 {
-        <Statement refund={payment.refund} items={details.items} grades={payment.grades}/>
-      } else {
-        <TopUp refund={payment.refund} items={details.items} grades={payment.grades}/>
-      }
-    </aside>
+  for kind in PaymentKind.all {
+    if paid(details, kind) is some(payment) {
+      <PaidCard kind={kind} payment={payment} items={details.items}/>
+    }
   }
 }
 
+// `due` is what's still to be paid, by the grades that are saved or those that are being typed.
+pub view ReturnRepricing(details: ReturnDetails, due: Refund?) {
+  live shown = payment_to_reprice(details, due)
+
+  <Repricing
+    kind={@shown.0}
+    refund={@shown.1}
+    order_items={details.order_items}
+    promotion={details.promotion}
+  />
+}
+
+// That's the refund, whether it's paid, due or estimated. But a top-up that counts more faulty
+// goods has repriced the order afresh, so it takes the refund's place.
+fn payment_to_reprice(details: ReturnDetails, due: Refund?) -> (PaymentKind, Refund) {
+  first = paid(details, :refund) else return (:refund, due else estimate(details))
+  if (paid(details, :top_up)?.refund else due) is some(top_up)
+      and top_up.after.faulty > top_up.before.faulty
+      and details.promotion is not none {
+    return (:top_up, top_up)
+  }
+
+  (:refund, first.refund)
+}
+
+// The refund that's expected before grading, which assumes that the goods are As new.
+fn estimate(details: ReturnDetails) -> Refund {
+  as_new = details.items.map(item => Grade { position: item.position })
+  quote(details.order_items, details.promotion, as_new)
+}
+
+view EstimateCard(details: ReturnDetails) {
+  live refund = estimate(details)
+
+  <aside class="card stack">
+    <h2>"Expected refund"</h2>
+    <Statement id="estimate" kind={:refund} refund={@refund} items={details.items} grades={[]}/>
+    <IfFaultyNote
+      estimate={@refund}
+      items={details.items}
+      order_items={details.order_items}
+      promotion={details.promotion}
+    />
+    <p class="muted">"An inspector still has to grade the goods, and may deduct for damage."</p>
+    <OtherReturnsNote order_items={details.order_items} number={details.number}/>
+  </aside>
+}
+
+view PaidCard(kind: PaymentKind, payment: ShownPayment, items: [ReturnedItem]) {
+  <aside class="card stack paid">
+    <hgroup>
+      <h2 class="row"><Icon name={icons.circle_check}/>{kind.paid_title}</h2>
+      <p>"Recorded by {payment.by.name} on {locale.moment_date(payment.by.at)}"</p>
+    </hgroup>
+    <Statement kind={kind} refund={payment.refund} items={items} grades={payment.grades}/>
+  </aside>
+}
+
 view DueCard(details: ReturnDetails, refund: Refund) {
+  live kind = next_kind(details)
   live decision = calls.deciding_on(refund)
 
   action record() {
@@ -98,13 +99,8 @@ view DueCard(details: ReturnDetails, refund: Refund) {
   }
 
   <aside class="card stack">
-    if details.payments.is_empty() {
-      <h2>"Refund as graded"</h2>
-      <Statement id="due" refund={refund} items={details.items} grades={details.grades}/>
-    } else {
-      <h2>"Top-up due"</h2>
-      <TopUp id="due" refund={refund} items={details.items} grades={details.grades}/>
-    }
+    <h2>{@kind.due_title}</h2>
+    <Statement id="due" kind={@kind} refund={refund} items={details.items} grades={details.grades}/>
     <OtherReturnsNote order_items={details.order_items} number={details.number}/>
     if details.is_listed {
       <p id="more-due" class="unprinted">

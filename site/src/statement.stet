@@ -4,44 +4,55 @@ import ../../share/grading { Grade }
 import ../../share/pricing { Money, Promotion, discount_on }
 import ../../share/refund { Item, Items, Refund, Standing, quote }
 import ../../share/returning { ReturnedItem, reference }
+import ./payment_kinds { PaymentKind }
 import ./slip { SlipLine, TotalLine }
 import ./words { dollars, faulty_goods, terms }
 
 // `grades` are in the same order as `items`, and there are none before the inspection.
-pub view Statement(refund: Refund, items: [ReturnedItem], grades: [Grade], ...dl) {
+pub view Statement(
+  kind: PaymentKind,
+  refund: Refund,
+  items: [ReturnedItem],
+  grades: [Grade],
+  ...dl,
+) {
   <dl class="slip" ...>
-    for i, item in items {
-      <SlipLine label={item.name} amount={item.price} hint={fault_mark(grades.get(i)) else ""}/>
-    }
-    <PromotionLines refund={refund}/>
-    for i, item in items {
-      if grades.get(i) is some(grade) and grade.deduction > 0 {
-        <SlipLine
-          label="{grade.condition.label}: {item.name}"
-          amount={-grade.deduction}
-          hint={grade.note}
-        />
-      }
+    match kind {
+      :refund => <RefundLines refund={refund} items={items} grades={grades}/>
+      :top_up => <TopUpLines refund={refund} items={items} grades={grades}/>
     }
     <LastLines refund={refund}/>
   </dl>
 }
 
+view RefundLines(refund: Refund, items: [ReturnedItem], grades: [Grade]) {
+  for i, item in items {
+    <SlipLine label={item.name} amount={item.price} hint={fault_mark(grades.get(i)) else ""}/>
+  }
+  <PromotionLines refund={refund}/>
+  for i, item in items {
+    if grades.get(i) is some(grade) and grade.deduction > 0 {
+      <SlipLine
+        label="{grade.condition.label}: {item.name}"
+        amount={-grade.deduction}
+        hint={grade.note}
+      />
+    }
+  }
+}
+
 // What's added to a refund that was paid before its appeal was decided.
-pub view TopUp(refund: Refund, items: [ReturnedItem], grades: [Grade], ...dl) {
-  <dl class="slip" ...>
-    for i, item in items {
-      // Its price was in the first refund.
-      if fault_mark(grades.get(i)) is some(mark) {
-        <div><dt><span>{item.name}</span><small>{mark}</small></dt><dd>"–"</dd></div>
-      }
+view TopUpLines(refund: Refund, items: [ReturnedItem], grades: [Grade]) {
+  for i, item in items {
+    // Its price was in the first refund.
+    if fault_mark(grades.get(i)) is some(mark) {
+      <div><dt><span>{item.name}</span><small>{mark}</small></dt><dd>"–"</dd></div>
     }
-    if refund.deductions() != 0 {
-      <SlipLine label="Deduction lowered on appeal" amount={-refund.deductions()}/>
-    }
-    <PromotionLines refund={refund}/>
-    <LastLines refund={refund}/>
-  </dl>
+  }
+  if refund.deductions() != 0 {
+    <SlipLine label="Deduction lowered on appeal" amount={-refund.deductions()}/>
+  }
+  <PromotionLines refund={refund}/>
 }
 
 // An earlier release's Faulty grades may have no note.
@@ -140,21 +151,16 @@ pub view OtherReturnsNote(order_items: [Item], number: Int? = none) {
   }
 }
 
-pub view Repricing(
-  refund: Refund,
-  order_items: [Item],
-  promotion: Promotion?,
-  is_top_up: Bool = false,
-) {
+pub view Repricing(kind: PaymentKind, refund: Refund, order_items: [Item], promotion: Promotion?) {
   <section class="stack">
     <h2>"What the customer keeps"</h2>
     if promotion is some(offer) {
-      <p id="verdict">{verdict(refund, order_items, offer, is_top_up)}</p>
+      <p id="verdict">{verdict(kind, refund, order_items, offer)}</p>
       <ThresholdBar refund={refund} promotion={offer}/>
     }
     <div class="before-after">
       <KeptGoods
-        title={if is_top_up { "Before the top-up" } else { "Before this return" }}
+        title={if kind is :top_up { "Before the top-up" } else { "Before this return" }}
         standing={refund.before}
         promotion={promotion}
         id="before"
@@ -164,7 +170,7 @@ pub view Repricing(
   </section>
 }
 
-fn verdict(refund: Refund, order_items: [Item], promotion: Promotion, is_top_up: Bool) -> Text {
+fn verdict(kind: PaymentKind, refund: Refund, order_items: [Item], promotion: Promotion) -> Text {
   (before, after) = (refund.before, refund.after)
   counted: Text = if after.faulty > 0 { kept_and_faulty(after) } else { "The kept items" }
   was_on_receipt = discount_on(order_items.sum(item => item.price), promotion) > 0
@@ -172,7 +178,7 @@ fn verdict(refund: Refund, order_items: [Item], promotion: Promotion, is_top_up:
     (true, true) => "{counted} still earn {terms(promotion)}."
     (false, true) => "{counted} win back the promotion of {terms(promotion)}."
     (true, false) => "This return breaks up the promotion of {terms(promotion)}, so the kept items go back to full price."
-    (false, false) if is_top_up => "{counted} aren't enough for {terms(promotion)}."
+    (false, false) if kind is :top_up => "{counted} aren't enough for {terms(promotion)}."
     (false, false) if was_on_receipt =>
       "An earlier return lost the promotion of {terms(promotion)}."
     (false, false) => "The order never earned the promotion of {terms(promotion)}."

@@ -190,7 +190,7 @@ test "an appeal is turned down, and a slower inspector is told that it's decided
     quick.click("Turn the appeal down")
     expect becomes_true(10s, () => slow.screen().contains("This appeal has already been decided."))
     expect quick.texts(css(".history p")).last() == "jo turned the appeal down"
-    expect slip(quick, "#due").last() == "Refund $30.00"
+    expect slip(quick, ".due").last() == "Refund $30.00"
   })
 }
 
@@ -266,8 +266,8 @@ test "a top-up itemizes the deduction and the promotion that a fault wins back"
     expect slip(tab, "#preview") == lines
     tab.type("Reasons for your decision", "The glue has failed.")
     tab.click("Allow the appeal")
-    expect slip(tab, "#due") == lines
-    expect hints(tab, "#due")
+    expect slip(tab, ".due") == lines
+    expect hints(tab, ".due")
       == ["Faulty: Sole split", "The $55.00 kept and the $80.00 faulty earn it"]
 
     wait(1h)
@@ -300,8 +300,8 @@ test "a fault that's too small to win the promotion back is said to be" with sce
     ann.send(appealing(1001))
     jo.send(deciding(1001, [as_new(boots), faulty(socks)]))
     tab = ann.open_tab("/returns/1001")
-    expect slip(tab, "#due") == ["Socks –", "Refund $0.00"]
-    expect tab.texts(css("#verdict"))
+    expect slip(tab, ".due") == ["Socks –", "Refund $0.00"]
+    expect tab.texts(css(".verdict"))
       == ["The $42.50 kept and the $12.50 faulty aren't enough for $20.00 off above $100.00."]
   })
 }
@@ -319,7 +319,7 @@ test "a promotion that's won back leaves out what the shop had absorbed" with sc
     jo.send(deciding(1001, [faulty(belt)]))
     tab = ann.open_tab("/returns/1001")
     expect slip(tab, ".paid").has("Absorbed by the shop $15.00")
-    expect slip(tab, "#due")
+    expect slip(tab, ".due")
       == ["Belt –", "Promotion won back $20.00", "Absorbed earlier −$15.00", "Refund $5.00"]
     expect pay(ann, 1001) == 5
   })

@@ -105,7 +105,7 @@ test "a return under appeal is listed, but not one that's ungraded or canceled"
     tab.reload()
     expect listed(tab) == []
     tab.visit("/returns/1001")
-    expect slip(tab, "#due") == ["Deduction lowered on appeal $2.00", "Refund $2.00"]
+    expect slip(tab, ".due") == ["Deduction lowered on appeal $2.00", "Refund $2.00"]
   })
 }
 
@@ -222,22 +222,22 @@ test "each listed return says that more is due, and can still be paid by itself"
     (ann, ivy) = ann_and_ivy()
     order = returned_apart(ann, ivy, two_socks)
     tab = ann.open_tab("/returns/{open_return(ann, order, [boots])}")
-    expect tab.count(css("#more-due")) == 0
+    expect tab.count(css(".more-due")) == 0
     for number in [1001, 1002] {
       tab.visit("/returns/{number}")
-      expect tab.has_text(css("#more-due"), "More is due on this order.")
+      expect tab.has_text(css(".more-due"), "More is due on this order.")
       tab.click("See all that's due")
       expect tab.address() == "/orders/{order}"
     }
 
     inspectors = ivy.open_tab("/returns/1001")
-    expect inspectors.texts(css("#more-due")) == ["More is due on this order."]
+    expect inspectors.texts(css(".more-due")) == ["More is due on this order."]
 
     tab.click("R-1002")
     record(tab, "Record a refund of $12.50")
-    expect stages(ann, [1001, 1002]) == [:to_pay, :settled] and tab.count(css("#more-due")) == 0
+    expect stages(ann, [1001, 1002]) == [:to_pay, :settled] and tab.count(css(".more-due")) == 0
     tab.visit("/returns/1001")
-    expect tab.is_visible("Record a refund of $12.50") and tab.count(css("#more-due")) == 0
+    expect tab.is_visible("Record a refund of $12.50") and tab.count(css(".more-due")) == 0
   })
 }
 

@@ -76,7 +76,7 @@ test "an inspector sees the refund follow their grades, and has their mistakes e
     expect slip(tab, "#preview") == lines
     expect tab.texts(css(".legend span")) == ["Kept $42.50", "Faulty $80.00", "Returned $12.50"]
     tab.click("Save the grades")
-    expect slip(tab, "#due") == lines and tab.count(css("main button.primary")) == 0
+    expect slip(tab, ".due") == lines and tab.count(css("main button.primary")) == 0
   })
 }
 
@@ -99,7 +99,7 @@ test "Enter in a deduction or a note saves nothing, but Enter on the button does
     tab.type("Deduction for item 2", "5")
     tab.type("What's wrong with item 2", "Washed")
     tab.press_in("Save the grades", "enter")
-    expect slip(tab, "#due").last() == "Refund $87.50"
+    expect slip(tab, ".due").last() == "Refund $87.50"
 
     ann.send(appealing(number))
     bench = hired("jo", :inspector).open_tab("/returns/{number}")
@@ -183,7 +183,7 @@ test "a second look at an appeal keeps its deduction, unless the goods are saved
     tab.type("Reasons for your decision", "They look fine.")
     tab.click("Allow the appeal")
     expect ann.send(Server.return_details.one(number)).grades == [as_new(boots)]
-    expect slip(tab, "#due").last() == "Refund $60.00"
+    expect slip(tab, ".due").last() == "Refund $60.00"
   })
 }
 

@@ -157,7 +157,7 @@ test "an agent reads an itemized refund and records it once, whatever the networ
       "Damaged: Socks −$2.25",
       "Refund $70.25",
     ]
-    expect slip(tab, "#due") == lines
+    expect slip(tab, ".due") == lines
     expect tab.texts(css(".items .badge")) == ["As new", "Damaged"]
     tab.click("Record a refund of $70.25")
     tab.set_network(each(:ok, :lost_reply(1), :repeat(5s)))
@@ -179,23 +179,23 @@ test "faulty boots are refunded in full, and count toward the threshold in each 
     order = ann.send(entering(outfit()))
     tab = ann.open_tab("/orders/{order}")
     tab.click("Return item 2, Scarf")
-    expect tab.count(css("#if-faulty")) == 0
+    expect tab.count(css(".if-faulty")) == 0
     tab.click("Return item 2, Scarf")
     tab.click("Return item 1, Boots")
     if_faulty: List<Text> = ["If the inspector finds it all faulty, the refund is $80.00."]
-    expect slip(tab, "#estimate").last() == "Refund $60.00"
-    expect tab.texts(css("#if-faulty")) == if_faulty
+    expect slip(tab, ".estimate").last() == "Refund $60.00"
+    expect tab.texts(css(".if-faulty")) == if_faulty
     tab.type("Reason", "Arrived damaged or faulty")
     tab.click("Open the return")
-    expect tab.address() == "/returns/1001" and slip(tab, "#estimate").last() == "Refund $60.00"
-    expect tab.texts(css("#if-faulty")) == if_faulty
+    expect tab.address() == "/returns/1001" and slip(tab, ".estimate").last() == "Refund $60.00"
+    expect tab.texts(css(".if-faulty")) == if_faulty
 
     expect ivy.send(inspecting(1001, [Grade { ..faulty(boots), note: "" }])) fails e
       and e.kind is :invalid
     ivy.send(inspecting(1001, [faulty(boots)]))
     tab.reload()
-    expect slip(tab, "#due") == ["Boots $80.00", "Refund $80.00"]
-    expect hints(tab, "#due") == ["Faulty: Sole split"] and not tab.is_visible("Enter an appeal")
+    expect slip(tab, ".due") == ["Boots $80.00", "Refund $80.00"]
+    expect hints(tab, ".due") == ["Faulty: Sole split"] and not tab.is_visible("Enter an appeal")
     expect ann.send(appealing(1001)) fails e and e.kind is :forbidden
     expect pay(ann, 1001) == 80
 
@@ -227,14 +227,14 @@ test "a promotion that the kept goods are too cheap to use isn't called lost"
     (order, other) = (ann.send(entering(outfit("A-1"))), ann.send(entering(outfit("A-2"))))
     expect pay(ann, graded_return(ann, ivy, order, [faulty(boots), faulty(scarf)])) == 110
     tab = ann.open_tab("/returns/{graded_return(ann, ivy, order, [faulty(socks)])}")
-    expect slip(tab, "#due") == ["Socks $12.50", "Promotion left unused −$7.50", "Refund $5.00"]
-    expect hints(tab, "#due")
+    expect slip(tab, ".due") == ["Socks $12.50", "Promotion left unused −$7.50", "Refund $5.00"]
+    expect hints(tab, ".due")
       == ["Faulty: Sole split", "The $12.50 that's kept is too cheap to use it all"]
     expect not tab.screen().contains("lost") and not tab.screen().contains("breaks up")
 
     everything = [faulty(boots), faulty(scarf), faulty(socks), damaged(more_socks, 2)]
     tab.visit("/returns/{graded_return(ann, ivy, other, everything)}")
-    expect slip(tab, "#due")[4..]
+    expect slip(tab, ".due")[4..]
       == ["Promotion left unused −$20.00", "Damaged: Socks −$2.00", "Refund $113.00"]
     expect pay(ann, 1002) == 5 and pay(ann, 1003) == 113
     tab.visit("/ledger?sort=reference")
@@ -289,7 +289,7 @@ test "a return that costs more than it brings is explained, and can be settled o
     order = ann.send(entering(outfit()))
     expect pay(ann, graded_return(ann, ivy, order, [damaged(scarf, 25)])) == 5
     tab = ann.open_tab("/returns/{graded_return(ann, ivy, order, [as_new(socks)])}")
-    expect slip(tab, "#due") == [
+    expect slip(tab, ".due") == [
       "Socks $12.50",
       "Promotion lost −$20.00",
       "Absorbed by the shop $2.50",
@@ -308,13 +308,13 @@ test "a return that costs more than it brings is explained, and can be settled o
       tab.click("Order A-100")
       expect tab.is_visible("$92.50 for goods + $25.00 for damage − $2.50 absorbed")
       tab.visit("/returns/{open_return(ann, order, [boots])}")
-      expect slip(tab, "#estimate") == ["Boots $80.00", "Absorbed earlier −$2.50", "Refund $77.50"]
-      expect tab.has_text(css("#verdict"), "An earlier return lost the promotion")
+      expect slip(tab, ".estimate") == ["Boots $80.00", "Absorbed earlier −$2.50", "Refund $77.50"]
+      expect tab.has_text(css(".verdict"), "An earlier return lost the promotion")
     }
   })
 }
 
-fn verdict(tab: BrowserTab) -> List<Text> { tab.texts(css("#verdict")) }
+fn verdict(tab: BrowserTab) -> List<Text> { tab.texts(css(".verdict")) }
 
 test "a promotion that doesn't apply was lost by an earlier return, or was never earned"
     with scenarios, test_tabs {
@@ -333,7 +333,7 @@ test "a promotion that doesn't apply was lost by an earlier return, or was never
     tab.reload()
     expect verdict(tab) == lost
     tab.visit("/returns/1001")
-    expect tab.has_text(css("#verdict"), "This return breaks up the promotion")
+    expect tab.has_text(css(".verdict"), "This return breaks up the promotion")
 
     // An order of exactly the threshold doesn't earn it either.
     lines: List<Line> = [Line { id: 1, name: "Boots", price: each(Price(80), 100) }]
@@ -352,7 +352,7 @@ test "an agent isn't told to hand back socks that would be refunded in full"
     small = graded_return(ann, ivy, order, [as_new(socks)])
     large = graded_return(ann, ivy, order, [as_new(boots)])
     tab = ann.open_tab("/returns/{small}")
-    expect slip(tab, "#due").last() == "Customer pays back $7.50"
+    expect slip(tab, ".due").last() == "Customer pays back $7.50"
     expect not tab.screen().contains("would do better to keep")
     expect pay(ann, large) == 60 and pay(ann, small) == 12.50
   })

@@ -57,7 +57,24 @@ test "the preview of a decision on an unpaid return is a whole refund, beside th
     tab.click("Item 1: Faulty")
     expect cards(tab) == ["Refund with your grades: Refund $80.00", as_graded]
     expect repricing_titles(tab) == ["Before this return", "After it"]
-    expect slip(tab, "#after") == ["Items $55.00", "Promotion −$20.00", "Price $35.00"]
+    expect slip(tab, ".after") == ["Items $55.00", "Promotion −$20.00", "Price $35.00"]
+  })
+}
+
+test "a decision's screen shows the saved refund once, and its copy for paper repeats no id"
+    with scenarios, test_tabs {
+  play(() => {
+    (ann, ivy, jo) = ann_ivy_and_jo()
+    order = ann.send(entering(outfit()))
+    number = graded_return(ann, ivy, order, [damaged(boots, 10)])
+    _ = graded_return(ann, ivy, order, [as_new(socks)])
+    if each(false, true) { _ = pay(ann, number) }
+    ann.send(appealing(number))
+    tab = jo.open_tab("/returns/{number}")
+    expect slip(tab, ".due, .paid")
+      == ["Boots $80.00", "Promotion lost −$20.00", "Damaged: Boots −$10.00", "Refund $50.00"]
+    expect tab.count(css(".printed-only .verdict")) == 1
+    expect tab.count(css(".printed-only [id]")) == 0
   })
 }
 
@@ -80,16 +97,16 @@ test "a top-up is due and then settled under its refund, and can leave some of t
       "Promotion left unused −$7.50",
       "Refund $12.50",
     ]
-    expect slip(tab, "#due") == top_up
-    expect hints(tab, "#due")[..3].all(it => it == "Faulty: Sole split")
+    expect slip(tab, ".due") == top_up
+    expect hints(tab, ".due")[..3].all(it => it == "Faulty: Sole split")
 
     tab.click("Record a refund of $12.50")
     tab.click("Record it")
     expect cards(tab) == ["Settled refund: Refund $102.50", "Settled top-up: Refund $12.50"]
     expect slip(tab, ".paid + .paid") == top_up
     expect repricing_titles(tab) == ["Before the top-up", "After it"]
-    expect slip(tab, "#after") == ["Items $12.50", "Promotion −$12.50", "Price $0.00"]
-    expect hints(tab, "#after") == ["$7.50 is left unused"]
+    expect slip(tab, ".after") == ["Items $12.50", "Promotion −$12.50", "Price $0.00"]
+    expect hints(tab, ".after") == ["$7.50 is left unused"]
   })
 }
 
@@ -107,7 +124,7 @@ test "an estimate names the other returns that it counts as kept, before and aft
         expect cards(tab) == ["Expected refund: Refund $60.00"]
       }
 
-      expect slip(tab, "#estimate") == ["Boots $80.00", "Promotion lost −$20.00", "Refund $60.00"]
+      expect slip(tab, ".estimate") == ["Boots $80.00", "Promotion lost −$20.00", "Refund $60.00"]
       expect tab.is_visible("If the inspector finds it all faulty, the refund is $80.00.")
       expect tab.has_text(
         css(".other-returns"),

@@ -79,16 +79,16 @@ test "the estimate follows each tick, and shows when the promotion breaks"
     order = ann.send(entering(outfit()))
     tab = ann.open_tab("/orders/{order}")
     tab.click("Return item 2, Scarf")
-    expect slip(tab, "#estimate") == ["Scarf $30.00", "Refund $30.00"]
-    expect slip(tab, "#after") == ["Items $105.00", "Promotion −$20.00", "Price $85.00"]
+    expect slip(tab, ".estimate") == ["Scarf $30.00", "Refund $30.00"]
+    expect slip(tab, ".after") == ["Items $105.00", "Promotion −$20.00", "Price $85.00"]
     expect tab.is_visible("The kept items still earn $20.00 off above $100.00.")
 
     tab.click("Return item 4, Socks")
-    expect slip(tab, "#estimate")
+    expect slip(tab, ".estimate")
       == ["Scarf $30.00", "Socks $12.50", "Promotion lost −$20.00", "Refund $22.50"]
-    expect slip(tab, "#before") == ["Items $135.00", "Promotion −$20.00", "Price $115.00"]
-    expect slip(tab, "#after") == ["Items $92.50", "Promotion $0.00", "Price $92.50"]
-    expect tab.has_text(css("#verdict"), "breaks up the promotion")
+    expect slip(tab, ".before") == ["Items $135.00", "Promotion −$20.00", "Price $115.00"]
+    expect slip(tab, ".after") == ["Items $92.50", "Promotion $0.00", "Price $92.50"]
+    expect tab.has_text(css(".verdict"), "breaks up the promotion")
     expect tab.texts(css(".legend span")) == ["Kept $92.50", "Returned $42.50"]
     for (part, name, start) in [
       (".kept", "width", "68.5"), (".returned", "x", "68.5"), (".returned", "width", "31.4"),
@@ -115,7 +115,7 @@ test "the repricing, its bar and the order show the faulty goods apart from the 
     expect tab.is_visible(
       "The $55.00 kept and the $80.00 faulty still earn $20.00 off above $100.00."
     )
-    expect slip(tab, "#after") == ["Items $55.00", "Promotion −$20.00", "Price $35.00"]
+    expect slip(tab, ".after") == ["Items $55.00", "Promotion −$20.00", "Price $35.00"]
     expect tab.texts(css(".counted")) == ["$80.00 of faulty goods still count toward the threshold"]
     expect tab.texts(css(".legend span")) == ["Kept $55.00", "Faulty $80.00"]
 
@@ -176,10 +176,10 @@ test "there's no estimate while a ticked item is in another return, paid or not"
     tab.click("Return item 1, Boots")
     tab.click("Return item 2, Scarf")
     tab.type("Note for the inspector (optional)", "Check the hem")
-    expect slip(tab, "#estimate").last() == "Refund $90.00"
+    expect slip(tab, ".estimate").last() == "Refund $90.00"
     number = open_return(bo, order, [boots])
     wait(20s)
-    expect slip(tab, "#estimate") == [] and not tab.is_visible("What the customer keeps")
+    expect slip(tab, ".estimate") == [] and not tab.is_visible("What the customer keeps")
     asked: List<Text> = ["“Boots” is already in return R-1001. Untick it to see an estimate."]
     expect tab.texts(css("#taken p")) == asked
 
@@ -188,16 +188,16 @@ test "there's no estimate while a ticked item is in another return, paid or not"
       ivy.send(inspecting(number, [grade]))
       _ = pay(bo, number)
       wait(20s)
-      expect slip(tab, "#estimate") == [] and not tab.is_visible("What the customer keeps")
+      expect slip(tab, ".estimate") == [] and not tab.is_visible("What the customer keeps")
       expect tab.texts(css("#taken p")) == asked
       tab.click("Open the return")
       expect tab.is_visible("“Boots” has already been refunded.")
       tab.click("Return item 1, Boots")
-      expect slip(tab, "#estimate") == ["Scarf $30.00", "Refund $30.00"]
+      expect slip(tab, ".estimate") == ["Scarf $30.00", "Refund $30.00"]
     } else {
       bo.send(canceling(bo, number))
       wait(20s)
-      expect slip(tab, "#estimate").last() == "Refund $90.00"
+      expect slip(tab, ".estimate").last() == "Refund $90.00"
     }
 
     expect tab.is_visible("What the customer keeps") and tab.count(css("#taken")) == 0
@@ -207,7 +207,7 @@ test "there's no estimate while a ticked item is in another return, paid or not"
 
 // The estimate's lines, and then its total, which is negative if the customer pays it back.
 fn estimated_amounts(tab: BrowserTab) -> List<Money> {
-  slip(tab, "#estimate").map(line => {
+  slip(tab, ".estimate").map(line => {
     amount = Money.read(line.cut('$').1 else "") else panic("each line ends with an amount")
     if line.contains("−$") or line.starts_with("Customer pays back") { -amount } else { amount }
   })

@@ -69,7 +69,13 @@ pub view NewReturnForm(order: OrderDetails, children: view()) {
         <h2>"New return"</h2>
         if not @chosen.is_empty() {
           if @estimate is some(estimate) {
-            <Statement id="estimate" kind={:refund} refund={estimate} items={@chosen} grades={[]}/>
+            <Statement
+              class="estimate"
+              kind={:refund}
+              refund={estimate}
+              items={@chosen}
+              grades={[]}
+            />
             <p class="muted">"That's before any deduction for damage."</p>
             <IfFaultyNote
               estimate={estimate}

@@ -63,7 +63,7 @@ view EstimateCard(details: ReturnDetails) {
 
   <aside class="card stack">
     <h2>"Expected refund"</h2>
-    <Statement id="estimate" kind={:refund} refund={@refund} items={details.items} grades={[]}/>
+    <Statement class="estimate" kind={:refund} refund={@refund} items={details.items} grades={[]}/>
     <IfFaultyNote
       estimate={@refund}
       items={details.items}
@@ -100,10 +100,16 @@ view DueCard(details: ReturnDetails, refund: Refund) {
 
   <aside class="card stack">
     <h2>{@kind.due_title}</h2>
-    <Statement id="due" kind={@kind} refund={refund} items={details.items} grades={details.grades}/>
+    <Statement
+      class="due"
+      kind={@kind}
+      refund={refund}
+      items={details.items}
+      grades={details.grades}
+    />
     <OtherReturnsNote order_items={details.order_items} number={details.number}/>
     if details.is_listed {
-      <p id="more-due" class="unprinted">
+      <p class="more-due unprinted">
         "More is due on this order."
         // An inspector can't open the order.
         if details.steps.has(:pay) {

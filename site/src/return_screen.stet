@@ -33,7 +33,8 @@ view ReturnScreen(number: Int) at "/returns/{number}" in Shell {
   }
 }
 
-// What an agent sees, and what everyone prints.
+// What an agent sees, and what everyone prints. Behind a grading form it's a hidden second copy, so
+// nothing in it has an id.
 view AsSaved(details: ReturnDetails, ...div) {
   <div class="two-columns" ...>
     <div class="stack"><Goods details={details}/><Background details={details}/></div>

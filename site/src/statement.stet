@@ -132,7 +132,7 @@ pub view IfFaultyNote(
   live amount = quote(order_items, promotion, @grades).amount()
 
   if @amount > estimate.amount() {
-    <p id="if-faulty">
+    <p class="if-faulty">
       "If the inspector finds it all faulty, the refund is " <strong>{dollars(@amount)}</strong> "."
     </p>
   }
@@ -155,7 +155,7 @@ pub view Repricing(kind: PaymentKind, refund: Refund, order_items: [Item], promo
   <section class="stack">
     <h2>"What the customer keeps"</h2>
     if promotion is some(offer) {
-      <p id="verdict">{verdict(kind, refund, order_items, offer)}</p>
+      <p class="verdict">{verdict(kind, refund, order_items, offer)}</p>
       <ThresholdBar refund={refund} promotion={offer}/>
     }
     <div class="before-after">
@@ -163,9 +163,9 @@ pub view Repricing(kind: PaymentKind, refund: Refund, order_items: [Item], promo
         title={if kind is :top_up { "Before the top-up" } else { "Before this return" }}
         standing={refund.before}
         promotion={promotion}
-        id="before"
+        class="before"
       />
-      <KeptGoods title="After it" standing={refund.after} promotion={promotion} id="after"/>
+      <KeptGoods title="After it" standing={refund.after} promotion={promotion} class="after"/>
     </div>
   </section>
 }

@@ -42,7 +42,7 @@ Proved of what the customer gets, after any steps in any order (src/promises.ste
 - A graded return is owed a refund until it's paid or canceled, and that counts just its own goods and deductions. Meanwhile it's "To pay" or "Under appeal".
 - A customer who wins an appeal after being paid is owed the difference and any promotion won back, less whatever the shop had absorbed, and the return stays "To pay" until that's recorded.
 
-Proved of the arithmetic (share/refund.stet):
+Proved of the arithmetic (share/refund.stet and share/refund_proofs.stet):
 - With the same grades, refunding items separately gives the same total as refunding them together.
 - Refunding the same items again, with the same grades, comes to nothing.
 - A refund is its goods, less the deductions and any promotion that's lost or left unused, plus any that's won back and what the shop absorbs. The promotion's lines add up, but whether each is rightly called lost, unused or won back is only tested.

@@ -4,6 +4,7 @@ import ../share/grading { Grade }
 import ../share/pricing { Money }
 import ../share/refund
 import ../share/refund { Refund }
+import ../share/refund_proofs
 import ../share/returning { KeepWarning }
 import ../share/sale { Sale }
 import ./access
@@ -176,8 +177,8 @@ pub proof fn better_grades_refund_no_less(order: Order, grades: [Grade], better:
   claim order.quote(grades).amount() <= order.quote(better).amount()
 
   (was, now) = (refund.settled(order.items, grades), refund.settled(order.items, better))
-  prove every i, item in was { refund.is_no_dearer(now[i], item) }
-  refund.faults_cost_nothing(was, now, order.sale.promotion)
+  prove every i, item in was { refund_proofs.is_no_dearer(now[i], item) }
+  refund_proofs.faults_cost_nothing(was, now, order.sale.promotion)
 }
 
 // A return of only Faulty goods never breaks up a promotion, and never leaves the customer owing.
@@ -188,8 +189,8 @@ pub proof fn faulty_goods_cost_nothing(order: Order, saved: Return, due: Refund)
   claim due.amount() >= 0
 
   items = refund.settled(order.items, saved.grades())
-  prove every i, item in order.items { refund.is_no_dearer(items[i], item) }
-  refund.faults_cost_nothing(order.items, items, order.sale.promotion)
+  prove every i, item in order.items { refund_proofs.is_no_dearer(items[i], item) }
+  refund_proofs.faults_cost_nothing(order.items, items, order.sale.promotion)
 }
 
 // An order's list is drawn from just those of its returns that an agent could pay now.
@@ -238,7 +239,7 @@ pub proof fn a_warning_gives_what_is_then_due(
 
   spec parcels =
     dues.payable(after.returns, now).map(number => after.returns.row(number)?.grades() else [])
-  claim refund.total_in_turn(now.items, now.sale.promotion, parcels) == warning.total
+  claim refund_proofs.total_in_turn(now.items, now.sale.promotion, parcels) == warning.total
 
   (due, named) = (dues.list(db.returns, was), warning.return_numbers)
   left = dues.payable(after.returns, now)
@@ -275,7 +276,7 @@ pub proof fn a_warning_gives_what_is_then_due(
     an_item_has_one_grade(db, id, was, (first, second), one, other)
   }
 
-  refund.in_turn_is_together(now.items, now.sale.promotion, parcels, together)
+  refund_proofs.in_turn_is_together(now.items, now.sale.promotion, parcels, together)
   book_lemmas.holding_changes_no_quote(was, now, together)
 }
 
@@ -344,6 +345,6 @@ pub proof fn a_won_appeal_is_topped_up(
   prove books.agree(order, number, saved)
   book_lemmas.top_up_is_itemized(order, number, saved, paid.grades, saved.grades())
   items = refund.settled(order.items, saved.grades())
-  prove every i, item in order.items { refund.is_no_dearer(items[i], item) }
-  refund.faults_cost_nothing(order.items, items, order.sale.promotion)
+  prove every i, item in order.items { refund_proofs.is_no_dearer(items[i], item) }
+  refund_proofs.faults_cost_nothing(order.items, items, order.sale.promotion)
 }

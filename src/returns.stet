@@ -2,7 +2,6 @@
 import calls { Seen }
 import server/backend { Tx }
 import ../share/grading { Note }
-import ../share/refund { Item }
 import ../share/returning { Reason, ReturnedItem, Stake, reference }
 import ../share/sale { Sale }
 import ./access

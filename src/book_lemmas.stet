@@ -6,7 +6,9 @@ import ../share/sale { Line, max_items }
 import ./books { agree, are_valid, is_sound }
 import ./order_rules
 import ./records { Order, Payment, Return, Stamp }
-import ./state { State }
+import ./state { Returns, State }
+import ../share/returning { DuePayment }
+import ./dues
 
 // ## Keeping the books valid
 
@@ -143,6 +145,7 @@ proof fn others_still_agree(was: Order, now: Order, number: Int, other: Int, sav
 pub spec fn has_gained_payments(before: State, after: State, id: Text) -> Bool {
   before.orders.row(id) is some(was)
     and after.orders.row(id) is some(now)
+    and after.orders.differs_only_at(before.orders, id)
     and is_paid_in_turn(was, now)
     and every payment in now.payments[was.payments.size..] {
       payment.counts_faults
@@ -199,6 +202,21 @@ pub proof fn one_more_payment(first: Order, order: Order, number: Int, grades: [
     prove parcels[..earlier.size] == earlier
     prove every i in 0..earlier.size { parcels[..i] == earlier[..i] }
     prove now.items == refund.settled_in_turn(first.items, parcels)
+  }
+}
+
+// ## An order's list
+
+pub proof fn the_list_has_just_the_payable(rows: Returns, order: Order, due: [DuePayment]) {
+  require due.map(it => it.return_number) == dues.payable(rows, order)
+  claim every number: Int {
+    dues.is_payable(rows, order, number) == due.any(it => it.return_number == number)
+  }
+
+  prove every number: Int {
+    dues.is_payable(rows, order, number) == due.any(it => it.return_number == number)
+  } by {
+    prove due.map(it => it.return_number).has(number) == dues.is_payable(rows, order, number)
   }
 }
 

@@ -35,8 +35,12 @@ pub spec fn is_payable(rows: Returns, order: Order, number: Int) -> Bool {
     and saved.awaits_payment()
 }
 
-pub spec fn parcels(rows: Returns, due: [DuePayment]) -> [List<Grade>] {
-  due.map(payment => rows.row(payment.return_number)?.grades() else [])
+// The grades that a return would be paid with. This is only for claims, so keep the code below from
+// calling it. It can't be a `spec fn`, whose list might be too long for `refund.quote`.
+pub fn parcel(rows: Returns, number: Int) -> List<Grade> { rows.get(number)?.grades() else [] }
+
+pub spec fn parcels(rows: Returns, numbers: [Int]) -> [List<Grade>] {
+  numbers.map(number => parcel(rows, number))
 }
 
 // Paying one return can change the next one's refund, so each is priced as if those before it had
@@ -47,7 +51,7 @@ pub fn list(rows: Returns, order: Order) -> List<DuePayment> {
   claim every i, payment in result {
     rows.row(payment.return_number) is some(saved)
       and payment.refund == refund.quote(
-        refund.settled_in_turn(order.items, parcels(rows, result)[..i]),
+        refund.settled_in_turn(order.items, parcels(rows, payable(rows, order))[..i]),
         order.sale.promotion,
         saved.grades(),
       )
@@ -56,7 +60,9 @@ pub fn list(rows: Returns, order: Order) -> List<DuePayment> {
   numbers = payable(rows, order)
   if numbers.size < 2 { return [] }
   saved = numbers.map(number => row(rows, number))
-  refunds = refund.quote_in_turn(order.items, order.sale.promotion, saved.map(it => it.grades()))
+  grades = saved.map(it => it.grades())
+  prove grades == parcels(rows, numbers)
+  refunds = refund.quote_in_turn(order.items, order.sale.promotion, grades)
   List.filled_by(numbers.size, i => DuePayment {
     return_number: numbers[i],
     refund: refunds[i],
@@ -102,7 +108,7 @@ pub fn warning(rows: Returns, order: Order, due: [DuePayment]) -> KeepWarning? {
 pub type Graded = (Int, List<Grade>)
 
 pub spec fn graded_returns(rows: Returns, due: [DuePayment]) -> [Graded] {
-  due.map(it => (it.return_number, rows.row(it.return_number)?.grades() else []))
+  due.map(it => (it.return_number, parcel(rows, it.return_number)))
 }
 
 pub spec fn grades_without(graded: [Graded], canceled: [Int]) -> [Grade] {

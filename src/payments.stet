@@ -57,10 +57,7 @@ export mutation record_all(
   seen: Seen<List<DuePayment>>,
 ) {
   claim succeeds
-    == (roles.with_rank(tx.role) != :inspector
-      and (old db).orders.row(order_id) is some(was)
-      and dues.list((old db).returns, was) == seen.value
-      and not seen.value.is_empty())
+    == (roles.with_rank(tx.role) != :inspector and is_its_list(old db, order_id, seen.value))
 
   // It records all of the list or none of it, and that comes to the total that the agent saw.
   claim if succeeds {
@@ -95,13 +92,8 @@ export mutation record_all(
     fail calls.invalid("This order has no list of payments to record.")
   }
 
-  spec parcels = dues.parcels(db.returns, due)
-  prove every number: Int {
-    dues.is_payable(db.returns, order, number) == due.any(it => it.return_number == number)
-  } by {
-    prove due.map(it => it.return_number).has(number) == dues.is_payable(db.returns, order, number)
-  }
-
+  spec parcels = dues.parcels(db.returns, dues.payable(db.returns, order))
+  proof book_lemmas.the_list_has_just_the_payable(db.returns, order, due)
   prove every number: Int {
     if books.are_valid(db) and db.returns.row(number) is some(saved) {
       dues.is_payable(db.returns, order, number)
@@ -132,9 +124,17 @@ export mutation record_all(
   }
 }
 
+spec fn is_its_list(db: State, id: Text, due: [DuePayment]) -> Bool {
+  opaque
+
+  db.orders.row(id) is some(order) and dues.list(db.returns, order) == due and not due.is_empty()
+}
+
 // Whether each line has got its own payment, its return is marked paid, and nothing else has
 // changed but the order's items.
 spec fn are_recorded(before: State, after: State, id: Text, due: [DuePayment], by: Stamp) -> Bool {
+  opaque
+
   was = before.orders.row(id) else return false
   now = after.orders.row(id) else return false
   identical(after, State { ..before, orders: after.orders, returns: after.returns })

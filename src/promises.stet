@@ -11,6 +11,7 @@ import ./access
 import ./book_lemmas
 import ./books
 import ./dues
+import ./dues { parcel }
 import ./records { Order, Payment, Return, Stamp }
 import ./state { State }
 
@@ -237,18 +238,12 @@ pub proof fn a_warning_gives_what_is_then_due(
   require dues.warning(db.returns, was, dues.list(db.returns, was)) == warning
   require are_canceled(db, after, id, warning.return_numbers)
 
-  spec parcels =
-    dues.payable(after.returns, now).map(number => after.returns.row(number)?.grades() else [])
+  spec parcels = dues.parcels(after.returns, dues.payable(after.returns, now))
   claim refund_proofs.total_in_turn(now.items, now.sale.promotion, parcels) == warning.total
 
   (due, named) = (dues.list(db.returns, was), warning.return_numbers)
   left = dues.payable(after.returns, now)
-  prove every number: Int {
-    dues.is_payable(db.returns, was, number) == due.any(it => it.return_number == number)
-  } by {
-    prove due.map(it => it.return_number).has(number) == dues.is_payable(db.returns, was, number)
-  }
-
+  book_lemmas.the_list_has_just_the_payable(db.returns, was, due)
   prove every number: Int {
     left.has(number) == (dues.is_payable(db.returns, was, number) and not named.has(number))
   }
@@ -256,20 +251,24 @@ pub proof fn a_warning_gives_what_is_then_due(
   graded = dues.graded_returns(db.returns, due)
   together = dues.grades_without(graded, named)
   prove every grade: Grade {
-    together.has(grade) == any number in left { gives(db, number, grade) }
+    together.has(grade) == any number in left { parcel(db.returns, number).has(grade) }
   } by {
     prove together.has(grade) == any it in graded { not named.has(it.0) and it.1.has(grade) }
     prove together.has(grade) == any it in due {
-      not named.has(it.return_number) and gives(db, it.return_number, grade)
+      not named.has(it.return_number) and parcel(db.returns, it.return_number).has(grade)
     }
   }
 
   prove every grade: Grade {
-    (any parcel in parcels { parcel.has(grade) }) == any number in left { gives(db, number, grade) }
+    (any grades in parcels { grades.has(grade) })
+      == any number in left { parcel(db.returns, number).has(grade) }
   }
 
   prove every one: Grade, other: Grade, first: Int, second: Int {
-    if left.has(first) and left.has(second) and gives(db, first, one) and gives(db, second, other) {
+    if left.has(first)
+        and left.has(second)
+        and parcel(db.returns, first).has(one)
+        and parcel(db.returns, second).has(other) {
       one.position != other.position or one == other
     }
   } by {
@@ -278,10 +277,6 @@ pub proof fn a_warning_gives_what_is_then_due(
 
   refund_proofs.in_turn_is_together(now.items, now.sale.promotion, parcels, together)
   book_lemmas.holding_changes_no_quote(was, now, together)
-}
-
-spec fn gives(db: State, number: Int, grade: Grade) -> Bool {
-  db.returns.row(number) is some(saved) and saved.grades().has(grade)
 }
 
 proof fn an_item_has_one_grade(
@@ -295,8 +290,8 @@ proof fn an_item_has_one_grade(
   require books.are_valid(db) and db.orders.row(id) == order
   claim if dues.is_payable(db.returns, order, numbers.0)
       and dues.is_payable(db.returns, order, numbers.1)
-      and gives(db, numbers.0, one)
-      and gives(db, numbers.1, other) {
+      and parcel(db.returns, numbers.0).has(one)
+      and parcel(db.returns, numbers.1).has(other) {
     one.position != other.position or one == other
   }
 

@@ -35,3 +35,9 @@ pub fn allows_appeal(appealed: [Grade], decided: [Grade]) -> Bool {
   total_deduction(decided) < total_deduction(appealed)
     or any row in 0..decided.size { finds_fault(appealed, decided, row) }
 }
+
+// What an appeal may do to an item's grade: it raises no deduction, and takes no Faulty away.
+pub spec fn is_no_worse(grade: Grade, earlier: Grade) -> Bool {
+  grade.deduction <= earlier.deduction
+    and (grade.condition is :faulty or earlier.condition != :faulty)
+}

@@ -116,15 +116,7 @@ const why_barred: Str = "You graded a return of this order that was appealed and
 // Returns why someone can't take a step now, or none if they can. The page offers only the steps
 // that this allows.
 fn refusal(user_id: Str, role: Role, is_barred: Bool, saved: Return, step: Step) -> Str? {
-  // The rules would hold if no appeal were ever heard, so this claims exactly who can hear one.
-  claim if step is :decide and saved.inspection is some(inspection) {
-    (result is none)
-      == (saved.stage() is :appealed
-        and role != :agent
-        and inspection.by.user_id != user_id
-        and not is_barred)
-  }
-
+  // The rules would hold if every step were refused, so this claims exactly who can take each.
   claim (result is none) == may_take(step, user_id, role, is_barred, saved)
 
   if not role.may(step.duty) { return not_your_duty(step.duty) }

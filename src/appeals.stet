@@ -1,7 +1,7 @@
 // A customer's appeal against their grades, and a second inspector's decision.
 import calls
 import server/backend { Tx }
-import ../share/grading { Findings, Grade, allows_appeal, total_deduction }
+import ../share/grading { Findings, Grade, allows_appeal, is_no_worse, total_deduction }
 import ../share/returning { Grounds }
 import ./access
 import ./books
@@ -55,11 +55,6 @@ spec fn is_fair_decision(findings: Findings, saved: Return) -> Bool {
     and every i, grade in findings.grades {
       appealed.findings.grades.get(i) is some(earlier) and is_no_worse(grade, earlier)
     }
-}
-
-pub spec fn is_no_worse(grade: Grade, earlier: Grade) -> Bool {
-  grade.deduction <= earlier.deduction
-    and (grade.condition is :faulty or earlier.condition != :faulty)
 }
 
 fn check_none_worse(grades: [Grade], appealed: [Grade]) {

@@ -1,6 +1,6 @@
 // What a customer can rely on, in their terms. Each follows from the books being valid, so it holds
 // after any steps that anyone takes, in any order. None of this runs.
-import ../share/grading { Grade }
+import ../share/grading { Grade, is_no_worse }
 import ../share/pricing { Money }
 import ../share/refund
 import ../share/refund { Refund }
@@ -139,13 +139,11 @@ pub proof fn any_order_gives_the_same_total(
   payments_add_up_to_one_refund(db, ids.1, other, grades, one.sale, one.entered)
 }
 
-// Whether two lists grade the same goods, and `better` takes no Faulty away and raises no
-// deduction.
+// Whether two lists grade the same goods, and each grade in `better` is one that an appeal could
+// give.
 spec fn are_no_worse(better: [Grade], grades: [Grade]) -> Bool {
   better.size == grades.size and every i, grade in grades {
-    better[i].position == grade.position
-      and better[i].deduction <= grade.deduction
-      and (better[i].condition is :faulty or grade.condition != :faulty)
+    better[i].position == grade.position and is_no_worse(better[i], grade)
   }
 }
 

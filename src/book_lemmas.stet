@@ -1,4 +1,4 @@
-// Lemmas for the mutations and for promises.stet. None of this runs.
+// Lemmas for the mutations and for the promises. None of this runs.
 import ../share/grading { Grade }
 import ../share/pricing { Promotion }
 import ../share/refund { Item, Items }
@@ -253,6 +253,20 @@ pub proof fn stands_as_if_returned_together(as_bought: Order, order: Order, grad
   }
 }
 
+proof fn same_lines_same_prices(a: [Item], b: [Item], lines: [Line], count: Int) {
+  require 0 <= count <= lines.size <= max_items
+  require every at in 0..lines.size {
+    books.has_line(a, lines, at) and books.has_line(b, lines, at)
+  }
+
+  claim every i in 0..lines[..count].sum(it => it.quantity) { a.get(i)?.price == b.get(i)?.price }
+
+  if count > 0 {
+    same_lines_same_prices(a, b, lines, count - 1)
+    prove books.has_line(a, lines, count - 1) and books.has_line(b, lines, count - 1)
+  }
+}
+
 // A refund doesn't depend on which returns hold the items.
 pub proof fn holding_changes_no_quote(was: Order, now: Order, grades: [Grade]) {
   require now.sale == was.sale and now.items.size == was.items.size
@@ -274,20 +288,6 @@ pub proof fn holding_changes_no_quote(was: Order, now: Order, grades: [Grade]) {
   }
 
   prove refund.standing(one, was.sale.promotion) == refund.standing(other, was.sale.promotion)
-}
-
-proof fn same_lines_same_prices(a: [Item], b: [Item], lines: [Line], count: Int) {
-  require 0 <= count <= lines.size <= max_items
-  require every at in 0..lines.size {
-    books.has_line(a, lines, at) and books.has_line(b, lines, at)
-  }
-
-  claim every i in 0..lines[..count].sum(it => it.quantity) { a.get(i)?.price == b.get(i)?.price }
-
-  if count > 0 {
-    same_lines_same_prices(a, b, lines, count - 1)
-    prove books.has_line(a, lines, count - 1) and books.has_line(b, lines, count - 1)
-  }
 }
 
 // ## What a refund's lines come to

@@ -1,5 +1,6 @@
 // What a customer can rely on, in their terms. Each follows from the books being valid, so it holds
-// after any steps that anyone takes, in any order. None of this runs.
+// after any steps that anyone takes, in any order. None of this runs, and the longer steps of the
+// proofs are in promise_lemmas.stet.
 import ../share/grading { Grade, is_no_worse }
 import ../share/pricing { Money }
 import ../share/refund
@@ -11,14 +12,15 @@ import ./access
 import ./book_lemmas
 import ./books
 import ./dues
-import ./dues { parcel }
+import ./promise_lemmas
 import ./records { Order, Payment, Return, Stamp }
+import ./returns
 import ./state { State }
 
 spec fn deducted(grades: [Grade]) -> Money { grades.sum(grade => grade.deduction) }
 
 // The grades as the appeal left them, or else as the inspector set them.
-spec fn final_grades(saved: Return) -> [Grade] {
+pub spec fn final_grades(saved: Return) -> [Grade] {
   match (saved.decision, saved.inspection) {
     (some(decision), _) => decision.findings.grades
     (none, some(inspection)) => inspection.findings.grades
@@ -44,7 +46,7 @@ pub proof fn refunds_stay_within_what_was_paid(db: State, id: Text, order: Order
 // Whether no top-up is due on the order, and its paid returns ended with just these grades. It says
 // nothing of how they were split between returns, of which came first, or of when a fault was
 // found.
-spec fn is_paid_up_for(db: State, id: Text, grades: [Grade]) -> Bool {
+pub spec fn is_paid_up_for(db: State, id: Text, grades: [Grade]) -> Bool {
   (every number: Int {
     if db.returns.row(number) is some(saved) and saved.order_id == id and saved.payout != :unpaid {
       saved.payout is :paid
@@ -94,30 +96,11 @@ pub proof fn payments_add_up_to_one_refund(
     together.any(grade => grade.position == position)
       or (not item.is_refunded and item.deduction == 0)
   } by {
-    other_items_are_kept(db, id, order, together, position)
+    promise_lemmas.other_items_are_kept(db, id, order, together, position)
   }
 
   if Order.from_sale(sale, entered) is some(as_bought) {
     book_lemmas.stands_as_if_returned_together(as_bought, order, together)
-  }
-}
-
-proof fn other_items_are_kept(db: State, id: Text, order: Order, together: [Grade], position: Int) {
-  require books.are_valid(db) and db.orders.row(id) == order and is_paid_up_for(db, id, together)
-  require 0 <= position < order.items.size
-
-  spec item = order.items[position]
-  claim together.any(grade => grade.position == position)
-    or (not item.is_refunded and item.deduction == 0)
-
-  if item.return_number is some(number) {
-    prove books.names(order, number)
-    prove db.returns.row(number) is some(it)
-      and it.order_id == id
-      and books.agree(order, number, it)
-    if db.returns.row(number) is some(saved) and saved.payout != :unpaid {
-      prove final_grades(saved).any(grade => grade.position == position)
-    }
   }
 }
 
@@ -201,27 +184,6 @@ pub proof fn the_list_misses_nothing(db: State, id: Text, order: Order, number: 
       and access.may_take(:pay, "any agent", :agent, false, saved))
 }
 
-// Whether these returns of an order have been canceled, and all else that's priced is as it was.
-pub spec fn are_canceled(before: State, after: State, id: Text, numbers: [Int]) -> Bool {
-  was = before.orders.row(id) else return false
-  now = after.orders.row(id) else return false
-  now.sale == was.sale
-    and now.items.size == was.items.size
-    and (every i, item in was.items {
-      now.items[i] == item
-        or (now.items[i] == refund.Item { ..item, return_number: none }
-          and item.return_number is some(number)
-          and numbers.has(number))
-    })
-    and every number: Int {
-      if numbers.has(number) {
-        after.returns.row(number)?.canceled is not none
-      } else {
-        after.returns.row(number) == before.returns.row(number)
-      }
-    }
-}
-
 // If the returns that a warning names are canceled, paying all that's then due, oldest first, comes
 // to exactly the warning's total. That may be several payments, or one, or none.
 pub proof fn a_warning_gives_what_is_then_due(
@@ -234,67 +196,12 @@ pub proof fn a_warning_gives_what_is_then_due(
 ) {
   require books.are_valid(db) and db.orders.row(id) == was and after.orders.row(id) == now
   require dues.warning(db.returns, was, dues.list(db.returns, was)) == warning
-  require are_canceled(db, after, id, warning.return_numbers)
+  require returns.are_canceled(db, after, id, warning.return_numbers)
 
   spec parcels = dues.parcels(after.returns, dues.payable(after.returns, now))
   claim refund_proofs.total_in_turn(now.items, now.sale.promotion, parcels) == warning.total
 
-  (due, named) = (dues.list(db.returns, was), warning.return_numbers)
-  left = dues.payable(after.returns, now)
-  book_lemmas.the_list_has_just_the_payable(db.returns, was, due)
-  prove every number: Int {
-    left.has(number) == (dues.is_payable(db.returns, was, number) and not named.has(number))
-  }
-
-  graded = dues.graded_returns(db.returns, due)
-  together = dues.grades_without(graded, named)
-  prove every grade: Grade {
-    together.has(grade) == any number in left { parcel(db.returns, number).has(grade) }
-  } by {
-    prove together.has(grade) == any it in graded { not named.has(it.0) and it.1.has(grade) }
-    prove together.has(grade) == any it in due {
-      not named.has(it.return_number) and parcel(db.returns, it.return_number).has(grade)
-    }
-  }
-
-  prove every grade: Grade {
-    (any grades in parcels { grades.has(grade) })
-      == any number in left { parcel(db.returns, number).has(grade) }
-  }
-
-  prove every one: Grade, other: Grade, first: Int, second: Int {
-    if left.has(first)
-        and left.has(second)
-        and parcel(db.returns, first).has(one)
-        and parcel(db.returns, second).has(other) {
-      one.position != other.position or one == other
-    }
-  } by {
-    an_item_has_one_grade(db, id, was, (first, second), one, other)
-  }
-
-  refund_proofs.in_turn_is_together(now.items, now.sale.promotion, parcels, together)
-  book_lemmas.holding_changes_no_quote(was, now, together)
-}
-
-proof fn an_item_has_one_grade(
-  db: State,
-  id: Text,
-  order: Order,
-  numbers: (Int, Int),
-  one: Grade,
-  other: Grade,
-) {
-  require books.are_valid(db) and db.orders.row(id) == order
-  claim if dues.is_payable(db.returns, order, numbers.0)
-      and dues.is_payable(db.returns, order, numbers.1)
-      and parcel(db.returns, numbers.0).has(one)
-      and parcel(db.returns, numbers.1).has(other) {
-    one.position != other.position or one == other
-  }
-
-  the_list_misses_nothing(db, id, order, numbers.0)
-  the_list_misses_nothing(db, id, order, numbers.1)
+  promise_lemmas.the_rest_comes_to_one_refund(db, after, id, was, now, warning.return_numbers)
 }
 
 // A graded return is owed a refund, which counts just its own goods and its own deductions.

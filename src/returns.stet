@@ -2,12 +2,12 @@
 import calls { Seen }
 import server/backend { Tx }
 import ../share/grading { Note }
+import ../share/refund { Item }
 import ../share/returning { Reason, ReturnedItem, Stake, reference }
 import ../share/sale { Sale }
 import ./access
 import ./book_lemmas
 import ./books
-import ./promises
 import ./records { Order, Return }
 import ./roles
 import ./state { State }
@@ -124,8 +124,7 @@ export mutation cancel(edit db: State, edit tx: Tx, number: Int, seen: Seen<Stak
       and its_order.due_for(was) == seen.value.due)
   claim if succeeds { db.returns.row(number)?.canceled is not none }
   claim if succeeds {
-    (old db).returns.row(number) is some(was)
-      and promises.are_canceled(old db, db, was.order_id, [number])
+    (old db).returns.row(number) is some(was) and are_canceled(old db, db, was.order_id, [number])
   }
 
   claim if succeeds and books.are_valid(old db) { books.are_valid(db) }
@@ -143,4 +142,25 @@ export mutation cancel(edit db: State, edit tx: Tx, number: Int, seen: Seen<Stak
   }
 
   proof book_lemmas.one_return_changed(old db, db, order_id, number)
+}
+
+// Whether these returns of an order have been canceled, and all else that's priced is as it was.
+pub spec fn are_canceled(before: State, after: State, id: Text, numbers: [Int]) -> Bool {
+  was = before.orders.row(id) else return false
+  now = after.orders.row(id) else return false
+  now.sale == was.sale
+    and now.items.size == was.items.size
+    and (every i, item in was.items {
+      now.items[i] == item
+        or (now.items[i] == Item { ..item, return_number: none }
+          and item.return_number is some(number)
+          and numbers.has(number))
+    })
+    and every number: Int {
+      if numbers.has(number) {
+        after.returns.row(number)?.canceled is not none
+      } else {
+        after.returns.row(number) == before.returns.row(number)
+      }
+    }
 }

@@ -220,6 +220,18 @@ pub proof fn the_list_has_just_the_payable(rows: Returns, order: Order, due: [Du
   }
 }
 
+pub proof fn the_list_has_all_that_is_due(db: State, id: Text, order: Order, due: [DuePayment]) {
+  require db.orders.row(id) == order
+  require due.map(it => it.return_number) == dues.payable(db.returns, order)
+  claim every number: Int {
+    if are_valid(db) and db.returns.row(number) is some(saved) {
+      due.any(it => it.return_number == number) == (saved.order_id == id and saved.awaits_payment())
+    }
+  }
+
+  the_list_has_just_the_payable(db.returns, order, due)
+}
+
 // ## Where an order stands
 
 pub spec fn is_refunded_as(items: [Item], grade: Grade) -> Bool {

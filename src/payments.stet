@@ -2,6 +2,7 @@
 import calls
 import calls { Seen }
 import server/backend { Tx }
+import ../share/pricing { Money }
 import ../share/refund
 import ../share/refund { Refund }
 import ../share/returning { DuePayment, list_has_changed, total_due }
@@ -10,7 +11,6 @@ import ./book_lemmas
 import ./book_lemmas { has_gained_payments }
 import ./books
 import ./dues
-import ./promises
 import ./records { Order, Payment, Return, Stamp }
 import ./roles
 import ./state { State }
@@ -66,22 +66,10 @@ export mutation record_all(
     identical(db, old db)
   }
 
-  claim if succeeds {
-    (old db).orders.row(order_id) is some(was)
-      and db.orders.row(order_id) is some(now)
-      and now.payments.sum(it => it.amount)
-        == was.payments.sum(it => it.amount) + total_due(seen.value)
-  }
+  claim if succeeds { has_paid_out(old db, db, order_id, total_due(seen.value)) }
 
   // Nothing is then due on the order, so any repeat is refused.
-  claim if succeeds and books.are_valid(old db) {
-    every number: Int {
-      if db.returns.row(number) is some(now) and now.order_id == order_id {
-        not now.awaits_payment()
-      }
-    }
-  }
-
+  claim if succeeds and books.are_valid(old db) { is_nothing_due(db, order_id) }
   claim if succeeds and books.are_valid(old db) { books.are_valid(db) }
   claim if succeeds { has_gained_payments(old db, db, order_id) }
 
@@ -92,37 +80,34 @@ export mutation record_all(
     fail calls.invalid("This order has no list of payments to record.")
   }
 
-  spec parcels = dues.parcels(db.returns, dues.payable(db.returns, order))
-  proof book_lemmas.the_list_has_just_the_payable(db.returns, order, due)
-  prove every number: Int {
-    if books.are_valid(db) and db.returns.row(number) is some(saved) {
-      dues.is_payable(db.returns, order, number)
-        == (saved.order_id == order_id and saved.awaits_payment())
-    }
-  } by {
-    if books.are_valid(db) {
-      promises.the_list_misses_nothing(db, order_id, order, number)
-    }
-  }
-
+  proof book_lemmas.the_list_has_all_that_is_due(db, order_id, order, due)
   for done, payment in due {
     invariant are_recorded(old db, db, order_id, due[..done], access.stamp(tx))
-    invariant db.orders.row(order_id)?.items == refund.settled_in_turn(order.items, parcels[..done])
-    invariant db.orders.row(order_id) is some(now)
-      and now.payments.sum(it => it.amount)
-        == order.payments.sum(it => it.amount) + due[..done].sum(it => it.refund.amount())
-    invariant has_gained_payments(old db, db, order_id)
-    invariant if books.are_valid(old db) { books.are_valid(db) }
+    invariant is_paid_so_far(old db, db, order_id, due, done)
 
     number = payment.return_number
     saved = access.return_to(:pay, db, tx, number)
-    proof if db.orders.row(order_id) is some(so_far) {
-      book_lemmas.one_more_payment(order, so_far, number, saved.grades(), access.stamp(tx))
-    }
-
+    spec so_far = db.orders.row(order_id) else order
+    prove (old db).returns.row(number) == saved and so_far.quote(saved.grades()) == payment.refund
+    proof book_lemmas.one_more_payment(order, so_far, number, saved.grades(), access.stamp(tx))
     settle(edit db, order_id, number, saved, access.stamp(tx))
   }
 }
+
+// Gives one return its payment.
+fn settle(edit db: State, order_id: Text, number: Int, saved: Return, by: Stamp) {
+  spec is_due =
+    (old db).returns.row(number) == saved and saved.order_id == order_id and saved.awaits_payment()
+  claim if is_due and books.are_valid(old db) { books.are_valid(db) }
+
+  order = db.orders.get(order_id) else panic("an order is never removed")
+  proof book_lemmas.paying_is_sound(order, number, saved, by)
+  db.orders.put(order_id, order.with_payment(number, saved.grades(), by))
+  db.returns.put(number, Return { ..saved, payout: :paid })
+  proof if is_due { book_lemmas.one_return_changed(old db, db, order_id, number) }
+}
+
+// ## What the claims of `record_all` mean
 
 spec fn is_its_list(db: State, id: Text, due: [DuePayment]) -> Bool {
   opaque
@@ -161,15 +146,33 @@ spec fn are_recorded(before: State, after: State, id: Text, due: [DuePayment], b
     }
 }
 
-// Gives one return its payment.
-fn settle(edit db: State, order_id: Text, number: Int, saved: Return, by: Stamp) {
-  spec is_due =
-    (old db).returns.row(number) == saved and saved.order_id == order_id and saved.awaits_payment()
-  claim if is_due and books.are_valid(old db) { books.are_valid(db) }
+spec fn has_paid_out(before: State, after: State, id: Text, total: Money) -> Bool {
+  before.orders.row(id) is some(was)
+    and after.orders.row(id) is some(now)
+    and now.payments.sum(it => it.amount) == was.payments.sum(it => it.amount) + total
+}
 
-  order = db.orders.get(order_id) else panic("an order is never removed")
-  proof book_lemmas.paying_is_sound(order, number, saved, by)
-  db.orders.put(order_id, order.with_payment(number, saved.grades(), by))
-  db.returns.put(number, Return { ..saved, payout: :paid })
-  proof if is_due { book_lemmas.one_return_changed(old db, db, order_id, number) }
+spec fn is_nothing_due(db: State, id: Text) -> Bool {
+  every number: Int {
+    if db.returns.row(number) is some(saved) and saved.order_id == id { not saved.awaits_payment() }
+  }
+}
+
+// What else holds once the first `done` lines of the list have been paid.
+spec fn is_paid_so_far(
+  before: State,
+  after: State,
+  id: Text,
+  due: [DuePayment],
+  done: Size,
+) -> Bool {
+  require done <= due.size
+
+  was = before.orders.row(id) else return false
+  parcels = dues.parcels(before.returns, dues.payable(before.returns, was))
+  done <= parcels.size
+    and after.orders.row(id)?.items == refund.settled_in_turn(was.items, parcels[..done])
+    and has_paid_out(before, after, id, due[..done].sum(it => it.refund.amount()))
+    and has_gained_payments(before, after, id)
+    and if books.are_valid(before) { books.are_valid(after) }
 }

@@ -22,6 +22,7 @@ pub proof fn separately_is_together(
   prove settled(settled(items, earlier), later) == settled(items, both)
 }
 
+// What several parcels of graded goods are refunded in all, if they're paid first to last.
 pub spec fn total_in_turn(items: Items, promotion: Promotion?, parcels: [List<Grade>]) -> Money {
   last = parcels.last() else return 0
   earlier = parcels[..parcels.size - 1]
@@ -46,11 +47,12 @@ pub proof fn in_turn_is_together(
 
   claim total_in_turn(items, promotion, parcels) == quote(items, promotion, together).amount()
 
-  settle_in_turn(items, promotion, parcels)
+  what_paying_in_turn_leaves(items, promotion, parcels)
   prove settled_in_turn(items, parcels) == settled(items, together)
 }
 
-proof fn settle_in_turn(items: Items, promotion: Promotion?, parcels: [List<Grade>]) {
+// The induction for the proof above: how much the shop then keeps, and what becomes of each item.
+proof fn what_paying_in_turn_leaves(items: Items, promotion: Promotion?, parcels: [List<Grade>]) {
   spec now = settled_in_turn(items, parcels)
   claim total_in_turn(items, promotion, parcels)
     == standing(items, promotion).money_kept() - standing(now, promotion).money_kept()
@@ -73,7 +75,7 @@ proof fn settle_in_turn(items: Items, promotion: Promotion?, parcels: [List<Grad
   }
 
   if parcels.size > 0 {
-    settle_in_turn(items, promotion, parcels[..parcels.size - 1])
+    what_paying_in_turn_leaves(items, promotion, parcels[..parcels.size - 1])
   }
 }
 

@@ -38,8 +38,15 @@ pub data DuePayment {
 pub fn total_due(due: [DuePayment]) -> Money { due.sum(payment => payment.refund.amount()) }
 
 // Canceling these returns would leave `total` due on their order, which is no less than its list
-// comes to. `may_change` says that an appeal or an ungraded return is waiting on the order.
-pub data KeepWarning { return_numbers: List<Int>, total: Money, may_change: Bool }
+// comes to.
+pub data KeepWarning {
+  return_numbers: List<Int>,
+  total: Money,
+
+  // Whether any of the order's returns is ungraded or under appeal. Unlike in ReturnDetails, one
+  // that's only waiting to be paid doesn't count, since the list has priced it already.
+  may_change: Bool,
+}
 
 pub const list_has_changed: Str = "What's due on this order has changed since you saw it, so this wasn't recorded. Check the new figures first."
 

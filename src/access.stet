@@ -85,7 +85,8 @@ pub table Step | duty: Duty {
   cancel       | :serve
 }
 
-// Who may take each step, and when, as NOTES.md has it.
+// Who may take each step, and when, as NOTES.md has it. It's written apart from `refusal`, in order
+// to check that.
 pub spec fn may_take(step: Step, user_id: Str, role: Role, is_barred: Bool, saved: Return) -> Bool {
   is_grader = saved.inspection is some(inspection) and inspection.by.user_id == user_id
   saved.canceled is none and match step {

@@ -83,7 +83,7 @@ proof fn payment_matches_payout(
   require saved.awaits_payment() and agree(was, number, saved)
   require now.payments == was.payments + [newest]
   require newest.return_number == number and newest.grades == saved.grades()
-  require books.are_refunded_as(now.items, newest.grades)
+  require books.have_deductions_of(now.items, newest.grades)
     and books.faults_count_as(now.items, newest)
   claim books.payments_match_payout(now, number, Return { ..saved, payout: :paid })
 
@@ -234,6 +234,7 @@ pub proof fn the_list_has_all_that_is_due(db: State, id: Text, order: Order, due
 
 // ## Where an order stands
 
+// Whether the graded item has been refunded with its deduction, and counts as faulty just if it is.
 pub spec fn is_refunded_as(items: [Item], grade: Grade) -> Bool {
   items.get(grade.position) is some(item)
     and item.is_refunded
@@ -340,7 +341,7 @@ pub proof fn top_up_is_itemized(
 ) {
   require saved.canceled is none and books.holds_its_items(order, number, saved)
   require books.fit_prices(grades, saved.items) and books.fit_prices(paid, saved.items)
-  require books.are_refunded_as(order.items, paid)
+  require books.have_deductions_of(order.items, paid)
   claim order.quote(grades).goods() == 0
   claim order.quote(grades).after.paid == order.standing().paid
   claim order.quote(grades).deductions()

@@ -1,5 +1,6 @@
 // What's true of the saved rows at all times, which State.invariants names. It shares only the
-// pricing with the code that changes them, and that has claims of its own.
+// pricing with the code that changes them, and that has claims of its own. Whatever else looks like
+// a copy of that code is here to check it, so don't merge the two.
 import ../share/grading { Grade }
 import ../share/pricing { Money, discount_on }
 import ../share/refund { Item }
@@ -145,10 +146,10 @@ pub fn refunds_follow_grades(order: Order, number: Int, saved: Return) -> Bool {
   inspection = saved.inspection else return false
   first = inspection.findings.grades
   decision =
-    saved.decision else return saved.payout is :paid and are_refunded_as(order.items, first)
+    saved.decision else return saved.payout is :paid and have_deductions_of(order.items, first)
   second = decision.findings.grades
-  if saved.payout is :paid { return are_refunded_as(order.items, second) }
-  are_refunded_as(order.items, first) and is_improved(first, second)
+  if saved.payout is :paid { return have_deductions_of(order.items, second) }
+  have_deductions_of(order.items, first) and is_improved(first, second)
 }
 
 // A return has one payment once it's paid, and a second only as the top-up for a won appeal.
@@ -158,7 +159,7 @@ pub fn payments_match_payout(order: Order, number: Int, saved: Return) -> Bool {
   latest = payments.last() else return false
   inspection = saved.inspection else return false
   first = inspection.findings.grades
-  if not are_refunded_as(order.items, latest.grades) { return false }
+  if not have_deductions_of(order.items, latest.grades) { return false }
   if not faults_count_as(order.items, latest) { return false }
   decision = saved.decision else return payments.size == 1 and latest.grades == first
   second = decision.findings.grades
@@ -194,7 +195,8 @@ pub fn faults_are_paid_or_due(paid: [Grade], decided: [Grade], payout: Payout) -
   }
 }
 
-pub fn are_refunded_as(items: [Item], grades: [Grade]) -> Bool {
+// Whether the graded items have been refunded with these deductions. It doesn't look at Faulty.
+pub fn have_deductions_of(items: [Item], grades: [Grade]) -> Bool {
   grades.all(grade => {
     items.get(grade.position) is some(item)
       and item.is_refunded
@@ -202,6 +204,7 @@ pub fn are_refunded_as(items: [Item], grades: [Grade]) -> Bool {
   })
 }
 
+// Whether an appeal was won. It's written apart from `grading.allows_appeal`, to check that.
 pub fn is_improved(first: [Grade], second: [Grade]) -> Bool {
   first.size == second.size and any i in 0..first.size {
     second[i].deduction < first[i].deduction

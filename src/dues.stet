@@ -97,11 +97,11 @@ pub fn warning(rows: Returns, order: Order, due: [DuePayment]) -> KeepWarning? {
   }
 
   if total < total_due(due) { return none }
-  may_change = order.items.any(item => {
+  awaits_inspector = order.items.any(item => {
     item.return_number is some(number) and row(rows, number).stage() is :to_inspect | :appealed
   })
 
-  KeepWarning { return_numbers: best, total, may_change }
+  KeepWarning { return_numbers: best, total, may_change: awaits_inspector }
 }
 
 // A listed return's number, and its grades.

@@ -32,7 +32,7 @@ pub data Person {
   role: Role,
   is_invited: Bool,
   is_disabled: Bool,
-  may_change: Bool,
+  may_change: Bool,  // whether the manager who asked is allowed to, as for any account but theirs
 }
 
 export query list(staff: Staff) -> List<Person> {

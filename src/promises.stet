@@ -17,6 +17,7 @@ import ./records { Order, Payment, Return, Stamp }
 import ./returns
 import ./state { State }
 
+// These two are written apart from `total_deduction` and `Return.grades`, in order to check those.
 spec fn deducted(grades: [Grade]) -> Money { grades.sum(grade => grade.deduction) }
 
 // The grades as the appeal left them, or else as the inspector set them.

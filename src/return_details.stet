@@ -36,8 +36,12 @@ pub data ReturnDetails {
   canceled: Signature?,
   payments: List<ShownPayment>,
   due: Refund?,
-  is_listed: Bool,    // whether `due` is one of several payments, which the order's screen lists
-  may_change: Bool,   // whether an appeal or another return is waiting, which could change `due`
+  is_listed: Bool,  // whether `due` is one of several payments, which the order's screen lists
+
+  // Whether this return is under appeal, or another of its order's isn't settled. Unlike in a
+  // KeepWarning, one that's only waiting to be paid counts, since paying it can change `due`.
+  may_change: Bool,
+
   steps: List<Step>,  // those that the user can take now
   bar_notice: Text?,
   canceled_appeals: List<Int>,  // the order's other returns that were appealed and then canceled
@@ -71,7 +75,7 @@ export query one(user: User, db: State, number: Int) -> ReturnDetails {
     }),
     due: order.due_for(saved),
     is_listed: saved.awaits_payment() and dues.payable(access.returns(db, user), order).size >= 2,
-    may_change: saved.stage() is :appealed or has_other_waiting(db, user, order, number),
+    may_change: saved.stage() is :appealed or has_other_unsettled(db, user, order, number),
     steps: access.steps(db, user, saved),
     bar_notice: access.bar_notice(db, user, saved),
     canceled_appeals: bars.canceled_appeals(access.returns(db, user), saved.order_id)
@@ -79,7 +83,7 @@ export query one(user: User, db: State, number: Int) -> ReturnDetails {
   }
 }
 
-fn has_other_waiting(db: State, user: User, order: Order, number: Int) -> Bool {
+fn has_other_unsettled(db: State, user: User, order: Order, number: Int) -> Bool {
   order.items.any(item => {
     item.return_number is some(other)
       and other != number

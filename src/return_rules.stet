@@ -65,11 +65,12 @@ pub fn appeals_worsen_nothing(before: State, after: State) -> Bool {
     decision = saved.decision else return true
     appealed = saved.inspection else return false
     fit_prices(decision.findings.grades, saved.items)
-      and are_no_worse(decision.findings.grades, appealed.findings.grades)
+      and keeps_faults_and_raises_nothing(decision.findings.grades, appealed.findings.grades)
   })
 }
 
-fn are_no_worse(grades: [Grade], appealed: [Grade]) -> Bool {
+// This checks what `appeals.decide` saves, so it shares nothing with that code or its claims.
+fn keeps_faults_and_raises_nothing(grades: [Grade], appealed: [Grade]) -> Bool {
   for i, grade in grades {
     earlier = appealed.get(i) else return false
     if grade.deduction > earlier.deduction { return false }

@@ -89,7 +89,7 @@ proof fn payment_matches_payout(
 
   earlier = was.payments.filter(payment => payment.return_number == number)
   prove now.payments.filter(payment => payment.return_number == number) == earlier + [newest]
-  prove books.faults_are_paid_or_due(newest.grades, saved.grades(), :paid)
+  prove books.faults_are_paid_or_due(newest, Return { ..saved, payout: :paid })
   if saved.payout is :top_up_due {
     prove earlier.size == 1 and earlier[0].grades == saved.inspection?.findings.grades
   }

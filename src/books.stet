@@ -6,7 +6,7 @@ import ../share/pricing { Money, discount_on }
 import ../share/refund { Item }
 import ../share/returning { ReturnedItem }
 import ../share/sale { Line, max_items }
-import ./records { Order, Payment, Payout, Return }
+import ./records { Order, Payment, Return }
 import ./state { State }
 
 // A server only starts on valid books, and every mutation is proved to keep them so.
@@ -152,27 +152,31 @@ pub fn refunds_follow_grades(order: Order, number: Int, saved: Return) -> Bool {
   have_deductions_of(order.items, first) and is_improved(first, second)
 }
 
-// A return has one payment once it's paid, and a second only as the top-up for a won appeal.
+// A paid return has the right payments, and its items and its decision agree with the latest.
 pub fn payments_match_payout(order: Order, number: Int, saved: Return) -> Bool {
   payments = order.payments.filter(payment => payment.return_number == number)
   if saved.payout is :unpaid { return payments.is_empty() }
   latest = payments.last() else return false
+  are_refund_and_any_top_up(payments, saved)
+    and have_deductions_of(order.items, latest.grades)
+    and faults_count_as(order.items, latest)
+    and faults_are_paid_or_due(latest, saved)
+}
+
+// A paid return has one payment, and a second only as the top-up for a won appeal.
+fn are_refund_and_any_top_up(payments: [Payment], saved: Return) -> Bool {
   inspection = saved.inspection else return false
   first = inspection.findings.grades
-  if not have_deductions_of(order.items, latest.grades) { return false }
-  if not faults_count_as(order.items, latest) { return false }
-  decision = saved.decision else return payments.size == 1 and latest.grades == first
-  second = decision.findings.grades
-  if latest.counts_faults and not faults_are_paid_or_due(latest.grades, second, saved.payout) {
-    return false
-  }
+  is_paid_as_graded = payments.size == 1 and payments[0].grades == first
+  decision = saved.decision else return is_paid_as_graded
 
   // Once the decision's grades have been paid for, no top-up is due.
-  if saved.payout is :top_up_due { return payments.size == 1 and latest.grades == first }
-  if payments.size == 1 { return latest.grades == first or latest.grades == second }
+  if saved.payout is :top_up_due { return is_paid_as_graded }
+  second = decision.findings.grades
+  if payments.size == 1 { return is_paid_as_graded or payments[0].grades == second }
   payments.size == 2
     and payments[0].grades == first
-    and latest.grades == second
+    and payments[1].grades == second
     and is_improved(first, second)
 }
 
@@ -184,13 +188,17 @@ pub fn faults_count_as(items: [Item], payment: Payment) -> Bool {
   })
 }
 
-// The decision keeps each fault that was paid for, and a top-up is due for any other.
-pub fn faults_are_paid_or_due(paid: [Grade], decided: [Grade], payout: Payout) -> Bool {
+// The decision keeps each fault that was paid for, and a top-up is due for any other. That isn't
+// asked of an earlier release's payment, since a decision of that time could break it.
+pub fn faults_are_paid_or_due(payment: Payment, saved: Return) -> Bool {
+  decision = saved.decision else return true
+  if not payment.counts_faults { return true }
+  (paid, decided) = (payment.grades, decision.findings.grades)
   paid.size == decided.size and every i in 0..paid.size {
     if paid[i].condition is :faulty {
       decided[i].condition is :faulty
     } else {
-      decided[i].condition != :faulty or payout is :top_up_due
+      decided[i].condition != :faulty or saved.payout is :top_up_due
     }
   }
 }

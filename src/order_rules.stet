@@ -1,9 +1,26 @@
-// The rules about orders and their money, which State.rules names. Each looks at the rows that a
+// The rules about orders and their money, which state.stet names. Each looks at the rows that a
 // change has touched. `was` is a row before the change, and `now` is the row after it.
+import server/saved_state { Tx }
 import ../share/refund
 import ../share/refund { Item, Standing }
+import ./order_numbers { number_key }
 import ./records { Order, Payment }
+import ./roles
 import ./state { State }
+
+pub fn are_changed_by_agents(before: State, after: State, tx: Tx) -> Bool {
+  may_serve = roles.with_rank(tx.role).may(:serve)
+  after.orders.all_changes(before.orders, (_, _, _) => may_serve)
+    and after.customers.all_changes(before.customers, (_, _, _) => may_serve)
+}
+
+pub fn new_numbers_are_unique(before: State, after: State) -> Bool {
+  after.orders.all_new_values(
+    before.orders,
+    order => order.sale.number,
+    number => after.orders.count_by(it => it.number, number_key(number)) == 1,
+  )
+}
 
 pub fn prices_stay(before: State, after: State) -> Bool {
   all_with_returns(before, after, (was, now) => {

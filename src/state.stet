@@ -8,10 +8,10 @@ import ./audit
 import ./books
 import ./order_numbers { number_key }
 import ./order_rules
+import ./people_rules
 import ./records { Order, Return, SavedCustomer, Stamp }
 import ./return_rules
-import ./roles
-import ./roles { Duty, Role }
+import ./roles { Role }
 
 // A form shows the message that follows each `where`.
 pub type UserName = Text
@@ -79,106 +79,12 @@ pub State is saved_state.Stored {
   // This runs after every change, whichever mutation, job or sign-up made it. If a rule is broken,
   // nothing is saved. Each `keeps_rule` is also proved for every mutation.
   fn rules(before: State, after: State, edit tx: saved_state.Tx) {
-    // A new table won't compile until it's listed here. The rules for returns take the whole State.
-    State { names, orders, customers, inviters, returns: _ } = after
+    // A new table won't compile until it's listed here, as a reminder to give it rules.
+    State { names: _, orders: _, returns: _, customers: _, inviters: _ } = after
 
-    only_own_name = names.all_changes(before.names, (member_id, _, _) => member_id == tx.user_id)
-    tx.guard_rule(
-      "only a manager can set someone else's name",
-      only_own_name or tx.role >= Role.manager.rank(),
-    )
-
-    // A change to an account edits none of these rows, so this reads them all.
-    are_backed = inviters.all().to_list().all(((invitee_id, inviter_id)) => {
-      tx.members.get(invitee_id)?.invited == true
-        and tx.members.get(inviter_id) is some(inviter)
-        and roles.with_rank(inviter.role) is :manager
-        and not inviter.disabled
-    })
-
-    tx.guard_rule("an invitation only waits while its sender is a manager in post", are_backed)
-
-    may_serve = roles.with_rank(tx.role).may(:serve)
-    only_agents = orders.all_changes(before.orders, (_, _, _) => may_serve)
-      and customers.all_changes(before.customers, (_, _, _) => may_serve)
-    kept_roles = tx.keeps_rule("only an agent or a manager changes an order", only_agents)
-    proved require kept_roles
-
-    has_own_number = orders.all_new_values(
-      before.orders,
-      order => order.sale.number,
-      number => orders.count_by(it => it.number, number_key(number)) == 1,
-    )
-    kept_numbers = tx.keeps_rule("an order number is entered once", has_own_number)
-    proved require kept_numbers
-
-    kept_prices = tx.keeps_rule(
-      "an order is never removed, or repriced while it has returns",
-      order_rules.prices_stay(before, after),
-    )
-    proved require kept_prices
-
-    kept_payments = tx.keeps_rule(
-      "a payment is itemized and signed, and never rewritten",
-      order_rules.payments_stay(before, after, tx.user_id),
-    )
-    proved require kept_payments
-
-    kept_refunds =
-      tx.keeps_rule("no item is refunded twice", order_rules.refunded_items_stay(before, after))
-    proved require kept_refunds
-
-    kept_items = tx.keeps_rule(
-      "an item is in one return at a time",
-      return_rules.new_returns_hold_their_items(before, after)
-        and order_rules.items_stay_held(before, after),
-    )
-    proved require kept_items
-
-    kept_deductions = tx.keeps_rule(
-      "a deduction is never more than its item's price",
-      return_rules.deductions_fit_prices(before, after),
-    )
-    proved require kept_deductions
-
-    // These two aren't invariants, since an earlier release's decisions stand. Those could take
-    // Faulty away, or find a fault and leave no top-up.
-    kept_appeals = tx.keeps_rule(
-      "an appeal never raises a deduction, or takes Faulty away",
-      return_rules.appeals_worsen_nothing(before, after),
-    )
-    proved require kept_appeals
-
-    kept_top_ups = tx.keeps_rule(
-      "a decision after payment leaves a top-up due just when the appeal is won",
-      return_rules.won_appeals_are_topped_up(before, after),
-    )
-    proved require kept_top_ups
-
-    kept_history = tx.keeps_rule(
-      "a return's history is never rewritten",
-      return_rules.history_stays(before, after),
-    )
-    proved require kept_history
-
-    kept_signatures = tx.keeps_rule(
-      "each step is signed by whoever took it, and their role allows it",
-      return_rules.steps_are_signed(before, after, tx),
-    )
-    proved require kept_signatures
-
-    // This isn't an invariant, since a grade or a decision that came before the bar stands.
-    kept_bars = tx.keeps_rule(
-      "nobody grades an order's goods once an appeal against them has been canceled",
-      return_rules.bars_are_kept(before, after),
-    )
-    proved require kept_bars
-
-    kept_grades = tx.keeps_rule(
-      "an item is only refunded as it was graded",
-      order_rules.payments_follow_grades(before, after),
-    )
-    proved require kept_grades
+    rules_of_people(before, after, edit tx)
+    rules_of_orders(before, after, edit tx)
+    rules_of_returns(before, after, edit tx)
 
     // Every change keeps the books valid by itself, with no help from the guards below.
     if not tx.skips_proof {
@@ -246,4 +152,83 @@ pub State is saved_state.Stored {
       are_linked and are_held and are_graded and follow_grades and are_paid and starts_valid
     }
   }
+}
+
+// ## The rules of a change
+// Each rule is named here. Its condition is in people_rules, order_rules or return_rules.
+
+fn rules_of_people(before: State, after: State, edit tx: saved_state.Tx) {
+  may_name = people_rules.names_are_set_by_owner_or_manager(before, after, tx)
+  tx.guard_rule("only a manager can set someone else's name", may_name)
+
+  are_backed = people_rules.inviters_are_in_post(after, tx)
+  tx.guard_rule("an invitation only waits while its sender is a manager in post", are_backed)
+}
+
+fn rules_of_orders(before: State, after: State, edit tx: saved_state.Tx) {
+  only_agents = order_rules.are_changed_by_agents(before, after, tx)
+  kept_roles = tx.keeps_rule("only an agent or a manager changes an order", only_agents)
+  proved require kept_roles
+
+  has_own_number = order_rules.new_numbers_are_unique(before, after)
+  kept_numbers = tx.keeps_rule("an order number is entered once", has_own_number)
+  proved require kept_numbers
+
+  same_prices = order_rules.prices_stay(before, after)
+  kept_prices =
+    tx.keeps_rule("an order is never removed, or repriced while it has returns", same_prices)
+  proved require kept_prices
+
+  only_added = order_rules.payments_stay(before, after, tx.user_id)
+  kept_payments = tx.keeps_rule("a payment is itemized and signed, and never rewritten", only_added)
+  proved require kept_payments
+
+  refunded_once = order_rules.refunded_items_stay(before, after)
+  kept_refunds = tx.keeps_rule("no item is refunded twice", refunded_once)
+  proved require kept_refunds
+
+  held_once = return_rules.new_returns_hold_their_items(before, after)
+    and order_rules.items_stay_held(before, after)
+  kept_items = tx.keeps_rule("an item is in one return at a time", held_once)
+  proved require kept_items
+}
+
+fn rules_of_returns(before: State, after: State, edit tx: saved_state.Tx) {
+  fit_prices = return_rules.deductions_fit_prices(before, after)
+  kept_deductions = tx.keeps_rule("a deduction is never more than its item's price", fit_prices)
+  proved require kept_deductions
+
+  // These two aren't invariants, since an earlier release's decisions stand. Those could take
+  // Faulty away, or find a fault and leave no top-up.
+  no_worse = return_rules.appeals_worsen_nothing(before, after)
+  kept_appeals = tx.keeps_rule("an appeal never raises a deduction, or takes Faulty away", no_worse)
+  proved require kept_appeals
+
+  topped_up = return_rules.won_appeals_are_topped_up(before, after)
+  kept_top_ups = tx.keeps_rule(
+    "a decision after payment leaves a top-up due just when the appeal is won",
+    topped_up,
+  )
+  proved require kept_top_ups
+
+  same_history = return_rules.history_stays(before, after)
+  kept_history = tx.keeps_rule("a return's history is never rewritten", same_history)
+  proved require kept_history
+
+  are_signed = return_rules.steps_are_signed(before, after, tx)
+  kept_signatures =
+    tx.keeps_rule("each step is signed by whoever took it, and their role allows it", are_signed)
+  proved require kept_signatures
+
+  // This isn't an invariant, since a grade or a decision that came before the bar stands.
+  not_barred = return_rules.bars_are_kept(before, after)
+  kept_bars = tx.keeps_rule(
+    "nobody grades an order's goods once an appeal against them has been canceled",
+    not_barred,
+  )
+  proved require kept_bars
+
+  as_graded = order_rules.payments_follow_grades(before, after)
+  kept_grades = tx.keeps_rule("an item is only refunded as it was graded", as_graded)
+  proved require kept_grades
 }

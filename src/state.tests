@@ -1,5 +1,6 @@
-// These tests break each rule in `State.rules` on purpose. The mutations never do, so nothing else
-// would notice if a rule were weakened or removed.
+// These tests break each rule in `State.rules` and `State.invariants` on purpose, and try the test
+// of saved rows at a start. The mutations never break one, so nothing else would notice if it were
+// weakened or removed.
 import ../share/grading { Findings, Grade }
 import ../share/pricing { Price }
 import ../share/refund { Item }
@@ -83,7 +84,7 @@ fn decide(edit db: State, deduction: Price, payout: Payout) {
   set_payout(edit db, payout)
 }
 
-// Returns the name of the first rule that the change breaks, or "" if it's allowed.
+// Returns the name of the first rule or invariant that the change breaks, or "" if it's allowed.
 fn broken(before: State, user_id: Str, role: Role, change: fn(edit State)) -> Text {
   var after = copy before, tx = saved_state.fake_tx(user_id, Moment.epoch(), role.rank())
   change(edit after)

@@ -52,7 +52,7 @@ None.
 - Before grading, the expected refund assumes As new. Where all Faulty would bring more, that figure is given too.
 - One inspector grades all of a return's items at once, and only the button saves a grading or a decision. Enter in a deduction or an item's note does nothing.
 - Only a worn or damaged item can have a deduction, and it needs a reason. One that's chosen as a percentage is rounded down. Every new Faulty grade needs a note, even in a decision that only keeps an item Faulty.
-- Coming back to Worn or Damaged from As new or Faulty brings back the deduction and note that the item last had there. After a reload, or a visit to another screen, those are the appealed ones, or none in a first grading. An item that's saved As new or Faulty doesn't take on the earlier note.
+- Coming back to Worn or Damaged from As new or Faulty brings back the deduction and note that the item last had there. After a reload, or a visit to another screen, those are the appealed ones, or none in a first grading. With none to bring back, a Faulty note stays in its field. An item that's saved As new or Faulty doesn't take on the earlier note.
 - A return can be canceled until it's paid. That ends any appeal, and its items can be returned again. It's refused if the stage or the refund has changed since the agent saw it.
 
 ### Appeals
@@ -75,7 +75,8 @@ None.
 ### The list of what's due on an order
 - The list has every payment that an agent could record now, even at $0, oldest return first. Top-ups, repayments and returns under appeal are marked, and a repayment counts against the total.
 - Each line is priced as if those above it had been paid, so it can differ from the figure on its return's page, which is for paying that return next.
-- The list's one confirmation is worded as for a single payment of the total. If the list has changed since the agent saw it, even by a mark or a repricing, nothing is recorded, and they're told to check the new figures.
+- The list's one confirmation is worded as for a single payment of the total. Each return then gets its own payment, and no appeal is ended.
+- If the list has changed since the agent saw it, even by a mark or a repricing, nothing is recorded, and they're told to check the new figures.
 - A warning names the returns whose canceling would leave the most due, gives that total and advises keeping their goods. Top-ups stay in. A tie goes to all of the unpaid returns, and then to the oldest.
 - If an appeal or an ungraded return is waiting on the order, the warning says that canceling could still cost the customer money, in place of the advice. It isn't printed, and doesn't stop the list from being recorded.
 - A listed return can be paid by itself. Its page says that more is due on the order, with a link for agents and managers. That note isn't printed.

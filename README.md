@@ -1,86 +1,72 @@
 # Returns Desk
 
-A web app for a shop's returns desk. It works out each refund by repricing what the customer keeps.
+This is a web app for the returns desk of a shop that offers money off orders above a certain amount. When a customer sends part of an order back, it works out the refund by repricing what they keep. It only records money, and moves none.
 
-An agent enters an order and ticks what's coming back. An inspector grades the goods and sets any deduction. The agent then records the itemized refund, and can enter the customer's appeal, which a different inspector decides. When several payments are due on an order, its page adds them up, warns if the customer would do as well to keep some of the goods, and records them all with one button. A ledger lists every refund. The app only records money, and moves none.
+An agent enters an order and ticks what's coming back. An inspector grades the goods and sets any deduction for damage. The agent then records the itemized refund, and can enter the customer's appeal, which a different inspector decides. An appeal that's won after payment brings a second payment, called a top-up. When several payments are due on an order, its page lists them, warns if the customer would do as well to keep some of the goods, and records them all with one button. A ledger lists every payment.
 
-Say that $135 of goods earned $20 off orders above $100, so $115 was paid. Sending back $80 boots leaves $55, which doesn't earn the promotion, so the refund is $60. If the inspector grades them Faulty, they still count toward the threshold, and the refund is $80.
+[NOTES.md](NOTES.md) says who may do what, and gives the other rules.
 
-[NOTES.md](NOTES.md) has the open questions, who may do what, and the other rules.
+## Your first refund
 
-## Starting it
+You need Stet, and Node 22.15 or later. Run this in the project's folder. It starts the server, which saves its data in data/, and adds a first manager. A manager can do both jobs, so you can try it alone.
 
-    ADMIN_EMAIL=you@example.com ADMIN_PASSWORD=… stet run --watch
+    ADMIN_EMAIL=manager@example.com ADMIN_PASSWORD=only-for-trying-it stet run --watch
 
-Open http://127.0.0.1:8081 and sign in as that first manager. Invite agents and inspectors under People. With no mail settings, each invitation's link is printed in the terminal. That command and `stet test` need Node 22.15 or later, and the tests of printing need Chromium.
+1. Open http://127.0.0.1:8081, and sign in with that address and password.
+2. Press **Enter an order**. Type A-100 as the order number, and Maya Okafor as the customer.
+3. Enter Boots at 80, Scarf at 30, and Socks at 12.50 with a quantity of 2. Press **Add an item** for each new line.
+4. Turn on **The order had a promotion**, and enter 20 off orders above 100. The receipt shows $135 of items, and $115 paid. Press **Save the order**.
+5. Tick Boots, and press **Open the return**.
+6. Leave the boots **As new**, and press **Save the grades**.
+7. Press **Record a refund of $60.00**, and then **Record it**. The refund is now settled, and is in the **Ledger**.
 
-Start reading at share/refund.stet, which has the arithmetic, src/state.stet, which names the rules, and src/access.stet, which says who may do what. The screens are in site/src.
+The boots cost $80, but the $55 of goods that are kept don't earn the promotion, so the $20 is lost. Had you graded them Faulty, they would still count toward its threshold, and the refund would be $80.
+
+An appeal needs a second person who can inspect, so invite one under **People**. With no mail settings, the invitation's link is printed in the terminal.
+
+## Finding your way around
+
+share/refund.stet has the arithmetic, and src/promises.stet says what a customer can rely on. src/state.stet names the rules for saved data, and src/access.stet says who may do what. The screens are in site/src. `sh .ci/run` runs all the proofs and tests, and the tests of printing need Chromium.
 
 ## What's proved, and what's only tested
 
-The proofs are about the server. Some of the rules on Faulty goods don't cover an earlier release's payments and decisions, as "The limit on saved data" explains below.
+The proofs are about the server, and hold after any steps in any order. They trust Stet's store, and that sign-in names the right account and role. Data from an earlier release has some exceptions, which "The limit on saved data" gives below.
 
-Proved of every change that the server can make (src/state.stet and src/books.stet):
-- An order's items are the lines that were typed, and what was paid is their price less any promotion that they earn.
-- An order's refunds and the money kept add up to exactly what was paid. The money kept is the repriced goods plus the deductions, but never more than was paid. The kept goods get the promotion if they and the faulty goods that count are together above its threshold, and it never takes them below $0.
-- An item counts as faulty exactly when its return's latest payment has it graded Faulty.
-- An item is in one return at a time, and once it's refunded it stays refunded in that return, so no other can have it. Canceling a return frees its items, and a return that has a payment can't be canceled.
-- A return is marked paid only if it has a payment, and its only other payment can be one top-up. An appeal that's decided after payment leaves a top-up due exactly when it lowers a deduction or finds a fault. Each payment belongs to one of its order's returns.
-- A payment is worked out from the grades that it shows. Those are the inspector's, or the appeal's if that had been decided.
-- No account decides or cancels an appeal against its own grades.
-- Once an appealed return is canceled, the account that gave the appealed grades never again grades a return of that order, or decides an appeal on one.
-- A deduction is never more than its item's price, and an appeal never raises one or takes Faulty away.
-- Grades, appeals, decisions and payments carry the account that made them, whose role allowed it, and are never rewritten.
-- An order's prices and promotion don't change while it has returns, other than canceled ones.
-- No new order, or changed number, has the same letters and digits as another order's number. Picking out a number's letters and digits is only tested.
+These four matter most, and all are proved:
+- **The money adds up.** An order's refunds and the money kept come to exactly what was paid. Its refunds never total less than nothing, or more than was paid.
+- **Splitting a return makes no difference.** Once no top-up is due, an order's payments come to the refund for sending its paid returns' goods back all at once, with their final grades.
+- **No item is refunded twice,** or is in two returns at once.
+- **No account decides or cancels an appeal against its own grades.**
 
-Proved of what the customer gets, after any steps in any order (src/promises.stet):
-- Once no top-up is due, an order's recorded payments add up to the refund for sending its paid returns' goods back all at once, with their final grades. That counts top-ups and repayments, however the goods were split, whichever was paid first, and whenever a fault was found.
-- Making a grade Faulty, or lowering a deduction, never makes that total smaller. So an appeal can't either.
-- A Faulty item can't be given a deduction, and a return of only Faulty goods never breaks up a promotion or leaves the customer owing.
-- An order's payments never come to less than nothing, or to more than was paid.
-- A graded return is owed a refund until it's paid or canceled, and that counts just its own goods and deductions. Meanwhile it's "To pay" or "Under appeal".
-- A customer who wins an appeal after being paid is owed the difference and any promotion won back, less whatever the shop had absorbed, and the return stays "To pay" until that's recorded.
+These are proved too:
+- **Refunds.** Each is worked out from the grades that stood, and its goods, promotion, deductions and what the shop absorbs add up to it. A graded return is owed one until it's paid or canceled. A return of only Faulty goods never breaks up a promotion, or leaves the customer owing.
+- **Appeals.** One never raises a deduction, takes Faulty away or lowers the customer's total, and one that's won after payment leaves a top-up due. Once an appealed return is canceled, its grader is barred from grading that order's returns or deciding their appeals.
+- **Each step.** Opening, grading, appealing, deciding, paying and canceling are accepted exactly when the caller, the return's stage and the input allow it. Each is saved in the caller's name, and is never rewritten. A payment is refused unless the refund that's sent with it is still the one that's due.
+- **An order's list.** It has just the returns that could be paid now, if there are two or more. It's recorded whole or not at all, for the total that was sent, and a repeat is refused. A warning's total is what's due once the returns that it names are canceled.
+- **Orders.** An order's items, and what was paid, match the lines that were sent, and its prices don't change while it has returns that aren't canceled.
+- **Privacy.** An inspector is refused the orders and the ledger. A return's details, and its row in a list, are the same to them whoever the customer is.
 
-Proved of the arithmetic (share/refund.stet and share/refund_proofs.stet):
-- With the same grades, refunding items separately gives the same total as refunding them together.
-- Refunding the same items again, with the same grades, comes to nothing.
-- A refund is its goods, less the deductions and any promotion that's lost or left unused, plus any that's won back and what the shop absorbs. The promotion's lines add up, but whether each is rightly called lost, unused or won back is only tested.
+The rest is only tested, or not checked at all:
+- The page is only tested. That covers all that its screens, estimates and printouts show, its drafts and keys, and that it sends the figures that the agent confirmed.
+- Signing in, accounts and invitations are only tested, though each invitation's sender is checked on every change.
+- A new order number is proved to differ from the others by its letters and digits, but picking those out is only tested. So is accepting every valid order, and saving the customer's details correctly.
+- Tests alone show whether a promotion is rightly called lost, unused or won back, how a list's lines are marked, when there's a warning, and which returns it names.
+- Tests alone cover the ledger, searching and sorting, and that a list doesn't give a customer away to an inspector by its choice or order of rows. Nothing checks timing.
+- Tests alone cover stale screens, races, lost replies and crashes, and that a request doesn't stop with an internal error.
 
-Proved of each step (the claims on the mutations, and src/access.stet):
-- Opening, grading, appealing, deciding, paying and canceling are each accepted exactly when the caller's role, any bar on them, the return's stage and the input allow it. A Faulty grade needs a note. Each step saves what was sent.
-- A payment or a cancellation is refused unless the refund that the page sends with it is still the one that's due.
-- An order or a correction that's accepted saves the number, date, lines and promotion that were sent. Saving the customer's name and contact correctly is only tested, and so is accepting every valid order or correction.
-
-Proved of paying everything that's due (src/dues.stet and src/payments.stet):
-- An order's list has just the returns that an agent could pay now, oldest first, if there are two or more. Each is priced as if those above it had been paid. Its marks are only tested.
-- Recording it is accepted exactly when an agent or a manager sends the list as it now stands, and it isn't empty. A refusal changes nothing.
-- Each line then gets one payment, in the caller's name, with the refund that was sent, and together they come to the list's total. The returns are marked paid and are otherwise untouched, so a waiting appeal goes on waiting.
-- Nothing is then due on the order, so a repeat is refused.
-- If the returns that a list's warning names are canceled, paying all that's then due comes to exactly the warning's total (src/promises.stet), which is never less than the list's. When there's a warning, which returns it names, and whether it advises or cautions are only tested.
-
-For each step and for the list, two things are only tested: that the page sends the figures that the agent confirmed, and that the request doesn't stop with an internal error.
-
-Proved of an inspector (src/privacy.stet and src/main.stet):
-- They're refused when they ask for an order, the list of orders or the ledger.
-- A return's details, and its row in a list, are the same whoever the customer is. Only one function can read a customer's details, and it gives an inspector nothing.
-- That the desk and the list of returns don't give a customer away by which rows they pick, or by their order, is only tested. Nothing checks timing.
-
-The proofs trust Stet's store, and that sign-in names the right account and role. The rules in the first list are also checked on every change. Rows from a backup or an earlier release aren't proved to be right, so a release won't start unless their orders, returns and payments agree, and no account has heard its own appeal. That check doesn't look at roles, bars, the notes on Faulty grades, how an old payment was itemized, or whether an old decision added or removed Faulty.
-
-Only tested: signing in, managing accounts and withdrawing invitations (each one's recorded sender is checked on every change), refusing an order number that has no letter or digit, keeping drafts, what the grading form's keys and buttons do, everything that the screens, estimates, printouts, lists and ledger show, and what happens with stale screens, races, lost replies and crashes.
+## Limits
 
 ### The limit on saved data
-Earlier releases didn't count Faulty goods toward the promotion's threshold.
+Rows from a backup or an earlier release aren't proved to be right. So a release won't start unless their orders, returns and payments agree, and no account has heard its own appeal. That check doesn't look at roles, bars, the notes on Faulty grades, how an old payment was itemized, or whether an old decision added or removed Faulty.
 
-Goods that were refunded as Faulty before faults counted are priced as if As new, and their payments keep their amounts and lines. If such a return later has a top-up recorded, that counts all of its Faulty goods. An appeal that's turned down brings none, and a return of only Faulty goods can't be appealed. Whatever was still unpaid follows the new rules.
+Earlier releases didn't count Faulty goods toward the promotion's threshold. Goods that were refunded as Faulty before faults counted are priced as if As new, and their payments keep their amounts and lines. If such a return later has a top-up recorded, that counts all of its Faulty goods. An appeal that's turned down brings none, and a return of only Faulty goods can't be appealed. Whatever was still unpaid follows the new rules.
 
-So while an order has Faulty goods that were never counted, its total can be less than the same grades would bring today, and the first two proofs of what the customer gets don't cover it. If a new appeal only finds a fault in goods that an earlier release paid for, it's proved that a top-up falls due and counts the fault. Its amount isn't covered by the proof about won appeals.
+So while an order has Faulty goods that were never counted, its total can be less than the same grades would bring today, and it isn't covered by the proofs that splitting makes no difference and that an appeal never lowers the total. If a new appeal only finds a fault in goods that an earlier release paid for, it's proved that a top-up falls due and counts the fault. Its amount isn't covered by the proof in src/promises.stet about won appeals.
 
 A decision from before faults counted stands, paid or not. It could take Faulty away, or make a paid item Faulty with no top-up, and neither is put right. So one of the first kind that's still unpaid is paid as decided, which can be less than the appealed grades would bring today.
 
 ### Other limits
-The warning on an order's list only tries canceling all of its unpaid returns, and each one alone. Some other combination, such as two out of three, may bring more than the warning gives, or than a list that has no warning.
+An order's list warns if canceling would leave as much due as the list, or more. It only tries canceling all of its unpaid returns, and each one alone. Some other combination, such as two out of three, may bring more than the warning gives, or than a list that has no warning.
 
 A bar stays with its own order, and doesn't follow a receipt to another. So if an agent renumbers that order and enters the receipt afresh, the barred inspector can grade the new one. They can also grade another saved order whose number matches.
 

@@ -11,7 +11,7 @@ import ./payments
 import ./return_details
 import ./roles { Role }
 import ./testing/samples { damaged, faulty, outfit }
-import ./testing/screens { sign_in_by_form }
+import ./testing/screens { sign_in_by_form, slip }
 import ./testing/staff { hired, signed_in }
 import ./testing/steps {
   appealing, canceling, deciding, entering, fill_the_desk, inspecting, open_return, pay, refunded,
@@ -28,6 +28,36 @@ pub fn play(scene: fn()) {
   ]
 
   scenarios.run(main, settings: settings, scene)
+}
+
+test "README.md's first refund goes as it says" with scenarios, test_tabs {
+  play(() => {
+    tab = signed_in("admin").open_tab("/")
+    tab.click("Enter an order")
+    tab.type("Order number", "A-100")
+    tab.type("Customer", "Maya Okafor")
+    for i, (name, price) in [("Boots", "80"), ("Scarf", "30"), ("Socks", "12.50")] {
+      if i > 0 { tab.click("Add an item") }
+      tab.type("Item {i + 1}", name)
+      tab.type("Price of item {i + 1}", price)
+    }
+
+    tab.type("Quantity of item 3", "2")
+    tab.click("The order had a promotion")
+    tab.type("Money off ($)", "20")
+    tab.type("On orders above ($)", "100")
+    expect slip(tab, ".slip") == ["Items $135.00", "Promotion −$20.00", "Paid $115.00"]
+    for target in [
+      "Save the order", "Return item 1, Boots", "Open the return", "Save the grades",
+      "Record a refund of $60.00", "Record it",
+    ] {
+      tab.click(target)
+    }
+
+    expect slip(tab, ".paid") == ["Boots $80.00", "Promotion lost −$20.00", "Refund $60.00"]
+    tab.click("Ledger")
+    expect tab.texts(css(".stats dd")) == ["$115.00", "$60.00", "$55.00"]
+  })
 }
 
 // What the test below remembers about one return, in cents.

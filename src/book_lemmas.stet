@@ -214,9 +214,7 @@ pub proof fn the_list_has_just_the_payable(rows: Returns, order: Order, due: [Du
   }
 
   prove every number: Int {
-    dues.is_payable(rows, order, number) == due.any(it => it.return_number == number)
-  } by {
-    prove due.map(it => it.return_number).has(number) == dues.is_payable(rows, order, number)
+    due.map(it => it.return_number).has(number) == dues.is_payable(rows, order, number)
   }
 }
 

@@ -8,7 +8,7 @@ An agent enters an order and ticks what's coming back. An inspector grades the g
 
 ## Your first refund
 
-You need Stet, and Node 22.15 or later. Run this in the project's folder. It starts the server, which saves its data in data/, and adds a first manager. A manager can do both jobs, so you can try it alone.
+You need Stet, and Node 22.15 or later. Run this in the project's folder. It starts the server, which saves its data in data/, and adds a first manager. A manager can do both jobs, so you can try it alone. For real use, choose your own address and password, and see "Putting it online" below.
 
     ADMIN_EMAIL=manager@example.com ADMIN_PASSWORD=only-for-trying-it stet run --watch
 
@@ -26,11 +26,11 @@ An appeal needs a second person who can inspect, so invite one under **People**.
 
 ## Finding your way around
 
-share/refund.stet has the arithmetic, and src/promises.stet says what a customer can rely on. src/state.stet names the rules for saved data, and src/access.stet says who may do what. The screens are in site/src. `sh .ci/run` runs all the proofs and tests, and the tests of printing need Chromium.
+share/refund.stet has the arithmetic, and src/promises.stet says what a customer can rely on. src/state.stet names the rules for saved data, and src/access.stet says who may do what. The screens are in site/src. `stet prove --thorough` runs the proofs, and `stet test --thorough --scripts` runs the tests, some of which need Chromium.
 
 ## What's proved, and what's only tested
 
-The proofs are about the server, and hold after any steps in any order. They trust Stet's store, and that sign-in names the right account and role. Data from an earlier release has some exceptions, which "The limit on saved data" gives below.
+The proofs are about the server, and hold after any steps in any order. They trust Stet's store, and that sign-in names the right account and role. The rules for saved data are also checked on every change. Data from an earlier release has some exceptions, which "The limit on saved data" gives below.
 
 These four matter most, and all are proved:
 - **The money adds up.** An order's refunds and the money kept come to exactly what was paid. Its refunds never total less than nothing, or more than was paid.
@@ -46,7 +46,7 @@ These are proved too:
 - **Orders.** An order's items, and what was paid, match the lines that were sent, and its prices don't change while it has returns that aren't canceled.
 - **Privacy.** An inspector is refused the orders and the ledger. A return's details, and its row in a list, are the same to them whoever the customer is.
 
-The rest is only tested, or not checked at all:
+These are only tested:
 - The page is only tested. That covers all that its screens, estimates and printouts show, its drafts and keys, and that it sends the figures that the agent confirmed.
 - Signing in, accounts and invitations are only tested, though each invitation's sender is checked on every change.
 - A new order number is proved to differ from the others by its letters and digits, but picking those out is only tested. So is accepting every valid order, and saving the customer's details correctly.

@@ -61,7 +61,7 @@ export mutation record_all(
 
   // It records all of the list or none of it, and that comes to the total that the agent saw.
   claim if succeeds {
-    are_recorded(old db, db, order_id, seen.value, access.stamp(tx))
+    is_all_recorded(old db, db, order_id, seen.value, access.stamp(tx))
   } else {
     identical(db, old db)
   }
@@ -88,7 +88,6 @@ export mutation record_all(
     number = payment.return_number
     saved = access.return_to(:pay, db, tx, number)
     spec so_far = db.orders.row(order_id) else order
-    prove (old db).returns.row(number) == saved and so_far.quote(saved.grades()) == payment.refund
     proof book_lemmas.one_more_payment(order, so_far, number, saved.grades(), access.stamp(tx))
     settle(edit db, order_id, number, saved, access.stamp(tx))
   }
@@ -115,11 +114,23 @@ spec fn is_its_list(db: State, id: Text, due: [DuePayment]) -> Bool {
   db.orders.row(id) is some(order) and dues.list(db.returns, order) == due and not due.is_empty()
 }
 
+// The proofs of State.rules get lost in these details unless they're opaque, but the loop's proof
+// needs them in the open.
+spec fn is_all_recorded(
+  before: State,
+  after: State,
+  id: Text,
+  due: [DuePayment],
+  by: Stamp,
+) -> Bool {
+  opaque
+
+  are_recorded(before, after, id, due, by)
+}
+
 // Whether each line has got its own payment, its return is marked paid, and nothing else has
 // changed but the order's items.
 spec fn are_recorded(before: State, after: State, id: Text, due: [DuePayment], by: Stamp) -> Bool {
-  opaque
-
   was = before.orders.row(id) else return false
   now = after.orders.row(id) else return false
   identical(after, State { ..before, orders: after.orders, returns: after.returns })
